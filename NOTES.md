@@ -1,0 +1,44 @@
+# Notes
+
+## Open questions
+The brief is silent on these. Each says what the app does until the owner decides otherwise.
+
+- **What happens to a cover when a new order gives its day to someone else?** The favor is no longer needed, so it's canceled and its points go back. The lead confirms that first, and both people are told.
+- **Do points move when a day is taken, or once it's been worked?** When it's taken, so that the next request goes to someone else.
+- **Can someone back out of a cover?** Not alone. They post the day, and stay on call until a teammate takes it.
+- **When does a day begin?** At midnight in the team's one time zone. The weekend is Saturday and Sunday, and holidays count as ordinary days.
+- **What becomes of the balance of someone who leaves?** It stays on the list, since the total has to stay zero.
+
+## Rules that must always hold
+1. Every day has exactly one person on call, from the day that the rotation starts. A posted day stays with its person until someone takes it.
+2. If two people take the same day, only the first gets it.
+3. A covered weekday moves one point, and a weekend day two, from the person who was covered to the person who covers. Nothing else moves points.
+4. The team's balances add up to zero.
+5. Nobody is given a cover that they didn't take themselves, and nobody's day is taken unless it's open.
+6. An open day lists just the teammates who are free, starting with whoever owes the most.
+7. Nobody can change who was on call on a day that's over.
+8. Only a team lead sets the order or the time zone.
+9. Only you or a team lead can change your days off.
+10. The history is never rewritten, and nobody acts in another's name.
+11. Only people who were invited see anything, and only leads see email addresses.
+
+## Other rules
+
+### Who may do what
+- An **engineer** sees the whole team's schedule, days off, notes, balances and history. They post their own days, ask teammates to take those, and take others'.
+- A **team lead** also sets the order and the time zone, invites and disables engineers, and posts days for someone who can't.
+- An **admin** is a lead who also gives out roles. Nobody is on call unless they're put in the order.
+
+### Days off and covers
+- A day is **open** when the person on call has it off, or their account is disabled. So days off that a new order lands on open by themselves.
+- Someone is **free** on a day if they're in that day's order, don't have it off, and aren't disabled. Only they can take it.
+- Among those who owe the same, anyone who is on call the day before or after comes last, and the rest go by name.
+- Days can be posted and taken from today until 365 days ahead, and up to 92 at a time.
+- Canceling a day off closes it if it's open, and leaves a cover that's been agreed.
+- A cover can be posted again, and its points pass to whoever takes it. If that's the person whose turn it was, the favor is undone.
+- A teammate can be asked once for each open day. Answering "I can't" gives them that day off.
+
+### The order
+- A new order starts today or later, with its first person, and replaces any that was to start on or after that day.
+- A new order can't cancel a cover that's being worked today.
+- Once there's an order, the time zone can't be changed to one where it's still yesterday.
