@@ -1,0 +1,58 @@
+// The order that people take their turns in. Everyone sees it, and a lead can change it.
+import time { Date }
+import ../../share/days
+import ../../share/rotation { Order }
+import ../../share/words
+import ../../src/orders
+import ../../src/team { Teammate }
+import ./layout { Shell }
+import ./person { Named }
+
+view RotationScreen() at "/" in Shell {
+  live viewer = await Server.team.viewer()
+  live plan = await Server.orders.plan()
+  live shown = @plan.rotation.current_and_planned(@viewer.today)
+
+  <title>"Rotation"</title>
+  <header>
+    <hgroup>
+      <h1>"Rotation"</h1>
+      <p>"Everyone takes a day in turn, and then it goes round again. Covers aren't shown here."</p>
+    </hgroup>
+  </header>
+  if @shown.is_empty() { <p class="empty">"No order has been set yet."</p> }
+  <div class="orders">
+    for i, order in @shown key order.starts {
+      <article class="card stack order">
+        <h2>
+          if order.starts <= @viewer.today {
+            "Current order"
+          } else {
+            "From {words.day(order.starts)}"
+          }
+        </h2>
+        <NextTurns
+          order={order}
+          from={max(order.starts, @viewer.today)}
+          replaced_on={@shown.get(i + 1)?.starts}
+          people={@plan.people}
+        />
+      </article>
+    }
+  </div>
+}
+
+// Lists one round of the order. A turn has no date if the next order starts before it comes.
+view NextTurns(order: Order, from: Date, replaced_on: Date?, people: [Teammate]) {
+  <ol class="list">
+    for day in from.through(days.plus(from, order.people.size - 1)) key day {
+      person = people.first_where(it => it.id == order.turn(day)) else continue
+      <li>
+        <Named person={person}/>
+        if not (replaced_on is some(end) and end <= day) {
+          <span class="end muted turn">{words.day(day)}</span>
+        }
+      </li>
+    }
+  </ol>
+}

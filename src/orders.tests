@@ -1,0 +1,59 @@
+import test_tabs { css }
+import server/scenarios { anonymous }
+import ../share/days { march }
+import ./main { play }
+import ./people
+import ./team { Crew, crew, set_order }
+
+with scenarios
+
+test "only a lead sets the order, and a stranger can't see it" {
+  play(() => {
+    Crew { ann, .. } = crew()
+    expect set_order(ann.client, 2, [ann.id]) fails e and e.kind is :forbidden
+    expect anonymous().send(Server.orders.plan()) fails e and e.kind is :signed_out
+  })
+}
+
+test "an order that makes no sense is refused, with the reason" {
+  play(() => {
+    Crew { lead, ann, bo, .. } = crew()
+    expect set_order(lead, 0, [ann.id]) fails e and e.message == "That day has already passed."
+    expect set_order(lead, 367, [ann.id]) fails e and e.message.contains("up to a year ahead")
+    expect set_order(lead, 2, [ann.id, bo.id, ann.id]) fails e and e.message.contains("twice")
+    expect set_order(lead, 2, ["nobody"]) fails e and e.message.contains("no longer on the team")
+    lead.send(Server.people.set_disabled(bo.id, true))
+    expect set_order(lead, 2, [bo.id]) fails e and e.message.contains("no longer on the team")
+  })
+}
+
+test "a lead can't replace an order that they haven't seen" {
+  play(() => {
+    Crew { lead, ann, .. } = crew()
+    order = Order { starts: march(2), people: [ann.id] }
+    expect lead.send(Server.orders.set(order, Seen.of(0))) fails e
+      and e.message.contains("Another lead has just changed the order")
+  })
+}
+
+test "an invitation can't be deleted once its person has been in the order" {
+  play(() => {
+    Crew { lead, .. } = crew()
+    lead.send(Server.people.invite("eve", "eve@example.com", :engineer))
+    eve = lead.send(Server.people.list()).last() else never
+    set_order(lead, 2, [eve.id])
+    expect lead.send(Server.people.withdraw(eve.id)) fails e and e.message.contains("Disable them")
+  })
+}
+
+test "everyone sees the current order from today, and the one that's planned" with test_tabs {
+  play(() => {
+    Crew { lead, ann, di, .. } = crew()
+    set_order(lead, 4, [ann.id, di.id])
+    scenarios.wait(24h)
+    tab = ann.client.open_tab("/")
+    expect tab.texts(css(".order h2")) == ["Current order", "From Thu, Mar 4"]
+    expect tab.texts(css(".order .name")) == ["bo", "cy", "di", "ann", "ann", "di"]
+    expect tab.texts(css(".turn")) == ["Tue, Mar 2", "Wed, Mar 3", "Thu, Mar 4", "Fri, Mar 5"]
+  })
+}

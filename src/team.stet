@@ -1,0 +1,34 @@
+// The people on the team, as every screen shows them.
+import time { Date }
+import server/backend { Now, User }
+import ./roles { Role }
+import ./state { State }
+
+const color_count = 8
+
+// `color` picks one of the style sheet's colors for people.
+pub data Teammate { key id: Text, name: Text, color: Int, has_left: Bool }
+
+pub fn teammate(db: State, id: Str) -> Teammate {
+  profile = db.profiles.get(id)
+  Teammate {
+    id,
+    name: profile?.name else "Someone",
+    color: db.profiles.all().before(id).count() % color_count,
+    has_left: profile?.has_left else true,
+  }
+}
+
+pub fn is_on_team(db: State, id: Str) -> Bool { db.profiles.get(id)?.has_left == false }
+
+// Everyone who hasn't left, in the order that they were invited.
+export query members(_user: User, db: State) -> List<Teammate> {
+  db.profiles.all().keys().filter(id => is_on_team(db, id)).map(id => teammate(db, id))
+}
+
+// `today` is the team's date, which may not be the date where the viewer is.
+pub data Viewer { me: Teammate, is_lead: Bool, today: Date }
+
+export query viewer(user: User, db: State, now: Now) -> Viewer {
+  Viewer { me: teammate(db, user.id), is_lead: user.role >= Role.lead.rank(), today: db.today(now) }
+}
