@@ -1,9 +1,10 @@
 import test_tabs { css }
 import server/scenarios { anonymous }
 import ../share/days { march }
+import ./account { signed_in }
 import ./main { play }
 import ./people
-import ./team { Crew, crew, set_order }
+import ./team { Crew, crew, engineer, set_order }
 
 with scenarios
 
@@ -55,5 +56,38 @@ test "everyone sees the current order from today, and the one that's planned" wi
     expect tab.texts(css(".order h2")) == ["Current order", "From Thu, Mar 4"]
     expect tab.texts(css(".order .name")) == ["bo", "cy", "di", "ann", "ann", "di"]
     expect tab.texts(css(".turn")) == ["Tue, Mar 2", "Wed, Mar 3", "Thu, Mar 4", "Fri, Mar 5"]
+    expect not tab.is_visible("Set the order")
+  })
+}
+
+test "a lead sets the first order, which can't be empty" with test_tabs {
+  play(() => {
+    _ = (engineer("ann"), engineer("bo"))
+    tab = signed_in("admin").open_tab("/")
+    tab.click("Set the order")
+    tab.click("Save order")
+    expect tab.is_visible("Put at least one person in the order.")
+    tab.click("Add bo")
+    tab.click("Add ann")
+    tab.click("Save order")
+    expect tab.texts(css(".order .name")) == ["bo", "ann"]
+    expect tab.texts(css(".turn")) == ["Mon, Mar 1", "Tue, Mar 2"]
+  })
+}
+
+test "the editor begins from the turns as they are, and a lead rearranges them" with test_tabs {
+  play(() => {
+    tab = crew().lead.open_tab("/")
+    tab.click("Set the order")
+    expect tab.texts(css(".editor .name")) == ["bo", "cy", "di", "ann"]
+    tab.type("Starts on", "2027-03-08")
+    expect tab.texts(css(".editor .name")) == ["di", "ann", "bo", "cy"]
+    tab.click("Remove bo")
+    tab.press_in("Move di", "space")
+    tab.press("down")
+    tab.press("space")
+    expect tab.texts(css(".first-turn")) == ["Mon, Mar 8", "Tue, Mar 9", "Wed, Mar 10"]
+    tab.click("Save order")
+    expect tab.texts(css(".order:last-child .name")) == ["ann", "di", "cy"]
   })
 }

@@ -6,12 +6,14 @@ import ../../share/words
 import ../../src/orders
 import ../../src/team { Teammate }
 import ./layout { Shell }
+import ./order_editor { OrderEditor }
 import ./person { Named }
 
 view RotationScreen() at "/" in Shell {
   live viewer = await Server.team.viewer()
   live plan = await Server.orders.plan()
   live shown = @plan.rotation.current_and_planned(@viewer.today)
+  var is_editing = false
 
   <title>"Rotation"</title>
   <header>
@@ -19,9 +21,15 @@ view RotationScreen() at "/" in Shell {
       <h1>"Rotation"</h1>
       <p>"Everyone takes a day in turn, and then it goes round again. Covers aren't shown here."</p>
     </hgroup>
+    if @viewer.is_lead and not @is_editing {
+      <button class="primary" on.click={@is_editing = true}>"Set the order"</button>
+    }
   </header>
-  if @shown.is_empty() { <p class="empty">"No order has been set yet."</p> }
+  if @shown.is_empty() and not @is_editing { <p class="empty">"No order has been set yet."</p> }
   <div class="orders">
+    if @is_editing {
+      <OrderEditor plan={@plan} today={@viewer.today} on.close={@is_editing = false}/>
+    }
     for i, order in @shown key order.starts {
       <article class="card stack order">
         <h2>
