@@ -47,10 +47,11 @@ fn set_up_users(name: Str) -> Customer {
   expect signed_out.post("/_calls/sign_out", "").status() == 204
   ((lead, _), (leaver, leaver_id)) = (invited("lead-{name}", :lead), invited("left-{name}", :lead))
   set_order(admin, 1, [user_id, leaver_id])
+  admin.send(Server.team.set_zone("UTC"))
   Customer {
     people: [user],
     staff: [copy admin, copy lead],  // They may see every user's data.
-    staff_only: ["/_calls/people/*"],
+    staff_only: ["/_calls/people/*", "/_calls/orders/set", "/_calls/team/set_zone"],
     refused: [(signed_out, "/_calls/team/viewer"), (lead, only_for_admins)],
     leavers: [(leaver, admin.new_call(Server.people.set_disabled(leaver_id, true)))],
   }

@@ -1,6 +1,7 @@
 // What the server saves. Rows are held in memory, and each change is synced to a log on disk before
 // the reply is sent.
 import time { Date }
+import tzdata
 import server/members
 import server/saved_state
 import server/store
@@ -19,11 +20,16 @@ pub data Profile { name: UserName, has_left: Bool = false }
 pub type State {
   pub profiles: store.Table<Text, Profile> = store.Table(),  // by account id
   pub rotation: Rotation = Rotation {},
+  pub zone: Text = "UTC",
 }
 
 pub State is store.Tables
 
-pub fn State.today(self, now: Moment) -> Date { time.date(now) }
+pub fn State.today(self, now: Moment) -> Date { date_in(@zone, now) }
+
+pub fn date_in(zone: Str, now: Moment) -> Date {
+  tzdata.load(zone)?.to_local(now).date else panic("only a known zone is saved")
+}
 
 pub const database = saved_state.Database<State>.new()
 
@@ -45,14 +51,17 @@ pub State is saved_state.Stored {
   // also shows that no mutation can break its rule.
   fn rules(before: State, after: State, edit tx: saved_state.Tx) {
     // A new field won't compile until it's listed here.
-    State { profiles, rotation } = after
+    State { profiles, rotation, zone } = after
     is_lead = tx.role >= Role.lead.rank()
     today = before.today(tx.now)
 
     only_own_profile = profiles.all_changes(before.profiles, (id, _, _) => id == tx.user_id)
     tx.guard_rule("only a lead changes someone else's profile", is_lead or only_own_profile)
 
-    kept_leads = tx.keeps_rule("only a lead sets the order", is_lead or rotation == before.rotation)
+    kept_leads = tx.keeps_rule(
+      "only a lead sets the order or the time zone",
+      is_lead or (rotation == before.rotation and zone == before.zone),
+    )
     proved require kept_leads
 
     kept_past_turns = tx.keeps_rule(
@@ -60,5 +69,11 @@ pub State is saved_state.Stored {
       change_rules.only_adds_order(before.rotation, rotation, today),
     )
     proved require kept_past_turns
+
+    kept_date = tx.keeps_rule(
+      "a new time zone doesn't bring back a day that's over",
+      zone == before.zone or rotation.orders.is_empty() or after.today(tx.now) >= today,
+    )
+    proved require kept_date
   }
 }

@@ -1,6 +1,8 @@
 // The people on the team, as every screen shows them.
+import calls
 import time { Date }
-import server/backend { Now, User }
+import tzdata
+import server/backend { Now, Staff, Tx, User }
 import ./roles { Role }
 import ./state { State }
 
@@ -27,8 +29,24 @@ export query members(_user: User, db: State) -> List<Teammate> {
 }
 
 // `today` is the team's date, which may not be the date where the viewer is.
-pub data Viewer { me: Teammate, is_lead: Bool, today: Date }
+pub data Viewer { me: Teammate, is_lead: Bool, today: Date, zone: Text }
 
 export query viewer(user: User, db: State, now: Now) -> Viewer {
-  Viewer { me: teammate(db, user.id), is_lead: user.role >= Role.lead.rank(), today: db.today(now) }
+  Viewer {
+    me: teammate(db, user.id),
+    is_lead: user.role >= Role.lead.rank(),
+    today: db.today(now),
+    zone: db.zone,
+  }
+}
+
+export query zones(_: Staff, _db: State) -> List<Text> { tzdata.names() }
+
+export mutation set_zone(_: Staff, edit db: State, edit tx: Tx, zone: Text) {
+  if tzdata.load(zone) is none { fail calls.invalid("Choose a time zone from the list.") }
+  if not db.rotation.orders.is_empty() and state.date_in(zone, tx.now) < db.today(tx.now) {
+    fail calls.invalid("It's still yesterday there. Try again after midnight in that zone.")
+  }
+
+  db.zone = zone
 }

@@ -1,8 +1,10 @@
 import calls { Seen }
+import test_tabs
 import server/scenarios { TestClient }
 import ../share/days { march }
 import ../share/rotation { Order }
 import ./account { signed_in }
+import ./main { play }
 import ./orders
 import ./people { invited }
 
@@ -29,4 +31,38 @@ pub fn crew() -> Crew {
 pub fn set_order(lead: TestClient, starts: Int, people: List<Text>) {
   order_count: Int = lead.send(Server.orders.plan()).rotation.orders.size
   lead.send(Server.orders.set(Order { starts: march(starts), people }, Seen.of(order_count)))
+}
+
+test "the day changes at midnight in the zone that a lead picks" with scenarios, test_tabs {
+  play(() => {
+    Crew { lead, ann, .. } = crew()
+    tab = lead.open_tab("/")
+    tab.type("Team time zone", "Asia/Tokyo")
+    tab.click("Save time zone")
+    expect tab.is_visible("Each day on call runs from midnight to midnight in Asia/Tokyo.")
+    tab.close()
+
+    scenarios.wait(5h)
+    expect ann.client.send(Server.team.viewer()).today == march(1)
+    scenarios.wait(1h)
+    expect ann.client.send(Server.team.viewer()).today == march(2)
+  })
+}
+
+test "a zone is refused if it's unknown, or would bring back a day that's over" with scenarios {
+  play(() => {
+    Crew { lead, ann, .. } = crew()
+    expect ann.client.send(Server.team.set_zone("Asia/Tokyo")) fails e and e.kind is :forbidden
+    expect lead.send(Server.team.set_zone("Mars")) fails e and e.message.contains("from the list")
+    expect lead.send(Server.team.set_zone("Pacific/Honolulu")) fails e
+      and e.message.contains("still yesterday")
+  })
+}
+
+test "any zone will do until there's an order" with scenarios {
+  play(() => {
+    lead = signed_in("admin")
+    lead.send(Server.team.set_zone("Pacific/Honolulu"))
+    expect lead.send(Server.team.viewer()).today == march(0)
+  })
 }

@@ -8,6 +8,7 @@ import ../../src/team { Teammate }
 import ./layout { Shell }
 import ./order_editor { OrderEditor }
 import ./person { Named }
+import ./zone_form { ZoneForm }
 
 view RotationScreen() at "/" in Shell {
   live viewer = await Server.team.viewer()
@@ -48,6 +49,11 @@ view RotationScreen() at "/" in Shell {
       </article>
     }
   </div>
+  <section class="stack">
+    <h2>"Time zone"</h2>
+    <p class="muted">"Each day on call runs from midnight to midnight in {@viewer.zone}."</p>
+    if @viewer.is_lead { <div class="zone"><ZoneForm zone={@viewer.zone}/></div> }
+  </section>
 }
 
 // Lists one round of the order. A turn has no date if the next order starts before it comes.
