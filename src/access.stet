@@ -2,7 +2,22 @@
 // its data. An export that's only for leads takes `Staff`.
 import calls
 import time { Date }
+import server/backend { Tx }
 import ../share/days
+import ./roles { Role }
+
+pub fn is_lead(rank: Int) -> Bool { rank >= Role.lead.rank() }
+
+// A lead can arrange days off for someone who is too ill to.
+pub fn acts_for(user_id: Str, rank: Int, person_id: Str) -> Bool {
+  user_id == person_id or is_lead(rank)
+}
+
+pub fn check_acts_for(tx: Tx, person_id: Str) {
+  if not acts_for(tx.user_id, tx.role, person_id) {
+    fail calls.forbidden("Only a team lead can do that for someone else.")
+  }
+}
 
 pub fn check_plannable(day: Date, today: Date) {
   claim if succeeds { day >= today }

@@ -1,10 +1,12 @@
 import server/access_test { Customer }
 import server/scenarios { anonymous }
 import server/two_worlds
+import ../share/days { march }
 import ./account { joined, signed_in }
 import ./main { play }
 import ./people { invited }
 import ./team { set_order }
+import ./time_off
 
 // This fails if a user can see or change what's another's, or use what's only for leads. It finds
 // each export by itself. What the team is meant to share is listed here.
@@ -15,6 +17,7 @@ test "each route keeps users apart" with scenarios {
     :shared("/_calls/reset/*"),
     :shared("/_calls/orders/plan"),
     :shared("/_calls/team/members"),
+    :shared("/_calls/time_off/upcoming"),
   ])
 }
 
@@ -48,10 +51,14 @@ fn set_up_users(name: Str) -> Customer {
   ((lead, _), (leaver, leaver_id)) = (invited("lead-{name}", :lead), invited("left-{name}", :lead))
   set_order(admin, 1, [user_id, leaver_id])
   admin.send(Server.team.set_zone("UTC"))
+  user.send(Server.time_off.post(user_id, march(1), march(3), "Away"))
+  user.send(Server.time_off.cancel(user_id, march(3), march(3)))
   Customer {
     people: [user],
     staff: [copy admin, copy lead],  // They may see every user's data.
-    staff_only: ["/_calls/people/*", "/_calls/orders/set", "/_calls/team/set_zone"],
+    staff_only: [
+      "/_calls/people/*", "/_calls/orders/set", "/_calls/team/set_zone", "/_calls/team/zones",
+    ],
     refused: [(signed_out, "/_calls/team/viewer"), (lead, only_for_admins)],
     leavers: [(leaver, admin.new_call(Server.people.set_disabled(leaver_id, true)))],
   }

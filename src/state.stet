@@ -16,11 +16,16 @@ pub type UserName = Text
 // `has_left` is true while their account is disabled.
 pub data Profile { name: UserName, has_left: Bool = false }
 
+pub type Note = Text where it.char_count() <= 140, "Keep the note to 140 characters."
+
+pub data DayOff { note: Note }
+
 // The whole team may see all of this. Email addresses are kept apart, with the accounts.
 pub type State {
   pub profiles: store.Table<Text, Profile> = store.Table(),  // by account id
   pub rotation: Rotation = Rotation {},
   pub zone: Text = "UTC",
+  pub days_off: store.Table<(Date, Text), DayOff> = store.Table(),  // by day and account id
 }
 
 pub State is store.Tables
@@ -51,7 +56,7 @@ pub State is saved_state.Stored {
   // also shows that no mutation can break its rule.
   fn rules(before: State, after: State, edit tx: saved_state.Tx) {
     // A new field won't compile until it's listed here.
-    State { profiles, rotation, zone } = after
+    State { profiles, rotation, zone, days_off } = after
     is_lead = tx.role >= Role.lead.rank()
     today = before.today(tx.now)
 
@@ -75,5 +80,10 @@ pub State is saved_state.Stored {
       zone == before.zone or rotation.orders.is_empty() or after.today(tx.now) >= today,
     )
     proved require kept_date
+
+    only_own_days =
+      days_off.all_changes(before.days_off, (key, _, _) => { is_lead or key.1 == tx.user_id })
+    kept_own_days = tx.keeps_rule("only you or a lead can change your days off", only_own_days)
+    proved require kept_own_days
   }
 }

@@ -3,7 +3,7 @@ import calls
 import time { Date }
 import tzdata
 import server/backend { Now, Staff, Tx, User }
-import ./roles { Role }
+import ./access
 import ./state { State }
 
 const color_count = 8
@@ -34,7 +34,7 @@ pub data Viewer { me: Teammate, is_lead: Bool, today: Date, zone: Text }
 export query viewer(user: User, db: State, now: Now) -> Viewer {
   Viewer {
     me: teammate(db, user.id),
-    is_lead: user.role >= Role.lead.rank(),
+    is_lead: access.is_lead(user.role),
     today: db.today(now),
     zone: db.zone,
   }

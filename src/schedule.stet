@@ -1,0 +1,21 @@
+// Who is on call on a day, and who could be. None of this is saved, so it can't fall out of step
+// with the rotation and the days off that it's worked out from.
+import time { Date }
+import ./state { State }
+import ./team
+
+// Returns none only for a day before the rotation starts.
+pub fn on_call(db: State, day: Date) -> Text? {
+  claim (result is not none) == (any order in db.rotation.orders { order.starts <= day })
+
+  db.rotation.turn(day)
+}
+
+pub fn is_away(db: State, id: Str, day: Date) -> Bool {
+  db.days_off.has((day, id)) or not team.is_on_team(db, id)
+}
+
+// An open day is waiting for a teammate to take it.
+pub fn is_open(db: State, day: Date) -> Bool {
+  on_call(db, day) is some(id) and is_away(db, id, day)
+}

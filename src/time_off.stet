@@ -1,0 +1,97 @@
+// Posting days off. Any of them that the person is on call for is then open.
+import calls
+import time { Date }
+import server/backend { Now, Tx, User }
+import ./access
+import ./schedule
+import ./state { DayOff, State }
+import ./team { Teammate }
+
+pub type Note = state.Note
+
+const max_days_at_once = 92
+
+export mutation post(
+  edit db: State,
+  edit tx: Tx,
+  person_id: Text,
+  first: Date,
+  last: Date,
+  note: Note,
+) {
+  access.check_acts_for(tx, person_id)
+  if not team.is_on_team(db, person_id) { fail calls.not_found("They're no longer on the team.") }
+  for day in checked_days(first, last, db.today(tx.now)) {
+    db.days_off.put((day, person_id), DayOff { note })
+  }
+}
+
+// A cover that's been agreed stays, since someone has planned around it.
+export mutation cancel(edit db: State, edit tx: Tx, person_id: Text, first: Date, last: Date) {
+  access.check_acts_for(tx, person_id)
+  for day in checked_days(first, last, db.today(tx.now)) { db.days_off.remove((day, person_id)) }
+}
+
+fn checked_days(first: Date, last: Date, today: Date) -> List<Date> {
+  claim if succeeds {
+    every day in result { day >= today }
+  }
+
+  if last < first {
+    fail calls.invalid("The last day can't come before the first.")
+  }
+
+  access.check_plannable(first, today)
+  access.check_plannable(last, today)
+  if time.days_between(first, last) >= max_days_at_once {
+    fail calls.invalid("Choose up to {max_days_at_once} days at a time.")
+  }
+
+  first.through(last)
+}
+
+// One person's days off in a row. `open` lists those that they're still on call for.
+pub data Absence {
+  person: Teammate,
+  first: Date,
+  last: Date,
+  note: Text,
+  open: List<Date> = [],
+  may_cancel: Bool,
+}
+
+// The whole team's days off from today on, soonest first.
+export query upcoming(user: User, db: State, now: Now) -> List<Absence> {
+  var absences = List<Absence>()
+  for row in db.days_off.all().from((db.today(now), "")) {
+    ((day, id), note) = (row.key(), row.value().note)
+    if absences.find_last_where(it => it.goes_on_to(day, id, note)) is some(i) {
+      absences[i].last = day
+    } else {
+      may_cancel = access.acts_for(user.id, user.role, id)
+      absences.push(Absence {
+        person: team.teammate(db, id),
+        first: day,
+        last: day,
+        note,
+        may_cancel,
+      })
+    }
+  }
+
+  for edit absence in absences { absence.find_turns(db) }
+  absences
+}
+
+fn Absence.goes_on_to(self, day: Date, id: Str, note: Str) -> Bool {
+  @person.id == id
+    and @note == note
+    and time.days_between(@last, day) == 1
+    and time.days_between(@first, day) < max_days_at_once
+}
+
+fn Absence.find_turns(edit self, db: State) {
+  for day in @first.through(@last) {
+    if schedule.on_call(db, day) == @person.id { @open.push(day) }
+  }
+}
