@@ -21,15 +21,26 @@ export mutation post(
 ) {
   access.check_acts_for(tx, person_id)
   if not team.is_on_team(db, person_id) { fail calls.not_found("They're no longer on the team.") }
-  for day in checked_days(first, last, db.today(tx.now)) {
-    db.days_off.put((day, person_id), DayOff { note })
-  }
+  set_days(edit db, person_id, checked_days(first, last, db.today(tx.now)), DayOff { note })
 }
 
 // A cover that's been agreed stays, since someone has planned around it.
 export mutation cancel(edit db: State, edit tx: Tx, person_id: Text, first: Date, last: Date) {
   access.check_acts_for(tx, person_id)
-  for day in checked_days(first, last, db.today(tx.now)) { db.days_off.remove((day, person_id)) }
+  set_days(edit db, person_id, checked_days(first, last, db.today(tx.now)), none)
+}
+
+fn set_days(edit db: State, person_id: Text, days: [Date], day_off: DayOff?) {
+  for day in days {
+    invariant every key: (Date, Text) {
+      key.1 == person_id or identical(db.days_off.row(key), (old db).days_off.row(key))
+    }
+
+    match day_off {
+      some(row) => db.days_off.put((day, person_id), row)
+      none => db.days_off.remove((day, person_id))
+    }
+  }
 }
 
 fn checked_days(first: Date, last: Date, today: Date) -> List<Date> {

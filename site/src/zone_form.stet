@@ -13,6 +13,7 @@ pub view ZoneForm(zone: Str) {
   live zones = Server.team.zones()
   live matches = @zones.map(names => matching(names, @typed))
 
+  // allow(unchecked-edit): The zone is the only field, and it follows what's saved.
   <form class="row" on.submit={await Server.team.set_zone(form)}>
     <div>
       <SearchableSelect
