@@ -9,3 +9,13 @@ pub fn plus(day: Date, count: Int) -> Date {
 }
 
 pub fn last_plannable(today: Date) -> Date { plus(today, max_days_ahead) }
+
+pub fn is_weekend(day: Date) -> Bool { day.weekday() >= 6 }
+
+// What it's worth to cover this day.
+pub fn points(day: Date) -> Int {
+  // Day 0 is January 1, 1970, a Thursday. So days 2 and 3 of every seven are the weekend.
+  claim result == if day.day_number().floor_mod(7) is 2 | 3 { 2 } else { 1 }
+
+  if is_weekend(day) { 2 } else { 1 }
+}

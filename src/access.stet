@@ -5,6 +5,8 @@ import time { Date }
 import server/backend { Tx }
 import ../share/days
 import ./roles { Role }
+import ./state { State }
+import ./team
 
 pub fn is_lead(rank: Int) -> Bool { rank >= Role.lead.rank() }
 
@@ -13,10 +15,12 @@ pub fn acts_for(user_id: Str, rank: Int, person_id: Str) -> Bool {
   user_id == person_id or is_lead(rank)
 }
 
-pub fn check_acts_for(tx: Tx, person_id: Str) {
+pub fn check_acts_for(db: State, tx: Tx, person_id: Str) {
   if not acts_for(tx.user_id, tx.role, person_id) {
     fail calls.forbidden("Only a team lead can do that for someone else.")
   }
+
+  if not team.is_on_team(db, person_id) { fail calls.not_found("They're no longer on the team.") }
 }
 
 pub fn check_plannable(day: Date, today: Date) {

@@ -1,12 +1,13 @@
 import server/access_test { Customer }
-import server/scenarios { anonymous }
+import server/scenarios { TestClient, anonymous }
 import server/two_worlds
 import ../share/days { march }
 import ./account { joined, signed_in }
+import ./covers { cover_for }
 import ./main { play }
 import ./people { invited }
-import ./team { set_order }
-import ./time_off
+import ./team { Engineer, engineer, set_order }
+import ./time_off { post_days }
 
 // This fails if a user can see or change what's another's, or use what's only for leads. It finds
 // each export by itself. What the team is meant to share is listed here.
@@ -15,9 +16,12 @@ test "each route keeps users apart" with scenarios {
   access_test.run(play, set_up_users, [
     :shared("/_calls/account/join"),
     :shared("/_calls/reset/*"),
+    :shared("/_calls/balances/*"),
     :shared("/_calls/orders/plan"),
     :shared("/_calls/team/members"),
     :shared("/_calls/time_off/upcoming"),
+    :shared("/_calls/covers/take_day"),
+    :shared_reply("/_calls/time_off/withdraw"),  // Its refusal says who has taken the day.
   ])
 }
 
@@ -27,13 +31,14 @@ test "each route keeps users apart" with scenarios {
 test "only leads can tell what a member's email address is" with scenarios {
   set_time_limit(5m)
   two_worlds.run(play, worlds => {
-    (admin, (bo, _)) = (signed_in("admin"), invited("bo"))
+    (admin, bo, cy) = (signed_in("admin"), engineer("bo"), engineer("cy"))
     _ = worlds.secretly_either(
       owner: admin,
-      outsiders: [bo, anonymous()],
+      outsiders: [bo.client, anonymous()],
       () => admin.post_call(Server.people.invite("Ann", "ann@example.com", :engineer)),
       () => admin.post_call(Server.people.invite("Ann", "amy@example.com", :engineer)),
     )
+    use_the_schedule(admin, bo, cy, 1)
   })
 }
 
@@ -46,15 +51,17 @@ const only_for_admins = """
 // This is called for each of two users, on one server. If the test can't make an export work, it
 // prints a line to add here, and a release waits for that.
 fn set_up_users(name: Str) -> Customer {
-  ((user, user_id), signed_out, admin) = (invited(name), joined("old-{name}"), signed_in("admin"))
+  (user, signed_out, admin) = (engineer(name), joined("old-{name}"), signed_in("admin"))
   expect signed_out.post("/_calls/sign_out", "").status() == 204
   ((lead, _), (leaver, leaver_id)) = (invited("lead-{name}", :lead), invited("left-{name}", :lead))
-  set_order(admin, 1, [user_id, leaver_id])
-  admin.send(Server.team.set_zone("UTC"))
-  user.send(Server.time_off.post(user_id, march(1), march(3), "Away"))
-  user.send(Server.time_off.cancel(user_id, march(3), march(3)))
+  use_the_schedule(
+    admin,
+    user,
+    engineer("mate-{name}"),
+    if name == access_test.names[0] { 1 } else { 21 },
+  )
   Customer {
-    people: [user],
+    people: [user.client],
     staff: [copy admin, copy lead],  // They may see every user's data.
     staff_only: [
       "/_calls/people/*", "/_calls/orders/set", "/_calls/team/set_zone", "/_calls/team/zones",
@@ -62,4 +69,14 @@ fn set_up_users(name: Str) -> Customer {
     refused: [(signed_out, "/_calls/team/viewer"), (lead, only_for_admins)],
     leavers: [(leaver, admin.new_call(Server.people.set_disabled(leaver_id, true)))],
   }
+}
+
+// Makes the calls whose arguments have to agree, which the tests above can't guess.
+fn use_the_schedule(lead: TestClient, user: Engineer, mate: Engineer, first_day: Int) {
+  lead.send(Server.team.set_zone("UTC"))
+  set_order(lead, first_day, [user.id, mate.id])
+  cover_for(user, mate, first_day + 1)
+  post_days(user, first_day + 2, last: first_day + 6, note: "Away")
+  user.client.send(Server.time_off.withdraw(user.id, march(first_day + 6)))
+  user.client.send(Server.time_off.cancel(user.id, march(first_day + 5), march(first_day + 5)))
 }

@@ -1,10 +1,18 @@
 // The longer tests that `State.rules` puts each change to.
 import time { Date }
 import ../share/rotation { Rotation }
+import ./schedule
+import ./state { State }
 
 // Orders are never edited or removed, and a new one starts today or later.
 pub fn only_adds_order(before: Rotation, after: Rotation, today: Date) -> Bool {
   if after == before { return true }
   newest = after.orders.last() else return false
   after.orders[..after.orders.size - 1] == before.orders and newest.starts >= today
+}
+
+pub fn is_taken(before: State, after: State, day: Date, user_id: Str) -> Bool {
+  schedule.is_open(before, day)
+    and schedule.is_free(before, user_id, day)
+    and schedule.on_call(after, day) == user_id
 }

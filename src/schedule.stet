@@ -1,5 +1,5 @@
 // Who is on call on a day, and who could be. None of this is saved, so it can't fall out of step
-// with the rotation and the days off that it's worked out from.
+// with the rotation, the covers and the days off that it's worked out from.
 import time { Date }
 import ./state { State }
 import ./team
@@ -8,7 +8,8 @@ import ./team
 pub fn on_call(db: State, day: Date) -> Text? {
   claim (result is not none) == (any order in db.rotation.orders { order.starts <= day })
 
-  db.rotation.turn(day)
+  owner_id = try db.rotation.turn(day)
+  db.covers.get(day)?.taker_id else owner_id
 }
 
 pub fn is_away(db: State, id: Str, day: Date) -> Bool {
@@ -18,4 +19,8 @@ pub fn is_away(db: State, id: Str, day: Date) -> Bool {
 // An open day is waiting for a teammate to take it.
 pub fn is_open(db: State, day: Date) -> Bool {
   on_call(db, day) is some(id) and is_away(db, id, day)
+}
+
+pub fn is_free(db: State, id: Str, day: Date) -> Bool {
+  db.rotation.order_on(day) is some(order) and order.people.has(id) and not is_away(db, id, day)
 }

@@ -20,12 +20,17 @@ pub type Note = Text where it.char_count() <= 140, "Keep the note to 140 charact
 
 pub data DayOff { note: Note }
 
+// The taker is on call in place of the owner, whose turn it is. If the day is passed on, only the
+// taker changes.
+pub data Cover { day: Date, owner_id: Text, taker_id: Text } where owner_id != taker_id
+
 // The whole team may see all of this. Email addresses are kept apart, with the accounts.
 pub type State {
   pub profiles: store.Table<Text, Profile> = store.Table(),  // by account id
   pub rotation: Rotation = Rotation {},
   pub zone: Text = "UTC",
   pub days_off: store.Table<(Date, Text), DayOff> = store.Table(),  // by day and account id
+  pub covers: store.Table<Date, Cover> = store.Table(),  // by day, so that no day has two
 }
 
 pub State is store.Tables
@@ -56,7 +61,7 @@ pub State is saved_state.Stored {
   // also shows that no mutation can break its rule.
   fn rules(before: State, after: State, edit tx: saved_state.Tx) {
     // A new field won't compile until it's listed here.
-    State { profiles, rotation, zone, days_off } = after
+    State { profiles, rotation, zone, days_off, covers } = after
     is_lead = tx.role >= Role.lead.rank()
     today = before.today(tx.now)
 
@@ -85,5 +90,23 @@ pub State is saved_state.Stored {
       days_off.all_changes(before.days_off, (key, _, _) => { is_lead or key.1 == tx.user_id })
     kept_own_days = tx.keeps_rule("only you or a lead can change your days off", only_own_days)
     proved require kept_own_days
+
+    only_taken = covers.all_changes(before.covers, (day, _, _) => {
+      day >= today and change_rules.is_taken(before, after, day, tx.user_id)
+    })
+
+    kept_takers = tx.keeps_rule(
+      "a day changes hands only when it's open and a free teammate takes it",
+      only_taken,
+    )
+    proved require kept_takers
+
+    right_owners = covers.all_changes(before.covers, (day, _, new_cover) => {
+      cover = new_cover else return true
+      cover.day == day and rotation.turn(day) == cover.owner_id
+    })
+
+    kept_owners = tx.keeps_rule("a cover is owed by the person whose turn it is", right_owners)
+    proved require kept_owners
   }
 }

@@ -3,11 +3,15 @@
 import ../share/days { march }
 import ../share/rotation { Order }
 
-// Ann, Bo and Cy have taken turns since March 1, so the 4th, the 7th and the 10th are Ann's.
+// Ann, Bo and Cy have taken turns since March 1, so the 4th, the 7th and the 10th are Ann's. She
+// has posted all three, and Bo has taken the 10th. Cy is away on the 7th.
 fn sample_state() -> State {
   var sample = State {}
   for id in ["lead", "ann", "bo", "cy"] { sample.profiles.insert(id, Profile { name: "Someone" }) }
   sample.rotation.orders.push(Order { starts: march(1), people: ["ann", "bo", "cy"] })
+  for day in [4, 7, 10] { give_day_off(edit sample, "ann", day) }
+  give_day_off(edit sample, "cy", 7)
+  force_cover(edit sample, 10, "ann", "bo")
   sample
 }
 
@@ -21,6 +25,14 @@ fn is_allowed(user_id: Str, make_edit: fn(edit State)) -> Bool {
   tx.broken_rule is none
 }
 
+fn give_day_off(edit db: State, id: Text, day: Int) {
+  db.days_off.put((march(day), id), DayOff { note: "" })
+}
+
+fn force_cover(edit db: State, day: Int, owner_id: Text, taker_id: Text) {
+  db.covers.put(march(day), Cover { day: march(day), owner_id, taker_id })
+}
+
 fn give_every_turn(edit db: State, id: Str, starts: Int) {
   db.rotation.orders.push(Order { starts: march(starts), people: [id] })
 }
@@ -30,7 +42,9 @@ test "only a lead changes someone else's profile" {
   expect not is_allowed("bo", db => db.profiles.put("ann", Profile { name: "Ann" }))
 }
 
-test "only a lead sets the order" {
+test "only a lead sets the order or the time zone" {
+  expect is_allowed("lead", db => { db.zone = "Asia/Tokyo" })
+  expect not is_allowed("ann", db => { db.zone = "Asia/Tokyo" })
   expect is_allowed("lead", db => give_every_turn(edit db, "bo", 20))
   expect not is_allowed("ann", db => give_every_turn(edit db, "bo", 20))
 }
@@ -40,4 +54,28 @@ test "a new order leaves the days that are over" {
   expect not is_allowed("lead", db => give_every_turn(edit db, "ann", 6))
   expect not is_allowed("lead", db => db.rotation.orders.clear())
   expect not is_allowed("lead", db => db.rotation.orders[0].people.swap(1, 2))
+}
+
+test "a new time zone doesn't bring back a day that's over" {
+  expect not is_allowed("lead", db => { db.zone = "America/Chicago" })
+}
+
+test "only you or a lead can change your days off" {
+  expect is_allowed(each("bo", "lead"), db => give_day_off(edit db, "bo", 8))
+  expect not is_allowed("cy", db => give_day_off(edit db, "bo", 8))
+  expect not is_allowed("cy", db => db.days_off.remove((march(7), "ann")))
+}
+
+test "a day changes hands only when it's open and a free teammate takes it" {
+  expect is_allowed("bo", db => force_cover(edit db, 7, "ann", "bo"))
+  expect not is_allowed(each("ann", "lead"), db => force_cover(edit db, 7, "ann", "bo"))
+  expect not is_allowed("cy", db => force_cover(edit db, 7, "ann", "cy"))   // Cy is away.
+  expect not is_allowed("cy", db => force_cover(edit db, 10, "ann", "cy"))  // Bo was first.
+  expect not is_allowed("bo", db => force_cover(edit db, 13, "ann", "bo"))  // It isn't open.
+  expect not is_allowed("bo", db => force_cover(edit db, 4, "ann", "bo"))   // It's over.
+  expect not is_allowed(each("ann", "bo", "lead"), db => db.covers.remove(march(10)))
+}
+
+test "a cover is owed by the person whose turn it is" {
+  expect not is_allowed("bo", db => force_cover(edit db, 7, "cy", "bo"))
 }

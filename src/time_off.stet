@@ -3,6 +3,7 @@ import calls
 import time { Date }
 import server/backend { Now, Tx, User }
 import ./access
+import ./covers
 import ./schedule
 import ./state { DayOff, State }
 import ./team { Teammate }
@@ -19,15 +20,22 @@ export mutation post(
   last: Date,
   note: Note,
 ) {
-  access.check_acts_for(tx, person_id)
-  if not team.is_on_team(db, person_id) { fail calls.not_found("They're no longer on the team.") }
+  access.check_acts_for(db, tx, person_id)
   set_days(edit db, person_id, checked_days(first, last, db.today(tx.now)), DayOff { note })
 }
 
 // A cover that's been agreed stays, since someone has planned around it.
 export mutation cancel(edit db: State, edit tx: Tx, person_id: Text, first: Date, last: Date) {
-  access.check_acts_for(tx, person_id)
+  access.check_acts_for(db, tx, person_id)
   set_days(edit db, person_id, checked_days(first, last, db.today(tx.now)), none)
+}
+
+// Closes one open day. Unlike `cancel`, this says so if someone has just taken it.
+export mutation withdraw(edit db: State, edit tx: Tx, person_id: Text, day: Date) {
+  access.check_acts_for(db, tx, person_id)
+  access.check_plannable(day, db.today(tx.now))
+  covers.check_still_open(db, day, person_id)
+  db.days_off.remove((day, person_id))
 }
 
 fn set_days(edit db: State, person_id: Text, days: [Date], day_off: DayOff?) {
@@ -61,6 +69,8 @@ fn checked_days(first: Date, last: Date, today: Date) -> List<Date> {
   first.through(last)
 }
 
+pub data CoveredDay { key day: Date, taker: Teammate }
+
 // One person's days off in a row. `open` lists those that they're still on call for.
 pub data Absence {
   person: Teammate,
@@ -68,6 +78,7 @@ pub data Absence {
   last: Date,
   note: Text,
   open: List<Date> = [],
+  covered: List<CoveredDay> = [],
   may_cancel: Bool,
 }
 
@@ -103,6 +114,10 @@ fn Absence.goes_on_to(self, day: Date, id: Str, note: Str) -> Bool {
 
 fn Absence.find_turns(edit self, db: State) {
   for day in @first.through(@last) {
-    if schedule.on_call(db, day) == @person.id { @open.push(day) }
+    if schedule.on_call(db, day) == @person.id {
+      @open.push(day)
+    } else if db.covers.get(day) is some(cover) and cover.owner_id == @person.id {
+      @covered.push(CoveredDay { day, taker: team.teammate(db, cover.taker_id) })
+    }
   }
 }

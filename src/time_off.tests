@@ -9,11 +9,12 @@ pub fn post_days(person: Engineer, first: Int, last: Int? = none, note: Note = "
   person.client.send(Server.time_off.post(person.id, march(first), march(last else first), note))
 }
 
-// Describes each absence as "ann 4-9 open 5,9".
-fn absences(viewer: Engineer) -> List<Text> {
+// Describes each absence as "ann 4-9 open 5 bo:9", if Bo covers the 9th.
+pub fn absences(viewer: Engineer) -> List<Text> {
   viewer.client.send(Server.time_off.upcoming()).map(absence => {
     open = absence.open.map(day => "{day.day}").join(",")
-    "{absence.person.name} {absence.first.day}-{absence.last.day} open {open}"
+    covered = absence.covered.map(it => " {it.taker.name}:{it.day.day}").join("")
+    "{absence.person.name} {absence.first.day}-{absence.last.day} open {open}{covered}"
   })
 }
 

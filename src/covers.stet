@@ -1,0 +1,62 @@
+// Taking an open day.
+import calls
+import time { Date }
+import server/backend { Tx }
+import ../share/words
+import ./access
+import ./account
+import ./schedule { is_free, is_open, on_call }
+import ./state { Cover, State }
+
+// `asker_id` is who the screen said was asking, so that nobody covers for the wrong person. Changes
+// are made one at a time, so the second of two takers finds that the day has changed hands.
+export mutation take_day(edit db: State, edit tx: Tx, day: Date, asker_id: Text) {
+  access.check_plannable(day, db.today(tx.now))
+  hand_over(edit db, day, asker_id, tx.user_id)
+}
+
+fn hand_over(edit db: State, day: Date, asker_id: Text, taker_id: Text) {
+  claim succeeds
+    == (on_call(old db, day) == asker_id
+      and is_open(old db, day)
+      and is_free(old db, taker_id, day))
+
+  // The day is then the taker's, and it's closed, so nobody else can take it.
+  claim if succeeds { on_call(db, day) == taker_id and not is_open(db, day) }
+  claim if succeeds { db.days_off.row((day, taker_id)) is none }
+  claim every other: Date { other == day or on_call(db, other) == on_call(old db, other) }
+
+  check_still_open(db, day, asker_id)
+  check_free(db, day, taker_id)
+  owner_id = db.rotation.turn(day) else panic("an open day is someone's turn")
+  if owner_id == taker_id {
+    db.covers.remove(day)  // They've taken back their own turn, so nobody owes for it.
+  } else {
+    db.covers.put(day, Cover { day, owner_id, taker_id })
+  }
+}
+
+// Says what has become of a day that someone's screen still shows as open.
+pub fn check_still_open(db: State, day: Date, asker_id: Str) {
+  holder_id = on_call(db, day) else fail calls.invalid("The rotation hasn't started by then.")
+  name = account.name_of(db, holder_id)
+  if holder_id != asker_id {
+    if db.covers.has(day) {
+      fail calls.invalid("{name} has already taken {words.day(day)}.")
+    }
+
+    fail calls.invalid("The schedule has changed, and {name} is now on call that day.")
+  }
+
+  if not is_open(db, day) { fail calls.invalid("{name} doesn't need that day covered.") }
+}
+
+fn check_free(db: State, day: Date, id: Str) {
+  if schedule.is_away(db, id, day) {
+    fail calls.invalid("You have that day off. Cancel that under Time off if you can work it.")
+  }
+
+  if not is_free(db, id, day) {
+    fail calls.forbidden("Only people who are in the rotation that day can take it.")
+  }
+}

@@ -1,0 +1,35 @@
+// Everyone's balance of favors. It's worked out from the covers each time, and never saved, so the
+// two can't disagree.
+import ../share/days
+import ./state { Cover }
+
+// What the brief says a balance is. It's negative for someone who owes.
+pub spec fn balance_by_the_brief(covers: [Cover], id: Text) -> Int {
+  covers.sum(cover => if cover.taker_id == id { days.points(cover.day) } else { 0 })
+    - covers.sum(cover => if cover.owner_id == id { days.points(cover.day) } else { 0 })
+}
+
+// The result has everyone in `people`, and anyone else that a cover names.
+pub fn balances(people: [Text], covers: [Cover]) -> Map<Text, Int> {
+  claim result.values().sum() == 0
+  claim every id: Text { (result.get(id) else 0) == balance_by_the_brief(covers, id) }
+
+  var totals = Map<Text, Int>()
+  for person in people {
+    invariant every _, total in totals { total == 0 }
+
+    totals[person] = 0
+  }
+
+  for done, cover in covers {
+    invariant every id: Text {
+      (totals.get(id) else 0) == balance_by_the_brief(covers[..done], id)
+    }
+
+    points = days.points(cover.day)
+    totals.get_or_insert(cover.taker_id, 0) += points
+    totals.get_or_insert(cover.owner_id, 0) -= points
+  }
+
+  totals
+}
