@@ -5,6 +5,7 @@ import ./account
 import ./account_mail
 import ./balances
 import ./covers
+import ./open_days
 import ./orders
 import ./people
 import ./reset
@@ -24,6 +25,7 @@ pub fn add(edit router: backend.Router) {
   account.add_routes(edit router)
   balances.add_routes(edit router)
   covers.add_routes(edit router)
+  open_days.add_routes(edit router)
   orders.add_routes(edit router)
   people.add_routes(edit router)
   reset.add_routes(edit router)

@@ -1,0 +1,38 @@
+// Whom to ask to take a day.
+import time { Date }
+import unicode
+import ./schedule { is_free }
+import ./state { State }
+import ./team { Teammate }
+
+// `is_back_to_back` means that they're on call the day before or the day after.
+pub data Suggestion { person: Teammate, balance: Int, is_back_to_back: Bool }
+
+pub fn for_day(db: State, day: Date, balances: Map<Text, Int>) -> List<Suggestion> {
+  claim every id: Text {
+    is_free(db, id, day) == (any row in result { row.person.id == id })
+  }
+
+  claim every row in result { row.balance == (balances.get(row.person.id) else 0) }
+  claim every i in 1..result.size { result[i - 1].balance <= result[i].balance }
+
+  // Nobody is suggested for a day that they have off.
+  claim every row in result { db.days_off.row((day, row.person.id)) is none }
+
+  order = db.rotation.order_on(day) else return []
+  free = order.people.filter(id => is_free(db, id, day))
+  var rows = free.map(id => suggestion(db, day, id, balances.get(id) else 0))
+
+  // Sorts are stable, so the first one settles the second's ties.
+  rows.sort_by(row => (row.is_back_to_back, unicode.lower(row.person.name)))
+  rows.sort_by(row => row.balance)
+  rows
+}
+
+fn suggestion(db: State, day: Date, id: Text, balance: Int) -> Suggestion {
+  claim result.person.id == id and result.balance == balance
+
+  is_back_to_back =
+    [-1, 1].any(step => day.plus_days(step) is some(near) and schedule.on_call(db, near) == id)
+  Suggestion { person: team.teammate(db, id), balance, is_back_to_back }
+}
