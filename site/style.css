@@ -3,6 +3,13 @@
 /* The build works out the page's colors from this one. `stet doc PAGE-PARTS.look` has the other settings, and the classes. */
 @palette { color: #4f46e5 }
 
+:root {
+  --open-tint: light-dark(#fff7e0, #3a2c0c);
+  --open-ink: light-dark(#92500a, #fbcb66);
+  --owes: light-dark(#be3455, #ff94a9);
+  --owed: light-dark(#0b7a55, #5fd6a9);
+}
+
 .sign-in { width: 100%; max-width: 24rem; margin-inline: auto }
 .signed-out { visibility: hidden }
 .sign-in-again { width: 26rem; border: 0; background: none; box-shadow: none }
@@ -30,3 +37,6 @@ fieldset[name=code] { display: contents }
 .face { flex: none; background: var(--tint); color: var(--ink) }
 .person { display: inline-flex; gap: .5rem; align-items: center; min-width: 0; color: inherit; text-decoration: none }
 .person .name { font-weight: 550; overflow-wrap: anywhere }
+.balance { font-weight: 650; font-variant-numeric: tabular-nums }
+.owes { color: var(--owes) }
+.owed { color: var(--owed) }

@@ -17,6 +17,7 @@ test "each route keeps users apart" with scenarios {
     :shared("/_calls/account/join"),
     :shared("/_calls/reset/*"),
     :shared("/_calls/balances/*"),
+    :shared("/_calls/calendar/*"),
     :shared("/_calls/open_days/list"),
     :shared("/_calls/orders/plan"),
     :shared("/_calls/team/members"),

@@ -52,7 +52,7 @@ test "everyone sees the current order from today, and the one that's planned" wi
     Crew { lead, ann, di, .. } = crew()
     set_order(lead, 4, [ann.id, di.id])
     scenarios.wait(24h)
-    tab = ann.client.open_tab("/")
+    tab = ann.client.open_tab("/rotation")
     expect tab.texts(css(".order h2")) == ["Current order", "From Thu, Mar 4"]
     expect tab.texts(css(".order .name")) == ["bo", "cy", "di", "ann", "ann", "di"]
     expect tab.texts(css(".turn")) == ["Tue, Mar 2", "Wed, Mar 3", "Thu, Mar 4", "Fri, Mar 5"]
@@ -63,7 +63,7 @@ test "everyone sees the current order from today, and the one that's planned" wi
 test "a lead sets the first order, which can't be empty" with test_tabs {
   play(() => {
     _ = (engineer("ann"), engineer("bo"))
-    tab = signed_in("admin").open_tab("/")
+    tab = signed_in("admin").open_tab("/rotation")
     tab.click("Set the order")
     tab.click("Save order")
     expect tab.is_visible("Put at least one person in the order.")
@@ -77,7 +77,7 @@ test "a lead sets the first order, which can't be empty" with test_tabs {
 
 test "the editor begins from the turns as they are, and a lead rearranges them" with test_tabs {
   play(() => {
-    tab = crew().lead.open_tab("/")
+    tab = crew().lead.open_tab("/rotation")
     tab.click("Set the order")
     expect tab.texts(css(".editor .name")) == ["bo", "cy", "di", "ann"]
     tab.type("Starts on", "2027-03-08")

@@ -4,6 +4,7 @@ import server/http
 import ./account
 import ./account_mail
 import ./balances
+import ./calendar
 import ./covers
 import ./open_days
 import ./orders
@@ -24,6 +25,7 @@ pub fn config() -> http.Config {
 pub fn add(edit router: backend.Router) {
   account.add_routes(edit router)
   balances.add_routes(edit router)
+  calendar.add_routes(edit router)
   covers.add_routes(edit router)
   open_days.add_routes(edit router)
   orders.add_routes(edit router)

@@ -36,7 +36,7 @@ pub fn set_order(lead: TestClient, starts: Int, people: List<Text>) {
 test "the day changes at midnight in the zone that a lead picks" with scenarios, test_tabs {
   play(() => {
     Crew { lead, ann, .. } = crew()
-    tab = lead.open_tab("/")
+    tab = lead.open_tab("/rotation")
     tab.type("Team time zone", "Asia/Tokyo")
     tab.click("Save time zone")
     expect tab.is_visible("Each day on call runs from midnight to midnight in Asia/Tokyo.")

@@ -37,13 +37,10 @@ pub view Shell(children: view()) in Layout {
     <header>
       <a class="brand" href="/"><Icon name={icons.bell_ring}/>"On-Call Favors"</a>
       <nav>
-        <a href="/" aria-current={if is_at("") { "page" }}>
-          <Icon name={icons.repeat}/>"Rotation"
-        </a>
+        <NavLink section=""><Icon name={icons.calendar_days}/>"Schedule"</NavLink>
+        <NavLink section="rotation"><Icon name={icons.repeat}/>"Rotation"</NavLink>
         if @viewer.is_lead {
-          <a href="/people" aria-current={if is_at("people") { "page" }}>
-            <Icon name={icons.users}/>"People"
-          </a>
+          <NavLink section="people"><Icon name={icons.users}/>"People"</NavLink>
         }
       </nav>
       <div class="row">
@@ -60,7 +57,13 @@ pub view Shell(children: view()) in Layout {
   <toasts.ToastList/>
 }
 
-fn is_at(section: Str) -> Bool { (router.segments().first() else "") == section }
+view NavLink(section: Str, children: view()) {
+  live is_current = (router.segments().first() else "") == section
+
+  <a href="/{section}" aria-current={if @is_current { "page" }}>
+    children()
+  </a>
+}
 
 // An input and its label. If what's typed is refused, Stet puts the reason after the label, inside
 // the div.

@@ -1,5 +1,6 @@
 // How a teammate is drawn. Each has the same color on every screen.
 import avatar { Avatar }
+import ../../share/words
 import ../../src/team { Teammate }
 
 pub view Face(person: Teammate) {
@@ -11,5 +12,11 @@ pub view Named(person: Teammate) {
     <Face person={person}/>
     <span class="name">{person.name}</span>
     if person.has_left { <span class="badge">"Left"</span> }
+  </span>
+}
+
+pub view Balance(points: Int) {
+  <span class="balance" class.owes={points < 0} class.owed={points > 0}>
+    {words.signed(points)}
   </span>
 }

@@ -10,7 +10,7 @@ import ./order_editor { OrderEditor }
 import ./person { Named }
 import ./zone_form { ZoneForm }
 
-view RotationScreen() at "/" in Shell {
+view RotationScreen() at "/rotation" in Shell {
   live viewer = await Server.team.viewer()
   live plan = await Server.orders.plan()
   live shown = @plan.rotation.current_and_planned(@viewer.today)

@@ -1,0 +1,59 @@
+// The three things that an engineer opens the app to find out.
+import ../../share/words
+import ../../src/calendar { Summary }
+import ./person { Balance, Face }
+
+pub view SummaryCards(summary: Summary, zone: Str) {
+  <div class="summary">
+    <OnCallNow summary={summary} zone={zone}/>
+    <div class="card my-next">
+      <h2>"Your next day"</h2>
+      if summary.my_next is some(next) {
+        <p class="figure">{words.day(next.date)}</p>
+        <p class="detail">
+          {words.how_soon(next.date, summary.today.date)}
+          if next.is_open {
+            ", unless someone takes it"
+          } else if next.covering_for is some(owner) {
+            ", covering for {owner.name}"
+          }
+        </p>
+      } else {
+        <p class="figure">"None"</p>
+        <p class="detail">"You aren't in the order"</p>
+      }
+    </div>
+    <div class="card my-balance">
+      <h2>"Your balance"</h2>
+      <p class="figure"><Balance points={summary.my_balance}/></p>
+      <p class="detail">{explain(summary.my_balance)}</p>
+    </div>
+  </div>
+}
+
+view OnCallNow(summary: Summary, zone: Str) {
+  <div class="card now">
+    if summary.today.on_call is some(person) { <Face person={person}/> }
+    <div class="who">
+      <h2>"On call today, {words.day(summary.today.date)}"</h2>
+      if summary.today.on_call is some(person) {
+        <p class="figure">{person.name}</p>
+        <p class="detail">
+          if summary.today.covering_for is some(owner) { "covering for {owner.name}, " }
+          "until midnight {zone.replace("_", " ")}"
+        </p>
+      } else {
+        <p class="figure">"The rotation hasn't started"</p>
+      }
+    </div>
+    if summary.tomorrow.on_call is some(next) {
+      <div class="tomorrow wide-only"><h2>"Tomorrow"</h2><p>{next.name}</p></div>
+    }
+  </div>
+}
+
+fn explain(balance: Int) -> Text {
+  if balance > 0 { return "The team owes you {words.points(balance)}" }
+  if balance < 0 { return "You owe the team {words.points(-balance)}" }
+  "You're all square"
+}

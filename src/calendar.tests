@@ -1,0 +1,64 @@
+import test_tabs { css }
+import server/scenarios { becomes_true, wait }
+import ./account { signed_in }
+import ./covers { cover_for }
+import ./main { play }
+import ./team { Crew, crew, engineer, set_order }
+import ./time_off { post_days }
+
+with scenarios
+
+test "the calendar lays covers and open days over the rotation" with test_tabs {
+  play(() => {
+    Crew { ann, bo, cy, .. } = crew()
+    cover_for(ann, bo, 6)
+    post_days(cy, 3)
+    tab = ann.client.open_tab("/")
+    expect tab.texts(css(".holder"))[..9].join(" ") == "ann bo cy di ann ann cy di ann"
+    expect tab.texts(css(".day.mine .date"))[..4] == ["Mar 1", "5", "6", "9"]
+    expect tab.texts(css(".day.weekend .date"))[..3] == ["6", "7", "13"]
+    expect tab.texts(css(".day.open .date")) == ["3"]
+    expect tab.texts(css(".remark")) == ["Needs cover", "for bo"]
+
+    tab.click("Later weeks")
+    expect tab.texts(css(".months")) == ["March – May 2027"]
+    expect tab.is_visible("Mon, Mar 29: ann") and tab.is_visible("Sun, May 2: cy")
+  })
+}
+
+test "the summary has today's person, and the viewer's own next day and balance" with test_tabs {
+  play(() => {
+    Crew { ann, bo, cy, .. } = crew()
+    cover_for(cy, ann, 1)
+    cover_for(cy, bo, 6)
+    tab = ann.client.open_tab("/")
+    expect tab.texts(css(".now p")) == ["cy", "covering for ann, until midnight UTC", "bo"]
+    expect tab.texts(css(".my-next p")) == ["Fri, Mar 5", "in 4 days"]
+    expect tab.texts(css(".my-balance p")) == ["−1", "You owe the team 1 point"]
+    expect cy.client.open_tab("/").texts(css(".my-balance p"))
+      == ["+3", "The team owes you 3 points"]
+  })
+}
+
+test "a screen that's left open moves on at midnight" with test_tabs {
+  play(() => {
+    Crew { ann, .. } = crew()
+    wait(14h + 58m)
+    tab = ann.client.open_tab("/")
+    expect tab.texts(css(".now .figure")) == ["ann"]
+    expect becomes_true(3m, () => tab.texts(css(".now .figure")) == ["bo"])
+    expect tab.texts(css("[aria-current=date] .date")) == ["2"]
+  })
+}
+
+test "a new team is told what to do, and then that its rotation is yet to start" with test_tabs {
+  play(() => {
+    (lead, ann) = (signed_in("admin"), engineer("ann"))
+    expect lead.open_tab("/").is_visible("Invite your engineers")
+    tab = ann.client.open_tab("/")
+    expect tab.has_text(css("main"), "as soon as a team lead sets the order")
+    set_order(lead, 3, [ann.id])
+    expect becomes_true(5s, () => tab.is_visible("The rotation hasn't started"))
+    expect tab.is_visible("Tue, Mar 2: nobody") and tab.is_visible("Wed, Mar 3: ann")
+  })
+}
