@@ -2,7 +2,10 @@
 import time { Date }
 import server/backend { Now, User }
 import ../share/days
+import ./access
+import ./account
 import ./ledger
+import ./open_days { OpenDay }
 import ./schedule
 import ./state { State }
 import ./team { Teammate }
@@ -27,6 +30,26 @@ const weeks_shown = 5
 export query weeks(_user: User, db: State, now: Now, ahead: WeeksAhead) -> List<Day> {
   first = days.plus(db.today(now).monday(), ahead * 7)
   first.through(days.plus(first, weeks_shown * 7 - 1)).map(date => day_on(db, date))
+}
+
+// `others_off` names those who have the day off, apart from the person on call.
+pub data DayDetail { day: Day, others_off: List<Text>, open: OpenDay?, may_post: Bool }
+
+export query detail(user: User, db: State, now: Now, date: Date) -> DayDetail {
+  (day, today) = (day_on(db, date), db.today(now))
+  holder_id = schedule.on_call(db, date)
+  is_plannable = today <= date <= days.last_plannable(today)
+  others_off = db.days_off.all().under(date).keys().filter(key => key.1 != holder_id)
+  DayDetail {
+    day,
+    others_off: others_off.map(key => account.name_of(db, key.1)),
+    open: if is_plannable and day.is_open {
+      open_days.describe(db, user, [date]).first()
+    } else {
+      none
+    },
+    may_post: is_plannable and holder_id is some(id) and access.acts_for(user.id, user.role, id),
+  }
 }
 
 pub data Summary { today: Day, tomorrow: Day, my_next: Day?, my_balance: Int, has_order: Bool }

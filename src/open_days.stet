@@ -19,7 +19,7 @@ pub data OpenDay {
 }
 
 // `total` also counts those beyond the limit that was asked for.
-pub data OpenDays { soonest: List<OpenDay>, total: Int }
+pub data OpenDays { soonest: List<OpenDay>, total: Size }
 
 export query list(user: User, db: State, now: Now, limit: Size) -> OpenDays {
   today = db.today(now)

@@ -1,5 +1,7 @@
-import server/scenarios
-import ./covers { cover_for }
+import test_tabs { css }
+import server/scenarios { becomes_true, wait }
+import ./balances { owing }
+import ./covers { cover_for, take_from }
 import ./main { play }
 import ./people
 import ./team { Crew, Engineer, crew }
@@ -49,7 +51,97 @@ test "a day that nobody took is no longer listed once it's over" {
     Crew { ann, .. } = crew()
     post_days(ann, 1, last: 9)
     expect ann.client.send(Server.open_days.list(1)).total == 3
-    scenarios.wait(15h)
+    wait(15h)
     expect suggested(ann) == ["5: cy, bo, di", "9: cy, bo, di"]
+  })
+}
+
+// ## Through the page
+
+test "an engineer posts a day, and a teammate sees it and takes it" with test_tabs {
+  play(() => {
+    Crew { ann, bo, cy, di, .. } = crew()
+    cover_for(ann, cy, 3)
+    (asker, taker) = (bo.client.open_tab("/"), di.client.open_tab("/"))
+    asker.click("Sat, Mar 6: bo")
+    asker.type("Note for the team (optional)", "Wedding")
+    asker.click("Post this day")
+
+    expect becomes_true(5s, () => taker.is_visible("bo needs cover: “Wedding”"))
+    expect taker.texts(css(".free .name")) == ["cy", "di", "ann"]
+    expect taker.texts(css(".free .standing")) == ["owes 1", "is even", "is owed 1"]
+    expect taker.texts(css(".worth")) == ["2 points"] and taker.is_visible("in 5 days")
+    wait(1s)
+    taker.click("Take this day, Sat, Mar 6")
+    taker.click("Take it")
+    expect taker.is_visible("Sat, Mar 6: di for bo") and taker.count(css(".open-day")) == 0
+    expect taker.texts(css(".my-balance .figure")) == ["+2"]
+    expect becomes_true(5s, () => asker.is_visible("on call, covering for bo"))
+  })
+}
+
+test "of two people who both press Take, the second is told who got it" with test_tabs {
+  play(() => {
+    Crew { ann, bo, cy, .. } = crew()
+    post_days(ann, 5)
+    tab = cy.client.open_tab("/")
+    tab.click("Take this day, Fri, Mar 5")
+    take_from(bo, ann, 5)
+    wait(each(0s, 5s))  // With the wait, the day leaves Cy's list while the question is up.
+    tab.click("Take it")
+    expect tab.has_text(css("body"), "bo has already taken Fri, Mar 5.")
+    expect owing(ann) == "ann -1, bo 1"
+  })
+}
+
+test "a day's points move once, whatever the network does" with test_tabs {
+  play(() => {
+    Crew { ann, bo, .. } = crew()
+    post_days(ann, 5)
+    tab = bo.client.open_tab("/")
+    tab.click("Take this day, Fri, Mar 5")
+    tab.set_network(each(:lost_request(1), :lost_reply(1), :repeat(5s)))
+    tab.click("Take it")
+    expect becomes_true(45s, () => tab.is_visible("Fri, Mar 5 is yours. You earned 1 point."))
+    wait(10s)
+    expect owing(ann) == "ann -1, bo 1"
+  })
+}
+
+test "people are offered only what they may do" with test_tabs {
+  play(() => {
+    Crew { lead, ann, cy, .. } = crew()
+    post_days(ann, 5, last: 6)
+    post_days(cy, 3)
+    wait(24h)
+    tab = ann.client.open_tab("/")
+    expect tab.is_visible("Take this day, Wed, Mar 3") and not tab.is_visible("Withdraw Wed, Mar 3")
+    expect not tab.is_visible("Take this day, Fri, Mar 5")
+    tab.click("Withdraw Fri, Mar 5")
+    expect tab.texts(css(".open-day h3")) == ["Wed, Mar 3"]
+    for square in ["Mon, Mar 1: ann", "Sat, Mar 6: bo"] {
+      tab.click(square)
+      expect tab.is_visible("on call") and tab.count(css("dialog form")) == 0
+      tab.click("Close")
+    }
+
+    office = lead.open_tab("/")
+    office.click("Sat, Mar 6: bo")
+    expect office.is_visible("Off that day: ann")
+    office.click("Post it for bo")
+    expect office.texts(css("dialog .free .name")) == ["di", "cy"]
+  })
+}
+
+test "a long list starts with the soonest days, and says when nobody is free" with test_tabs {
+  play(() => {
+    Crew { ann, bo, cy, di, .. } = crew()
+    post_days(ann, 1, last: 25)
+    for other in [bo, cy, di] { post_days(other, 1) }
+    tab = ann.client.open_tab("/")
+    expect tab.is_visible("Nobody in the rotation is free, so ann stays on call.")
+    expect tab.count(css(".open-day")) == 5
+    tab.click("Show all 7")
+    expect tab.count(css(".open-day")) == 7
   })
 }

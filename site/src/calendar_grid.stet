@@ -7,7 +7,7 @@ import ../../src/calendar { Day, WeeksAhead }
 import ../../src/team { Teammate, Viewer }
 import ./person { Face }
 
-pub view CalendarGrid(days: [Day], viewer: Viewer, edit week: WeeksAhead) {
+pub view CalendarGrid(days: [Day], viewer: Viewer, edit week: WeeksAhead, on.pick: Date) {
   fn move_by(count: Int) { @week = WeeksAhead.of(@week + count) else @week }
 
   <section class="stack" aria-label="Calendar">
@@ -28,7 +28,9 @@ pub view CalendarGrid(days: [Day], viewer: Viewer, edit week: WeeksAhead) {
           if i >= 5 { <b>" ×2"</b> }
         </div>
       }
-      for day in days { <Square day={day} viewer={viewer}/> }
+      for day in days {
+        <Square day={day} viewer={viewer} on.click={on.pick(day.date)}/>
+      }
     </div>
     <p class="row legend">
       <span class="swatch mine">"Your day"</span>

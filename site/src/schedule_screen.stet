@@ -1,25 +1,60 @@
 // The first screen: who is on call, and which days need someone.
+import time { Date }
 import ../../src/calendar { WeeksAhead }
+import ../../src/open_days { OpenDays }
 import ../../src/team
 import ./calendar_grid { CalendarGrid }
+import ./day_dialog { DayDialog }
 import ./layout { Shell }
+import ./open_day { OpenDayCard }
 import ./summary_cards { SummaryCards }
+import ./take_dialog { TakeDialog }
 
-view ScheduleScreen(edit week: WeeksAhead = 0) at "/" in Shell {
+const open_days_at_first = 5
+
+view ScheduleScreen(
+  edit week: WeeksAhead = 0,
+  edit limit: Size = open_days_at_first,
+) at "/" in Shell {
   live viewer = await Server.team.viewer()
   live summary = await Server.calendar.summary()
   live days = await Server.calendar.weeks(@week)
+  live open = await Server.open_days.list(@limit)
+  var picked: Date? = none
 
   <title>"Schedule · On-Call Favors"</title>
   <h1 class="sr-only">"Schedule"</h1>
   if @summary.has_order {
     <SummaryCards summary={@summary} zone={@viewer.zone}/>
     <div class="board">
-      <CalendarGrid days={@days} viewer={@viewer} week={edit @week}/>
+      <CalendarGrid days={@days} viewer={@viewer} week={edit @week} on.pick={@picked = value}/>
+      <OpenDayList open={@open} today={@viewer.today} on.more={@limit = @open.total}/>
     </div>
+    if @picked is some(date) {
+      <DayDialog date={date} me={@viewer.me} on.close={@picked = none}/>
+    }
+    <TakeDialog/>
   } else {
     <FirstSteps is_lead={@viewer.is_lead}/>
   }
+}
+
+view OpenDayList(open: OpenDays, today: Date, on.more) {
+  <section class="stack open-days" aria-label="Open days">
+    <hgroup>
+      <h2>
+        "Open days " if open.total > 0 { <span class="badge warning">"{open.total}"</span> }
+      </h2>
+      <p>"Each lists who is free, starting with whoever owes the most."</p>
+    </hgroup>
+    if open.total == 0 {
+      <p class="empty">"Nobody needs cover. To get a day off, pick it on the calendar."</p>
+    }
+    for day in open.soonest { <OpenDayCard open={day} today={today}/> }
+    if open.total > open.soonest.size {
+      <button on.click={on.more()}>"Show all {open.total}"</button>
+    }
+  </section>
 }
 
 view FirstSteps(is_lead: Bool) {
