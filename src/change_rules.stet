@@ -16,3 +16,19 @@ pub fn is_taken(before: State, after: State, day: Date, user_id: Str) -> Bool {
     and schedule.is_free(before, user_id, day)
     and schedule.on_call(after, day) == user_id
 }
+
+pub fn is_needless_cover_removed(before: State, after: State, day: Date) -> Bool {
+  not after.covers.has(day) and before.covers.get(day)?.owner_id != after.rotation.turn(day)
+}
+
+pub fn covers_match_turns(db: State, today: Date) -> Bool {
+  claim result == every day: Date {
+    if day >= today and db.covers.row(day) is some(cover) {
+      db.rotation.turn(day) == cover.owner_id
+    }
+  }
+
+  db.covers.all().keys().all(day => {
+    day < today or db.covers.get(day)?.owner_id == db.rotation.turn(day)
+  })
+}

@@ -1,5 +1,6 @@
 // Reading and setting the order in which people take their turns.
 import calls { Seen }
+import time { Date }
 import server/backend { Staff, Tx, User }
 import ../share/rotation { Order, Rotation }
 import ./access
@@ -13,15 +14,65 @@ export query plan(_user: User, db: State) -> Plan {
   Plan { rotation: db.rotation, people: db.profiles.all().keys().map(id => team.teammate(db, id)) }
 }
 
-// `order_count` is how many orders the lead saw, so they can't replace another lead's unread.
-export mutation set(_: Staff, edit db: State, edit tx: Tx, order: Order, order_count: Seen<Int>) {
+// The lead passes how many orders they saw, and the days whose covers they agreed to cancel. So
+// they can't replace another lead's order unread, or cancel a cover that was taken a moment ago.
+export mutation set(
+  _: Staff,
+  edit db: State,
+  edit tx: Tx,
+  order: Order,
+  order_count: Seen<Int>,
+  canceling: List<Date>,
+) {
   order_count.check_unchanged(
     db.rotation.orders.size,
     message: "Another lead has just changed the order. Look at theirs before you save yours.",
   )
-  access.check_plannable(order.starts, db.today(tx.now))
+  today = db.today(tx.now)
+  access.check_plannable(order.starts, today)
   check_people(db, order)
   db.rotation.orders.push(order)
+
+  needless = needless_covers(db, today)
+  if needless.has(today) {
+    fail calls.invalid("That would cancel today's cover, which has begun. Start tomorrow instead.")
+  }
+
+  if needless != canceling {
+    fail calls.invalid(
+      "The covers have just changed. Check which ones this cancels, and save again."
+    )
+  }
+
+  remove_covers(edit db, needless)
+}
+
+fn remove_covers(edit db: State, days: [Date]) {
+  for done, day in days {
+    invariant every other: Date {
+      if days[..done].has(other) {
+        db.covers.row(other) is none
+      } else {
+        identical(db.covers.row(other), (old db).covers.row(other))
+      }
+    }
+
+    db.covers.remove(day)
+  }
+}
+
+// A cover is no longer a favor to its owner once the day isn't their turn.
+fn needless_covers(db: State, today: Date) -> List<Date> {
+  claim every day: Date {
+    result.has(day)
+      == (day >= today
+        and db.covers.row(day) is some(cover)
+        and db.rotation.turn(day) != cover.owner_id)
+  }
+
+  db.covers.all().keys().filter(day => {
+    day >= today and db.covers.get(day)?.owner_id != db.rotation.turn(day)
+  })
 }
 
 fn check_people(db: State, order: Order) {

@@ -2,6 +2,8 @@ import test_tabs { css }
 import server/scenarios { anonymous }
 import ../share/days { march }
 import ./account { signed_in }
+import ./balances { owing }
+import ./covers { cover_for }
 import ./main { play }
 import ./people
 import ./team { Crew, crew, engineer, set_order }
@@ -32,8 +34,32 @@ test "a lead can't replace an order that they haven't seen" {
   play(() => {
     Crew { lead, ann, .. } = crew()
     order = Order { starts: march(2), people: [ann.id] }
-    expect lead.send(Server.orders.set(order, Seen.of(0))) fails e
+    expect lead.send(Server.orders.set(order, Seen.of(0), [])) fails e
       and e.message.contains("Another lead has just changed the order")
+  })
+}
+
+test "a new order cancels just the covers whose turns it moves, and their points go back" {
+  play(() => {
+    Crew { lead, ann, bo, cy, di } = crew()
+    cover_for(cy, ann, 5)
+    cover_for(di, bo, 6)
+    expect set_order(lead, 5, [ann.id, cy.id]) fails e
+      and e.message.contains("covers have just changed")
+    expect owing(ann) == "bo -2, ann -1, cy 1, di 2"
+    set_order(lead, 5, [ann.id, cy.id], canceling: [6])
+    expect owing(ann) == "ann -1, cy 1"
+  })
+}
+
+test "a new order can't take away a cover that has begun or is over" {
+  play(() => {
+    Crew { lead, ann, cy, .. } = crew()
+    cover_for(cy, ann, 1)
+    expect set_order(lead, 1, [cy.id], canceling: [1]) fails e and e.message.contains("has begun")
+    scenarios.wait(24h)
+    set_order(lead, 2, [cy.id])
+    expect owing(ann) == "ann -1, cy 1"
   })
 }
 
@@ -89,5 +115,23 @@ test "the editor begins from the turns as they are, and a lead rearranges them" 
     expect tab.texts(css(".first-turn")) == ["Mon, Mar 8", "Tue, Mar 9", "Wed, Mar 10"]
     tab.click("Save order")
     expect tab.texts(css(".order:last-child .name")) == ["ann", "di", "cy"]
+  })
+}
+
+test "a lead is shown the covers that an order would cancel, and asked first" with test_tabs {
+  play(() => {
+    Crew { lead, ann, bo, cy, di } = crew()
+    cover_for(ann, bo, 2)
+    cover_for(di, cy, 7)
+    cover_for(bo, di, 8)
+    tab = lead.open_tab("/rotation")
+    tab.click("Set the order")
+    expect tab.count(css(".canceled")) == 0
+    tab.click("Remove ann")
+    expect tab.texts(css(".canceled li"))
+      == ["Sun, Mar 7: di for cy (2 points)", "Mon, Mar 8: bo for di (1 point)"]
+    tab.click("Save order")
+    tab.click("Save and cancel 2 covers")
+    expect owing(ann) == "bo -1, ann 1"
   })
 }

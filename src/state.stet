@@ -92,11 +92,12 @@ pub State is saved_state.Stored {
     proved require kept_own_days
 
     only_taken = covers.all_changes(before.covers, (day, _, _) => {
-      day >= today and change_rules.is_taken(before, after, day, tx.user_id)
+      (day >= today and change_rules.is_taken(before, after, day, tx.user_id))
+        or (day > today and is_lead and change_rules.is_needless_cover_removed(before, after, day))
     })
 
     kept_takers = tx.keeps_rule(
-      "a day changes hands only when it's open and a free teammate takes it",
+      "a cover changes only if a free teammate takes the open day, or its turn moves",
       only_taken,
     )
     proved require kept_takers
@@ -108,5 +109,11 @@ pub State is saved_state.Stored {
 
     kept_owners = tx.keeps_rule("a cover is owed by the person whose turn it is", right_owners)
     proved require kept_owners
+
+    kept_no_strays = tx.keeps_rule(
+      "a new order leaves no cover on a turn that has moved",
+      rotation == before.rotation or change_rules.covers_match_turns(after, today),
+    )
+    proved require kept_no_strays
   }
 }

@@ -66,7 +66,7 @@ test "only you or a lead can change your days off" {
   expect not is_allowed("cy", db => db.days_off.remove((march(7), "ann")))
 }
 
-test "a day changes hands only when it's open and a free teammate takes it" {
+test "a cover changes only if a free teammate takes the open day" {
   expect is_allowed("bo", db => force_cover(edit db, 7, "ann", "bo"))
   expect not is_allowed(each("ann", "lead"), db => force_cover(edit db, 7, "ann", "bo"))
   expect not is_allowed("cy", db => force_cover(edit db, 7, "ann", "cy"))   // Cy is away.
@@ -78,4 +78,12 @@ test "a day changes hands only when it's open and a free teammate takes it" {
 
 test "a cover is owed by the person whose turn it is" {
   expect not is_allowed("bo", db => force_cover(edit db, 7, "cy", "bo"))
+}
+
+test "a new order leaves no cover on a turn that has moved" {
+  expect not is_allowed("lead", db => give_every_turn(edit db, "cy", 8))
+  expect is_allowed("lead", db => {
+    give_every_turn(edit db, "cy", 8)
+    db.covers.remove(march(10))
+  })
 }

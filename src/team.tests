@@ -28,9 +28,15 @@ pub fn crew() -> Crew {
   Crew { lead, ann, bo, cy, di }
 }
 
-pub fn set_order(lead: TestClient, starts: Int, people: List<Text>) {
+pub fn set_order(lead: TestClient, starts: Int, people: List<Text>, canceling: [Int] = []) {
   order_count: Int = lead.send(Server.orders.plan()).rotation.orders.size
-  lead.send(Server.orders.set(Order { starts: march(starts), people }, Seen.of(order_count)))
+  lead.send(
+    Server.orders.set(
+      Order { starts: march(starts), people },
+      Seen.of(order_count),
+      canceling.map(march),
+    )
+  )
 }
 
 test "the day changes at midnight in the zone that a lead picks" with scenarios, test_tabs {

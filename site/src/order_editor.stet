@@ -3,15 +3,17 @@ import calls
 import icons { Icon }
 import time { Date }
 import extra/sortable { Sortable }
+import widgets/dialog
 import widgets/toasts
 import ../../share/days
 import ../../share/rotation { Order }
 import ../../share/words
+import ../../src/balances { Favor }
 import ../../src/orders { Plan }
 import ../../src/team { Teammate }
 import ./person { Named }
 
-pub view OrderEditor(plan: Plan, today: Date, on.close) {
+pub view OrderEditor(plan: Plan, favors: [Favor], today: Date, on.close) {
   var starts: Date? = if plan.rotation.turn(today) is none { today } else { days.plus(today, 1) }
 
   // Until the lead moves someone, the list follows the date, so that every turn stays where it is.
@@ -19,16 +21,20 @@ pub view OrderEditor(plan: Plan, today: Date, on.close) {
   live ids = @arranged else plan.rotation.lineup_from(@starts else today)
   live available = plan.people.filter(person => not person.has_left)
   live lineup = @ids.filter_map(id => @available.first_where(person => person.id == id))
+  live proposal = propose(@starts, @lineup)
+  live canceled = @proposal.map(order => canceled_by(order, favors)) else []
   live decision = calls.deciding_on(Int(plan.rotation.orders.size))
 
   action save() {
     skip if running
 
-    first_day = @starts else fail calls.invalid("Choose the day that the order starts.")
     if @lineup.is_empty() { fail calls.invalid("Put at least one person in the order.") }
-    order = Order { starts: first_day, people: @lineup.map(person => person.id) }
-    await Server.orders.set(order, @decision.seen)
-    toasts.show("The new order starts on {words.day(first_day)}.", kind: :success)
+    order = @proposal else fail calls.invalid("Choose the day that the order starts.")
+    canceling = @canceled.map(favor => favor.day)
+    if canceling.size > 0 and not await confirm_canceling(canceling.size) { return }
+
+    await Server.orders.set(order, @decision.seen, canceling)
+    toasts.show("The new order starts on {words.day(order.starts)}.", kind: :success)
     await on.close()
   }
 
@@ -47,11 +53,49 @@ pub view OrderEditor(plan: Plan, today: Date, on.close) {
         </button>
       }
     </div>
+    if not @canceled.is_empty() { <Canceled favors={@canceled}/> }
     <footer>
       <button type="button" on.click={on.close()}>"Cancel"</button>
       <button class="primary">"Save order"</button>
     </footer>
   </form>
+}
+
+fn propose(starts: Date?, lineup: [Teammate]) -> Order? {
+  if lineup.is_empty() { return none }
+  Order { starts: try starts, people: lineup.map(person => person.id) }
+}
+
+fn canceled_by(order: Order, favors: [Favor]) -> List<Favor> {
+  moved = favors.filter(it => it.day >= order.starts and order.turn(it.day) != it.owner.id)
+  moved.sorted_by(favor => favor.day)
+}
+
+fn confirm_canceling(count: Int) -> Bool {
+  covers = count.with_noun("cover", "covers")
+  await dialog.confirm(
+    "This order cancels {covers}",
+    detail: "The points go back, and the people involved are told.",
+    accept: "Save and cancel {covers}",
+    decline: "Keep editing",
+    is_destructive: true,
+  )
+}
+
+view Canceled(favors: [Favor]) {
+  <div class="alert warning canceled">
+    <div>
+      <p>"These turns would move to someone else, which cancels their covers:"</p>
+      <ul>
+        for favor in favors {
+          <li>
+            "{words.day(favor.day)}: {favor.taker.name} for {favor.owner.name} "
+            "({words.points(favor.points)})"
+          </li>
+        }
+      </ul>
+    </div>
+  </div>
 }
 
 view Lineup(lineup: [Teammate], starts: Date?, on.arrange: List<Text>) {

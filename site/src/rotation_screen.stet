@@ -3,6 +3,7 @@ import time { Date }
 import ../../share/days
 import ../../share/rotation { Order }
 import ../../share/words
+import ../../src/balances
 import ../../src/orders
 import ../../src/team { Teammate }
 import ./layout { Shell }
@@ -13,6 +14,7 @@ import ./zone_form { ZoneForm }
 view RotationScreen() at "/rotation" in Shell {
   live viewer = await Server.team.viewer()
   live plan = await Server.orders.plan()
+  live favors = await Server.balances.favors()
   live shown = @plan.rotation.current_and_planned(@viewer.today)
   var is_editing = false
 
@@ -29,7 +31,12 @@ view RotationScreen() at "/rotation" in Shell {
   if @shown.is_empty() and not @is_editing { <p class="empty">"No order has been set yet."</p> }
   <div class="orders">
     if @is_editing {
-      <OrderEditor plan={@plan} today={@viewer.today} on.close={@is_editing = false}/>
+      <OrderEditor
+        plan={@plan}
+        favors={@favors}
+        today={@viewer.today}
+        on.close={@is_editing = false}
+      />
     }
     for i, order in @shown key order.starts {
       <article class="card stack order">
