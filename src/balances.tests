@@ -1,3 +1,4 @@
+import test_tabs { css }
 import server/scenarios
 import ./covers { cover_for }
 import ./main { play }
@@ -42,5 +43,33 @@ test "someone who has left is listed only while they have a balance" {
     for leaver in [bo, cy] { lead.send(Server.people.set_disabled(leaver.id, true)) }
     names = lead.send(Server.balances.standings()).map(it => it.person.name)
     expect names == ["bo", "Admin", "di", "ann"]
+  })
+}
+
+test "the screen shows each balance with its bar, and each cover" with test_tabs {
+  play(() => {
+    Crew { ann, bo, cy, di, .. } = crew()
+    tab = ann.client.open_tab("/balances")
+    expect tab.is_visible("Nobody has covered for anyone yet.")
+    cover_for(di, ann, 1)
+    cover_for(di, bo, 6)
+    cover_for(di, cy, 7)
+    cover_for(cy, bo, 10)
+    tab.reload()
+
+    expect tab.texts(css(".standings .name")) == ["bo", "ann", "cy", "Admin", "di"]
+    expect tab.texts(css(".standings .balance")) == ["−3", "−1", "−1", "0", "+5"]
+    expect tab.texts(css(".standings td:nth-child(4)")) == ["0", "0", "1", "0", "3"]
+    expect tab.texts(css(".standings td:nth-child(5)")) == ["2", "1", "1", "0", "0"]
+    expect tab.count(css("[aria-label='owes 3'] .owes[style*='30%']")) == 1
+    expect tab.count(css("[aria-label='is owed 5'] .owed[style*='50%']")) == 1
+    expect tab.is_visible("5 points owing and 5 owed, so the team adds up to 0.")
+
+    expect tab.texts(css(".favors td")).chunks(4).list().map(cells => cells.join("|")) == [
+      "Wed, Mar 10, 2027 Upcoming|cy|bo|1",
+      "Sun, Mar 7, 2027 Upcoming|di|cy|2",
+      "Sat, Mar 6, 2027 Upcoming|di|bo|2",
+      "Mon, Mar 1, 2027|di|ann|1",
+    ]
   })
 }

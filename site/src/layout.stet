@@ -38,6 +38,7 @@ pub view Shell(children: view()) in Layout {
       <a class="brand" href="/"><Icon name={icons.bell_ring}/>"On-Call Favors"</a>
       <nav>
         <NavLink section=""><Icon name={icons.calendar_days}/>"Schedule"</NavLink>
+        <NavLink section="balances"><Icon name={icons.scale}/>"Balances"</NavLink>
         <NavLink section="rotation"><Icon name={icons.repeat}/>"Rotation"</NavLink>
         if @viewer.is_lead {
           <NavLink section="people"><Icon name={icons.users}/>"People"</NavLink>
