@@ -52,16 +52,18 @@ export query detail(user: User, db: State, now: Now, date: Date) -> DayDetail {
   }
 }
 
+export query days_on_call(_user: User, db: State, now: Now, person_id: Text) -> List<Date> {
+  schedule.days_ahead(db, person_id, db.today(now))
+}
+
 pub data Summary { today: Day, tomorrow: Day, my_next: Day?, my_balance: Int, has_order: Bool }
 
 export query summary(user: User, db: State, now: Now) -> Summary {
   today = db.today(now)
-  year = today.through(days.last_plannable(today))
-  my_next = year.first_where(date => schedule.on_call(db, date) == user.id)
   Summary {
     today: day_on(db, today),
     tomorrow: day_on(db, days.plus(today, 1)),
-    my_next: my_next.map(date => day_on(db, date)),
+    my_next: schedule.days_ahead(db, user.id, today).first().map(date => day_on(db, date)),
     my_balance: ledger.balances([], db.covers.all().values()).get(user.id) else 0,
     has_order: not db.rotation.orders.is_empty(),
   }

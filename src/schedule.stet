@@ -1,6 +1,7 @@
 // Who is on call on a day, and who could be. None of this is saved, so it can't fall out of step
 // with the rotation, the covers and the days off that it's worked out from.
 import time { Date }
+import ../share/days
 import ./state { State }
 import ./team
 
@@ -10,6 +11,11 @@ pub fn on_call(db: State, day: Date) -> Text? {
 
   owner_id = try db.rotation.turn(day)
   db.covers.get(day)?.taker_id else owner_id
+}
+
+// The days that someone is on call in the coming year.
+pub fn days_ahead(db: State, id: Str, today: Date) -> List<Date> {
+  today.through(days.last_plannable(today)).filter(day => on_call(db, day) == id)
 }
 
 pub fn is_away(db: State, id: Str, day: Date) -> Bool {

@@ -1,5 +1,7 @@
+import test_tabs { css }
 import server/scenarios
 import ../share/days { march }
+import ./covers { cover_for, take_from }
 import ./main { play }
 import ./team { Crew, Engineer, crew, set_order }
 
@@ -65,5 +67,51 @@ test "only you or a lead can change your days off" {
     expect bo.client.send(canceling) fails e and e.kind is :forbidden
     lead.send(canceling)
     expect absences(ann).is_empty()
+  })
+}
+
+// ## Through the page
+
+test "an engineer sees what a trip would cost, posts it, and cancels it" with test_tabs {
+  play(() => {
+    Crew { ann, bo, cy, .. } = crew()
+    cover_for(ann, bo, 6)
+    tab = ann.client.open_tab("/time-off")
+    tab.type("First day", "2027-03-04")
+    expect tab.is_visible("No days on call fall in that time, so it costs nothing.")
+    tab.type("First day", "2027-03-05")
+    tab.type("Last day (if more than one)", "2027-03-09")
+    expect tab.texts(css(".cost"))
+      == ["This posts Fri, Mar 5; Sat, Mar 6; Tue, Mar 9. It costs 4 points once taken."]
+    tab.type("Note for the team (optional)", "Skiing")
+    tab.click("Post")
+    expect tab.value("First day") == "" and tab.is_visible("Skiing")
+
+    take_from(cy, ann, 9)
+    tab.reload()
+    expect tab.texts(css(".when")) == ["ann · Fri, Mar 5 – Tue, Mar 9", "bo · Sat, Mar 6"]
+    expect tab.texts(css(".absence:first-child .badge"))
+      == ["Fri, Mar 5 needs cover", "Sat, Mar 6 needs cover", "cy has Tue, Mar 9"]
+    expect not tab.is_visible("Cancel bo, Sat, Mar 6")
+
+    tab.click("Cancel ann, Fri, Mar 5 – Tue, Mar 9")
+    tab.click("Cancel time off")
+    tab.click("Schedule")
+    expect tab.is_visible("Fri, Mar 5: ann") and tab.is_visible("Tue, Mar 9: cy for ann")
+  })
+}
+
+test "a lead posts for someone who is ill, after a mistake that's explained" with test_tabs {
+  play(() => {
+    tab = crew().lead.open_tab("/time-off")
+    expect tab.is_visible("Nobody has any days off coming up.")
+    tab.type("Who", "cy")
+    tab.type("First day", "2027-03-03")
+    tab.type("Last day (if more than one)", "2027-03-02")
+    tab.click("Post")
+    expect tab.is_visible("The last day can't come before the first.")
+    tab.type("Last day (if more than one)", "")
+    tab.click("Post")
+    expect tab.texts(css(".when")) == ["cy · Wed, Mar 3"]
   })
 }

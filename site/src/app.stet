@@ -10,6 +10,7 @@ import ./reset_screens
 import ./rotation_screen
 import ./schedule_screen
 import ./sign_in { SignInForm }
+import ./time_off_screen
 
 // The page's settings, which an ordinary app leaves as they are.
 const config = site.Config {}

@@ -37,11 +37,12 @@ pub view Shell(children: view()) in Layout {
     <header>
       <a class="brand" href="/"><Icon name={icons.bell_ring}/>"On-Call Favors"</a>
       <nav>
-        <NavLink section=""><Icon name={icons.calendar_days}/>"Schedule"</NavLink>
-        <NavLink section="balances"><Icon name={icons.scale}/>"Balances"</NavLink>
-        <NavLink section="rotation"><Icon name={icons.repeat}/>"Rotation"</NavLink>
+        <NavLink to="/"><Icon name={icons.calendar_days}/>"Schedule"</NavLink>
+        <NavLink to="/time-off"><Icon name={icons.tree_palm}/>"Time off"</NavLink>
+        <NavLink to="/balances"><Icon name={icons.scale}/>"Balances"</NavLink>
+        <NavLink to="/rotation"><Icon name={icons.repeat}/>"Rotation"</NavLink>
         if @viewer.is_lead {
-          <NavLink section="people"><Icon name={icons.users}/>"People"</NavLink>
+          <NavLink to="/people"><Icon name={icons.users}/>"People"</NavLink>
         }
       </nav>
       <div class="row">
@@ -58,10 +59,11 @@ pub view Shell(children: view()) in Layout {
   <toasts.ToastList/>
 }
 
-view NavLink(section: Str, children: view()) {
-  live is_current = (router.segments().first() else "") == section
+view NavLink(to: Href, children: view()) {
+  live section = router.segments().first() else ""
+  live is_current = "{to}".strip_prefix("/") == @section
 
-  <a href="/{section}" aria-current={if @is_current { "page" }}>
+  <a href={to} aria-current={if @is_current { "page" }}>
     children()
   </a>
 }
