@@ -18,6 +18,7 @@ test "each route keeps users apart" with scenarios {
     :shared("/_calls/reset/*"),
     :shared("/_calls/balances/*"),
     :shared("/_calls/calendar/*"),
+    :shared("/_calls/history/newest"),
     :shared("/_calls/open_days/list"),
     :shared("/_calls/orders/plan"),
     :shared("/_calls/team/members"),

@@ -5,6 +5,7 @@ import server/backend { Tx }
 import ../share/words
 import ./access
 import ./account
+import ./history
 import ./schedule { is_free, is_open, on_call }
 import ./state { Cover, State }
 
@@ -13,6 +14,7 @@ import ./state { Cover, State }
 export mutation take_day(edit db: State, edit tx: Tx, day: Date, asker_id: Text) {
   access.check_plannable(day, db.today(tx.now))
   hand_over(edit db, day, asker_id, tx.user_id)
+  history.record(edit db, edit tx, :took(day, asker_id))
 }
 
 fn hand_over(edit db: State, day: Date, asker_id: Text, taker_id: Text) {

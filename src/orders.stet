@@ -4,6 +4,7 @@ import time { Date }
 import server/backend { Staff, Tx, User }
 import ../share/rotation { Order, Rotation }
 import ./access
+import ./history
 import ./state { State }
 import ./team { Teammate }
 
@@ -44,10 +45,11 @@ export mutation set(
     )
   }
 
-  remove_covers(edit db, needless)
+  history.record(edit db, edit tx, :set_order(order))
+  cancel_covers(edit db, edit tx, needless)
 }
 
-fn remove_covers(edit db: State, days: [Date]) {
+fn cancel_covers(edit db: State, edit tx: Tx, days: [Date]) {
   for done, day in days {
     invariant every other: Date {
       if days[..done].has(other) {
@@ -55,6 +57,10 @@ fn remove_covers(edit db: State, days: [Date]) {
       } else {
         identical(db.covers.row(other), (old db).covers.row(other))
       }
+    }
+
+    if db.covers.get(day) is some(cover) {
+      history.record(edit db, edit tx, :canceled_cover(cover))
     }
 
     db.covers.remove(day)

@@ -6,6 +6,7 @@ import ./account_mail
 import ./balances
 import ./calendar
 import ./covers
+import ./history
 import ./open_days
 import ./orders
 import ./people
@@ -27,6 +28,7 @@ pub fn add(edit router: backend.Router) {
   balances.add_routes(edit router)
   calendar.add_routes(edit router)
   covers.add_routes(edit router)
+  history.add_routes(edit router)
   open_days.add_routes(edit router)
   orders.add_routes(edit router)
   people.add_routes(edit router)

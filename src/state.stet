@@ -5,7 +5,7 @@ import tzdata
 import server/members
 import server/saved_state
 import server/store
-import ../share/rotation { Rotation }
+import ../share/rotation { Order, Rotation }
 import ./change_rules
 import ./roles { Role }
 
@@ -24,6 +24,18 @@ pub data DayOff { note: Note }
 // taker changes.
 pub data Cover { day: Date, owner_id: Text, taker_id: Text } where owner_id != taker_id
 
+pub data Span { person_id: Text, first: Date, last: Date }
+
+pub type Event =
+  | set_order(Order)
+  | set_zone(Text)
+  | posted(Span)
+  | withdrew(Span)
+  | took(day: Date, asker_id: Text)
+  | canceled_cover(Cover)
+
+pub data Entry { at: Moment, actor_id: Text, event: Event }
+
 // The whole team may see all of this. Email addresses are kept apart, with the accounts.
 pub type State {
   pub profiles: store.Table<Text, Profile> = store.Table(),  // by account id
@@ -31,6 +43,7 @@ pub type State {
   pub zone: Text = "UTC",
   pub days_off: store.Table<(Date, Text), DayOff> = store.Table(),  // by day and account id
   pub covers: store.Table<Date, Cover> = store.Table(),  // by day, so that no day has two
+  pub history: store.Table<Text, Entry> = store.Table(),  // oldest first
 }
 
 pub State is store.Tables
@@ -61,7 +74,7 @@ pub State is saved_state.Stored {
   // also shows that no mutation can break its rule.
   fn rules(before: State, after: State, edit tx: saved_state.Tx) {
     // A new field won't compile until it's listed here.
-    State { profiles, rotation, zone, days_off, covers } = after
+    State { profiles, rotation, zone, days_off, covers, history } = after
     is_lead = tx.role >= Role.lead.rank()
     today = before.today(tx.now)
 
@@ -115,5 +128,12 @@ pub State is saved_state.Stored {
       rotation == before.rotation or change_rules.covers_match_turns(after, today),
     )
     proved require kept_no_strays
+
+    only_appended = history.all_changes(before.history, (_, old_entry, new_entry) => {
+      old_entry is none and new_entry?.actor_id == tx.user_id
+    })
+
+    kept_history = tx.keeps_rule("the history is only added to, in your own name", only_appended)
+    proved require kept_history
   }
 }

@@ -12,6 +12,7 @@ fn sample_state() -> State {
   for day in [4, 7, 10] { give_day_off(edit sample, "ann", day) }
   give_day_off(edit sample, "cy", 7)
   force_cover(edit sample, 10, "ann", "bo")
+  sample.history.insert("1", entry_by("bo"))
   sample
 }
 
@@ -23,6 +24,10 @@ fn is_allowed(user_id: Str, make_edit: fn(edit State)) -> Bool {
   make_edit(edit after)
   saved_state.run_rules(before, after, edit tx)
   tx.broken_rule is none
+}
+
+fn entry_by(actor_id: Text, day: Int = 10) -> Entry {
+  Entry { at: Moment.epoch(), actor_id, event: :took(march(day), "ann") }
 }
 
 fn give_day_off(edit db: State, id: Text, day: Int) {
@@ -86,4 +91,11 @@ test "a new order leaves no cover on a turn that has moved" {
     give_every_turn(edit db, "cy", 8)
     db.covers.remove(march(10))
   })
+}
+
+test "the history is only added to, in your own name" {
+  expect is_allowed("bo", db => db.history.put("2", entry_by("bo")))
+  expect not is_allowed("lead", db => db.history.put("2", entry_by("bo")))
+  expect not is_allowed("bo", db => db.history.put("1", entry_by("bo", day: 13)))
+  expect not is_allowed("lead", db => db.history.remove("1"))
 }

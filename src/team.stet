@@ -4,6 +4,7 @@ import time { Date }
 import tzdata
 import server/backend { Now, Staff, Tx, User }
 import ./access
+import ./history
 import ./state { State }
 
 const color_count = 8
@@ -48,5 +49,6 @@ export mutation set_zone(_: Staff, edit db: State, edit tx: Tx, zone: Text) {
     fail calls.invalid("It's still yesterday there. Try again after midnight in that zone.")
   }
 
+  if zone != db.zone { history.record(edit db, edit tx, :set_zone(zone)) }
   db.zone = zone
 }

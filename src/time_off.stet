@@ -4,8 +4,9 @@ import time { Date }
 import server/backend { Now, Tx, User }
 import ./access
 import ./covers
+import ./history
 import ./schedule
-import ./state { DayOff, State }
+import ./state { DayOff, Span, State }
 import ./team { Teammate }
 
 pub type Note = state.Note
@@ -22,12 +23,14 @@ export mutation post(
 ) {
   access.check_acts_for(db, tx, person_id)
   set_days(edit db, person_id, checked_days(first, last, db.today(tx.now)), DayOff { note })
+  history.record(edit db, edit tx, :posted(Span { person_id, first, last }))
 }
 
 // A cover that's been agreed stays, since someone has planned around it.
 export mutation cancel(edit db: State, edit tx: Tx, person_id: Text, first: Date, last: Date) {
   access.check_acts_for(db, tx, person_id)
   set_days(edit db, person_id, checked_days(first, last, db.today(tx.now)), none)
+  history.record(edit db, edit tx, :withdrew(Span { person_id, first, last }))
 }
 
 // Closes one open day. Unlike `cancel`, this says so if someone has just taken it.
@@ -36,6 +39,7 @@ export mutation withdraw(edit db: State, edit tx: Tx, person_id: Text, day: Date
   access.check_plannable(day, db.today(tx.now))
   covers.check_still_open(db, day, person_id)
   db.days_off.remove((day, person_id))
+  history.record(edit db, edit tx, :withdrew(Span { person_id, first: day, last: day }))
 }
 
 fn set_days(edit db: State, person_id: Text, days: [Date], day_off: DayOff?) {

@@ -5,6 +5,7 @@ import site
 import ./layout { Doorway }
 import ./account_screen
 import ./balances_screen
+import ./history_screen
 import ./people_screen
 import ./reset_screens
 import ./rotation_screen

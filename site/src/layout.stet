@@ -40,6 +40,7 @@ pub view Shell(children: view()) in Layout {
         <NavLink to="/"><Icon name={icons.calendar_days}/>"Schedule"</NavLink>
         <NavLink to="/time-off"><Icon name={icons.tree_palm}/>"Time off"</NavLink>
         <NavLink to="/balances"><Icon name={icons.scale}/>"Balances"</NavLink>
+        <NavLink to="/history"><Icon name={icons.scroll_text}/>"History"</NavLink>
         <NavLink to="/rotation"><Icon name={icons.repeat}/>"Rotation"</NavLink>
         if @viewer.is_lead {
           <NavLink to="/people"><Icon name={icons.users}/>"People"</NavLink>

@@ -1,0 +1,56 @@
+// The record of who did what. It keeps the steps that the covers don't, such as a day that was
+// passed on or a cover that was canceled.
+import server/backend { Tx, User }
+import ../share/days
+import ../share/words
+import ./account { name_of }
+import ./state { Entry, Event, Span, State }
+import ./team { Teammate }
+
+pub fn record(edit db: State, edit tx: Tx, take event: Event) {
+  db.history.insert(tx.new_id(), Entry { at: tx.now, actor_id: tx.user_id, event })
+}
+
+pub data Happening { key id: Text, at: Moment, actor: Teammate, sentence: Text }
+
+// `older` is what to pass as `before` for the following page, if there is one.
+pub data HistoryPage { happenings: List<Happening>, older: Text? }
+
+const page_size = 40
+
+export query newest(_user: User, db: State, before: Text?) -> HistoryPage {
+  page = db.history.all().reversed().page(before else "", page_size, (id, entry) => Happening {
+    id,
+    at: entry.at,
+    actor: team.teammate(db, entry.actor_id),
+    sentence: sentence(db, entry),
+  })
+
+  HistoryPage { happenings: page.items, older: page.next }
+}
+
+pub fn sentence(db: State, entry: Entry) -> Text {
+  deed = match entry.event {
+    :set_order(order) => {
+      names = order.people.map(id => name_of(db, id))
+      "set the order from {words.day(order.starts)}: {names.join(", ")}"
+    }
+    :set_zone(zone) => "set the time zone to {zone}"
+    :posted(span) => "posted time off{describe_span(db, entry, span)}"
+    :withdrew(span) => "canceled time off{describe_span(db, entry, span)}"
+    :took(day, asker_id) => {
+      "took {words.day(day)} from {name_of(db, asker_id)}, for {words.points(days.points(day))}"
+    }
+    :canceled_cover(cover) => {
+      (taker, owner) = (name_of(db, cover.taker_id), name_of(db, cover.owner_id))
+      "changed the order, so {taker} no longer covers {words.day(cover.day)} for {owner}"
+    }
+  }
+
+  "{name_of(db, entry.actor_id)} {deed}"
+}
+
+fn describe_span(db: State, entry: Entry, span: Span) -> Text {
+  whose = if span.person_id == entry.actor_id { "" } else { " for {name_of(db, span.person_id)}" }
+  "{whose}: {words.days(span.first, span.last)}"
+}

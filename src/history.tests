@@ -1,0 +1,40 @@
+import test_tabs { css }
+import server/scenarios
+import ../share/days { march }
+import ./covers { cover_for }
+import ./main { play }
+import ./team { Crew, crew, set_order }
+import ./time_off { post_days }
+
+with scenarios
+
+test "the history has each step, even of a cover that's been canceled" with test_tabs {
+  play(() => {
+    Crew { lead, ann, bo, cy, .. } = crew()
+    cover_for(ann, bo, 6)
+    cover_for(cy, ann, 6)
+    lead.send(Server.time_off.cancel(bo.id, march(6), march(6)))
+    set_order(lead, 3, [ann.id], canceling: [6])
+    expect bo.client.open_tab("/history").texts(css(".sentence")) == [
+      "Admin changed the order, so cy no longer covers Sat, Mar 6 for bo",
+      "Admin set the order from Wed, Mar 3: ann",
+      "Admin canceled time off for bo: Sat, Mar 6",
+      "cy took Sat, Mar 6 from ann, for 2 points",
+      "ann posted time off: Sat, Mar 6",
+      "ann took Sat, Mar 6 from bo, for 2 points",
+      "bo posted time off: Sat, Mar 6",
+      "Admin set the order from Mon, Mar 1: ann, bo, cy, di",
+    ]
+  })
+}
+
+test "the older page starts where the first one ends" with test_tabs {
+  play(() => {
+    Crew { ann, .. } = crew()
+    for day in 1..=41 { post_days(ann, day) }
+    tab = ann.client.open_tab("/history")
+    expect tab.texts(css(".sentence")).last() == "ann posted time off: Tue, Mar 2"
+    tab.click("Older")
+    expect tab.texts(css(".sentence")).first() == "ann posted time off: Mon, Mar 1"
+  })
+}
