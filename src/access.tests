@@ -3,6 +3,7 @@ import server/scenarios { TestClient, anonymous }
 import server/two_worlds
 import ../share/days { march }
 import ./account { joined, signed_in }
+import ./asks { ask_for }
 import ./covers { cover_for }
 import ./main { play }
 import ./people { invited }
@@ -16,6 +17,7 @@ test "each route keeps users apart" with scenarios {
   access_test.run(play, set_up_users, [
     :shared("/_calls/account/join"),
     :shared("/_calls/reset/*"),
+    :shared("/_calls/asks/*"),
     :shared("/_calls/balances/*"),
     :shared("/_calls/calendar/*"),
     :shared("/_calls/history/newest"),
@@ -80,6 +82,10 @@ fn use_the_schedule(lead: TestClient, user: Engineer, mate: Engineer, first_day:
   set_order(lead, first_day, [user.id, mate.id])
   cover_for(user, mate, first_day + 1)
   post_days(user, first_day + 2, last: first_day + 6, note: "Away")
+  ask_for(user, mate, first_day + 2)
+  post_days(mate, first_day + 7)
+  ask_for(mate, user, first_day + 7)
+  user.client.send(Server.asks.decline(march(first_day + 7), mate.id))
   user.client.send(Server.time_off.withdraw(user.id, march(first_day + 6)))
   user.client.send(Server.time_off.cancel(user.id, march(first_day + 5), march(first_day + 5)))
 }

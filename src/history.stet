@@ -38,6 +38,10 @@ pub fn sentence(db: State, entry: Entry) -> Text {
     :set_zone(zone) => "set the time zone to {zone}"
     :posted(span) => "posted time off{describe_span(db, entry, span)}"
     :withdrew(span) => "canceled time off{describe_span(db, entry, span)}"
+    :asked(day, asker_id, teammate_id) => {
+      "asked {name_of(db, teammate_id)} to take {words.day(day)}{on_behalf(db, entry, asker_id)}"
+    }
+    :declined(day, asker_id) => "can't take {words.day(day)} from {name_of(db, asker_id)}"
     :took(day, asker_id) => {
       "took {words.day(day)} from {name_of(db, asker_id)}, for {words.points(days.points(day))}"
     }
@@ -51,6 +55,9 @@ pub fn sentence(db: State, entry: Entry) -> Text {
 }
 
 fn describe_span(db: State, entry: Entry, span: Span) -> Text {
-  whose = if span.person_id == entry.actor_id { "" } else { " for {name_of(db, span.person_id)}" }
-  "{whose}: {words.days(span.first, span.last)}"
+  "{on_behalf(db, entry, span.person_id)}: {words.days(span.first, span.last)}"
+}
+
+fn on_behalf(db: State, entry: Entry, person_id: Str) -> Text {
+  if person_id == entry.actor_id { "" } else { " for {name_of(db, person_id)}" }
 }

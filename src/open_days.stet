@@ -9,6 +9,7 @@ import ./state { State }
 import ./suggestions { Suggestion }
 import ./team { Teammate }
 
+// `may_manage` says whether the viewer may ask teammates to take it, and withdraw it.
 pub data OpenDay {
   key day: Date,
   asker: Teammate,
@@ -39,7 +40,7 @@ pub fn describe(db: State, user: User, open: [Date]) -> List<OpenDay> {
       note: db.days_off.get((day, asker_id))?.note else "",
       free: suggestions.for_day(db, day, balances),
       may_take: schedule.is_free(db, user.id, day),
-      may_manage: access.acts_for(user.id, user.role, asker_id),
+      may_manage: access.acts_for(user.id, user.role, asker_id) and team.is_on_team(db, asker_id),
     }
   })
 }

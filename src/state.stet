@@ -24,6 +24,8 @@ pub data DayOff { note: Note }
 // taker changes.
 pub data Cover { day: Date, owner_id: Text, taker_id: Text } where owner_id != taker_id
 
+pub data Ask { asker_id: Text }
+
 pub data Span { person_id: Text, first: Date, last: Date }
 
 pub type Event =
@@ -31,6 +33,8 @@ pub type Event =
   | set_zone(Text)
   | posted(Span)
   | withdrew(Span)
+  | asked(day: Date, asker_id: Text, teammate_id: Text)
+  | declined(day: Date, asker_id: Text)
   | took(day: Date, asker_id: Text)
   | canceled_cover(Cover)
 
@@ -43,6 +47,7 @@ pub type State {
   pub zone: Text = "UTC",
   pub days_off: store.Table<(Date, Text), DayOff> = store.Table(),  // by day and account id
   pub covers: store.Table<Date, Cover> = store.Table(),  // by day, so that no day has two
+  pub asks: store.Table<(Date, Text), Ask> = store.Table(),  // by day and who was asked
   pub history: store.Table<Text, Entry> = store.Table(),  // oldest first
 }
 
@@ -74,7 +79,7 @@ pub State is saved_state.Stored {
   // also shows that no mutation can break its rule.
   fn rules(before: State, after: State, edit tx: saved_state.Tx) {
     // A new field won't compile until it's listed here.
-    State { profiles, rotation, zone, days_off, covers, history } = after
+    State { profiles, rotation, zone, days_off, covers, asks, history } = after
     is_lead = tx.role >= Role.lead.rank()
     today = before.today(tx.now)
 
@@ -128,6 +133,11 @@ pub State is saved_state.Stored {
       rotation == before.rotation or change_rules.covers_match_turns(after, today),
     )
     proved require kept_no_strays
+
+    only_own_asks =
+      asks.all_new_values(before.asks, ask => ask.asker_id, id => is_lead or id == tx.user_id)
+    kept_own_asks = tx.keeps_rule("only you or a lead can ask in your name", only_own_asks)
+    proved require kept_own_asks
 
     only_appended = history.all_changes(before.history, (_, old_entry, new_entry) => {
       old_entry is none and new_entry?.actor_id == tx.user_id

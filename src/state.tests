@@ -99,3 +99,9 @@ test "the history is only added to, in your own name" {
   expect not is_allowed("bo", db => db.history.put("1", entry_by("bo", day: 13)))
   expect not is_allowed("lead", db => db.history.remove("1"))
 }
+
+test "only you or a lead can ask in your name" {
+  ask = Ask { asker_id: "ann" }
+  expect is_allowed(each("ann", "lead"), db => db.asks.put((march(7), "bo"), ask))
+  expect not is_allowed("cy", db => db.asks.put((march(7), "bo"), ask))
+}

@@ -1,12 +1,13 @@
 // Whom to ask to take a day.
 import time { Date }
 import unicode
+import ./asks
 import ./schedule { is_free }
 import ./state { State }
 import ./team { Teammate }
 
 // `is_back_to_back` means that they're on call the day before or the day after.
-pub data Suggestion { person: Teammate, balance: Int, is_back_to_back: Bool }
+pub data Suggestion { person: Teammate, balance: Int, is_back_to_back: Bool, was_asked: Bool }
 
 pub fn for_day(db: State, day: Date, balances: Map<Text, Int>) -> List<Suggestion> {
   claim every id: Text {
@@ -34,5 +35,10 @@ fn suggestion(db: State, day: Date, id: Text, balance: Int) -> Suggestion {
 
   is_back_to_back =
     [-1, 1].any(step => day.plus_days(step) is some(near) and schedule.on_call(db, near) == id)
-  Suggestion { person: team.teammate(db, id), balance, is_back_to_back }
+  Suggestion {
+    person: team.teammate(db, id),
+    balance,
+    is_back_to_back,
+    was_asked: asks.was_asked(db, id, day),
+  }
 }

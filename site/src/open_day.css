@@ -12,3 +12,4 @@ h3 { font-size: 1rem }
 .free small { display: block; font-size: .6875rem; color: var(--muted-foreground) }
 .free li:first-child .name { font-weight: 600 }
 .standing { font-size: .8125rem; white-space: nowrap }
+.ask { justify-content: center; min-width: 3.25rem }

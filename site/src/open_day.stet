@@ -2,6 +2,7 @@
 import time { Date }
 import ../../share/days
 import ../../share/words
+import ../../src/asks
 import ../../src/open_days { OpenDay }
 import ../../src/suggestions { Suggestion }
 import ../../src/time_off
@@ -46,7 +47,7 @@ pub view Helpers(open: OpenDay) {
     </p>
   } else {
     <ol class="free" aria-label="Free on {@day_name}">
-      for row in open.free key row.person.id { <FreeTeammate suggestion={row}/> }
+      for row in open.free key row.person.id { <FreeTeammate open={open} suggestion={row}/> }
     </ol>
   }
   if open.may_take or open.may_manage {
@@ -60,7 +61,7 @@ pub view Helpers(open: OpenDay) {
           "Take this day"
         </button>
       }
-      if open.may_manage and not open.asker.has_left {
+      if open.may_manage {
         <button
           class="small"
           aria-label="Withdraw {@day_name}"
@@ -73,7 +74,7 @@ pub view Helpers(open: OpenDay) {
   }
 }
 
-view FreeTeammate(suggestion: Suggestion) {
+view FreeTeammate(open: OpenDay, suggestion: Suggestion) {
   <li>
     <Face person={suggestion.person}/>
     <div>
@@ -87,5 +88,16 @@ view FreeTeammate(suggestion: Suggestion) {
     >
       {words.standing(suggestion.balance)}
     </span>
+    if suggestion.was_asked {
+      <span class="badge ask">"Asked"</span>
+    } else if open.may_manage {
+      <button
+        class="small ask"
+        aria-label="Ask {suggestion.person.name} to take {words.day(open.day)}"
+        on.click={await Server.asks.ask(open.day, open.asker.id, suggestion.person.id)}
+      >
+        "Ask"
+      </button>
+    }
   </li>
 }

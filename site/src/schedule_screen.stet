@@ -1,5 +1,6 @@
 // The first screen: who is on call, and which days need someone.
 import time { Date }
+import ../../src/asks
 import ../../src/calendar { WeeksAhead }
 import ../../src/open_days { OpenDays }
 import ../../src/team
@@ -7,6 +8,7 @@ import ./calendar_grid { CalendarGrid }
 import ./day_dialog { DayDialog }
 import ./layout { Shell }
 import ./open_day { OpenDayCard }
+import ./request_banner { RequestBanner }
 import ./summary_cards { SummaryCards }
 import ./take_dialog { TakeDialog }
 
@@ -20,11 +22,13 @@ view ScheduleScreen(
   live summary = await Server.calendar.summary()
   live days = await Server.calendar.weeks(@week)
   live open = await Server.open_days.list(@limit)
+  live requests = await Server.asks.waiting()
   var picked: Date? = none
 
   <title>"Schedule · On-Call Favors"</title>
   <h1 class="sr-only">"Schedule"</h1>
   if @summary.has_order {
+    for request in @requests { <RequestBanner request={request}/> }
     <SummaryCards summary={@summary} zone={@viewer.zone}/>
     <div class="board">
       <CalendarGrid days={@days} viewer={@viewer} week={edit @week} on.pick={@picked = value}/>

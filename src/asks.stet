@@ -1,0 +1,57 @@
+// Asking a particular teammate to take an open day. It stays open to everyone else meanwhile.
+import calls
+import time { Date }
+import server/backend { Now, Tx, User }
+import ./access
+import ./covers
+import ./history
+import ./schedule
+import ./state { Ask, DayOff, State }
+import ./team { Teammate }
+
+export mutation ask(edit db: State, edit tx: Tx, day: Date, asker_id: Text, teammate_id: Text) {
+  access.check_acts_for(db, tx, asker_id)
+  access.check_plannable(day, db.today(tx.now))
+  covers.check_still_open(db, day, asker_id)
+  if not schedule.is_free(db, teammate_id, day) { fail calls.invalid("They aren't free that day.") }
+  if was_asked(db, teammate_id, day) { fail calls.invalid("They've already been asked.") }
+
+  db.asks.put((day, teammate_id), Ask { asker_id })
+  history.record(edit db, edit tx, :asked(day, asker_id, teammate_id))
+}
+
+// This gives the user the day off, which takes them off its list of free teammates.
+export mutation decline(edit db: State, edit tx: Tx, day: Date, asker_id: Text) {
+  access.check_plannable(day, db.today(tx.now))
+  covers.check_still_open(db, day, asker_id)
+  if not awaits_answer(db, tx.user_id, day) {
+    fail calls.invalid("Nobody is waiting for your answer about that day.")
+  }
+
+  db.days_off.put((day, tx.user_id), DayOff { note: "" })
+  history.record(edit db, edit tx, :declined(day, asker_id))
+}
+
+fn awaits_answer(db: State, id: Str, day: Date) -> Bool {
+  was_asked(db, id, day) and schedule.is_open(db, day) and schedule.is_free(db, id, day)
+}
+
+// An ask lapses when the day changes hands.
+pub fn was_asked(db: State, id: Str, day: Date) -> Bool {
+  db.asks.get((day, id)) is some(saved) and schedule.on_call(db, day) == saved.asker_id
+}
+
+pub data Request { key day: Date, asker: Teammate }
+
+// What the user has been asked, and could still take.
+export query waiting(user: User, db: State, now: Now) -> List<Request> {
+  var requests = List<Request>()
+  for row in db.asks.all().from((db.today(now), "")) {
+    (day, id) = row.key()
+    if id == user.id and awaits_answer(db, id, day) {
+      requests.push(Request { day, asker: team.teammate(db, row.value().asker_id) })
+    }
+  }
+
+  requests
+}
