@@ -42,3 +42,6 @@ The brief is silent on these. Each says what the app does until the owner decide
 - A new order starts today or later, with its first person, and replaces any that was to start on or after that day.
 - A new order can't cancel a cover that's being worked today.
 - Once there's an order, the time zone can't be changed to one where it's still yesterday.
+
+### Mail
+- You're mailed when you're asked to take a day, when someone takes or declines yours, when a lead changes your days off, when your cover is canceled, and when the order or the time zone changes. Posting a day mails nobody else.

@@ -10,29 +10,15 @@ import ./people { invited }
 import ./team { Engineer, engineer, set_order }
 import ./time_off { post_days }
 
-// This fails if a user can see or change what's another's, or use what's only for leads. It finds
-// each export by itself. What the team is meant to share is listed here.
-test "each route keeps users apart" with scenarios {
+// This fails if a visitor or someone who has left gets in, or if a role can use what's above it. It
+// finds each export by itself. The team shares all of its data, in replies and in mail.
+test "each route refuses those that it isn't for" with scenarios {
   set_time_limit(5m)
-  access_test.run(play, set_up_users, [
-    :shared("/_calls/account/join"),
-    :shared("/_calls/reset/*"),
-    :shared("/_calls/asks/*"),
-    :shared("/_calls/balances/*"),
-    :shared("/_calls/calendar/*"),
-    :shared("/_calls/history/newest"),
-    :shared("/_calls/open_days/list"),
-    :shared("/_calls/orders/plan"),
-    :shared("/_calls/team/members"),
-    :shared("/_calls/time_off/upcoming"),
-    :shared("/_calls/covers/take_day"),
-    :shared_reply("/_calls/time_off/withdraw"),  // Its refusal says who has taken the day.
-  ])
+  access_test.run(play, set_up_users, [:shared("/*")])
 }
 
 // The test above lets a `:shared` route send anything. This one plays a scene twice, changing only
-// a secret, and fails if any route then sends an outsider something different. Copy it for each
-// thing that your app hides, such as a private title or a bid.
+// a secret, and fails if any route then sends an outsider something different.
 test "only leads can tell what a member's email address is" with scenarios {
   set_time_limit(5m)
   two_worlds.run(play, worlds => {
@@ -53,6 +39,13 @@ const only_for_admins = """
   /_calls/people/set_disabled
   """
 
+const only_for_leads =
+  "/_calls/people/* /_calls/orders/set /_calls/team/set_zone /_calls/team/zones"
+
+const only_for_the_team = """
+  /_calls/* except /_calls/account/join /_calls/account/sign_in /_calls/reset/* /_calls/sign_out
+  """
+
 // This is called for each of two users, on one server. If the test can't make an export work, it
 // prints a line to add here, and a release waits for that.
 fn set_up_users(name: Str) -> Customer {
@@ -65,14 +58,17 @@ fn set_up_users(name: Str) -> Customer {
     engineer("mate-{name}"),
     if name == access_test.names[0] { 1 } else { 21 },
   )
+  admin.send(Server.people.set_disabled(leaver_id, true))
   Customer {
     people: [user.client],
     staff: [copy admin, copy lead],  // They may see every user's data.
-    staff_only: [
-      "/_calls/people/*", "/_calls/orders/set", "/_calls/team/set_zone", "/_calls/team/zones",
+    staff_only: only_for_leads.words().list().map(route => Text(route)),
+    refused: [
+      (signed_out, only_for_the_team),
+      (leaver, only_for_the_team),
+      (user.client, only_for_leads),
+      (lead, only_for_admins),
     ],
-    refused: [(signed_out, "/_calls/team/viewer"), (lead, only_for_admins)],
-    leavers: [(leaver, admin.new_call(Server.people.set_disabled(leaver_id, true)))],
   }
 }
 

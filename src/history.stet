@@ -4,11 +4,15 @@ import server/backend { Tx, User }
 import ../share/days
 import ../share/words
 import ./account { name_of }
+import ./notices
 import ./state { Entry, Event, Span, State }
 import ./team { Teammate }
 
+// Saves what the user has just done, and tells the people that it affects.
 pub fn record(edit db: State, edit tx: Tx, take event: Event) {
-  db.history.insert(tx.new_id(), Entry { at: tx.now, actor_id: tx.user_id, event })
+  id = tx.new_id()
+  notices.queue(db, edit tx, id, event)
+  db.history.insert(id, Entry { at: tx.now, actor_id: tx.user_id, event })
 }
 
 pub data Happening { key id: Text, at: Moment, actor: Teammate, sentence: Text }

@@ -8,6 +8,7 @@ import ./balances
 import ./calendar
 import ./covers
 import ./history
+import ./notices
 import ./open_days
 import ./orders
 import ./people
@@ -40,6 +41,7 @@ pub fn add(edit router: backend.Router) {
   backend.add_sign_out(edit router, database)
   router.background(() => account_mail.send_codes(database))
   router.background(() => account_mail.send_links(database))
+  router.background(() => notices.send_all())
 }
 
 // Says who sent each request.

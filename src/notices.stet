@@ -1,0 +1,74 @@
+// Mails people about what others have done that affects their days. A notice is queued in the
+// change that causes it, so a crash can't lose one.
+import error
+import json { Json }
+import smtp
+import server/backend { Tx }
+import server/jobs
+import server/mail
+import ./history
+import ./mail_settings { Mailer }
+import ./state { database, Event, State }
+import ./team
+
+data Notice { entry_id: Text, to_id: Text }
+
+Notice is Json { is_saved = true }
+
+data Notices {}
+
+Notices is jobs.Queue {
+  name = "notices"
+  Value = Notice
+}
+
+pub fn queue(db: State, edit tx: Tx, entry_id: Str, event: Event) {
+  for to_id in affected_by(db, event) {
+    if to_id != tx.user_id and team.is_on_team(db, to_id) {
+      Notices {}.add(edit tx, to_id, Notice { entry_id, to_id })
+    }
+  }
+}
+
+fn affected_by(db: State, event: Event) -> List<Text> {
+  match event {
+    :set_order(_) | :set_zone(_) => db.profiles.all().keys()
+    :posted(span) | :withdrew(span) => [span.person_id]
+    :asked(_, _, teammate_id) => [teammate_id]
+    :declined(_, asker_id) | :took(_, asker_id) => [asker_id]
+    :canceled_cover(cover) => [cover.owner_id, cover.taker_id]
+  }
+}
+
+table next_step(event: Event) -> Str {
+  :asked(_, _, _) => "Take it, or say that you can't"
+  :declined(_, _) => "See whom to ask next"
+  else            => "See your days on call"
+}
+
+// Sends notices until the server stops. account_mail logs what's wrong with the settings.
+pub fn send_all() {
+  (mailer, site_url) = (mail_settings.mailer(), mail_settings.site_url()) catch _ { return }
+  Notices {}.run_calls(database, :one_peer, job => send(mailer, site_url, job.value))
+}
+
+fn send(mailer: Mailer, site_url: Href, notice: Notice) {
+  db = database.state()
+  entry = db.history.get(notice.entry_id) else panic("the history keeps every entry")
+  member = database.members().get(notice.to_id) else return  // Their invitation was deleted.
+  address =
+    smtp.Address.parse_international(member.name) else fail jobs.give_up(error.other("bad address"))
+
+  news = history.sentence(db, entry)
+  message = smtp.Mail {
+    sender: smtp.Mailbox { name: "On-Call Favors", address: mailer.sender },
+    to: [smtp.Mailbox { name: "", address }],
+    subject: subject_for(news),
+    text: "{news}.\n\n{next_step(entry.event)}: {site_url}\n",
+  }
+
+  with mail.Transport = mailer.relay { jobs.require_sent(mail.try_send("", message)) }
+}
+
+// A subject has to be one short line, whatever is in people's names.
+fn subject_for(news: Str) -> Text { news.words().list().join(" ").first_bytes(150) }

@@ -1,0 +1,61 @@
+import server/scenarios { Checkpoint, checkpoint, kill, last_as_reply, start, wait }
+import ../share/days { march }
+import ./asks { ask_for }
+import ./covers { cover_for, take_from }
+import ./main { play }
+import ./team { Crew, crew, set_order }
+import ./time_off { post_days }
+
+with scenarios
+
+// Lets the mail that's queued go out first.
+fn after_quiet() -> Checkpoint {
+  wait(1m)
+  checkpoint()
+}
+
+// The first line of each mail to them, in alphabetical order.
+fn news_for(name: Str, since: Checkpoint) -> List<Text> {
+  wait(1m)
+  mails = since.outgoing_calls("MAIL {name}@example.com")
+  mails.map(sent => Text(last_as_reply([sent]).body.lines()[0])).sorted()
+}
+
+test "a teammate hears that they're asked, and the asker hears each answer" {
+  play(() => {
+    Crew { ann, bo, cy, .. } = crew()
+    since = after_quiet()
+    post_days(ann, 5)
+    ask_for(ann, bo, 5)
+    bo.client.send(Server.asks.decline(march(5), ann.id))
+    take_from(cy, ann, 5)
+    expect news_for("bo", since) == ["ann asked bo to take Fri, Mar 5."]
+    expect news_for("ann", since)
+      == ["bo can't take Fri, Mar 5 from ann.", "cy took Fri, Mar 5 from ann, for 1 point."]
+    expect news_for("cy", since).is_empty() and news_for("di", since).is_empty()
+  })
+}
+
+test "everyone hears of a new order, and both people of a canceled cover" {
+  play(() => {
+    Crew { lead, ann, bo, cy, .. } = crew()
+    cover_for(bo, ann, 5)
+    since = after_quiet()
+    set_order(lead, 3, [cy.id], canceling: [5])
+    order = "Admin set the order from Wed, Mar 3: cy."
+    canceled = "Admin changed the order, so bo no longer covers Fri, Mar 5 for ann."
+    expect news_for("di", since) == [order]
+    expect news_for(each("ann", "bo"), since) == [canceled, order]
+  })
+}
+
+test "someone hears that a lead has posted their day, even if the server is then killed" {
+  play(() => {
+    Crew { lead, ann, .. } = crew()
+    since = after_quiet()
+    lead.send(Server.time_off.post(ann.id, march(5), march(5), ""))
+    kill()
+    start([])
+    expect news_for("ann", since).has("Admin posted time off for ann: Fri, Mar 5.")
+  })
+}
