@@ -18,8 +18,16 @@
 .sign-in-again::backdrop { background: var(--background) }
 fieldset[name=code] { display: contents }
 
-.doorway { max-width: 27rem; padding-top: 10vh }
+.dead-end { padding: 12vh 1rem; text-align: center }
+.entrance { max-width: 27rem; padding-top: 10vh }
 .wordmark { display: flex; gap: .5rem; align-items: center; justify-content: center; font-size: 1.5rem; font-weight: 650; color: var(--primary-text) }
+
+.cards { display: grid; gap: 1rem; grid-template-columns: repeat(auto-fill, minmax(min(24rem, 100%), 1fr)); align-items: start }
+.form-and-list { display: grid; gap: 2rem; grid-template-columns: minmax(0, 1fr); align-items: start; margin-top: 1.5rem }
+
+@media (width >= 52rem) {
+  .form-and-list { grid-template-columns: 23rem minmax(0, 1fr) }
+}
 
 /* People. Each color is a hue, from which the tints for light and dark are worked out. */
 .color-0 { --hue: 280 }

@@ -1,6 +1,6 @@
 // Joining, signing in, and a user's own account.
-import calls
-import server/backend { Password, Session, User }
+import calls { Edit }
+import server/backend { Password, Session, Tx, User }
 import ../share/joining { anyone_may_join }
 import ./account_mail
 import ./roles { Role }
@@ -8,7 +8,21 @@ import ./state { database, Profile, State }
 
 pub type UserName = state.UserName
 
-pub fn name_of(db: State, user_id: Str) -> Text { db.profiles.get(user_id)?.name else "" }
+pub fn name_of(db: State, user_id: Str) -> Text { db.profiles.get(user_id)?.name else "Someone" }
+
+export query my_name(user: User, db: State) -> UserName {
+  db.profiles.get(user.id)?.name else fail calls.not_found()
+}
+
+export mutation rename(edit db: State, edit tx: Tx, name: Edit<UserName>) -> UserName {
+  var profile = db.profiles.get(tx.user_id) else fail calls.not_found()
+  profile.name = name.over(profile.name)
+  db.profiles.put(tx.user_id, profile)
+  profile.name
+}
+
+// This is true if the server was first started without the settings that add an admin.
+export query has_no_accounts(_user: User?, db: State) -> Bool by anyone { db.profiles.size() == 0 }
 
 export query is_admin(user: User) -> Bool { user.role >= Role.admin.rank() }
 

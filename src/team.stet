@@ -4,6 +4,7 @@ import time { Date }
 import tzdata
 import server/backend { Now, Staff, Tx, User }
 import ./access
+import ./account
 import ./history
 import ./state { State }
 
@@ -13,12 +14,11 @@ const color_count = 8
 pub data Teammate { key id: Text, name: Text, color: Int, has_left: Bool }
 
 pub fn teammate(db: State, id: Str) -> Teammate {
-  profile = db.profiles.get(id)
   Teammate {
     id,
-    name: profile?.name else "Someone",
+    name: account.name_of(db, id),
     color: db.profiles.all().before(id).count() % color_count,
-    has_left: profile?.has_left else true,
+    has_left: not is_on_team(db, id),
   }
 }
 

@@ -20,8 +20,10 @@ pub view Layout(children: view()) {
 }
 
 // Goes around the screens that need no account.
-pub view Doorway(children: view()) in Layout {
-  <main class="flow narrow doorway">
+pub view VisitorLayout(children: view()) in Layout { <Entrance>children()</Entrance> }
+
+pub view Entrance(children: view()) {
+  <main class="flow narrow entrance">
     <p class="wordmark"><Icon name={icons.bell_ring}/>"On-Call Favors"</p>
     children()
   </main>

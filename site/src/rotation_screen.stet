@@ -18,7 +18,7 @@ view RotationScreen() at "/rotation" in Shell {
   live shown = @plan.rotation.current_and_planned(@viewer.today)
   var is_editing = false
 
-  <title>"Rotation"</title>
+  <title>"Rotation · On-Call Favors"</title>
   <header>
     <hgroup>
       <h1>"Rotation"</h1>
@@ -29,7 +29,7 @@ view RotationScreen() at "/rotation" in Shell {
     }
   </header>
   if @shown.is_empty() and not @is_editing { <p class="empty">"No order has been set yet."</p> }
-  <div class="orders">
+  <div class="cards">
     if @is_editing {
       <OrderEditor
         plan={@plan}

@@ -17,7 +17,7 @@ view TimeOffScreen() at "/time-off" in Shell {
     <h1>"Time off"</h1>
     <p>"Say when you're away. Your days on call are posted, and you won't be asked to cover."</p>
   </hgroup>
-  <div class="sides">
+  <div class="form-and-list">
     <TimeOffForm viewer={@viewer} members={@members}/>
     <section>
       <h2>"Who is away"</h2>
