@@ -44,7 +44,7 @@ fieldset[name=code] { display: contents }
 }
 .face { flex: none; background: var(--tint); color: var(--ink) }
 .person { display: inline-flex; gap: .5rem; align-items: center; min-width: 0; color: inherit; text-decoration: none }
-.person .name { font-weight: 550; overflow-wrap: anywhere }
+.person .name { font-weight: 550; overflow-wrap: break-word }
 .balance { font-weight: 650; font-variant-numeric: tabular-nums }
 .owes { color: var(--owes) }
 .owed { color: var(--owed) }

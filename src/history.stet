@@ -15,7 +15,17 @@ pub fn record(edit db: State, edit tx: Tx, take event: Event) {
   db.history.insert(id, Entry { at: tx.now, actor_id: tx.user_id, event })
 }
 
-pub data Happening { key id: Text, at: Moment, actor: Teammate, sentence: Text }
+pub type Topic = rotation | time_off | ask | cover | canceled_cover
+
+table topic_of(event: Event) -> Topic {
+  :set_order(_) or :set_zone(_)      => :rotation
+  :posted(_) or :withdrew(_)         => :time_off
+  :asked(_, _, _) or :declined(_, _) => :ask
+  :took(_, _)                        => :cover
+  :canceled_cover(_)                 => :canceled_cover
+}
+
+pub data Happening { key id: Text, at: Moment, actor: Teammate, sentence: Text, topic: Topic }
 
 // `older` is what to pass as `before` for the following page, if there is one.
 pub data HistoryPage { happenings: List<Happening>, older: Text? }
@@ -28,6 +38,7 @@ export query newest(_user: User, db: State, before: Text?) -> HistoryPage {
     at: entry.at,
     actor: team.teammate(db, entry.actor_id),
     sentence: sentence(db, entry),
+    topic: topic_of(entry.event),
   })
 
   HistoryPage { happenings: page.items, older: page.next }

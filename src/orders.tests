@@ -114,7 +114,7 @@ test "the editor begins from the turns as they are, and a lead rearranges them" 
     tab.press("space")
     expect tab.texts(css(".first-turn")) == ["Mon, Mar 8", "Tue, Mar 9", "Wed, Mar 10"]
     tab.click("Save order")
-    expect tab.texts(css(".order:last-child .name")) == ["ann", "di", "cy"]
+    expect tab.texts(css(".order + .order .name")) == ["ann", "di", "cy"]
   })
 }
 

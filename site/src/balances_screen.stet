@@ -45,15 +45,15 @@ view StandingsTable(standings: [Standing]) {
 
   live columns = [
     data_table.column("name", "Teammate"),
-    data_table.column("bar", "Owes or is owed", sortable: false, width: 380, has_data: false),
+    data_table.column("bar", "Owes · Is owed", sortable: false, has_data: false),
     data_table.column("balance", "Balance", numeric: true),
-    data_table.column("covered", "Days taken", numeric: true),
+    data_table.column("covered", "Days covered", numeric: true),
     data_table.column("was_covered", "Days handed off", numeric: true),
   ]
   live table = data_table.table(@lines, line => "{line.index}", @columns, is_paged: false)
   live widest = max(1, standings.map(row => row.balance.abs()).max() else 1)
 
-  <data_table.Table table={@table} label="Balances" class="standings">
+  <data_table.Table table={@table} label="Balances" cards={false} class="standings">
     view cell(line, field) {
       match field {
         "name" => if standings.get(line.index) is some(row) { <Named person={row.person}/> }

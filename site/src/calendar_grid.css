@@ -7,7 +7,7 @@ b { color: var(--primary-text) }
 .day:hover { border-color: var(--primary) }
 .weekend { background: var(--muted) }
 .past { filter: grayscale(1); opacity: .7 }
-.day.mine, .swatch.mine::before { border-color: var(--primary); box-shadow: inset 0 0 0 1px var(--primary) }
+.day.mine:not(.past), .swatch.mine::before { border-color: var(--primary); box-shadow: inset 0 0 0 1px var(--primary) }
 .day.open, .swatch.open::before { background: var(--open-tint) }
 .day.open:not(.mine), .swatch.open::before { border: 1px dashed var(--open-ink) }
 

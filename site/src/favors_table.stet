@@ -32,8 +32,10 @@ pub view FavorsTable(favors: [Favor], today: Date) {
       <DataTable table={@table} label="Covers">
         view cell(line, field) {
           if field == "day" {
-            "{words.day(line.day)}, {line.day.year} "
-            if line.day > today { <span class="badge">"Upcoming"</span> }
+            <span class="row">
+              "{words.day(line.day)}, {line.day.year} "
+              if line.day > today { <span class="badge">"Upcoming"</span> }
+            </span>
           } else {
             "{@table.cell_text(line, field)}"
           }

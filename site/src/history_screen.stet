@@ -1,6 +1,6 @@
 // Who did what, newest first.
 import widgets/relative_time { RelativeTime }
-import ../../src/history
+import ../../src/history { Topic }
 import ./layout { Shell }
 import ./person { Face }
 
@@ -18,7 +18,8 @@ view HistoryScreen(before: Text? = none) at "/history" in Shell {
       <li>
         <Face person={happening.actor}/>
         <div class="sentence">{happening.sentence}</div>
-        <RelativeTime at={happening.at} is_past={true} class="muted"/>
+        <span class="wide-only"><TopicBadge topic={happening.topic}/></span>
+        <RelativeTime at={happening.at} is_past={true} class="muted when"/>
       </li>
     }
   </ul>
@@ -26,4 +27,14 @@ view HistoryScreen(before: Text? = none) at "/history" in Shell {
     if before is not none { <a href="/history">"Newest"</a> }
     if @page.older is some(cursor) { <a href="/history?before={cursor}" class="end">"Older"</a> }
   </nav>
+}
+
+view TopicBadge(topic: Topic) {
+  match topic {
+    :rotation => <span class="badge primary">"Rotation"</span>
+    :time_off => <span class="badge">"Time off"</span>
+    :ask => <span class="badge warning">"Ask"</span>
+    :cover => <span class="badge success">"Cover"</span>
+    :canceled_cover => <span class="badge danger">"Cover canceled"</span>
+  }
 }

@@ -37,7 +37,7 @@ pub view Shell(children: view()) in Layout {
 
   <div class="shell">
     <header>
-      <a class="brand" href="/"><Icon name={icons.bell_ring}/>"On-Call Favors"</a>
+      <a class="brand" href="/"><Icon name={icons.bell_ring}/><span>"On-Call Favors"</span></a>
       <nav>
         <NavLink to="/"><Icon name={icons.calendar_days}/>"Schedule"</NavLink>
         <NavLink to="/time-off"><Icon name={icons.tree_palm}/>"Time off"</NavLink>
@@ -51,7 +51,7 @@ pub view Shell(children: view()) in Layout {
       <div class="row">
         <a class="person" href="/account" aria-label="Your account">
           <Face person={@viewer.me}/>
-          <span class="wide-only">{@viewer.me.name}</span>
+          <span class="wide-only my-name">{@viewer.me.name}</span>
         </a>
         <button class="ghost small" on.click={Server.sign_out("/")}>"Sign out"</button>
       </div>

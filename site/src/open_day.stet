@@ -89,7 +89,7 @@ view FreeTeammate(open: OpenDay, suggestion: Suggestion) {
       {words.standing(suggestion.balance)}
     </span>
     if suggestion.was_asked {
-      <span class="badge ask">"Asked"</span>
+      <span class="badge warning ask">"Asked"</span>
     } else if open.may_manage {
       <button
         class="small ask"

@@ -1,1 +1,2 @@
-.zone { max-width: 40rem }
+.order li { align-items: center }
+.zone :global(input) { width: 100% }

@@ -55,12 +55,14 @@ view RotationScreen() at "/rotation" in Shell {
         />
       </article>
     }
+    <article class="card stack zone">
+      <hgroup>
+        <h2>"Time zone"</h2>
+        <p>"Each day on call runs from midnight to midnight in {@viewer.zone}."</p>
+      </hgroup>
+      if @viewer.is_lead { <ZoneForm zone={@viewer.zone}/> }
+    </article>
   </div>
-  <section class="stack">
-    <h2>"Time zone"</h2>
-    <p class="muted">"Each day on call runs from midnight to midnight in {@viewer.zone}."</p>
-    if @viewer.is_lead { <div class="zone"><ZoneForm zone={@viewer.zone}/></div> }
-  </section>
 }
 
 // Lists one round of the order. A turn has no date if the next order starts before it comes.

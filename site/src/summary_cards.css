@@ -1,5 +1,6 @@
 .summary { display: grid; gap: 1rem; grid-template-columns: 2.2fr 1fr 1fr }
 .card { min-width: 0; padding: 1rem 1.25rem }
+h2, p { margin: 0 }
 h2 { font-size: .8125rem; font-weight: 500; color: var(--muted-foreground) }
 .figure { font-size: 1.5rem; font-weight: 650; line-height: 1.4; letter-spacing: -.02em; overflow-wrap: anywhere }
 .detail { font-size: .8125rem; color: var(--muted-foreground) }

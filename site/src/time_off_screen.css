@@ -3,3 +3,4 @@ h2 { margin-bottom: .5rem }
 .when { margin: 0 }
 .turns { --gap: .375rem; margin-top: .375rem }
 .turns:empty { display: none }
+.dates { display: inline-block }

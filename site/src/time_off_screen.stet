@@ -50,7 +50,7 @@ view AbsenceRow(absence: Absence) {
   <li class="absence">
     <Face person={absence.person}/>
     <div>
-      <p class="when"><b>{absence.person.name}</b> " · {@dates}"</p>
+      <p class="when"><b>{absence.person.name}</b> " · " <span class="dates">{@dates}</span></p>
       if not absence.note.is_blank() { <small>{absence.note}</small> }
       <div class="row turns">
         for day in absence.open key day {
