@@ -56,15 +56,25 @@ export query days_on_call(_user: User, db: State, now: Now, person_id: Text) -> 
   schedule.days_ahead(db, person_id, db.today(now))
 }
 
-pub data Summary { today: Day, tomorrow: Day, my_next: Day?, my_balance: Int, has_order: Bool }
+// `leavers` names those who have left, but still have turns in the latest order.
+pub data Summary {
+  today: Day,
+  tomorrow: Day,
+  my_next: Day?,
+  my_balance: Int,
+  has_order: Bool,
+  leavers: List<Text>,
+}
 
 export query summary(user: User, db: State, now: Now) -> Summary {
   today = db.today(now)
+  latest = db.rotation.orders.last()?.people else []
   Summary {
     today: day_on(db, today),
     tomorrow: day_on(db, days.plus(today, 1)),
     my_next: schedule.days_ahead(db, user.id, today).first().map(date => day_on(db, date)),
     my_balance: ledger.balances([], db.covers.all().values()).get(user.id) else 0,
     has_order: not db.rotation.orders.is_empty(),
+    leavers: latest.filter(id => not team.is_on_team(db, id)).map(id => account.name_of(db, id)),
   }
 }

@@ -3,8 +3,9 @@ import server/scenarios { becomes_true, wait }
 import ./account { signed_in }
 import ./covers { cover_for }
 import ./main { play }
+import ./people
 import ./team { Crew, crew, engineer, set_order }
-import ./time_off { post_days }
+import ./time_off { absences, post_days }
 
 with scenarios
 
@@ -60,5 +61,19 @@ test "a new team is told what to do, and then that its rotation is yet to start"
     set_order(lead, 3, [ann.id])
     expect becomes_true(5s, () => tab.is_visible("The rotation hasn't started"))
     expect tab.is_visible("Tue, Mar 2: nobody") and tab.is_visible("Wed, Mar 3: ann")
+  })
+}
+
+test "a lead is reminded to take someone who has left out of the order" with test_tabs {
+  play(() => {
+    Crew { lead, ann, bo, .. } = crew()
+    post_days(bo, 6)
+    lead.send(Server.people.set_disabled(bo.id, true))
+    expect absences(ann).is_empty()
+    tab = lead.open_tab("/")
+    expect tab.has_text(css(".leavers"), "still in the order: bo.")
+    set_order(lead, 3, [ann.id])
+    expect becomes_true(5s, () => tab.count(css(".leavers")) == 0)
+    expect tab.texts(css(".plea")) == ["bo has left the team"]
   })
 }

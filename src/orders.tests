@@ -83,6 +83,12 @@ test "everyone sees the current order from today, and the one that's planned" wi
     expect tab.texts(css(".order .name")) == ["bo", "cy", "di", "ann", "ann", "di"]
     expect tab.texts(css(".turn")) == ["Tue, Mar 2", "Wed, Mar 3", "Thu, Mar 4", "Fri, Mar 5"]
     expect not tab.is_visible("Set the order")
+
+    office = lead.open_tab("/rotation")
+    office.click("Set the order")
+    expect office.is_visible("This replaces the order that was to start on Thu, Mar 4.")
+    office.type("Starts on", "2027-03-05")
+    expect office.count(css(".editor .alert")) == 0
   })
 }
 

@@ -29,7 +29,12 @@ export mutation post(
 // A cover that's been agreed stays, since someone has planned around it.
 export mutation cancel(edit db: State, edit tx: Tx, person_id: Text, first: Date, last: Date) {
   access.check_acts_for(db, tx, person_id)
-  set_days(edit db, person_id, checked_days(first, last, db.today(tx.now)), none)
+  days = checked_days(first, last, db.today(tx.now))
+  if not days.any(day => db.days_off.has((day, person_id))) {
+    fail calls.invalid("That time off has already been canceled.")
+  }
+
+  set_days(edit db, person_id, days, none)
   history.record(edit db, edit tx, :withdrew(Span { person_id, first, last }))
 }
 
@@ -91,6 +96,7 @@ export query upcoming(user: User, db: State, now: Now) -> List<Absence> {
   var absences = List<Absence>()
   for row in db.days_off.all().from((db.today(now), "")) {
     ((day, id), note) = (row.key(), row.value().note)
+    if not team.is_on_team(db, id) { continue }
     if absences.find_last_where(it => it.goes_on_to(day, id, note)) is some(i) {
       absences[i].last = day
     } else {

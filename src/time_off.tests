@@ -66,6 +66,7 @@ test "only you or a lead can change your days off" {
     expect not bo.client.send(Server.time_off.upcoming())[0].may_cancel
     expect bo.client.send(canceling) fails e and e.kind is :forbidden
     lead.send(canceling)
+    expect ann.client.send(canceling) fails e and e.message.contains("already been canceled")
     expect absences(ann).is_empty()
   })
 }

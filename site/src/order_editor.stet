@@ -53,6 +53,13 @@ pub view OrderEditor(plan: Plan, favors: [Favor], today: Date, on.close) {
         </button>
       }
     </div>
+    for planned in plan.rotation.current_and_planned(today) key planned.starts {
+      if planned.starts > today and @starts is some(first_day) and first_day <= planned.starts {
+        <p class="alert">
+          "This replaces the order that was to start on {words.day(planned.starts)}."
+        </p>
+      }
+    }
     if not @canceled.is_empty() { <Canceled favors={@canceled}/> }
     <footer>
       <button type="button" on.click={on.close()}>"Cancel"</button>

@@ -28,6 +28,14 @@ view ScheduleScreen(
   <title>"Schedule · On-Call Favors"</title>
   <h1 class="sr-only">"Schedule"</h1>
   if @summary.has_order {
+    if @viewer.is_lead and not @summary.leavers.is_empty() {
+      <p class="alert warning leavers">
+        <span>
+          "No longer on the team, but still in the order: {@summary.leavers.join(", ")}. "
+          <a href="/rotation">"Set a new order"</a>
+        </span>
+      </p>
+    }
     for request in @requests { <RequestBanner request={request}/> }
     <SummaryCards summary={@summary} zone={@viewer.zone}/>
     <div class="board">
