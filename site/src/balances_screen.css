@@ -5,5 +5,6 @@
 .standings :global(th:nth-child(2)) { width: 38%; text-align: center }
 
 @media (width < 48rem) {
+  .standings :global(table) { min-width: 0 !important }
   .standings :global(:is(th, td):nth-child(n + 4)) { display: none }
 }
