@@ -2,9 +2,12 @@
 .bar { position: absolute; inset-block: .3125rem; background: currentColor; opacity: .8 }
 .bar.owes { right: 50%; border-radius: .25rem 0 0 .25rem }
 .bar.owed { left: 50%; border-radius: 0 .25rem .25rem 0 }
-.standings :global(th:nth-child(2)) { width: 38%; text-align: center }
+.standings :global(.name) { white-space: normal }
+.standings :global(th:nth-child(1)) { width: 24% }
+.standings :global(th:nth-child(2)) { width: 31%; text-align: center }
 
 @media (width < 48rem) {
   .standings :global(table) { min-width: 0 !important }
+  .standings :global(th:nth-child(1)) { width: 46% }
   .standings :global(:is(th, td):nth-child(n + 4)) { display: none }
 }
