@@ -14,6 +14,12 @@ pub fn Order.position(self, day: Date) -> Int {
   time.days_between(@starts, day).floor_mod(@people.size)
 }
 
+pub proof fn turns_go_round(order: Order, day: Date, next: Date) {
+  require time.days_between(day, next) == 1
+  claim order.position(order.starts) == 0
+  claim order.position(next) == (order.position(day) + 1) % order.people.size
+}
+
 pub fn Order.turn(self, day: Date) -> Text { @people[@position(day)] }
 
 pub fn Order.has_repeats(self) -> Bool { Set.of(@people).size < @people.size }

@@ -11,6 +11,18 @@ pub fn only_adds_order(before: Rotation, after: Rotation, today: Date) -> Bool {
   after.orders[..after.orders.size - 1] == before.orders and newest.starts >= today
 }
 
+// The harm that the rule above is there to prevent.
+pub proof fn no_turn_is_lost_or_rewritten(
+  before: Rotation,
+  after: Rotation,
+  today: Date,
+  day: Date,
+) {
+  require only_adds_order(before, after, today)
+  claim if day < today { after.turn(day) == before.turn(day) }
+  claim if before.turn(day) is not none { after.turn(day) is not none }
+}
+
 pub fn is_taken(before: State, after: State, day: Date, user_id: Str) -> Bool {
   schedule.is_open(before, day)
     and schedule.is_free(before, user_id, day)

@@ -8,6 +8,13 @@ import ./team
 // Returns none only for a day before the rotation starts.
 pub fn on_call(db: State, day: Date) -> Text? {
   claim (result is not none) == (any order in db.rotation.orders { order.starts <= day })
+  claim if result is some(id) {
+    if db.covers.row(day) is some(cover) {
+      id == cover.taker_id
+    } else {
+      db.rotation.turn(day) == id
+    }
+  }
 
   owner_id = try db.rotation.turn(day)
   db.covers.get(day)?.taker_id else owner_id
@@ -19,6 +26,12 @@ pub fn days_ahead(db: State, id: Str, today: Date) -> List<Date> {
 }
 
 pub fn is_away(db: State, id: Str, day: Date) -> Bool {
+  // The rules and the code both rest on this, so only this claim would notice a slip in it.
+  claim result
+    != (db.days_off.row((day, id)) is none
+      and db.profiles.row(id) is some(profile)
+      and not profile.has_left)
+
   db.days_off.has((day, id)) or not team.is_on_team(db, id)
 }
 

@@ -22,12 +22,18 @@ pub fn for_day(db: State, day: Date, balances: Map<Text, Int>) -> List<Suggestio
 
   order = db.rotation.order_on(day) else return []
   free = order.people.filter(id => is_free(db, id, day))
-  var rows = free.map(id => suggestion(db, day, id, balances.get(id) else 0))
+  rows = free.map(id => suggestion(db, day, id, balances.get(id) else 0))
+  prove every i, id in free { rows[i].person.id == id }
+  ranked(rows)
+}
+
+fn ranked(rows: [Suggestion]) -> List<Suggestion> {
+  claim is_permutation(result, rows)
+  claim every i in 1..result.size { result[i - 1].balance <= result[i].balance }
 
   // Sorts are stable, so the first one settles the second's ties.
-  rows.sort_by(row => (row.is_back_to_back, unicode.lower(row.person.name)))
-  rows.sort_by(row => row.balance)
-  rows
+  by_rest_and_name = rows.sorted_by(row => (row.is_back_to_back, unicode.lower(row.person.name)))
+  by_rest_and_name.sorted_by(row => row.balance)
 }
 
 fn suggestion(db: State, day: Date, id: Text, balance: Int) -> Suggestion {
