@@ -40,6 +40,8 @@ The brief is silent on these. Each says what the app does until the owner decide
 
 ### The order
 - A new order starts today or later, with its first person, and replaces any that was to start on or after that day.
+- A cover whose turn doesn't move stays, even if its taker is left out of the new order.
+- An invitation can't be deleted once its person has been in an order. They can be disabled.
 - A new order can't cancel a cover that's being worked today.
 - Once there's an order, the time zone can't be changed to one where it's still yesterday.
 
