@@ -15,7 +15,9 @@ test "the history has each step, even of a cover that's been canceled" with test
     cover_for(cy, ann, 6)
     lead.send(Server.time_off.cancel(bo.id, march(6), march(6)))
     set_order(lead, 3, [ann.id], canceling: [6])
-    expect bo.client.open_tab("/history").texts(css(".sentence")) == [
+    tab = bo.client.open_tab("/history")
+    expect tab.texts(css(".badge"))[..4] == ["Cover canceled", "Rotation", "Time off", "Cover"]
+    expect tab.texts(css(".sentence")) == [
       "Admin changed the order, so cy no longer covers Sat, Mar 6 for bo",
       "Admin set the order from Wed, Mar 3: ann",
       "Admin canceled time off for bo: Sat, Mar 6",

@@ -1,5 +1,7 @@
+import calls { Edit }
 import server/scenarios { Checkpoint, checkpoint, kill, last_as_reply, start, wait }
 import ../share/days { march }
+import ./account
 import ./asks { ask_for }
 import ./covers { cover_for, take_from }
 import ./main { play }
@@ -57,5 +59,16 @@ test "someone hears that a lead has posted their day, even if the server is then
     kill()
     start([])
     expect news_for("ann", since).has("Admin posted time off for ann: Fri, Mar 5.")
+  })
+}
+
+test "an odd name doesn't stop a notice" {
+  play(() => {
+    Crew { ann, bo, .. } = crew()
+    name = each("Bø 李", "Bo\r\nBcc: cy@example.com", "Bo{Char(u8(7))}")
+    _ = bo.client.send(Server.account.rename(Edit.of("bo", name)))
+    since = after_quiet()
+    cover_for(bo, ann, 5)
+    expect news_for("ann", since).size == 1 and news_for("cy", since).is_empty()
   })
 }

@@ -70,6 +70,9 @@ test "an engineer posts a day, and a teammate sees it and takes it" with test_ta
     expect becomes_true(5s, () => taker.is_visible("bo needs cover: “Wedding”"))
     expect taker.texts(css(".free .name")) == ["cy", "di", "ann"]
     expect taker.texts(css(".free .standing")) == ["owes 1", "is even", "is owed 1"]
+    expect taker.count(css(".free small")) == 2  // Cy has the day after, and Ann the day before.
+    expect taker.count(css(".free li:nth-child(2) small")) == 0
+    expect taker.texts(css(".open-days h2")) == ["Open days 1"]
     expect taker.texts(css(".worth")) == ["2 points"] and taker.is_visible("in 5 days")
     wait(1s)
     taker.click("Take this day, Sat, Mar 6")
