@@ -44,6 +44,17 @@ test "an ask lapses when someone else takes the day, who can then ask afresh" {
   })
 }
 
+test "an ask waits until the end of its day" {
+  play(() => {
+    Crew { ann, bo, .. } = crew()
+    post_days(ann, 1)
+    ask_for(ann, bo, 1)
+    expect bo.client.send(Server.asks.waiting()).size == 1
+    wait(15h)
+    expect bo.client.send(Server.asks.waiting()).is_empty()
+  })
+}
+
 test "the first who is asked can't, so the next is asked and takes the day" with test_tabs {
   play(() => {
     Crew { ann, bo, cy, .. } = crew()

@@ -111,6 +111,17 @@ test "a day's points move once, whatever the network does" with test_tabs {
   })
 }
 
+test "someone who wakes up ill can post today, and is on call until it's taken" with test_tabs {
+  play(() => {
+    tab = crew().ann.client.open_tab("/")
+    tab.click("Mon, Mar 1: ann")
+    tab.click("Post this day")
+    tab.click("Close")
+    expect tab.is_visible("Mon, Mar 1: ann, needs cover")
+      and tab.texts(css(".now .figure")) == ["ann"]
+  })
+}
+
 test "people are offered only what they may do" with test_tabs {
   play(() => {
     Crew { lead, ann, cy, .. } = crew()

@@ -133,6 +133,10 @@ test "a lead is shown the covers that an order would cancel, and asked first" wi
     tab = lead.open_tab("/rotation")
     tab.click("Set the order")
     expect tab.count(css(".canceled")) == 0
+    tab.click("Remove bo")
+    expect tab.texts(css(".canceled li")).first() == "Tue, Mar 2: ann for bo (1 point)"
+    tab.click("Cancel")
+    tab.click("Set the order")
     tab.click("Remove ann")
     expect tab.texts(css(".canceled li"))
       == ["Sun, Mar 7: di for cy (2 points)", "Mon, Mar 8: bo for di (1 point)"]

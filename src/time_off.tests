@@ -34,6 +34,15 @@ test "days off in a row are listed together, with the turns that they open" {
   })
 }
 
+test "time off that has begun is listed from today, so that the rest can be canceled" {
+  play(() => {
+    Crew { ann, .. } = crew()
+    post_days(ann, 1, last: 5)
+    scenarios.wait(24h)
+    expect absences(ann) == ["ann 2-5 open 5"]
+  })
+}
+
 test "a new order opens the days off that it lands on, and closes the others" {
   play(() => {
     Crew { lead, ann, bo, .. } = crew()
