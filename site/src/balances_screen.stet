@@ -46,7 +46,7 @@ view StandingsTable(standings: [Standing]) {
   live columns = [
     data_table.column("name", "Teammate"),
     data_table.column("bar", "Owes · Is owed", sortable: false, has_data: false),
-    data_table.column("balance", "Balance", numeric: true),
+    data_table.column("balance", "Points", numeric: true),
     data_table.column("covered", "Days covered", numeric: true),
     data_table.column("was_covered", "Days handed off", numeric: true),
   ]
