@@ -8,7 +8,11 @@ pub fn plus(day: Date, count: Int) -> Date {
   day.plus_days(count) else panic("that's outside the years 0 to 9999")
 }
 
-pub fn last_plannable(today: Date) -> Date { plus(today, max_days_ahead) }
+pub fn last_plannable(today: Date) -> Date {
+  claim time.days_between(today, result) == 365
+
+  plus(today, max_days_ahead)
+}
 
 pub fn is_weekend(day: Date) -> Bool { day.weekday() >= 6 }
 

@@ -20,9 +20,19 @@ pub proof fn turns_go_round(order: Order, day: Date, next: Date) {
   claim order.position(next) == (order.position(day) + 1) % order.people.size
 }
 
-pub fn Order.turn(self, day: Date) -> Text { @people[@position(day)] }
+pub fn Order.turn(self, day: Date) -> Text {
+  claim if day >= @starts {
+    result == @people[time.days_between(@starts, day) % @people.size]
+  }
 
-pub fn Order.has_repeats(self) -> Bool { Set.of(@people).size < @people.size }
+  @people[@position(day)]
+}
+
+pub fn Order.has_repeats(self) -> Bool {
+  claim result != @people.all_distinct(id => id)
+
+  Set.of(@people).size < @people.size
+}
 
 // Every order that has been set, oldest first. Each overrides the earlier ones from the day that it
 // starts, and leaves the days before that as they were.
@@ -34,10 +44,24 @@ pub Rotation is Json
 pub fn Rotation.order_on(self, day: Date) -> Order? {
   claim (result is none) == (every order in @orders { day < order.starts })
 
+  // It has started, and none that was set after it has.
+  claim every i, order in @orders {
+    if order.starts <= day and (every later in @orders[i + 1..] { day < later.starts }) {
+      result == order
+    }
+  }
+
   @orders.last_where(order => order.starts <= day)
 }
 
-pub fn Rotation.turn(self, day: Date) -> Text? { @order_on(day)?.turn(day) }
+pub fn Rotation.turn(self, day: Date) -> Text? {
+  claim match @order_on(day) {
+    none => result is none
+    some(order) => result == order.turn(day)
+  }
+
+  @order_on(day)?.turn(day)
+}
 
 // The order that applies today, if there is one, and then those that will follow it.
 pub fn Rotation.current_and_planned(self, today: Date) -> List<Order> {

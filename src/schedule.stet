@@ -25,21 +25,38 @@ pub fn days_ahead(db: State, id: Str, today: Date) -> List<Date> {
   today.through(days.last_plannable(today)).filter(day => on_call(db, day) == id)
 }
 
+// The rules, the code and the other claims all rest on the three functions below, so only their own
+// claims would notice a slip in one. Those use this, which goes straight to the rows.
+pub spec fn can_work(db: State, id: Str, day: Date) -> Bool {
+  db.days_off.row((day, id)) is none
+    and db.profiles.row(id) is some(profile)
+    and not profile.has_left
+}
+
 pub fn is_away(db: State, id: Str, day: Date) -> Bool {
-  // The rules and the code both rest on this, so only this claim would notice a slip in it.
-  claim result
-    != (db.days_off.row((day, id)) is none
-      and db.profiles.row(id) is some(profile)
-      and not profile.has_left)
+  claim result != can_work(db, id, day)
 
   db.days_off.has((day, id)) or not team.is_on_team(db, id)
 }
 
 // An open day is waiting for a teammate to take it.
 pub fn is_open(db: State, day: Date) -> Bool {
+  claim match on_call(db, day) {
+    none => not result
+    some(id) => result != can_work(db, id, day)
+  }
+
   on_call(db, day) is some(id) and is_away(db, id, day)
 }
 
 pub fn is_free(db: State, id: Str, day: Date) -> Bool {
+  claim match db.rotation.order_on(day) {
+    none => not result
+    some(order) => result == (can_work(db, id, day) and any person in order.people { person == id })
+  }
+
+  // Nobody is offered the day that they're trying to get rid of.
+  claim if result and is_open(db, day) { on_call(db, day) != id }
+
   db.rotation.order_on(day) is some(order) and order.people.has(id) and not is_away(db, id, day)
 }
