@@ -63,6 +63,9 @@ pub fn Rotation.turn(self, day: Date) -> Text? {
   @order_on(day)?.turn(day)
 }
 
+// Whether they're in any order, even one that has been replaced.
+pub fn Rotation.has_named(self, id: Str) -> Bool { @orders.any(order => order.people.has(id)) }
+
 // The order that applies today, if there is one, and then those that will follow it.
 pub fn Rotation.current_and_planned(self, today: Date) -> List<Order> {
   var kept = List<Order>()

@@ -23,6 +23,11 @@ pub proof fn no_turn_is_lost_or_rewritten(
   claim if before.turn(day) is not none { after.turn(day) is not none }
 }
 
+pub fn newest_order_has_no_leavers(db: State) -> Bool {
+  newest = db.rotation.orders.last() else return true
+  newest.people.all(id => db.profiles.get(id) is some(profile) and not profile.has_left)
+}
+
 pub fn is_taken(before: State, after: State, day: Date, user_id: Str) -> Bool {
   schedule.is_open(before, day)
     and schedule.is_free(before, user_id, day)

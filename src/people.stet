@@ -73,7 +73,7 @@ Invitation is backend.Change {
 // Removes someone who hasn't accepted, which ends their link and frees their address.
 export mutation withdraw(staff: Staff, edit db: State, edit tx: Tx, id: Text) {
   members.withdraw_invitation(edit tx, id, members.as_staff(staff), database)
-  if db.rotation.orders.any(order => order.people.has(id)) {
+  if db.rotation.has_named(id) {
     fail calls.invalid(
       "They've been in the order, so the schedule needs their name. Disable them instead."
     )

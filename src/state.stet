@@ -8,6 +8,7 @@ import server/store
 import ../share/rotation { Order, Rotation }
 import ./change_rules
 import ./roles { Role }
+import ./row_rules { is_valid }
 
 // A form shows the message that follows each `where`.
 pub type UserName = Text
@@ -98,6 +99,12 @@ pub State is saved_state.Stored {
     )
     proved require kept_past_turns
 
+    kept_on_team = tx.keeps_rule(
+      "a new order names only people who are on the team",
+      rotation == before.rotation or change_rules.newest_order_has_no_leavers(after),
+    )
+    proved require kept_on_team
+
     kept_date = tx.keeps_rule(
       "a new time zone doesn't bring back a day that's over",
       zone == before.zone or rotation.orders.is_empty() or after.today(tx.now) >= today,
@@ -145,5 +152,50 @@ pub State is saved_state.Stored {
 
     kept_history = tx.keeps_rule("the history is only added to, in your own name", only_appended)
     proved require kept_history
+
+    // So no mutation is ever stopped by the guards below.
+    if not tx.skips_proof {
+      proved require if is_valid(before) { is_valid(after) }
+    }
+  }
+
+  // These run after every change too, and on all the rows when a new release starts.
+  fn invariants(before: State, after: State, edit checks: saved_state.Checks) {
+    State { profiles, rotation, zone, covers, .. } = after
+    has_same_orders = rotation == before.rotation
+
+    checks.guard_rule(
+      "an order names nobody twice, and nobody who has no profile",
+      has_same_orders or row_rules.orders_pass(after),
+    )
+
+    covers_are_sound = if has_same_orders {
+      covers.all_changes(before.covers, (day, _, _) => row_rules.cover_passes(after, day))
+    } else {
+      row_rules.covers_pass(after)
+    }
+
+    checks.guard_rule(
+      "a cover is of its day's turn, by someone who has been in an order",
+      covers_are_sound,
+    )
+
+    checks.guard_rule(
+      "everyone who has been in an order keeps a profile",
+      profiles.all_changes(
+        before.profiles,
+        (id, _, _) => profiles.has(id) or not rotation.has_named(id),
+      ),
+    )
+
+    // Every query and change would panic otherwise, including the one that could put it right.
+    kept_zone = checks.keeps_rule(
+      "the time zone is a known one",
+      zone == before.zone or tzdata.load(zone) is not none,
+    )
+    proved require kept_zone
+
+    // So a release doesn't start on rows that aren't valid.
+    proved require if is_valid(before) and checks.have_passed() { is_valid(after) }
   }
 }
