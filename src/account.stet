@@ -42,6 +42,8 @@ export mutation join(
   if not anyone_may_join { fail calls.forbidden("You need an invitation to join.") }
   account_mail.check_can_send()
   backend.sign_up_with_code(edit session, email, password, code, database, (draft, user) => {
+    // A rule's proof sees only what's tested inside the change.
+    if not anyone_may_join { panic("they were refused above") }
     draft.state.profiles.insert(user.id, Profile { name })
   })
 }

@@ -1,8 +1,16 @@
 // The longer tests that `State.rules` puts each change to.
 import time { Date }
+import server/members { Members }
 import ../share/rotation { Rotation }
 import ./schedule
 import ./state { State }
+
+// A change doesn't say which accounts it has edited, so this reads them all. It's only one team.
+pub fn profiles_match_accounts(db: State, members: Members) -> Bool {
+  accounts = members.list().items
+  accounts.size == db.profiles.size()
+    and accounts.all(account => db.profiles.get(account.id)?.has_left == account.disabled)
+}
 
 // Orders are never edited or removed, and a new one starts today or later.
 pub fn only_adds_order(before: Rotation, after: Rotation, today: Date) -> Bool {

@@ -1,5 +1,7 @@
+import calls { Edit }
+import tasks
 import test_tabs { open_tab }
-import server/scenarios { TestClient, anonymous, checkpoint }
+import server/scenarios { TestClient, anonymous, checkpoint, kill, start, wait }
 import ./account { mailed_code, signed_in }
 import ./main { play }
 import ./people
@@ -58,5 +60,61 @@ test "an admin can disable another, even the first, but not themselves" with sce
     ann.send(Server.people.set_disabled(id_of(ann, "admin"), true))
     expect first.send(Server.people.list()) fails e and e.kind is :signed_out
     expect ann.send(Server.people.set_disabled(ann_id, true)) fails e and e.kind is :forbidden
+  })
+}
+
+// Describes each account as "ann" or "ann left", and expects its profile to agree.
+fn roster(staff: TestClient) -> List<Text> {
+  staff.send(Server.people.list()).map(person => {
+    expect person.teammate.has_left == person.is_disabled
+    "{person.teammate.name}{if person.is_disabled { " left" } else { "" }}"
+  })
+}
+
+test "a profile follows its account through an invitation's whole life" with scenarios {
+  play(() => {
+    admin = signed_in("admin")
+    admin.send(Server.people.invite("eve", "eve@example.com", :engineer))
+    id = id_of(admin, "eve")
+    again = Server.people.invite("Eve", "eve@example.com", :engineer)
+
+    admin.send(Server.people.set_disabled(id, true))
+    expect admin.post_call(again).status() == 409
+    expect roster(admin) == ["Admin", "eve left"]
+    admin.send(Server.people.set_disabled(id, false))
+    wait(24h * 8)  // The invitation expires.
+    admin.send(again)
+    expect roster(admin) == ["Admin", "Eve"]
+
+    admin.send(Server.people.set_disabled(id, each(true, false)))
+    admin.send(Server.people.withdraw(id))
+    expect roster(admin) == ["Admin"]
+  })
+}
+
+test "a restart brings nobody back, and an admin that it adds has a profile" with scenarios {
+  play(() => {
+    (ann, _) = invited("ann", :admin)
+    ann.send(Server.people.set_disabled(id_of(ann, "admin"), true))
+    kill()
+    start([])
+    expect roster(ann) == ["Admin left", "ann"]
+    kill()
+    start(["ADMIN_EMAIL=next@example.com"])
+    expect roster(signed_in("next")) == ["Admin left", "ann", "Admin"]
+  })
+}
+
+test "someone who renames themselves just as they're disabled has still left" with scenarios {
+  play(() => {
+    ((ann, id), admin) = (invited("ann"), signed_in("admin"))
+    simulate(only: [], () => {
+      statuses = tasks.map_index(2, i => match i {
+        0 => ann.post_call(Server.account.rename(Edit.of("ann", "Annie"))).status()
+        else => admin.post_call(Server.people.set_disabled(id, true)).status()
+      })
+
+      expect roster(admin) == ["Admin", if statuses[0] == 200 { "Annie left" } else { "ann left" }]
+    })
   })
 }

@@ -85,7 +85,22 @@ pub State is saved_state.Stored {
     today = before.today(tx.now)
 
     only_own_profile = profiles.all_changes(before.profiles, (id, _, _) => id == tx.user_id)
-    tx.guard_rule("only a lead changes someone else's profile", is_lead or only_own_profile)
+    kept_own_profile =
+      tx.keeps_rule("only a lead changes someone else's profile", is_lead or only_own_profile)
+    proved require kept_own_profile
+
+    same_team = profiles.all_changes(before.profiles, (_, old_profile, new_profile) => {
+      old_profile?.has_left == new_profile?.has_left
+    })
+
+    kept_team = tx.keeps_rule("only a lead changes who is on the team", is_lead or same_team)
+    proved require kept_team
+
+    // This is only guarded, since a proof can't see what the library does to an account.
+    tx.guard_rule(
+      "each account has a profile, which has left just while it's disabled",
+      change_rules.profiles_match_accounts(after, tx.members),
+    )
 
     kept_leads = tx.keeps_rule(
       "only a lead sets the order or the time zone",

@@ -5,52 +5,139 @@ import ../share/rotation { Order }
 
 // Ann, Bo and Cy have taken turns since March 1, so the 4th, the 7th and the 10th are Ann's. She
 // has posted all three, and Bo has taken the 10th. Cy is away on the 7th, and Di has left.
-fn sample_state() -> State {
+fn sample_state(edit tx: saved_state.Tx) -> State {
   var sample = State {}
-  for id in ["lead", "ann", "bo", "cy"] { sample.profiles.insert(id, Profile { name: "Someone" }) }
-  sample.profiles.insert("di", Profile { name: "Someone", has_left: true })
-  sample.rotation.orders.push(Order { starts: march(1), people: ["ann", "bo", "cy"] })
+  for name in ["lead", "ann", "bo", "cy", "di"] { add_person(edit sample, edit tx, name) }
+  disable_account(sample, edit tx, "di")
+  set_has_left(edit sample, "di", true)
+  add_order(edit sample, ["ann", "bo", "cy"], 1)
   for day in [4, 7, 10] { give_day_off(edit sample, "ann", day) }
   give_day_off(edit sample, "cy", 7)
   force_cover(edit sample, 10, "ann", "bo")
-  sample.history.insert("1", entry_by("bo"))
+  put_entry(edit sample, "1", "bo")
   sample
 }
 
-fn is_allowed(user_id: Str, make_edit: fn(edit State)) -> Bool {
-  broken_rule(user_id, make_edit) is none
+fn tx_on_march_7(role: Role) -> saved_state.Tx {
+  saved_state.fake_tx("", march(7).start_of_day(), role.rank())
 }
 
-// Returns the first rule that `user_id` would break by making this edit on March 7. Where rules
+// Returns the first rule that someone would break by making this change on March 7. Where rules
 // overlap, a test names the one that it's about, so that another can't stand in for it.
-fn broken_rule(user_id: Str, make_edit: fn(edit State)) -> Text? {
-  before = sample_state()
-  role = if user_id == "lead" { Role.lead } else { Role.engineer }
-  var after = copy before, tx = saved_state.fake_tx(user_id, march(7).start_of_day(), role.rank())
-  make_edit(edit after)
+fn broken_by_change(name: Str, change: fn(edit State, edit saved_state.Tx)) -> Text? {
+  var tx = tx_on_march_7(if name == "lead" { :lead } else { :engineer })
+  before = sample_state(edit tx)
+  saved_state.act_as(edit tx, id_of(before, name))
+  var after = copy before
+  change(edit after, edit tx)
   saved_state.run_rules(before, after, edit tx)
   tx.broken_rule.map(rule => "{rule}")
 }
 
-fn entry_by(actor_id: Text, day: Int = 10) -> Entry {
-  Entry { at: Moment.epoch(), actor_id, event: :took(march(day), "ann") }
+fn broken_rule(name: Str, make_edit: fn(edit State)) -> Text? {
+  broken_by_change(name, (db, _) => make_edit(edit db))
 }
 
-fn give_day_off(edit db: State, id: Text, day: Int) {
-  db.days_off.put((march(day), id), DayOff { note: "" })
+fn is_allowed(name: Str, make_edit: fn(edit State)) -> Bool { broken_rule(name, make_edit) is none }
+
+fn id_of(db: State, name: Str) -> Text {
+  db.profiles.all().keys().first_where(id => db.profiles.get(id)?.name == name) else "unknown"
 }
 
-fn force_cover(edit db: State, day: Int, owner_id: Text, taker_id: Text) {
-  db.covers.put(march(day), Cover { day: march(day), owner_id, taker_id })
+fn add_account(edit tx: saved_state.Tx, name: Str) -> Text {
+  members.add_account(edit tx, name, members.no_password(), database).id
 }
 
-fn give_every_turn(edit db: State, id: Str, starts: Int) {
-  db.rotation.orders.push(Order { starts: march(starts), people: [id] })
+fn add_person(edit db: State, edit tx: saved_state.Tx, name: UserName) {
+  db.profiles.insert(add_account(edit tx, name), Profile { name })
 }
+
+fn disable_account(db: State, edit tx: saved_state.Tx, name: Str) {
+  members.disable(edit tx, id_of(db, name), members.allowed_by_app(), database)
+}
+
+fn remove_account(db: State, edit tx: saved_state.Tx, name: Str) {
+  members.remove_account(edit tx, id_of(db, name), members.allowed_by_app(), database)
+}
+
+fn remove_person(edit db: State, edit tx: saved_state.Tx, name: Str) {
+  remove_account(db, edit tx, name)
+  db.profiles.remove(id_of(db, name))
+}
+
+fn set_has_left(edit db: State, name: UserName, has_left: Bool) {
+  db.profiles.put(id_of(db, name), Profile { name, has_left })
+}
+
+fn put_entry(edit db: State, key: Text, actor: Str, day: Int = 10) {
+  event = Event.took(march(day), id_of(db, "ann"))
+  db.history.put(key, Entry { at: Moment.epoch(), actor_id: id_of(db, actor), event })
+}
+
+fn give_day_off(edit db: State, name: Str, day: Int) {
+  db.days_off.put((march(day), id_of(db, name)), DayOff { note: "" })
+}
+
+fn cover_of(db: State, day: Int, owner: Str, taker: Str) -> Cover {
+  Cover { day: march(day), owner_id: id_of(db, owner), taker_id: id_of(db, taker) }
+}
+
+fn force_cover(edit db: State, day: Int, owner: Str, taker: Str) {
+  db.covers.put(march(day), cover_of(db, day, owner, taker))
+}
+
+fn add_order(edit db: State, names: [Str], starts: Int) {
+  db.rotation.orders.push(Order {
+    starts: march(starts),
+    people: names.map(name => id_of(db, name)),
+  })
+}
+
+fn give_every_turn(edit db: State, name: Str, starts: Int) { add_order(edit db, [name], starts) }
+
+fn ask_bo_for_ann(edit db: State) {
+  db.asks.put((march(7), id_of(db, "bo")), Ask { asker_id: id_of(db, "ann") })
+}
+
+// ## Rules
 
 test "only a lead changes someone else's profile" {
-  expect is_allowed(each("ann", "lead"), db => db.profiles.put("ann", Profile { name: "Ann" }))
-  expect not is_allowed("bo", db => db.profiles.put("ann", Profile { name: "Ann" }))
+  renamed = Profile { name: "Ann" }
+  expect is_allowed(each("ann", "lead"), db => db.profiles.put(id_of(db, "ann"), renamed))
+  expect not is_allowed("bo", db => db.profiles.put(id_of(db, "ann"), renamed))
+}
+
+test "only a lead changes who is on the team" {
+  (name, broken) = each(("lead", none), ("ann", some("only a lead changes who is on the team")))
+  leaving = broken_by_change(name, (db, tx) => {
+    disable_account(db, edit tx, "ann")
+    set_has_left(edit db, "ann", true)
+  })
+
+  expect leaving == broken
+}
+
+test "nobody lets themselves in, or back in" {
+  rule = "only a lead changes who is on the team"
+  expect broken_by_change("lead", (db, tx) => add_person(edit db, edit tx, "eve")) is none
+  expect broken_rule("di", db => set_has_left(edit db, "di", false)) == rule
+  joining = broken_by_change("eve", (db, tx) => {
+    add_person(edit db, edit tx, "eve")
+    saved_state.act_as(edit tx, id_of(db, "eve"))
+  })
+
+  expect joining == rule
+}
+
+test "neither an account nor its profile changes without the other" {
+  rule = "each account has a profile, which has left just while it's disabled"
+  expect broken_rule("lead", db => set_has_left(edit db, "ann", true)) == rule
+  expect broken_rule("lead", db => set_has_left(edit db, "di", false)) == rule
+  expect broken_rule("lead", db => db.profiles.insert("eve", Profile { name: "eve" })) == rule
+  expect broken_rule("lead", db => db.profiles.remove(id_of(db, "di"))) == rule
+  expect broken_by_change("lead", (db, tx) => disable_account(db, edit tx, "ann")) == rule
+  expect broken_by_change("lead", (db, tx) => remove_account(db, edit tx, "di")) == rule
+  expect broken_by_change("lead", (_, tx) => { _ = add_account(edit tx, "eve") }) == rule
 }
 
 test "only a lead sets the order or the time zone" {
@@ -80,7 +167,7 @@ test "a new time zone doesn't bring back a day that's over" {
 test "only you or a lead can change your days off" {
   expect is_allowed(each("bo", "lead"), db => give_day_off(edit db, "bo", 8))
   expect not is_allowed("cy", db => give_day_off(edit db, "bo", 8))
-  expect not is_allowed("cy", db => db.days_off.remove((march(7), "ann")))
+  expect not is_allowed("cy", db => db.days_off.remove((march(7), id_of(db, "ann"))))
 }
 
 test "a cover changes only if a free teammate takes the open day" {
@@ -98,8 +185,7 @@ test "a cover is owed by the person whose turn it is" {
   expect broken_rule("bo", db => force_cover(edit db, 7, "cy", "bo")) == rule
 
   // The 7th is a Sunday, so this would be a point short.
-  misdated = Cover { day: march(4), owner_id: "ann", taker_id: "bo" }
-  expect broken_rule("bo", db => db.covers.put(march(7), misdated)) == rule
+  expect broken_rule("bo", db => db.covers.put(march(7), cover_of(db, 4, "ann", "bo"))) == rule
 }
 
 test "a new order leaves no cover on a turn that has moved" {
@@ -112,51 +198,51 @@ test "a new order leaves no cover on a turn that has moved" {
 }
 
 test "the history is only added to, in your own name" {
-  expect is_allowed("bo", db => db.history.put("2", entry_by("bo")))
-  expect not is_allowed("lead", db => db.history.put("2", entry_by("bo")))
-  expect not is_allowed("bo", db => db.history.put("1", entry_by("bo", day: 13)))
+  expect is_allowed("bo", db => put_entry(edit db, "2", "bo"))
+  expect not is_allowed("lead", db => put_entry(edit db, "2", "bo"))
+  expect not is_allowed("bo", db => put_entry(edit db, "1", "bo", day: 13))
   expect not is_allowed("lead", db => db.history.remove("1"))
 }
 
 test "only you or a lead can ask in your name" {
-  ask = Ask { asker_id: "ann" }
-  expect is_allowed(each("ann", "lead"), db => db.asks.put((march(7), "bo"), ask))
-  expect not is_allowed("cy", db => db.asks.put((march(7), "bo"), ask))
+  expect is_allowed(each("ann", "lead"), ask_bo_for_ann)
+  expect not is_allowed("cy", ask_bo_for_ann)
 }
 
 // ## Invariants
 
 test "an order names nobody twice" {
-  order = Order { starts: march(20), people: ["ann", "bo", "ann"] }
-  expect broken_rule("lead", db => db.rotation.orders.push(order))
+  expect broken_rule("lead", db => add_order(edit db, ["ann", "bo", "ann"], 20))
     == "an order names nobody twice, and nobody who has no profile"
 }
 
 test "everyone who has been in an order keeps a profile, even once it's been replaced" {
-  expect is_allowed("lead", db => db.profiles.remove("di"))
-  id = each("ann", "bo", "cy")
-  broken = broken_rule("lead", db => {
+  expect broken_by_change("lead", (db, tx) => remove_person(edit db, edit tx, "di")) is none
+  name = each("ann", "bo", "cy")
+  expect broken_by_change("lead", (db, tx) => remove_person(edit db, edit tx, name))
+    == "everyone who has been in an order keeps a profile"
+
+  with_new_order = broken_by_change("lead", (db, tx) => {
     give_every_turn(edit db, "lead", 20)
-    db.profiles.remove(id)
+    remove_person(edit db, edit tx, name)
   })
 
-  expect broken == "an order names nobody twice, and nobody who has no profile"
-  expect broken_rule("lead", db => db.profiles.remove(id))
-    == "everyone who has been in an order keeps a profile"
+  expect with_new_order == "an order names nobody twice, and nobody who has no profile"
 }
 
 // No change gets this far, but rows from another release could.
 test "a saved cover is refused if its day, its owner or its taker is wrong" {
-  var db = sample_state()
+  var tx = tx_on_march_7(:lead)
+  var db = sample_state(edit tx)
   force_cover(edit db, 4, "ann", "cy")
   expect row_rules.covers_pass(db)
-  (day, owner_id, taker_id) = each((7, "ann", "cy"), (4, "bo", "cy"), (4, "ann", "lead"))
-  db.covers.put(march(4), Cover { day: march(day), owner_id, taker_id })
+  (day, owner, taker) = each((7, "ann", "cy"), (4, "bo", "cy"), (4, "ann", "lead"))
+  db.covers.put(march(4), cover_of(db, day, owner, taker))
   expect not row_rules.covers_pass(db)
 }
 
 test "the time zone is a known one, even before there's an order" {
-  var tx = saved_state.fake_tx("lead", march(7).start_of_day(), Role.lead.rank())
+  var tx = tx_on_march_7(:lead)
   saved_state.run_rules(State {}, State { zone: "Mars" }, edit tx)
   expect tx.broken_rule.map(rule => "{rule}") == "the time zone is a known one"
 }
