@@ -10,27 +10,49 @@ import ./team { Teammate }
 pub data Standing { person: Teammate, balance: Int, covered: Int, was_covered: Int }
 
 export query standings(_user: User, db: State) -> List<Standing> {
-  standings_after(db, db.covers.all().values())
-}
+  claim succeeds and result.sum(row => row.balance) == 0
+  claim succeeds and every row in result { row.balance == ledger.balance_of(db, row.person.id) }
+  claim succeeds and every i in 1..result.size { result[i - 1].balance <= result[i].balance }
 
-fn standings_after(db: State, covers: [Cover]) -> List<Standing> {
-  claim result.sum(row => row.balance) == 0
-  claim every row in result {
-    row.balance == ledger.balance_by_the_brief(covers, row.person.id)
+  // Everyone on the team is listed once, and so is anyone else who owes or is owed.
+  claim succeeds and result.all_distinct(row => row.person.id)
+  claim succeeds and every id: Text {
+    (any row in result { row.person.id == id })
+      == (db.profiles.row(id)?.has_left == false or ledger.balance_of(db, id) != 0)
   }
 
+  covers = db.covers.all().values()
   totals = ledger.balances(db.profiles.all().keys(), covers)
   everyone = totals.map((id, balance) => standing(db, covers, id, balance))
   prove everyone.map(row => row.balance) == totals.values()
   prove everyone.sum(row => row.balance) == 0
   prove every row in everyone { totals.get(row.person.id) == row.balance }
+  prove everyone.map(row => row.person.id) == totals.keys()
+  prove everyone.all_distinct(row => row.person.id)
+  prove every id, _ in totals {
+    any row in everyone { row.person.id == id }
+  }
+
+  prove every row in everyone {
+    row.person.has_left != (db.profiles.row(row.person.id)?.has_left == false)
+  }
+
   worth_listing(everyone)
 }
 
 // Whoever owes the most comes first. Someone who has left is listed while they have a balance.
 fn worth_listing(everyone: [Standing]) -> List<Standing> {
   claim result.sum(row => row.balance) == everyone.sum(row => row.balance)
-  claim every row in result { everyone.has(row) }
+  claim every row in result {
+    everyone.has(row) and (row.balance != 0 or not row.person.has_left)
+  }
+
+  claim every row in everyone {
+    result.has(row) or (row.balance == 0 and row.person.has_left)
+  }
+
+  claim if everyone.all_distinct(row => row.person.id) { result.all_distinct(row => row.person.id) }
+  claim every i in 1..result.size { result[i - 1].balance <= result[i].balance }
 
   var rows = List<Standing>()
   for done, next in everyone {
@@ -45,6 +67,7 @@ fn worth_listing(everyone: [Standing]) -> List<Standing> {
 
 fn standing(db: State, covers: [Cover], id: Text, balance: Int) -> Standing {
   claim result.balance == balance and result.person.id == id
+  claim result.person.has_left != (db.profiles.row(id)?.has_left == false)
 
   Standing {
     person: team.teammate(db, id),

@@ -67,6 +67,8 @@ pub data Summary {
 }
 
 export query summary(user: User, db: State, now: Now) -> Summary {
+  claim succeeds and result.my_balance == ledger.balance_of(db, user.id)
+
   today = db.today(now)
   latest = db.rotation.orders.last()?.people else []
   Summary {

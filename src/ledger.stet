@@ -1,7 +1,7 @@
 // Everyone's balance of favors. It's worked out from the covers each time, and never saved, so the
 // two can't disagree.
 import ../share/days
-import ./state { Cover }
+import ./state { Cover, State }
 
 // What the brief says a balance is. It's negative for someone who owes.
 pub spec fn balance_by_the_brief(covers: [Cover], id: Text) -> Int {
@@ -9,10 +9,16 @@ pub spec fn balance_by_the_brief(covers: [Cover], id: Text) -> Int {
     - covers.sum(cover => if cover.owner_id == id { days.points(cover.day) } else { 0 })
 }
 
+// The one figure that every screen has to show for someone.
+pub spec fn balance_of(db: State, id: Text) -> Int {
+  balance_by_the_brief(db.covers.all().values(), id)
+}
+
 // The result has everyone in `people`, and anyone else that a cover names.
 pub fn balances(people: [Text], covers: [Cover]) -> Map<Text, Int> {
   claim result.values().sum() == 0
   claim every id: Text { (result.get(id) else 0) == balance_by_the_brief(covers, id) }
+  claim every id in people { result.has(id) }
 
   var totals = Map<Text, Int>()
   for person in people {
