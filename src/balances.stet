@@ -21,7 +21,7 @@ export query standings(_user: User, db: State) -> List<Standing> {
       == (db.profiles.row(id)?.has_left == false or ledger.balance_of(db, id) != 0)
   }
 
-  covers = db.covers.all().values()
+  covers = ledger.saved_covers(db)
   totals = ledger.balances(db.profiles.all().keys(), covers)
   everyone = totals.map((id, balance) => standing(db, covers, id, balance))
   prove everyone.map(row => row.balance) == totals.values()

@@ -2,19 +2,47 @@
 import calls
 import time { Date }
 import server/backend { Tx }
+import ../share/days
 import ../share/words
 import ./access
 import ./account
 import ./history
+import ./ledger
+import ./row_rules { is_valid }
 import ./schedule { is_free, is_open, on_call }
 import ./state { Cover, State }
 
 // `asker_id` is who the screen said was asking, so that nobody covers for the wrong person. Changes
 // are made one at a time, so the second of two takers finds that the day has changed hands.
 export mutation take_day(edit db: State, edit tx: Tx, day: Date, asker_id: Text) {
+  spec taker_id = old tx.user_id
+  claim succeeds
+    == (0 <= time.days_between((old db).today(old tx.now), day) <= 365
+      and on_call(old db, day) == asker_id
+      and is_open(old db, day)
+      and is_free(old db, taker_id, day))
+
+  claim if succeeds { on_call(db, day) == taker_id and not is_open(db, day) }
+  claim if succeeds and is_valid(old db) { moves_points(old db, db, day, asker_id, taker_id) }
+
   access.check_plannable(day, db.today(tx.now))
   hand_over(edit db, day, asker_id, tx.user_id)
   history.record(edit db, edit tx, :took(day, asker_id))
+}
+
+// The day's points go from the asker to the taker, even if it's being passed on or taken back.
+spec fn moves_points(
+  before: State,
+  after: State,
+  day: Date,
+  asker_id: Text,
+  taker_id: Text,
+) -> Bool {
+  every id: Text {
+    earned = if id == taker_id { days.points(day) } else { 0 }
+    paid = if id == asker_id { days.points(day) } else { 0 }
+    ledger.balance_of(after, id) == ledger.balance_of(before, id) + earned - paid
+  }
 }
 
 fn hand_over(edit db: State, day: Date, asker_id: Text, taker_id: Text) {
@@ -27,6 +55,7 @@ fn hand_over(edit db: State, day: Date, asker_id: Text, taker_id: Text) {
   claim if succeeds { on_call(db, day) == taker_id and not is_open(db, day) }
   claim if succeeds { db.days_off.row((day, taker_id)) is none }
   claim every other: Date { other == day or on_call(db, other) == on_call(old db, other) }
+  claim if succeeds and is_valid(old db) { moves_points(old db, db, day, asker_id, taker_id) }
 
   check_still_open(db, day, asker_id)
   check_free(db, day, taker_id)

@@ -11,7 +11,18 @@ pub spec fn balance_by_the_brief(covers: [Cover], id: Text) -> Int {
 
 // The one figure that every screen has to show for someone.
 pub spec fn balance_of(db: State, id: Text) -> Int {
-  balance_by_the_brief(db.covers.all().values(), id)
+  db.covers.entries().sum(entry => gain(entry.1, id))
+}
+
+spec fn gain(cover: Cover, id: Text) -> Int {
+  if id == cover.taker_id { return days.points(cover.day) }
+  if id == cover.owner_id { -days.points(cover.day) } else { 0 }
+}
+
+pub fn saved_covers(db: State) -> List<Cover> {
+  claim every id: Text { balance_by_the_brief(result, id) == balance_of(db, id) }
+
+  db.covers.all().values()
 }
 
 // The result has everyone in `people`, and anyone else that a cover names.

@@ -31,7 +31,7 @@ export query list(user: User, db: State, now: Now, limit: Size) -> OpenDays {
 }
 
 pub fn describe(db: State, user: User, open: [Date]) -> List<OpenDay> {
-  balances = ledger.balances([], db.covers.all().values())
+  balances = ledger.balances([], ledger.saved_covers(db))
   open.map(day => {
     asker_id = schedule.on_call(db, day) else panic("someone is on call on an open day")
     OpenDay {
