@@ -36,6 +36,13 @@ export query weeks(_user: User, db: State, now: Now, ahead: WeeksAhead) -> List<
 pub data DayDetail { day: Day, others_off: List<Text>, open: OpenDay?, may_post: Bool }
 
 export query detail(user: User, db: State, now: Now, date: Date) -> DayDetail {
+  claim succeeds
+    and (result.open is not none)
+      == (0 <= time.days_between(db.today(now), date) <= 365 and schedule.is_open(db, date))
+  claim if succeeds and result.open is some(shown) {
+    shown.day == date and open_days.is_accurate(shown, db, user.id)
+  }
+
   (day, today) = (day_on(db, date), db.today(now))
   holder_id = schedule.on_call(db, date)
   is_plannable = today <= date <= days.last_plannable(today)

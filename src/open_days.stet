@@ -4,6 +4,7 @@ import server/backend { Now, User }
 import ../share/days
 import ./access
 import ./ledger
+import ./row_rules { is_valid }
 import ./schedule
 import ./state { State }
 import ./suggestions { Suggestion }
@@ -23,14 +24,46 @@ pub data OpenDay {
 pub data OpenDays { soonest: List<OpenDay>, total: Size }
 
 export query list(user: User, db: State, now: Now, limit: Size) -> OpenDays {
-  today = db.today(now)
-  var open = today.through(days.last_plannable(today)).filter(day => schedule.is_open(db, day))
+  spec every_open_day = coming(db, db.today(now))
+  claim succeeds and result.total == every_open_day.size
+  claim succeeds and result.soonest.size == min(limit, result.total)
+  claim succeeds and every i, shown in result.soonest {
+    shown.day == every_open_day[i] and is_accurate(shown, db, user.id)
+  }
+
+  var open = coming(db, db.today(now))
   total = open.size
   open.truncate(limit)
   OpenDays { soonest: describe(db, user, open), total }
 }
 
+fn coming(db: State, today: Date) -> List<Date> {
+  claim every day: Date {
+    result.has(day) == (0 <= time.days_between(today, day) <= 365 and schedule.is_open(db, day))
+  }
+
+  claim every i in 1..result.size { result[i - 1] < result[i] }
+
+  today.through(days.last_plannable(today)).filter(day => schedule.is_open(db, day))
+}
+
+// It names the person on call, and lists each free teammate once, starting with whoever owes most.
+pub spec fn is_accurate(shown: OpenDay, db: State, viewer_id: Text) -> Bool {
+  OpenDay { day, asker, free, may_take, .. } = shown
+  schedule.on_call(db, day) == asker.id
+    and may_take == schedule.is_free(db, viewer_id, day)
+    and (every id: Text {
+      schedule.is_free(db, id, day) == (any row in free { row.person.id == id })
+    })
+    and (if is_valid(db) { free.all_distinct(row => row.person.id) })
+    and (every row in free { row.balance == ledger.balance_of(db, row.person.id) })
+    and (every i in 1..free.size { free[i - 1].balance <= free[i].balance })
+}
+
 pub fn describe(db: State, user: User, open: [Date]) -> List<OpenDay> {
+  claim result.size == open.size
+  claim every i, shown in result { shown.day == open[i] and is_accurate(shown, db, user.id) }
+
   balances = ledger.balances([], ledger.saved_covers(db))
   open.map(day => {
     asker_id = schedule.on_call(db, day) else panic("someone is on call on an open day")

@@ -2,6 +2,7 @@
 import time { Date }
 import unicode
 import ./asks
+import ./row_rules { is_valid }
 import ./schedule { is_free }
 import ./state { State }
 import ./team { Teammate }
@@ -14,6 +15,7 @@ pub fn for_day(db: State, day: Date, balances: Map<Text, Int>) -> List<Suggestio
     is_free(db, id, day) == (any row in result { row.person.id == id })
   }
 
+  claim if is_valid(db) { result.all_distinct(row => row.person.id) }
   claim every row in result { row.balance == (balances.get(row.person.id) else 0) }
   claim every i in 1..result.size { result[i - 1].balance <= result[i].balance }
 

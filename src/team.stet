@@ -14,6 +14,12 @@ const color_count = 8
 pub data Teammate { key id: Text, name: Text, color: Int, has_left: Bool }
 
 pub fn teammate(db: State, id: Str) -> Teammate {
+  claim result.id == id
+  claim match db.profiles.row(id) {
+    some(profile) => result.name == profile.name and result.has_left == profile.has_left
+    none => result.has_left
+  }
+
   Teammate {
     id,
     name: account.name_of(db, id),
