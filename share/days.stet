@@ -8,6 +8,12 @@ pub fn plus(day: Date, count: Int) -> Date {
   day.plus_days(count) else panic("that's outside the years 0 to 9999")
 }
 
+// Whether it's one of the days that can be posted and taken. Claims use this in place of the
+// constant, so that they'd notice if that changed.
+pub spec fn is_in_coming_year(day: Date, today: Date) -> Bool {
+  0 <= time.days_between(today, day) <= 365
+}
+
 pub fn last_plannable(today: Date) -> Date {
   claim time.days_between(today, result) == 365
 

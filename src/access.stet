@@ -24,7 +24,7 @@ pub fn check_acts_for(db: State, tx: Tx, person_id: Str) {
 }
 
 pub fn check_plannable(day: Date, today: Date) {
-  claim succeeds == (0 <= time.days_between(today, day) <= 365)
+  claim succeeds == days.is_in_coming_year(day, today)
 
   if day < today { fail calls.invalid("That day has already passed.") }
   if day > days.last_plannable(today) { fail calls.invalid("You can plan up to a year ahead.") }

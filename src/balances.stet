@@ -90,5 +90,15 @@ pub fn favor(db: State, cover: Cover) -> Favor {
 
 // The latest day comes first. There's at most one for each day, so this needs no paging.
 export query favors(_user: User, db: State) -> List<Favor> {
+  claim succeeds and result.size == db.covers.size()
+  claim succeeds and every day: Date {
+    if db.covers.row(day) is some(cover) {
+      any row in result {
+        (row.day, row.owner.id, row.taker.id, row.points)
+          == (cover.day, cover.owner_id, cover.taker_id, days.points(cover.day))
+      }
+    }
+  }
+
   db.covers.all().reversed().values().map(cover => favor(db, cover))
 }

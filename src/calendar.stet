@@ -13,7 +13,15 @@ import ./team { Teammate }
 // `on_call` is none before the rotation starts.
 pub data Day { key date: Date, on_call: Teammate?, covering_for: Teammate?, is_open: Bool }
 
+spec fn is_accurate(shown: Day, db: State) -> Bool {
+  shown.on_call?.id == schedule.on_call(db, shown.date)
+    and shown.covering_for?.id == db.covers.row(shown.date)?.owner_id
+    and shown.is_open == schedule.is_open(db, shown.date)
+}
+
 fn day_on(db: State, date: Date) -> Day {
+  claim result.date == date and is_accurate(result, db)
+
   Day {
     date,
     on_call: schedule.on_call(db, date).map(id => team.teammate(db, id)),
@@ -28,6 +36,12 @@ const weeks_shown = 5
 
 // Starts on a Monday, which for 0 is this week's.
 export query weeks(_user: User, db: State, now: Now, ahead: WeeksAhead) -> List<Day> {
+  claim succeeds and result.size == weeks_shown * 7
+  claim succeeds and every i, shown in result {
+    time.days_between(db.today(now).monday(), shown.date) == ahead * 7 + i
+      and is_accurate(shown, db)
+  }
+
   first = days.plus(db.today(now).monday(), ahead * 7)
   first.through(days.plus(first, weeks_shown * 7 - 1)).map(date => day_on(db, date))
 }
@@ -36,9 +50,10 @@ export query weeks(_user: User, db: State, now: Now, ahead: WeeksAhead) -> List<
 pub data DayDetail { day: Day, others_off: List<Text>, open: OpenDay?, may_post: Bool }
 
 export query detail(user: User, db: State, now: Now, date: Date) -> DayDetail {
+  claim succeeds and result.day.date == date and is_accurate(result.day, db)
   claim succeeds
     and (result.open is not none)
-      == (0 <= time.days_between(db.today(now), date) <= 365 and schedule.is_open(db, date))
+      == (days.is_in_coming_year(date, db.today(now)) and schedule.is_open(db, date))
   claim if succeeds and result.open is some(shown) {
     shown.day == date and open_days.is_accurate(shown, db, user.id)
   }
@@ -75,6 +90,21 @@ pub data Summary {
 
 export query summary(user: User, db: State, now: Now) -> Summary {
   claim succeeds and result.my_balance == ledger.balance_of(db, user.id)
+  claim succeeds and result.today.date == db.today(now) and is_accurate(result.today, db)
+  claim succeeds
+    and time.days_between(db.today(now), result.tomorrow.date) == 1
+    and is_accurate(result.tomorrow, db)
+
+  // Nobody misses a day because they were told that their next one is later.
+  claim if succeeds and result.my_next is some(next) {
+    next.date >= db.today(now) and next.on_call?.id == user.id and is_accurate(next, db)
+  }
+
+  claim succeeds and every day: Date {
+    if days.is_in_coming_year(day, db.today(now)) and schedule.on_call(db, day) == user.id {
+      result.my_next is some(next) and next.date <= day
+    }
+  }
 
   today = db.today(now)
   latest = db.rotation.orders.last()?.people else []

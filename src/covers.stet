@@ -17,7 +17,7 @@ import ./state { Cover, State }
 export mutation take_day(edit db: State, edit tx: Tx, day: Date, asker_id: Text) {
   spec taker_id = old tx.user_id
   claim succeeds
-    == (0 <= time.days_between((old db).today(old tx.now), day) <= 365
+    == (days.is_in_coming_year(day, (old db).today(old tx.now))
       and on_call(old db, day) == asker_id
       and is_open(old db, day)
       and is_free(old db, taker_id, day))

@@ -39,7 +39,7 @@ export query list(user: User, db: State, now: Now, limit: Size) -> OpenDays {
 
 fn coming(db: State, today: Date) -> List<Date> {
   claim every day: Date {
-    result.has(day) == (0 <= time.days_between(today, day) <= 365 and schedule.is_open(db, day))
+    result.has(day) == (days.is_in_coming_year(day, today) and schedule.is_open(db, day))
   }
 
   claim every i in 1..result.size { result[i - 1] < result[i] }

@@ -22,6 +22,12 @@ pub fn on_call(db: State, day: Date) -> Text? {
 
 // The days that someone is on call in the coming year.
 pub fn days_ahead(db: State, id: Str, today: Date) -> List<Date> {
+  claim every day: Date {
+    result.has(day) == (days.is_in_coming_year(day, today) and on_call(db, day) == id)
+  }
+
+  claim every day in result { result[0] <= day }
+
   today.through(days.last_plannable(today)).filter(day => on_call(db, day) == id)
 }
 
