@@ -57,3 +57,23 @@ pub fn covers_match_turns(db: State, today: Date) -> Bool {
     day < today or db.covers.get(day)?.owner_id == db.rotation.turn(day)
   })
 }
+
+pub fn leaves_schedule(before: State, after: State) -> Bool {
+  after.rotation == before.rotation
+    and after.zone == before.zone
+    and after.days_off.all_changes(before.days_off, (_, _, _) => false)
+    and after.covers.all_changes(before.covers, (_, _, _) => false)
+    and after.asks.all_changes(before.asks, (_, _, _) => false)
+}
+
+// What the rules are for, in terms of who is on call and not of rows. That never changes for a day
+// that's over, no day is left with nobody, and you only get a day by taking it or as your own turn.
+pub spec fn does_no_harm(before: State, after: State, today: Date, user_id: Text) -> Bool {
+  every day: Date {
+    (was, now) = (schedule.on_call(before, day), schedule.on_call(after, day))
+    has_new_turn = after.rotation.turn(day) != before.rotation.turn(day)
+    now == was
+      or (day >= today and now == user_id and schedule.is_open(before, day))
+      or (day >= today and has_new_turn and now is not none and now == after.rotation.turn(day))
+  }
+}

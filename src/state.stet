@@ -168,8 +168,18 @@ pub State is saved_state.Stored {
     kept_history = tx.keeps_rule("the history is only added to, in your own name", only_appended)
     proved require kept_history
 
-    // So no mutation is ever stopped by the guards below.
+    kept_recorded = tx.keeps_rule(
+      "a change to the schedule adds to the history",
+      history.size() > before.history.size() or change_rules.leaves_schedule(before, after),
+    )
+    proved require kept_recorded
+
     if not tx.skips_proof {
+      proved require if is_valid(before) {
+        change_rules.does_no_harm(before, after, today, tx.user_id)
+      }
+
+      // So no mutation is ever stopped by the guards below.
       proved require if is_valid(before) { is_valid(after) }
     }
   }

@@ -24,12 +24,17 @@ fn tx_on_march_7(role: Role) -> saved_state.Tx {
 
 // Returns the first rule that someone would break by making this change on March 7. Where rules
 // overlap, a test names the one that it's about, so that another can't stand in for it.
-fn broken_by_change(name: Str, change: fn(edit State, edit saved_state.Tx)) -> Text? {
+fn broken_by_change(
+  name: Str,
+  change: fn(edit State, edit saved_state.Tx),
+  is_recorded: Bool = true,
+) -> Text? {
   var tx = tx_on_march_7(if name == "lead" { :lead } else { :engineer })
   before = sample_state(edit tx)
   saved_state.act_as(edit tx, id_of(before, name))
   var after = copy before
   change(edit after, edit tx)
+  if is_recorded { record(edit after, tx) }
   saved_state.run_rules(before, after, edit tx)
   tx.broken_rule.map(rule => "{rule}")
 }
@@ -67,6 +72,10 @@ fn remove_person(edit db: State, edit tx: saved_state.Tx, name: Str) {
 
 fn set_has_left(edit db: State, name: UserName, has_left: Bool) {
   db.profiles.put(id_of(db, name), Profile { name, has_left })
+}
+
+fn record(edit db: State, tx: saved_state.Tx) {
+  db.history.put("9", Entry { at: tx.now, actor_id: tx.user_id, event: :set_zone(db.zone) })
 }
 
 fn put_entry(edit db: State, key: Text, actor: Str, day: Int = 10) {
@@ -209,6 +218,22 @@ test "only you or a lead can ask in your name" {
   expect not is_allowed("cy", ask_bo_for_ann)
 }
 
+type Part = order | zone | day_off | cover | ask
+
+test "a change to the schedule adds to the history" {
+  part = each(Part.order, :zone, :day_off, :cover, :ask)
+  name = if part is :cover { "bo" } else { "lead" }
+  broken = broken_by_change(name, is_recorded: false, change: (db, _) => match part {
+    :order => give_every_turn(edit db, "bo", 20)
+    :zone => db.zone = "Asia/Tokyo"
+    :day_off => give_day_off(edit db, "bo", 8)
+    :cover => force_cover(edit db, 7, "ann", "bo")
+    :ask => ask_bo_for_ann(edit db)
+  })
+
+  expect broken == "a change to the schedule adds to the history"
+}
+
 // ## Invariants
 
 test "an order names nobody twice" {
@@ -243,6 +268,8 @@ test "a saved cover is refused if its day, its owner or its taker is wrong" {
 
 test "the time zone is a known one, even before there's an order" {
   var tx = tx_on_march_7(:lead)
-  saved_state.run_rules(State {}, State { zone: "Mars" }, edit tx)
+  var after = State { zone: "Mars" }
+  record(edit after, tx)
+  saved_state.run_rules(State {}, after, edit tx)
   expect tx.broken_rule.map(rule => "{rule}") == "the time zone is a known one"
 }
