@@ -273,3 +273,42 @@ test "the time zone is a known one, even before there's an order" {
   saved_state.run_rules(State {}, after, edit tx)
   expect tx.broken_rule.map(rule => "{rule}") == "the time zone is a known one"
 }
+
+// ## The team's date
+
+pub fn utc(time_in_2027: Str) -> Moment { time.parse("2027-{time_in_2027}:00Z") else never }
+
+test "a day on which the clocks change runs from its own midnight to the next" {
+  (zone, date, begins, ends) = each(
+    ("America/New_York", "03-14", "03-14T05:00", "03-15T04:00"),     // 23 hours
+    ("America/New_York", "11-07", "11-07T04:00", "11-08T05:00"),     // 25 hours
+    ("Europe/Berlin", "03-28", "03-27T23:00", "03-28T22:00"),        // ahead of UTC
+    ("America/Santiago", "09-05", "09-05T04:00", "09-06T03:00"),     // It starts at 01:00.
+    ("America/Havana", "11-07", "11-07T04:00", "11-08T05:00"),       // 00:00 comes twice.
+    ("America/Santiago", "04-03", "04-03T03:00", "04-04T04:00"),     // 23:00 comes twice.
+    ("America/Nuuk", "03-27", "03-27T02:00", "03-28T01:00"),         // It ends at 23:00.
+    ("Australia/Lord_Howe", "04-04", "04-03T13:00", "04-04T13:30"),  // 24 and a half hours
+  )
+  day = Date.parse("2027-{date}") else never
+  expect some(date_in(zone, utc(begins) - 1ms)) == day.plus_days(-1)
+  expect date_in(zone, utc(begins)) == day
+  expect date_in(zone, utc(ends) - 1ms) == day
+  expect some(date_in(zone, utc(ends))) == day.plus_days(1)
+}
+
+// A zone that set its clocks back across midnight would reopen a day that's over. Newfoundland did
+// until 2011, so this is here for the day that newer zone data has another.
+test "no zone's date goes back, or skips a day, when its clocks change" {
+  end = utc("01-01T00:00") + 24h * 365 * 20
+  var changes = 0
+  for name in tzdata.names() {
+    zone = tzdata.load(name) else never
+    var at = utc("01-01T00:00")
+    while zone.next_change(at) is some(change) and change < end {
+      expect time.days_between(date_in(name, change - 1ms), date_in(name, change)) is 0 | 1
+      (at, changes) = (change, changes + 1)
+    }
+  }
+
+  expect changes > 1000
+}

@@ -4,9 +4,15 @@ import server/scenarios { TestClient }
 import ../share/days { march }
 import ../share/rotation { Order }
 import ./account { signed_in }
+import ./balances { owing }
+import ./calendar
+import ./covers { take_from }
 import ./main { play }
+import ./open_days
 import ./orders
 import ./people { invited }
+import ./state { utc }
+import ./time_off { post_days }
 
 pub data Engineer { client: TestClient, id: Text }
 pub data Crew { lead: TestClient, ann: Engineer, bo: Engineer, cy: Engineer, di: Engineer }
@@ -52,6 +58,54 @@ test "the day changes at midnight in the zone that a lead picks" with scenarios,
     expect ann.client.send(Server.team.viewer()).today == march(1)
     scenarios.wait(1h)
     expect ann.client.send(Server.team.viewer()).today == march(2)
+  })
+}
+
+test "a day on which the clocks change can be taken until it ends, and not after" with scenarios {
+  // The 34th of March is April 3. Each is on a weekend, and is worth two points whatever its
+  // length.
+  (zone, day, ends) = each(
+    ("America/New_York", 14, "03-15T04:00"),
+    ("Europe/Berlin", 28, "03-28T22:00"),
+    ("America/Santiago", 34, "04-04T04:00"),
+  )
+  is_over = each(false, true)
+  play(() => {
+    scenarios.wait(utc(ends) - 36h - Clock.now())
+    (lead, ann, bo) = (signed_in("admin"), engineer("ann"), engineer("bo"))
+    lead.send(Server.team.set_zone(zone))
+    set_order(lead, day, [ann.id, bo.id])
+    post_days(ann, day)
+    scenarios.wait(utc(ends) - 5s - Clock.now())
+    if is_over { scenarios.wait(10s) }
+
+    today = lead.send(Server.calendar.summary()).today
+    open = lead.send(Server.open_days.list(9)).total
+    if is_over {
+      expect today.date == march(day + 1) and today.on_call?.name == "bo" and open == 0
+      passed = "That day has already passed."
+      expect take_from(bo, ann, day) fails e and e.message == passed
+      expect set_order(lead, day, [bo.id]) fails e and e.message == passed
+      expect owing(ann) == ""
+    } else {
+      expect today.date == march(day) and today.on_call?.name == "ann" and open == 1
+      take_from(bo, ann, day)
+      expect owing(ann) == "ann -2, bo 2"
+    }
+  })
+}
+
+test "two zones that agreed in winter can be on different days once one's clocks change"
+    with scenarios {
+  play(() => {
+    Crew { lead, .. } = crew()
+    lead.send(Server.team.set_zone("America/Denver"))
+    scenarios.wait(utc("03-15T06:30") - Clock.now())
+    to_phoenix = Server.team.set_zone("America/Phoenix")
+    expect lead.send(to_phoenix) fails e and e.message.contains("still yesterday")
+    scenarios.wait(30m)
+    lead.send(to_phoenix)
+    expect lead.send(Server.team.viewer()).today == march(15)
   })
 }
 
