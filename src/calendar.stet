@@ -61,7 +61,10 @@ export query detail(user: User, db: State, now: Now, date: Date) -> DayDetail {
   (day, today) = (day_on(db, date), db.today(now))
   holder_id = schedule.on_call(db, date)
   is_plannable = today <= date <= days.last_plannable(today)
-  others_off = db.days_off.all().under(date).keys().filter(key => key.1 != holder_id)
+  others_off = db.days_off.all().under(date).keys().filter(key => {
+    key.1 != holder_id and db.profiles.has(key.1)  // Days off outlast an invitation that's deleted.
+  })
+
   DayDetail {
     day,
     others_off: others_off.map(key => account.name_of(db, key.1)),

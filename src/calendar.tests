@@ -1,5 +1,6 @@
 import test_tabs { css }
 import server/scenarios { becomes_true, wait }
+import ../share/days { march }
 import ./account { signed_in }
 import ./covers { cover_for }
 import ./main { play }
@@ -77,5 +78,18 @@ test "a lead is reminded to take someone who has left out of the order" with tes
     set_order(lead, 3, [ann.id])
     expect becomes_true(5s, () => tab.count(css(".leavers")) == 0)
     expect tab.texts(css(".plea")) == ["bo has left the team"]
+  })
+}
+
+test "someone whose invitation was deleted isn't listed as having the day off" {
+  play(() => {
+    Crew { lead, bo, .. } = crew()
+    lead.send(Server.people.invite("eve", "eve@example.com", :engineer))
+    eve = lead.send(Server.people.list()).last() else never
+    lead.send(Server.time_off.post(eve.id, march(5), march(5), ""))
+    post_days(bo, 5)
+    expect lead.send(Server.calendar.detail(march(5))).others_off == ["bo", "eve"]
+    lead.send(Server.people.withdraw(eve.id))
+    expect lead.send(Server.calendar.detail(march(5))).others_off == ["bo"]
   })
 }
