@@ -1,7 +1,7 @@
 import test_tabs { css }
 import server/scenarios { becomes_true, wait }
 import ../share/days { march }
-import ./covers { take_from }
+import ./covers { cover_for, take_from }
 import ./main { play }
 import ./team { Crew, Engineer, crew }
 import ./time_off { post_days }
@@ -41,6 +41,20 @@ test "an ask lapses when someone else takes the day, who can then ask afresh" {
     expect bo.client.send(Server.asks.waiting())[0].asker.name == "cy"
     cy.client.send(Server.time_off.withdraw(cy.id, march(5)))
     expect bo.client.send(Server.asks.waiting()).is_empty()
+  })
+}
+
+test "an ask that has lapsed doesn't come back when its asker takes the day back" {
+  play(() => {
+    Crew { ann, bo, cy, .. } = crew()
+    post_days(ann, 5)
+    ask_for(ann, bo, 5)
+    take_from(cy, ann, 5)
+    ann.client.send(Server.time_off.cancel(ann.id, march(5), march(5)))
+    cover_for(ann, cy, 5)
+    post_days(ann, 5)
+    expect bo.client.send(Server.asks.waiting()).is_empty()
+    ask_for(ann, bo, 5)
   })
 }
 
