@@ -1,7 +1,12 @@
+import calls { Seen }
 import tasks
 import server/scenarios { anonymous, kill, start, wait }
 import ../share/days { march }
+import ../share/rotation { Order }
+import ./balances { owing }
+import ./calendar
 import ./main { play }
+import ./orders
 import ./people
 import ./team { Crew, Engineer, crew }
 import ./time_off { absences, post_days }
@@ -32,6 +37,34 @@ test "of three people who take a day at once, just one gets it, and the others a
   })
 }
 
+type Rival = withdrawal | new_order
+
+test "a take that races a withdrawal or a new order either wins or leaves no trace" {
+  rival = each(Rival.withdrawal, :new_order)
+  play(() => {
+    Crew { lead, ann, bo, cy, .. } = crew()
+    post_days(ann, 5)
+    order = Order { starts: march(5), people: [cy.id, bo.id] }
+    simulate(only: [], () => {
+      replies = tasks.map_index(2, i => match (i, rival) {
+        (0, _) => bo.client.post_call(Server.covers.take_day(march(5), ann.id))
+        (_, :withdrawal) => ann.client.post_call(Server.time_off.withdraw(ann.id, march(5)))
+        (_, :new_order) => lead.post_call(Server.orders.set(order, Seen.of(1), []))
+      })
+
+      expect replies.map(reply => reply.status()).sorted() == [200, 400]
+      day = lead.send(Server.calendar.detail(march(5))).day
+      expect not day.is_open
+      if replies[0].status() == 200 {
+        expect day.on_call?.name == "bo" and owing(ann) == "ann -1, bo 1"
+      } else {
+        expect day.on_call?.name == if rival is :withdrawal { "ann" } else { "cy" }
+        expect owing(ann) == ""
+      }
+    })
+  })
+}
+
 test "a day is taken once, even if the server crashes or its disk fails" {
   play(() => {
     Crew { ann, bo, cy, .. } = crew()
@@ -41,6 +74,9 @@ test "a day is taken once, even if the server crashes or its disk fails" {
     same_call.send(Server.covers.take_day(march(5), ann.id))
     kill()
     start([])
+    expect owing(ann) == "ann -1, bo 1"
+    happenings = ann.client.send(Server.history.newest(none)).happenings
+    expect happenings.count(it => it.topic is :cover) == 1
     expect take_from(cy, ann, 5) fails e and e.message == "bo has already taken Fri, Mar 5."
   })
 }
