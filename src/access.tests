@@ -1,4 +1,5 @@
 import server/access_test { Customer }
+import server/request_search
 import server/scenarios { TestClient, anonymous }
 import server/two_worlds
 import ../share/days { march }
@@ -31,6 +32,32 @@ test "only leads can tell what a member's email address is" with scenarios {
     )
     use_the_schedule(admin, bo, cy, 1)
   })
+}
+
+test "a visitor or someone who has left can't tell who is away" with scenarios {
+  set_time_limit(5m)
+  two_worlds.run(play, worlds => {
+    (admin, ann, leaver) = (signed_in("admin"), engineer("ann"), engineer("bo"))
+    set_order(admin, 1, [ann.id, leaver.id])
+    admin.send(Server.people.set_disabled(leaver.id, true))
+    _ = worlds.secretly(
+      owner: ann.client,
+      outsiders: [leaver.client, anonymous()],
+      () => ann.client.post_call(Server.time_off.post(ann.id, march(3), march(4), "Surgery")),
+    )
+
+    // The test can't guess this call's arguments.
+    for outsider in [leaver.client, anonymous()] {
+      _ = outsider.post_call(Server.asks.decline(march(3), ann.id))
+    }
+  })
+}
+
+// The proofs say nothing of a call that panics, or of the rule that ties profiles to accounts.
+// Joining is still tried, but isn't expected to save anything.
+test "no request panics or breaks a rule" (seed: request_search.Seed) with scenarios {
+  set_time_limit(10m)
+  request_search.run(play, seed, set_up_users, except: ["POST /_calls/account/join"])
 }
 
 // List what a lower role may use after `except`, so that a route that's added later is refused too.
