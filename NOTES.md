@@ -8,6 +8,7 @@ The brief is silent on these. Each says what the app does until the owner decide
 - **Can someone back out of a cover?** Not alone. They post the day, and stay on call until a teammate takes it.
 - **When does a day begin?** At midnight in the team's one time zone. The weekend is Saturday and Sunday, and holidays count as ordinary days.
 - **What becomes of the balance of someone who leaves?** It stays on the list, since the total has to stay zero.
+- **May two people have the same name?** Yes, and the history shows each person's current name. So someone who takes a teammate's name can look like them there, though each entry is saved under the account that acted.
 
 ## Rules that must always hold
 1. Every day has exactly one person on call, from the day that the rotation starts. A posted day stays with its person until someone takes it.
@@ -21,6 +22,9 @@ The brief is silent on these. Each says what the app does until the owner decide
 9. Only you or a team lead can change your days off.
 10. The history is never rewritten, and nobody acts in another's name.
 11. Only people who were invited see anything, and only leads see email addresses.
+12. An order names nobody twice, and only people who are on the team when it's set. Everyone whom an order or a cover names keeps a profile.
+13. Only a team lead changes who is on the team, and someone has left just while their account is disabled.
+14. Every change to the order, the time zone, a day off, a cover or an ask is in the history.
 
 ## Other rules
 
@@ -41,7 +45,7 @@ The brief is silent on these. Each says what the app does until the owner decide
 ### The order
 - A new order starts today or later, with its first person, and replaces any that was to start on or after that day.
 - A cover whose turn doesn't move stays, even if its taker is left out of the new order.
-- An invitation can't be deleted once its person has been in an order. They can be disabled.
+- An invitation can't be deleted once its person has been in an order. They can be disabled. If one is deleted, the history calls its person "Someone".
 - A new order can't cancel a cover that's being worked today.
 - Once there's an order, the time zone can't be changed to one where it's still yesterday.
 

@@ -9,22 +9,39 @@ Open http://127.0.0.1:8081, sign in, and follow the three steps there: invite th
 NOTES.md has the rules, who may do what, and the open questions. Any admin can demote or disable another.
 
 ## What's proved, and what's tested
-These are proved for every mutation, and also checked before each change is saved:
-- A cover changes only when a free teammate takes an open day themselves, or when a lead's new order moves that turn and its day hasn't begun.
-- Nobody changes whose turn it was, or who covered, on a day that's over. Working out the date in the team's zone is only tested.
-- Only a lead sets the order or the time zone, and only you or a lead change your days off or ask in your name.
-- The history is only added to, in the name of whoever acted. That each action is recorded is only tested.
+**Proved for every change,** including any that's added later. None may skip its proof.
+- Once a day has someone on call, it always does. That person changes only when a free teammate takes the open day themselves, or when a lead's new order moves that turn. A new order never cancels a cover that has begun.
+- Nobody changes who was on call, whose turn it was, or who covered, on a day that's over.
+- Only a lead sets the order or the time zone, and only you or a lead change your profile or your days off, or ask in your name.
+- Only a lead adds or removes a profile, or marks someone as having left or come back.
+- A new order names only people who are on the team. Someone who leaves later stays in it.
+- The history is only added to, in the name of whoever acted, and each change to the order, the zone, a day off, a cover or an ask adds to it. That the entry describes the change is only tested.
 
-These are proved of the functions that decide them. Passing them the saved rows, and showing their answers, is only tested:
-- From the day that the rotation starts, every day has exactly one person on call.
-- A day is handed over exactly when it's open, its asker still has it and the taker is free. It's then the taker's and no longer open, so a second taker is refused.
-- Each balance that's listed is the points that its person has covered, less those covered for them, at one for a weekday and two for a Saturday or a Sunday. They add up to zero. That nobody is left off the list is only tested.
-- An open day's suggestions are exactly the teammates who are free, lowest balance first, and never someone who has the day off. The order of ties is only tested.
+**Proved of the saved rows,** and checked on all of them when a new release starts:
+- No order names anyone twice, and everyone whom an order or a cover names has a profile.
+- Each cover is saved under its own day, and is owed by the person whose turn that is.
+- A time zone that's been set is a known one.
 
-The rest is only tested: every screen, the mail, accounts, that outsiders see nothing and that only leads see email addresses. The tests include people racing for a day, stale screens, lost replies, crashes, midnight, and random runs against a plain model.
+**Proved of taking a day:**
+- It's accepted exactly when the day is today or in the next 365, it's open, its asker still has it and the taker is free. "Open" and "free" are proved to mean what NOTES.md says, going by the profiles.
+- The day is then the taker's and no longer open, so a second taker is refused.
+- One point for a weekday, or two for a Saturday or a Sunday, moves from the asker to the taker, and no other balance changes.
+
+**Proved of what the server sends to the page.** Drawing it is only tested.
+- The calendar, a day's dialog and the summary have the right person on call, whom they cover for, and whether the day is open. Every day from the rotation's start has exactly one person. "Your next day" is your earliest in the coming year.
+- The open days are just those from today until 365 days ahead, soonest first, up to the limit that the page asks for, with the right total.
+- Each lists exactly the teammates who are free, once each, lowest balance first. The order of ties is only tested.
+- The Balances screen has everyone on the team, and anyone else whose balance isn't zero, once each and lowest first. The balances add up to zero, and every cover is listed with its points. The counts of days are only tested.
+- A balance is the points that its person has covered, less those covered for them. It's the same figure there, in the summary and beside an open day.
+
+**Checked at each change, and not proved:** every account has a profile and every profile an account, and the profile has left just while the account is disabled. A proof can't see inside Stet's accounts, so this is a `guard_rule`, and a change that breaks it isn't saved.
+
+**Where the proofs stop.** They trust Stet's store and its sign-in, and say nothing of a call that panics. They take today's date as given. Working that out in the team's zone is only tested, including on days when the clocks change. It comes from the machine's clock, so setting that back past midnight reopens yesterday.
+
+The rest is only tested: every screen, the rest of what posting, asking and setting an order do, the mail, accounts, that outsiders see nothing and that only leads see email addresses. The tests include people racing for a day, stale screens, lost replies, crashes, midnight, random runs against a plain model, and a search for a request that panics. That search never manages to take a day or set a password, which the other tests do.
 
 ## Finding your way
-- src/state.stet has what's saved and its rules. Who is on call (src/schedule.stet), the balances (src/ledger.stet) and the suggestions (src/suggestions.stet) are worked out from that, and never saved.
+- src/state.stet has what's saved and its rules, whose longer parts are in src/change_rules.stet and src/row_rules.stet. Who is on call (src/schedule.stet), the balances (src/ledger.stet) and the suggestions (src/suggestions.stet) are worked out from that, and never saved.
 - src/access.stet says who may act for whom. No table is private, since only invited people have accounts, and they may read every row.
 - site/src/ is the page, starting at app.stet. share/ is what both sides use.
 - After a change, run `stet prove` and `stet test --scripts`, and `stet accept` if a saved type has changed.
