@@ -77,3 +77,18 @@ test "the first admin gives themselves a name, but not a blank one" with scenari
     expect admin.send(Server.account.my_name()) == "Ruth"
   })
 }
+
+fn rename_to(client: TestClient, name: UserName) -> Text {
+  client.send(Server.account.rename(Edit.of(client.send(Server.account.my_name()), name)))
+}
+
+test "nobody can give themselves a teammate's name" with scenarios {
+  play(() => {
+    (_, bo) = (joined("ann"), joined("bo"))
+
+    // The last one is drawn from right to left, and so is the rest of any sentence that it's in.
+    expect rename_to(bo, each("ann", " ANN ", "ann\u{200b}", "\u{202e}nna")) fails e
+      and e.kind is :invalid
+    expect bo.send(Server.account.my_name()) == "bo"
+  })
+}
