@@ -2,6 +2,7 @@
 import time { Date }
 import server/members { Members }
 import ../share/rotation { Rotation }
+import ./names
 import ./schedule
 import ./state { State }
 
@@ -10,6 +11,13 @@ pub fn profiles_match_accounts(db: State, members: Members) -> Bool {
   accounts = members.list().items
   accounts.size == db.profiles.size()
     and accounts.all(account => db.profiles.get(account.id)?.has_left == account.disabled)
+}
+
+pub fn takes_a_name(before: State, after: State, user_id: Str) -> Bool {
+  before.profiles.get(user_id) is some(was)
+    and after.profiles.get(user_id) is some(now)
+    and now.name != was.name
+    and names.is_someone_elses(before, user_id, now.name)
 }
 
 // Orders are never edited or removed, and a new one starts today or later.

@@ -7,6 +7,7 @@ import server/saved_state
 import server/store
 import ../share/rotation { Order, Rotation }
 import ./change_rules
+import ./names
 import ./roles { Role }
 import ./row_rules { is_valid }
 
@@ -88,6 +89,16 @@ pub State is saved_state.Stored {
     kept_own_profile =
       tx.keeps_rule("only a lead changes someone else's profile", is_lead or only_own_profile)
     proved require kept_own_profile
+
+    plain_names = profiles.all_new_values(before.profiles, it => it.name, it => names.is_plain(it))
+    kept_plain_names = tx.keeps_rule("a new name has nothing hidden in it", plain_names)
+    proved require kept_plain_names
+
+    kept_own_name = tx.keeps_rule(
+      "nobody gives themselves a teammate's name",
+      not change_rules.takes_a_name(before, after, tx.user_id),
+    )
+    proved require kept_own_name
 
     same_team = profiles.all_changes(before.profiles, (_, old_profile, new_profile) => {
       old_profile?.has_left == new_profile?.has_left

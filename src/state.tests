@@ -116,6 +116,18 @@ test "only a lead changes someone else's profile" {
   expect not is_allowed("bo", db => db.profiles.put(id_of(db, "ann"), renamed))
 }
 
+test "a new name has nothing hidden in it" {
+  hidden = Profile { name: each("\u{202e}ob", "Bo\nSign in here") }
+  expect broken_rule(each("bo", "lead"), db => db.profiles.put(id_of(db, "bo"), hidden))
+    == "a new name has nothing hidden in it"
+}
+
+test "nobody gives themselves a teammate's name, even that of one who has left" {
+  (name, taken) = (each("bo", "lead"), Profile { name: each("Ann", "di") })
+  expect broken_rule(name, db => db.profiles.put(id_of(db, name), taken))
+    == "nobody gives themselves a teammate's name"
+}
+
 test "only a lead changes who is on the team" {
   (name, broken) = each(("lead", none), ("ann", some("only a lead changes who is on the team")))
   leaving = broken_by_change(name, (db, tx) => {
