@@ -8,7 +8,7 @@ The brief is silent on these. Each says what the app does until the owner decide
 - **Can someone back out of a cover?** Not alone. They post the day, and stay on call until a teammate takes it.
 - **When does a day begin?** At midnight in the team's one time zone. The weekend is Saturday and Sunday, and holidays count as ordinary days.
 - **What becomes of the balance of someone who leaves?** It stays on the list, since the total has to stay zero.
-- **May two people have the same name?** Yes, and the history shows each person's current name. So someone who takes a teammate's name can look like them there, though each entry is saved under the account that acted.
+- **May two people have the same name?** Only if a lead invites the second under it. The history shows each person's current name and doesn't list renames, and a look-alike such as a Cyrillic "а" counts as a different letter. Letting only leads change names would close that too.
 
 ## Rules that must always hold
 1. Every day has exactly one person on call, from the day that the rotation starts. A posted day stays with its person until someone takes it.
@@ -25,6 +25,7 @@ The brief is silent on these. Each says what the app does until the owner decide
 12. An order names nobody twice, and only people who are on the team when it's set. Everyone whom an order or a cover names keeps a profile.
 13. Only a team lead changes who is on the team, and someone has left just while their account is disabled.
 14. Every change to the order, the time zone, a day off, a cover or an ask is in the history.
+15. Nobody gives themselves the name of a teammate, past or present, whatever its case or spacing. A new name is one line, with no hidden characters.
 
 ## Other rules
 

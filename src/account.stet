@@ -3,6 +3,7 @@ import calls { Edit }
 import server/backend { Password, Session, Tx, User }
 import ../share/joining { anyone_may_join }
 import ./account_mail
+import ./names
 import ./roles { Role }
 import ./state { database, Profile, State }
 
@@ -16,7 +17,12 @@ export query my_name(user: User, db: State) -> UserName {
 
 export mutation rename(edit db: State, edit tx: Tx, name: Edit<UserName>) -> UserName {
   var profile = db.profiles.get(tx.user_id) else fail calls.not_found()
-  profile.name = name.over(profile.name)
+  new_name = names.tidied(name.over(profile.name))
+  if new_name != profile.name and names.is_someone_elses(db, tx.user_id, new_name) {
+    fail calls.invalid("A teammate has that name. Add something to tell you apart.")
+  }
+
+  profile.name = new_name
   db.profiles.put(tx.user_id, profile)
   profile.name
 }

@@ -1,4 +1,5 @@
 // Scenes get their users from `joined` and `signed_in`, and from people.tests and team.tests.
+import tasks
 import test_tabs { BrowserTab, open_tab }
 import server/scenarios {
   Checkpoint, Reply, TestClient, anonymous, as_user, becomes_true, checkpoint, last_as_reply,
@@ -90,5 +91,38 @@ test "nobody can give themselves a teammate's name" with scenarios {
     expect rename_to(bo, each("ann", " ANN ", "ann\u{200b}", "\u{202e}nna")) fails e
       and e.kind is :invalid
     expect bo.send(Server.account.my_name()) == "bo"
+  })
+}
+
+test "of two people who take one name at once, just one gets it" with scenarios {
+  play(() => {
+    (old_names, clients) = (["ann", "bo"], [joined("ann"), joined("bo")])
+    simulate(only: [], () => {
+      replies = tasks.map_index(2, i => {
+        clients[i].post_call(Server.account.rename(Edit.of(old_names[i], "Sam")))
+      })
+
+      expect replies.map(reply => reply.status()).sorted() == [200, 400]
+    })
+  })
+}
+
+test "a name is saved on one line, and refused if it has a hidden character" with scenarios {
+  play(() => {
+    admin = signed_in("admin")
+    expect rename_to(admin, " Ruth\r\n\u{3000}Bell ") == "Ruth Bell"
+    hidden: UserName = each("Ruth\u{7}", "\u{202a}Ruth")
+    expect rename_to(admin, hidden) fails e and e.message.contains("hidden character")
+    expect admin.send(Server.people.invite(hidden, "ruth@example.com", :engineer)) fails e
+      and e.message.contains("hidden character")
+  })
+}
+
+test "a lead can invite a namesake, and both can keep that name" with scenarios {
+  play(() => {
+    ann = joined("ann")
+    expect rename_to(ann, "Ann") == "Ann"
+    signed_in("admin").send(Server.people.invite("Ann", "other@example.com", :engineer))
+    expect rename_to(ann, "Ann ") == "Ann"
   })
 }

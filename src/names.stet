@@ -1,10 +1,21 @@
 // A name is all that the screens, the history and the mail show of who someone is.
+import calls
 import unicode
 import server/account
-import ./state { State }
+import ./state { State, UserName }
 
 // It has nothing that's invisible, that breaks a line or that turns the text after it backward.
 pub fn is_plain(name: Str) -> Bool { account.is_visible_name(name) }
+
+pub type PlainName = UserName where is_plain(it)
+
+// What to save for a name that was typed or pasted.
+pub fn tidied(typed: Str) -> PlainName {
+  PlainName.of(single_spaced(typed))
+    else fail calls.invalid("That name has a hidden character in it. Type it again by hand.")
+}
+
+fn single_spaced(name: Str) -> Text { unicode.words(name).join(" ") }
 
 // Those who have left count too, since the history still names them.
 pub fn is_someone_elses(db: State, own_id: Str, name: Str) -> Bool {
@@ -21,7 +32,7 @@ pub fn is_someone_elses(db: State, own_id: Str, name: Str) -> Bool {
 // or style of a letter. A Latin a and a Cyrillic one still differ.
 fn reading(name: Str) -> Text {
   seen = unicode.split_where(unicode.nfkc(name), is_unseen).join("")
-  unicode.name_key(unicode.words(seen).join(" "))
+  unicode.name_key(single_spaced(seen))
 }
 
 fn is_unseen(char: Char) -> Bool {

@@ -65,10 +65,14 @@ test "someone hears that a lead has posted their day, even if the server is then
 test "an odd name doesn't stop a notice" {
   play(() => {
     Crew { ann, bo, .. } = crew()
-    name = each("Bø 李", "Bo\r\nBcc: cy@example.com", "Bo{Char(u8(7))}")
+    name = each("Bø 李", "Bo\r\nBcc: cy@example.com")
     _ = bo.client.send(Server.account.rename(Edit.of("bo", name)))
     since = after_quiet()
     cover_for(bo, ann, 5)
     expect news_for("ann", since).size == 1 and news_for("cy", since).is_empty()
   })
+}
+
+test "a subject is one line, even with a name from before those were tidied" {
+  expect subject_for("Bo\r\nBcc: cy took it") == "Bo Bcc: cy took it"
 }

@@ -10,9 +10,12 @@ import server/members
 import server/password_reset
 import ./account { UserName }
 import ./account_mail
+import ./names { PlainName }
 import ./roles { Role }
 import ./state { database, Profile, State }
 import ./team { Teammate }
+
+const first_admin_name: PlainName = "Admin"
 
 // If the role went to whoever joined first, a stranger could take over a new server. If no admin
 // can sign in, a new ADMIN_EMAIL adds another, who can then disable the old ones.
@@ -23,7 +26,7 @@ pub fn add_first_admin() {
     database,
     Role.admin.rank(),
     (draft, admin) => {
-      draft.state.profiles.insert(admin.id, Profile { name: "Admin" })
+      draft.state.profiles.insert(admin.id, Profile { name: first_admin_name })
     },
   )
 }
@@ -56,15 +59,16 @@ export query list(staff: Staff) -> List<Person> {
 // and Invitation's `save` is the transaction.
 export mutation invite(_: Staff, name: UserName, email: Text, role: Role) -> After<Invitation, ()> {
   account_mail.check_can_send()
-  After(Invitation { name, email, role })
+  After(Invitation { name: names.tidied(name), email, role })
 }
 
-data Invitation { name: UserName, email: Text, role: Role }
+data Invitation { name: PlainName, email: Text, role: Role }
 
 Invitation is backend.Change {
   fn save(self, staff: Staff, edit db: State, edit tx: Tx) {
     if @role is not :engineer { roles.check_at_least(staff.role, :admin) }
     member = password_reset.invite(edit tx, @email, members.as_staff(staff), database)
+    if member.id == tx.user_id { panic("someone who has signed in can't be invited") }
     members.set_role(edit tx, member.id, @role.rank(), members.as_staff(staff), database)
     db.profiles.put(member.id, Profile { name: @name, has_left: member.disabled })
   }
