@@ -58,6 +58,18 @@ test "an ask that has lapsed doesn't come back when its asker takes the day back
   })
 }
 
+test "someone who posts a day again can ask the same teammate again" {
+  play(() => {
+    Crew { ann, bo, .. } = crew()
+    post_days(ann, 5)
+    ask_for(ann, bo, 5)
+    ann.client.send(Server.time_off.withdraw(ann.id, march(5)))
+    post_days(ann, 5)
+    expect bo.client.send(Server.asks.waiting()).is_empty()
+    ask_for(ann, bo, 5)
+  })
+}
+
 test "an ask waits until the end of its day" {
   play(() => {
     Crew { ann, bo, .. } = crew()
