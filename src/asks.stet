@@ -36,6 +36,12 @@ fn awaits_answer(db: State, id: Str, day: Date) -> Bool {
   was_asked(db, id, day) and schedule.is_open(db, day) and schedule.is_free(db, id, day)
 }
 
+// Whether an ask is saved for a day that its asker no longer has posted.
+pub fn has_lapsed(db: State, key: (Date, Text)) -> Bool {
+  (day, asker_id) = (key.0, db.asks.get(key)?.asker_id else return false)
+  schedule.on_call(db, day) != asker_id or not db.days_off.has((day, asker_id))
+}
+
 // An ask lapses when the day changes hands.
 pub fn was_asked(db: State, id: Str, day: Date) -> Bool {
   db.asks.get((day, id)) is some(saved) and schedule.on_call(db, day) == saved.asker_id

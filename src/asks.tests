@@ -1,10 +1,12 @@
+import random
 import test_tabs { css }
-import server/scenarios { becomes_true, wait }
+import server/scenarios { TestClient, becomes_true, wait }
 import ../share/days { march }
 import ./covers { cover_for, take_from }
 import ./main { play }
-import ./team { Crew, Engineer, crew }
+import ./team { Crew, Engineer, crew, set_order }
 import ./time_off { post_days }
+import ./calendar
 
 with scenarios
 
@@ -67,6 +69,47 @@ test "someone who posts a day again can ask the same teammate again" {
     post_days(ann, 5)
     expect bo.client.send(Server.asks.waiting()).is_empty()
     ask_for(ann, bo, 5)
+  })
+}
+
+type Move = post | withdraw | cancel | ask | decline | take_day | reorder
+
+// Makes a move about March 5, between the person on call and someone who may be the same.
+fn make_move(move: Move, lead: TestClient, holder: Engineer, other: Engineer, order: List<Text>) {
+  day = march(5)
+  match move {
+    :post => post_days(holder, 5)
+    :withdraw => holder.client.send(Server.time_off.withdraw(holder.id, day))
+    :cancel => other.client.send(Server.time_off.cancel(other.id, day, day))
+    :ask => ask_for(holder, other, 5)
+    :decline => other.client.send(Server.asks.decline(day, holder.id))
+    :take_day => take_from(other, holder, 5)
+    :reorder => set_order(lead, 5, order) catch _ { set_order(lead, 5, order, canceling: [5]) }
+  }
+}
+
+test "an ask waits just until it's answered, or its day closes or changes hands" {
+  set_time_limit(5m)
+  seed = each(1..=3)
+  play(() => {
+    Crew { lead, ann, bo, cy, .. } = crew()
+    people = [ann, bo, cy]
+    var rng = random.new(seed), order = people.map(it => it.id), holder = 0, asked = Set<Int>()
+    for _ in 0..250 {
+      move = if rng.below(3) == 0 { Move.ask } else { Move.all[rng.below(Move.all.size)] }
+      other = rng.below(3)
+      rng.shuffle(edit order)
+      is_refused = make_move(move, lead, people[holder], people[other], order) fails _
+      if move is :ask and not is_refused { asked.add(other) }
+      if move is :decline and not is_refused { _ = asked.swap_remove(other) }
+
+      day = lead.send(Server.calendar.detail(march(5))).day
+      if not day.is_open or day.on_call?.id != people[holder].id { asked = Set() }
+      holder = people.find_where(it => day.on_call?.id == it.id) else never
+      for who, person in people {
+        expect person.client.send(Server.asks.waiting()).is_empty() != asked.has(who)
+      }
+    }
   })
 }
 

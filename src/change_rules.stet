@@ -2,6 +2,7 @@
 import time { Date }
 import server/members { Members }
 import ../share/rotation { Rotation }
+import ./asks
 import ./names
 import ./schedule
 import ./state { State }
@@ -64,6 +65,15 @@ pub fn covers_match_turns(db: State, today: Date) -> Bool {
   db.covers.all().keys().all(day => {
     day < today or db.covers.get(day)?.owner_id == db.rotation.turn(day)
   })
+}
+
+// An earlier release may have left some, which aren't this change's doing.
+pub fn leaves_no_lapsed_ask(before: State, after: State) -> Bool {
+  claim result == every key: (Date, Text) {
+    if asks.has_lapsed(after, key) { asks.has_lapsed(before, key) }
+  }
+
+  after.asks.all().keys().all(key => asks.has_lapsed(before, key) or not asks.has_lapsed(after, key))
 }
 
 pub fn leaves_schedule(before: State, after: State) -> Bool {

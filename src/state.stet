@@ -172,6 +172,12 @@ pub State is saved_state.Stored {
     kept_own_asks = tx.keeps_rule("only you or a lead can ask in your name", only_own_asks)
     proved require kept_own_asks
 
+    kept_live_asks = tx.keeps_rule(
+      "an ask ends when its day closes or changes hands",
+      change_rules.leaves_no_lapsed_ask(before, after),
+    )
+    proved require kept_live_asks
+
     only_appended = history.all_changes(before.history, (_, old_entry, new_entry) => {
       old_entry is none and new_entry?.actor_id == tx.user_id
     })

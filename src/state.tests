@@ -230,6 +230,21 @@ test "only you or a lead can ask in your name" {
   expect not is_allowed("cy", ask_bo_for_ann)
 }
 
+test "an ask ends when its day closes or changes hands" {
+  rule = "an ask ends when its day closes or changes hands"
+  closing = broken_rule("ann", db => {
+    ask_bo_for_ann(edit db)
+    db.days_off.remove((march(7), id_of(db, "ann")))
+  })
+
+  moving = broken_rule("lead", db => {
+    ask_bo_for_ann(edit db)
+    add_order(edit db, ["bo", "ann"], 7)
+  })
+
+  expect closing == rule and moving == rule
+}
+
 type Part = order | zone | day_off | cover | ask
 
 test "a change to the schedule adds to the history" {
