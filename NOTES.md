@@ -41,7 +41,7 @@ The brief is silent on these. Each says what the app does until the owner decide
 - Days can be posted and taken from today until 365 days ahead, and up to 92 at a time.
 - Canceling a day off closes it if it's open, and leaves a cover that's been agreed.
 - A cover can be posted again, and its points pass to whoever takes it. If that's the person whose turn it was, the favor is undone.
-- A teammate can be asked once for each open day. The ask counts whenever its asker has that day open, until someone takes it. Answering "I can't" gives them that day off.
+- A teammate can't be asked again while an ask is waiting. It ends when they answer, or the day closes or changes hands. Answering "I can't" gives them that day off.
 
 ### The order
 - A new order starts today or later, with its first person, and replaces any that was to start on or after that day.

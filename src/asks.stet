@@ -29,6 +29,7 @@ export mutation decline(edit db: State, edit tx: Tx, day: Date, asker_id: Text) 
   }
 
   db.days_off.put((day, tx.user_id), DayOff { note: "" })
+  db.asks.remove((day, tx.user_id))
   history.record(edit db, edit tx, :declined(day, asker_id))
 }
 
@@ -42,7 +43,28 @@ pub fn has_lapsed(db: State, key: (Date, Text)) -> Bool {
   schedule.on_call(db, day) != asker_id or not db.days_off.has((day, asker_id))
 }
 
-// An ask lapses when the day changes hands.
+// Otherwise they'd count again if the asker posted the day again, and block a fresh ask.
+pub fn end_lapsed(edit db: State) {
+  keys = lapsed(db)
+  for done, key in keys {
+    invariant every other: (Date, Text) {
+      if keys[..done].has(other) {
+        db.asks.row(other) is none
+      } else {
+        identical(db.asks.row(other), (old db).asks.row(other))
+      }
+    }
+
+    db.asks.remove(key)
+  }
+}
+
+fn lapsed(db: State) -> List<(Date, Text)> {
+  claim every key: (Date, Text) { result.has(key) == has_lapsed(db, key) }
+
+  db.asks.all().keys().filter(key => has_lapsed(db, key))
+}
+
 pub fn was_asked(db: State, id: Str, day: Date) -> Bool {
   db.asks.get((day, id)) is some(saved) and schedule.on_call(db, day) == saved.asker_id
 }

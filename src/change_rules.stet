@@ -73,7 +73,9 @@ pub fn leaves_no_lapsed_ask(before: State, after: State) -> Bool {
     if asks.has_lapsed(after, key) { asks.has_lapsed(before, key) }
   }
 
-  after.asks.all().keys().all(key => asks.has_lapsed(before, key) or not asks.has_lapsed(after, key))
+  after.asks.all()
+    .keys()
+    .all(key => asks.has_lapsed(before, key) or not asks.has_lapsed(after, key))
 }
 
 pub fn leaves_schedule(before: State, after: State) -> Bool {

@@ -6,6 +6,7 @@ import ../share/days
 import ../share/words
 import ./access
 import ./account
+import ./asks
 import ./history
 import ./ledger
 import ./row_rules { is_valid }
@@ -27,7 +28,7 @@ export mutation take_day(edit db: State, edit tx: Tx, day: Date, asker_id: Text)
 
   access.check_plannable(day, db.today(tx.now))
   hand_over(edit db, day, asker_id, tx.user_id)
-  _ = db.asks.remove_range(:under(day))  // Or they'd count again if the asker took the day back.
+  asks.end_lapsed(edit db)
   history.record(edit db, edit tx, :took(day, asker_id))
 }
 

@@ -4,6 +4,7 @@ import time { Date }
 import server/backend { Staff, Tx, User }
 import ../share/rotation { Order, Rotation }
 import ./access
+import ./asks
 import ./history
 import ./state { State }
 import ./team { Teammate }
@@ -47,6 +48,7 @@ export mutation set(
 
   history.record(edit db, edit tx, :set_order(order))
   cancel_covers(edit db, edit tx, needless)
+  asks.end_lapsed(edit db)
 }
 
 fn cancel_covers(edit db: State, edit tx: Tx, days: [Date]) {

@@ -3,6 +3,7 @@ import calls
 import time { Date }
 import server/backend { Now, Tx, User }
 import ./access
+import ./asks
 import ./covers
 import ./history
 import ./schedule
@@ -35,6 +36,7 @@ export mutation cancel(edit db: State, edit tx: Tx, person_id: Text, first: Date
   }
 
   set_days(edit db, person_id, days, none)
+  asks.end_lapsed(edit db)
   history.record(edit db, edit tx, :withdrew(Span { person_id, first, last }))
 }
 
@@ -44,13 +46,18 @@ export mutation withdraw(edit db: State, edit tx: Tx, person_id: Text, day: Date
   access.check_plannable(day, db.today(tx.now))
   covers.check_still_open(db, day, person_id)
   db.days_off.remove((day, person_id))
+  asks.end_lapsed(edit db)
   history.record(edit db, edit tx, :withdrew(Span { person_id, first: day, last: day }))
 }
 
 fn set_days(edit db: State, person_id: Text, days: [Date], day_off: DayOff?) {
-  for day in days {
+  for done, day in days {
     invariant every key: (Date, Text) {
-      key.1 == person_id or identical(db.days_off.row(key), (old db).days_off.row(key))
+      if key.1 == person_id and days[..done].has(key.0) {
+        db.days_off.row(key) == day_off
+      } else {
+        identical(db.days_off.row(key), (old db).days_off.row(key))
+      }
     }
 
     match day_off {
