@@ -1,10 +1,11 @@
 import calls { Edit }
-import server/scenarios { Checkpoint, checkpoint, kill, last_as_reply, start, wait }
+import server/scenarios { Checkpoint, checkpoint, kill, last_as_reply, set_peer, start, wait }
 import ../share/days { march }
 import ./account
 import ./asks { ask_for }
 import ./covers { cover_for, take_from }
 import ./main { play }
+import ./people
 import ./team { Crew, crew, set_order }
 import ./time_off { post_days }
 
@@ -59,6 +60,20 @@ test "someone hears that a lead has posted their day, even if the server is then
     kill()
     start([])
     expect news_for("ann", since).has("Admin posted time off for ann: Fri, Mar 5.")
+  })
+}
+
+test "a notice that's been held up isn't sent to someone who has left since" {
+  play(() => {
+    Crew { lead, ann, bo, .. } = crew()
+    _ = after_quiet()
+    set_peer("smtp", :down)
+    set_order(lead, 2, [bo.id])
+    lead.send(Server.people.set_disabled(ann.id, true))
+    since = after_quiet()
+    set_peer("smtp", :ok)
+    wait(20m)
+    expect news_for("bo", since).size == 1 and news_for("ann", since).is_empty()
   })
 }
 
