@@ -77,6 +77,38 @@ test "a notice that's been held up isn't sent to someone who has left since" {
   })
 }
 
+type Fate = stays | leaves | comes_back
+
+test "held-up notices of every kind reach someone just if they're on the team by then" {
+  (fate, is_restarted) = (each(Fate.stays, :leaves, :comes_back), each(false, true))
+  play(() => {
+    Crew { lead, ann, bo, cy, .. } = crew()
+    _ = after_quiet()
+    set_peer("smtp", :down)
+    lead.send(Server.time_off.post(ann.id, march(5), march(5), ""))
+    ask_for(ann, bo, 5)
+    bo.client.send(Server.asks.decline(march(5), ann.id))
+    take_from(cy, ann, 5)
+    lead.send(Server.time_off.cancel(ann.id, march(5), march(5)))
+    post_days(bo, 6)
+    ask_for(bo, ann, 6)
+    set_order(lead, 3, [bo.id], canceling: [5])
+    lead.send(Server.team.set_zone("Europe/Berlin"))
+
+    if fate is not :stays { lead.send(Server.people.set_disabled(ann.id, true)) }
+    if fate is :comes_back { lead.send(Server.people.set_disabled(ann.id, false)) }
+    if is_restarted {
+      kill()
+      start([])
+    }
+
+    since = after_quiet()
+    set_peer("smtp", :ok)
+    wait(20m)
+    expect news_for("ann", since).size == if fate is :leaves { 0 } else { 8 }
+  })
+}
+
 test "an odd name doesn't stop a notice" {
   play(() => {
     Crew { ann, bo, .. } = crew()
