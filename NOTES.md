@@ -52,3 +52,4 @@ The brief is silent on these. Each says what the app does until the owner decide
 
 ### Mail
 - You're mailed when you're asked to take a day, when someone takes or declines yours, when a lead changes your days off, when your cover is canceled, and when the order or the time zone changes. Posting a day mails nobody else.
+- Someone who has left gets no notices, even ones that were held up from before.

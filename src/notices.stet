@@ -54,6 +54,7 @@ pub fn send_all() {
 
 fn send(mailer: Mailer, site_url: Href, notice: Notice) {
   db = database.state()
+  if not team.is_on_team(db, notice.to_id) { return }  // They've left since it was queued.
   entry = db.history.get(notice.entry_id) else panic("the history keeps every entry")
   member = database.members().get(notice.to_id) else return  // Their invitation was deleted.
   address =
