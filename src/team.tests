@@ -119,6 +119,17 @@ test "a zone is refused if it's unknown, or would bring back a day that's over" 
   })
 }
 
+test "a zone is refused if it would skip a day" with scenarios {
+  play(() => {
+    Crew { lead, .. } = crew()
+    scenarios.wait(3h)
+    lead.send(Server.team.set_zone("Pacific/Pago_Pago"))
+    scenarios.wait(utc("03-02T10:30") - Clock.now())  // That's the 1st here, and the 3rd there.
+    expect lead.send(Server.team.set_zone("Pacific/Kiritimati")) fails e and e.kind is :invalid
+    expect lead.send(Server.team.viewer()).today == march(1)
+  })
+}
+
 test "any zone will do until there's an order" with scenarios {
   play(() => {
     lead = signed_in("admin")
