@@ -132,8 +132,10 @@ pub State is saved_state.Stored {
     proved require kept_on_team
 
     kept_date = tx.keeps_rule(
-      "a new time zone doesn't bring back a day that's over",
-      zone == before.zone or rotation.orders.is_empty() or after.today(tx.now) >= today,
+      "in a new time zone it's today or tomorrow",
+      zone == before.zone
+        or rotation.orders.is_empty()
+        or 0 <= time.days_between(today, after.today(tx.now)) <= 1,
     )
     proved require kept_date
 

@@ -185,6 +185,19 @@ test "a new time zone doesn't bring back a day that's over" {
   expect not is_allowed("lead", db => { db.zone = "America/Chicago" })
 }
 
+test "a new time zone doesn't skip a day" {
+  var tx = saved_state.fake_tx("", utc("03-07T10:30"), Role.lead.rank())
+  before = State { ..sample_state(edit tx), zone: "Pacific/Pago_Pago" }
+  (zone, broken) = each(
+    ("Asia/Tokyo", none),
+    ("Pacific/Kiritimati", some("in a new time zone it's today or tomorrow")),
+  )
+  var after = State { ..copy before, zone }
+  record(edit after, tx)
+  saved_state.run_rules(before, after, edit tx)
+  expect tx.broken_rule.map(rule => "{rule}") == broken
+}
+
 test "only you or a lead can change your days off" {
   expect is_allowed(each("bo", "lead"), db => give_day_off(edit db, "bo", 8))
   expect not is_allowed("cy", db => give_day_off(edit db, "bo", 8))
