@@ -48,7 +48,7 @@ The brief is silent on these. Each says what the app does until the owner decide
 - A cover whose turn doesn't move stays, even if its taker is left out of the new order.
 - An invitation can't be deleted once its person has been in an order. They can be disabled. If one is deleted, the history calls its person "Someone".
 - A new order can't cancel a cover that's being worked today.
-- Once there's an order, the time zone can't be changed to one where it's still yesterday.
+- Once there's an order, the time zone can't be changed to one where it's still yesterday, or already the day after tomorrow.
 
 ### Mail
 - You're mailed when you're asked to take a day, when someone takes or declines yours, when a lead changes your days off, when your cover is canceled, and when the order or the time zone changes. Posting a day mails nobody else.

@@ -51,10 +51,20 @@ export query zones(_: Staff, _db: State) -> List<Text> { tzdata.names() }
 
 export mutation set_zone(_: Staff, edit db: State, edit tx: Tx, zone: Text) {
   if tzdata.load(zone) is none { fail calls.invalid("Choose a time zone from the list.") }
-  if not db.rotation.orders.is_empty() and state.date_in(zone, tx.now) < db.today(tx.now) {
-    fail calls.invalid("It's still yesterday there. Try again after midnight in that zone.")
+  if not db.rotation.orders.is_empty() {
+    check_new_date(db.today(tx.now), state.date_in(zone, tx.now))
   }
 
   if zone != db.zone { history.record(edit db, edit tx, :set_zone(zone)) }
   db.zone = zone
+}
+
+fn check_new_date(today: Date, there: Date) {
+  if there < today {
+    fail calls.invalid("It's still yesterday there. Try again after midnight in that zone.")
+  }
+
+  if time.days_between(today, there) > 1 {
+    fail calls.invalid("That would skip tomorrow. Try again after midnight in the team's zone.")
+  }
 }
