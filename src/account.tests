@@ -79,7 +79,7 @@ test "the first admin gives themselves a name, but not a blank one" with scenari
   })
 }
 
-fn rename_to(client: TestClient, name: UserName) -> Text {
+pub fn rename_to(client: TestClient, name: UserName) -> Text {
   client.send(Server.account.rename(Edit.of(client.send(Server.account.my_name()), name)))
 }
 
