@@ -3,6 +3,8 @@ import test_tabs { css, open_tab }
 import server/scenarios
 import ./account { joined, rename_to }  // `joined` is so that stet eval has it.
 import ./asks { ask_for }
+import ./covers { cover_for }
+import ./people
 import ./team { Crew, crew }
 import ./time_off { post_days }
 
@@ -32,5 +34,44 @@ test "an ask from someone with a long name fits a phone" with scenarios, test_ta
     tab = cy.client.open_tab("/")
     tab.resize(390, 800)
     expect not tab.overflows_horizontally(css("html"))
+  })
+}
+
+test "every screen fits its window, with the longest names and notes" with scenarios, test_tabs {
+  set_time_limit(5m)
+  width = each(390, 1280)
+  play(() => {
+    Crew { lead, ann, bo, cy, di } = crew()
+    for i, person in [ann, bo, cy, di] { _ = rename_to(person.client, "W".repeat(99) + "{i}") }
+
+    cover_for(di, ann, 1)
+    post_days(di, 4, note: "W".repeat(140))
+    ask_for(di, cy, 4)
+    lead.send(Server.people.set_disabled(bo.id, true))
+    lead.send(Server.people.set_role(cy.id, :lead))
+    tab = cy.client.open_tab("/")
+    tab.resize(width, 800)
+
+    screens: List<(Text, List<Text>)> = [
+      ("/", []),
+      ("/", [css(".day[aria-current]")]),
+      ("/", ["I'll take it, Thu, Mar 4"]),
+      ("/time-off", []),
+      ("/balances", []),
+      ("/history", []),
+      ("/rotation", ["Set the order", "Remove {"W".repeat(99)}0"]),
+      ("/people", []),
+      ("/account", []),
+    ]
+    var too_wide = List<Text>()
+    for (path, clicks) in screens {
+      tab.visit(path)
+      for target in clicks { tab.click(target) }
+      if tab.overflows_horizontally(css("html, dialog")) {
+        too_wide.push("{path} {clicks.join(", ")}")
+      }
+    }
+
+    expect too_wide == []
   })
 }
