@@ -44,7 +44,11 @@ fieldset[name=code] { display: contents }
 }
 .face { flex: none; background: var(--tint); color: var(--ink) }
 .person { display: inline-flex; gap: .5rem; align-items: center; min-width: 0; color: inherit; text-decoration: none }
-.person .name { font-weight: 550; overflow-wrap: break-word }
+.person .name { font-weight: 550 }
 .balance { font-weight: 650; font-variant-numeric: tabular-nums }
 .owes { color: var(--owes) }
 .owed { color: var(--owed) }
+
+/* A name or a note can be one long word. */
+p, h2, small, .alert, .person .name, .wrapping { overflow-wrap: anywhere }
+.wrapping { max-width: 100%; height: auto; white-space: normal }

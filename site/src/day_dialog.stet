@@ -61,7 +61,7 @@ view PostForm(day: Date, person: Teammate, is_own: Bool) {
       if is_own { "You stay" } else { "{person.name} stays" }
       " on call until a teammate takes it."
     </small>
-    <button class="primary">
+    <button class="primary wrapping">
       if is_own { "Post this day" } else { "Post it for {person.name}" }
     </button>
   </form>

@@ -3,7 +3,7 @@
 .soon { color: var(--muted-foreground) }
 .urgent .soon { color: var(--open-ink); font-weight: 650 }
 h3 { font-size: 1rem }
-.plea { margin-top: .25rem; overflow-wrap: anywhere }
+.plea { margin-top: .25rem }
 .plea b { font-weight: 550 }
 
 .free { display: grid; gap: .5rem; margin: 0; padding: .75rem 0 0; border-top: 1px solid var(--border); list-style: none }

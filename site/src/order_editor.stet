@@ -47,7 +47,7 @@ pub view OrderEditor(plan: Plan, favors: [Favor], today: Date, on.close) {
     <Lineup lineup={@lineup} starts={@starts} on.arrange={@arranged = value}/>
     <div class="row">
       for person in @available if not @ids.has(person.id) {
-        <button type="button" class="small" on.click={@arranged = @ids + [person.id]}>
+        <button type="button" class="small wrapping" on.click={@arranged = @ids + [person.id]}>
           <Icon name={icons.plus}/>
           "Add {person.name}"
         </button>

@@ -2,7 +2,7 @@
 .card { min-width: 0; padding: 1rem 1.25rem }
 h2, p { margin: 0 }
 h2 { font-size: .8125rem; font-weight: 500; color: var(--muted-foreground) }
-.figure { font-size: 1.5rem; font-weight: 650; line-height: 1.4; letter-spacing: -.02em; overflow-wrap: anywhere }
+.figure { font-size: 1.5rem; font-weight: 650; line-height: 1.4; letter-spacing: -.02em }
 .detail { font-size: .8125rem; color: var(--muted-foreground) }
 .detail::first-letter { text-transform: uppercase }
 
