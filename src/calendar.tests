@@ -44,6 +44,15 @@ test "the summary has today's person, and the viewer's own next day and balance"
   })
 }
 
+test "someone with no day in the coming year is told just that" with test_tabs {
+  is_in_order = each(true, false)
+  play(() => {
+    (lead, ann, bo) = (signed_in("admin"), engineer("ann"), engineer("bo"))
+    set_order(lead, 366, if is_in_order { [ann.id, bo.id] } else { [ann.id] })
+    expect bo.client.open_tab("/").texts(css(".my-next p")) == ["None", "in the coming year"]
+  })
+}
+
 test "a screen that's left open moves on at midnight" with test_tabs {
   play(() => {
     Crew { ann, .. } = crew()
