@@ -20,7 +20,7 @@ pub view SummaryCards(summary: Summary, zone: Str) {
         </p>
       } else {
         <p class="figure">"None"</p>
-        <p class="detail">"You aren't in the order"</p>
+        <p class="detail">"in the coming year"</p>
       }
     </div>
     <div class="card my-balance">
