@@ -20,7 +20,7 @@ The brief is silent on these. Each says what the app does until the owner decide
 7. Nobody can change who was on call on a day that's over.
 8. Only a team lead sets the order or the time zone.
 9. Only you or a team lead can change your days off.
-10. The history is never rewritten, and nobody acts in another's name.
+10. The history says only what happened and is never rewritten, and nobody acts in another's name.
 11. Only people who were invited see anything, and only leads see email addresses.
 12. An order names nobody twice, and only people who are on the team when it's set. Everyone whom an order or a cover names keeps a profile.
 13. Only a team lead changes who is on the team, and someone has left just while their account is disabled.

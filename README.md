@@ -15,7 +15,7 @@ NOTES.md has the rules, who may do what, and the open questions. Any admin can d
 - Only a lead sets the order or the time zone, and only you or a lead change your profile or your days off, or ask in your name.
 - Only a lead adds or removes a profile, or marks someone as having left or come back.
 - A new order names only people who are on the team. Someone who leaves later stays in it.
-- The history is only added to, in the name of whoever acted, and each change to the order, the zone, a day off, a cover or an ask adds to it. That the entry describes the change is only tested.
+- The history is only added to, in the name of whoever acted, and each change to the order, the zone, a day off, a cover or an ask adds to it. Each entry has the right time, and what it says is so: days that it calls posted are off, and a day that it calls taken went from that asker to that taker. That a change has an entry for each thing that it did, such as each canceled cover, is only tested.
 
 **Proved of the saved rows,** and checked on all of them when a new release starts:
 - No order names anyone twice, and everyone whom an order or a cover names has a profile.

@@ -5,7 +5,7 @@ import ../share/rotation { Rotation }
 import ./asks
 import ./names
 import ./schedule
-import ./state { State }
+import ./state { Entry, Span, State }
 
 // A change doesn't say which accounts it has edited, so this reads them all. It's only one team.
 pub fn profiles_match_accounts(db: State, members: Members) -> Bool {
@@ -76,6 +76,37 @@ pub fn leaves_no_lapsed_ask(before: State, after: State) -> Bool {
   after.asks.all()
     .keys()
     .all(key => asks.has_lapsed(before, key) or not asks.has_lapsed(after, key))
+}
+
+// The mail is written from the entries too.
+pub fn has_happened(before: State, after: State, entry: Entry) -> Bool {
+  match entry.event {
+    :set_order(order) => after.rotation.orders.last() == order
+    :set_zone(zone) => after.zone == zone
+    :posted(span) => is_each_day(after, span, is_off: true)
+    :withdrew(span) => is_each_day(after, span, is_off: false)
+    :asked(day, asker_id, teammate_id) => after.asks.get((day, teammate_id))?.asker_id == asker_id
+    :declined(day, asker_id) => {
+      before.asks.get((day, entry.actor_id))?.asker_id == asker_id
+        and after.days_off.has((day, entry.actor_id))
+    }
+    :took(day, asker_id) => {
+      schedule.on_call(before, day) == asker_id and schedule.on_call(after, day) == entry.actor_id
+    }
+    :canceled_cover(cover) => {
+      before.covers.get(cover.day) == cover and not after.covers.has(cover.day)
+    }
+  }
+}
+
+fn is_each_day(db: State, span: Span, is_off: Bool) -> Bool {
+  claim result == every day: Date {
+    if span.first <= day <= span.last {
+      (db.days_off.row((day, span.person_id)) is not none) == is_off
+    }
+  }
+
+  span.first.through(span.last).all(day => db.days_off.has((day, span.person_id)) == is_off)
 }
 
 pub fn leaves_schedule(before: State, after: State) -> Bool {

@@ -61,6 +61,15 @@ fn cancel_covers(edit db: State, edit tx: Tx, days: [Date]) {
       }
     }
 
+    invariant every id: Text {
+      identical(db.history.row(id), (old db).history.row(id))
+        or ((old db).history.row(id) is none
+          and db.history.row(id) is some(entry)
+          and (entry.at, entry.actor_id) == (tx.now, tx.user_id)
+          and entry.event is :canceled_cover(cover)
+          and any other in days[..done] { (old db).covers.row(other) == cover })
+    }
+
     if db.covers.get(day) is some(cover) {
       history.record(edit db, edit tx, :canceled_cover(cover))
     }

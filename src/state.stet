@@ -187,6 +187,13 @@ pub State is saved_state.Stored {
     kept_history = tx.keeps_rule("the history is only added to, in your own name", only_appended)
     proved require kept_history
 
+    true_entries = history.all_changes(before.history, (_, _, new_entry) => {
+      entry = new_entry else return true
+      entry.at == tx.now and change_rules.has_happened(before, after, entry)
+    })
+
+    tx.guard_rule("a new entry in the history is true", true_entries)  // It's proved below.
+
     kept_recorded = tx.keeps_rule(
       "a change to the schedule adds to the history",
       history.size() > before.history.size() or change_rules.leaves_schedule(before, after),
@@ -194,6 +201,7 @@ pub State is saved_state.Stored {
     proved require kept_recorded
 
     if not tx.skips_proof {
+      proved require if is_valid(before) { true_entries }
       proved require if is_valid(before) {
         change_rules.does_no_harm(before, after, today, tx.user_id)
       }

@@ -232,10 +232,40 @@ test "a new order leaves no cover on a turn that has moved" {
 }
 
 test "the history is only added to, in your own name" {
-  expect is_allowed("bo", db => put_entry(edit db, "2", "bo"))
-  expect not is_allowed("lead", db => put_entry(edit db, "2", "bo"))
-  expect not is_allowed("bo", db => put_entry(edit db, "1", "bo", day: 13))
-  expect not is_allowed("lead", db => db.history.remove("1"))
+  rule = "the history is only added to, in your own name"
+  expect broken_by_change("bo", (db, tx) => record(edit db, tx), is_recorded: false) is none
+  expect broken_rule("lead", db => put_entry(edit db, "2", "bo")) == rule
+  expect broken_rule("bo", db => put_entry(edit db, "1", "bo", day: 13)) == rule
+  expect broken_rule("lead", db => db.history.remove("1")) == rule
+}
+
+// One of each kind of event, none of which has happened.
+fn made_up_events(db: State) -> List<Event> {
+  (ann, bo, day) = (id_of(db, "ann"), id_of(db, "bo"), march(7))
+  [
+    :set_order(Order { starts: day, people: [bo] }),
+    :set_zone("Asia/Tokyo"),
+    :posted(Span { person_id: ann, first: day, last: march(8) }),
+    :withdrew(Span { person_id: ann, first: day, last: march(8) }),
+    :asked(day, ann, bo),
+    :declined(day, ann),
+    :took(day, ann),
+    :canceled_cover(cover_of(db, 10, "ann", "bo")),
+  ]
+}
+
+test "the history can't say that something happened when it didn't" {
+  (rule, kind) = ("a new entry in the history is true", each(0..8))
+  made_up = broken_by_change("bo", (db, tx) => {
+    event = copy made_up_events(db)[kind]
+    db.history.put("2", Entry { at: tx.now, actor_id: tx.user_id, event })
+  })
+
+  backdated = broken_by_change("bo", (db, tx) => {
+    db.history.put("2", Entry { at: tx.now - 1h, actor_id: tx.user_id, event: :set_zone("UTC") })
+  })
+
+  expect made_up == rule and backdated == rule
 }
 
 test "only you or a lead can ask in your name" {
