@@ -57,7 +57,9 @@ view AbsenceRow(absence: Absence) {
           <span class="badge warning">"{words.day(day)} needs cover"</span>
         }
         for cover in absence.covered {
-          <span class="badge success wrapping">"{cover.taker.name} has {words.day(cover.day)}"</span>
+          <span class="badge success wrapping">
+            "{cover.taker.name} has {words.day(cover.day)}"
+          </span>
         }
       </div>
     </div>
