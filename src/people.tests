@@ -16,7 +16,7 @@ pub fn invited(name: Str, role: Role = :engineer) -> (TestClient, Text) {
   (signed_in(name), id_of(admin, name))
 }
 
-fn id_of(staff: TestClient, name: Str) -> Text {
+pub fn id_of(staff: TestClient, name: Str) -> Text {
   everyone = staff.send(Server.people.list())
   copy (everyone.first_where(it => it.email == "{name}@example.com") else panic("not listed")).id
 }
@@ -60,6 +60,23 @@ test "an admin can disable another, even the first, but not themselves" with sce
     ann.send(Server.people.set_disabled(id_of(ann, "admin"), true))
     expect first.send(Server.people.list()) fails e and e.kind is :signed_out
     expect ann.send(Server.people.set_disabled(ann_id, true)) fails e and e.kind is :forbidden
+  })
+}
+
+test "if two admins remove each other at once, one is left" with scenarios {
+  is_demotion = each(true, false)
+  play(() => {
+    ((ann, ann_id), first) = (invited("ann", :admin), signed_in("admin"))
+    first_id = id_of(ann, "admin")
+    simulate(only: [], () => {
+      replies = tasks.map_index(2, i => match (i, is_demotion) {
+        (0, true) => ann.post_call(Server.people.set_role(first_id, :lead))
+        (0, false) => ann.post_call(Server.people.set_disabled(first_id, true))
+        else => first.post_call(Server.people.set_disabled(ann_id, true))
+      })
+
+      expect replies.count(reply => reply.status() == 200) == 1
+    })
   })
 }
 
