@@ -3,6 +3,11 @@
 ## Open questions
 The brief is silent on these. Each says what the app does until the owner decides otherwise.
 
+- **Who answers on the day of someone who has left?** They stay "on call" until a teammate takes it, so really nobody may. Their days are shown as open, but nobody is mailed, and those days have no Ask button. The alternative is to refuse to disable someone until a new order leaves them out, which would delay locking them out.
+- **Should disabling someone be in the history?** It isn't, and they aren't told. So a lead can disable an engineer, take their weekend and enable them again, and the history shows only the take. Recording it adds a kind of entry that earlier releases can't read.
+- **What if the machine's clock is set back past midnight?** Yesterday is today again, and can be taken, despite rule 7. Never letting the date go back would stop that, but a clock that once ran a year fast would then lock a year of days.
+- **May a lead change a day that has begun?** Yes. An order that starts today gives the whole day to its first person, unless it's covered. A zone where it's already tomorrow ends today at once, and today's cover keeps its points. The alternative is that both wait for midnight.
+- **Should there be a limit on what one person can do in a day?** There's none. An engineer with a script could bury the history, or flood a teammate's mail by posting, asking and withdrawing, until a lead disables them.
 - **What happens to a cover when a new order gives its day to someone else?** The favor is no longer needed, so it's canceled and its points go back. The lead confirms that first, and both people are told.
 - **Do points move when a day is taken, or once it's been worked?** When it's taken, so that the next request goes to someone else.
 - **Can someone back out of a cover?** Not alone. They post the day, and stay on call until a teammate takes it.
@@ -13,7 +18,7 @@ The brief is silent on these. Each says what the app does until the owner decide
 ## Rules that must always hold
 1. Every day has exactly one person on call, from the day that the rotation starts. A posted day stays with its person until someone takes it.
 2. If two people take the same day, only the first gets it.
-3. A covered weekday moves one point, and a weekend day two, from the person who was covered to the person who covers. Nothing else moves points.
+3. A covered weekday moves one point, and a weekend day two, from the person who was covered to the person who covers. Nothing else moves points, except that a canceled cover's go back.
 4. The team's balances add up to zero.
 5. Nobody is given a cover that they didn't take themselves, and nobody's day is taken unless it's open.
 6. An open day lists just the teammates who are free, starting with whoever owes the most.

@@ -1,6 +1,6 @@
 # On-Call Favors
 
-An on-call rotation for one team, which remembers who has covered for whom. A lead sets the order of daily turns. An engineer posts a day off, or a whole trip, and a teammate takes each day without naming one in return. A weekday moves one point and a weekend day two. Beside each open day is everyone who is free, starting with whoever owes the most, and a button that asks them by email.
+An on-call rotation for one team, which remembers who has covered for whom. A lead sets the order of daily turns. An engineer posts a day off, or a whole trip, and a teammate takes each day without naming one in return. A weekday moves one point and a weekend day two. Beside each open day is everyone who is free, starting with whoever owes the most, and its poster can ask any of them by email.
 
     ADMIN_EMAIL=you@example.com ADMIN_PASSWORD=a-long-password stet run --watch
 
@@ -13,6 +13,9 @@ NOTES.md has the rules, who may do what, and the open questions. Any admin can d
 - Once a day has someone on call, it always does. That person changes only when a free teammate takes the open day themselves, or when a lead's new order moves that turn. A new order never cancels a cover that has begun.
 - Nobody changes who was on call, whose turn it was, or who covered, on a day that's over.
 - Only a lead sets the order or the time zone, and only you or a lead change your profile or your days off, or ask in your name.
+- Nobody renames themselves to a name that a teammate has, and a new name has no hidden characters. Which names count as the same, and which characters as hidden, is only tested.
+- Once there's an order, a new time zone never brings back a day or skips one.
+- An ask ends when its day closes or changes hands.
 - Only a lead adds or removes a profile, or marks someone as having left or come back.
 - A new order names only people who are on the team. Someone who leaves later stays in it.
 - The history is only added to, in the name of whoever acted, and each change to the order, the zone, a day off, a cover or an ask adds to it. Each entry has the right time, and what it says is so: days that it calls posted are off, and a day that it calls taken went from that asker to that taker. That a change has an entry for each thing that it did, such as each canceled cover, is only tested.

@@ -43,7 +43,8 @@ pub fn has_lapsed(db: State, key: (Date, Text)) -> Bool {
   schedule.on_call(db, day) != asker_id or not db.days_off.has((day, asker_id))
 }
 
-// Otherwise they'd count again if the asker posted the day again, and block a fresh ask.
+// Call this after any edit that may close a day or hand it on. An ask that was left would count
+// again if the day were posted again, and block a fresh one.
 pub fn end_lapsed(edit db: State) {
   keys = lapsed(db)
   for done, key in keys {
