@@ -41,7 +41,7 @@ NOTES.md has the rules, who may do what, and the open questions. Any admin can d
 
 **Where the proofs stop.** They trust Stet's store and its sign-in, and say nothing of a call that panics. They take today's date as given. Working that out in the team's zone is only tested, including on days when the clocks change. It comes from the machine's clock, so setting that back past midnight reopens yesterday.
 
-The rest is only tested: every screen, the rest of what posting, asking and setting an order do, the mail, accounts, that outsiders see nothing and that only leads see email addresses. The tests include people racing for a day, stale screens, lost replies, crashes, midnight, random runs against a plain model, and a search for a request that panics. That search seldom manages to take a day, delete an invitation or set a password, which the other tests do.
+The rest is only tested: every screen, the rest of what posting, asking and setting an order do, the mail, accounts, that outsiders see nothing and that only leads see email addresses. The tests include people racing for a day, stale screens, lost replies, crashes, midnight, random runs against a plain model, and a search for a request that panics. That search seldom manages to take or decline a day, delete an invitation or set a password, which the other tests do.
 
 ## Finding your way
 - src/state.stet has what's saved and its rules, whose longer parts are in src/change_rules.stet and src/row_rules.stet. Who is on call (src/schedule.stet), the balances (src/ledger.stet) and the suggestions (src/suggestions.stet) are worked out from that, and never saved.

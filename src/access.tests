@@ -7,7 +7,7 @@ import ./account { joined, signed_in }
 import ./asks { ask_for }
 import ./covers { cover_for }
 import ./main { play }
-import ./people { id_of, invited }
+import ./people { invited }
 import ./team { Engineer, engineer, set_order }
 import ./time_off { post_days }
 
@@ -87,8 +87,6 @@ fn set_up_users(name: Str) -> Customer {
     if name == access_test.names[0] { 1 } else { 21 },
   )
   admin.send(Server.people.set_disabled(leaver_id, true))
-  lead.send(Server.people.invite("typo", "typo-{name}@example.com", :engineer))
-  lead.send(Server.people.withdraw(id_of(lead, "typo-{name}")))
   Customer {
     people: [user.client],
     staff: [copy admin, copy lead],  // They may see every user's data.
