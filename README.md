@@ -6,7 +6,12 @@ An on-call rotation for one team, which remembers who has covered for whom. A le
 
 Open http://127.0.0.1:8081, sign in, and follow the three steps there: invite the team, choose the time zone and set the order. `stet run` prints mail in place of sending it, so the invitations' links are in your terminal. That and `stet test` need Node 22.15 or later.
 
-NOTES.md has the rules, who may do what, and the open questions. Any admin can demote or disable another.
+NOTES.md has the rules, and who may do what. Any admin can demote or disable another.
+
+## Limits
+- **The machine's clock is trusted.** Setting it back past midnight reopens yesterday, which can then be taken.
+- **Look-alike letters count as different.** A name with a Cyrillic "а" can pass for a teammate's that has a Latin one.
+- **Nothing caps one person's actions.** Someone with a script could bury the history or flood a teammate's mail, until they're disabled.
 
 ## What's proved, and what's tested
 **Proved for every change,** including any that's added later. None may skip its proof.
@@ -39,7 +44,7 @@ NOTES.md has the rules, who may do what, and the open questions. Any admin can d
 
 **Checked at each change, and not proved:** every account has a profile and every profile an account, and the profile has left just while the account is disabled. A proof can't see inside Stet's accounts, so this is a `guard_rule`, and a change that breaks it isn't saved.
 
-**Where the proofs stop.** They trust Stet's store and its sign-in, and say nothing of a call that panics. They take today's date as given. Working that out in the team's zone is only tested, including on days when the clocks change. It comes from the machine's clock, so setting that back past midnight reopens yesterday.
+**Where the proofs stop.** They trust Stet's store and its sign-in, and say nothing of a call that panics. They take today's date as given. Working that out in the team's zone is only tested, including on days when the clocks change.
 
 The rest is only tested: every screen, the rest of what posting, asking and setting an order do, the mail, accounts, that outsiders see nothing and that only leads see email addresses. The tests include people racing for a day, stale screens, lost replies, crashes, midnight, random runs against a plain model, and a search for a request that panics. That search seldom manages to take or decline a day, delete an invitation or set a password, which the other tests do.
 
