@@ -2,10 +2,10 @@ import test_tabs { css }
 import server/scenarios { becomes_true, wait }
 import ../share/days { march }
 import ./account { signed_in }
-import ./covers { cover_for }
+import ./covers { cover_for, take_from }
 import ./main { play }
 import ./people
-import ./team { Crew, crew, engineer, set_order }
+import ./team { Crew, LeesCrew, crew, disable, engineer, lees_crew, set_order }
 import ./time_off { absences, post_days }
 
 with scenarios
@@ -41,6 +41,30 @@ test "the summary has today's person, and the viewer's own next day and balance"
     expect tab.texts(css(".my-balance p")) == ["−1", "You owe the team 1 point"]
     expect cy.client.open_tab("/").texts(css(".my-balance p"))
       == ["+3", "The team owes you 3 points"]
+  })
+}
+
+test "everyone's card says that today needs cover once its person has left" with test_tabs {
+  play(() => {
+    LeesCrew { admin, ann, bo, cy, lee } = lees_crew()
+    disable(lee, ann)
+    for viewer in [admin, bo.client, cy.client, lee.client] {
+      tab = viewer.open_tab("/")
+      expect tab.texts(css(".who .figure, .who .badge")) == ["ann", "Needs cover"]
+      expect tab.texts(css(".tomorrow p, .tomorrow .badge")) == ["bo"]
+    }
+  })
+}
+
+test "the card says that a posted tomorrow needs cover, until it's taken" with test_tabs {
+  play(() => {
+    LeesCrew { ann, bo, cy, .. } = lees_crew()
+    post_days(bo, 2)
+    tab = ann.client.open_tab("/")
+    expect tab.texts(css(".who .figure, .who .badge")) == ["ann"]
+    expect tab.texts(css(".tomorrow p, .tomorrow .badge")) == ["bo", "Needs cover"]
+    take_from(cy, bo, 2)
+    expect becomes_true(5s, () => tab.texts(css(".tomorrow p, .now .badge")) == ["cy"])
   })
 }
 

@@ -11,14 +11,15 @@ import ./main { play }
 import ./open_days
 import ./orders
 import ./people { invited }
+import ./roles { Role }
 import ./state { utc }
 import ./time_off { post_days }
 
 pub data Engineer { client: TestClient, id: Text }
 pub data Crew { lead: TestClient, ann: Engineer, bo: Engineer, cy: Engineer, di: Engineer }
 
-pub fn engineer(name: Str) -> Engineer {
-  (client, id) = invited(name)
+pub fn engineer(name: Str, role: Role = :engineer) -> Engineer {
+  (client, id) = invited(name, role)
   Engineer { client, id }
 }
 
@@ -32,6 +33,20 @@ pub fn crew() -> Crew {
   lead = signed_in("admin")
   set_order(lead, 1, [ann.id, bo.id, cy.id, di.id])
   Crew { lead, ann, bo, cy, di }
+}
+
+pub data LeesCrew { admin: TestClient, ann: Engineer, bo: Engineer, cy: Engineer, lee: Engineer }
+
+// The same turns, except that Di's go to Lee, who is a lead.
+pub fn lees_crew() -> LeesCrew {
+  (ann, bo, cy) = (engineer("ann"), engineer("bo"), engineer("cy"))
+  (lee, admin) = (engineer("lee", :lead), signed_in("admin"))
+  set_order(admin, 1, [ann.id, bo.id, cy.id, lee.id])
+  LeesCrew { admin, ann, bo, cy, lee }
+}
+
+pub fn disable(lead: Engineer, person: Engineer) {
+  lead.client.send(Server.people.set_disabled(person.id, true))
 }
 
 pub fn set_order(lead: TestClient, starts: Int, people: List<Text>, canceling: [Int] = []) {
