@@ -5,7 +5,7 @@ import ./account { signed_in }
 import ./covers { cover_for, take_from }
 import ./main { play }
 import ./people
-import ./team { Crew, LeesCrew, crew, disable, engineer, lees_crew, set_order }
+import ./team { Crew, Engineer, LeesCrew, crew, disable, engineer, lees_crew, set_order }
 import ./time_off { absences, post_days }
 
 with scenarios
@@ -65,6 +65,39 @@ test "the card says that a posted tomorrow needs cover, until it's taken" with t
     expect tab.texts(css(".tomorrow p, .tomorrow .badge")) == ["bo", "Needs cover"]
     take_from(cy, bo, 2)
     expect becomes_true(5s, () => tab.texts(css(".tomorrow p, .now .badge")) == ["cy"])
+  })
+}
+
+table Plight | needs_cover: Bool {
+  working    | false
+  off        | true
+  left       | true
+  covered    | false
+  taker_off  | true
+}
+
+fn bring_about(plight: Plight, person: Engineer, day: Int, lead: Engineer) {
+  if plight is :off { post_days(person, day) }
+  if plight is :left | :covered | :taker_off { disable(lead, person) }
+  if plight is :covered | :taker_off { take_from(lead, person, day) }
+  if plight is :taker_off { post_days(lead, day) }
+}
+
+test "the card marks today and tomorrow just when they're open, even on a phone" with test_tabs {
+  set_time_limit(5m)
+  today = each(Plight.working, :off, :left, :covered, :taker_off)
+  tomorrow = each(Plight.working, :off, :left, :covered, :taker_off)
+  play(() => {
+    LeesCrew { ann, bo, cy, lee, .. } = lees_crew()
+    bring_about(today, ann, 1, lee)
+    bring_about(tomorrow, bo, 2, lee)
+    tab = cy.client.open_tab("/")
+    for width in [1280, 390] {
+      tab.resize(width, 800)
+      expect not tab.overflows_horizontally(css(".now"))
+      expect tab.is_visible(css(".who .badge", text: "Needs cover")) == today.needs_cover
+      expect tab.is_visible(css(".tomorrow .badge", text: "Needs cover")) == tomorrow.needs_cover
+    }
   })
 }
 
