@@ -39,6 +39,7 @@ None.
 
 ### Days off and covers
 - A day is **open** when the person on call has it off, or their account is disabled. So days off that a new order lands on open by themselves.
+- Whenever today or tomorrow is open, the "On call today" card marks that day "Needs cover", for every viewer. On a phone, the card shows tomorrow only then.
 - Someone is **free** on a day if they're in that day's order, don't have it off, and aren't disabled. Only they can take it.
 - Among those who owe the same, anyone who is on call the day before or after comes last, and the rest go by name.
 - Days can be posted and taken from today until 365 days ahead, and up to 92 at a time.

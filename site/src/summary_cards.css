@@ -10,9 +10,15 @@ h2 { font-size: .8125rem; font-weight: 500; color: var(--muted-foreground) }
 .now :global(.face) { width: 3.5rem; height: 3.5rem; font-size: 1.25rem }
 .who { flex: 1; min-width: 0 }
 .tomorrow { max-width: 11rem; padding-inline-start: 1.25rem; border-inline-start: 1px solid #ffffff40; font-weight: 550 }
+.needs-cover { margin-top: .375rem; font-weight: 650; color: #3a2c0c; background: #fbcb66 }
 
 @media (width < 60rem) {
   .summary { gap: .75rem; grid-template-columns: 1fr 1fr }
   .now { grid-column: 1 / -1 }
   .figure { font-size: 1.25rem }
+}
+
+@media (width < 30rem) {
+  .now { flex-wrap: wrap }
+  .tomorrow { width: 100%; max-width: none; padding: .75rem 0 0; border-inline-start: 0; border-top: 1px solid #ffffff40 }
 }

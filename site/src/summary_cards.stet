@@ -1,4 +1,5 @@
 // The three things that an engineer opens the app to find out.
+import icons { Icon }
 import ../../share/words
 import ../../src/calendar { Summary }
 import ./person { Balance, Face }
@@ -42,15 +43,22 @@ view OnCallNow(summary: Summary, zone: Str) {
           if summary.today.covering_for is some(owner) { "covering for {owner.name}, " }
           "until midnight {zone.replace("_", " ")}"
         </p>
+        if summary.today.is_open { <NeedsCover/> }
       } else {
         <p class="figure">"The rotation hasn't started"</p>
       }
     </div>
     if summary.tomorrow.on_call is some(next) {
-      <div class="tomorrow wide-only"><h2>"Tomorrow"</h2><p>{next.name}</p></div>
+      <div class="tomorrow" class.wide-only={not summary.tomorrow.is_open}>
+        <h2>"Tomorrow"</h2>
+        <p>{next.name}</p>
+        if summary.tomorrow.is_open { <NeedsCover/> }
+      </div>
     }
   </div>
 }
+
+view NeedsCover() {<span class="badge needs-cover"><Icon name={icons.hand}/>"Needs cover"</span>}
 
 fn explain(balance: Int) -> Text {
   if balance > 0 { return "The team owes you {words.points(balance)}" }
