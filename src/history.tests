@@ -1,12 +1,20 @@
 import test_tabs { css }
 import server/scenarios
 import ../share/days { march }
-import ./covers { cover_for }
+import ./balances { owing }
+import ./calendar
+import ./covers { cover_for, take_from }
 import ./main { play }
-import ./team { Crew, crew, set_order }
+import ./notices { after_quiet, news_for }
+import ./team { Crew, Engineer, LeesCrew, crew, disable, enable, lees_crew, set_order }
 import ./time_off { post_days }
 
 with scenarios
+
+// What has happened since the crew's order was set, oldest first.
+pub fn story(viewer: Engineer) -> List<Text> {
+  viewer.client.send(Server.history.newest(none)).happenings.reversed()[1..].map(it => it.sentence)
+}
 
 test "the history has each step, even of a cover that's been canceled" with test_tabs {
   play(() => {
@@ -27,6 +35,21 @@ test "the history has each step, even of a cover that's been canceled" with test
       "bo posted time off: Sat, Mar 6",
       "Admin set the order from Mon, Mar 1: ann, bo, cy, di",
     ]
+  })
+}
+
+test "a lead can't take someone's weekend unnoticed by disabling them for a moment" {
+  play(() => {
+    LeesCrew { admin, bo, lee, .. } = lees_crew()
+    since = after_quiet()
+    disable(lee, bo)
+    take_from(lee, bo, 6)
+    enable(lee, bo)
+    expect story(lee)
+      == ["lee disabled bo", "lee took Sat, Mar 6 from bo, for 2 points", "lee enabled bo"]
+    expect owing(lee) == "bo -2, lee 2"
+    expect admin.send(Server.calendar.detail(march(6))).day.on_call?.name == "lee"
+    expect news_for("bo", since) == ["lee enabled bo."]
   })
 }
 

@@ -4,21 +4,22 @@ import ../share/days { march }
 import ./account
 import ./asks { ask_for }
 import ./covers { cover_for, take_from }
+import ./history { story }
 import ./main { play }
 import ./people
-import ./team { Crew, crew, set_order }
+import ./team { Crew, LeesCrew, crew, disable, lees_crew, set_order }
 import ./time_off { post_days }
 
 with scenarios
 
 // Lets the mail that's queued go out first.
-fn after_quiet() -> Checkpoint {
+pub fn after_quiet() -> Checkpoint {
   wait(1m)
   checkpoint()
 }
 
 // The first line of each mail to them, in alphabetical order.
-fn news_for(name: Str, since: Checkpoint) -> List<Text> {
+pub fn news_for(name: Str, since: Checkpoint) -> List<Text> {
   wait(1m)
   mails = since.outgoing_calls("MAIL {name}@example.com")
   mails.map(sent => Text(last_as_reply([sent]).body.lines()[0])).sorted()
@@ -60,6 +61,22 @@ test "someone hears that a lead has posted their day, even if the server is then
     kill()
     start([])
     expect news_for("ann", since).has("Admin posted time off for ann: Fri, Mar 5.")
+  })
+}
+
+test "the rest of the team hears once that someone is disabled, and of their next day" {
+  play(() => {
+    LeesCrew { ann, lee, .. } = lees_crew()
+    since = after_quiet()
+    for _ in 0..2 {
+      disable(lee, ann)
+      for name in ["bo", "cy", "admin"] {
+        expect news_for(name, since) == ["lee disabled ann. ann's next day on call is Mon, Mar 1."]
+      }
+
+      expect news_for("ann", since).is_empty() and news_for("lee", since).is_empty()
+      expect story(lee) == ["lee disabled ann"]
+    }
   })
 }
 

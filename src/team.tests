@@ -49,6 +49,10 @@ pub fn disable(lead: Engineer, person: Engineer) {
   lead.client.send(Server.people.set_disabled(person.id, true))
 }
 
+pub fn enable(lead: Engineer, person: Engineer) {
+  lead.client.send(Server.people.set_disabled(person.id, false))
+}
+
 pub fn set_order(lead: TestClient, starts: Int, people: List<Text>, canceling: [Int] = []) {
   order_count: Int = lead.send(Server.orders.plan()).rotation.orders.size
   lead.send(
