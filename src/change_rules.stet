@@ -5,7 +5,7 @@ import ../share/rotation { Rotation }
 import ./asks
 import ./names
 import ./schedule
-import ./state { Entry, Span, State }
+import ./state { Entry, Event, Span, State }
 
 // A change doesn't say which accounts it has edited, so this reads them all. It's only one team.
 pub fn profiles_match_accounts(db: State, members: Members) -> Bool {
@@ -96,8 +96,13 @@ pub fn has_happened(before: State, after: State, entry: Entry) -> Bool {
     :canceled_cover(cover) => {
       before.covers.get(cover.day) == cover and not after.covers.has(cover.day)
     }
+    :disabled(id) => has_left(before, id) == false and has_left(after, id) == true
+    :enabled(id) => has_left(before, id) == true and has_left(after, id) == false
   }
 }
+
+// Returns none for someone who has no profile.
+fn has_left(db: State, id: Str) -> Bool? { db.profiles.get(id)?.has_left }
 
 fn is_each_day(db: State, span: Span, is_off: Bool) -> Bool {
   claim result == every day: Date {
@@ -107,6 +112,20 @@ fn is_each_day(db: State, span: Span, is_off: Bool) -> Bool {
   }
 
   span.first.through(span.last).all(day => db.days_off.has((day, span.person_id)) == is_off)
+}
+
+pub fn records_leaving_and_returning(before: State, after: State) -> Bool {
+  after.profiles.all_changes(before.profiles, (id, was, now) => {
+    match (was?.has_left, now?.has_left) {
+      (some(false), some(true)) => adds_entry(before, after, :disabled(id))
+      (some(true), some(false)) => adds_entry(before, after, :enabled(id))
+      else => true
+    }
+  })
+}
+
+fn adds_entry(before: State, after: State, event: Event) -> Bool {
+  not after.history.all_changes(before.history, (_, _, entry) => entry?.event != event)
 }
 
 pub fn leaves_schedule(before: State, after: State) -> Bool {

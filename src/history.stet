@@ -15,7 +15,7 @@ pub fn record(edit db: State, edit tx: Tx, take event: Event) {
   db.history.insert(id, Entry { at: tx.now, actor_id: tx.user_id, event })
 }
 
-pub type Topic = rotation | time_off | ask | cover | canceled_cover
+pub type Topic = rotation | time_off | ask | cover | canceled_cover | people
 
 table topic_of(event: Event) -> Topic {
   :set_order(_) or :set_zone(_)      => :rotation
@@ -23,6 +23,7 @@ table topic_of(event: Event) -> Topic {
   :asked(_, _, _) or :declined(_, _) => :ask
   :took(_, _)                        => :cover
   :canceled_cover(_)                 => :canceled_cover
+  :disabled(_) or :enabled(_)        => :people
 }
 
 pub data Happening { key id: Text, at: Moment, actor: Teammate, sentence: Text, topic: Topic }
@@ -64,6 +65,8 @@ pub fn sentence(db: State, entry: Entry) -> Text {
       (taker, owner) = (name_of(db, cover.taker_id), name_of(db, cover.owner_id))
       "changed the order, so {taker} no longer covers {words.day(cover.day)} for {owner}"
     }
+    :disabled(id) => "disabled {name_of(db, id)}"
+    :enabled(id) => "enabled {name_of(db, id)}"
   }
 
   "{name_of(db, entry.actor_id)} {deed}"

@@ -32,7 +32,7 @@ pub fn queue(db: State, edit tx: Tx, entry_id: Str, event: Event) {
 
 fn affected_by(db: State, event: Event) -> List<Text> {
   match event {
-    :set_order(_) | :set_zone(_) => db.profiles.all().keys()
+    :set_order(_) | :set_zone(_) | :disabled(_) | :enabled(_) => db.profiles.all().keys()
     :posted(span) | :withdrew(span) => [span.person_id]
     :asked(_, _, teammate_id) => [teammate_id]
     :declined(_, asker_id) | :took(_, asker_id) => [asker_id]

@@ -39,6 +39,8 @@ pub type Event =
   | declined(day: Date, asker_id: Text)
   | took(day: Date, asker_id: Text)
   | canceled_cover(Cover)
+  | disabled(person_id: Text)
+  | enabled(person_id: Text)
 
 pub data Entry { at: Moment, actor_id: Text, event: Event }
 
@@ -199,6 +201,12 @@ pub State is saved_state.Stored {
       history.size() > before.history.size() or change_rules.leaves_schedule(before, after),
     )
     proved require kept_recorded
+
+    kept_leavers_recorded = tx.keeps_rule(
+      "each disabling and enabling is in the history",
+      change_rules.records_leaving_and_returning(before, after),
+    )
+    proved require kept_leavers_recorded
 
     if not tx.skips_proof {
       proved require if is_valid(before) { true_entries }

@@ -74,6 +74,11 @@ fn set_has_left(edit db: State, name: UserName, has_left: Bool) {
   db.profiles.put(id_of(db, name), Profile { name, has_left })
 }
 
+fn add_entry(edit db: State, tx: saved_state.Tx, event: Event) {
+  key = "{db.history.size() + 1}"
+  db.history.insert(key, Entry { at: tx.now, actor_id: tx.user_id, event })
+}
+
 fn record(edit db: State, tx: saved_state.Tx) {
   db.history.put("9", Entry { at: tx.now, actor_id: tx.user_id, event: :set_zone(db.zone) })
 }
@@ -133,6 +138,7 @@ test "only a lead changes who is on the team" {
   leaving = broken_by_change(name, (db, tx) => {
     disable_account(db, edit tx, "ann")
     set_has_left(edit db, "ann", true)
+    add_entry(edit db, tx, :disabled(id_of(db, "ann")))
   })
 
   expect leaving == broken
@@ -239,7 +245,7 @@ test "the history is only added to, in your own name" {
   expect broken_rule("lead", db => db.history.remove("1")) == rule
 }
 
-// One of each kind of event, none of which has happened.
+// Events of each kind, none of which has happened.
 fn made_up_events(db: State) -> List<Event> {
   (ann, bo, day) = (id_of(db, "ann"), id_of(db, "bo"), march(7))
   [
@@ -251,11 +257,15 @@ fn made_up_events(db: State) -> List<Event> {
     :declined(day, ann),
     :took(day, ann),
     :canceled_cover(cover_of(db, 10, "ann", "bo")),
+    :disabled(ann),
+    :enabled(ann),
+    :disabled(id_of(db, "di")),
+    :enabled(id_of(db, "di")),
   ]
 }
 
 test "the history can't say that something happened when it didn't" {
-  (rule, kind) = ("a new entry in the history is true", each(0..8))
+  (rule, kind) = ("a new entry in the history is true", each(0..12))
   made_up = broken_by_change("bo", (db, tx) => {
     event = copy made_up_events(db)[kind]
     db.history.put("2", Entry { at: tx.now, actor_id: tx.user_id, event })
@@ -302,6 +312,27 @@ test "a change to the schedule adds to the history" {
   })
 
   expect broken == "a change to the schedule adds to the history"
+}
+
+// Ann leaves and Di comes back. This returns the two events, and doesn't record them.
+fn swap_ann_for_di(edit db: State, edit tx: saved_state.Tx) -> List<Event> {
+  disable_account(db, edit tx, "ann")
+  set_has_left(edit db, "ann", true)
+  members.enable(edit tx, id_of(db, "di"), members.allowed_by_app(), database)
+  set_has_left(edit db, "di", false)
+  [:disabled(id_of(db, "ann")), :enabled(id_of(db, "di"))]
+}
+
+test "each disabling and enabling is in the history" {
+  left_out = each(none, some(0), some(1))
+  broken = broken_by_change("lead", (db, tx) => {
+    events = swap_ann_for_di(edit db, edit tx)
+    for i, event in events {
+      if left_out != i { add_entry(edit db, tx, event) }
+    }
+  })
+
+  expect broken == left_out.map(_ => Text("each disabling and enabling is in the history"))
 }
 
 // ## Invariants

@@ -36,5 +36,6 @@ view TopicBadge(topic: Topic) {
     :ask => <span class="badge warning">"Ask"</span>
     :cover => <span class="badge success">"Cover"</span>
     :canceled_cover => <span class="badge danger">"Cover canceled"</span>
+    :people => <span class="badge">"People"</span>
   }
 }
