@@ -17,7 +17,7 @@ None.
 11. Only people who were invited see anything, and only leads see email addresses.
 12. An order names nobody twice, and only people who are on the team when it's set. Everyone whom an order or a cover names keeps a profile.
 13. Only a team lead changes who is on the team, and someone has left just while their account is disabled.
-14. Every change to the order, the time zone, a day off, a cover or an ask is in the history.
+14. Every change to the order, the time zone, a day off, a cover or an ask is in the history. So is every disabling and enabling.
 15. Nobody gives themselves the name of a teammate, past or present, whatever its case or spacing. A new name is one line, with no hidden characters.
 
 ## Other rules
@@ -29,6 +29,7 @@ None.
 - Nothing caps how much one person does, or the history and mail that it makes.
 
 ### People
+- Disabling someone who is disabled, or enabling someone who is enabled, succeeds, and records and mails nothing.
 - The balance of someone who has left stays.
 - Look-alike letters, such as a Latin "a" and a Cyrillic "а", count as different in a name.
 - The history shows each person's current name, and doesn't list renames.
@@ -59,4 +60,6 @@ None.
 
 ### Mail
 - You're mailed when you're asked to take a day, when someone takes or declines yours, when a lead changes your days off, when your cover is canceled, and when the order or the time zone changes. Posting a day mails nobody else.
+- Disabling or enabling someone mails everyone who is on the team afterward, except whoever did it.
+- The mail about a disabling gives the leaver's next day on call, counting today, if there's one in the coming year. A mail that's held up goes by the date and the schedule when it's sent.
 - Someone who has left gets no notices, even ones that were held up from before.

@@ -53,6 +53,16 @@ test "a lead can't take someone's weekend unnoticed by disabling them for a mome
   })
 }
 
+test "the screen shows who disabled and enabled whom" with test_tabs {
+  play(() => {
+    LeesCrew { ann, bo, lee, .. } = lees_crew()
+    disable(lee, bo)
+    enable(lee, bo)
+    expect ann.client.open_tab("/history").texts(css(".sentence, .badge"))[..4]
+      == ["lee enabled bo", "People", "lee disabled bo", "People"]
+  })
+}
+
 test "the older page starts where the first one ends" with test_tabs {
   play(() => {
     Crew { ann, .. } = crew()

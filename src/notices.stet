@@ -6,8 +6,11 @@ import smtp
 import server/backend { Tx }
 import server/jobs
 import server/mail
+import ../share/words
+import ./account
 import ./history
 import ./mail_settings { Mailer }
+import ./schedule
 import ./state { database, Event, State }
 import ./team
 
@@ -61,14 +64,23 @@ fn send(mailer: Mailer, site_url: Href, notice: Notice) {
     smtp.Address.parse_international(member.name) else fail jobs.give_up(error.other("bad address"))
 
   news = history.sentence(db, entry)
+  next_day = next_day_of_leaver(db, entry.event, Clock.now())
   message = smtp.Mail {
     sender: smtp.Mailbox { name: "On-Call Favors", address: mailer.sender },
     to: [smtp.Mailbox { name: "", address }],
     subject: subject_for(news),
-    text: "{news}.\n\n{next_step(entry.event)}: {site_url}\n",
+    text: "{news}.{next_day}\n\n{next_step(entry.event)}: {site_url}\n",
   }
 
   with mail.Transport = mailer.relay { jobs.require_sent(mail.try_send("", message)) }
+}
+
+// This is worked out as the mail is sent, so that one that was held up doesn't give a day that's
+// over or has been taken.
+fn next_day_of_leaver(db: State, event: Event, now: Moment) -> Text {
+  :disabled(id) = event else return ""
+  day = schedule.days_ahead(db, id, db.today(now)).first() else return ""
+  " {account.name_of(db, id)}'s next day on call is {words.day(day)}."
 }
 
 // A subject has to be one short line, whatever is in people's names.

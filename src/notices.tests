@@ -1,4 +1,5 @@
 import calls { Edit }
+import tasks
 import server/scenarios { Checkpoint, checkpoint, kill, last_as_reply, set_peer, start, wait }
 import ../share/days { march }
 import ./account
@@ -7,7 +8,7 @@ import ./covers { cover_for, take_from }
 import ./history { story }
 import ./main { play }
 import ./people
-import ./team { Crew, LeesCrew, crew, disable, lees_crew, set_order }
+import ./team { Crew, LeesCrew, crew, disable, enable, lees_crew, set_order }
 import ./time_off { post_days }
 
 with scenarios
@@ -80,6 +81,67 @@ test "the rest of the team hears once that someone is disabled, and of their nex
   })
 }
 
+test "the whole team hears once that someone is enabled, apart from whoever did it" {
+  play(() => {
+    LeesCrew { ann, bo, cy, lee, .. } = lees_crew()
+    for leaver in [ann, bo] { disable(lee, leaver) }
+    since = after_quiet()
+    for person in [bo, bo, cy] { enable(lee, person) }
+    for name in ["bo", "cy", "admin"] { expect news_for(name, since) == ["lee enabled bo."] }
+    expect news_for("ann", since).is_empty() and news_for("lee", since).is_empty()
+    expect story(lee) == ["lee disabled ann", "lee disabled bo", "lee enabled bo"]
+  })
+}
+
+test "if two leads disable someone at once, just one is recorded and mailed" {
+  play(() => {
+    LeesCrew { admin, ann, lee, .. } = lees_crew()
+    (leads, since) = ([copy admin, copy lee.client], after_quiet())
+    disabling = Server.people.set_disabled(ann.id, true)
+    simulate(only: [], () => {
+      expect tasks.map_index(2, i => leads[i].post_call(disabling).status()) == [200, 200]
+      expect story(lee).size == 1 and news_for("bo", since).size == 1
+    })
+  })
+}
+
+test "a leaver's next day may be a cover, and isn't a turn that's been taken" {
+  play(() => {
+    LeesCrew { ann, bo, cy, lee, .. } = lees_crew()
+    cover_for(cy, ann, 1)
+    cover_for(ann, bo, 2)
+    since = after_quiet()
+    disable(lee, ann)
+    expect news_for("cy", since) == ["lee disabled ann. ann's next day on call is Tue, Mar 2."]
+  })
+}
+
+test "a leaver's next day is left out if it's more than a year off" {
+  (starts, ending) = each((365, " ann's next day on call is Tue, Feb 29."), (366, ""))
+  play(() => {
+    LeesCrew { admin, ann, bo, lee, .. } = lees_crew()
+    set_order(admin, 1, [bo.id])
+    set_order(admin, starts, [bo.id, ann.id])
+    since = after_quiet()
+    disable(lee, ann)
+    expect news_for("bo", since) == ["lee disabled ann.{ending}"]
+  })
+}
+
+test "a notice that's held up past midnight doesn't give a leaver's day that's over" {
+  play(() => {
+    LeesCrew { ann, lee, .. } = lees_crew()
+    wait(14h + 55m)
+    set_peer("smtp", :down)
+    disable(lee, ann)
+    wait(10m)
+    since = checkpoint()
+    set_peer("smtp", :ok)
+    wait(20m)
+    expect news_for("bo", since) == ["lee disabled ann. ann's next day on call is Fri, Mar 5."]
+  })
+}
+
 test "a notice that's been held up isn't sent to someone who has left since" {
   play(() => {
     Crew { lead, ann, bo, .. } = crew()
@@ -90,7 +152,11 @@ test "a notice that's been held up isn't sent to someone who has left since" {
     since = after_quiet()
     set_peer("smtp", :ok)
     wait(20m)
-    expect news_for("bo", since).size == 1 and news_for("ann", since).is_empty()
+    expect news_for("ann", since).is_empty()
+    expect news_for("bo", since) == [
+      "Admin disabled ann. ann's next day on call is Mon, Mar 1.",
+      "Admin set the order from Tue, Mar 2: bo.",
+    ]
   })
 }
 
@@ -122,7 +188,14 @@ test "held-up notices of every kind reach someone just if they're on the team by
     since = after_quiet()
     set_peer("smtp", :ok)
     wait(20m)
-    expect news_for("ann", since).size == if fate is :leaves { 0 } else { 8 }
+    news = news_for("ann", since)
+    expect news.size == match fate {
+      :stays => 8
+      :leaves => 0
+      :comes_back => 9
+    }
+
+    expect news.has("Admin enabled ann.") == (fate is :comes_back)
   })
 }
 

@@ -10,6 +10,7 @@ import server/members
 import server/password_reset
 import ./account { UserName }
 import ./account_mail
+import ./history
 import ./names { PlainName }
 import ./roles { Role }
 import ./state { database, Profile, State }
@@ -70,7 +71,8 @@ Invitation is backend.Change {
     member = password_reset.invite(edit tx, @email, members.as_staff(staff), database)
     if member.id == tx.user_id { panic("someone who has signed in can't be invited") }
     members.set_role(edit tx, member.id, @role.rank(), members.as_staff(staff), database)
-    db.profiles.put(member.id, Profile { name: @name, has_left: member.disabled })
+    has_left = db.profiles.get(member.id)?.has_left == true
+    db.profiles.put(member.id, Profile { name: @name, has_left })
   }
 }
 
@@ -105,5 +107,8 @@ export mutation set_disabled(
     members.enable(edit tx, id, members.as_staff(staff), database)
   }
 
-  _ = db.profiles.update(id, profile => { profile.has_left = is_disabled })
+  profile = db.profiles.get(id) else panic("each account has a profile")
+  if profile.has_left == is_disabled { return }
+  db.profiles.put(id, Profile { ..profile, has_left: is_disabled })
+  history.record(edit db, edit tx, if is_disabled { :disabled(id) } else { :enabled(id) })
 }

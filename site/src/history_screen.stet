@@ -10,7 +10,7 @@ view HistoryScreen(before: Text? = none) at "/history" in Shell {
   <title>"History · On-Call Favors"</title>
   <hgroup>
     <h1>"History"</h1>
-    <p>"Every order, day off and cover, newest first. Nobody can edit it."</p>
+    <p>"Every order, day off, cover, disabling and enabling, newest first. Nobody can edit it."</p>
   </hgroup>
   if @page.happenings.is_empty() { <p class="empty">"Nothing has happened yet."</p> }
   <ul class="list">
