@@ -19,6 +19,7 @@ None.
 13. Only a team lead changes who is on the team, and someone has left just while their account is disabled.
 14. Every change to the order, the time zone, a day off, a cover or an ask is in the history. So is every disabling and enabling.
 15. Nobody gives themselves the name of a teammate, past or present, whatever its case or spacing. A new name is one line, with no hidden characters.
+16. Disabling or enabling someone never changes who is on call on any day, or any balance.
 
 ## Other rules
 

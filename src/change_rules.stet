@@ -3,6 +3,7 @@ import time { Date }
 import server/members { Members }
 import ../share/rotation { Rotation }
 import ./asks
+import ./ledger
 import ./names
 import ./schedule
 import ./state { Entry, Event, Span, State }
@@ -12,6 +13,12 @@ pub fn profiles_match_accounts(db: State, members: Members) -> Bool {
   accounts = members.list().items
   accounts.size == db.profiles.size()
     and accounts.all(account => db.profiles.get(account.id)?.has_left == account.disabled)
+}
+
+pub fn nobody_leaves_or_returns(before: State, after: State) -> Bool {
+  after.profiles.all_changes(before.profiles, (_, was, now) => {
+    was is none or now is none or was?.has_left == now?.has_left
+  })
 }
 
 pub fn takes_a_name(before: State, after: State, user_id: Str) -> Bool {
@@ -146,4 +153,9 @@ pub spec fn does_no_harm(before: State, after: State, today: Date, user_id: Text
       or (day >= today and now == user_id and schedule.is_open(before, day))
       or (day >= today and has_new_turn and now is not none and now == after.rotation.turn(day))
   }
+}
+
+pub spec fn moves_no_day_or_point(before: State, after: State) -> Bool {
+  (every day: Date { schedule.on_call(after, day) == schedule.on_call(before, day) })
+    and every id: Text { ledger.balance_of(after, id) == ledger.balance_of(before, id) }
 }

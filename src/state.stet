@@ -109,6 +109,14 @@ pub State is saved_state.Stored {
     kept_team = tx.keeps_rule("only a lead changes who is on the team", is_lead or same_team)
     proved require kept_team
 
+    nobody_left_or_returned = change_rules.nobody_leaves_or_returns(before, after)
+    kept_turns_and_covers = tx.keeps_rule(
+      "disabling or enabling someone leaves the order and the covers",
+      nobody_left_or_returned
+        or (rotation == before.rotation and covers.all_changes(before.covers, (_, _, _) => false)),
+    )
+    proved require kept_turns_and_covers
+
     // This is only guarded, since a proof can't see what the library does to an account.
     tx.guard_rule(
       "each account has a profile, which has left just while it's disabled",
@@ -213,6 +221,8 @@ pub State is saved_state.Stored {
       proved require if is_valid(before) {
         change_rules.does_no_harm(before, after, today, tx.user_id)
       }
+
+      proved require nobody_left_or_returned or change_rules.moves_no_day_or_point(before, after)
 
       // So no mutation is ever stopped by the guards below.
       proved require if is_valid(before) { is_valid(after) }

@@ -335,6 +335,16 @@ test "each disabling and enabling is in the history" {
   expect broken == left_out.map(_ => Text("each disabling and enabling is in the history"))
 }
 
+test "disabling or enabling someone leaves the order and the covers" {
+  broken = broken_by_change("lead", (db, tx) => {
+    events = swap_ann_for_di(edit db, edit tx)
+    for event in events { add_entry(edit db, tx, event) }
+    if each(true, false) { give_every_turn(edit db, "di", 20) } else { db.covers.remove(march(10)) }
+  })
+
+  expect broken == "disabling or enabling someone leaves the order and the covers"
+}
+
 // ## Invariants
 
 test "an order names nobody twice" {
