@@ -2,9 +2,13 @@ import random
 import test_tabs { css }
 import server/scenarios { TestClient, becomes_true, wait }
 import ../share/days { march }
+import ./balances { owing }
 import ./covers { cover_for, take_from }
 import ./main { play }
-import ./team { Crew, Engineer, crew, set_order }
+import ./notices { after_quiet, news_for }
+import ./open_days { suggested }
+import ./people
+import ./team { Crew, Engineer, LeesCrew, crew, disable, enable, lees_crew, set_order }
 import ./time_off { post_days }
 import ./calendar
 
@@ -12,6 +16,10 @@ with scenarios
 
 pub fn ask_for(asker: Engineer, teammate: Engineer, day: Int) {
   asker.client.send(Server.asks.ask(march(day), asker.id, teammate.id))
+}
+
+fn ask_on_behalf(lead: Engineer, asker: Engineer, teammate: Engineer, day: Int) {
+  lead.client.send(Server.asks.ask(march(day), asker.id, teammate.id))
 }
 
 test "only a free teammate can be asked, just once, and only for your own open day" {
@@ -145,5 +153,80 @@ test "the first who is asked can't, so the next is asked and takes the day" with
     second.click("I'll take it, Fri, Mar 5")
     second.click("Take it")
     expect second.is_visible("Fri, Mar 5: bo for ann") and second.count(css(".request")) == 0
+  })
+}
+
+// ## The days of someone who has left
+
+test "a lead asks a teammate to take a leaver's day, and they take it" with test_tabs {
+  play(() => {
+    LeesCrew { ann, cy, lee, .. } = lees_crew()
+    disable(lee, ann)
+    since = after_quiet()
+    office = lee.client.open_tab("/")
+    office.click("Ask cy to take Mon, Mar 1")
+    expect office.is_visible("Asked")
+    expect news_for("cy", since) == ["lee asked cy to take Mon, Mar 1 for ann."]
+
+    tab = cy.client.open_tab("/")
+    expect tab.is_visible("ann asks you to take Mon, Mar 1, for 1 point.")
+    tab.click("I'll take it, Mon, Mar 1")
+    tab.click("Take it")
+    expect owing(cy) == "ann -1, cy 1" and tab.count(css(".request")) == 0
+    expect tab.texts(css(".now .figure, .now .badge")) == ["cy"]
+  })
+}
+
+test "only a lead asks for a leaver, and nobody changes their days off" with test_tabs {
+  play(() => {
+    LeesCrew { ann, bo, cy, lee, .. } = lees_crew()
+    if each(false, true) { post_days(ann, 5) }
+    disable(lee, ann)
+    expect ask_on_behalf(bo, ann, cy, 5) fails e and e.kind is :forbidden
+    for change in [
+      Server.time_off.withdraw(ann.id, march(5)),
+      Server.time_off.cancel(ann.id, march(5), march(5)),
+      Server.time_off.post(ann.id, march(5), march(5), ""),
+    ] {
+      expect lee.client.send(change) fails e and e.message == "They're no longer on the team."
+    }
+
+    for (viewer, may_ask) in [(bo, false), (lee, true)] {
+      tab = viewer.client.open_tab("/")
+      expect tab.is_visible("Ask cy to take Fri, Mar 5") == may_ask
+      expect not tab.is_visible("Withdraw Fri, Mar 5")
+    }
+  })
+}
+
+test "the leads and admins hear that someone can't take a leaver's day" {
+  play(() => {
+    LeesCrew { admin, ann, cy, lee, .. } = lees_crew()
+    disable(lee, ann)
+    ask_on_behalf(lee, ann, cy, 5)
+    since = after_quiet()
+    cy.client.send(Server.asks.decline(march(5), ann.id))
+    for name in ["lee", "admin"] {
+      expect news_for(name, since) == ["cy can't take Fri, Mar 5 from ann."]
+    }
+
+    for name in ["ann", "bo", "cy"] { expect news_for(name, since).is_empty() }
+    day = admin.send(Server.calendar.detail(march(5))).day
+    expect day.on_call?.name == "ann" and day.is_open and suggested(lee)[1] == "5: bo, lee"
+  })
+}
+
+test "enabling someone ends the asks for the days that it closes, and no others" {
+  play(() => {
+    LeesCrew { ann, bo, cy, lee, .. } = lees_crew()
+    post_days(ann, 5)
+    disable(lee, ann)
+    ask_on_behalf(lee, ann, bo, 9)
+    ask_on_behalf(lee, ann, cy, 5)
+    enable(lee, ann)
+    disable(lee, ann)
+    expect bo.client.send(Server.asks.waiting()).is_empty()
+    expect cy.client.send(Server.asks.waiting()).map(it => it.day) == [march(5)]
+    ask_on_behalf(lee, ann, bo, 9)
   })
 }

@@ -10,7 +10,7 @@ import ./time_off { post_days }
 with scenarios
 
 // Describes each open day as "9: cy, di", with its free teammates in order.
-fn suggested(viewer: Engineer) -> List<Text> {
+pub fn suggested(viewer: Engineer) -> List<Text> {
   viewer.client.send(Server.open_days.list(9)).soonest.map(open => {
     "{open.day.day}: {open.free.map(it => it.person.name).join(", ")}"
   })
