@@ -156,6 +156,11 @@ pub spec fn does_no_harm(before: State, after: State, today: Date, user_id: Text
 }
 
 pub spec fn moves_no_day_or_point(before: State, after: State) -> Bool {
-  (every day: Date { schedule.on_call(after, day) == schedule.on_call(before, day) })
-    and every id: Text { ledger.balance_of(after, id) == ledger.balance_of(before, id) }
+  same_days = every day: Date {
+    schedule.on_call(after, day) == schedule.on_call(before, day)
+  }
+
+  same_days and every id: Text {
+    ledger.balance_of(after, id) == ledger.balance_of(before, id)
+  }
 }

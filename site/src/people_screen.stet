@@ -15,7 +15,9 @@ view PeopleScreen() at "/people" in Shell {
   <title>"People · On-Call Favors"</title>
   <hgroup>
     <h1>"People"</h1>
-    <p>"Disabling someone signs them out, opens their days for the others to take, and tells the team."</p>
+    <p>
+      "Disabling someone signs them out, opens their days for the others to take, and tells the team."
+    </p>
   </hgroup>
   <div class="form-and-list">
     <InviteForm is_admin={@is_admin}/>

@@ -58,7 +58,9 @@ view OnCallNow(summary: Summary, zone: Str) {
   </div>
 }
 
-view NeedsCover() {<span class="badge needs-cover"><Icon name={icons.hand}/>"Needs cover"</span>}
+view NeedsCover() {
+  <span class="badge needs-cover"><Icon name={icons.hand}/>"Needs cover"</span>
+}
 
 fn explain(balance: Int) -> Text {
   if balance > 0 { return "The team owes you {words.points(balance)}" }
