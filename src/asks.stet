@@ -2,14 +2,25 @@
 import calls
 import time { Date }
 import server/backend { Now, Tx, User }
+import ../share/days
 import ./access
 import ./covers
 import ./history
+import ./roles { Role }
 import ./schedule
 import ./state { Ask, DayOff, State }
 import ./team { Teammate }
 
 export mutation ask(edit db: State, edit tx: Tx, day: Date, asker_id: Text, teammate_id: Text) {
+  // So there's no open day that a lead can't ask a free teammate to take.
+  claim succeeds
+    == ((old tx.user_id == asker_id or old tx.role >= Role.lead.rank())
+      and days.is_in_coming_year(day, (old db).today(old tx.now))
+      and schedule.on_call(old db, day) == asker_id
+      and schedule.is_open(old db, day)
+      and schedule.is_free(old db, teammate_id, day)
+      and (old db).asks.row((day, teammate_id))?.asker_id != asker_id)
+
   access.check_acts_for(db, tx, asker_id)
   access.check_plannable(day, db.today(tx.now))
   covers.check_still_open(db, day, asker_id)

@@ -7,7 +7,6 @@ import ./covers { cover_for, take_from }
 import ./main { play }
 import ./notices { after_quiet, news_for }
 import ./open_days { suggested }
-import ./people
 import ./team { Crew, Engineer, LeesCrew, crew, disable, enable, lees_crew, set_order }
 import ./time_off { post_days }
 import ./calendar

@@ -55,7 +55,7 @@ export query detail(user: User, db: State, now: Now, date: Date) -> DayDetail {
     and (result.open is not none)
       == (days.is_in_coming_year(date, db.today(now)) and schedule.is_open(db, date))
   claim if succeeds and result.open is some(shown) {
-    shown.day == date and open_days.is_accurate(shown, db, user.id)
+    shown.day == date and open_days.is_accurate(shown, db, user)
   }
 
   (day, today) = (day_on(db, date), db.today(now))

@@ -4,6 +4,7 @@ import server/backend { Now, User }
 import ../share/days
 import ./access
 import ./ledger
+import ./roles { Role }
 import ./row_rules { is_valid }
 import ./schedule
 import ./state { State }
@@ -28,7 +29,7 @@ export query list(user: User, db: State, now: Now, limit: Size) -> OpenDays {
   claim succeeds and result.total == every_open_day.size
   claim succeeds and result.soonest.size == min(limit, result.total)
   claim succeeds and every i, shown in result.soonest {
-    shown.day == every_open_day[i] and is_accurate(shown, db, user.id)
+    shown.day == every_open_day[i] and is_accurate(shown, db, user)
   }
 
   var open = coming(db, db.today(now))
@@ -48,10 +49,11 @@ fn coming(db: State, today: Date) -> List<Date> {
 }
 
 // It names the person on call, and lists each free teammate once, starting with whoever owes most.
-pub spec fn is_accurate(shown: OpenDay, db: State, viewer_id: Text) -> Bool {
-  OpenDay { day, asker, free, may_take, .. } = shown
+pub spec fn is_accurate(shown: OpenDay, db: State, viewer: User) -> Bool {
+  OpenDay { day, asker, free, may_take, may_manage, .. } = shown
   schedule.on_call(db, day) == asker.id
-    and may_take == schedule.is_free(db, viewer_id, day)
+    and may_take == schedule.is_free(db, viewer.id, day)
+    and may_manage == (viewer.id == asker.id or viewer.role >= Role.lead.rank())
     and (every id: Text {
       schedule.is_free(db, id, day) == (any row in free { row.person.id == id })
     })
@@ -62,7 +64,7 @@ pub spec fn is_accurate(shown: OpenDay, db: State, viewer_id: Text) -> Bool {
 
 pub fn describe(db: State, user: User, open: [Date]) -> List<OpenDay> {
   claim result.size == open.size
-  claim every i, shown in result { shown.day == open[i] and is_accurate(shown, db, user.id) }
+  claim every i, shown in result { shown.day == open[i] and is_accurate(shown, db, user) }
 
   balances = ledger.balances([], ledger.saved_covers(db))
   open.map(day => {
