@@ -48,7 +48,8 @@ None.
 - Canceling a day off closes it if it's open, and leaves a cover that's been agreed.
 - Points move when a day is taken, and not when it's worked.
 - Nobody backs out of a cover alone. They post the day and stay on call until it's taken, and its points pass to whoever takes it. If that's the person whose turn it was, the favor is undone.
-- A teammate can't be asked again while an ask is waiting. It ends when they answer, or the day closes or changes hands. Answering "I can't" gives them that day off.
+- A teammate can't be asked again while an ask is waiting. It ends when they answer, or the day closes or changes hands, as when its person is enabled and doesn't have it off. Answering "I can't" gives them that day off.
+- The days of someone who has left stay theirs, and open, until they're taken or a new order moves them. Only leads can ask teammates to take those, and nobody can withdraw one.
 
 ### The order
 - A new order starts today or later, with its first person, and replaces any that was to start on or after that day.
@@ -61,6 +62,7 @@ None.
 
 ### Mail
 - You're mailed when you're asked to take a day, when someone takes or declines yours, when a lead changes your days off, when your cover is canceled, and when the order or the time zone changes. Posting a day mails nobody else.
+- An "I can't" on a leaver's day mails the leads and admins, other than whoever said it.
 - Disabling or enabling someone mails everyone who is on the team afterward, except whoever did it.
 - The mail about a disabling gives the leaver's next day on call, counting today, if there's one in the coming year. A mail that's held up goes by the date and the schedule when it's sent.
 - Someone who has left gets no notices, even ones that were held up from before.

@@ -10,16 +10,19 @@ import ./team
 
 pub fn is_lead(rank: Int) -> Bool { rank >= Role.lead.rank() }
 
-// A lead can arrange days off for someone who is too ill to.
+// A lead can arrange days off for someone who is too ill to, and ask for one who has left.
 pub fn acts_for(user_id: Str, rank: Int, person_id: Str) -> Bool {
   user_id == person_id or is_lead(rank)
 }
 
-pub fn check_acts_for(db: State, tx: Tx, person_id: Str) {
+pub fn check_acts_for(tx: Tx, person_id: Str) {
   if not acts_for(tx.user_id, tx.role, person_id) {
     fail calls.forbidden("Only a team lead can do that for someone else.")
   }
+}
 
+pub fn check_may_change_days_off(db: State, tx: Tx, person_id: Str) {
+  check_acts_for(tx, person_id)
   if not team.is_on_team(db, person_id) { fail calls.not_found("They're no longer on the team.") }
 }
 

@@ -21,7 +21,7 @@ export mutation ask(edit db: State, edit tx: Tx, day: Date, asker_id: Text, team
       and schedule.is_free(old db, teammate_id, day)
       and (old db).asks.row((day, teammate_id))?.asker_id != asker_id)
 
-  access.check_acts_for(db, tx, asker_id)
+  access.check_acts_for(tx, asker_id)
   access.check_plannable(day, db.today(tx.now))
   covers.check_still_open(db, day, asker_id)
   if not schedule.is_free(db, teammate_id, day) { fail calls.invalid("They aren't free that day.") }
@@ -48,10 +48,10 @@ fn awaits_answer(db: State, id: Str, day: Date) -> Bool {
   was_asked(db, id, day) and schedule.is_open(db, day) and schedule.is_free(db, id, day)
 }
 
-// Whether an ask is saved for a day that its asker no longer has posted.
+// Whether an ask is saved for a day that has closed, or is no longer its asker's.
 pub fn has_lapsed(db: State, key: (Date, Text)) -> Bool {
   (day, asker_id) = (key.0, db.asks.get(key)?.asker_id else return false)
-  schedule.on_call(db, day) != asker_id or not db.days_off.has((day, asker_id))
+  schedule.on_call(db, day) != asker_id or not schedule.is_away(db, asker_id, day)
 }
 
 // Call this after any edit that may close a day or hand it on. An ask that was left would count

@@ -2,11 +2,13 @@ import random
 import test_tabs { css }
 import server/scenarios { TestClient, becomes_true, wait }
 import ../share/days { march }
+import ./account { signed_in }
 import ./balances { owing }
 import ./covers { cover_for, take_from }
 import ./main { play }
 import ./notices { after_quiet, news_for }
 import ./open_days { suggested }
+import ./people
 import ./team { Crew, Engineer, LeesCrew, crew, disable, enable, lees_crew, set_order }
 import ./time_off { post_days }
 import ./calendar
@@ -95,25 +97,42 @@ fn make_move(move: Move, lead: TestClient, holder: Engineer, other: Engineer, or
   }
 }
 
+// Disables the person on call, or enables whoever is gone.
+fn switch_leaver(lead: TestClient, edit people: [Engineer; 3], edit leaver: Int?, holder: Int) {
+  lead.send(Server.people.set_disabled(people[leaver else holder].id, leaver is none))
+  if leaver.take() is some(who) {
+    people[who].client = signed_in(["ann", "bo", "cy"][who])
+  } else {
+    leaver = holder
+  }
+}
+
 test "an ask waits just until it's answered, or its day closes or changes hands" {
   set_time_limit(5m)
-  seed = each(1..=3)
+  seed = each(1..=5)
+  has_leavers = seed > 3
   play(() => {
     Crew { lead, ann, bo, cy, .. } = crew()
-    people = [ann, bo, cy]
+    var people = [ann, bo, cy], leaver: Int? = none
     var rng = random.new(seed), order = people.map(it => it.id), holder = 0, asked = Set<Int>()
     for _ in 0..250 {
       move = if rng.below(3) == 0 { Move.ask } else { Move.all[rng.below(Move.all.size)] }
       other = rng.below(3)
       rng.shuffle(edit order)
-      is_refused = make_move(move, lead, people[holder], people[other], order) fails _
-      if move is :ask and not is_refused { asked.add(other) }
-      if move is :decline and not is_refused { _ = asked.swap_remove(other) }
+      if has_leavers and rng.below(4) == 0 {
+        switch_leaver(lead, edit people, edit leaver, holder)
+      } else {
+        present = order.filter(id => leaver.map(who => people[who].id) != id)
+        is_refused = make_move(move, lead, people[holder], people[other], present) fails _
+        if move is :ask and not is_refused { asked.add(other) }
+        if move is :decline and not is_refused { _ = asked.swap_remove(other) }
+      }
 
       day = lead.send(Server.calendar.detail(march(5))).day
       if not day.is_open or day.on_call?.id != people[holder].id { asked = Set() }
       holder = people.find_where(it => day.on_call?.id == it.id) else never
       for who, person in people {
+        if leaver == who { continue }
         expect person.client.send(Server.asks.waiting()).is_empty() != asked.has(who)
       }
     }
@@ -212,6 +231,20 @@ test "the leads and admins hear that someone can't take a leaver's day" {
     for name in ["ann", "bo", "cy"] { expect news_for(name, since).is_empty() }
     day = admin.send(Server.calendar.detail(march(5))).day
     expect day.on_call?.name == "ann" and day.is_open and suggested(lee)[1] == "5: bo, lee"
+  })
+}
+
+test "a lead isn't mailed their own answer, and no lead hears one unless the day is a leaver's" {
+  has_left = each(false, true)
+  play(() => {
+    LeesCrew { ann, lee, .. } = lees_crew()
+    post_days(ann, 5)
+    ask_for(ann, lee, 5)
+    if has_left { disable(lee, ann) }
+    since = after_quiet()
+    lee.client.send(Server.asks.decline(march(5), ann.id))
+    told = ["admin", "ann", "bo", "lee"].filter(name => not news_for(name, since).is_empty())
+    expect told == [if has_left { "admin" } else { "ann" }]
   })
 }
 

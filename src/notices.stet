@@ -6,7 +6,9 @@ import smtp
 import server/backend { Tx }
 import server/jobs
 import server/mail
+import server/members { Members }
 import ../share/words
+import ./access
 import ./account
 import ./history
 import ./mail_settings { Mailer }
@@ -26,21 +28,26 @@ Notices is jobs.Queue {
 }
 
 pub fn queue(db: State, edit tx: Tx, entry_id: Str, event: Event) {
-  for to_id in affected_by(db, event) {
+  for to_id in affected_by(db, tx.members, event) {
     if to_id != tx.user_id and team.is_on_team(db, to_id) {
       Notices {}.add(edit tx, to_id, Notice { entry_id, to_id })
     }
   }
 }
 
-fn affected_by(db: State, event: Event) -> List<Text> {
+fn affected_by(db: State, members: Members, event: Event) -> List<Text> {
   match event {
     :set_order(_) | :set_zone(_) | :disabled(_) | :enabled(_) => db.profiles.all().keys()
     :posted(span) | :withdrew(span) => [span.person_id]
     :asked(_, _, teammate_id) => [teammate_id]
+    :declined(_, asker_id) if not team.is_on_team(db, asker_id) => leads(members)
     :declined(_, asker_id) | :took(_, asker_id) => [asker_id]
     :canceled_cover(cover) => [cover.owner_id, cover.taker_id]
   }
+}
+
+fn leads(members: Members) -> List<Text> {
+  members.list().items.filter(member => access.is_lead(member.role)).map(member => member.id)
 }
 
 table next_step(event: Event) -> Str {

@@ -11,14 +11,15 @@ import ./state { State }
 import ./suggestions { Suggestion }
 import ./team { Teammate }
 
-// `may_manage` says whether the viewer may ask teammates to take it, and withdraw it.
+// Each `may_` field says what the viewer may do.
 pub data OpenDay {
   key day: Date,
   asker: Teammate,
   note: Text,
   free: List<Suggestion>,
   may_take: Bool,
-  may_manage: Bool,
+  may_ask: Bool,
+  may_withdraw: Bool,
 }
 
 // `total` also counts those beyond the limit that was asked for.
@@ -50,10 +51,11 @@ fn coming(db: State, today: Date) -> List<Date> {
 
 // It names the person on call, and lists each free teammate once, starting with whoever owes most.
 pub spec fn is_accurate(shown: OpenDay, db: State, viewer: User) -> Bool {
-  OpenDay { day, asker, free, may_take, may_manage, .. } = shown
+  OpenDay { day, asker, free, may_take, may_ask, may_withdraw, .. } = shown
   schedule.on_call(db, day) == asker.id
     and may_take == schedule.is_free(db, viewer.id, day)
-    and may_manage == (viewer.id == asker.id or viewer.role >= Role.lead.rank())
+    and may_ask == (viewer.id == asker.id or viewer.role >= Role.lead.rank())
+    and may_withdraw == (may_ask and db.profiles.row(asker.id)?.has_left == false)
     and (every id: Text {
       schedule.is_free(db, id, day) == (any row in free { row.person.id == id })
     })
@@ -69,13 +71,15 @@ pub fn describe(db: State, user: User, open: [Date]) -> List<OpenDay> {
   balances = ledger.balances([], ledger.saved_covers(db))
   open.map(day => {
     asker_id = schedule.on_call(db, day) else panic("someone is on call on an open day")
+    may_ask = access.acts_for(user.id, user.role, asker_id)
     OpenDay {
       day,
       asker: team.teammate(db, asker_id),
       note: db.days_off.get((day, asker_id))?.note else "",
       free: suggestions.for_day(db, day, balances),
       may_take: schedule.is_free(db, user.id, day),
-      may_manage: access.acts_for(user.id, user.role, asker_id) and team.is_on_team(db, asker_id),
+      may_ask,
+      may_withdraw: may_ask and team.is_on_team(db, asker_id),
     }
   })
 }

@@ -10,6 +10,7 @@ import server/members
 import server/password_reset
 import ./account { UserName }
 import ./account_mail
+import ./asks
 import ./history
 import ./names { PlainName }
 import ./roles { Role }
@@ -110,5 +111,6 @@ export mutation set_disabled(
   profile = db.profiles.get(id) else panic("each account has a profile")
   if profile.has_left == is_disabled { return }
   db.profiles.put(id, Profile { ..profile, has_left: is_disabled })
+  asks.end_lapsed(edit db)
   history.record(edit db, edit tx, if is_disabled { :disabled(id) } else { :enabled(id) })
 }

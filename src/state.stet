@@ -184,11 +184,8 @@ pub State is saved_state.Stored {
     kept_own_asks = tx.keeps_rule("only you or a lead can ask in your name", only_own_asks)
     proved require kept_own_asks
 
-    kept_live_asks = tx.keeps_rule(
-      "an ask ends when its day closes or changes hands",
-      change_rules.leaves_no_lapsed_ask(before, after),
-    )
-    proved require kept_live_asks
+    live_asks = change_rules.leaves_no_lapsed_ask(before, after)  // It's proved below.
+    tx.guard_rule("an ask ends when its day closes or changes hands", live_asks)
 
     only_appended = history.all_changes(before.history, (_, old_entry, new_entry) => {
       old_entry is none and new_entry?.actor_id == tx.user_id
@@ -217,6 +214,7 @@ pub State is saved_state.Stored {
     proved require kept_leavers_recorded
 
     if not tx.skips_proof {
+      proved require if is_valid(before) { live_asks }
       proved require if is_valid(before) { true_entries }
       proved require if is_valid(before) {
         change_rules.does_no_harm(before, after, today, tx.user_id)

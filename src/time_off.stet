@@ -22,14 +22,14 @@ export mutation post(
   last: Date,
   note: Note,
 ) {
-  access.check_acts_for(db, tx, person_id)
+  access.check_may_change_days_off(db, tx, person_id)
   set_days(edit db, person_id, checked_days(first, last, db.today(tx.now)), DayOff { note })
   history.record(edit db, edit tx, :posted(Span { person_id, first, last }))
 }
 
 // A cover that's been agreed stays, since someone has planned around it.
 export mutation cancel(edit db: State, edit tx: Tx, person_id: Text, first: Date, last: Date) {
-  access.check_acts_for(db, tx, person_id)
+  access.check_may_change_days_off(db, tx, person_id)
   days = checked_days(first, last, db.today(tx.now))
   if not days.any(day => db.days_off.has((day, person_id))) {
     fail calls.invalid("That time off has already been canceled.")
@@ -42,7 +42,7 @@ export mutation cancel(edit db: State, edit tx: Tx, person_id: Text, first: Date
 
 // Closes one open day. Unlike `cancel`, this says so if someone has just taken it.
 export mutation withdraw(edit db: State, edit tx: Tx, person_id: Text, day: Date) {
-  access.check_acts_for(db, tx, person_id)
+  access.check_may_change_days_off(db, tx, person_id)
   access.check_plannable(day, db.today(tx.now))
   covers.check_still_open(db, day, person_id)
   db.days_off.remove((day, person_id))

@@ -50,7 +50,7 @@ pub view Helpers(open: OpenDay) {
       for row in open.free key row.person.id { <FreeTeammate open={open} suggestion={row}/> }
     </ol>
   }
-  if open.may_take or open.may_manage {
+  if open.may_take or open.may_withdraw {
     <div class="row">
       if open.may_take {
         <button
@@ -61,7 +61,7 @@ pub view Helpers(open: OpenDay) {
           "Take this day"
         </button>
       }
-      if open.may_manage {
+      if open.may_withdraw {
         <button
           class="small"
           aria-label="Withdraw {@day_name}"
@@ -90,7 +90,7 @@ view FreeTeammate(open: OpenDay, suggestion: Suggestion) {
     </span>
     if suggestion.was_asked {
       <span class="badge warning ask">"Asked"</span>
-    } else if open.may_manage {
+    } else if open.may_ask {
       <button
         class="small ask"
         aria-label="Ask {suggestion.person.name} to take {words.day(open.day)}"
