@@ -12,7 +12,7 @@ None.
 6. An open day lists just the teammates who are free, starting with whoever owes the most.
 7. Nobody can change who was on call on a day that's over.
 8. Only a team lead sets the order or the time zone.
-9. Only you or a team lead can change your days off.
+9. Only you or a team lead can change your days off, and nobody can once you've left.
 10. The history says only what happened and is never rewritten, and nobody acts in another's name.
 11. Only people who were invited see anything, and only leads see email addresses.
 12. An order names nobody twice, and only people who are on the team when it's set. Everyone whom an order or a cover names keeps a profile.

@@ -154,6 +154,13 @@ pub State is saved_state.Stored {
     kept_own_days = tx.keeps_rule("only you or a lead can change your days off", only_own_days)
     proved require kept_own_days
 
+    only_teammates_days = days_off.all_changes(before.days_off, (key, _, _) => {
+      before.profiles.get(key.1)?.has_left == false
+    })
+
+    kept_leavers_days = tx.keeps_rule("nobody changes a leaver's days off", only_teammates_days)
+    proved require kept_leavers_days
+
     only_taken = covers.all_changes(before.covers, (day, _, _) => {
       (day >= today and change_rules.is_taken(before, after, day, tx.user_id))
         or (day > today and is_lead and change_rules.is_needless_cover_removed(before, after, day))

@@ -210,6 +210,11 @@ test "only you or a lead can change your days off" {
   expect not is_allowed("cy", db => db.days_off.remove((march(7), id_of(db, "ann"))))
 }
 
+test "nobody changes a leaver's days off" {
+  expect broken_rule(each("di", "lead"), db => give_day_off(edit db, "di", 8))
+    == "nobody changes a leaver's days off"
+}
+
 test "a cover changes only if a free teammate takes the open day" {
   expect is_allowed("bo", db => force_cover(edit db, 7, "ann", "bo"))
   expect not is_allowed(each("ann", "lead"), db => force_cover(edit db, 7, "ann", "bo"))
