@@ -1,12 +1,14 @@
 import calls { Edit }
 import tasks
-import test_tabs { open_tab }
+import test_tabs { css, open_tab }
 import server/scenarios { TestClient, anonymous, checkpoint, kill, start, wait }
 import ./account { mailed_code, signed_in }
 import ./main { play }
+import ./notices { after_quiet, news_for }
 import ./people
 import ./reset
 import ./roles { Role }
+import ./team { LeesCrew, disable, lees_crew }
 
 // Returns someone whom the admin has invited, and their account's id.
 pub fn invited(name: Str, role: Role = :engineer) -> (TestClient, Text) {
@@ -106,6 +108,46 @@ test "a profile follows its account through an invitation's whole life" with sce
     admin.send(Server.people.set_disabled(id, each(true, false)))
     admin.send(Server.people.withdraw(id))
     expect roster(admin) == ["Admin"]
+  })
+}
+
+const name_is_taken = "A teammate has that name. Add something to tell them apart."
+
+fn invite_as(lead: TestClient, name: UserName) {
+  lead.send(Server.people.invite(name, "new@example.com", :engineer))
+}
+
+test "an invitation under a teammate's name is refused, and leaves nothing behind" with scenarios {
+  play(() => {
+    LeesCrew { ann, lee, .. } = lees_crew()
+    since = after_quiet()
+    for _ in 0..2 {
+      expect invite_as(lee.client, " ANN ") fails e and e.message == name_is_taken
+      expect news_for("new", since).is_empty() and roster(lee.client).size == 5
+      disable(lee, ann)
+    }
+
+    for count in 1..=2 {
+      invite_as(lee.client, "Ann B")
+      expect news_for("new", since).size == count
+    }
+
+    expect invite_as(lee.client, "Bo") fails e and e.message == name_is_taken
+    expect news_for("new", since).size == 2 and roster(lee.client)[5..] == ["Ann B"]
+    anonymous().send(Server.reset.set_password(mailed_code("new", since), "a-password"))
+  })
+}
+
+test "the form says why it can't invite a namesake of an invitee" with scenarios, test_tabs {
+  play(() => {
+    admin = signed_in("admin")
+    invite_as(admin, "Ann")
+    office = admin.open_tab("/people")
+    office.type("Their name", "ann")
+    office.type("Their email", "ann@example.com")
+    office.click("Invite")
+    expect office.has_text(css("form"), name_is_taken)
+    expect office.value("Their email") == "ann@example.com"
   })
 }
 
