@@ -21,11 +21,14 @@ pub fn nobody_leaves_or_returns(before: State, after: State) -> Bool {
   })
 }
 
-pub fn takes_a_name(before: State, after: State, user_id: Str) -> Bool {
-  before.profiles.get(user_id) is some(was)
-    and after.profiles.get(user_id) is some(now)
-    and now.name != was.name
-    and names.is_someone_elses(before, user_id, now.name)
+// An admin who is added by the server's settings makes their own profile, and is always "Admin".
+pub fn makes_no_namesake(before: State, after: State, user_id: Str) -> Bool {
+  after.profiles.all_changes(before.profiles, (id, was, now) => {
+    name = now?.name else return true
+    was?.name == name
+      or (was is none and id == user_id and name == "Admin")
+      or not names.is_someone_elses(after, id, name)
+  })
 }
 
 // Orders are never edited or removed, and a new one starts today or later.

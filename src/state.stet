@@ -97,8 +97,8 @@ pub State is saved_state.Stored {
     proved require kept_plain_names
 
     kept_own_name = tx.keeps_rule(
-      "nobody gives themselves a teammate's name",
-      not change_rules.takes_a_name(before, after, tx.user_id),
+      "nobody is given a teammate's name",
+      change_rules.makes_no_namesake(before, after, tx.user_id),
     )
     proved require kept_own_name
 

@@ -127,10 +127,23 @@ test "a new name has nothing hidden in it" {
     == "a new name has nothing hidden in it"
 }
 
-test "nobody gives themselves a teammate's name, even that of one who has left" {
+test "nobody is given a teammate's name, even that of one who has left" {
   (name, taken) = (each("bo", "lead"), Profile { name: each("Ann", "di") })
   expect broken_rule(name, db => db.profiles.put(id_of(db, name), taken))
-    == "nobody gives themselves a teammate's name"
+    == "nobody is given a teammate's name"
+}
+
+test "a lead can't make a namesake of someone else, or add one" {
+  rule = "nobody is given a teammate's name"
+  taken: UserName = each("Ann", "DI")
+  expect broken_rule("lead", db => db.profiles.put(id_of(db, "bo"), Profile { name: taken }))
+    == rule
+  expect broken_rule("lead", db => db.profiles.insert("new", Profile { name: taken })) == rule
+  two_at_once = broken_rule("lead", db => {
+    for id in ["new", "newer"] { db.profiles.insert(id, Profile { name: "Admin" }) }
+  })
+
+  expect two_at_once == rule
 }
 
 test "only a lead changes who is on the team" {
