@@ -18,7 +18,7 @@ None.
 12. An order names nobody twice, and only people who are on the team when it's set. Everyone whom an order or a cover names keeps a profile.
 13. Only a team lead changes who is on the team, and someone has left just while their account is disabled.
 14. Every change to the order, the time zone, a day off, a cover or an ask is in the history. So is every disabling and enabling.
-15. Nobody gives themselves the name of a teammate, past or present, whatever its case or spacing. A new name is one line, with no hidden characters.
+15. Nobody is given the name of a teammate, past, present or invited, by a rename or by an invitation, whatever its case or spacing. A new name is one line, with no hidden characters.
 16. Disabling or enabling someone never changes who is on call on any day, or any balance.
 
 ## Other rules
@@ -32,6 +32,9 @@ None.
 ### People
 - Disabling someone who is disabled, or enabling someone who is enabled, succeeds, and records and mails nothing.
 - The balance of someone who has left stays.
+- An invitation that's refused for its name makes no account and sends no mail, and an earlier link to that address still works.
+- Namesakes who are already saved stay, and an invitation can be sent again to the same address under the same name.
+- An admin who is added by the server's settings is called "Admin", even if a teammate is too.
 - Look-alike letters, such as a Latin "a" and a Cyrillic "а", count as different in a name.
 - The history shows each person's current name, and doesn't list renames.
 

@@ -18,7 +18,7 @@ export query my_name(user: User, db: State) -> UserName {
 export mutation rename(edit db: State, edit tx: Tx, name: Edit<UserName>) -> UserName {
   var profile = db.profiles.get(tx.user_id) else fail calls.not_found()
   new_name = names.tidied(name.over(profile.name))
-  if new_name != profile.name and names.is_someone_elses(db, tx.user_id, new_name) {
+  if names.is_taken(db, tx.user_id, new_name) {
     fail calls.invalid("A teammate has that name. Add something to tell you apart.")
   }
 

@@ -117,12 +117,3 @@ test "a name is saved on one line, and refused if it has a hidden character" wit
       and e.message.contains("hidden character")
   })
 }
-
-test "a lead can invite a namesake, and both can keep that name" with scenarios {
-  play(() => {
-    ann = joined("ann")
-    expect rename_to(ann, "Ann") == "Ann"
-    signed_in("admin").send(Server.people.invite("Ann", "other@example.com", :engineer))
-    expect rename_to(ann, "Ann ") == "Ann"
-  })
-}

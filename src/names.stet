@@ -17,6 +17,11 @@ pub fn tidied(typed: Str) -> PlainName {
 
 fn single_spaced(name: Str) -> Text { unicode.words(name).join(" ") }
 
+// Namesakes who are already saved may keep their name.
+pub fn is_taken(db: State, own_id: Str, name: Str) -> Bool {
+  db.profiles.get(own_id)?.name != name and is_someone_elses(db, own_id, name)
+}
+
 // Those who have left count too, since the history still names them.
 pub fn is_someone_elses(db: State, own_id: Str, name: Str) -> Bool {
   claim result == any id: Text {

@@ -71,6 +71,13 @@ Invitation is backend.Change {
     if @role is not :engineer { roles.check_at_least(staff.role, :admin) }
     member = password_reset.invite(edit tx, @email, members.as_staff(staff), database)
     if member.id == tx.user_id { panic("someone who has signed in can't be invited") }
+    if names.is_taken(db, member.id, @name) {
+      fail calls.invalid(
+        "A teammate has that name. Add something to tell them apart.",
+        field: "name",
+      )
+    }
+
     members.set_role(edit tx, member.id, @role.rank(), members.as_staff(staff), database)
     has_left = db.profiles.get(member.id)?.has_left == true
     db.profiles.put(member.id, Profile { name: @name, has_left })

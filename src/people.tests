@@ -2,7 +2,7 @@ import calls { Edit }
 import tasks
 import test_tabs { css, open_tab }
 import server/scenarios { TestClient, anonymous, checkpoint, kill, start, wait }
-import ./account { mailed_code, signed_in }
+import ./account { mailed_code, rename_to, signed_in }
 import ./main { play }
 import ./notices { after_quiet, news_for }
 import ./people
@@ -148,6 +148,36 @@ test "the form says why it can't invite a namesake of an invitee" with scenarios
     office.click("Invite")
     expect office.has_text(css("form"), name_is_taken)
     expect office.value("Their email") == "ann@example.com"
+  })
+}
+
+test "of two invitations and a rename to one name at once, just one gets it" with scenarios {
+  play(() => {
+    ((ann, _), admin) = (invited("ann"), signed_in("admin"))
+    simulate(only: [], () => {
+      replies = tasks.map_index(3, i => match i {
+        0 => ann.post_call(Server.account.rename(Edit.of("ann", "Sam")))
+        else => admin.post_call(Server.people.invite("Sam", "sam{i}@example.com", :engineer))
+      })
+
+      expect replies.map(reply => reply.status()).sorted() == [200, 400, 400]
+      expect roster(admin).count(name => name == "Sam") == 1
+    })
+  })
+}
+
+test "namesakes who are already saved can keep that name" with scenarios {
+  play(() => {
+    first = signed_in("admin")
+    _ = rename_to(first, "Ruth")
+    invite_as(first, "Admin")
+    kill()
+    start(["ADMIN_EMAIL=next@example.com"])  // This is the one way left to make a namesake.
+
+    next = signed_in("next")
+    invite_as(next, "Admin")
+    expect rename_to(next, "Admin ") == "Admin" and rename_to(first, "RUTH") == "RUTH"
+    expect roster(next) == ["RUTH", "Admin", "Admin"]
   })
 }
 
