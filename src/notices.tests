@@ -65,6 +65,24 @@ test "someone hears that a lead has posted their day, even if the server is then
   })
 }
 
+test "posting the same time off again records and mails nothing, unless it adds a day or a note" {
+  play(() => {
+    LeesCrew { cy, lee, .. } = lees_crew()
+    since = after_quiet()
+    for _ in 0..5 {
+      lee.client.send(Server.time_off.post(cy.id, march(3), march(3), ""))
+    }
+
+    expect story(lee).size == 1 and news_for("cy", since).size == 1
+    lee.client.send(Server.time_off.post(cy.id, march(3), march(3), "Ill"))
+    expect story(lee).size == 2 and news_for("cy", since).size == 2
+    lee.client.send(Server.time_off.post(cy.id, march(3), march(4), "Ill"))
+    expect story(lee).size == 3 and news_for("cy", since).size == 3
+    post_days(cy, 4, note: "Ill")
+    expect story(lee).size == 3
+  })
+}
+
 test "the rest of the team hears once that someone is disabled, and of their next day" {
   play(() => {
     LeesCrew { ann, lee, .. } = lees_crew()
