@@ -34,7 +34,7 @@ fn broken_by_change(
   saved_state.act_as(edit tx, id_of(before, name))
   var after = copy before
   change(edit after, edit tx)
-  if is_recorded { record(edit after, tx) }
+  if is_recorded and not change_rules.leaves_schedule(before, after) { record(edit after, tx) }
   saved_state.run_rules(before, after, edit tx)
   tx.broken_rule.map(rule => "{rule}")
 }
@@ -79,9 +79,7 @@ fn add_entry(edit db: State, tx: saved_state.Tx, event: Event) {
   db.history.insert(key, Entry { at: tx.now, actor_id: tx.user_id, event })
 }
 
-fn record(edit db: State, tx: saved_state.Tx) {
-  db.history.put("9", Entry { at: tx.now, actor_id: tx.user_id, event: :set_zone(db.zone) })
-}
+fn record(edit db: State, tx: saved_state.Tx) { add_entry(edit db, tx, :set_zone(copy db.zone)) }
 
 fn put_entry(edit db: State, key: Text, actor: Str, day: Int = 10) {
   event = Event.took(march(day), id_of(db, "ann"))
@@ -257,7 +255,12 @@ test "a new order leaves no cover on a turn that has moved" {
 
 test "the history is only added to, in your own name" {
   rule = "the history is only added to, in your own name"
-  expect broken_by_change("bo", (db, tx) => record(edit db, tx), is_recorded: false) is none
+  adding = broken_by_change("bo", is_recorded: false, change: (db, tx) => {
+    give_day_off(edit db, "bo", 8)
+    record(edit db, tx)
+  })
+
+  expect adding is none
   expect broken_rule("lead", db => put_entry(edit db, "2", "bo")) == rule
   expect broken_rule("bo", db => put_entry(edit db, "1", "bo", day: 13)) == rule
   expect broken_rule("lead", db => db.history.remove("1")) == rule
@@ -330,6 +333,16 @@ test "a change to the schedule adds to the history" {
   })
 
   expect broken == "a change to the schedule adds to the history"
+}
+
+test "nothing is recorded unless something has changed" {
+  posting_again = broken_by_change("ann", (db, tx) => {
+    give_day_off(edit db, "ann", 7)
+    span = Span { person_id: tx.user_id, first: march(7), last: march(7) }
+    add_entry(edit db, tx, :posted(span))
+  })
+
+  expect posting_again == "nothing is recorded unless something has changed"
 }
 
 // Ann leaves and Di comes back. This returns the two events, and doesn't record them.
