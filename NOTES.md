@@ -20,6 +20,7 @@ None.
 14. Every change to the order, the time zone, a day off, a cover or an ask is in the history. So is every disabling and enabling.
 15. Nobody is given the name of a teammate, past, present or invited, by a rename or by an invitation, whatever its case or spacing. A new name is one line, with no hidden characters.
 16. Disabling or enabling someone never changes who is on call on any day, or any balance.
+17. Nothing is added to the history, or mailed from it, unless something has changed.
 
 ## Other rules
 
@@ -48,6 +49,7 @@ None.
 - Someone is **free** on a day if they're in that day's order, don't have it off, and aren't disabled. Only they can take it.
 - Among those who owe the same, anyone who is on call the day before or after comes last, and the rest go by name.
 - Days can be posted and taken from today until 365 days ahead, and up to 92 at a time.
+- A post whose days are all off already, with that same note, succeeds, and records and mails nothing.
 - Canceling a day off closes it if it's open, and leaves a cover that's been agreed.
 - Points move when a day is taken, and not when it's worked.
 - Nobody backs out of a cover alone. They post the day and stay on call until it's taken, and its points pass to whoever takes it. If that's the person whose turn it was, the favor is undone.

@@ -124,6 +124,25 @@ fn is_each_day(db: State, span: Span, is_off: Bool) -> Bool {
   span.first.through(span.last).all(day => db.days_off.has((day, span.person_id)) == is_off)
 }
 
+// An entry about days off has to have changed one of those days.
+pub fn is_news(before: State, after: State, event: Event) -> Bool {
+  match event {
+    :posted(span) | :withdrew(span) => changes_a_day(before, after, span)
+    else => not (leaves_schedule(before, after) and nobody_leaves_or_returns(before, after))
+  }
+}
+
+fn changes_a_day(before: State, after: State, span: Span) -> Bool {
+  claim result == any day: Date {
+    span.first <= day <= span.last
+      and after.days_off.row((day, span.person_id)) != before.days_off.row((day, span.person_id))
+  }
+
+  span.first.through(span.last).any(day => {
+    after.days_off.get((day, span.person_id)) != before.days_off.get((day, span.person_id))
+  })
+}
+
 pub fn records_leaving_and_returning(before: State, after: State) -> Bool {
   after.profiles.all_changes(before.profiles, (id, was, now) => {
     match (was?.has_left, now?.has_left) {

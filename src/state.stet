@@ -208,17 +208,18 @@ pub State is saved_state.Stored {
 
     tx.guard_rule("a new entry in the history is true", true_entries)  // It's proved below.
 
-    same_schedule = change_rules.leaves_schedule(before, after)
     kept_recorded = tx.keeps_rule(
       "a change to the schedule adds to the history",
-      history.size() > before.history.size() or same_schedule,
+      history.size() > before.history.size() or change_rules.leaves_schedule(before, after),
     )
     proved require kept_recorded
 
-    kept_quiet = tx.keeps_rule(
-      "nothing is recorded unless something has changed",
-      history.size() == before.history.size() or not (same_schedule and nobody_left_or_returned),
-    )
+    only_news = history.all_changes(before.history, (_, _, new_entry) => {
+      entry = new_entry else return true
+      change_rules.is_news(before, after, entry.event)
+    })
+
+    kept_quiet = tx.keeps_rule("nothing is recorded unless something has changed", only_news)
     proved require kept_quiet
 
     kept_leavers_recorded = tx.keeps_rule(

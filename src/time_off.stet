@@ -22,8 +22,16 @@ export mutation post(
   last: Date,
   note: Note,
 ) {
+  claim if succeeds {
+    every day: Date {
+      if first <= day <= last { db.days_off.row((day, person_id))?.note == note }
+    }
+  }
+
   access.check_may_change_days_off(db, tx, person_id)
-  set_days(edit db, person_id, checked_days(first, last, db.today(tx.now)), DayOff { note })
+  days = checked_days(first, last, db.today(tx.now))
+  if days.all(day => db.days_off.get((day, person_id))?.note == note) { return }
+  set_days(edit db, person_id, days, DayOff { note })
   history.record(edit db, edit tx, :posted(Span { person_id, first, last }))
 }
 
