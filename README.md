@@ -1,6 +1,6 @@
 # On-Call Favors
 
-An on-call rotation for one team, which remembers who has covered for whom. A lead sets the order of daily turns. An engineer posts a day off, or a whole trip, and a teammate takes each day without naming one in return. A weekday moves one point and a weekend day two. Beside each open day is everyone who is free, starting with whoever owes the most, and its poster can ask any of them by email.
+An on-call rotation for one team, which remembers who has covered for whom. A lead sets the order of daily turns. An engineer posts a day off, or a whole trip, and a teammate takes each day without naming one in return. A weekday moves one point and a weekend day two. Beside each open day is everyone who is free, starting with whoever owes the most, and its poster can ask any of them by email. When a lead disables someone who has left, the team is mailed, their days are open, and a lead can ask for them.
 
     ADMIN_EMAIL=you@example.com ADMIN_PASSWORD=a-long-password stet run --watch
 
@@ -17,13 +17,15 @@ NOTES.md has the rules, and who may do what. Any admin can demote or disable ano
 **Proved for every change,** including any that's added later. None may skip its proof.
 - Once a day has someone on call, it always does. That person changes only when a free teammate takes the open day themselves, or when a lead's new order moves that turn. A new order never cancels a cover that has begun.
 - Nobody changes who was on call, whose turn it was, or who covered, on a day that's over.
-- Only a lead sets the order or the time zone, and only you or a lead change your profile or your days off, or ask in your name.
-- Nobody renames themselves to a name that a teammate has, and a new name has no hidden characters. Which names count as the same, and which characters as hidden, is only tested.
+- Only a lead sets the order or the time zone, and only you or a lead change your profile or your days off, or ask in your name. Nobody changes a leaver's days off.
+- Nobody is given a name that a teammate has, by a rename or an invitation, and a new name has no hidden characters. An admin who is added by the server's settings is called "Admin" regardless. Which names count as the same, and which characters as hidden, is only tested.
 - Once there's an order, a new time zone never brings back a day or skips one.
 - An ask ends when its day closes or changes hands.
 - Only a lead adds or removes a profile, or marks someone as having left or come back.
+- Every disabling and enabling has its own entry in the history, and changes neither who is on call on any day nor any balance.
 - A new order names only people who are on the team. Someone who leaves later stays in it.
-- The history is only added to, in the name of whoever acted, and each change to the order, the zone, a day off, a cover or an ask adds to it. Each entry has the right time, and what it says is so: days that it calls posted are off, and a day that it calls taken went from that asker to that taker. That a change has an entry for each thing that it did, such as each canceled cover, is only tested.
+- The history is only added to, in the name of whoever acted, and each change to the order, the zone, a day off, a cover or an ask adds to it. Each entry has the right time, and what it says is so: days that it calls posted are off, someone it calls disabled was on the team until then, and a day that it calls taken went from that asker to that taker. That a change has an entry for each thing that it did, such as each canceled cover, is only tested.
+- Nothing is added to the history unless something has changed, so posting the same time off again adds nothing. Saving an order always counts as a change.
 
 **Proved of the saved rows,** and checked on all of them when a new release starts:
 - No order names anyone twice, and everyone whom an order or a cover names has a profile.
@@ -35,10 +37,15 @@ NOTES.md has the rules, and who may do what. Any admin can demote or disable ano
 - The day is then the taker's and no longer open, so a second taker is refused.
 - One point for a weekday, or two for a Saturday or a Sunday, moves from the asker to the taker, and no other balance changes.
 
+**Proved of asking and posting:**
+- An ask is accepted exactly when it comes from the day's person or a lead, the day is open and is today or in the next 365, and the teammate is free and has no such ask waiting. That includes a leaver's days.
+- A post that's accepted leaves each of its days off, with its note.
+
 **Proved of what the server sends to the page.** Drawing it is only tested.
 - The calendar, a day's dialog and the summary have the right person on call, whom they cover for, and whether the day is open. Every day from the rotation's start has exactly one person. "Your next day" is your earliest in the coming year.
 - The open days are just those from today until 365 days ahead, soonest first, up to the limit that the page asks for, with the right total.
 - Each lists exactly the teammates who are free, once each, lowest balance first. The order of ties is only tested.
+- Ask is offered just to the day's person and to leads. So is Withdraw, unless that person has left.
 - The Balances screen has everyone on the team, and anyone else whose balance isn't zero, once each and lowest first. The balances add up to zero, and every cover is listed with its points. The counts of days are only tested.
 - A balance is the points that its person has covered, less those covered for them. It's the same figure there, in the summary and beside an open day.
 
@@ -63,5 +70,7 @@ For a hosting service, run `stet release --verify --target x86_64-linux-gnu` and
 - HOST=0.0.0.0 serves other machines, and PORT is 8080 by default. HOSTS lists the names that people call it by, separated by commas, such as notes.example.com or a router's nas.lan or nas.fritz.box. The server refuses any other, apart from an address or a local name such as localhost.
 - STET_BEHIND_PROXY=https says that a proxy in front of it handles TLS. With no proxy, as on a local network, set it to `none`. Passwords and cookies then travel unencrypted.
 - DATA is the folder that it saves in, which has to be on a disk that lasts. After the first start, set DATA_THERE=1, so that it won't start empty if that disk is missing. Back it up with `out/backup --from FOLDER --to NEW_FOLDER`, and never with cp.
-- ADMIN_EMAIL and ADMIN_PASSWORD add an admin. Use an address that's yours, since its mail can reset the password. If no admin can sign in, a new address adds another.
+- ADMIN_EMAIL and ADMIN_PASSWORD add an admin. Use an address that's yours, since its mail can reset the password. If no admin can sign in, a new address adds another. Each is called "Admin" until they rename themselves.
 - SMTP is the mail relay's HOST:PORT, and SMTP_LOGIN is user:password@HOST if it needs a login. MAIL_FROM is the sender's address, and SITE_URL is where a mail's links lead.
+
+Once someone has been disabled or enabled, a release from before the history recorded that can't open the data. Back up before you upgrade from one.
