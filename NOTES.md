@@ -18,9 +18,12 @@ None.
 12. An order names nobody twice, and only people who are on the team when it's set. Everyone whom an order or a cover names keeps a profile.
 13. Only a team lead changes who is on the team, and someone has left just while their account is disabled.
 14. Every change to the order, the time zone, a day off, a cover or an ask is in the history. So is every disabling and enabling.
-15. Nobody is given the name of a teammate, past, present or invited, by a rename or by an invitation, whatever its case or spacing. A new name is one line, with no hidden characters.
+15. Nobody is given the app's name, or that of a teammate, past, present or invited, by a rename or by an invitation, whatever its case or spacing. A new name is one line, with no hidden characters.
 16. Disabling or enabling someone never changes who is on call on any day, or any balance.
 17. Nothing is added to the history, or mailed from it, unless something has changed.
+18. A round only asks and mails. It never changes who is on call, a day off or a balance, and asks only free teammates, for open days.
+19. No date gets two rounds, through restarts, crashes and changes of zone.
+20. Nothing that the app does is recorded in a person's name, and no person can act in the app's.
 
 ## Other rules
 
@@ -36,6 +39,7 @@ None.
 - An invitation that's refused for its name makes no account and sends no mail, and an earlier link to that address still works.
 - Namesakes who are already saved stay, and an invitation can be sent again to the same address under the same name.
 - An admin who is added by the server's settings is called "Admin", even if a teammate is too.
+- Someone who was already called "On-Call Favors" keeps that name, but what they do is shown as done by "On-Call Favors (a teammate)".
 - Look-alike letters, such as a Latin "a" and a Cyrillic "а", count as different in a name.
 - The history shows each person's current name, and doesn't list renames.
 
@@ -46,6 +50,7 @@ None.
 ### Days off and covers
 - A day is **open** when the person on call has it off, or their account is disabled. So days off that a new order lands on open by themselves.
 - Whenever today or tomorrow is open, the "On call today" card marks that day "Needs cover", for every viewer. On a phone, the card shows tomorrow only then.
+- "Your next day" is your first day on call after today.
 - Someone is **free** on a day if they're in that day's order, don't have it off, and aren't disabled. Only they can take it.
 - Among those who owe the same, anyone who is on call the day before or after comes last, and the rest go by name.
 - Days can be posted and taken from today until 365 days ahead, and up to 92 at a time.
@@ -55,6 +60,14 @@ None.
 - Nobody backs out of a cover alone. They post the day and stay on call until it's taken, and its points pass to whoever takes it. If that's the person whose turn it was, the favor is undone.
 - A teammate can't be asked again while an ask is waiting. It ends when they answer, or the day closes or changes hands, as when its person is enabled and doesn't have it off. Answering "I can't" gives them that day off.
 - The days of someone who has left stay theirs, and open, until they're taken or a new order moves them. Only leads can ask teammates to take those, and nobody can withdraw one.
+
+### Asking around
+- The app makes a **round** at 8:00 each day in the team's zone, or within a minute if it's past 8:00 on a date that has had none. A date that's missed altogether isn't made up. A round that finds nothing, even for want of an order, is still that date's round.
+- A round goes through the open days from today until 14 days ahead, soonest first, including leavers' days. For each, it considers the free teammates who have no ask waiting for that day.
+- For today and tomorrow it asks them all. For a later day it asks the one with the lowest sum of their balance and the points of all the asks in their banner, counting those just made. Ties go by the day's list.
+- A round's asks are in the history in the name "On-Call Favors", and are shown, answered and ended like any other. A round that asks nobody adds nothing to the history.
+- A post that opens today or tomorrow asks everyone who is free that day at once, as if its poster had pressed Ask for each. So a lead who posts for someone, and is free, is asked too, with no mail. A day that was open already, or that opens another way, waits for the round.
+- The banner names who really asked, and whose day it is if that's someone else. An ask that was saved before the app kept this names the day's person.
 
 ### The order
 - A new order starts today or later, with its first person, and replaces any that was to start on or after that day.
@@ -66,7 +79,13 @@ None.
 - Once there's an order, the time zone can't be changed to one where it's still yesterday, or already the day after tomorrow.
 
 ### Mail
-- You're mailed when you're asked to take a day, when someone takes or declines yours, when a lead changes your days off, when your cover is canceled, and when the order or the time zone changes. Posting a day mails nobody else.
+- You're mailed when a teammate asks you to take a day, when someone takes or declines yours, when a lead changes your days off, when your cover is canceled, and when the order or the time zone changes. Posting a day mails nobody else, unless it asks them.
+- A round sends each person on the team one **morning mail**, or none if there's nothing to tell them. It gives these, soonest day first:
+  - each day that the round asked of them, and any ask in their banner for today or tomorrow, with whose day it is and its points;
+  - that they're on call tomorrow, and for whom if it's a cover;
+  - that their own open day today or tomorrow is untaken and still theirs;
+  - for leads and admins, today or tomorrow if it's open, and each of the round's open days for which nobody is free.
+- A morning mail that's held up leaves out what's no longer true, gains nothing, and isn't sent if nothing is left. It goes by the date and the reader's role when it's sent, so after midnight it no longer says that they're on call tomorrow.
 - An "I can't" on a leaver's day mails the leads and admins, other than whoever said it.
 - Disabling or enabling someone mails everyone who is on the team afterward, except whoever did it.
 - The mail about a disabling gives the leaver's next day on call, counting today, if there's one in the coming year. A mail that's held up goes by the date and the schedule when it's sent.
