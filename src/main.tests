@@ -75,3 +75,31 @@ test "every screen fits its window, with the longest names and notes" with scena
     expect too_wide == []
   })
 }
+
+test "the banner about a leaver is as wide as the cards below it" with scenarios, test_tabs {
+  play(() => {
+    Crew { lead, bo, .. } = crew()
+    lead.send(Server.people.set_disabled(bo.id, true))
+    tab = lead.open_tab("/")
+    for width in [1280, 390] {
+      tab.resize(width, 800)
+      (banner, cards) = (tab.bounding_box(css(".leavers")), tab.bounding_box(css(".summary")))
+      expect (banner.x, banner.width) == (cards.x, cards.width)
+    }
+  })
+}
+
+test "a row of time off that has a Cancel button lines up with the others"
+    with scenarios, test_tabs {
+  play(() => {
+    Crew { ann, bo, .. } = crew()
+    post_days(ann, 5)
+    post_days(bo, 6)
+    tab = ann.client.open_tab("/time-off")
+    for width in [1280, 390] {
+      tab.resize(width, 800)
+      expect tab.bounding_box(css(".absence:has(button) .when")).x
+        == tab.bounding_box(css(".absence:not(:has(button)) .when")).x
+    }
+  })
+}

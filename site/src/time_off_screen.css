@@ -1,5 +1,5 @@
 h2 { margin-bottom: .5rem }
-.absence { flex-wrap: nowrap; align-items: start; overflow-wrap: anywhere }
+.absence { flex-wrap: nowrap; gap: .75rem; align-items: start; overflow-wrap: anywhere }
 .when { margin: 0 }
 .turns { --gap: .375rem; margin-top: .375rem }
 .turns:empty { display: none }
