@@ -81,7 +81,8 @@ export query days_on_call(_user: User, db: State, now: Now, person_id: Text) -> 
   schedule.days_ahead(db, person_id, db.today(now))
 }
 
-// `leavers` names those who have left, but still have turns in the latest order.
+// `my_next` is the user's first day after today. `leavers` names those who have left, but still
+// have turns in the latest order.
 pub data Summary {
   today: Day,
   tomorrow: Day,
@@ -100,21 +101,22 @@ export query summary(user: User, db: State, now: Now) -> Summary {
 
   // Nobody misses a day because they were told that their next one is later.
   claim if succeeds and result.my_next is some(next) {
-    next.date >= db.today(now) and next.on_call?.id == user.id and is_accurate(next, db)
+    next.date > db.today(now) and next.on_call?.id == user.id and is_accurate(next, db)
   }
 
   claim succeeds and every day: Date {
     if days.is_in_coming_year(day, db.today(now)) and schedule.on_call(db, day) == user.id {
-      result.my_next is some(next) and next.date <= day
+      day == db.today(now) or (result.my_next is some(next) and next.date <= day)
     }
   }
 
   today = db.today(now)
+  my_later_days = schedule.days_ahead(db, user.id, today).filter(date => date > today)
   latest = db.rotation.orders.last()?.people else []
   Summary {
     today: day_on(db, today),
     tomorrow: day_on(db, days.plus(today, 1)),
-    my_next: schedule.days_ahead(db, user.id, today).first().map(date => day_on(db, date)),
+    my_next: my_later_days.first().map(date => day_on(db, date)),
     my_balance: ledger.balances([], ledger.saved_covers(db)).get(user.id) else 0,
     has_order: not db.rotation.orders.is_empty(),
     leavers: latest.filter(id => not team.is_on_team(db, id)).map(id => account.name_of(db, id)),

@@ -20,7 +20,8 @@ test "the calendar lays covers and open days over the rotation" with test_tabs {
     expect tab.texts(css(".day.mine .date"))[..4] == ["Mar 1", "5", "6", "9"]
     expect tab.texts(css(".day.weekend .date"))[..3] == ["6", "7", "13"]
     expect tab.texts(css(".day.open .date")) == ["3"]
-    expect tab.texts(css(".my-next p")) == ["Mon, Mar 1", "today"]
+    expect tab.texts(css(".my-next p")) == ["Fri, Mar 5", "in 4 days"]  // Today is hers too.
+    expect bo.client.open_tab("/").texts(css(".my-next p")) == ["Tue, Mar 2", "tomorrow"]
     expect cy.client.open_tab("/").is_visible("in 2 days, unless someone takes it")
     expect tab.texts(css(".remark")) == ["Needs cover", "for bo"]
 
