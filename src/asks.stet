@@ -27,7 +27,7 @@ export mutation ask(edit db: State, edit tx: Tx, day: Date, asker_id: Text, team
   if not schedule.is_free(db, teammate_id, day) { fail calls.invalid("They aren't free that day.") }
   if was_asked(db, teammate_id, day) { fail calls.invalid("They've already been asked.") }
 
-  db.asks.put((day, teammate_id), Ask { asker_id })
+  db.asks.put((day, teammate_id), Ask { asker_id, sender_id: tx.user_id })
   history.record(edit db, edit tx, :asked(day, asker_id, teammate_id))
 }
 
@@ -81,7 +81,8 @@ pub fn was_asked(db: State, id: Str, day: Date) -> Bool {
   db.asks.get((day, id)) is some(saved) and schedule.on_call(db, day) == saved.asker_id
 }
 
-pub data Request { key day: Date, asker: Teammate }
+// The day is the asker's, and the sender is who asked.
+pub data Request { key day: Date, asker: Teammate, sender: Teammate }
 
 // What the user has been asked, and could still take.
 export query waiting(user: User, db: State, now: Now) -> List<Request> {
@@ -89,9 +90,17 @@ export query waiting(user: User, db: State, now: Now) -> List<Request> {
   for row in db.asks.all().from((db.today(now), "")) {
     (day, id) = row.key()
     if id == user.id and awaits_answer(db, id, day) {
-      requests.push(Request { day, asker: team.teammate(db, row.value().asker_id) })
+      requests.push(request_for(db, day, row.value()))
     }
   }
 
   requests
+}
+
+fn request_for(db: State, day: Date, saved: Ask) -> Request {
+  Request {
+    day,
+    asker: team.teammate(db, saved.asker_id),
+    sender: team.teammate(db, saved.sender_id else saved.asker_id),
+  }
 }

@@ -174,6 +174,10 @@ test "the first who is asked can't, so the next is asked and takes the day" with
   })
 }
 
+test "an ask that was saved without its sender reads as coming from the day's person" {
+  expect request_for(State {}, march(5), Ask { asker_id: "ann" }).sender.id == "ann"
+}
+
 // ## The days of someone who has left
 
 test "a lead asks a teammate to take a leaver's day, and they take it" with test_tabs {
@@ -187,7 +191,7 @@ test "a lead asks a teammate to take a leaver's day, and they take it" with test
     expect news_for("cy", since) == ["lee asked cy to take Mon, Mar 1 for ann."]
 
     tab = cy.client.open_tab("/")
-    expect tab.is_visible("ann asks you to take Mon, Mar 1, for 1 point.")
+    expect tab.is_visible("lee asks you to take Mon, Mar 1 for ann, for 1 point.")
     tab.click("I'll take it, Mon, Mar 1")
     tab.click("Take it")
     expect owing(cy) == "ann -1, cy 1" and tab.count(css(".request")) == 0

@@ -26,7 +26,9 @@ pub data DayOff { note: Note }
 // taker changes.
 pub data Cover { day: Date, owner_id: Text, taker_id: Text } where owner_id != taker_id
 
-pub data Ask { asker_id: Text }
+// The asker is the person whose day it is, and the sender is whoever asked, for them or not.
+// Earlier releases didn't save the sender.
+pub data Ask { asker_id: Text, sender_id: Text? = none }
 
 pub data Span { person_id: Text, first: Date, last: Date }
 
@@ -190,6 +192,14 @@ pub State is saved_state.Stored {
       asks.all_new_values(before.asks, ask => ask.asker_id, id => is_lead or id == tx.user_id)
     kept_own_asks = tx.keeps_rule("only you or a lead can ask in your name", only_own_asks)
     proved require kept_own_asks
+
+    signed_asks = asks.all_changes(before.asks, (_, _, new_ask) => {
+      ask = new_ask else return true
+      ask.sender_id == tx.user_id
+    })
+
+    kept_senders = tx.keeps_rule("a new ask names who really asked", signed_asks)
+    proved require kept_senders
 
     live_asks = change_rules.leaves_no_lapsed_ask(before, after)  // It's proved below.
     tx.guard_rule("an ask ends when its day closes or changes hands", live_asks)

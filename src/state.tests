@@ -107,8 +107,8 @@ fn add_order(edit db: State, names: [Str], starts: Int) {
 
 fn give_every_turn(edit db: State, name: Str, starts: Int) { add_order(edit db, [name], starts) }
 
-fn ask_bo_for_ann(edit db: State) {
-  db.asks.put((march(7), id_of(db, "bo")), Ask { asker_id: id_of(db, "ann") })
+fn ask_bo_for_ann(edit db: State, sender_id: Text?) {
+  db.asks.put((march(7), id_of(db, "bo")), Ask { asker_id: id_of(db, "ann"), sender_id })
 }
 
 // ## Rules
@@ -300,19 +300,27 @@ test "the history can't say that something happened when it didn't" {
 }
 
 test "only you or a lead can ask in your name" {
-  expect is_allowed(each("ann", "lead"), ask_bo_for_ann)
-  expect not is_allowed("cy", ask_bo_for_ann)
+  name = each("ann", "lead")
+  expect is_allowed(name, db => ask_bo_for_ann(edit db, id_of(db, name)))
+  expect broken_rule("cy", db => ask_bo_for_ann(edit db, id_of(db, "cy")))
+    == "only you or a lead can ask in your name"
+}
+
+test "a new ask names who really asked" {
+  rule = "a new ask names who really asked"
+  expect broken_rule("lead", db => ask_bo_for_ann(edit db, id_of(db, "ann"))) == rule
+  expect broken_rule("lead", db => ask_bo_for_ann(edit db, none)) == rule
 }
 
 test "an ask ends when its day closes or changes hands" {
   rule = "an ask ends when its day closes or changes hands"
   closing = broken_rule("ann", db => {
-    ask_bo_for_ann(edit db)
+    ask_bo_for_ann(edit db, id_of(db, "ann"))
     db.days_off.remove((march(7), id_of(db, "ann")))
   })
 
   moving = broken_rule("lead", db => {
-    ask_bo_for_ann(edit db)
+    ask_bo_for_ann(edit db, id_of(db, "lead"))
     add_order(edit db, ["bo", "ann"], 7)
   })
 
@@ -329,7 +337,7 @@ test "a change to the schedule adds to the history" {
     :zone => db.zone = "Asia/Tokyo"
     :day_off => give_day_off(edit db, "bo", 8)
     :cover => force_cover(edit db, 7, "ann", "bo")
-    :ask => ask_bo_for_ann(edit db)
+    :ask => ask_bo_for_ann(edit db, id_of(db, name))
   })
 
   expect broken == "a change to the schedule adds to the history"

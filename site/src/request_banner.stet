@@ -1,4 +1,4 @@
-// Tells someone that a teammate has asked them to take a day.
+// Tells someone that they've been asked to take a day.
 import widgets/toasts
 import ../../share/days
 import ../../share/words
@@ -15,11 +15,12 @@ pub view RequestBanner(request: Request) {
   }
 
   <div class="row request">
-    <Face person={request.asker}/>
+    <Face person={request.sender}/>
     <p>
-      <b>{request.asker.name}</b>
+      <b>{request.sender.name}</b>
       " asks you to take "
       <b>{@day}</b>
+      if request.sender.id != request.asker.id { " for {request.asker.name}" }
       ", for {words.points(days.points(request.day))}."
     </p>
     <div class="row end">
