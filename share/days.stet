@@ -20,6 +20,10 @@ pub fn last_plannable(today: Date) -> Date {
   plus(today, max_days_ahead)
 }
 
+pub fn is_today_or_tomorrow(day: Date, today: Date) -> Bool {
+  time.days_between(today, day) is 0 | 1
+}
+
 pub fn is_weekend(day: Date) -> Bool { day.weekday() >= 6 }
 
 // What it's worth to cover this day.

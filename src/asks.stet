@@ -27,8 +27,23 @@ export mutation ask(edit db: State, edit tx: Tx, day: Date, asker_id: Text, team
   if not schedule.is_free(db, teammate_id, day) { fail calls.invalid("They aren't free that day.") }
   if was_asked(db, teammate_id, day) { fail calls.invalid("They've already been asked.") }
 
-  db.asks.put((day, teammate_id), Ask { asker_id, sender_id: tx.user_id })
-  history.record(edit db, edit tx, :asked(day, asker_id, teammate_id))
+  add_all(edit db, edit tx, [(day, teammate_id)])
+}
+
+// Each key is an open day, and a teammate to ask who is free then and has no ask waiting for it.
+pub fn add_all(edit db: State, edit tx: Tx, keys: [(Date, Text)]) {
+  for (day, teammate_id) in keys {
+    asker_id = schedule.on_call(db, day) else panic("someone is on call on an open day")
+    db.asks.put((day, teammate_id), Ask { asker_id, sender_id: tx.user_id })
+    history.record(edit db, edit tx, :asked(day, asker_id, teammate_id))
+  }
+}
+
+// The asks that could still be made for a day.
+pub fn still_possible(db: State, day: Date) -> List<(Date, Text)> {
+  order = db.rotation.order_on(day) else return []
+  unasked = order.people.filter(id => schedule.is_free(db, id, day) and not was_asked(db, id, day))
+  unasked.map(id => (day, id))
 }
 
 // This gives the user the day off, which takes them off its list of free teammates.

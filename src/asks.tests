@@ -142,8 +142,7 @@ test "an ask waits just until it's answered, or its day closes or changes hands"
 test "an ask waits until the end of its day" {
   play(() => {
     Crew { ann, bo, .. } = crew()
-    post_days(ann, 1)
-    ask_for(ann, bo, 1)
+    post_days(ann, 1)  // That's today, so it asks Bo.
     expect bo.client.send(Server.asks.waiting()).size == 1
     wait(15h)
     expect bo.client.send(Server.asks.waiting()).is_empty()

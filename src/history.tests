@@ -66,10 +66,10 @@ test "the screen shows who disabled and enabled whom" with test_tabs {
 test "the older page starts where the first one ends" with test_tabs {
   play(() => {
     Crew { ann, .. } = crew()
-    for day in 1..=41 { post_days(ann, day) }
+    for day in 3..=43 { post_days(ann, day) }
     tab = ann.client.open_tab("/history")
-    expect tab.texts(css(".sentence")).last() == "ann posted time off: Tue, Mar 2"
+    expect tab.texts(css(".sentence")).last() == "ann posted time off: Thu, Mar 4"
     tab.click("Older")
-    expect tab.texts(css(".sentence")).first() == "ann posted time off: Mon, Mar 1"
+    expect tab.texts(css(".sentence")).first() == "ann posted time off: Wed, Mar 3"
   })
 }

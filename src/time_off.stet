@@ -2,6 +2,7 @@
 import calls
 import time { Date }
 import server/backend { Now, Tx, User }
+import ../share/days { is_today_or_tomorrow }
 import ./access
 import ./asks
 import ./covers
@@ -29,10 +30,17 @@ export mutation post(
   }
 
   access.check_may_change_days_off(db, tx, person_id)
-  days = checked_days(first, last, db.today(tx.now))
+  today = db.today(tx.now)
+  days = checked_days(first, last, today)
   if days.all(day => db.days_off.get((day, person_id))?.note == note) { return }
+  closed_soon =
+    days.filter(day => is_today_or_tomorrow(day, today) and not schedule.is_open(db, day))
   set_days(edit db, person_id, days, DayOff { note })
   history.record(edit db, edit tx, :posted(Span { person_id, first, last }))
+
+  // These can't wait for the morning round.
+  opened_soon = closed_soon.filter(day => schedule.is_open(db, day))
+  asks.add_all(edit db, edit tx, opened_soon.flat_map(day => asks.still_possible(db, day)))
 }
 
 // A cover that's been agreed stays, since someone has planned around it.

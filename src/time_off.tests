@@ -1,9 +1,12 @@
+import tasks
 import test_tabs { css }
 import server/scenarios
 import ../share/days { march }
 import ./covers { cover_for, take_from }
+import ./history { story }
 import ./main { play }
-import ./team { Crew, Engineer, crew, set_order }
+import ./notices { after_quiet, news_for }
+import ./team { Crew, Engineer, LeesCrew, crew, disable, lees_crew, set_order }
 
 with scenarios
 
@@ -77,6 +80,72 @@ test "only you or a lead can change your days off" {
     lead.send(canceling)
     expect ann.client.send(canceling) fails e and e.message.contains("already been canceled")
     expect absences(ann).is_empty()
+  })
+}
+
+// ## Short notice
+
+test "a post that opens tomorrow asks everyone who is free at once, and only for that day" {
+  play(() => {
+    LeesCrew { bo, .. } = lees_crew()
+    since = after_quiet()
+    post_days(bo, 2, last: 6)
+    post_days(bo, 2, last: 6, note: "Ill")
+    expect story(bo) == [
+      "bo posted time off: Tue, Mar 2 – Sat, Mar 6",
+      "bo asked ann to take Tue, Mar 2",
+      "bo asked cy to take Tue, Mar 2",
+      "bo asked lee to take Tue, Mar 2",
+      "bo posted time off: Tue, Mar 2 – Sat, Mar 6",
+    ]
+    for name in ["ann", "cy", "lee"] {
+      expect news_for(name, since) == ["bo asked {name} to take Tue, Mar 2."]
+    }
+
+    expect news_for("admin", since).is_empty() and news_for("bo", since).is_empty()
+  })
+}
+
+test "a lead's post for today and tomorrow asks in the lead's name, and only those who are free" {
+  play(() => {
+    LeesCrew { ann, bo, cy, lee, .. } = lees_crew()
+    cover_for(ann, bo, 2)
+    disable(lee, cy)
+    (earlier, since) = (story(lee).size, after_quiet())
+    lee.client.send(Server.time_off.post(ann.id, march(1), march(2), ""))
+    expect story(lee)[earlier + 1..] == [
+      "lee asked bo to take Mon, Mar 1 for ann",
+      "lee asked lee to take Mon, Mar 1 for ann",
+      "lee asked lee to take Tue, Mar 2 for ann",
+    ]
+    expect news_for("bo", since).size == 1 and news_for("lee", since).is_empty()
+  })
+}
+
+test "a post asks nobody for a day that was open already, isn't the poster's, or is further off" {
+  play(() => {
+    LeesCrew { admin, ann, bo, cy, lee } = lees_crew()
+    post_days(cy, 1, last: 3)
+    set_order(admin, 2, [cy.id, ann.id, bo.id, lee.id])  // This opens tomorrow.
+    post_days(cy, 2, note: "Ill")
+    disable(lee, ann)  // This opens today.
+    expect not story(lee).any(sentence => sentence.contains("asked"))
+  })
+}
+
+test "if someone and their lead post today at once, each teammate is asked once" {
+  play(() => {
+    Crew { lead, ann, bo, .. } = crew()
+    (posters, since) = ([copy lead, copy ann.client], after_quiet())
+    simulate(only: [], () => {
+      statuses = tasks.map_index(2, i => {
+        posters[i].post_call(Server.time_off.post(ann.id, march(1), march(1), ["Ill", "Flu"][i]))
+          .status()
+      })
+
+      expect statuses == [200, 200] and news_for("bo", since).size == 1
+      expect story(bo).count(sentence => sentence.contains("asked")) == 3
+    })
   })
 }
 
