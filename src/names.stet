@@ -4,6 +4,8 @@ import unicode
 import server/account
 import ./state { State, UserName }
 
+pub const app_name = "On-Call Favors"
+
 // It has nothing that's invisible, that breaks a line or that turns the text after it backward.
 pub fn is_plain(name: Str) -> Bool { account.is_visible_name(name) }
 
@@ -22,16 +24,19 @@ pub fn is_taken(db: State, own_id: Str, name: Str) -> Bool {
   db.profiles.get(own_id)?.name != name and is_someone_elses(db, own_id, name)
 }
 
-// Those who have left count too, since the history still names them.
+// The app and those who have left count too, since the history names them.
 pub fn is_someone_elses(db: State, own_id: Str, name: Str) -> Bool {
-  claim result == any id: Text {
+  claim result == (reading(name) == reading(app_name) or any id: Text {
     id != own_id and db.profiles.row(id) is some(other) and reading(other.name) == reading(name)
-  }
+  })
 
+  if is_the_apps(name) { return true }
   db.profiles.all().keys().any(id => {
     id != own_id and db.profiles.get(id) is some(other) and reading(other.name) == reading(name)
   })
 }
+
+pub fn is_the_apps(name: Str) -> Bool { reading(name) == reading(app_name) }
 
 // Leaves out what a reader wouldn't tell two people apart by: case, spacing, joiners and the width
 // or style of a letter. A Latin a and a Cyrillic one still differ.

@@ -12,6 +12,7 @@ import ./access
 import ./account
 import ./history
 import ./mail_settings { Mailer }
+import ./names
 import ./schedule
 import ./state { database, Event, State }
 import ./team
@@ -73,7 +74,7 @@ fn send(mailer: Mailer, site_url: Href, notice: Notice) {
   news = history.sentence(db, entry)
   next_day = next_day_of_leaver(db, entry.event, Clock.now())
   message = smtp.Mail {
-    sender: smtp.Mailbox { name: "On-Call Favors", address: mailer.sender },
+    sender: smtp.Mailbox { name: names.app_name, address: mailer.sender },
     to: [smtp.Mailbox { name: "", address }],
     subject: subject_for(news),
     text: "{news}.{next_day}\n\n{next_step(entry.event)}: {site_url}\n",

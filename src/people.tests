@@ -138,6 +138,16 @@ test "an invitation under a teammate's name is refused, and leaves nothing behin
   })
 }
 
+test "the app's name is refused in a rename or an invitation, as a teammate's is" with scenarios {
+  name: UserName = each("On-Call Favors", "on-call FAVORS", " Ｏn-Call\u{a0} Favors ")
+  play(() => {
+    LeesCrew { bo, lee, .. } = lees_crew()
+    expect rename_to(bo.client, name) fails e and e.message.starts_with("A teammate has that name.")
+    expect invite_as(lee.client, name) fails e and e.message == name_is_taken
+    expect roster(lee.client) == ["Admin", "ann", "bo", "cy", "lee"]
+  })
+}
+
 test "the form says why it can't invite a namesake of an invitee" with scenarios, test_tabs {
   play(() => {
     admin = signed_in("admin")

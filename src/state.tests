@@ -125,8 +125,8 @@ test "a new name has nothing hidden in it" {
     == "a new name has nothing hidden in it"
 }
 
-test "nobody is given a teammate's name, even that of one who has left" {
-  (name, taken) = (each("bo", "lead"), Profile { name: each("Ann", "di") })
+test "nobody is given a teammate's name, even that of one who has left, or the app's" {
+  (name, taken) = (each("bo", "lead"), Profile { name: each("Ann", "di", "on-call favors") })
   expect broken_rule(name, db => db.profiles.put(id_of(db, name), taken))
     == "nobody is given a teammate's name"
 }
