@@ -2,6 +2,8 @@
 import time { Date }
 
 pub const max_days_ahead = 365
+pub const round_days_ahead = 14
+pub const round_hour = 8
 
 // This is for days near today, which are far from the ends of the calendar.
 pub fn plus(day: Date, count: Int) -> Date {
@@ -19,6 +21,9 @@ pub fn last_plannable(today: Date) -> Date {
 
   plus(today, max_days_ahead)
 }
+
+// The days that a morning round goes through.
+pub fn of_round(today: Date) -> List<Date> { today.through(plus(today, round_days_ahead)) }
 
 pub fn is_today_or_tomorrow(day: Date, today: Date) -> Bool {
   time.days_between(today, day) is 0 | 1

@@ -63,6 +63,11 @@ fn awaits_answer(db: State, id: Str, day: Date) -> Bool {
   was_asked(db, id, day) and schedule.is_open(db, day) and schedule.is_free(db, id, day)
 }
 
+// The day and the teammate of each ask that's in someone's banner.
+pub fn in_banners(db: State, today: Date) -> List<(Date, Text)> {
+  db.asks.all().keys().filter(((day, id)) => day >= today and awaits_answer(db, id, day))
+}
+
 // Whether an ask is saved for a day that has closed, or is no longer its asker's.
 pub fn has_lapsed(db: State, key: (Date, Text)) -> Bool {
   (day, asker_id) = (key.0, db.asks.get(key)?.asker_id else return false)
@@ -116,6 +121,6 @@ fn request_for(db: State, day: Date, saved: Ask) -> Request {
   Request {
     day,
     asker: team.teammate(db, saved.asker_id),
-    sender: team.teammate(db, saved.sender_id else saved.asker_id),
+    sender: team.actor(db, saved.sender_id else saved.asker_id),
   }
 }

@@ -8,7 +8,7 @@ import ./notices
 import ./state { Entry, Event, Span, State }
 import ./team { Teammate }
 
-// Saves what the user has just done, and tells the people that it affects.
+// Saves what the user or the app has just done, and tells the people that it affects.
 pub fn record(edit db: State, edit tx: Tx, take event: Event) {
   id = tx.new_id()
   notices.queue(db, edit tx, id, event)
@@ -37,7 +37,7 @@ export query newest(_user: User, db: State, before: Text?) -> HistoryPage {
   page = db.history.all().reversed().page(before else "", page_size, (id, entry) => Happening {
     id,
     at: entry.at,
-    actor: team.teammate(db, entry.actor_id),
+    actor: team.actor(db, entry.actor_id),
     sentence: sentence(db, entry),
     topic: topic_of(entry.event),
   })
@@ -69,7 +69,7 @@ pub fn sentence(db: State, entry: Entry) -> Text {
     :enabled(id) => "enabled {name_of(db, id)}"
   }
 
-  "{name_of(db, entry.actor_id)} {deed}"
+  "{team.actor(db, entry.actor_id).name} {deed}"
 }
 
 fn describe_span(db: State, entry: Entry, span: Span) -> Text {

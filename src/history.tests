@@ -6,6 +6,7 @@ import ./calendar
 import ./covers { cover_for, take_from }
 import ./main { play }
 import ./notices { after_quiet, news_for }
+import ./state { app_id, Profile }
 import ./team { Crew, Engineer, LeesCrew, crew, disable, enable, lees_crew, set_order }
 import ./time_off { post_days }
 
@@ -72,4 +73,12 @@ test "the older page starts where the first one ends" with test_tabs {
     tab.click("Older")
     expect tab.texts(css(".sentence")).first() == "ann posted time off: Wed, Mar 3"
   })
+}
+
+test "someone who already had the app's name doesn't pass for the app" {
+  var db = State {}
+  db.profiles.insert("old", Profile { name: "On-Call Favors" })
+  (actor_id, shown) = each((app_id, "On-Call Favors"), ("old", "On-Call Favors (a teammate)"))
+  entry = Entry { at: Moment.epoch(), actor_id, event: :asked(march(5), "ann", "bo") }
+  expect sentence(db, entry) == "{shown} asked Someone to take Fri, Mar 5 for Someone"
 }

@@ -13,6 +13,7 @@ import ./open_days
 import ./orders
 import ./people
 import ./reset
+import ./rounds
 import ./state { database }
 import ./team
 import ./time_off
@@ -42,6 +43,7 @@ pub fn add(edit router: backend.Router) {
   router.background(() => account_mail.send_codes(database))
   router.background(() => account_mail.send_links(database))
   router.background(() => notices.send_all())
+  router.background(() => rounds.run_each_morning())
 }
 
 // Says who sent each request.

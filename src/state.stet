@@ -5,6 +5,7 @@ import tzdata
 import server/members
 import server/saved_state
 import server/store
+import ../share/days
 import ../share/rotation { Order, Rotation }
 import ./change_rules
 import ./names
@@ -46,6 +47,11 @@ pub type Event =
 
 pub data Entry { at: Moment, actor_id: Text, event: Event }
 
+// The app as an actor or a sender. It's the `user_id` of a change that nobody called for.
+pub const app_id = ""
+
+pub data Round { at: Moment }
+
 // The whole team may see all of this. Email addresses are kept apart, with the accounts.
 pub type State {
   pub profiles: store.Table<Text, Profile> = store.Table(),  // by account id
@@ -55,6 +61,7 @@ pub type State {
   pub covers: store.Table<Date, Cover> = store.Table(),  // by day, so that no day has two
   pub asks: store.Table<(Date, Text), Ask> = store.Table(),  // by day and who was asked
   pub history: store.Table<Text, Entry> = store.Table(),  // oldest first
+  pub rounds: store.Table<Date, Round> = store.Table(),  // by date, so that no date has two
 }
 
 pub State is store.Tables
@@ -63,6 +70,11 @@ pub fn State.today(self, now: Moment) -> Date { date_in(@zone, now) }
 
 pub fn date_in(zone: Str, now: Moment) -> Date {
   tzdata.load(zone)?.to_local(now).date else panic("only a known zone is saved")
+}
+
+pub fn State.is_round_due(self, now: Moment) -> Bool {
+  hour = tzdata.load(@zone)?.to_local(now).time.hour else panic("only a known zone is saved")
+  hour >= days.round_hour and not @rounds.has(@today(now))
 }
 
 pub const database = saved_state.Database<State>.new()
@@ -85,8 +97,9 @@ pub State is saved_state.Stored {
   // also shows that no mutation can break its rule.
   fn rules(before: State, after: State, edit tx: saved_state.Tx) {
     // A new field won't compile until it's listed here.
-    State { profiles, rotation, zone, days_off, covers, asks, history } = after
+    State { profiles, rotation, zone, days_off, covers, asks, history, rounds } = after
     is_lead = tx.role >= Role.lead.rank()
+    is_round = not rounds.all_changes(before.rounds, (_, _, _) => false)
     today = before.today(tx.now)
 
     only_own_profile = profiles.all_changes(before.profiles, (id, _, _) => id == tx.user_id)
@@ -190,7 +203,8 @@ pub State is saved_state.Stored {
 
     only_own_asks =
       asks.all_new_values(before.asks, ask => ask.asker_id, id => is_lead or id == tx.user_id)
-    kept_own_asks = tx.keeps_rule("only you or a lead can ask in your name", only_own_asks)
+    kept_own_asks =
+      tx.keeps_rule("only you, a lead or a round can ask for you", is_round or only_own_asks)
     proved require kept_own_asks
 
     signed_asks = asks.all_changes(before.asks, (_, _, new_ask) => {

@@ -299,11 +299,11 @@ test "the history can't say that something happened when it didn't" {
   expect made_up == rule and backdated == rule
 }
 
-test "only you or a lead can ask in your name" {
+test "only you, a lead or a round can ask for you" {
   name = each("ann", "lead")
   expect is_allowed(name, db => ask_bo_for_ann(edit db, id_of(db, name)))
   expect broken_rule("cy", db => ask_bo_for_ann(edit db, id_of(db, "cy")))
-    == "only you or a lead can ask in your name"
+    == "only you, a lead or a round can ask for you"
 }
 
 test "a new ask names who really asked" {

@@ -6,7 +6,8 @@ import server/backend { Now, Staff, Tx, User }
 import ./access
 import ./account
 import ./history
-import ./state { State }
+import ./names
+import ./state { app_id, State }
 
 const color_count = 8
 
@@ -26,6 +27,18 @@ pub fn teammate(db: State, id: Str) -> Teammate {
     color: db.profiles.all().before(id).count() % color_count,
     has_left: not is_on_team(db, id),
   }
+}
+
+// Whoever did something, which may be the app. A person may have had its name since before that was
+// refused, and mustn't pass for it.
+pub fn actor(db: State, id: Str) -> Teammate {
+  if id == app_id {
+    return Teammate { id, name: names.app_name, color: 0, has_left: false }
+  }
+
+  var person = teammate(db, id)
+  if names.is_the_apps(person.name) { person.name += " (a teammate)" }
+  person
 }
 
 pub fn is_on_team(db: State, id: Str) -> Bool { db.profiles.get(id)?.has_left == false }

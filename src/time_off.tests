@@ -156,6 +156,8 @@ test "an engineer sees what a trip would cost, posts it, and cancels it" with te
     Crew { ann, bo, cy, .. } = crew()
     cover_for(ann, bo, 6)
     tab = ann.client.open_tab("/time-off")
+    expect tab.has_text(css("form"), "today or tomorrow, everyone who is free is asked at once.")
+    expect tab.has_text(css("form"), "asks around at 8:00 each morning, from 14 days before.")
     tab.type("First day", "2027-03-04")
     expect tab.is_visible("No days on call fall in that time, so it costs nothing.")
     tab.type("First day", "2027-03-05")

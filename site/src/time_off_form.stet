@@ -44,6 +44,10 @@ pub view TimeOffForm(viewer: Viewer, members: [Teammate]) {
     if @first is some(from) {
       <Cost person_id={@person_id} first={from} last={@last else from}/>
     }
+    <small class="muted">
+      "If this opens today or tomorrow, everyone who is free is asked at once. For later days, the "
+      "app asks around at {days.round_hour}:00 each morning, from {days.round_days_ahead} days before."
+    </small>
     <button class="primary">"Post"</button>
   </form>
 }

@@ -1,0 +1,69 @@
+// The morning round, in which the app asks teammates to take the open days.
+import tasks
+import time { Date }
+import server/backend { Tx }
+import server/rules
+import ../share/days
+import ./asks
+import ./ledger
+import ./schedule
+import ./state { database, Round, State }
+import ./suggestions
+
+// This goes on until the server stops. `jobs.daily` can't follow a zone that changes, and
+// `jobs.every` would write to the disk at each look.
+pub fn run_each_morning() {
+  loop {
+    if database.state().is_round_due(Clock.now()) {
+      database.change(rules.no_caller(), (db, tx) => run(edit db, edit tx))
+    }
+
+    if tasks.sleep(5s) is not :woke { return }
+  }
+}
+
+// A round is one change, so a crash leaves all of it or none.
+fn run(edit db: State, edit tx: Tx) {
+  if not db.is_round_due(tx.now) { return }  // The zone has just changed.
+  today = db.today(tx.now)
+  planned = plan(db, today)
+  asks.add_all(edit db, edit tx, planned)
+  db.rounds.insert(today, Round { at: tx.now })
+}
+
+// Whom to ask for which day, soonest first.
+fn plan(db: State, today: Date) -> List<(Date, Text)> {
+  balances = ledger.balances([], ledger.saved_covers(db))
+  waiting = asks.in_banners(db, today)
+  var planned = List<(Date, Text)>()
+  for day in days.of_round(today) {
+    if not schedule.is_open(db, day) { continue }
+    if days.is_today_or_tomorrow(day, today) {
+      planned += asks.still_possible(db, day)
+    } else if next_to_ask(db, day, balances, waiting, planned) is some(id) {
+      planned.push((day, id))
+    }
+  }
+
+  planned
+}
+
+// Each ask in someone's banner counts as if they'd taken it, which spreads a trip over the team.
+fn next_to_ask(
+  db: State,
+  day: Date,
+  balances: Map<Text, Int>,
+  waiting: [(Date, Text)],
+  planned: [(Date, Text)],
+) -> Text? {
+  unasked = suggestions.for_day(db, day, balances).filter(row => not row.was_asked)
+  lowest = try unasked.min_by(row => {
+    row.balance + points_asked_of(row.person.id, waiting) + points_asked_of(row.person.id, planned)
+  })
+
+  lowest.person.id
+}
+
+fn points_asked_of(id: Str, keys: [(Date, Text)]) -> Int {
+  keys.sum(((day, asked_id)) => if asked_id == id { days.points(day) } else { 0 })
+}

@@ -1,0 +1,131 @@
+import test_tabs { css }
+import server/scenarios { Checkpoint, checkpoint, wait }
+import ../share/days { march }
+import ./asks { ask_for }
+import ./balances { owing }
+import ./calendar
+import ./covers { cover_for, take_from }
+import ./history { story }
+import ./main { play }
+import ./state { utc }
+import ./team { Engineer, LeesCrew, disable, enable, lees_crew }
+import ./time_off { post_days }
+
+with scenarios
+
+pub fn wait_until(time_in_2027: Str) { wait(utc(time_in_2027) - Clock.now()) }
+
+// `asked` is what the history gained, with each of the app's asks as "cy Tue, Mar 9 for ann".
+pub data Morning { asked: List<Text> }
+
+fn watch(viewer: Engineer, meanwhile: fn()) -> Morning {
+  earlier = story(viewer).size
+  meanwhile()
+  wait(1m)
+  Morning {
+    asked: story(viewer)[earlier..]
+      .map(it => it.replace("On-Call Favors asked ", "").replace(" to take", "")),
+  }
+}
+
+// Waits for the round on this day of March.
+pub fn morning(viewer: Engineer, day: Int) -> Morning {
+  wait_until("03-{day.zero_pad(2)}T07:59")
+  watch(viewer, () => wait(1m))
+}
+
+// The days of March that are in their banner.
+pub fn banner(person: Engineer) -> List<Int> {
+  person.client.send(Server.asks.waiting()).map(request => Int(request.day.day))
+}
+
+test "rounds spread a trip over the team, up to 14 days ahead" {
+  play(() => {
+    LeesCrew { ann, bo, cy, lee, .. } = lees_crew()
+    post_days(ann, 9, last: 19)
+    tuesday = morning(lee, 2)
+    expect tuesday.asked == ["cy Tue, Mar 9 for ann", "bo Sat, Mar 13 for ann"]
+    expect story(lee)[1] == "On-Call Favors asked cy to take Tue, Mar 9 for ann"
+
+    wednesday = morning(lee, 3)
+    expect wednesday.asked
+      == ["lee Tue, Mar 9 for ann", "cy Sat, Mar 13 for ann", "lee Wed, Mar 17 for ann"]
+    expect banner(bo) == [13] and banner(cy) == [9, 13] and banner(lee) == [9, 17]
+  })
+}
+
+test "someone who owes enough is asked for two days, and answers as for any ask" {
+  play(() => {
+    LeesCrew { ann, bo, cy, lee, .. } = lees_crew()
+    cover_for(bo, cy, 7)
+    post_days(ann, 5, last: 9)
+    tuesday = morning(lee, 2)
+    expect tuesday.asked == ["cy Fri, Mar 5 for ann", "cy Tue, Mar 9 for ann"]
+
+    take_from(cy, ann, 5)
+    cy.client.send(Server.asks.decline(march(9), ann.id))
+    expect morning(lee, 3).asked == ["lee Tue, Mar 9 for ann"]
+    expect owing(lee) == "ann -1, cy -1, bo 2"
+  })
+}
+
+test "everyone is asked for tomorrow, just once, and an untaken day stays where it is" {
+  play(() => {
+    LeesCrew { admin, cy, lee, .. } = lees_crew()
+    post_days(cy, 3)
+    expect story(lee).size == 1
+    tuesday = morning(lee, 2)
+    expect tuesday.asked == ["ann", "bo", "lee"].map(name => "{name} Wed, Mar 3 for cy")
+
+    wednesday = morning(lee, 3)
+    expect wednesday.asked.is_empty()
+    expect admin.send(Server.calendar.summary()).today.on_call?.name == "cy" and owing(lee) == ""
+  })
+}
+
+test "nobody is asked for a day until someone is free" {
+  play(() => {
+    LeesCrew { ann, bo, cy, lee, .. } = lees_crew()
+    for person in [ann, bo, cy, lee] { post_days(person, 9) }
+    tuesday = morning(lee, 2)
+    expect tuesday.asked.is_empty()
+
+    bo.client.send(Server.time_off.cancel(bo.id, march(9), march(9)))
+    wednesday = morning(lee, 3)
+    expect wednesday.asked == ["bo Tue, Mar 9 for ann"]
+  })
+}
+
+test "a leaver's days are asked for, and each banner says who asked" with test_tabs {
+  play(() => {
+    LeesCrew { ann, bo, cy, lee, .. } = lees_crew()
+    disable(lee, ann)
+    expect story(lee) == ["lee disabled ann"]
+    tuesday = morning(lee, 2)
+    expect tuesday.asked
+      == ["cy Fri, Mar 5 for ann", "bo Tue, Mar 9 for ann", "lee Sat, Mar 13 for ann"]
+
+    lee.client.send(Server.asks.ask(march(5), ann.id, bo.id))
+    tab = bo.client.open_tab("/")
+    expect tab.texts(css(".request p")) == [
+      "lee asks you to take Fri, Mar 5 for ann, for 1 point.",
+      "On-Call Favors asks you to take Tue, Mar 9 for ann, for 1 point.",
+    ]
+    tab.click("History")
+    expect tab.is_visible("On-Call Favors asked bo to take Tue, Mar 9 for ann")
+
+    enable(lee, ann)
+    for person in [bo, cy, lee] { expect banner(person).is_empty() }
+  })
+}
+
+test "an ask counts against someone while it's in their banner, however far off its day is" {
+  has_it_off = each(false, true)
+  play(() => {
+    LeesCrew { ann, cy, .. } = lees_crew()
+    for day in [9, 365] { post_days(ann, day) }
+    ask_for(ann, cy, 365)
+    if has_it_off { post_days(cy, 365) }
+    expect morning(ann, 2).asked == ["{if has_it_off { "cy" } else { "bo" }} Tue, Mar 9 for ann"]
+  })
+}
