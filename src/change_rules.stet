@@ -77,6 +77,20 @@ pub fn covers_match_turns(db: State, today: Date) -> Bool {
   })
 }
 
+pub fn could_take(db: State, id: Str, day: Date, today: Date) -> Bool {
+  day >= today and schedule.is_open(db, day) and schedule.is_free(db, id, day)
+}
+
+// It may replace an ask that an earlier release left behind, but not one that's waiting.
+pub fn only_adds_asks(before: State, after: State) -> Bool {
+  after.rotation == before.rotation
+    and after.zone == before.zone
+    and after.profiles.all_changes(before.profiles, (_, _, _) => false)
+    and after.days_off.all_changes(before.days_off, (_, _, _) => false)
+    and after.covers.all_changes(before.covers, (_, _, _) => false)
+    and after.asks.all_changes(before.asks, (key, _, _) => not asks.was_asked(before, key.1, key.0))
+}
+
 // An earlier release may have left some, which aren't this change's doing.
 pub fn leaves_no_lapsed_ask(before: State, after: State) -> Bool {
   claim result == every key: (Date, Text) {
@@ -184,5 +198,12 @@ pub spec fn moves_no_day_or_point(before: State, after: State) -> Bool {
 
   same_days and every id: Text {
     ledger.balance_of(after, id) == ledger.balance_of(before, id)
+  }
+}
+
+// The date hadn't had a round, and neither it nor any other date that has had one is forgotten.
+pub spec fn is_first_round_of(before: State, after: State, today: Date) -> Bool {
+  before.rounds.row(today) is none and every date: Date {
+    (after.rounds.row(date) is not none) == (date == today or before.rounds.row(date) is not none)
   }
 }

@@ -102,6 +102,26 @@ pub State is saved_state.Stored {
     is_round = not rounds.all_changes(before.rounds, (_, _, _) => false)
     today = before.today(tx.now)
 
+    only_due = rounds.all_changes(before.rounds, (date, _, _) => {
+      date == today and before.is_round_due(tx.now)
+    })
+
+    kept_one_round = tx.keeps_rule("a date gets one round, from 8:00 on that date", only_due)
+    proved require kept_one_round
+
+    kept_only_asking =
+      tx.keeps_rule("a round only asks", not is_round or change_rules.only_adds_asks(before, after))
+    proved require kept_only_asking
+
+    kept_apps_rounds =
+      tx.keeps_rule("only the app makes a round", not is_round or tx.user_id == app_id)
+    proved require kept_apps_rounds
+
+    only_people =
+      history.all_new_values(before.history, entry => entry.actor_id, id => id != app_id)
+    kept_apps_name = tx.keeps_rule("only a round acts in the app's name", is_round or only_people)
+    proved require kept_apps_name
+
     only_own_profile = profiles.all_changes(before.profiles, (id, _, _) => id == tx.user_id)
     kept_own_profile =
       tx.keeps_rule("only a lead changes someone else's profile", is_lead or only_own_profile)
@@ -218,6 +238,13 @@ pub State is saved_state.Stored {
     live_asks = change_rules.leaves_no_lapsed_ask(before, after)  // It's proved below.
     tx.guard_rule("an ask ends when its day closes or changes hands", live_asks)
 
+    fair_asks = asks.all_changes(before.asks, (key, _, new_ask) => {
+      new_ask is none or change_rules.could_take(after, key.1, key.0, today)
+    })
+
+    kept_fair_asks = tx.keeps_rule("only a free teammate is asked, for an open day", fair_asks)
+    proved require kept_fair_asks
+
     only_appended = history.all_changes(before.history, (_, old_entry, new_entry) => {
       old_entry is none and new_entry?.actor_id == tx.user_id
     })
@@ -260,6 +287,8 @@ pub State is saved_state.Stored {
       }
 
       proved require nobody_left_or_returned or change_rules.moves_no_day_or_point(before, after)
+      proved require not is_round or change_rules.moves_no_day_or_point(before, after)
+      proved require not is_round or change_rules.is_first_round_of(before, after, today)
 
       // So no mutation is ever stopped by the guards below.
       proved require if is_valid(before) { is_valid(after) }

@@ -5,6 +5,7 @@ import ../share/rotation { Order }
 
 // Ann, Bo and Cy have taken turns since March 1, so the 4th, the 7th and the 10th are Ann's. She
 // has posted all three, and Bo has taken the 10th. Cy is away on the 7th, and Di has left.
+// The last round was on the 6th.
 fn sample_state(edit tx: saved_state.Tx) -> State {
   var sample = State {}
   for name in ["lead", "ann", "bo", "cy", "di"] { add_person(edit sample, edit tx, name) }
@@ -15,6 +16,7 @@ fn sample_state(edit tx: saved_state.Tx) -> State {
   give_day_off(edit sample, "cy", 7)
   force_cover(edit sample, 10, "ann", "bo")
   put_entry(edit sample, "1", "bo")
+  sample.rounds.insert(march(6), Round { at: utc("03-06T08:00") })
   sample
 }
 
@@ -205,6 +207,7 @@ test "a new time zone doesn't bring back a day that's over" {
 test "a new time zone doesn't skip a day" {
   var tx = saved_state.fake_tx("", utc("03-07T10:30"), Role.lead.rank())
   before = State { ..sample_state(edit tx), zone: "Pacific/Pago_Pago" }
+  saved_state.act_as(edit tx, id_of(before, "lead"))
   (zone, broken) = each(
     ("Asia/Tokyo", none),
     ("Pacific/Kiritimati", some("in a new time zone it's today or tomorrow")),
@@ -384,6 +387,88 @@ test "disabling or enabling someone leaves the order and the covers" {
   expect broken == "disabling or enabling someone leaves the order and the covers"
 }
 
+// ## Rounds
+
+// Returns the first rule that the app would break by making this change at that time.
+fn broken_by_app(at: Str, make_edit: fn(edit State)) -> Text? {
+  var tx = saved_state.fake_tx(app_id, utc(at), Role.engineer.rank())
+  before = sample_state(edit tx)
+  saved_state.act_as(edit tx, app_id)
+  var after = copy before
+  make_edit(edit after)
+  if not change_rules.leaves_schedule(before, after) { record(edit after, tx) }
+  saved_state.run_rules(before, after, edit tx)
+  tx.broken_rule.map(rule => "{rule}")
+}
+
+fn mark_round(edit db: State, day: Int) { db.rounds.put(march(day), Round { at: Moment.epoch() }) }
+
+fn broken_by_round(make_edit: fn(edit State)) -> Text? {
+  broken_by_app("03-07T08:00", db => {
+    mark_round(edit db, 7)
+    make_edit(edit db)
+  })
+}
+
+test "a date gets one round, from 8:00 on that date" {
+  rule = "a date gets one round, from 8:00 on that date"
+  expect broken_by_app(each("03-07T08:00", "03-07T23:59"), db => mark_round(edit db, 7)) is none
+  expect broken_by_app(
+    each("03-06T09:00", "03-07T07:59", "03-08T09:00"),
+    db => mark_round(edit db, 7),
+  ) == rule
+  expect broken_by_app("03-06T09:00", db => mark_round(edit db, 6)) == rule
+  expect broken_by_round(db => db.rounds.remove(march(6))) == rule
+}
+
+test "a round only asks" {
+  rule = "a round only asks"
+  expect broken_by_round(db => ask_bo_for_ann(edit db, app_id)) is none
+  expect broken_by_round(db => force_cover(edit db, 7, "ann", "bo")) == rule
+  expect broken_by_round(db => give_day_off(edit db, "bo", 8)) == rule
+  expect broken_by_round(db => give_every_turn(edit db, "bo", 20)) == rule
+  expect broken_by_round(db => set_has_left(edit db, "ann", true)) == rule
+  expect broken_by_round(db => { db.zone = "Asia/Tokyo" }) == rule
+}
+
+test "only a free teammate is asked, for an open day" {
+  (name, day) = each(("cy", 7), ("di", 7), ("lead", 7), ("bo", 4))
+  broken = broken_by_round(db => {
+    db.asks.put((march(day), id_of(db, name)), Ask {
+      asker_id: id_of(db, "ann"),
+      sender_id: app_id,
+    })
+  })
+
+  expect broken == "only a free teammate is asked, for an open day"
+}
+
+test "the app doesn't act in a person's name" {
+  expect broken_by_round(db => ask_bo_for_ann(edit db, id_of(db, "ann")))
+    == "a new ask names who really asked"
+  expect broken_by_round(db => put_entry(edit db, "2", "ann"))
+    == "the history is only added to, in your own name"
+}
+
+test "no person acts in the app's name" {
+  expect broken_rule("lead", db => ask_bo_for_ann(edit db, app_id))
+    == "a new ask names who really asked"
+
+  var tx = saved_state.fake_tx("", utc("03-07T08:00"), Role.admin.rank())
+  before = sample_state(edit tx)
+  saved_state.act_as(edit tx, id_of(before, "lead"))
+  var after = copy before
+  mark_round(edit after, 7)
+  saved_state.run_rules(before, after, edit tx)
+  expect tx.broken_rule.map(rule => "{rule}") == "only the app makes a round"
+}
+
+// A visitor's change has no caller either.
+test "only a round acts in the app's name" {
+  expect broken_by_app("03-07T08:00", db => ask_bo_for_ann(edit db, app_id))
+    == "only a round acts in the app's name"
+}
+
 // ## Invariants
 
 test "an order names nobody twice" {
@@ -418,6 +503,7 @@ test "a saved cover is refused if its day, its owner or its taker is wrong" {
 
 test "the time zone is a known one, even before there's an order" {
   var tx = tx_on_march_7(:lead)
+  saved_state.act_as(edit tx, "lead")
   var after = State { zone: "Mars" }
   record(edit after, tx)
   saved_state.run_rules(State {}, after, edit tx)
