@@ -41,9 +41,7 @@ pub fn add_all(edit db: State, edit tx: Tx, keys: [(Date, Text)]) {
 
 // The asks that could still be made for a day.
 pub fn still_possible(db: State, day: Date) -> List<(Date, Text)> {
-  order = db.rotation.order_on(day) else return []
-  unasked = order.people.filter(id => schedule.is_free(db, id, day) and not was_asked(db, id, day))
-  unasked.map(id => (day, id))
+  schedule.free_on(db, day).filter(id => not was_asked(db, id, day)).map(id => (day, id))
 }
 
 // This gives the user the day off, which takes them off its list of free teammates.
@@ -59,7 +57,7 @@ export mutation decline(edit db: State, edit tx: Tx, day: Date, asker_id: Text) 
   history.record(edit db, edit tx, :declined(day, asker_id))
 }
 
-fn awaits_answer(db: State, id: Str, day: Date) -> Bool {
+pub fn awaits_answer(db: State, id: Str, day: Date) -> Bool {
   was_asked(db, id, day) and schedule.is_open(db, day) and schedule.is_free(db, id, day)
 }
 

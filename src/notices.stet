@@ -14,7 +14,7 @@ import ./history
 import ./mail_settings { Mailer }
 import ./names
 import ./schedule
-import ./state { database, Event, State }
+import ./state { app_id, database, Event, State }
 import ./team
 
 data Notice { entry_id: Text, to_id: Text }
@@ -29,6 +29,7 @@ Notices is jobs.Queue {
 }
 
 pub fn queue(db: State, edit tx: Tx, entry_id: Str, event: Event) {
+  if tx.user_id == app_id { return }  // A round's asks go in the morning mail.
   for to_id in affected_by(db, tx.members, event) {
     if to_id != tx.user_id and team.is_on_team(db, to_id) {
       Notices {}.add(edit tx, to_id, Notice { entry_id, to_id })
@@ -68,16 +69,20 @@ fn send(mailer: Mailer, site_url: Href, notice: Notice) {
   if not team.is_on_team(db, notice.to_id) { return }  // They've left since it was queued.
   entry = db.history.get(notice.entry_id) else panic("the history keeps every entry")
   member = database.members().get(notice.to_id) else return  // Their invitation was deleted.
-  address =
-    smtp.Address.parse_international(member.name) else fail jobs.give_up(error.other("bad address"))
-
   news = history.sentence(db, entry)
   next_day = next_day_of_leaver(db, entry.event, Clock.now())
+  deliver(mailer, member.name, news, "{news}.{next_day}\n\n{next_step(entry.event)}: {site_url}\n")
+}
+
+// Call this in a job, which is tried again if it fails.
+pub fn deliver(mailer: Mailer, email: Str, headline: Str, text: Str) {
+  address =
+    smtp.Address.parse_international(email) else fail jobs.give_up(error.other("bad address"))
   message = smtp.Mail {
     sender: smtp.Mailbox { name: names.app_name, address: mailer.sender },
     to: [smtp.Mailbox { name: "", address }],
-    subject: subject_for(news),
-    text: "{news}.{next_day}\n\n{next_step(entry.event)}: {site_url}\n",
+    subject: subject_for(headline),
+    text,
   }
 
   with mail.Transport = mailer.relay { jobs.require_sent(mail.try_send("", message)) }

@@ -6,6 +6,7 @@ import server/rules
 import ../share/days
 import ./asks
 import ./ledger
+import ./morning_mail
 import ./schedule
 import ./state { database, Round, State }
 import ./suggestions
@@ -28,6 +29,7 @@ fn run(edit db: State, edit tx: Tx) {
   today = db.today(tx.now)
   planned = plan(db, today)
   asks.add_all(edit db, edit tx, planned)
+  morning_mail.queue(db, edit tx, today, planned)
   db.rounds.insert(today, Round { at: tx.now })
 }
 

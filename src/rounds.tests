@@ -1,12 +1,15 @@
 import test_tabs { css }
 import server/scenarios { Checkpoint, checkpoint, wait }
 import ../share/days { march }
+import ../share/words
 import ./asks { ask_for }
 import ./balances { owing }
 import ./calendar
 import ./covers { cover_for, take_from }
 import ./history { story }
 import ./main { play }
+import ./morning_mail { all_mail }
+import ./notices { after_quiet, news_for }
 import ./state { utc }
 import ./team { Engineer, LeesCrew, disable, enable, lees_crew }
 import ./time_off { post_days }
@@ -16,15 +19,16 @@ with scenarios
 pub fn wait_until(time_in_2027: Str) { wait(utc(time_in_2027) - Clock.now()) }
 
 // `asked` is what the history gained, with each of the app's asks as "cy Tue, Mar 9 for ann".
-pub data Morning { asked: List<Text> }
+pub data Morning { asked: List<Text>, mail: List<Text> }
 
 fn watch(viewer: Engineer, meanwhile: fn()) -> Morning {
-  earlier = story(viewer).size
+  (earlier, since) = (story(viewer).size, checkpoint())
   meanwhile()
   wait(1m)
   Morning {
     asked: story(viewer)[earlier..]
       .map(it => it.replace("On-Call Favors asked ", "").replace(" to take", "")),
+    mail: all_mail(since),
   }
 }
 
@@ -39,17 +43,32 @@ pub fn banner(person: Engineer) -> List<Int> {
   person.client.send(Server.asks.waiting()).map(request => Int(request.day.day))
 }
 
+fn on_call(day: Int) -> Text { "You're on call on {words.day(march(day))} (tomorrow)." }
+
+fn for_ann(day: Int) -> Text {
+  "You're asked to take {words.day(march(day))} for ann, for 1 point."
+}
+
 test "rounds spread a trip over the team, up to 14 days ahead" {
   play(() => {
     LeesCrew { ann, bo, cy, lee, .. } = lees_crew()
-    post_days(ann, 9, last: 19)
+    _ = after_quiet()
+    expect watch(lee, () => post_days(ann, 9, last: 19)).mail.is_empty()
     tuesday = morning(lee, 2)
     expect tuesday.asked == ["cy Tue, Mar 9 for ann", "bo Sat, Mar 13 for ann"]
     expect story(lee)[1] == "On-Call Favors asked cy to take Tue, Mar 9 for ann"
+    expect tuesday.mail == [
+      "bo: You're asked to take Sat, Mar 13 for ann, for 2 points.",
+      "cy: {on_call(3)} You're asked to take Tue, Mar 9 for ann, for 1 point.",
+    ]
 
     wednesday = morning(lee, 3)
     expect wednesday.asked
       == ["lee Tue, Mar 9 for ann", "cy Sat, Mar 13 for ann", "lee Wed, Mar 17 for ann"]
+    expect wednesday.mail == [
+      "cy: You're asked to take Sat, Mar 13 for ann, for 2 points.",
+      "lee: {on_call(4)} {for_ann(9)} {for_ann(17)}",
+    ]
     expect banner(bo) == [13] and banner(cy) == [9, 13] and banner(lee) == [9, 17]
   })
 }
@@ -61,11 +80,35 @@ test "someone who owes enough is asked for two days, and answers as for any ask"
     post_days(ann, 5, last: 9)
     tuesday = morning(lee, 2)
     expect tuesday.asked == ["cy Fri, Mar 5 for ann", "cy Tue, Mar 9 for ann"]
+    expect tuesday.mail == ["cy: {on_call(3)} {for_ann(5)} {for_ann(9)}"]
 
+    since = checkpoint()
     take_from(cy, ann, 5)
     cy.client.send(Server.asks.decline(march(9), ann.id))
+    expect news_for("ann", since)
+      == ["cy can't take Tue, Mar 9 from ann.", "cy took Fri, Mar 5 from ann, for 1 point."]
     expect morning(lee, 3).asked == ["lee Tue, Mar 9 for ann"]
     expect owing(lee) == "ann -1, cy -1, bo 2"
+    expect morning(lee, 4).mail
+      == ["bo: {for_ann(9)}", "cy: You're on call on Fri, Mar 5 (tomorrow) for ann."]
+  })
+}
+
+test "after a post at short notice, the round reminds everyone of today, and asks for the rest" {
+  play(() => {
+    LeesCrew { bo, lee, .. } = lees_crew()
+    post_days(bo, 2, last: 6)
+    tuesday = morning(lee, 2)
+    expect tuesday.asked == ["lee Sat, Mar 6 for bo"]
+    asked = "You're asked to take Tue, Mar 2 (today) for bo, for 1 point."
+    open = "Tue, Mar 2 (today) is open, and bo needs cover."
+    expect tuesday.mail == [
+      "admin: {open}",
+      "ann: {asked}",
+      "bo: Nobody has taken Tue, Mar 2 (today), so it's still yours.",
+      "cy: {asked} {on_call(3)}",
+      "lee: {asked} {open} You're asked to take Sat, Mar 6 for bo, for 2 points.",
+    ]
   })
 }
 
@@ -76,10 +119,21 @@ test "everyone is asked for tomorrow, just once, and an untaken day stays where 
     expect story(lee).size == 1
     tuesday = morning(lee, 2)
     expect tuesday.asked == ["ann", "bo", "lee"].map(name => "{name} Wed, Mar 3 for cy")
+    asked = "You're asked to take Wed, Mar 3 (tomorrow) for cy, for 1 point."
+    open = "Wed, Mar 3 (tomorrow) is open, and cy needs cover."
+    expect tuesday.mail == [
+      "admin: {open}",
+      "ann: {asked}",
+      "bo: {asked}",
+      "cy: Nobody has taken Wed, Mar 3 (tomorrow), so it's still yours. {on_call(3)}",
+      "lee: {asked} {open}",
+    ]
 
     wednesday = morning(lee, 3)
-    expect wednesday.asked.is_empty()
+    expect wednesday.asked.is_empty() and wednesday.mail.size == 5
+    expect wednesday.mail.all(mail => mail.contains("Wed, Mar 3 (today)"))
     expect admin.send(Server.calendar.summary()).today.on_call?.name == "cy" and owing(lee) == ""
+    expect morning(lee, 4).mail == ["ann: {on_call(5)}"]
   })
 }
 
@@ -89,10 +143,13 @@ test "nobody is asked for a day until someone is free" {
     for person in [ann, bo, cy, lee] { post_days(person, 9) }
     tuesday = morning(lee, 2)
     expect tuesday.asked.is_empty()
+    stuck = "Nobody is free to take Tue, Mar 9 for ann."
+    expect tuesday.mail == ["admin: {stuck}", "cy: {on_call(3)}", "lee: {stuck}"]
 
     bo.client.send(Server.time_off.cancel(bo.id, march(9), march(9)))
     wednesday = morning(lee, 3)
     expect wednesday.asked == ["bo Tue, Mar 9 for ann"]
+    expect wednesday.mail == ["bo: {for_ann(9)}", "lee: {on_call(4)}"]
   })
 }
 
@@ -104,6 +161,7 @@ test "a leaver's days are asked for, and each banner says who asked" with test_t
     tuesday = morning(lee, 2)
     expect tuesday.asked
       == ["cy Fri, Mar 5 for ann", "bo Tue, Mar 9 for ann", "lee Sat, Mar 13 for ann"]
+    expect tuesday.mail.map(mail => Text(mail.cut(':').0)) == ["bo", "cy", "lee"]
 
     lee.client.send(Server.asks.ask(march(5), ann.id, bo.id))
     tab = bo.client.open_tab("/")

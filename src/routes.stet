@@ -8,6 +8,7 @@ import ./balances
 import ./calendar
 import ./covers
 import ./history
+import ./morning_mail
 import ./notices
 import ./open_days
 import ./orders
@@ -43,6 +44,7 @@ pub fn add(edit router: backend.Router) {
   router.background(() => account_mail.send_codes(database))
   router.background(() => account_mail.send_links(database))
   router.background(() => notices.send_all())
+  router.background(() => morning_mail.send_all())
   router.background(() => rounds.run_each_morning())
 }
 

@@ -66,3 +66,8 @@ pub fn is_free(db: State, id: Str, day: Date) -> Bool {
 
   db.rotation.order_on(day) is some(order) and order.people.has(id) and not is_away(db, id, day)
 }
+
+pub fn free_on(db: State, day: Date) -> List<Text> {
+  order = db.rotation.order_on(day) else return []
+  order.people.filter(id => is_free(db, id, day))
+}

@@ -1,0 +1,122 @@
+// The one mail that a round sends each person. Its items are chosen in the round's own change, and
+// put to the same test again as it's sent, so a mail that's held up says only what's still true.
+import json { Json }
+import time { Date }
+import server/backend { Tx }
+import server/jobs
+import ../share/days
+import ../share/words
+import ./access
+import ./account { name_of }
+import ./asks
+import ./mail_settings { Mailer }
+import ./notices
+import ./schedule { is_open, on_call }
+import ./state { database, State }
+import ./team
+
+type Topic = asked | still_yours | on_call_tomorrow | open | nobody_free
+
+Topic is Json
+
+data Item { day: Date, topic: Topic }
+
+Item is Json
+
+data MorningMail { to_id: Text, items: List<Item> }
+
+MorningMail is Json { is_saved = true }
+
+data MorningMails {}
+
+MorningMails is jobs.Queue {
+  name = "morning_mails"
+  Value = MorningMail
+}
+
+data Reader { id: Text, is_lead: Bool }
+
+// `just_asked` has the day and the teammate of each ask that this round has made.
+pub fn queue(db: State, edit tx: Tx, today: Date, just_asked: [(Date, Text)]) {
+  accounts = tx.members.list().items
+  for member in accounts {
+    reader = Reader { id: member.id, is_lead: access.is_lead(member.role) }
+    items = items_for(db, reader, today, just_asked)
+    if not items.is_empty() {
+      MorningMails {}.add(edit tx, member.id, MorningMail { to_id: member.id, items })
+    }
+  }
+}
+
+fn items_for(db: State, reader: Reader, today: Date, just_asked: [(Date, Text)]) -> List<Item> {
+  possible = days.of_round(today).flat_map(day => Topic.all.map(topic => Item { day, topic }))
+  worth_telling = possible.filter(item => {
+    days.is_today_or_tomorrow(item.day, today)
+      or item.topic is :nobody_free
+      or (item.topic is :asked and just_asked.has((item.day, reader.id)))
+  })
+
+  true_items(db, reader, today, worth_telling)
+}
+
+fn true_items(db: State, reader: Reader, today: Date, items: [Item]) -> List<Item> {
+  if not team.is_on_team(db, reader.id) { return [] }
+  items.filter(item => item.day >= today and is_true(db, reader, today, item))
+}
+
+fn is_true(db: State, reader: Reader, today: Date, item: Item) -> Bool {
+  day = item.day
+  match item.topic {
+    :asked => asks.awaits_answer(db, reader.id, day)
+    :still_yours => on_call(db, day) == reader.id and is_open(db, day)
+    :on_call_tomorrow => on_call(db, day) == reader.id and time.days_between(today, day) == 1
+    :open => reader.is_lead and is_open(db, day)
+    :nobody_free => reader.is_lead and is_open(db, day) and schedule.free_on(db, day).is_empty()
+  }
+}
+
+// Sends these mails until the server stops. account_mail logs what's wrong with the settings.
+pub fn send_all() {
+  (mailer, site_url) = (mail_settings.mailer(), mail_settings.site_url()) catch _ { return }
+  MorningMails {}.run_calls(database, :one_peer, job => send(mailer, site_url, job.value))
+}
+
+fn send(mailer: Mailer, site_url: Href, queued: MorningMail) {
+  db = database.state()
+  member = database.members().get(queued.to_id) else return  // Their invitation was deleted.
+  reader = Reader { id: member.id, is_lead: access.is_lead(member.role) }
+  today = db.today(Clock.now())
+  items = true_items(db, reader, today, queued.items)
+  sentences = items.map(item => sentence(db, today, item))
+  headline = sentences.first() else return
+  text = "{sentences.join(".\n")}.\n\n{next_step(items)}: {site_url}\n"
+  notices.deliver(mailer, member.name, headline, text)
+}
+
+fn sentence(db: State, today: Date, item: Item) -> Text {
+  day = describe_day(item.day, today)
+  holder = name_of(db, on_call(db, item.day) else panic("a true item's day is someone's"))
+  match item.topic {
+    :asked => "You're asked to take {day} for {holder}, for {words.points(days.points(item.day))}"
+    :still_yours => "Nobody has taken {day}, so it's still yours"
+    :on_call_tomorrow if db.covers.get(item.day) is some(cover) => {
+      "You're on call on {day} for {name_of(db, cover.owner_id)}"
+    }
+    :on_call_tomorrow => "You're on call on {day}"
+    :open => "{day} is open, and {holder} needs cover"
+    :nobody_free => "Nobody is free to take {day} for {holder}"
+  }
+}
+
+fn describe_day(day: Date, today: Date) -> Text {
+  if not days.is_today_or_tomorrow(day, today) { return words.day(day) }
+  "{words.day(day)} ({words.how_soon(day, today)})"
+}
+
+fn next_step(items: [Item]) -> Text {
+  if items.any(item => item.topic is :asked) {
+    "Take a day, or say that you can't"
+  } else {
+    "See the schedule"
+  }
+}

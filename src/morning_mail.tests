@@ -1,0 +1,106 @@
+import server/scenarios { Checkpoint, checkpoint, kill, last_as_reply, set_peer, start, wait }
+import ../share/days { march }
+import ./covers { take_from }
+import ./main { play }
+import ./people
+import ./rounds { morning, wait_until }
+import ./team { LeesCrew, disable, lees_crew }
+import ./time_off { post_days }
+
+with scenarios
+
+// Each mail to Lee's crew, as "bo: One line. Another.", without the link that ends it.
+pub fn all_mail(since: Checkpoint) -> List<Text> {
+  ["admin", "ann", "bo", "cy", "lee"].flat_map(name => {
+    since.outgoing_calls("MAIL {name}@example.com").map(sent => {
+      "{name}: {last_as_reply([sent]).body.cut_text("\n\n").0.replace("\n", " ")}"
+    })
+  })
+}
+
+fn release_mail() -> List<Text> {
+  since = checkpoint()
+  set_peer("smtp", :ok)
+  wait(30m)
+  all_mail(since)
+}
+
+test "a morning mail ends with a link to the schedule" {
+  play(() => {
+    LeesCrew { ann, .. } = lees_crew()
+    post_days(ann, 13)
+    since = checkpoint()
+    _ = morning(ann, 2)
+    expect last_as_reply(since.outgoing_calls("MAIL cy@example.com")).body.lines() == [
+      "You're on call on Wed, Mar 3 (tomorrow).",
+      "You're asked to take Sat, Mar 13 for ann, for 2 points.",
+      "",
+      "Take a day, or say that you can't: https://app.example",
+    ]
+  })
+}
+
+test "a held-up mail leaves out what's been settled, and isn't sent if that's everything" {
+  is_restarted = each(false, true)
+  play(() => {
+    LeesCrew { ann, bo, cy, lee, .. } = lees_crew()
+    post_days(cy, 3)
+    post_days(ann, 5)
+    for person in [ann, bo, cy, lee] { post_days(person, 9) }
+    wait(1m)
+    set_peer("smtp", :down)
+    expect morning(lee, 2).asked.last() == "cy Fri, Mar 5 for ann"
+
+    take_from(bo, cy, 3)
+    bo.client.send(Server.time_off.cancel(bo.id, march(9), march(9)))
+    if is_restarted {
+      kill()
+      start([])
+    }
+
+    expect release_mail().sorted() == [
+      "cy: You're asked to take Fri, Mar 5 for ann, for 1 point.",
+      "cy: bo took Wed, Mar 3 from cy, for 1 point.",
+    ]
+  })
+}
+
+test "a mail that's held up past midnight goes by the new date" {
+  play(() => {
+    LeesCrew { bo, cy, lee, .. } = lees_crew()
+    post_days(bo, 2, last: 3)
+    post_days(cy, 3)
+    wait(1m)
+    set_peer("smtp", :down)
+    _ = morning(lee, 2)
+    wait_until("03-03T00:01")
+    asked = "You're asked to take Wed, Mar 3 (today) for cy, for 1 point."
+    open = "Wed, Mar 3 (today) is open, and cy needs cover."
+    expect release_mail() == [
+      "admin: {open}",
+      "ann: {asked}",
+      "cy: Nobody has taken Wed, Mar 3 (today), so it's still yours.",
+      "lee: {asked} {open}",
+    ]
+  })
+}
+
+test "a held-up mail goes by whether its reader is still a lead, and still on the team" {
+  has_left = each(false, true)
+  play(() => {
+    LeesCrew { admin, cy, lee, .. } = lees_crew()
+    post_days(cy, 3)
+    wait(1m)
+    set_peer("smtp", :down)
+    _ = morning(cy, 2)
+    admin.send(Server.people.set_role(lee.id, :engineer))
+    admin.send(Server.people.set_disabled(lee.id, has_left))
+    to_lee = release_mail().filter(mail => mail.starts_with("lee:")).join("")
+    expect to_lee
+      == if has_left {
+        ""
+      } else {
+        "lee: You're asked to take Wed, Mar 3 (tomorrow) for cy, for 1 point."
+      }
+  })
+}
