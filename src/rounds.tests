@@ -1,7 +1,9 @@
+import tasks
 import test_tabs { css }
-import server/scenarios { Checkpoint, checkpoint, wait }
+import server/scenarios { checkpoint, kill, move_clock, set_disk_fault, start, stored_rows, wait }
 import ../share/days { march }
 import ../share/words
+import ./account { signed_in }
 import ./asks { ask_for }
 import ./balances { owing }
 import ./calendar
@@ -185,5 +187,135 @@ test "an ask counts against someone while it's in their banner, however far off 
     ask_for(ann, cy, 365)
     if has_it_off { post_days(cy, 365) }
     expect morning(ann, 2).asked == ["{if has_it_off { "cy" } else { "bo" }} Tue, Mar 9 for ann"]
+  })
+}
+
+// ## Once a date
+
+const nothing = Morning { asked: [], mail: [] }
+
+test "a restart repeats no round, and an outage is followed by just one" {
+  play(() => {
+    LeesCrew { ann, lee, .. } = lees_crew()
+    expect ann.client.send(Server.calendar.summary()).my_next?.date == march(5)
+    post_days(ann, 9)
+    expect morning(lee, 2).asked == ["cy Tue, Mar 9 for ann"]
+    wait_until("03-02T08:30")
+    expect watch(lee, () => start([])) == nothing
+
+    wait_until("03-02T23:00")
+    thursday = watch(lee, () => {
+      kill()
+      wait_until("03-04T11:00")
+      start([])
+    })
+
+    expect thursday.asked == ["bo Tue, Mar 9 for ann"]
+    expect thursday.mail == ["ann: {on_call(5)}", "bo: {for_ann(9)}"]
+    expect watch(lee, () => wait_until("03-05T07:58")) == nothing
+    expect watch(lee, () => wait(1m)).asked == ["lee Tue, Mar 9 for ann"]
+  })
+}
+
+test "the round follows the team's zone and its clocks, and no date gets a second" {
+  play(() => {
+    LeesCrew { ann, lee, .. } = lees_crew()
+    post_days(ann, 9)
+    wait_until("03-02T06:00")
+    expect watch(lee, () => lee.client.send(Server.team.set_zone("Asia/Tokyo"))).asked
+      == ["lee set the time zone to Asia/Tokyo", "cy Tue, Mar 9 for ann"]
+
+    wait_until("03-02T07:00")
+    lee.client.send(Server.team.set_zone("America/New_York"))
+    _ = after_quiet()
+    expect watch(lee, () => wait_until("03-03T12:58")) == nothing
+    expect watch(lee, () => wait(1m)).asked == ["bo Tue, Mar 9 for ann"]
+
+    wait_until("03-13T14:00")
+    expect watch(lee, () => wait_until("03-14T11:58")) == nothing
+    expect watch(lee, () => wait(1m)).mail == ["cy: {on_call(15)}"]
+  })
+}
+
+test "a zone that brings back yesterday, as it may before there's an order, gives each date one" {
+  play(() => {
+    admin = signed_in("admin")
+    wait(1m)
+    expect stored_rows("rounds").size == 1
+    admin.send(Server.team.set_zone("Pacific/Honolulu"))  // It's 23:00 on February 28 there.
+    wait(1m)
+    both = stored_rows("rounds")
+    expect both.size == 2
+    wait_until("03-02T17:59")
+    expect stored_rows("rounds") == both
+  })
+}
+
+test "a clock that was a day fast doesn't give that date a second round, or hold up the others" {
+  play(() => {
+    LeesCrew { ann, lee, .. } = lees_crew()
+    post_days(ann, 9)
+    wait_until("03-02T07:00")
+    expect watch(lee, () => move_clock(26h)).asked == ["cy Tue, Mar 9 for ann"]
+    move_clock(-26h)
+    expect watch(lee, () => wait(2h)).asked == ["bo Tue, Mar 9 for ann"]
+    expect watch(lee, () => wait(24h)) == nothing
+  })
+}
+
+test "a round that can't be saved is made once the disk has room" {
+  play(() => {
+    LeesCrew { ann, lee, .. } = lees_crew()
+    post_days(ann, 9)
+    wait_until("03-02T07:59")
+    late = watch(lee, () => {
+      set_disk_fault(:full)
+      wait(10m)
+      set_disk_fault(:ok)
+      wait(1m)
+    })
+
+    expect late.asked == ["cy Tue, Mar 9 for ann"]
+      and late.mail == ["cy: {on_call(3)} {for_ann(9)}"]
+  })
+}
+
+test "whatever goes wrong during a round, it's made once and its mail is sent" {
+  set_time_limit(5m)
+  play(() => {
+    LeesCrew { ann, lee, .. } = lees_crew()
+    post_days(ann, 9)
+    wait_until("03-02T07:59")
+    wait(58s)
+    since = checkpoint()
+    simulate(() => wait(10s))
+    wait(15m)
+    expect story(lee)[1..] == ["On-Call Favors asked cy to take Tue, Mar 9 for ann"]
+
+    // The relay gets a mail again if the server doesn't hear that it was accepted.
+    expect Set.of(all_mail(since)) == Set.of([Text("cy: {on_call(3)} {for_ann(9)}")])
+  })
+}
+
+test "a day that's taken just as the round is due leaves no ask behind" {
+  play(() => {
+    LeesCrew { ann, bo, cy, lee, .. } = lees_crew()
+    post_days(cy, 3)
+    wait_until("03-02T06:00")
+    delay = each(0s, 2s, 5s)
+    simulate(only: [], () => {
+      statuses = tasks.map_index(2, i => {
+        if i == 0 {
+          return lee.client.post_call(Server.team.set_zone("Asia/Tokyo")).status()
+        }
+
+        wait(delay)
+        bo.client.post_call(Server.covers.take_day(march(3), cy.id)).status()
+      })
+
+      wait(1m)
+      expect statuses == [200, 200] and owing(ann) == "cy -1, bo 1"
+      expect stored_rows("asks").is_empty() and stored_rows("rounds").size == 2
+    })
   })
 }
