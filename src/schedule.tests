@@ -9,20 +9,23 @@ import ./calendar
 import ./covers { take_from }
 import ./main { play }
 import ./open_days
+import ./rounds { banner }
 import ./team { Crew, Engineer, crew, set_order }
 import ./time_off { post_days }
 import ./people
 
-const last_day = 9
+const last_day = 9    // that anyone posts or takes
+const wall_size = 23  // The last round, on the 7th, looks at the 21st and the day after it.
 const names: [Str; 4] = ["ann", "bo", "cy", "di"]
 
 // People are numbered from 0 to 3, and each list of days is indexed by the day of March.
 data Wall {
   today: Int = 1,
-  turns: List<Int> = [0, 0, 1, 2, 3, 0, 1, 2, 3, 0],
-  holders: List<Int> = [0, 0, 1, 2, 3, 0, 1, 2, 3, 0],
-  in_order: List<List<Int>> = List.filled(last_day + 1, [0, 1, 2, 3]),
+  turns: List<Int> = List.filled_by(wall_size, day => (day + 3) % 4),
+  holders: List<Int> = List.filled_by(wall_size, day => (day + 3) % 4),
+  in_order: List<List<Int>> = List.filled(wall_size, [0, 1, 2, 3]),
   off: Set<(Int, Int)> = Set(),
+  asked: Set<(Int, Int)> = Set(),
   has_left: List<Bool> = [false, false, false, false],
   tally: List<Int> = [0, 0, 0, 0],
 }
@@ -35,17 +38,20 @@ fn Wall.is_free(self, who: Int, day: Int) -> Bool {
   @in_order[day].has(who) and not @is_away(who, day)
 }
 
+fn points(day: Int) -> Int {
+  if day % 7 is 6 | 0 { 2 } else { 1 }
+}
+
 fn Wall.hand_to(edit self, who: Int, day: Int) {
-  points = if day is 6 | 7 { 2 } else { 1 }
-  @tally[@holders[day]] -= points
-  @tally[who] += points
+  @tally[@holders[day]] -= points(day)
+  @tally[who] += points(day)
   @holders[day] = who
 }
 
 // Returns the days whose covers it cancels.
 fn Wall.reorder(edit self, starts: Int, order: List<Int>) -> List<Int> {
   var canceled = List<Int>()
-  for day in starts..=last_day {
+  for day in starts..wall_size {
     next = order[(day - starts) % order.size]
     @in_order[day] = order
     if next == @turns[day] { continue }
@@ -57,7 +63,40 @@ fn Wall.reorder(edit self, starts: Int, order: List<Int>) -> List<Int> {
   canceled
 }
 
-test "the schedule, the balances and the suggestions agree with a wall calendar" with scenarios {
+fn Wall.banner(self, who: Int) -> List<Int> {
+  var days = List<Int>()
+  for day in @today..wall_size {
+    if @asked.has((who, day)) and @is_free(who, day) { days.push(day) }
+  }
+
+  days
+}
+
+// People's numbers go by their names.
+fn Wall.free_in_order(self, day: Int) -> List<Int> {
+  neighbors = [day - 1, day + 1].filter(near => near > 0).map(near => @holders[near])
+  [0, 1, 2, 3]
+    .filter(who => @is_free(who, day))
+    .sorted_by(who => (@tally[who], neighbors.has(who), who))
+}
+
+fn Wall.ask_everyone(edit self, day: Int) {
+  for who in 0..4 {
+    if @is_free(who, day) { @asked.add((who, day)) }
+  }
+}
+
+fn Wall.make_round(edit self) {
+  for day in @today..=@today + 14 {
+    if not @is_open(day) { continue }
+    if day <= @today + 1 { @ask_everyone(day) }
+    unasked = @free_in_order(day).filter(who => not @asked.has((who, day)))
+    by_sum = unasked.sorted_by(who => @tally[who] + @banner(who).sum(points))
+    if by_sum.first() is some(who) { @asked.add((who, day)) }
+  }
+}
+
+test "the schedule, balances, suggestions and asks agree with a wall calendar" with scenarios {
   set_time_limit(5m)
   seed = each(1..=10)
   has_leavers = seed > 6
@@ -67,9 +106,11 @@ test "the schedule, the balances and the suggestions agree with a wall calendar"
     var wall = Wall {}, rng = random.new(seed)
     for step in 1..=150 {
       (who, day) = (rng.below(4), wall.today + rng.below(last_day + 1 - wall.today))
+      holders = copy wall.holders
       if step % 25 == 0 {
         scenarios.wait(24h)
         wall.today += 1
+        wall.make_round()
       } else if step % 20 == 0 and day > wall.today {
         var order: List<Int> = [0, 1, 2, 3]
         rng.shuffle(edit order)
@@ -90,9 +131,17 @@ test "the schedule, the balances and the suggestions agree with a wall calendar"
         if not is_refused { wall.hand_to(who, day) }
       }
 
+      end_asks(edit wall, holders)
       compare(wall, people)
     }
   })
+}
+
+fn end_asks(edit wall: Wall, earlier_holders: [Int]) {
+  for day in 1..wall_size {
+    if wall.is_open(day) and wall.holders[day] == earlier_holders[day] { continue }
+    for who in 0..4 { _ = wall.asked.swap_remove((who, day)) }
+  }
 }
 
 fn switch_day_off(edit wall: Wall, person: Engineer, who: Int, day: Int) {
@@ -102,13 +151,14 @@ fn switch_day_off(edit wall: Wall, person: Engineer, who: Int, day: Int) {
   } else {
     post_days(person, day)
     wall.off.add((who, day))
+    if wall.holders[day] == who and day <= wall.today + 1 { wall.ask_everyone(day) }
   }
 }
 
 fn compare(wall: Wall, people: [Engineer]) {
   viewer = wall.has_left.find(false) else never
   (client, ids) = (people[viewer].client, people.map(person => person.id))
-  shown = client.send(Server.calendar.weeks(0))[..last_day].map(day => day.on_call?.id else "")
+  shown = client.send(Server.calendar.weeks(0))[..wall_size - 1].map(day => day.on_call?.id else "")
   expect shown.join(" ") == wall.holders[1..].map(who => ids[who]).join(" ")
 
   standings = client.send(Server.balances.standings())
@@ -119,6 +169,7 @@ fn compare(wall: Wall, people: [Engineer]) {
   for who, id in ids {
     is_listed = wall.tally[who] != 0 or not wall.has_left[who]
     expect standings.count(row => row.person.id == id) == if is_listed { 1 } else { 0 }
+    if not wall.has_left[who] { expect banner(people[who]) == wall.banner(who) }
   }
 
   open = client.send(Server.open_days.list(last_day)).soonest
@@ -129,10 +180,6 @@ fn compare(wall: Wall, people: [Engineer]) {
     expect free.sorted() == [0, 1, 2, 3].filter(who => wall.is_free(who, day))
     debts = free.map(who => wall.tally[who])
     expect debts == debts.sorted()
-
-    // The wall doesn't say who has the day after its last. People's numbers go by their names.
-    if day == last_day { continue }
-    neighbors = [day - 1, day + 1].filter(near => near > 0).map(near => wall.holders[near])
-    expect free == free.sorted_by(who => (wall.tally[who], neighbors.has(who), who))
+    expect free == wall.free_in_order(day)
   }
 }
