@@ -1,0 +1,62 @@
+#!/usr/bin/env python3
+"""Posts the longest time off, at short notice, in a team of 200 on the built server."""
+import datetime, http.client, json, os, subprocess, time, uuid
+
+PORT = int(os.environ["PORT"])
+ADMIN = {"email": "admin@example.com", "password": "a-long-password"}
+cookie = ""
+
+
+def call(path, **arguments):
+    global cookie
+    connection = http.client.HTTPConnection("127.0.0.1", PORT, timeout=30)
+    headers = {"Content-Type": "application/json", "Cookie": cookie}
+    headers["Idempotency-Key"] = str(uuid.uuid4())
+    connection.request("POST", f"/_calls/{path}", json.dumps(arguments), headers)
+    reply = connection.getresponse()
+    body = reply.read()
+    assert reply.status == 200, (path, reply.status, body)
+    cookie = "; ".join(it.split(";")[0] for it in reply.headers.get_all("Set-Cookie", [])) or cookie
+    return json.loads(body or "null")
+
+
+def sign_in():
+    for _ in range(300):
+        try:
+            return call("account/sign_in", **ADMIN)
+        except ConnectionError:
+            time.sleep(0.1)
+    raise SystemExit("the server didn't start")
+
+
+def set_up_team():
+    for i in range(199):
+        call("people/invite", name=f"Engineer {i}", email=f"e{i}@example.com", role="engineer")
+    ids = [member["id"] for member in call("team/members")]
+
+    # Tomorrow is still short notice if midnight comes during the run.
+    tomorrow = datetime.date.fromisoformat(call("team/viewer")["today"]) + datetime.timedelta(1)
+    order = {"starts": str(tomorrow), "people": ids[::-1]}
+    call("orders/set", order=order, order_count=0, canceling=[])
+    return order["people"], tomorrow
+
+
+def post_longest_trip(person_id, first):
+    last = first + datetime.timedelta(91)
+    call("time_off/post", person_id=person_id, first=str(first), last=str(last), note="W" * 140)
+
+
+if __name__ == "__main__":
+    settings = {"SMTP": "log", "PORT": str(PORT)}
+    settings |= {"ADMIN_EMAIL": ADMIN["email"], "ADMIN_PASSWORD": ADMIN["password"]}
+    server = subprocess.Popen([os.environ["PROGRAM"]], env=settings)
+    try:
+        sign_in()
+        people, tomorrow = set_up_team()
+        post_longest_trip(people[0], tomorrow)
+        [day] = call("open_days/list", limit=366)["soonest"]
+        assert [row["was_asked"] for row in day["free"]] == [True] * 199
+        assert [request["day"] for request in call("asks/waiting")] == [str(tomorrow)]
+    finally:
+        server.terminate()
+        server.wait()
