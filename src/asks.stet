@@ -31,11 +31,11 @@ export mutation ask(edit db: State, edit tx: Tx, day: Date, asker_id: Text, team
 }
 
 // Each key is an open day, and a teammate to ask who is free then and has no ask waiting for it.
-pub fn add_all(edit db: State, edit tx: Tx, keys: [(Date, Text)]) {
+pub fn add_all(edit db: State, edit tx: Tx, keys: [(Date, Text)], is_round: Bool = false) {
   for (day, teammate_id) in keys {
     asker_id = schedule.on_call(db, day) else panic("someone is on call on an open day")
     db.asks.put((day, teammate_id), Ask { asker_id, sender_id: tx.user_id })
-    history.record(edit db, edit tx, :asked(day, asker_id, teammate_id))
+    history.record(edit db, edit tx, :asked(day, asker_id, teammate_id), is_round)
   }
 }
 

@@ -5,13 +5,15 @@ import ../share/days
 import ../share/words
 import ./account { name_of }
 import ./notices
-import ./state { Entry, Event, Span, State }
+import ./state { app_id, Entry, Event, Span, State }
 import ./team { Teammate }
 
-// Saves what the user or the app has just done, and tells the people that it affects.
-pub fn record(edit db: State, edit tx: Tx, take event: Event) {
+// Saves what the user has just done, and tells the people that it affects. In a round it's the app
+// that has done it, and the morning mail tells them.
+pub fn record(edit db: State, edit tx: Tx, take event: Event, is_round: Bool = false) {
+  if is_round != (tx.user_id == app_id) { panic("a round is the app's, and nothing else is") }
   id = tx.new_id()
-  notices.queue(db, edit tx, id, event)
+  if not is_round { notices.queue(db, edit tx, id, event) }
   db.history.insert(id, Entry { at: tx.now, actor_id: tx.user_id, event })
 }
 

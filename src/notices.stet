@@ -14,7 +14,7 @@ import ./history
 import ./mail_settings { Mailer }
 import ./names
 import ./schedule
-import ./state { app_id, database, Event, State }
+import ./state { database, Event, State }
 import ./team
 
 data Notice { entry_id: Text, to_id: Text }
@@ -29,7 +29,6 @@ Notices is jobs.Queue {
 }
 
 pub fn queue(db: State, edit tx: Tx, entry_id: Str, event: Event) {
-  if tx.user_id == app_id { return }  // A round's asks go in the morning mail.
   for to_id in affected_by(db, tx.members, event) {
     if to_id != tx.user_id and team.is_on_team(db, to_id) {
       Notices {}.add(edit tx, to_id, Notice { entry_id, to_id })

@@ -28,7 +28,7 @@ fn run(edit db: State, edit tx: Tx) {
   if not db.is_round_due(tx.now) { return }  // The zone has just changed.
   today = db.today(tx.now)
   planned = plan(db, today)
-  asks.add_all(edit db, edit tx, planned)
+  asks.add_all(edit db, edit tx, planned, is_round: true)
   morning_mail.queue(db, edit tx, today, planned)
   db.rounds.insert(today, Round { at: tx.now })
 }
