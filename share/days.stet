@@ -23,7 +23,15 @@ pub fn last_plannable(today: Date) -> Date {
 }
 
 // The days that a morning round goes through.
-pub fn of_round(today: Date) -> List<Date> { today.through(plus(today, round_days_ahead)) }
+pub fn of_round(today: Date) -> List<Date> {
+  claim every day: Date {
+    result.has(day) == (0 <= time.days_between(today, day) <= 14)
+  }
+
+  claim result.size == 15 and every i, day in result { time.days_between(today, day) == i }
+
+  today.through(plus(today, round_days_ahead))
+}
 
 pub fn is_today_or_tomorrow(day: Date, today: Date) -> Bool {
   time.days_between(today, day) is 0 | 1

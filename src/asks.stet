@@ -8,7 +8,7 @@ import ./covers
 import ./history
 import ./roles { Role }
 import ./schedule
-import ./state { Ask, DayOff, State }
+import ./state { app_id, Ask, DayOff, State }
 import ./team { Teammate }
 
 export mutation ask(edit db: State, edit tx: Tx, day: Date, asker_id: Text, teammate_id: Text) {
@@ -30,9 +30,44 @@ export mutation ask(edit db: State, edit tx: Tx, day: Date, asker_id: Text, team
   add_all(edit db, edit tx, [(day, teammate_id)])
 }
 
-// Each key is an open day, and a teammate to ask who is free then and has no ask waiting for it.
+// The day is open, and the teammate is free then and has no ask waiting for it.
+pub spec fn is_askable(db: State, key: (Date, Text)) -> Bool {
+  (day, id) = key
+  schedule.is_open(db, day)
+    and schedule.is_free(db, id, day)
+    and db.asks.row(key)?.asker_id != schedule.on_call(db, day)
+}
+
+// Each key is a day and a teammate to ask for it.
 pub fn add_all(edit db: State, edit tx: Tx, keys: [(Date, Text)], is_round: Bool = false) {
-  for (day, teammate_id) in keys {
+  proved require every key in keys { is_askable(db, key) }
+  claim every key: (Date, Text) {
+    if has_lapsed(db, key) { has_lapsed(old db, key) }
+  }
+
+  for done, (day, teammate_id) in keys {
+    invariant every key: (Date, Text) {
+      if keys[..done].has(key) {
+        db.asks.row(key) is some(saved)
+          and schedule.on_call(db, key.0) == saved.asker_id
+          and saved.sender_id == tx.user_id
+      } else {
+        identical(db.asks.row(key), (old db).asks.row(key))
+      }
+    }
+
+    invariant done == 0 or is_round == (tx.user_id == app_id)
+    invariant db.history.size() == (old db).history.size() + done
+    invariant every id: Text {
+      identical(db.history.row(id), (old db).history.row(id))
+        or ((old db).history.row(id) is none
+          and db.history.row(id) is some(entry)
+          and (entry.at, entry.actor_id) == (tx.now, tx.user_id)
+          and entry.event is :asked(asked_day, holder_id, asked_id)
+          and keys[..done].has((asked_day, asked_id))
+          and schedule.on_call(db, asked_day) == holder_id)
+    }
+
     asker_id = schedule.on_call(db, day) else panic("someone is on call on an open day")
     db.asks.put((day, teammate_id), Ask { asker_id, sender_id: tx.user_id })
     history.record(edit db, edit tx, :asked(day, asker_id, teammate_id), is_round)
@@ -41,6 +76,9 @@ pub fn add_all(edit db: State, edit tx: Tx, keys: [(Date, Text)], is_round: Bool
 
 // The asks that could still be made for a day.
 pub fn still_possible(db: State, day: Date) -> List<(Date, Text)> {
+  claim every key: (Date, Text) { result.has(key) == (key.0 == day and is_askable(db, key)) }
+
+  if not schedule.is_open(db, day) { return [] }
   schedule.free_on(db, day).filter(id => not was_asked(db, id, day)).map(id => (day, id))
 }
 
@@ -75,6 +113,11 @@ pub fn has_lapsed(db: State, key: (Date, Text)) -> Bool {
 // Call this after any edit that may close a day or hand it on. An ask that was left would count
 // again if the day were posted again, and block a fresh one.
 pub fn end_lapsed(edit db: State) {
+  claim every key: (Date, Text) { not has_lapsed(db, key) }
+  claim every key: (Date, Text) {
+    db.asks.row(key) is none or identical(db.asks.row(key), (old db).asks.row(key))
+  }
+
   keys = lapsed(db)
   for done, key in keys {
     invariant every other: (Date, Text) {

@@ -111,14 +111,25 @@ export query summary(user: User, db: State, now: Now) -> Summary {
   }
 
   today = db.today(now)
-  my_later_days = schedule.days_ahead(db, user.id, today).filter(date => date > today)
   latest = db.rotation.orders.last()?.people else []
   Summary {
     today: day_on(db, today),
     tomorrow: day_on(db, days.plus(today, 1)),
-    my_next: my_later_days.first().map(date => day_on(db, date)),
+    my_next: next_day(db, user.id, today).map(date => day_on(db, date)),
     my_balance: ledger.balances([], ledger.saved_covers(db)).get(user.id) else 0,
     has_order: not db.rotation.orders.is_empty(),
     leavers: latest.filter(id => not team.is_on_team(db, id)).map(id => account.name_of(db, id)),
   }
+}
+
+fn next_day(db: State, id: Str, today: Date) -> Date? {
+  claim if result is some(next) { next > today and schedule.on_call(db, next) == id }
+  claim every day: Date {
+    if day > today and days.is_in_coming_year(day, today) and schedule.on_call(db, day) == id {
+      result is some(next) and next <= day
+    }
+  }
+
+  today.through(days.last_plannable(today))
+    .first_where(day => day > today and schedule.on_call(db, day) == id)
 }

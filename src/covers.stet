@@ -58,6 +58,7 @@ fn hand_over(edit db: State, day: Date, asker_id: Text, taker_id: Text) {
   claim if succeeds { db.days_off.row((day, taker_id)) is none }
   claim every other: Date { other == day or on_call(db, other) == on_call(old db, other) }
   claim if succeeds and is_valid(old db) { moves_points(old db, db, day, asker_id, taker_id) }
+  claim if succeeds and is_valid(old db) { is_valid(db) }
 
   check_still_open(db, day, asker_id)
   check_free(db, day, taker_id)

@@ -49,8 +49,17 @@ pub fn queue(db: State, edit tx: Tx, today: Date, just_asked: [(Date, Text)]) {
 }
 
 fn items_for(db: State, reader: Reader, today: Date, just_asked: [(Date, Text)]) -> List<Item> {
-  possible = days.of_round(today).flat_map(day => Topic.all.map(topic => Item { day, topic }))
-  worth_telling = possible.filter(item => {
+  // No open day comes without a warning to its person and to the leads.
+  claim every day: Date {
+    if 0 <= time.days_between(today, day) <= 1
+        and is_open(db, day)
+        and team.is_on_team(db, reader.id) {
+      result.has(Item { day, topic: :open }) == reader.is_lead
+        and result.has(Item { day, topic: :still_yours }) == (on_call(db, day) == reader.id)
+    }
+  }
+
+  worth_telling = every_item(days.of_round(today)).filter(item => {
     days.is_today_or_tomorrow(item.day, today)
       or item.topic is :nobody_free
       or (item.topic is :asked and just_asked.has((item.day, reader.id)))
@@ -59,7 +68,28 @@ fn items_for(db: State, reader: Reader, today: Date, just_asked: [(Date, Text)])
   true_items(db, reader, today, worth_telling)
 }
 
+fn every_item(dates: [Date]) -> List<Item> {
+  claim every day in dates {
+    every topic: Topic { result.has(Item { day, topic }) }
+  }
+
+  dates.flat_map(day => Topic.all.map(topic => Item { day, topic }))
+}
+
 fn true_items(db: State, reader: Reader, today: Date, items: [Item]) -> List<Item> {
+  claim every item: Item {
+    result.has(item)
+      == (items.has(item)
+        and team.is_on_team(db, reader.id)
+        and item.day >= today
+        and is_true(db, reader, today, item))
+  }
+
+  // Nobody is told of a day that's over, or to worry about one that's covered.
+  claim every item in result {
+    item.day >= today and (is_open(db, item.day) or item.topic is :on_call_tomorrow)
+  }
+
   if not team.is_on_team(db, reader.id) { return [] }
   items.filter(item => item.day >= today and is_true(db, reader, today, item))
 }

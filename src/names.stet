@@ -26,9 +26,10 @@ pub fn is_taken(db: State, own_id: Str, name: Str) -> Bool {
 
 // The app and those who have left count too, since the history names them.
 pub fn is_someone_elses(db: State, own_id: Str, name: Str) -> Bool {
-  claim result == (reading(name) == reading(app_name) or any id: Text {
-    id != own_id and db.profiles.row(id) is some(other) and reading(other.name) == reading(name)
-  })
+  claim result
+    == (reading(name) == reading(app_name) or any id: Text {
+      id != own_id and db.profiles.row(id) is some(other) and reading(other.name) == reading(name)
+    })
 
   if is_the_apps(name) { return true }
   db.profiles.all().keys().any(id => {

@@ -68,6 +68,8 @@ pub fn is_free(db: State, id: Str, day: Date) -> Bool {
 }
 
 pub fn free_on(db: State, day: Date) -> List<Text> {
+  claim every id: Text { result.has(id) == is_free(db, id, day) }
+
   order = db.rotation.order_on(day) else return []
   order.people.filter(id => is_free(db, id, day))
 }

@@ -17,6 +17,7 @@ pub fn for_day(db: State, day: Date, balances: Map<Text, Int>) -> List<Suggestio
 
   claim if is_valid(db) { result.all_distinct(row => row.person.id) }
   claim every row in result { row.balance == (balances.get(row.person.id) else 0) }
+  claim every row in result { row.was_asked == asks.was_asked(db, row.person.id, day) }
   claim every i in 1..result.size { result[i - 1].balance <= result[i].balance }
 
   // Nobody is suggested for a day that they have off.
@@ -40,6 +41,7 @@ fn ranked(rows: [Suggestion]) -> List<Suggestion> {
 
 fn suggestion(db: State, day: Date, id: Text, balance: Int) -> Suggestion {
   claim result.person.id == id and result.balance == balance
+  claim result.was_asked == asks.was_asked(db, id, day)
 
   is_back_to_back =
     [-1, 1].any(step => day.plus_days(step) is some(near) and schedule.on_call(db, near) == id)

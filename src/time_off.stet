@@ -29,6 +29,20 @@ export mutation post(
     }
   }
 
+  // It asks everyone who is free for today or tomorrow if it opens that day, and nobody else.
+  claim if succeeds {
+    every key: (Date, Text) {
+      is_short_notice = 0 <= time.days_between((old db).today(old tx.now), key.0) <= 1
+        and schedule.is_open(db, key.0)
+        and not schedule.is_open(old db, key.0)
+      if is_short_notice and schedule.is_free(db, key.1, key.0) {
+        db.asks.row(key)?.asker_id == person_id
+      } else {
+        identical(db.asks.row(key), (old db).asks.row(key))
+      }
+    }
+  }
+
   access.check_may_change_days_off(db, tx, person_id)
   today = db.today(tx.now)
   days = checked_days(first, last, today)
@@ -38,9 +52,41 @@ export mutation post(
   set_days(edit db, person_id, days, DayOff { note })
   history.record(edit db, edit tx, :posted(Span { person_id, first, last }))
 
-  // These can't wait for the morning round.
-  opened_soon = closed_soon.filter(day => schedule.is_open(db, day))
-  asks.add_all(edit db, edit tx, opened_soon.flat_map(day => asks.still_possible(db, day)))
+  // Any of those that this has opened can't wait for the morning round.
+  ask_everyone(edit db, edit tx, closed_soon)
+
+  prove every day: Date {
+    if schedule.is_open(db, day) and not schedule.is_open(old db, day) {
+      days.has(day) and schedule.on_call(db, day) == person_id
+    }
+  }
+
+  prove every day: Date {
+    if schedule.is_open(db, day) {
+      closed_soon.has(day)
+        == (is_today_or_tomorrow(day, today) and not schedule.is_open(old db, day))
+    }
+  }
+}
+
+fn ask_everyone(edit db: State, edit tx: Tx, days: [Date]) {
+  claim every key: (Date, Text) {
+    if days.has(key.0) and schedule.is_open(db, key.0) and schedule.is_free(db, key.1, key.0) {
+      db.asks.row(key)?.asker_id == schedule.on_call(db, key.0)
+    } else {
+      identical(db.asks.row(key), (old db).asks.row(key))
+    }
+  }
+
+  asks.add_all(edit db, edit tx, possible_asks(db, days))
+}
+
+fn possible_asks(db: State, days: [Date]) -> List<(Date, Text)> {
+  claim every key: (Date, Text) {
+    result.has(key) == (days.has(key.0) and asks.is_askable(db, key))
+  }
+
+  days.flat_map(day => asks.still_possible(db, day))
 }
 
 // A cover that's been agreed stays, since someone has planned around it.
