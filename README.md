@@ -2,6 +2,8 @@
 
 An on-call rotation for one team, which remembers who has covered for whom. A lead sets the order of daily turns. An engineer posts a day off, or a whole trip, and a teammate takes each day without naming one in return. A weekday moves one point and a weekend day two. Beside each open day is everyone who is free, starting with whoever owes the most, and its poster can ask any of them by email. When a lead disables someone who has left, the team is mailed, their days are open, and a lead can ask for them.
 
+The app asks around too. Each morning at 8:00 it asks one more teammate for each open day in the next two weeks, and everyone who is free for today and tomorrow. It then sends each person one mail with what they need to know, such as that they're on call tomorrow. A post that opens today or tomorrow asks everyone who is free at once.
+
     ADMIN_EMAIL=you@example.com ADMIN_PASSWORD=a-long-password stet run --watch
 
 Open http://127.0.0.1:8081, sign in, and follow the three steps there: invite the team, choose the time zone and set the order. `stet run` prints mail in place of sending it, so the invitations' links are in your terminal. That and `stet test` need Node 22.15 or later.
@@ -9,7 +11,8 @@ Open http://127.0.0.1:8081, sign in, and follow the three steps there: invite th
 NOTES.md has the rules, and who may do what. Any admin can demote or disable another.
 
 ## Limits
-- **The machine's clock is trusted.** Setting it back past midnight reopens yesterday, which can then be taken.
+- **The machine's clock is trusted.** Setting it back past midnight reopens yesterday, which can then be taken. A date that had its round while the clock was fast doesn't get another.
+- **A mail can arrive twice,** if the server doesn't hear that the relay has taken it.
 - **Look-alike letters count as different.** A name with a Cyrillic "а" can pass for a teammate's that has a Latin one.
 - **Nothing caps one person's actions.** Someone with a script could bury the history or flood a teammate's mail, until they're disabled.
 
@@ -17,10 +20,13 @@ NOTES.md has the rules, and who may do what. Any admin can demote or disable ano
 **Proved for every change,** including any that's added later. None may skip its proof.
 - Once a day has someone on call, it always does. That person changes only when a free teammate takes the open day themselves, or when a lead's new order moves that turn. A new order never cancels a cover that has begun.
 - Nobody changes who was on call, whose turn it was, or who covered, on a day that's over.
-- Only a lead sets the order or the time zone, and only you or a lead change your profile or your days off, or ask in your name. Nobody changes a leaver's days off.
-- Nobody is given a name that a teammate has, by a rename or an invitation, and a new name has no hidden characters. An admin who is added by the server's settings is called "Admin" regardless. Which names count as the same, and which characters as hidden, is only tested.
+- Only a lead sets the order or the time zone, and only you or a lead change your profile or your days off. Only you, a lead or a round ask someone to take your day. Nobody changes a leaver's days off.
+- Nobody is given the app's name or a teammate's, by a rename or an invitation, and a new name has no hidden characters. An admin who is added by the server's settings is called "Admin" regardless. Which names count as the same, and which characters as hidden, is only tested.
 - Once there's an order, a new time zone never brings back a day or skips one.
-- An ask ends when its day closes or changes hands.
+- A new ask is of a free teammate, for an open day that isn't over, and is saved with who really made it. An ask ends when its day closes or changes hands.
+- A round changes no order, zone, profile, day off or cover, and no ask that's waiting. So it moves no day and no point.
+- A round is saved only under today's date, and only if that date has had none. No date's round is ever forgotten. That one does run, at 8:00 or within a minute of falling due, is only tested.
+- Nobody who is signed in can make a round, and all that a round records is in the app's name. Nothing else is recorded in that name, which holds because it's checked on every call.
 - Only a lead adds or removes a profile, or marks someone as having left or come back.
 - Every disabling and enabling has its own entry in the history, and changes neither who is on call on any day nor any balance.
 - A new order names only people who are on the team. Someone who leaves later stays in it.
@@ -39,10 +45,15 @@ NOTES.md has the rules, and who may do what. Any admin can demote or disable ano
 
 **Proved of asking and posting:**
 - An ask is accepted exactly when it comes from the day's person or a lead, the day is open and is today or in the next 365, and the teammate is free and has no such ask waiting. That includes a leaver's days.
-- A post that's accepted leaves each of its days off, with its note.
+- A post that's accepted leaves each of its days off, with its note. If it opens today or tomorrow, everyone who is free that day then has an ask for it, and it makes no other ask.
+
+**Proved of a round:**
+- It picks only free teammates who have no ask waiting, for open days from today until 14 days ahead. That's all of them for today and tomorrow, and exactly one, if there is any, for each later day. Afterward, nobody who could take today or tomorrow is unasked.
+- Nobody else that it could pick has a lower sum. Working out each person's sum, and the order of ties, are only tested.
+- The items chosen for a teammate's morning mail warn of an open today or tomorrow if it's theirs, or if they're a lead. Those that are kept when it's sent have no day that's over, and no ask or warning about a day that has closed. Its other items, its wording, queuing it and sending it are only tested.
 
 **Proved of what the server sends to the page.** Drawing it is only tested.
-- The calendar, a day's dialog and the summary have the right person on call, whom they cover for, and whether the day is open. Every day from the rotation's start has exactly one person. "Your next day" is your earliest in the coming year.
+- The calendar, a day's dialog and the summary have the right person on call, whom they cover for, and whether the day is open. Every day from the rotation's start has exactly one person. "Your next day" is your earliest after today in the coming year.
 - The open days are just those from today until 365 days ahead, soonest first, up to the limit that the page asks for, with the right total.
 - Each lists exactly the teammates who are free, once each, lowest balance first. The order of ties is only tested.
 - Ask is offered just to the day's person and to leads. So is Withdraw, unless that person has left.
@@ -53,10 +64,11 @@ NOTES.md has the rules, and who may do what. Any admin can demote or disable ano
 
 **Where the proofs stop.** They trust Stet's store and its sign-in, and say nothing of a call that panics. They take today's date as given. Working that out in the team's zone is only tested, including on days when the clocks change.
 
-The rest is only tested: every screen, the rest of what posting, asking and setting an order do, the mail, accounts, that outsiders see nothing and that only leads see email addresses. The tests include people racing for a day, stale screens, lost replies, crashes, midnight, random runs against a plain model, and a search for a request that panics. That search seldom manages to take or decline a day, delete an invitation or set a password, which the other tests do.
+The rest is only tested: every screen, the rest of what posting, asking and setting an order do, the mail, accounts, that outsiders see nothing and that only leads see email addresses. The tests include people racing for a day, stale screens, lost replies, crashes, midnight, faults and changes of zone around a round, a team of 200, random runs against a plain model that makes rounds too, and a search for a request that panics. That search seldom manages to take or decline a day, delete an invitation or set a password, which the other tests do.
 
 ## Finding your way
 - src/state.stet has what's saved and its rules, whose longer parts are in src/change_rules.stet and src/row_rules.stet. Who is on call (src/schedule.stet), the balances (src/ledger.stet) and the suggestions (src/suggestions.stet) are worked out from that, and never saved.
+- src/rounds.stet is the morning round, and src/morning_mail.stet its mail. Other mail about the schedule is in src/notices.stet.
 - src/access.stet says who may act for whom. No table is private, since only invited people have accounts, and they may read every row.
 - site/src/ is the page, starting at app.stet. share/ is what both sides use.
 - After a change, run `stet prove` and `stet test --scripts`, and `stet accept` if a saved type has changed.
@@ -73,4 +85,4 @@ For a hosting service, run `stet release --verify --target x86_64-linux-gnu` and
 - ADMIN_EMAIL and ADMIN_PASSWORD add an admin. Use an address that's yours, since its mail can reset the password. If no admin can sign in, a new address adds another. Each is called "Admin" until they rename themselves.
 - SMTP is the mail relay's HOST:PORT, and SMTP_LOGIN is user:password@HOST if it needs a login. MAIL_FROM is the sender's address, and SITE_URL is where a mail's links lead.
 
-Once someone has been disabled or enabled, a release from before the history recorded that can't open the data. Back up before you upgrade from one.
+A release from before the morning round can't open this one's data, so back up before you upgrade from one. If it's past 8:00 in the team's zone when you do, the first round runs at once.
