@@ -28,7 +28,7 @@ fn run(edit db: State, edit tx: Tx) {
   // Nobody who could take today or tomorrow is left unasked.
   claim if (old db).is_round_due(old tx.now) {
     every key: (Date, Text) {
-      if 0 <= time.days_between(db.today(tx.now), key.0) <= 1 { not is_askable(db, key) }
+      if 0 <= time.days_between((old db).today(old tx.now), key.0) <= 1 { not is_askable(db, key) }
     }
   }
 
@@ -38,6 +38,14 @@ fn run(edit db: State, edit tx: Tx) {
   asks.add_all(edit db, edit tx, planned, is_round: true)
   morning_mail.queue(db, edit tx, today, planned)
   db.rounds.insert(today, Round { at: tx.now })
+
+  prove every key: (Date, Text) {
+    if 0 <= time.days_between(today, key.0) <= 1 and is_askable(old db, key) { planned.has(key) }
+  }
+
+  prove every key: (Date, Text) {
+    if is_askable(db, key) { is_askable(old db, key) and not planned.has(key) }
+  }
 }
 
 // Whom to ask for which day, soonest first.
