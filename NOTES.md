@@ -1,7 +1,7 @@
 # Notes
 
 ## Open questions
-None.
+- **Should a later handover wait, where today it's refused?** A new hour applies at once. But going from midnight to 9:00 at 7:00 on Tuesday would make it Monday again, and Monday could then be taken or reordered, against rule 7. So it's refused, as such a zone is, and the lead is told to try again after 9:00.
 
 ## Rules that must always hold
 1. Every day has exactly one person on call, from the day that the rotation starts. A posted day stays with its person until someone takes it.
@@ -11,25 +11,27 @@ None.
 5. Nobody is given a cover that they didn't take themselves, and nobody's day is taken unless it's open.
 6. An open day lists just the teammates who are free, starting with whoever owes the most.
 7. Nobody can change who was on call on a day that's over.
-8. Only a team lead sets the order or the time zone.
+8. Only a team lead sets the order, the time zone or the handover.
 9. Only you or a team lead can change your days off, and nobody can once you've left.
 10. The history says only what happened and is never rewritten, and nobody acts in another's name.
 11. Only people who were invited see anything, and only leads see email addresses.
 12. An order names nobody twice, and only people who are on the team when it's set. Everyone whom an order or a cover names keeps a profile.
 13. Only a team lead changes who is on the team, and someone has left just while their account is disabled.
-14. Every change to the order, the time zone, a day off, a cover or an ask is in the history. So is every disabling and enabling.
+14. Every change to the order, the time zone, the handover, a day off, a cover or an ask is in the history. So is every disabling and enabling.
 15. Nobody is given the app's name, or that of a teammate, past, present or invited, by a rename or by an invitation, whatever its case or spacing. A new name is one line, with no hidden characters.
 16. Disabling or enabling someone never changes who is on call on any day, or any balance.
 17. Nothing is added to the history, or mailed from it, unless something has changed.
 18. A round only asks and mails. It never changes who is on call, a day off or a balance, and asks only free teammates, for open days.
-19. No date gets two rounds, through restarts, crashes and changes of zone.
+19. No date gets two rounds, through restarts, crashes and changes of zone or handover.
 20. Nothing that the app does is recorded in a person's name, and no person can act in the app's.
+21. The screens, the mail, the round and what may be posted or taken all agree on which day it is.
+22. Setting the handover moves no points.
 
 ## Other rules
 
 ### Who may do what
 - An **engineer** sees the whole team's schedule, days off, notes, balances and history. They post their own days, ask teammates to take those, and take others'.
-- A **team lead** also sets the order and the time zone, invites and disables engineers, and posts days for someone who can't.
+- A **team lead** also sets the order, the time zone and the handover, invites and disables engineers, and posts days for someone who can't.
 - An **admin** is a lead who also gives out roles. Nobody is on call unless they're put in the order.
 - Nothing caps how much one person does, or the history and mail that it makes.
 
@@ -44,12 +46,17 @@ None.
 - The history shows each person's current name, and doesn't list renames.
 
 ### The date
-- A day begins at midnight in the team's one time zone. The weekend is Saturday and Sunday, and holidays are ordinary days.
+- The **handover** is a whole hour from midnight to noon in the team's one time zone, and is midnight until it's set. It's written as "midnight", "9:00" or "12:00". Saving the same hour again records and mails nothing.
+- A day runs from the handover on its own date until the next one, and keeps that date's name and points. "Today" and "tomorrow" mean these days. The weekend is Saturday and Sunday, and holidays are ordinary days.
+- If the clocks skip the hour, the day begins as they jump, though the screens and the mail still give the usual hour. If the hour comes twice, the day begins at the first.
+- How long ago something in the history happened goes by the reader's own clock.
 - The machine's clock is trusted to say which days are over.
 
 ### Days off and covers
 - A day is **open** when the person on call has it off, or their account is disabled. So days off that a new order lands on open by themselves.
 - Whenever today or tomorrow is open, the "On call today" card marks that day "Needs cover", for every viewer. On a phone, the card shows tomorrow only then.
+- On a phone, that card is above the asks, and the other two cards are below them.
+- Unless the handover is midnight, the card gives the date and hour that today ends, and the form for time off says when a day off begins.
 - "Your next day" is your first day on call after today.
 - Someone is **free** on a day if they're in that day's order, don't have it off, and aren't disabled. Only they can take it.
 - Among those who owe the same, anyone who is on call the day before or after comes last, and the rest go by name.
@@ -62,7 +69,7 @@ None.
 - The days of someone who has left stay theirs, and open, until they're taken or a new order moves them. Only leads can ask teammates to take those, and nobody can withdraw one.
 
 ### Asking around
-- The app makes a **round** at 8:00 each day in the team's zone, or within a minute if it's past 8:00 on a date that has had none. A date that's missed altogether isn't made up. A round that finds nothing, even for want of an order, is still that date's round.
+- The app makes a **round** each day at 8:00 in the team's zone, or at the handover if that's later. One that's missed is made within a minute, until its day ends, and not after. A round that finds nothing, even for want of an order, is still that date's round.
 - A round goes through the open days from today until 14 days ahead, soonest first, including leavers' days. For each, it considers the free teammates who have no ask waiting for that day.
 - For today and tomorrow it asks them all. For a later day it asks the one with the lowest sum of their balance and the points of all the asks in their banner, counting those just made. Ties go by the day's list.
 - A round's asks are in the history in the name "On-Call Favors", and are shown, answered and ended like any other. A round that asks nobody adds nothing to the history.
@@ -74,18 +81,18 @@ None.
 - A new order cancels the covers whose turns it moves, and their points go back. The lead confirms that first.
 - A cover whose turn doesn't move stays, even if its taker is left out of the new order.
 - An invitation can't be deleted once its person has been in an order. They can be disabled. If one is deleted, the history calls its person "Someone".
-- A lead's new order or zone may change a day that has begun. An order that starts today gives the whole day to its first person. A zone where it's already tomorrow ends today at once, and today's cover keeps its points.
+- A lead's new order, zone or handover may change a day that has begun. An order that starts today gives the whole day to its first person. A zone or a handover by which it's already tomorrow ends today at once, and today's cover keeps its points.
 - A new order is refused if it would cancel a cover that's being worked today.
-- Once there's an order, the time zone can't be changed to one where it's still yesterday, or already the day after tomorrow.
+- Once there's an order, the time zone or the handover can't be changed to one by which it's still yesterday, or already the day after tomorrow.
 
 ### Mail
-- You're mailed when a teammate asks you to take a day, when someone takes or declines yours, when a lead changes your days off, when your cover is canceled, and when the order or the time zone changes. Posting a day mails nobody else, unless it asks them.
+- You're mailed when a teammate asks you to take a day, when someone takes or declines yours, when a lead changes your days off, when your cover is canceled, and when the order, the time zone or the handover changes. Posting a day mails nobody else, unless it asks them.
 - A round sends each person on the team one **morning mail**, or none if there's nothing to tell them. It gives these, soonest day first:
   - each day that the round asked of them, and any ask in their banner for today or tomorrow, with whose day it is and its points;
-  - that they're on call tomorrow, and for whom if it's a cover;
+  - that they're on call tomorrow, for whom if it's a cover, and from what hour unless that's midnight;
   - that their own open day today or tomorrow is untaken and still theirs;
   - for leads and admins, today or tomorrow if it's open, and each of the round's open days for which nobody is free.
-- A morning mail that's held up leaves out what's no longer true, gains nothing, and isn't sent if nothing is left. It goes by the date and the reader's role when it's sent, so after midnight it no longer says that they're on call tomorrow.
+- A morning mail that's held up leaves out what's no longer true, gains nothing, and isn't sent if nothing is left. It goes by the day, the handover and the reader's role when it's sent, so after the next handover it no longer says that they're on call tomorrow.
 - An "I can't" on a leaver's day mails the leads and admins, other than whoever said it.
 - Disabling or enabling someone mails everyone who is on the team afterward, except whoever did it.
 - The mail about a disabling gives the leaver's next day on call, counting today, if there's one in the coming year. A mail that's held up goes by the date and the schedule when it's sent.
