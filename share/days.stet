@@ -1,9 +1,15 @@
 // Facts about days, for both the server and the page.
-import time { Date }
+import time { Date, Hour }
 
 pub const max_days_ahead = 365
 pub const round_days_ahead = 14
-pub const round_hour = 8
+pub const latest_handover = 12
+
+// The hour at which each day on call begins, in the team's zone.
+pub type Handover = Int
+  where 0 <= it <= latest_handover, "Choose a whole hour from midnight to noon."
+
+pub fn round_hour(handover: Handover) -> Hour { max(8, handover) }
 
 // This is for days near today, which are far from the ends of the calendar.
 pub fn plus(day: Date, count: Int) -> Date {

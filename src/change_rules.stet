@@ -85,6 +85,7 @@ pub fn could_take(db: State, id: Str, day: Date, today: Date) -> Bool {
 pub fn only_adds_asks(before: State, after: State) -> Bool {
   after.rotation == before.rotation
     and after.zone == before.zone
+    and after.handover == before.handover
     and after.profiles.all_changes(before.profiles, (_, _, _) => false)
     and after.days_off.all_changes(before.days_off, (_, _, _) => false)
     and after.covers.all_changes(before.covers, (_, _, _) => false)
@@ -175,6 +176,7 @@ fn adds_entry(before: State, after: State, event: Event) -> Bool {
 pub fn leaves_schedule(before: State, after: State) -> Bool {
   after.rotation == before.rotation
     and after.zone == before.zone
+    and after.handover == before.handover
     and after.days_off.all_changes(before.days_off, (_, _, _) => false)
     and after.covers.all_changes(before.covers, (_, _, _) => false)
     and after.asks.all_changes(before.asks, (_, _, _) => false)

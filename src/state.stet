@@ -1,11 +1,12 @@
 // What the server saves. Rows are held in memory, and each change is synced to a log on disk before
 // the reply is sent.
-import time { Date }
+import time { Date, Hour, TimeOfDay }
 import tzdata
+import zone { LocalTime, Zone }
 import server/members
 import server/saved_state
 import server/store
-import ../share/days
+import ../share/days { Handover }
 import ../share/rotation { Order, Rotation }
 import ./change_rules
 import ./names
@@ -57,6 +58,7 @@ pub type State {
   pub profiles: store.Table<Text, Profile> = store.Table(),  // by account id
   pub rotation: Rotation = Rotation {},
   pub zone: Text = "UTC",
+  pub handover: Handover = 0,
   pub days_off: store.Table<(Date, Text), DayOff> = store.Table(),  // by day and account id
   pub covers: store.Table<Date, Cover> = store.Table(),  // by day, so that no day has two
   pub asks: store.Table<(Date, Text), Ask> = store.Table(),  // by day and who was asked
@@ -66,15 +68,31 @@ pub type State {
 
 pub State is store.Tables
 
-pub fn State.today(self, now: Moment) -> Date { date_in(@zone, now) }
+// The screens, the mail, the round and the rules all ask this, so they agree on which day it is.
+pub fn State.today(self, now: Moment) -> Date { day_in(@zone, @handover, now) }
 
-pub fn date_in(zone: Str, now: Moment) -> Date {
-  tzdata.load(zone)?.to_local(now).date else panic("only a known zone is saved")
+pub fn day_in(zone_name: Str, handover: Handover, now: Moment) -> Date {
+  clocks = known_zone(zone_name)
+  date = clocks.to_local(now).date
+  if now < first_reaches(clocks, date, handover) { days.plus(date, -1) } else { date }
 }
 
 pub fn State.is_round_due(self, now: Moment) -> Bool {
-  hour = tzdata.load(@zone)?.to_local(now).time.hour else panic("only a known zone is saved")
-  hour >= days.round_hour and not @rounds.has(@today(now))
+  today = @today(now)
+  not @rounds.has(today)
+    and now >= first_reaches(known_zone(@zone), today, days.round_hour(@handover))
+}
+
+fn known_zone(name: Str) -> Zone { tzdata.load(name) else panic("only a known zone is saved") }
+
+// When the clocks first show this hour, or jump past it. Comparing the hour that they show wouldn't
+// do, since some go back to before an hour that they've passed.
+fn first_reaches(clocks: Zone, date: Date, hour: Hour) -> Moment {
+  time_of_day = TimeOfDay { hour, minute: 0, second: 0, ms: 0 }
+  match clocks.to_moment(LocalTime { date, time: time_of_day }) {
+    :unique(at) | :ambiguous(at, _) => at
+    :skipped(before_jump, _) => clocks.next_change(before_jump) else panic("the clocks jump")
+  }
 }
 
 pub const database = saved_state.Database<State>.new()
@@ -97,7 +115,7 @@ pub State is saved_state.Stored {
   // also shows that no mutation can break its rule.
   fn rules(before: State, after: State, edit tx: saved_state.Tx) {
     // A new field won't compile until it's listed here.
-    State { profiles, rotation, zone, days_off, covers, asks, history, rounds } = after
+    State { profiles, rotation, zone, handover, days_off, covers, asks, history, rounds } = after
     is_lead = tx.role >= Role.lead.rank()
     is_round = not rounds.all_changes(before.rounds, (_, _, _) => false)
     today = before.today(tx.now)
@@ -106,7 +124,7 @@ pub State is saved_state.Stored {
       date == today and before.is_round_due(tx.now)
     })
 
-    kept_one_round = tx.keeps_rule("a date gets one round, from 8:00 on that date", only_due)
+    kept_one_round = tx.keeps_rule("a day gets one round, from 8:00 or a later handover", only_due)
     proved require kept_one_round
 
     kept_only_asking =
@@ -144,11 +162,12 @@ pub State is saved_state.Stored {
     kept_team = tx.keeps_rule("only a lead changes who is on the team", is_lead or same_team)
     proved require kept_team
 
+    keeps_turns_and_covers =
+      rotation == before.rotation and covers.all_changes(before.covers, (_, _, _) => false)
     nobody_left_or_returned = change_rules.nobody_leaves_or_returns(before, after)
     kept_turns_and_covers = tx.keeps_rule(
       "disabling or enabling someone leaves the order and the covers",
-      nobody_left_or_returned
-        or (rotation == before.rotation and covers.all_changes(before.covers, (_, _, _) => false)),
+      nobody_left_or_returned or keeps_turns_and_covers,
     )
     proved require kept_turns_and_covers
 
@@ -159,8 +178,9 @@ pub State is saved_state.Stored {
     )
 
     kept_leads = tx.keeps_rule(
-      "only a lead sets the order or the time zone",
-      is_lead or (rotation == before.rotation and zone == before.zone),
+      "only a lead sets the order, the time zone or the handover",
+      is_lead
+        or (rotation == before.rotation and zone == before.zone and handover == before.handover),
     )
     proved require kept_leads
 
@@ -177,12 +197,18 @@ pub State is saved_state.Stored {
     proved require kept_on_team
 
     kept_date = tx.keeps_rule(
-      "in a new time zone it's today or tomorrow",
-      zone == before.zone
+      "by a new time zone or handover it's today or tomorrow",
+      (zone == before.zone and handover == before.handover)
         or rotation.orders.is_empty()
         or 0 <= time.days_between(today, after.today(tx.now)) <= 1,
     )
     proved require kept_date
+
+    kept_points = tx.keeps_rule(
+      "a new handover leaves the order and the covers",
+      handover == before.handover or keeps_turns_and_covers,
+    )
+    proved require kept_points
 
     only_own_days =
       days_off.all_changes(before.days_off, (key, _, _) => { is_lead or key.1 == tx.user_id })
@@ -287,6 +313,8 @@ pub State is saved_state.Stored {
       }
 
       proved require nobody_left_or_returned or change_rules.moves_no_day_or_point(before, after)
+      proved require handover == before.handover
+        or change_rules.moves_no_day_or_point(before, after)
       proved require not is_round or change_rules.moves_no_day_or_point(before, after)
       proved require not is_round or change_rules.is_first_round_of(before, after, today)
 

@@ -30,8 +30,10 @@ fn broken_by_change(
   name: Str,
   change: fn(edit State, edit saved_state.Tx),
   is_recorded: Bool = true,
+  at: Str = "03-07T00:00",
 ) -> Text? {
-  var tx = tx_on_march_7(if name == "lead" { :lead } else { :engineer })
+  role: Role = if name == "lead" { :lead } else { :engineer }
+  var tx = saved_state.fake_tx("", utc(at), role.rank())
   before = sample_state(edit tx)
   saved_state.act_as(edit tx, id_of(before, name))
   var after = copy before
@@ -46,6 +48,12 @@ fn broken_rule(name: Str, make_edit: fn(edit State)) -> Text? {
 }
 
 fn is_allowed(name: Str, make_edit: fn(edit State)) -> Bool { broken_rule(name, make_edit) is none }
+
+// Returns the first rule that someone would break by moving the handover from midnight at that
+// time.
+fn broken_by_handover(name: Str, at: Str, handover: Handover) -> Text? {
+  broken_by_change(name, (db, _) => { db.handover = handover }, at: at)
+}
 
 fn id_of(db: State, name: Str) -> Text {
   db.profiles.all().keys().first_where(id => db.profiles.get(id)?.name == name) else "unknown"
@@ -180,7 +188,10 @@ test "neither an account nor its profile changes without the other" {
   expect broken_by_change("lead", (_, tx) => { _ = add_account(edit tx, "eve") }) == rule
 }
 
-test "only a lead sets the order or the time zone" {
+test "only a lead sets the order, the time zone or the handover" {
+  expect broken_by_handover("lead", "03-07T13:00", 9) is none
+  expect broken_by_handover("ann", "03-07T13:00", 9)
+    == "only a lead sets the order, the time zone or the handover"
   expect is_allowed("lead", db => { db.zone = "Asia/Tokyo" })
   expect not is_allowed("ann", db => { db.zone = "Asia/Tokyo" })
   expect is_allowed("lead", db => give_every_turn(edit db, "bo", 20))
@@ -210,12 +221,27 @@ test "a new time zone doesn't skip a day" {
   saved_state.act_as(edit tx, id_of(before, "lead"))
   (zone, broken) = each(
     ("Asia/Tokyo", none),
-    ("Pacific/Kiritimati", some("in a new time zone it's today or tomorrow")),
+    ("Pacific/Kiritimati", some("by a new time zone or handover it's today or tomorrow")),
   )
   var after = State { ..copy before, zone }
   record(edit after, tx)
   saved_state.run_rules(before, after, edit tx)
   expect tx.broken_rule.map(rule => "{rule}") == broken
+}
+
+test "a new handover doesn't bring back a day that's over" {
+  expect broken_by_handover("lead", "03-07T09:00", 9) is none
+  expect broken_by_handover("lead", "03-07T08:59", 9)
+    == "by a new time zone or handover it's today or tomorrow"
+}
+
+test "a new handover leaves the order and the covers" {
+  broken = broken_by_change("lead", at: "03-07T13:00", change: (db, _) => {
+    db.handover = 9
+    if each(true, false) { give_every_turn(edit db, "bo", 20) } else { db.covers.remove(march(10)) }
+  })
+
+  expect broken == "a new handover leaves the order and the covers"
 }
 
 test "only you or a lead can change your days off" {
@@ -330,18 +356,24 @@ test "an ask ends when its day closes or changes hands" {
   expect closing == rule and moving == rule
 }
 
-type Part = order | zone | day_off | cover | ask
+type Part = order | zone | handover | day_off | cover | ask
 
 test "a change to the schedule adds to the history" {
-  part = each(Part.order, :zone, :day_off, :cover, :ask)
+  part = each(Part.order, :zone, :handover, :day_off, :cover, :ask)
   name = if part is :cover { "bo" } else { "lead" }
-  broken = broken_by_change(name, is_recorded: false, change: (db, _) => match part {
-    :order => give_every_turn(edit db, "bo", 20)
-    :zone => db.zone = "Asia/Tokyo"
-    :day_off => give_day_off(edit db, "bo", 8)
-    :cover => force_cover(edit db, 7, "ann", "bo")
-    :ask => ask_bo_for_ann(edit db, id_of(db, name))
-  })
+  broken = broken_by_change(
+    name,
+    is_recorded: false,
+    at: "03-07T09:00",
+    change: (db, _) => match part {
+      :order => give_every_turn(edit db, "bo", 20)
+      :zone => db.zone = "Asia/Tokyo"
+      :handover => db.handover = 9
+      :day_off => give_day_off(edit db, "bo", 8)
+      :cover => force_cover(edit db, 7, "ann", "bo")
+      :ask => ask_bo_for_ann(edit db, id_of(db, name))
+    },
+  )
 
   expect broken == "a change to the schedule adds to the history"
 }
@@ -390,9 +422,9 @@ test "disabling or enabling someone leaves the order and the covers" {
 // ## Rounds
 
 // Returns the first rule that the app would break by making this change at that time.
-fn broken_by_app(at: Str, make_edit: fn(edit State)) -> Text? {
+fn broken_by_app(at: Str, make_edit: fn(edit State), handover: Handover = 0) -> Text? {
   var tx = saved_state.fake_tx(app_id, utc(at), Role.engineer.rank())
-  before = sample_state(edit tx)
+  before = State { ..sample_state(edit tx), handover }
   saved_state.act_as(edit tx, app_id)
   var after = copy before
   make_edit(edit after)
@@ -411,7 +443,7 @@ fn broken_by_round(make_edit: fn(edit State)) -> Text? {
 }
 
 test "a date gets one round, from 8:00 on that date" {
-  rule = "a date gets one round, from 8:00 on that date"
+  rule = "a day gets one round, from 8:00 or a later handover"
   expect broken_by_app(each("03-07T08:00", "03-07T23:59"), db => mark_round(edit db, 7)) is none
   expect broken_by_app(
     each("03-06T09:00", "03-07T07:59", "03-08T09:00"),
@@ -419,6 +451,16 @@ test "a date gets one round, from 8:00 on that date" {
   ) == rule
   expect broken_by_app("03-06T09:00", db => mark_round(edit db, 6)) == rule
   expect broken_by_round(db => db.rounds.remove(march(6))) == rule
+}
+
+test "with a handover, a day's round is from 8:00 or that hour, until the next handover" {
+  (handover, too_early, first, last, too_late) = each<(Handover, Str, Str, Str, Str)>(
+    (6, "03-07T07:59", "03-07T08:00", "03-08T05:59", "03-08T06:00"),
+    (9, "03-07T08:59", "03-07T09:00", "03-08T08:59", "03-08T09:00"),
+  )
+  expect broken_by_app(each(first, last), db => mark_round(edit db, 7), handover) is none
+  expect broken_by_app(each(too_early, too_late), db => mark_round(edit db, 7), handover)
+    == "a day gets one round, from 8:00 or a later handover"
 }
 
 test "a round only asks" {
@@ -429,6 +471,7 @@ test "a round only asks" {
   expect broken_by_round(db => give_every_turn(edit db, "bo", 20)) == rule
   expect broken_by_round(db => set_has_left(edit db, "ann", true)) == rule
   expect broken_by_round(db => { db.zone = "Asia/Tokyo" }) == rule
+  expect broken_by_round(db => { db.handover = 6 }) == rule
 }
 
 test "only a free teammate is asked, for an open day" {
@@ -525,11 +568,51 @@ test "a day on which the clocks change runs from its own midnight to the next" {
     ("America/Nuuk", "03-27", "03-27T02:00", "03-28T01:00"),         // It ends at 23:00.
     ("Australia/Lord_Howe", "04-04", "04-03T13:00", "04-04T13:30"),  // 24 and a half hours
   )
+  expect_day(zone, 0, date, begins, ends)
+}
+
+test "a day begins as the clocks jump over its handover, or the first time that they show it" {
+  (zone, handover, date, begins, ends) = each<(Str, Handover, Str, Str, Str)>(
+    ("UTC", 12, "03-06", "03-06T12:00", "03-07T12:00"),
+    ("America/New_York", 9, "03-13", "03-13T14:00", "03-14T13:00"),  // 23 hours
+    ("America/New_York", 2, "03-14", "03-14T07:00", "03-15T06:00"),  // 2:00 is skipped.
+    ("America/New_York", 1, "11-07", "11-07T05:00", "11-08T06:00"),  // 1:00 comes twice.
+    ("America/New_York", 2, "11-07", "11-07T07:00", "11-08T07:00"),  // 2:00 comes once, and late.
+    ("Pacific/Chatham", 3, "09-26", "09-25T14:00", "09-26T13:15"),   // 2:45 jumps to 3:45.
+    ("Pacific/Chatham", 3, "04-04", "04-03T13:15", "04-04T14:15"),   // 3:45 goes back to 2:45.
+    ("Antarctica/Troll", 2, "10-31", "10-31T00:00", "11-01T02:00"),  // 3:00 goes back to 1:00.
+  )
+  expect_day(zone, handover, date, begins, ends)
+}
+
+fn expect_day(zone_name: Str, handover: Handover, date: Str, begins: Str, ends: Str) {
   day = Date.parse("2027-{date}") else never
-  expect some(date_in(zone, utc(begins) - 1ms)) == day.plus_days(-1)
-  expect date_in(zone, utc(begins)) == day
-  expect date_in(zone, utc(ends) - 1ms) == day
-  expect some(date_in(zone, utc(ends))) == day.plus_days(1)
+  expect some(day_in(zone_name, handover, utc(begins) - 1ms)) == day.plus_days(-1)
+  expect day_in(zone_name, handover, utc(begins)) == day
+  expect day_in(zone_name, handover, utc(ends) - 1ms) == day
+  expect some(day_in(zone_name, handover, utc(ends))) == day.plus_days(1)
+}
+
+// The model goes by the latest time that the clocks have shown, so its day can never go back.
+test "around each change of any zone's clocks, the day is that of a watch that never goes back" {
+  set_time_limit(5m)
+  handover: Handover = each(0..=12)
+  for name in tzdata.names() {
+    clocks = tzdata.load(name) else never
+    var from = utc("01-01T00:00")
+    while clocks.next_change(from) is some(change) and change < utc("12-31T00:00") {
+      var watch = Moment.epoch()
+      for quarter in -12..=52 {
+        at = change + 15m * quarter
+        for now in [at - 1ms, at] {
+          watch = max(watch, now + 1s * clocks.offset_at(now).seconds)
+          expect day_in(name, handover, now) == time.date(watch - 1h * handover)
+        }
+      }
+
+      from = change
+    }
+  }
 }
 
 // A zone that set its clocks back across midnight would reopen a day that's over. Newfoundland did
@@ -541,7 +624,7 @@ test "no zone's date goes back, or skips a day, when its clocks change" {
     zone = tzdata.load(name) else never
     var at = utc("01-01T00:00")
     while zone.next_change(at) is some(change) and change < end {
-      expect time.days_between(date_in(name, change - 1ms), date_in(name, change)) is 0 | 1
+      expect time.days_between(day_in(name, 0, change - 1ms), day_in(name, 0, change)) is 0 | 1
       (at, changes) = (change, changes + 1)
     }
   }

@@ -65,7 +65,7 @@ export query zones(_: Staff, _db: State) -> List<Text> { tzdata.names() }
 export mutation set_zone(_: Staff, edit db: State, edit tx: Tx, zone: Text) {
   if tzdata.load(zone) is none { fail calls.invalid("Choose a time zone from the list.") }
   if not db.rotation.orders.is_empty() {
-    check_new_date(db.today(tx.now), state.date_in(zone, tx.now))
+    check_new_date(db.today(tx.now), state.day_in(zone, db.handover, tx.now))
   }
 
   if zone != db.zone { history.record(edit db, edit tx, :set_zone(zone)) }

@@ -46,7 +46,7 @@ pub view TimeOffForm(viewer: Viewer, members: [Teammate]) {
     }
     <small class="muted">
       "If this opens today or tomorrow, everyone who is free is asked at once. For later days, the "
-      "app asks around at {days.round_hour}:00 each morning, from {days.round_days_ahead} days before."
+      "app asks around at {days.round_hour(0)}:00 each morning, from {days.round_days_ahead} days before."
     </small>
     <button class="primary">"Post"</button>
   </form>
