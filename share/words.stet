@@ -1,5 +1,5 @@
 // The wording that the page, the server's refusals and the mail have in common.
-import time { Date }
+import time { Date, Hour }
 
 pub const weekdays: [Str; 7] = ["Mon", "Tue", "Wed", "Thu", "Fri", "Sat", "Sun"]
 
@@ -11,6 +11,8 @@ pub fn day(date: Date) -> Text { "{weekdays[date.weekday() - 1]}, {month(date)} 
 pub fn days(first: Date, last: Date) -> Text {
   if first == last { day(first) } else { "{day(first)} – {day(last)}" }
 }
+
+pub fn hour(of_day: Hour) -> Text { if of_day == 0 { "midnight" } else { "{of_day}:00" } }
 
 pub fn how_soon(date: Date, today: Date) -> Text {
   match time.days_between(today, date) {

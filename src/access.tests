@@ -66,8 +66,10 @@ const only_for_admins = """
   /_calls/people/set_disabled
   """
 
-const only_for_leads =
-  "/_calls/people/* /_calls/orders/set /_calls/team/set_zone /_calls/team/zones"
+const only_for_leads = """
+  /_calls/people/* /_calls/orders/set /_calls/team/set_zone /_calls/team/zones
+  /_calls/team/set_handover
+  """
 
 const only_for_the_team = """
   /_calls/* except /_calls/account/join /_calls/account/sign_in /_calls/reset/* /_calls/sign_out

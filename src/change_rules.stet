@@ -108,6 +108,7 @@ pub fn has_happened(before: State, after: State, entry: Entry) -> Bool {
   match entry.event {
     :set_order(order) => after.rotation.orders.last() == order
     :set_zone(zone) => after.zone == zone
+    :set_handover(hour) => after.handover == hour
     :posted(span) => is_each_day(after, span, is_off: true)
     :withdrew(span) => is_each_day(after, span, is_off: false)
     :asked(day, asker_id, teammate_id) => after.asks.get((day, teammate_id))?.asker_id == asker_id

@@ -20,7 +20,7 @@ pub fn record(edit db: State, edit tx: Tx, take event: Event, is_round: Bool = f
 pub type Topic = rotation | time_off | ask | cover | canceled_cover | people
 
 table topic_of(event: Event) -> Topic {
-  :set_order(_) or :set_zone(_)      => :rotation
+  :set_order(_) or :set_zone(_) or :set_handover(_)     => :rotation
   :posted(_) or :withdrew(_)         => :time_off
   :asked(_, _, _) or :declined(_, _) => :ask
   :took(_, _)                        => :cover
@@ -54,6 +54,7 @@ pub fn sentence(db: State, entry: Entry) -> Text {
       "set the order from {words.day(order.starts)}: {names.join(", ")}"
     }
     :set_zone(zone) => "set the time zone to {zone}"
+    :set_handover(hour) => "set the handover to {words.hour(hour)}"
     :posted(span) => "posted time off{describe_span(db, entry, span)}"
     :withdrew(span) => "canceled time off{describe_span(db, entry, span)}"
     :asked(day, asker_id, teammate_id) => {

@@ -45,6 +45,7 @@ pub type Event =
   | canceled_cover(Cover)
   | disabled(person_id: Text)
   | enabled(person_id: Text)
+  | set_handover(Handover)
 
 pub data Entry { at: Moment, actor_id: Text, event: Event }
 

@@ -301,6 +301,7 @@ fn made_up_events(db: State) -> List<Event> {
   [
     :set_order(Order { starts: day, people: [bo] }),
     :set_zone("Asia/Tokyo"),
+    :set_handover(9),
     :posted(Span { person_id: ann, first: day, last: march(8) }),
     :withdrew(Span { person_id: ann, first: day, last: march(8) }),
     :asked(day, ann, bo),
@@ -315,7 +316,7 @@ fn made_up_events(db: State) -> List<Event> {
 }
 
 test "the history can't say that something happened when it didn't" {
-  (rule, kind) = ("a new entry in the history is true", each(0..12))
+  (rule, kind) = ("a new entry in the history is true", each(0..13))
   made_up = broken_by_change("bo", (db, tx) => {
     event = copy made_up_events(db)[kind]
     db.history.put("2", Entry { at: tx.now, actor_id: tx.user_id, event })

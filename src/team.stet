@@ -3,6 +3,8 @@ import calls
 import time { Date }
 import tzdata
 import server/backend { Now, Staff, Tx, User }
+import ../share/days { Handover }
+import ../share/words
 import ./access
 import ./account
 import ./history
@@ -49,7 +51,7 @@ export query members(_user: User, db: State) -> List<Teammate> {
 }
 
 // `today` is the team's date, which may not be the date where the viewer is.
-pub data Viewer { me: Teammate, is_lead: Bool, today: Date, zone: Text }
+pub data Viewer { me: Teammate, is_lead: Bool, today: Date, zone: Text, handover: Handover }
 
 export query viewer(user: User, db: State, now: Now) -> Viewer {
   Viewer {
@@ -57,6 +59,7 @@ export query viewer(user: User, db: State, now: Now) -> Viewer {
     is_lead: access.is_lead(user.role),
     today: db.today(now),
     zone: db.zone,
+    handover: db.handover,
   }
 }
 
@@ -65,19 +68,29 @@ export query zones(_: Staff, _db: State) -> List<Text> { tzdata.names() }
 export mutation set_zone(_: Staff, edit db: State, edit tx: Tx, zone: Text) {
   if tzdata.load(zone) is none { fail calls.invalid("Choose a time zone from the list.") }
   if not db.rotation.orders.is_empty() {
-    check_new_date(db.today(tx.now), state.day_in(zone, db.handover, tx.now))
+    check_new_date(db.today(tx.now), state.day_in(zone, db.handover, tx.now), db.handover)
   }
 
   if zone != db.zone { history.record(edit db, edit tx, :set_zone(zone)) }
   db.zone = zone
 }
 
-fn check_new_date(today: Date, there: Date) {
+fn check_new_date(today: Date, there: Date, handover: Handover) {
+  hour = words.hour(handover)
   if there < today {
-    fail calls.invalid("It's still yesterday there. Try again after midnight in that zone.")
+    fail calls.invalid("It's still yesterday there. Try again after {hour} in that zone.")
   }
 
   if time.days_between(today, there) > 1 {
-    fail calls.invalid("That would skip tomorrow. Try again after midnight in the team's zone.")
+    fail calls.invalid("That would skip tomorrow. Try again after {hour} in the team's zone.")
   }
+}
+
+export mutation set_handover(_: Staff, edit db: State, edit tx: Tx, hour: Handover) {
+  if not db.rotation.orders.is_empty() and state.day_in(db.zone, hour, tx.now) < db.today(tx.now) {
+    fail calls.invalid("That would bring back yesterday. Try again after {words.hour(hour)}.")
+  }
+
+  if hour != db.handover { history.record(edit db, edit tx, :set_handover(hour)) }
+  db.handover = hour
 }

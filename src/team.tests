@@ -1,17 +1,23 @@
 import calls { Seen }
+import tasks
 import test_tabs
 import server/scenarios { TestClient }
-import ../share/days { march }
+import ../share/days { Handover, march }
 import ../share/rotation { Order }
+import ../share/words
 import ./account { signed_in }
 import ./balances { owing }
 import ./calendar
-import ./covers { take_from }
+import ./covers { cover_for, take_from }
+import ./history { story }
 import ./main { play }
+import ./morning_mail { all_mail }
+import ./notices { after_quiet }
 import ./open_days
 import ./orders
 import ./people { invited }
 import ./roles { Role }
+import ./rounds { banner, wait_until }
 import ./state { utc }
 import ./time_off { post_days }
 
@@ -43,6 +49,24 @@ pub fn lees_crew() -> LeesCrew {
   (lee, admin) = (engineer("lee", :lead), signed_in("admin"))
   set_order(admin, 1, [ann.id, bo.id, cy.id, lee.id])
   LeesCrew { admin, ann, bo, cy, lee }
+}
+
+// Lee's crew at 13:00 on Monday, March 1, just after Lee has set the handover.
+pub fn crew_handing_over_at(hour: Handover) -> LeesCrew {
+  people = lees_crew()
+  wait_until("03-01T13:00")
+  hand_over_at(people.lee, hour)
+  people
+}
+
+pub fn hand_over_at(lead: Engineer, hour: Handover) {
+  lead.client.send(Server.team.set_handover(hour))
+}
+
+// Gives the team's day and who is on call, as in "Mon, Mar 1: ann".
+pub fn on_call_now(viewer: Engineer) -> Text {
+  today = viewer.client.send(Server.calendar.summary()).today
+  "{words.day(today.date)}: {today.on_call?.name else "nobody"}"
 }
 
 pub fn disable(lead: Engineer, person: Engineer) {
@@ -154,5 +178,177 @@ test "any zone will do until there's an order" with scenarios {
     lead = signed_in("admin")
     lead.send(Server.team.set_zone("Pacific/Honolulu"))
     expect lead.send(Server.team.viewer()).today == march(0)
+  })
+}
+
+// ## The handover
+
+test "a new handover is recorded and mailed once, and outlasts a restart" with scenarios {
+  play(() => {
+    LeesCrew { admin, bo, lee, .. } = lees_crew()
+    wait_until("03-01T13:00")
+    since = after_quiet()
+    hand_over_at(lee, 0)
+    hand_over_at(lee, 9)
+    hand_over_at(lee, 9)
+    scenarios.wait(1m)
+    expect story(bo) == ["lee set the handover to 9:00"]
+    expect all_mail(since)
+      == ["admin", "ann", "bo", "cy"].map(name => "{name}: lee set the handover to 9:00.")
+
+    scenarios.kill()
+    scenarios.start([])
+    expect bo.client.send(Server.team.viewer()).handover == 9
+    admin.send(Server.team.set_handover(12))
+    admin.send(Server.team.set_handover(0))
+    expect story(bo)[1..]
+      == ["Admin set the handover to 12:00", "Admin set the handover to midnight"]
+  })
+}
+
+test "a handover is refused from an engineer, or if it isn't a whole hour up to noon"
+    with scenarios {
+  play(() => {
+    LeesCrew { bo, lee, .. } = crew_handing_over_at(9)
+    expect hand_over_at(bo, 10) fails e and e.kind is :forbidden
+    for (hour, status) in [("13", 400), ("-1", 400), ("9.5", 400), ("9", 200)] {
+      expect lee.client.post("/_calls/team/set_handover", "\{\"hour\": {hour}}").status() == status
+    }
+
+    expect story(bo).size == 1 and bo.client.send(Server.team.viewer()).handover == 9
+  })
+}
+
+test "in the small hours it's still the day before, at that day's points" with scenarios {
+  play(() => {
+    LeesCrew { ann, bo, cy, lee, .. } = crew_handing_over_at(9)
+    wait_until("03-06T02:00")
+    post_days(ann, 5)
+    for person in [bo, cy, lee] { expect banner(person) == [5] }
+    take_from(cy, ann, 5)
+    expect owing(lee) == "ann -1, cy 1"
+
+    wait_until("03-08T02:00")
+    cover_for(bo, cy, 7)
+    expect owing(lee) == "ann -1, cy -1, bo 2"
+  })
+}
+
+test "a day can be posted, taken and reordered until the next handover, and not after"
+    with scenarios {
+  play(() => {
+    LeesCrew { admin, ann, bo, cy, lee } = crew_handing_over_at(9)
+    wait_until("03-02T08:59")
+    set_order(admin, 1, [ann.id, bo.id, cy.id, lee.id])
+    cover_for(bo, ann, 1)
+    post_days(bo, 1)
+    expect post_days(ann, 367) fails e and e.message == "You can plan up to a year ahead."
+
+    wait_until("03-02T09:00")
+    passed = "That day has already passed."
+    expect take_from(cy, bo, 1) fails e and e.message == passed
+    expect post_days(cy, 1) fails e and e.message == passed
+    expect set_order(admin, 1, [cy.id]) fails e and e.message == passed
+    post_days(ann, 367)
+  })
+}
+
+test "an earlier handover can end today at once, and its cover keeps its points" with scenarios {
+  play(() => {
+    LeesCrew { ann, cy, lee, .. } = crew_handing_over_at(9)
+    cover_for(cy, ann, 1)
+    wait_until("03-02T07:00")
+    expect on_call_now(lee) == "Mon, Mar 1: cy"
+    hand_over_at(lee, 0)
+    expect on_call_now(lee) == "Tue, Mar 2: bo" and owing(lee) == "ann -1, cy 1"
+  })
+}
+
+test "a later handover is refused while it would bring back a day that's over" with scenarios {
+  play(() => {
+    LeesCrew { lee, .. } = lees_crew()
+    wait_until("03-02T08:59")
+    expect hand_over_at(lee, 9) fails e
+      and e.message == "That would bring back yesterday. Try again after 9:00."
+    expect story(lee).is_empty()
+    wait_until("03-02T09:00")
+    hand_over_at(lee, 9)
+    expect on_call_now(lee) == "Tue, Mar 2: bo"
+
+    wait_until("03-03T07:00")
+    hand_over_at(lee, 12)  // Tuesday isn't over, so it can be made longer.
+    wait_until("03-03T11:59")
+    expect on_call_now(lee) == "Tue, Mar 2: bo"
+  })
+}
+
+test "any handover will do until there's an order" with scenarios {
+  play(() => {
+    lee = engineer("lee", :lead)
+    hand_over_at(lee, 12)
+    expect on_call_now(lee) == "Sun, Feb 28: nobody"
+  })
+}
+
+test "a new zone is judged by the handover" with scenarios {
+  play(() => {
+    LeesCrew { lee, .. } = crew_handing_over_at(9)
+    to_new_york = Server.team.set_zone("America/New_York")  // It's 8:00 there.
+    expect lee.client.send(to_new_york) fails e
+      and e.message == "It's still yesterday there. Try again after 9:00 in that zone."
+    wait_until("03-02T02:00")
+    lee.client.send(to_new_york)
+    expect on_call_now(lee) == "Mon, Mar 1: ann"
+  })
+}
+
+test "of a zone and a handover that together would bring back a day, only the first is saved"
+    with scenarios {
+  play(() => {
+    LeesCrew { admin, lee, .. } = crew_handing_over_at(0)
+    simulate(only: [], () => {
+      statuses = tasks.map_index(2, i => {
+        if i == 0 {
+          return admin.post_call(Server.team.set_zone("America/New_York")).status()
+        }
+
+        lee.client.post_call(Server.team.set_handover(9)).status()
+      })
+
+      expect statuses.sorted() == [200, 400] and story(lee).size == 1
+      expect on_call_now(lee) == "Mon, Mar 1: ann"
+    })
+  })
+}
+
+test "a day whose handover the clocks skip begins as they jump" with scenarios {
+  play(() => {
+    LeesCrew { lee, .. } = crew_handing_over_at(2)
+    lee.client.send(Server.team.set_zone("America/New_York"))
+    for (at, shown) in [
+      ("03-14T06:59", "Sat, Mar 13: ann"),
+      ("03-14T07:00", "Sun, Mar 14: bo"),
+      ("03-15T05:59", "Sun, Mar 14: bo"),
+      ("03-15T06:00", "Mon, Mar 15: cy"),
+    ] {
+      wait_until(at)
+      expect on_call_now(lee) == shown
+    }
+  })
+}
+
+test "a day whose handover comes twice begins at the first" with scenarios {
+  play(() => {
+    LeesCrew { lee, .. } = crew_handing_over_at(1)
+    lee.client.send(Server.team.set_zone("America/New_York"))
+    scenarios.kill()
+    wait_until("11-07T04:59")
+    scenarios.start([])
+    viewer = Engineer { client: signed_in("lee"), id: lee.id }
+    expect on_call_now(viewer) == "Sat, Nov 6: cy"
+    for at in ["11-07T05:00", "11-07T05:59", "11-07T06:00"] {
+      wait_until(at)
+      expect on_call_now(viewer) == "Sun, Nov 7: lee"
+    }
   })
 }
