@@ -126,13 +126,14 @@ fn send(mailer: Mailer, site_url: Href, queued: MorningMail) {
 fn sentence(db: State, today: Date, item: Item) -> Text {
   day = describe_day(item.day, today)
   holder = name_of(db, on_call(db, item.day) else panic("a true item's day is someone's"))
+  from_hour = if db.handover == 0 { "" } else { ", from {words.hour(db.handover)}" }
   match item.topic {
     :asked => "You're asked to take {day} for {holder}, for {words.points(days.points(item.day))}"
     :still_yours => "Nobody has taken {day}, so it's still yours"
     :on_call_tomorrow if db.covers.get(item.day) is some(cover) => {
-      "You're on call on {day} for {name_of(db, cover.owner_id)}"
+      "You're on call on {day} for {name_of(db, cover.owner_id)}{from_hour}"
     }
-    :on_call_tomorrow => "You're on call on {day}"
+    :on_call_tomorrow => "You're on call on {day}{from_hour}"
     :open => "{day} is open, and {holder} needs cover"
     :nobody_free => "Nobody is free to take {day} for {holder}"
   }

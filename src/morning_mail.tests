@@ -1,10 +1,10 @@
 import server/scenarios { Checkpoint, checkpoint, kill, last_as_reply, set_peer, start, wait }
 import ../share/days { march }
-import ./covers { take_from }
+import ./covers { cover_for, take_from }
 import ./main { play }
 import ./people
 import ./rounds { morning, wait_until }
-import ./team { LeesCrew, disable, lees_crew }
+import ./team { LeesCrew, crew_handing_over_at, disable, lees_crew }
 import ./time_off { post_days }
 
 with scenarios
@@ -82,6 +82,21 @@ test "a mail that's held up past midnight goes by the new date" {
       "cy: Nobody has taken Wed, Mar 3 (today), so it's still yours.",
       "lee: {asked} {open}",
     ]
+  })
+}
+
+test "a held-up mail says tomorrow until the handover, and gives its hour" {
+  (released, mail) = each<(Str, List<Text>)>(
+    ("03-03T08:00", ["bo: You're on call on Wed, Mar 3 (tomorrow) for cy, from 9:00."]),
+    ("03-03T09:01", ["lee: You're on call on Thu, Mar 4 (tomorrow), from 9:00."]),
+  )
+  play(() => {
+    LeesCrew { bo, cy, .. } = crew_handing_over_at(9)
+    cover_for(bo, cy, 3)
+    wait(1m)
+    set_peer("smtp", :down)
+    wait_until(released)
+    expect release_mail() == mail
   })
 }
 

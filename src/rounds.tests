@@ -13,7 +13,9 @@ import ./main { play }
 import ./morning_mail { all_mail }
 import ./notices { after_quiet, news_for }
 import ./state { utc }
-import ./team { Engineer, LeesCrew, disable, enable, lees_crew }
+import ./team {
+  Engineer, LeesCrew, crew_handing_over_at, disable, enable, hand_over_at, lees_crew, on_call_now,
+}
 import ./time_off { post_days }
 
 with scenarios
@@ -317,5 +319,75 @@ test "a day that's taken just as the round is due leaves no ask behind" {
       expect statuses == [200, 200] and owing(ann) == "cy -1, bo 1"
       expect stored_rows("asks").is_empty() and stored_rows("rounds").size == 2
     })
+  })
+}
+
+// ## With a handover
+
+// Waits for the round at this time, and checks that nothing happens until a minute before it.
+fn round_at(viewer: Engineer, time_in_2027: Str) -> Morning {
+  _ = after_quiet()
+  expect watch(viewer, () => wait(utc(time_in_2027) - 2m - Clock.now())) == nothing
+  watch(viewer, () => wait(1m))
+}
+
+test "the round waits for a later handover, and short notice goes by it too" {
+  play(() => {
+    LeesCrew { ann, cy, lee, .. } = crew_handing_over_at(9)
+    post_days(ann, 9)
+    wait_until("03-02T07:00")
+    expect watch(lee, () => post_days(cy, 3)).asked == ["cy posted time off: Wed, Mar 3"]
+    tuesday = round_at(lee, "03-02T09:00")
+    expect tuesday.asked
+      == ["ann", "bo", "lee"].map(name => "{name} Wed, Mar 3 for cy") + ["cy Tue, Mar 9 for ann"]
+    still_yours = "Nobody has taken Wed, Mar 3 (tomorrow), so it's still yours."
+    expect tuesday.mail.has(
+      "cy: {still_yours} You're on call on Wed, Mar 3 (tomorrow), from 9:00. {for_ann(9)}"
+    )
+  })
+}
+
+test "after an earlier handover, the round is still at 8:00" {
+  play(() => {
+    LeesCrew { ann, lee, .. } = crew_handing_over_at(6)
+    post_days(ann, 9)
+    wait_until("03-02T05:59")
+    expect on_call_now(lee) == "Mon, Mar 1: ann"
+    expect watch(lee, () => wait(1m)) == nothing and on_call_now(lee) == "Tue, Mar 2: bo"
+    expect round_at(lee, "03-02T08:00").asked == ["cy Tue, Mar 9 for ann"]
+  })
+}
+
+test "the round follows a new handover at once, and no day gets a second" {
+  play(() => {
+    LeesCrew { ann, lee, .. } = crew_handing_over_at(9)
+    post_days(ann, 9)
+    wait_until("03-02T07:00")
+    expect watch(lee, () => hand_over_at(lee, 0)).asked == ["lee set the handover to midnight"]
+    expect round_at(lee, "03-02T08:00")
+      == Morning { asked: ["cy Tue, Mar 9 for ann"], mail: ["cy: {on_call(3)} {for_ann(9)}"] }
+
+    wait_until("03-02T12:00")
+    expect watch(lee, () => hand_over_at(lee, 12)).asked == ["lee set the handover to 12:00"]
+    wait_until("03-03T10:00")
+    expect watch(lee, () => hand_over_at(lee, 9)).asked
+      == ["lee set the handover to 9:00", "bo Tue, Mar 9 for ann"]
+  })
+}
+
+test "a missed round is made up after midnight, until its day ends" {
+  play(() => {
+    LeesCrew { ann, lee, .. } = crew_handing_over_at(9)
+    post_days(ann, 9)
+    wait_until("03-02T08:30")
+    tuesday = watch(lee, () => {
+      kill()
+      wait_until("03-03T03:00")
+      start([])
+    })
+
+    expect tuesday.asked == ["cy Tue, Mar 9 for ann"]
+    expect tuesday.mail == ["cy: You're on call on Wed, Mar 3 (tomorrow), from 9:00. {for_ann(9)}"]
+    expect round_at(lee, "03-03T09:00").asked == ["bo Tue, Mar 9 for ann"]
   })
 }
