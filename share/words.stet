@@ -12,7 +12,9 @@ pub fn days(first: Date, last: Date) -> Text {
   if first == last { day(first) } else { "{day(first)} – {day(last)}" }
 }
 
-pub fn hour(of_day: Hour) -> Text { if of_day == 0 { "midnight" } else { "{of_day}:00" } }
+pub fn hour(of_day: Hour) -> Text {
+  if of_day == 0 { "midnight" } else { "{of_day}:00" }
+}
 
 pub fn how_soon(date: Date, today: Date) -> Text {
   match time.days_between(today, date) {

@@ -1,11 +1,15 @@
 import test_tabs { css }
 import server/scenarios { becomes_true, wait }
-import ../share/days { march }
+import ../share/days { Handover, march }
 import ./account { signed_in }
 import ./covers { cover_for, take_from }
 import ./main { play }
 import ./people
-import ./team { Crew, Engineer, LeesCrew, crew, disable, engineer, lees_crew, set_order }
+import ./rounds { wait_until }
+import ./team {
+  Crew, Engineer, LeesCrew, crew, crew_handing_over_at, disable, engineer, hand_over_at, lees_crew,
+  set_order,
+}
 import ./time_off { absences, post_days }
 
 with scenarios
@@ -119,6 +123,38 @@ test "a screen that's left open moves on at midnight" with test_tabs {
     expect tab.texts(css(".now .figure")) == ["ann"]
     expect becomes_true(3m, () => tab.texts(css(".now .figure")) == ["bo"])
     expect tab.texts(css("[aria-current=date] .date")) == ["2"]
+  })
+}
+
+// At 6:00 there's no round, so nothing is saved that would refresh the screen.
+test "a screen that's left open moves on at the handover" with test_tabs {
+  hour: Handover = each(9, 6)
+  play(() => {
+    LeesCrew { cy, .. } = crew_handing_over_at(hour)
+    wait_until("03-02T0{hour - 1}:59")
+    tab = cy.client.open_tab("/")
+    expect tab.texts(css(".who > *"))
+      == ["On call today, Mon, Mar 1", "ann", "until Tue, Mar 2, {hour}:00 UTC"]
+    expect tab.texts(css("[aria-current=date] .date")) == ["Mar 1"]
+    expect tab.texts(css(".my-next p")) == ["Wed, Mar 3", "in 2 days"]
+
+    wait(2m)
+    expect tab.texts(css(".who > *"))
+      == ["On call today, Tue, Mar 2", "bo", "until Wed, Mar 3, {hour}:00 UTC"]
+    expect tab.texts(css("[aria-current=date] .date")) == ["2"]
+    expect tab.texts(css(".my-next p")) == ["Wed, Mar 3", "tomorrow"]
+  })
+}
+
+test "the card follows a handover that's set back to midnight" with test_tabs {
+  play(() => {
+    LeesCrew { ann, cy, lee, .. } = crew_handing_over_at(9)
+    cover_for(cy, ann, 1)
+    wait_until("03-02T07:00")
+    tab = cy.client.open_tab("/")
+    expect tab.texts(css(".who p")) == ["cy", "covering for ann, until Tue, Mar 2, 9:00 UTC"]
+    hand_over_at(lee, 0)
+    expect becomes_true(5s, () => tab.texts(css(".who p")) == ["bo", "until midnight UTC"])
   })
 }
 

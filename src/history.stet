@@ -20,12 +20,12 @@ pub fn record(edit db: State, edit tx: Tx, take event: Event, is_round: Bool = f
 pub type Topic = rotation | time_off | ask | cover | canceled_cover | people
 
 table topic_of(event: Event) -> Topic {
-  :set_order(_) or :set_zone(_) or :set_handover(_)     => :rotation
-  :posted(_) or :withdrew(_)         => :time_off
-  :asked(_, _, _) or :declined(_, _) => :ask
-  :took(_, _)                        => :cover
-  :canceled_cover(_)                 => :canceled_cover
-  :disabled(_) or :enabled(_)        => :people
+  :set_order(_) or :set_zone(_) or :set_handover(_) => :rotation
+  :posted(_) or :withdrew(_)                        => :time_off
+  :asked(_, _, _) or :declined(_, _)                => :ask
+  :took(_, _)                                       => :cover
+  :canceled_cover(_)                                => :canceled_cover
+  :disabled(_) or :enabled(_)                       => :people
 }
 
 pub data Happening { key id: Text, at: Moment, actor: Teammate, sentence: Text, topic: Topic }

@@ -38,7 +38,8 @@ pub fn queue(db: State, edit tx: Tx, entry_id: Str, event: Event) {
 
 fn affected_by(db: State, members: Members, event: Event) -> List<Text> {
   match event {
-    :set_order(_) | :set_zone(_) | :set_handover(_) | :disabled(_) | :enabled(_) => db.profiles.all().keys()
+    :set_order(_) | :set_zone(_) | :set_handover(_) | :disabled(_) | :enabled(_) =>
+      db.profiles.all().keys()
     :posted(span) | :withdrew(span) => [span.person_id]
     :asked(_, _, teammate_id) => [teammate_id]
     :declined(_, asker_id) if not team.is_on_team(db, asker_id) => leads(members)

@@ -1,6 +1,6 @@
 import calls { Seen }
 import tasks
-import test_tabs
+import test_tabs { css }
 import server/scenarios { TestClient }
 import ../share/days { Handover, march }
 import ../share/rotation { Order }
@@ -203,6 +203,35 @@ test "a new handover is recorded and mailed once, and outlasts a restart" with s
     admin.send(Server.team.set_handover(0))
     expect story(bo)[1..]
       == ["Admin set the handover to 12:00", "Admin set the handover to midnight"]
+  })
+}
+
+test "a lead sets the handover on Rotation, and everyone else reads it there"
+    with scenarios, test_tabs {
+  play(() => {
+    LeesCrew { admin, bo, lee, .. } = lees_crew()
+    wait_until("03-02T07:00")
+    tab = lee.client.open_tab("/rotation")
+    expect tab.texts(css("option")).join(" ")
+      == "midnight 1:00 2:00 3:00 4:00 5:00 6:00 7:00 8:00 9:00 10:00 11:00 12:00"
+    tab.type("Handover", "9:00")
+    tab.click("Save handover")
+    expect tab.is_visible("That would bring back yesterday. Try again after 9:00.")
+    tab.close()
+
+    wait_until("03-02T13:00")
+    later = lee.client.open_tab("/rotation")
+    later.type("Handover", "9:00")
+    later.click("Save handover")
+    at_nine = "Each day on call runs from 9:00 to 9:00 in UTC."
+    expect later.is_visible(at_nine)
+    scenarios.kill()
+    scenarios.start([])
+    engineers_tab = bo.client.open_tab("/rotation")
+    expect engineers_tab.is_visible(at_nine) and not engineers_tab.is_visible("Save handover")
+
+    admin.send(Server.team.set_handover(6))
+    expect scenarios.becomes_true(1m, () => later.value("Handover") == "6")
   })
 }
 

@@ -196,3 +196,19 @@ test "a lead posts for someone who is ill, after a mistake that's explained" wit
     expect tab.texts(css(".when")) == ["cy · Wed, Mar 3"]
   })
 }
+
+test "the form gives the round's hour, and when a day off begins unless that's midnight"
+    with test_tabs {
+  (handover, begins, round) = each<(days.Handover, Str, Str)>(
+    (0, "", "8:00"),
+    (6, "A day off begins at 6:00 on its date, and ends at 6:00 the next day. ", "8:00"),
+    (9, "A day off begins at 9:00 on its date, and ends at 9:00 the next day. ", "9:00"),
+  )
+  play(() => {
+    tab = team.crew_handing_over_at(handover).ann.client.open_tab("/time-off")
+    asking =
+      "If this opens today or tomorrow, everyone who is free is asked at once. For later days,"
+    expect tab.texts(css("form small"))
+      == ["{begins}{asking} the app asks around at {round} each morning, from 14 days before."]
+  })
+}

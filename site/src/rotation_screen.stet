@@ -6,6 +6,7 @@ import ../../share/words
 import ../../src/balances
 import ../../src/orders
 import ../../src/team { Teammate }
+import ./handover_form { HandoverForm }
 import ./layout { Shell }
 import ./order_editor { OrderEditor }
 import ./person { Named }
@@ -16,6 +17,7 @@ view RotationScreen() at "/rotation" in Shell {
   live plan = await Server.orders.plan()
   live favors = await Server.balances.favors()
   live shown = @plan.rotation.current_and_planned(@viewer.today)
+  live handover = words.hour(@viewer.handover)
   var is_editing = false
 
   <title>"Rotation · On-Call Favors"</title>
@@ -57,10 +59,13 @@ view RotationScreen() at "/rotation" in Shell {
     }
     <article class="card stack zone">
       <hgroup>
-        <h2>"Time zone"</h2>
-        <p>"Each day on call runs from midnight to midnight in {@viewer.zone}."</p>
+        <h2>"Time zone and handover"</h2>
+        <p>"Each day on call runs from {@handover} to {@handover} in {@viewer.zone}."</p>
       </hgroup>
-      if @viewer.is_lead { <ZoneForm zone={@viewer.zone}/> }
+      if @viewer.is_lead {
+        <ZoneForm zone={@viewer.zone}/>
+        <HandoverForm handover={@viewer.handover}/>
+      }
     </article>
   </div>
 }

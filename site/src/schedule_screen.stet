@@ -37,7 +37,7 @@ view ScheduleScreen(
       </p>
     }
     for request in @requests { <RequestBanner request={request}/> }
-    <SummaryCards summary={@summary} zone={@viewer.zone}/>
+    <SummaryCards summary={@summary} viewer={@viewer}/>
     <div class="board">
       <CalendarGrid days={@days} viewer={@viewer} week={edit @week} on.pick={@picked = value}/>
       <OpenDayList open={@open} today={@viewer.today} on.more={@limit = @open.total}/>

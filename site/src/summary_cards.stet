@@ -1,12 +1,15 @@
 // The three things that an engineer opens the app to find out.
 import icons { Icon }
+import time { Date }
+import ../../share/days { Handover }
 import ../../share/words
 import ../../src/calendar { Summary }
+import ../../src/team { Viewer }
 import ./person { Balance, Face }
 
-pub view SummaryCards(summary: Summary, zone: Str) {
+pub view SummaryCards(summary: Summary, viewer: Viewer) {
   <div class="summary">
-    <OnCallNow summary={summary} zone={zone}/>
+    <OnCallNow summary={summary} viewer={viewer}/>
     <div class="card my-next">
       <h2>"Your next day"</h2>
       if summary.my_next is some(next) {
@@ -32,7 +35,7 @@ pub view SummaryCards(summary: Summary, zone: Str) {
   </div>
 }
 
-view OnCallNow(summary: Summary, zone: Str) {
+view OnCallNow(summary: Summary, viewer: Viewer) {
   <div class="card now">
     if summary.today.on_call is some(person) { <Face person={person}/> }
     <div class="who">
@@ -41,7 +44,7 @@ view OnCallNow(summary: Summary, zone: Str) {
         <p class="figure">{person.name}</p>
         <p class="detail">
           if summary.today.covering_for is some(owner) { "covering for {owner.name}, " }
-          "until midnight {zone.replace("_", " ")}"
+          "until {start_of(summary.tomorrow.date, viewer.handover)} {viewer.zone.replace("_", " ")}"
         </p>
         if summary.today.is_open { <NeedsCover/> }
       } else {
@@ -60,6 +63,10 @@ view OnCallNow(summary: Summary, zone: Str) {
 
 view NeedsCover() {
   <span class="badge needs-cover"><Icon name={icons.hand}/>"Needs cover"</span>
+}
+
+fn start_of(day: Date, handover: Handover) -> Text {
+  if handover == 0 { "midnight" } else { "{words.day(day)}, {words.hour(handover)}" }
 }
 
 fn explain(balance: Int) -> Text {

@@ -45,8 +45,13 @@ pub view TimeOffForm(viewer: Viewer, members: [Teammate]) {
       <Cost person_id={@person_id} first={from} last={@last else from}/>
     }
     <small class="muted">
+      if viewer.handover != 0 {
+        hour = words.hour(viewer.handover)
+        "A day off begins at {hour} on its date, and ends at {hour} the next day. "
+      }
       "If this opens today or tomorrow, everyone who is free is asked at once. For later days, the "
-      "app asks around at {days.round_hour(0)}:00 each morning, from {days.round_days_ahead} days before."
+      "app asks around at {words.hour(days.round_hour(viewer.handover))} each morning, "
+      "from {days.round_days_ahead} days before."
     </small>
     <button class="primary">"Post"</button>
   </form>
