@@ -37,6 +37,26 @@ test "an ask from someone with a long name fits a phone" with scenarios, test_ta
   })
 }
 
+test "who is on call comes before the asks on a phone, and after them elsewhere"
+    with scenarios, test_tabs {
+  play(() => {
+    Crew { ann, cy, .. } = crew()
+    post_days(ann, 5, last: 17)
+    for day in [5, 9, 13, 17] { ask_for(ann, cy, day) }
+    tab = cy.client.open_tab("/")
+    layouts: List<(Int, List<Text>)> = [
+      (390, [".now", ".request:first-child", ".request:nth-child(4)", ".my-next"]),
+      (1280, [".request:first-child", ".request:nth-child(4)", ".now"]),
+    ]
+    for (width, from_the_top) in layouts {
+      tab.resize(width, 800)
+      boxes = from_the_top.map(part => tab.bounding_box(css(part)))
+      for i in 1..boxes.size { expect boxes[i - 1].y + boxes[i - 1].height < boxes[i].y }
+      expect boxes[1].width == tab.bounding_box(css(".summary")).width
+    }
+  })
+}
+
 test "every screen fits its window, with the longest names and notes" with scenarios, test_tabs {
   set_time_limit(5m)
   width = each(390, 1280)

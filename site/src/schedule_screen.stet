@@ -36,8 +36,9 @@ view ScheduleScreen(
         </span>
       </p>
     }
-    for request in @requests { <RequestBanner request={request}/> }
-    <SummaryCards summary={@summary} viewer={@viewer}/>
+    <SummaryCards summary={@summary} viewer={@viewer}>
+      for request in @requests { <RequestBanner request={request}/> }
+    </SummaryCards>
     <div class="board">
       <CalendarGrid days={@days} viewer={@viewer} week={edit @week} on.pick={@picked = value}/>
       <OpenDayList open={@open} today={@viewer.today} on.more={@limit = @open.total}/>

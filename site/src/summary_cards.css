@@ -18,6 +18,10 @@ h2 { font-size: .8125rem; font-weight: 500; color: var(--muted-foreground) }
   .figure { font-size: 1.25rem }
 }
 
+@media (width < 48rem) {
+  .now { order: -1 }
+}
+
 @media (width < 30rem) {
   .now { flex-wrap: wrap }
   .tomorrow { width: 100%; max-width: none; padding: .75rem 0 0; border-inline-start: 0; border-top: 1px solid #ffffff40 }

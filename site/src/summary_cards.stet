@@ -7,8 +7,10 @@ import ../../src/calendar { Summary }
 import ../../src/team { Viewer }
 import ./person { Balance, Face }
 
-pub view SummaryCards(summary: Summary, viewer: Viewer) {
+// The children are the viewer's asks. They share the grid, so that a phone can put a card first.
+pub view SummaryCards(summary: Summary, viewer: Viewer, children: view()) {
   <div class="summary">
+    children()
     <OnCallNow summary={summary} viewer={viewer}/>
     <div class="card my-next">
       <h2>"Your next day"</h2>
