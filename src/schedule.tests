@@ -2,7 +2,7 @@
 // tally moves points at each handover, where the server works balances out from the covers.
 import random
 import server/scenarios
-import ../share/days { march }
+import ../share/days { Handover, march }
 import ./account { signed_in }
 import ./balances
 import ./calendar
@@ -20,7 +20,11 @@ const names: [Str; 4] = ["ann", "bo", "cy", "di"]
 
 // People are numbered from 0 to 3, and each list of days is indexed by the day of March.
 data Wall {
+  date: Int = 1,
+  hour: Int = 9,
+  handover: Int = 0,
   today: Int = 1,
+  last_round: Int = 1,
   turns: List<Int> = List.filled_by(wall_size, day => (day + 3) % 4),
   holders: List<Int> = List.filled_by(wall_size, day => (day + 3) % 4),
   in_order: List<List<Int>> = List.filled(wall_size, [0, 1, 2, 3]),
@@ -96,10 +100,37 @@ fn Wall.make_round(edit self) {
   }
 }
 
+// A day begins at the handover on its own date. Its round is at 8:00, or then if that's later.
+fn Wall.look_at_clock(edit self) {
+  if @hour < @handover { return }
+  @today = @date
+  if @hour >= 8 and @last_round < @today {
+    @make_round()
+    @last_round = @today
+  }
+}
+
+fn pass_hours(edit wall: Wall, count: Int) {
+  scenarios.wait(1h * count + 10s)
+  for _ in 0..count {
+    wall.hour = (wall.hour + 1) % 24
+    if wall.hour == 0 { wall.date += 1 }
+    wall.look_at_clock()
+  }
+}
+
+fn move_handover(edit wall: Wall, lead: scenarios.TestClient, hour: Handover) {
+  is_refused = lead.send(Server.team.set_handover(hour)) fails _
+  expect is_refused == (wall.today == wall.date and wall.hour < hour)
+  if not is_refused { wall.handover = hour }
+  scenarios.wait(10s)
+  wall.look_at_clock()
+}
+
 test "the schedule, balances, suggestions and asks agree with a wall calendar" with scenarios {
   set_time_limit(5m)
-  seed = each(1..=10)
-  has_leavers = seed > 6
+  seed = each(1..=14)
+  (has_leavers, has_handovers) = (seed > 6, seed > 10)
   play(() => {
     Crew { lead, ann, bo, cy, di } = crew()
     var people = [ann, bo, cy, di]
@@ -107,10 +138,12 @@ test "the schedule, balances, suggestions and asks agree with a wall calendar" w
     for step in 1..=150 {
       (who, day) = (rng.below(4), wall.today + rng.below(last_day + 1 - wall.today))
       holders = copy wall.holders
-      if step % 25 == 0 {
-        scenarios.wait(24h)
-        wall.today += 1
-        wall.make_round()
+      if has_handovers and step % 7 == 0 {
+        pass_hours(edit wall, 1 + rng.below(7))
+      } else if has_handovers and step % 9 == 0 {
+        move_handover(edit wall, lead, rng.below(13))
+      } else if not has_handovers and step % 25 == 0 {
+        pass_hours(edit wall, 24)
       } else if step % 20 == 0 and day > wall.today {
         var order: List<Int> = [0, 1, 2, 3]
         rng.shuffle(edit order)
@@ -158,6 +191,7 @@ fn switch_day_off(edit wall: Wall, person: Engineer, who: Int, day: Int) {
 fn compare(wall: Wall, people: [Engineer]) {
   viewer = wall.has_left.find(false) else never
   (client, ids) = (people[viewer].client, people.map(person => person.id))
+  expect client.send(Server.team.viewer()).today == march(wall.today)
   shown = client.send(Server.calendar.weeks(0))[..wall_size - 1].map(day => day.on_call?.id else "")
   expect shown.join(" ") == wall.holders[1..].map(who => ids[who]).join(" ")
 
