@@ -87,6 +87,10 @@ fn check_new_date(today: Date, there: Date, handover: Handover) {
 }
 
 export mutation set_handover(_: Staff, edit db: State, edit tx: Tx, hour: Handover) {
+  spec new_today = state.day_in((old db).zone, hour, old tx.now)
+  claim succeeds == ((old db).rotation.orders.is_empty() or new_today >= (old db).today(old tx.now))
+  claim if succeeds { db.handover == hour }
+
   if not db.rotation.orders.is_empty() and state.day_in(db.zone, hour, tx.now) < db.today(tx.now) {
     fail calls.invalid("That would bring back yesterday. Try again after {words.hour(hour)}.")
   }
