@@ -1,5 +1,5 @@
 #!/usr/bin/env python3
-"""Posts the longest time off, at short notice, in a team of 200 on the built server."""
+"""Sets the handover and posts the longest time off, in a team of 200 on the built server."""
 import datetime, http.client, json, os, subprocess, time, uuid
 
 PORT = int(os.environ["PORT"])
@@ -33,8 +33,9 @@ def set_up_team():
     for i in range(199):
         call("people/invite", name=f"Engineer {i}", email=f"e{i}@example.com", role="engineer")
     ids = [member["id"] for member in call("team/members")]
+    call("team/set_handover", hour=12)  # There's no order yet, so any time of day will do.
 
-    # Tomorrow is still short notice if midnight comes during the run.
+    # Tomorrow is still short notice if the handover comes during the run.
     tomorrow = datetime.date.fromisoformat(call("team/viewer")["today"]) + datetime.timedelta(1)
     order = {"starts": str(tomorrow), "people": ids[::-1]}
     call("orders/set", order=order, order_count=0, canceling=[])
@@ -57,6 +58,8 @@ if __name__ == "__main__":
         [day] = call("open_days/list", limit=366)["soonest"]
         assert [row["was_asked"] for row in day["free"]] == [True] * 199
         assert [request["day"] for request in call("asks/waiting")] == [str(tomorrow)]
+        call("team/set_handover", hour=0)
+        assert call("team/viewer")["handover"] == 0
     finally:
         server.terminate()
         server.wait()
