@@ -2,7 +2,9 @@
 
 An on-call rotation for one team, which remembers who has covered for whom. A lead sets the order of daily turns. An engineer posts a day off, or a whole trip, and a teammate takes each day without naming one in return. A weekday moves one point and a weekend day two. Beside each open day is everyone who is free, starting with whoever owes the most, and its poster can ask any of them by email. When a lead disables someone who has left, the team is mailed, their days are open, and a lead can ask for them.
 
-The app asks around too. Each morning at 8:00 it asks one more teammate for each open day in the next two weeks, and everyone who is free for today and tomorrow. It then sends each person one mail with what they need to know, such as that they're on call tomorrow. A post that opens today or tomorrow asks everyone who is free at once.
+Days change hands at midnight, or at the hour up to noon that a lead sets on Rotation. With a handover of 9:00, it's still Friday at 2:00 on Saturday, and worth one point.
+
+The app asks around too. Each morning at 8:00, or at the handover if that's later, it asks one more teammate for each open day in the next two weeks, and everyone who is free for today and tomorrow. It then sends each person one mail with what they need to know, such as that they're on call tomorrow. A post that opens today or tomorrow asks everyone who is free at once.
 
     ADMIN_EMAIL=you@example.com ADMIN_PASSWORD=a-long-password stet run --watch
 
@@ -11,7 +13,7 @@ Open http://127.0.0.1:8081, sign in, and follow the three steps there: invite th
 NOTES.md has the rules, and who may do what. Any admin can demote or disable another.
 
 ## Limits
-- **The machine's clock is trusted.** Setting it back past midnight reopens yesterday, which can then be taken. A date that had its round while the clock was fast doesn't get another.
+- **The machine's clock is trusted.** Setting it back past the handover reopens yesterday, which can then be taken. A date that had its round while the clock was fast doesn't get another.
 - **A mail can arrive twice,** if the server doesn't hear that the relay has taken it.
 - **Look-alike letters count as different.** A name with a Cyrillic "а" can pass for a teammate's that has a Latin one.
 - **Nothing caps one person's actions.** Someone with a script could bury the history or flood a teammate's mail, until they're disabled.
@@ -20,23 +22,26 @@ NOTES.md has the rules, and who may do what. Any admin can demote or disable ano
 **Proved for every change,** including any that's added later. None may skip its proof.
 - Once a day has someone on call, it always does. That person changes only when a free teammate takes the open day themselves, or when a lead's new order moves that turn. A new order never cancels a cover that has begun.
 - Nobody changes who was on call, whose turn it was, or who covered, on a day that's over.
-- Only a lead sets the order or the time zone, and only you or a lead change your profile or your days off. Only you, a lead or a round ask someone to take your day. Nobody changes a leaver's days off.
+- Only a lead sets the order, the time zone or the handover, and only you or a lead change your profile or your days off. Only you, a lead or a round ask someone to take your day. Nobody changes a leaver's days off.
 - Nobody is given the app's name or a teammate's, by a rename or an invitation, and a new name has no hidden characters. An admin who is added by the server's settings is called "Admin" regardless. Which names count as the same, and which characters as hidden, is only tested.
-- Once there's an order, a new time zone never brings back a day or skips one.
+- Once there's an order, a new time zone or handover never brings back a day or skips one.
+- A new handover changes neither who is on call for any date nor any balance.
 - A new ask is of a free teammate, for an open day that isn't over, and is saved with who really made it. An ask ends when its day closes or changes hands.
-- A round changes no order, zone, profile, day off or cover, and no ask that's waiting. So it moves no day and no point.
-- A round is saved only under today's date, and only if that date has had none. No date's round is ever forgotten. That one does run, at 8:00 or within a minute of falling due, is only tested.
+- A round changes no order, zone, handover, profile, day off or cover, and no ask that's waiting. So it moves no day and no point.
+- A round is saved only under today's date, and only if that date has had none. No date's round is ever forgotten. That one does run, at its hour or within a minute of falling due, is only tested.
 - Nobody who is signed in can make a round, and all that a round records is in the app's name. Nothing else is recorded in that name, which holds because it's checked on every call.
 - Only a lead adds or removes a profile, or marks someone as having left or come back.
 - Every disabling and enabling has its own entry in the history, and changes neither who is on call on any day nor any balance.
 - A new order names only people who are on the team. Someone who leaves later stays in it.
-- The history is only added to, in the name of whoever acted, and each change to the order, the zone, a day off, a cover or an ask adds to it. Each entry has the right time, and what it says is so: days that it calls posted are off, someone it calls disabled was on the team until then, and a day that it calls taken went from that asker to that taker. That a change has an entry for each thing that it did, such as each canceled cover, is only tested.
+- The history is only added to, in the name of whoever acted, and each change to the order, the zone, the handover, a day off, a cover or an ask adds to it. Each entry has the right time, and what it says is so: days that it calls posted are off, someone it calls disabled was on the team until then, and a day that it calls taken went from that asker to that taker. That a change has an entry for each thing that it did, such as each canceled cover, is only tested.
 - Nothing is added to the history unless something has changed, so posting the same time off again adds nothing. Saving an order always counts as a change.
 
 **Proved of the saved rows,** and checked on all of them when a new release starts:
 - No order names anyone twice, and everyone whom an order or a cover names has a profile.
 - Each cover is saved under its own day, and is owed by the person whose turn that is.
 - A time zone that's been set is a known one.
+
+**Proved of setting the handover:** a lead's whole hour from midnight to noon is saved, unless there's an order and it would bring back yesterday.
 
 **Proved of taking a day:**
 - It's accepted exactly when the day is today or in the next 365, it's open, its asker still has it and the taker is free. "Open" and "free" are proved to mean what NOTES.md says, going by the profiles.
@@ -62,9 +67,9 @@ NOTES.md has the rules, and who may do what. Any admin can demote or disable ano
 
 **Checked at each change, and not proved:** every account has a profile and every profile an account, and the profile has left just while the account is disabled. A proof can't see inside Stet's accounts, so this is a `guard_rule`, and a change that breaks it isn't saved.
 
-**Where the proofs stop.** They trust Stet's store and its sign-in, and say nothing of a call that panics. They take today's date as given. Working that out in the team's zone is only tested, including on days when the clocks change.
+**Where the proofs stop.** They trust Stet's store and its sign-in, and say nothing of a call that panics. They take today's date as given. The rules, the round, the mail and the screens all get it from one function, `State.today`. How that works it out from the zone and the handover is only tested, including at every handover hour around each change of any zone's clocks in 2027.
 
-The rest is only tested: every screen, the rest of what posting, asking and setting an order do, the mail, accounts, that outsiders see nothing and that only leads see email addresses. The tests include people racing for a day, stale screens, lost replies, crashes, midnight, faults and changes of zone around a round, a team of 200, random runs against a plain model that makes rounds too, and a search for a request that panics. That search seldom manages to take or decline a day, delete an invitation or set a password, which the other tests do.
+The rest is only tested: every screen, the rest of what posting, asking and setting an order do, the mail, accounts, that outsiders see nothing and that only leads see email addresses. The tests include people racing for a day, stale screens, lost replies, crashes, midnight and later handovers, faults and changes of zone or handover around a round, a team of 200, random runs against a plain model that makes rounds and moves the handover too, and a search for a request that panics. That search seldom manages to take or decline a day, delete an invitation or set a password, which the other tests do.
 
 ## Finding your way
 - src/state.stet has what's saved and its rules, whose longer parts are in src/change_rules.stet and src/row_rules.stet. Who is on call (src/schedule.stet), the balances (src/ledger.stet) and the suggestions (src/suggestions.stet) are worked out from that, and never saved.
@@ -85,4 +90,4 @@ For a hosting service, run `stet release --verify --target x86_64-linux-gnu` and
 - ADMIN_EMAIL and ADMIN_PASSWORD add an admin. Use an address that's yours, since its mail can reset the password. If no admin can sign in, a new address adds another. Each is called "Admin" until they rename themselves.
 - SMTP is the mail relay's HOST:PORT, and SMTP_LOGIN is user:password@HOST if it needs a login. MAIL_FROM is the sender's address, and SITE_URL is where a mail's links lead.
 
-A release from before the morning round can't open this one's data, so back up before you upgrade from one. If it's past 8:00 in the team's zone when you do, the first round runs at once.
+A release from before the handover can't open this one's data, so back up before you upgrade from one. The handover stays at midnight until a lead sets it. If that release had no morning round, and it's past 8:00 in the team's zone, the first round runs at once.
