@@ -1,7 +1,7 @@
 # Notes
 
 ## Open questions
-- **Should a later handover wait, where today it's refused?** A new hour applies at once. But going from midnight to 9:00 at 7:00 on Tuesday would make it Monday again, and Monday could then be taken or reordered, against rule 7. So it's refused, as such a zone is, and the lead is told to try again after 9:00.
+- **Is it right to refuse a handover that would bring back yesterday?** A new hour applies at once. But going from midnight to 9:00 at 7:00 on Tuesday would make it Monday again, and Monday could then be taken or reordered, against rule 7. So it's refused, as such a zone is, and the lead is told to try again after 9:00. It could instead be saved and start from the next day.
 
 ## Rules that must always hold
 1. Every day has exactly one person on call, from the day that the rotation starts. A posted day stays with its person until someone takes it.
