@@ -19,21 +19,25 @@ NOTES.md has the rules, and who may do what. Any admin can demote or disable ano
 - **Nothing caps one person's actions.** Someone with a script could bury the history or flood a teammate's mail, until they're disabled.
 
 ## What's proved, and what's tested
+Here a "lead" includes an admin, and a "round" is the app's asking around each morning. A day is "open" if its person has it off or has left. A teammate is "free" if they're in that day's order, don't have it off and haven't left.
+
 **Proved for every change,** including any that's added later. None may skip its proof.
 - Once a day has someone on call, it always does. That person changes only when a free teammate takes the open day themselves, or when a lead's new order moves that turn. A new order never cancels a cover that has begun.
 - Nobody changes who was on call, whose turn it was, or who covered, on a day that's over.
 - Only a lead sets the order, the time zone or the handover, and only you or a lead change your profile or your days off. Only you, a lead or a round ask someone to take your day. Nobody changes a leaver's days off.
-- Nobody is given the app's name or a teammate's, by a rename or an invitation, and a new name has no hidden characters. An admin who is added by the server's settings is called "Admin" regardless. Which names count as the same, and which characters as hidden, is only tested.
-- Once there's an order, a new time zone or handover never brings back a day or skips one.
-- A new handover changes neither who is on call for any date nor any balance.
+- Nobody is given the app's name or a teammate's, by a rename or an invitation, and a new name has no hidden characters. An admin who is added by the server's settings is called "Admin" regardless. Which names count as the same, and which characters as hidden, is only tested, and REVIEWS.md has some that get through.
+- Once there's an order, a new time zone or handover leaves it today or makes it tomorrow, and never brings back a day. Two changes in a row can still skip one.
+- A new handover gives no date to someone else, and changes no balance. If it ends today early, tomorrow's person is on call at once.
 - A new ask is of a free teammate, for an open day that isn't over, and is saved with who really made it. An ask ends when its day closes or changes hands.
 - A round changes no order, zone, handover, profile, day off or cover, and no ask that's waiting. So it moves no day and no point.
-- A round is saved only under today's date, and only if that date has had none. No date's round is ever forgotten. That one does run, at its hour or within a minute of falling due, is only tested.
-- Nobody who is signed in can make a round, and all that a round records is in the app's name. Nothing else is recorded in that name, which holds because it's checked on every call.
+- No date gets two rounds, and a round is only ever for today. That each day does get its round, and on time, is only tested.
+- Nobody who is signed in can make a round, and all that a round records is in the app's name. That nothing else is recorded in that name is checked on every call.
 - Only a lead adds or removes a profile, or marks someone as having left or come back.
 - Every disabling and enabling has its own entry in the history, and changes neither who is on call on any day nor any balance.
 - A new order names only people who are on the team. Someone who leaves later stays in it.
-- The history is only added to, in the name of whoever acted, and each change to the order, the zone, the handover, a day off, a cover or an ask adds to it. Each entry has the right time, and what it says is so: days that it calls posted are off, someone it calls disabled was on the team until then, and a day that it calls taken went from that asker to that taker. That a change has an entry for each thing that it did, such as each canceled cover, is only tested.
+- The history is only added to, with the right time and in the name of whoever acted.
+- Each change to the order, the zone, the handover, a day off, a cover or an ask adds at least one entry. That it adds one for each thing that it did, such as each canceled cover, is only tested.
+- What an entry records did happen. For example, a day that it records as taken went from that person to that taker. Putting an entry into words is only tested.
 - Nothing is added to the history unless something has changed, so posting the same time off again adds nothing. Saving an order always counts as a change.
 
 **Proved of the saved rows,** and checked on all of them when a new release starts:
@@ -44,18 +48,19 @@ NOTES.md has the rules, and who may do what. Any admin can demote or disable ano
 **Proved of setting the handover:** a lead's whole hour from midnight to noon is saved, unless there's an order and it would bring back yesterday.
 
 **Proved of taking a day:**
-- It's accepted exactly when the day is today or in the next 365, it's open, its asker still has it and the taker is free. "Open" and "free" are proved to mean what NOTES.md says, going by the profiles.
+- It's accepted exactly when the day is today or in the next 365, it's open, it's still with the person whom the taker was shown, and the taker is free. "Open" and "free" are proved to mean what's said above.
 - The day is then the taker's and no longer open, so a second taker is refused.
-- One point for a weekday, or two for a Saturday or a Sunday, moves from the asker to the taker, and no other balance changes.
+- One point for a weekday, or two for a Saturday or a Sunday, moves from that person to the taker, and no other balance changes.
 
 **Proved of asking and posting:**
-- An ask is accepted exactly when it comes from the day's person or a lead, the day is open and is today or in the next 365, and the teammate is free and has no such ask waiting. That includes a leaver's days.
-- A post that's accepted leaves each of its days off, with its note. If it opens today or tomorrow, everyone who is free that day then has an ask for it, and it makes no other ask.
+- An ask is accepted exactly when it comes from the day's person or a lead, the day is open and is today or in the next 365, and the teammate is free and has no such ask waiting. That includes a leaver's days. That the ask is then saved, and reaches the teammate, is only tested.
+- A post that's accepted leaves each of its days off, with its note. If it opens today or tomorrow, everyone who is free that day then has an ask for it, and it makes no other ask. Which posts are accepted is only tested.
 
 **Proved of a round:**
-- It picks only free teammates who have no ask waiting, for open days from today until 14 days ahead. That's all of them for today and tomorrow, and exactly one, if there is any, for each later day. Afterward, nobody who could take today or tomorrow is unasked.
-- Nobody else that it could pick has a lower sum. Working out each person's sum, and the order of ties, are only tested.
-- The items chosen for a teammate's morning mail warn of an open today or tomorrow if it's theirs, or if they're a lead. Those that are kept when it's sent have no day that's over, and no ask or warning about a day that has closed. Its other items, its wording, queuing it and sending it are only tested.
+- After a round, everyone who could take today or tomorrow has been asked.
+- For each later open day, up to 14 days ahead, it picks one free teammate who has no ask waiting for that day, if there is one. That it goes on to ask them is only tested.
+- It should pick whoever would owe the most if they took every day that's been asked of them. Choosing the lowest such balance is proved. Working out those balances, settling ties and using that choice are only tested.
+- If today or tomorrow is open, a warning is chosen for the morning mail of that day's person, unless they've left, and of each lead. The check before a mail is sent drops any day that's over, and any ask or warning about a day that has closed. The mail's other items, its wording and sending it are only tested.
 
 **Proved of what the server sends to the page.** Drawing it is only tested.
 - The calendar, a day's dialog and the summary have the right person on call, whom they cover for, and whether the day is open. Every day from the rotation's start has exactly one person. "Your next day" is your earliest after today in the coming year.
@@ -67,9 +72,11 @@ NOTES.md has the rules, and who may do what. Any admin can demote or disable ano
 
 **Checked at each change, and not proved:** every account has a profile and every profile an account, and the profile has left just while the account is disabled. A proof can't see inside Stet's accounts, so this is a `guard_rule`, and a change that breaks it isn't saved.
 
-**Where the proofs stop.** They trust Stet's store and its sign-in, and say nothing of a call that panics. They take today's date as given. The rules, the round, the mail and the screens all get it from one function, `State.today`. How that works it out from the zone and the handover is only tested, including at every handover hour around each change of any zone's clocks in 2027.
+**Where the proofs stop.** They trust Stet's store and its sign-in, and say nothing of a call that panics. They take as given who is a lead, and which day it is. One function, `State.today`, works out the day from the zone and the handover. That's only tested, including at every handover hour around each change of any zone's clocks in 2027. That the mail and the page go by that day is also only tested.
 
-The rest is only tested: every screen, the rest of what posting, asking and setting an order do, the mail, accounts, that outsiders see nothing and that only leads see email addresses. The tests include people racing for a day, stale screens, lost replies, crashes, midnight and later handovers, faults and changes of zone or handover around a round, a team of 200, random runs against a plain model that makes rounds and moves the handover too, and a search for a request that panics. That search seldom manages to take or decline a day, delete an invitation or set a password, which the other tests do.
+The rest is only tested: drawing every screen, the asks in your banner, the list of time off and what it would cost, the rest of what posting, asking and setting an order do, the mail, accounts and roles. It's also only tested that outsiders see nothing, and that only leads see email addresses.
+
+The tests include people racing for a day, stale screens, lost replies, crashes, midnight and later handovers, faults and changes of zone or handover around a round, a team of 200, random runs against a plain model that makes rounds and moves the handover too, and a search for a request that panics. That search seldom manages to take or decline a day, delete an invitation or set a password, which the other tests do.
 
 ## Finding your way
 - src/state.stet has what's saved and its rules, whose longer parts are in src/change_rules.stet and src/row_rules.stet. Who is on call (src/schedule.stet), the balances (src/ledger.stet) and the suggestions (src/suggestions.stet) are worked out from that, and never saved.
