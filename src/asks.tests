@@ -5,11 +5,16 @@ import ../share/days { march }
 import ./account { signed_in }
 import ./balances { owing }
 import ./covers { cover_for, take_from }
+import ./history { story }
 import ./main { play }
+import ./morning_mail { all_mail }
 import ./notices { after_quiet, news_for }
 import ./open_days { suggested }
 import ./people
-import ./team { Crew, Engineer, LeesCrew, crew, disable, enable, lees_crew, set_order }
+import ./rounds { banner, wait_until }
+import ./team {
+  Crew, Engineer, LeesCrew, crew, crew_handing_over_at, disable, enable, lees_crew, set_order,
+}
 import ./time_off { post_days }
 import ./calendar
 
@@ -263,5 +268,93 @@ test "enabling someone ends the asks for the days that it closes, and no others"
     expect bo.client.send(Server.asks.waiting()).is_empty()
     expect cy.client.send(Server.asks.waiting()).map(it => it.day) == [march(5)]
     ask_on_behalf(lee, ann, bo, 9)
+  })
+}
+
+// ## A lead's change at short notice
+
+// Each ask in their banner, as "2 for cy, from lee".
+fn requests(person: Engineer) -> List<Text> {
+  waiting = person.client.send(Server.asks.waiting())
+  waiting.map(it => "{it.day.day} for {it.asker.name}, from {it.sender.name}")
+}
+
+test "an order that opens tomorrow asks everyone who is free at once, in the lead's name" {
+  play(() => {
+    LeesCrew { ann, bo, cy, lee, .. } = crew_handing_over_at(9)
+    post_days(cy, 2)
+    since = after_quiet()
+    set_order(lee.client, 2, [cy.id, ann.id, bo.id, lee.id])
+    for person in [ann, bo, lee] { expect requests(person) == ["2 for cy, from lee"] }
+    expect requests(cy).is_empty()
+    expect story(lee)[2..] == [
+      "lee set the order from Tue, Mar 2: cy, ann, bo, lee",
+      "lee asked ann to take Tue, Mar 2 for cy",
+      "lee asked bo to take Tue, Mar 2 for cy",
+      "lee asked lee to take Tue, Mar 2 for cy",
+    ]
+
+    wait(1m)
+    expect all_mail(since).filter(mail => mail.contains("asked"))
+      == ["ann", "bo"].map(name => "{name}: lee asked {name} to take Tue, Mar 2 for cy.")
+  })
+}
+
+test "an order that opens the day after tomorrow leaves it for the round" {
+  play(() => {
+    LeesCrew { ann, bo, cy, lee, .. } = crew_handing_over_at(9)
+    post_days(ann, 3)
+    set_order(lee.client, 3, [ann.id, bo.id, cy.id, lee.id])
+    wait_until("03-02T08:59")
+    for person in [ann, bo, cy, lee] { expect requests(person).is_empty() }
+    wait(2m)
+    for person in [bo, cy, lee] {
+      expect requests(person) == ["3 for ann, from On-Call Favors"]
+    }
+  })
+}
+
+test "disabling tomorrow's person asks for that day alone, and enabling them ends those asks" {
+  play(() => {
+    LeesCrew { ann, bo, cy, lee, .. } = crew_handing_over_at(0)
+    disable(lee, bo)
+    for person in [ann, cy, lee] { expect requests(person) == ["2 for bo, from lee"] }
+    enable(lee, bo)
+    for person in [ann, cy, lee] { expect requests(person).is_empty() }
+  })
+}
+
+test "an order that moves an open day to someone else who has it off asks afresh" {
+  play(() => {
+    LeesCrew { ann, bo, cy, lee, .. } = crew_handing_over_at(0)
+    post_days(bo, 2)
+    cy.client.send(Server.asks.decline(march(2), bo.id))
+    set_order(lee.client, 2, [cy.id, ann.id, bo.id, lee.id])
+    for person in [ann, lee] { expect requests(person) == ["2 for cy, from lee"] }
+    for person in [bo, cy] { expect requests(person).is_empty() }
+  })
+}
+
+test "an order that cancels a cover can open both today and tomorrow" {
+  play(() => {
+    LeesCrew { ann, bo, cy, lee, .. } = crew_handing_over_at(0)
+    cover_for(ann, bo, 2)
+    post_days(cy, 1)
+    post_days(lee, 2)
+    set_order(lee.client, 1, [cy.id, lee.id, ann.id, bo.id], canceling: [2])
+    expect banner(ann) == [1, 2] and banner(bo) == [1] and banner(cy) == [2] and banner(lee) == [1]
+  })
+}
+
+test "a day that stays open with the same person waits for the round" {
+  play(() => {
+    LeesCrew { ann, bo, cy, lee, .. } = crew_handing_over_at(0)
+    set_order(lee.client, 2, [bo.id, ann.id])
+    post_days(bo, 2)
+    set_order(lee.client, 2, [bo.id, ann.id, cy.id])
+    disable(lee, bo)
+    expect requests(ann) == ["2 for bo, from bo"] and requests(cy).is_empty()
+    wait_until("03-02T08:01")
+    expect requests(cy)[0] == "2 for bo, from On-Call Favors"
   })
 }
