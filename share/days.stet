@@ -39,6 +39,12 @@ pub fn of_round(today: Date) -> List<Date> {
   today.through(plus(today, round_days_ahead))
 }
 
+pub fn today_and_tomorrow(today: Date) -> List<Date> {
+  claim every day: Date { result.has(day) == (0 <= time.days_between(today, day) <= 1) }
+
+  [today, plus(today, 1)]
+}
+
 pub fn is_today_or_tomorrow(day: Date, today: Date) -> Bool {
   time.days_between(today, day) is 0 | 1
 }

@@ -1,6 +1,7 @@
 // The longer tests that `State.rules` puts each change to.
 import time { Date }
 import server/members { Members }
+import ../share/days
 import ../share/rotation { Rotation }
 import ./asks
 import ./ledger
@@ -101,6 +102,26 @@ pub fn leaves_no_lapsed_ask(before: State, after: State) -> Bool {
   after.asks.all()
     .keys()
     .all(key => asks.has_lapsed(before, key) or not asks.has_lapsed(after, key))
+}
+
+// It's open, and before it was closed or someone else's.
+pub fn has_opened(before: State, after: State, day: Date) -> Bool {
+  schedule.is_open(after, day)
+    and not (schedule.is_open(before, day)
+      and schedule.on_call(before, day) == schedule.on_call(after, day))
+}
+
+pub fn asks_at_short_notice(before: State, after: State, today: Date) -> Bool {
+  claim result == every key: (Date, Text) {
+    (day, id) = key
+    if 0 <= time.days_between(today, day) <= 1 and has_opened(before, after, day) {
+      asks.was_asked(after, id, day) or not schedule.is_free(after, id, day)
+    }
+  }
+
+  days.today_and_tomorrow(today).all(day => {
+    not has_opened(before, after, day) or asks.still_possible(after, day).is_empty()
+  })
 }
 
 // The mail is written from the entries too.

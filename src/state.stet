@@ -306,9 +306,13 @@ pub State is saved_state.Stored {
     )
     proved require kept_leavers_recorded
 
+    all_asked = change_rules.asks_at_short_notice(before, after, today)  // It's proved below.
+    tx.guard_rule("whatever opens today or tomorrow asks everyone who is free", all_asked)
+
     if not tx.skips_proof {
       proved require if is_valid(before) { live_asks }
       proved require if is_valid(before) { true_entries }
+      proved require if is_valid(before) { all_asked }
       proved require if is_valid(before) {
         change_rules.does_no_harm(before, after, today, tx.user_id)
       }

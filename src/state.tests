@@ -245,8 +245,8 @@ test "a new handover leaves the order and the covers" {
 }
 
 test "only you or a lead can change your days off" {
-  expect is_allowed(each("bo", "lead"), db => give_day_off(edit db, "bo", 8))
-  expect not is_allowed("cy", db => give_day_off(edit db, "bo", 8))
+  expect is_allowed(each("bo", "lead"), db => give_day_off(edit db, "bo", 9))
+  expect not is_allowed("cy", db => give_day_off(edit db, "bo", 9))
   expect not is_allowed("cy", db => db.days_off.remove((march(7), id_of(db, "ann"))))
 }
 
@@ -285,7 +285,7 @@ test "a new order leaves no cover on a turn that has moved" {
 test "the history is only added to, in your own name" {
   rule = "the history is only added to, in your own name"
   adding = broken_by_change("bo", is_recorded: false, change: (db, tx) => {
-    give_day_off(edit db, "bo", 8)
+    give_day_off(edit db, "bo", 9)
     record(edit db, tx)
   })
 
@@ -355,6 +355,23 @@ test "an ask ends when its day closes or changes hands" {
   })
 
   expect closing == rule and moving == rule
+}
+
+test "whatever opens today or tomorrow asks everyone who is free" {
+  rule = "whatever opens today or tomorrow asks everyone who is free"
+  expect broken_rule("bo", db => give_day_off(edit db, "bo", 8)) == rule
+  expect is_allowed("cy", db => give_day_off(edit db, "cy", 9))
+
+  // Today goes from Ann to Cy, who is away too. Only Bo is free.
+  is_asked = each(false, true)
+  moving = broken_rule("lead", db => {
+    add_order(edit db, ["cy", "bo", "ann"], 7)
+    db.covers.remove(march(10))
+    ask = Ask { asker_id: id_of(db, "cy"), sender_id: id_of(db, "lead") }
+    if is_asked { db.asks.put((march(7), id_of(db, "bo")), ask) }
+  })
+
+  expect moving == if is_asked { none } else { some(Text(rule)) }
 }
 
 type Part = order | zone | handover | day_off | cover | ask
@@ -523,10 +540,11 @@ test "an order names nobody twice" {
 test "everyone who has been in an order keeps a profile, even once it's been replaced" {
   expect broken_by_change("lead", (db, tx) => remove_person(edit db, edit tx, "di")) is none
   name = each("ann", "bo", "cy")
-  expect broken_by_change("lead", (db, tx) => remove_person(edit db, edit tx, name))
+  at = "02-20T00:00"  // Once the rotation has started, removing someone could also open tomorrow.
+  expect broken_by_change("lead", (db, tx) => remove_person(edit db, edit tx, name), at: at)
     == "everyone who has been in an order keeps a profile"
 
-  with_new_order = broken_by_change("lead", (db, tx) => {
+  with_new_order = broken_by_change("lead", at: at, change: (db, tx) => {
     give_every_turn(edit db, "lead", 20)
     remove_person(edit db, edit tx, name)
   })
