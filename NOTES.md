@@ -26,6 +26,7 @@
 20. Nothing that the app does is recorded in a person's name, and no person can act in the app's.
 21. The screens, the mail, the round and what may be posted or taken all agree on which day it is.
 22. Setting the handover moves no points.
+23. Whatever opens today or tomorrow, everyone who is free that day is asked at once.
 
 ## Other rules
 
@@ -73,7 +74,8 @@
 - A round goes through the open days from today until 14 days ahead, soonest first, including leavers' days. For each, it considers the free teammates who have no ask waiting for that day.
 - For today and tomorrow it asks them all. For a later day it asks the one with the lowest sum of their balance and the points of all the asks in their banner, counting those just made. Ties go by the day's list.
 - A round's asks are in the history in the name "On-Call Favors", and are shown, answered and ended like any other. A round that asks nobody adds nothing to the history.
-- A post that opens today or tomorrow asks everyone who is free that day at once, as if its poster had pressed Ask for each. So a lead who posts for someone, and is free, is asked too, with no mail. A day that was open already, or that opens another way, waits for the round.
+- A post, a new order or a disabling that opens today or tomorrow asks everyone who is free that day at once, as if whoever made it had pressed Ask for each. So a lead who makes it, and is free, is asked too, with no mail. An order that moves such an open day to someone else who has it off asks afresh.
+- A day that stays open with the same person waits for the round, even if someone has become free for it, or a new zone or handover has made it tomorrow. So does any later day.
 - The banner names who really asked, and whose day it is if that's someone else. An ask that was saved before the app kept this names the day's person.
 
 ### The order

@@ -82,6 +82,50 @@ pub fn still_possible(db: State, day: Date) -> List<(Date, Text)> {
   schedule.free_on(db, day).filter(id => not was_asked(db, id, day)).map(id => (day, id))
 }
 
+// Today and tomorrow, if they're open, each with whose day it is.
+pub fn open_soon(db: State, today: Date) -> List<(Date, Text?)> {
+  claim every day: Date {
+    every holder_id: Text? {
+      result.has((day, holder_id))
+        == (0 <= time.days_between(today, day) <= 1
+          and schedule.is_open(db, day)
+          and schedule.on_call(db, day) == holder_id)
+    }
+  }
+
+  open = days.today_and_tomorrow(today).filter(day => schedule.is_open(db, day))
+  open.map(day => (day, schedule.on_call(db, day)))
+}
+
+// Call this after any edit that may open a day or hand it on, with what `open_soon` gave before it.
+// Today and tomorrow can't wait for the morning round.
+pub fn ask_at_once(edit db: State, edit tx: Tx, today: Date, already_open: [(Date, Text?)]) {
+  claim every key: (Date, Text) {
+    (day, id) = key
+    if 0 <= time.days_between(today, day) <= 1
+        and schedule.is_open(db, day)
+        and not already_open.has((day, schedule.on_call(db, day)))
+        and schedule.is_free(db, id, day) {
+      was_asked(db, id, day)
+    } else {
+      identical(db.asks.row(key), (old db).asks.row(key))
+    }
+  }
+
+  opened = days.today_and_tomorrow(today)
+    .filter(day => { not already_open.has((day, schedule.on_call(db, day))) })
+
+  add_all(edit db, edit tx, possible_on(db, opened))
+}
+
+fn possible_on(db: State, dates: [Date]) -> List<(Date, Text)> {
+  claim every key: (Date, Text) {
+    result.has(key) == (dates.has(key.0) and is_askable(db, key))
+  }
+
+  dates.flat_map(day => still_possible(db, day))
+}
+
 // This gives the user the day off, which takes them off its list of free teammates.
 export mutation decline(edit db: State, edit tx: Tx, day: Date, asker_id: Text) {
   access.check_plannable(day, db.today(tx.now))

@@ -138,7 +138,7 @@ test "an ask waits just until it's answered, or its day closes or changes hands"
       holder = people.find_where(it => day.on_call?.id == it.id) else never
       for who, person in people {
         if leaver == who { continue }
-        expect person.client.send(Server.asks.waiting()).is_empty() != asked.has(who)
+        expect banner(person).has(5) == asked.has(who)
       }
     }
   })
@@ -189,17 +189,17 @@ test "a lead asks a teammate to take a leaver's day, and they take it" with test
     LeesCrew { ann, cy, lee, .. } = lees_crew()
     disable(lee, ann)
     since = after_quiet()
-    office = lee.client.open_tab("/")
-    office.click("Ask cy to take Mon, Mar 1")
-    expect office.is_visible("Asked")
-    expect news_for("cy", since) == ["lee asked cy to take Mon, Mar 1 for ann."]
-
     tab = cy.client.open_tab("/")
     expect tab.is_visible("lee asks you to take Mon, Mar 1 for ann, for 1 point.")
     tab.click("I'll take it, Mon, Mar 1")
     tab.click("Take it")
     expect owing(cy) == "ann -1, cy 1" and tab.count(css(".request")) == 0
     expect tab.texts(css(".now .figure, .now .badge")) == ["cy"]
+
+    office = lee.client.open_tab("/")
+    office.click("Ask cy to take Fri, Mar 5")
+    expect office.is_visible("Asked")
+    expect news_for("cy", since) == ["lee asked cy to take Fri, Mar 5 for ann."]
   })
 }
 
@@ -265,8 +265,7 @@ test "enabling someone ends the asks for the days that it closes, and no others"
     ask_on_behalf(lee, ann, cy, 5)
     enable(lee, ann)
     disable(lee, ann)
-    expect bo.client.send(Server.asks.waiting()).is_empty()
-    expect cy.client.send(Server.asks.waiting()).map(it => it.day) == [march(5)]
+    expect banner(bo) == [1] and banner(cy) == [1, 5]  // Disabling her asks for today.
     ask_on_behalf(lee, ann, bo, 9)
   })
 }

@@ -191,8 +191,14 @@ pub fn records_leaving_and_returning(before: State, after: State) -> Bool {
   })
 }
 
+// With `all_changes`, a proof loses sight of the entry once a loop has added others after it.
 fn adds_entry(before: State, after: State, event: Event) -> Bool {
-  not after.history.all_changes(before.history, (_, _, entry) => entry?.event != event)
+  claim result == any id: Text {
+    before.history.row(id) is none and after.history.row(id)?.event == event
+  }
+
+  newest_first = after.history.all().reversed().keys()
+  newest_first.any(id => not before.history.has(id) and after.history.get(id)?.event == event)
 }
 
 pub fn leaves_schedule(before: State, after: State) -> Bool {

@@ -46,8 +46,14 @@ test "a lead can't take someone's weekend unnoticed by disabling them for a mome
     disable(lee, bo)
     take_from(lee, bo, 6)
     enable(lee, bo)
-    expect story(lee)
-      == ["lee disabled bo", "lee took Sat, Mar 6 from bo, for 2 points", "lee enabled bo"]
+    expect story(lee) == [
+      "lee disabled bo",
+      "lee asked ann to take Tue, Mar 2 for bo",
+      "lee asked cy to take Tue, Mar 2 for bo",
+      "lee asked lee to take Tue, Mar 2 for bo",
+      "lee took Sat, Mar 6 from bo, for 2 points",
+      "lee enabled bo",
+    ]
     expect owing(lee) == "bo -2, lee 2"
     expect admin.send(Server.calendar.detail(march(6))).day.on_call?.name == "lee"
     expect news_for("bo", since) == ["lee enabled bo."]
@@ -56,11 +62,11 @@ test "a lead can't take someone's weekend unnoticed by disabling them for a mome
 
 test "the screen shows who disabled and enabled whom" with test_tabs {
   play(() => {
-    LeesCrew { ann, bo, lee, .. } = lees_crew()
-    disable(lee, bo)
-    enable(lee, bo)
+    LeesCrew { ann, cy, lee, .. } = lees_crew()
+    disable(lee, cy)
+    enable(lee, cy)
     expect ann.client.open_tab("/history").texts(css(".sentence, .badge"))[..4]
-      == ["lee enabled bo", "People", "lee disabled bo", "People"]
+      == ["lee enabled cy", "People", "lee disabled cy", "People"]
   })
 }
 

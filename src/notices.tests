@@ -89,12 +89,14 @@ test "the rest of the team hears once that someone is disabled, and of their nex
     since = after_quiet()
     for _ in 0..2 {
       disable(lee, ann)
-      for name in ["bo", "cy", "admin"] {
-        expect news_for(name, since) == ["lee disabled ann. ann's next day on call is Mon, Mar 1."]
+      disabled = "lee disabled ann. ann's next day on call is Mon, Mar 1."
+      expect news_for("admin", since) == [disabled]
+      for name in ["bo", "cy"] {
+        expect news_for(name, since) == ["lee asked {name} to take Mon, Mar 1 for ann.", disabled]
       }
 
       expect news_for("ann", since).is_empty() and news_for("lee", since).is_empty()
-      expect story(lee) == ["lee disabled ann"]
+      expect story(lee)[0] == "lee disabled ann" and story(lee).size == 4  // Three are asks.
     }
   })
 }
@@ -103,11 +105,11 @@ test "the whole team hears once that someone is enabled, apart from whoever did 
   play(() => {
     LeesCrew { ann, bo, cy, lee, .. } = lees_crew()
     for leaver in [ann, bo] { disable(lee, leaver) }
-    since = after_quiet()
+    (earlier, since) = (story(lee).size, after_quiet())
     for person in [bo, bo, cy] { enable(lee, person) }
     for name in ["bo", "cy", "admin"] { expect news_for(name, since) == ["lee enabled bo."] }
     expect news_for("ann", since).is_empty() and news_for("lee", since).is_empty()
-    expect story(lee) == ["lee disabled ann", "lee disabled bo", "lee enabled bo"]
+    expect story(lee)[earlier..] == ["lee enabled bo"]
   })
 }
 
@@ -118,7 +120,7 @@ test "if two leads disable someone at once, just one is recorded and mailed" {
     disabling = Server.people.set_disabled(ann.id, true)
     simulate(only: [], () => {
       expect tasks.map_index(2, i => leads[i].post_call(disabling).status()) == [200, 200]
-      expect story(lee).size == 1 and news_for("bo", since).size == 1
+      expect story(lee).size == 4 and news_for("bo", since).size == 2  // Three are asked for today.
     })
   })
 }
@@ -130,7 +132,7 @@ test "a leaver's next day may be a cover, and isn't a turn that's been taken" {
     cover_for(ann, bo, 2)
     since = after_quiet()
     disable(lee, ann)
-    expect news_for("cy", since) == ["lee disabled ann. ann's next day on call is Tue, Mar 2."]
+    expect news_for("admin", since) == ["lee disabled ann. ann's next day on call is Tue, Mar 2."]
   })
 }
 
@@ -156,7 +158,7 @@ test "a notice that's held up past midnight doesn't give a leaver's day that's o
     since = checkpoint()
     set_peer("smtp", :ok)
     wait(20m)
-    expect news_for("bo", since) == ["lee disabled ann. ann's next day on call is Fri, Mar 5."]
+    expect news_for("admin", since) == ["lee disabled ann. ann's next day on call is Fri, Mar 5."]
   })
 }
 
@@ -172,6 +174,7 @@ test "a notice that's been held up isn't sent to someone who has left since" {
     wait(20m)
     expect news_for("ann", since).is_empty()
     expect news_for("bo", since) == [
+      "Admin asked bo to take Mon, Mar 1 for ann.",
       "Admin disabled ann. ann's next day on call is Mon, Mar 1.",
       "Admin set the order from Tue, Mar 2: bo.",
     ]

@@ -33,6 +33,7 @@ export mutation set(
   today = db.today(tx.now)
   access.check_plannable(order.starts, today)
   check_people(db, order)
+  already_open = asks.open_soon(db, today)
   db.rotation.orders.push(order)
 
   needless = needless_covers(db, today)
@@ -49,6 +50,7 @@ export mutation set(
   history.record(edit db, edit tx, :set_order(order))
   cancel_covers(edit db, edit tx, needless)
   asks.end_lapsed(edit db)
+  asks.ask_at_once(edit db, edit tx, today, already_open)
 }
 
 fn cancel_covers(edit db: State, edit tx: Tx, days: [Date]) {

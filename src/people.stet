@@ -117,7 +117,10 @@ export mutation set_disabled(
 
   profile = db.profiles.get(id) else panic("each account has a profile")
   if profile.has_left == is_disabled { return }
+  today = db.today(tx.now)
+  already_open = asks.open_soon(db, today)
   db.profiles.put(id, Profile { ..profile, has_left: is_disabled })
   asks.end_lapsed(edit db)
   history.record(edit db, edit tx, if is_disabled { :disabled(id) } else { :enabled(id) })
+  asks.ask_at_once(edit db, edit tx, today, already_open)
 }

@@ -161,7 +161,8 @@ test "a leaver's days are asked for, and each banner says who asked" with test_t
   play(() => {
     LeesCrew { ann, bo, cy, lee, .. } = lees_crew()
     disable(lee, ann)
-    expect story(lee) == ["lee disabled ann"]
+    expect story(lee)[1..]
+      == ["bo", "cy", "lee"].map(name => "lee asked {name} to take Mon, Mar 1 for ann")
     tuesday = morning(lee, 2)
     expect tuesday.asked
       == ["cy Fri, Mar 5 for ann", "bo Tue, Mar 9 for ann", "lee Sat, Mar 13 for ann"]

@@ -137,7 +137,7 @@ test "the schedule, balances, suggestions and asks agree with a wall calendar" w
     var wall = Wall {}, rng = random.new(seed)
     for step in 1..=150 {
       (who, day) = (rng.below(4), wall.today + rng.below(last_day + 1 - wall.today))
-      holders = copy wall.holders
+      earlier = copy wall
       if has_handovers and step % 7 == 0 {
         pass_hours(edit wall, 1 + rng.below(7))
       } else if has_handovers and step % 9 == 0 {
@@ -164,7 +164,8 @@ test "the schedule, balances, suggestions and asks agree with a wall calendar" w
         if not is_refused { wall.hand_to(who, day) }
       }
 
-      end_asks(edit wall, holders)
+      end_asks(edit wall, earlier.holders)
+      ask_at_short_notice(edit wall, earlier)
       compare(wall, people)
     }
   })
@@ -177,6 +178,13 @@ fn end_asks(edit wall: Wall, earlier_holders: [Int]) {
   }
 }
 
+fn ask_at_short_notice(edit wall: Wall, earlier: Wall) {
+  for day in [wall.today, wall.today + 1] {
+    stays_open = earlier.is_open(day) and earlier.holders[day] == wall.holders[day]
+    if wall.is_open(day) and not stays_open { wall.ask_everyone(day) }
+  }
+}
+
 fn switch_day_off(edit wall: Wall, person: Engineer, who: Int, day: Int) {
   if wall.off.has((who, day)) {
     person.client.send(Server.time_off.cancel(person.id, march(day), march(day)))
@@ -184,7 +192,6 @@ fn switch_day_off(edit wall: Wall, person: Engineer, who: Int, day: Int) {
   } else {
     post_days(person, day)
     wall.off.add((who, day))
-    if wall.holders[day] == who and day <= wall.today + 1 { wall.ask_everyone(day) }
   }
 }
 

@@ -2,7 +2,6 @@
 import calls
 import time { Date }
 import server/backend { Now, Tx, User }
-import ../share/days { is_today_or_tomorrow }
 import ./access
 import ./asks
 import ./covers
@@ -47,46 +46,16 @@ export mutation post(
   today = db.today(tx.now)
   days = checked_days(first, last, today)
   if days.all(day => db.days_off.get((day, person_id))?.note == note) { return }
-  closed_soon =
-    days.filter(day => is_today_or_tomorrow(day, today) and not schedule.is_open(db, day))
+  already_open = asks.open_soon(db, today)
   set_days(edit db, person_id, days, DayOff { note })
   history.record(edit db, edit tx, :posted(Span { person_id, first, last }))
-
-  // Any of those that this has opened can't wait for the morning round.
-  ask_everyone(edit db, edit tx, closed_soon)
+  asks.ask_at_once(edit db, edit tx, today, already_open)
 
   prove every day: Date {
     if schedule.is_open(db, day) and not schedule.is_open(old db, day) {
       days.has(day) and schedule.on_call(db, day) == person_id
     }
   }
-
-  prove every day: Date {
-    if schedule.is_open(db, day) {
-      closed_soon.has(day)
-        == (is_today_or_tomorrow(day, today) and not schedule.is_open(old db, day))
-    }
-  }
-}
-
-fn ask_everyone(edit db: State, edit tx: Tx, days: [Date]) {
-  claim every key: (Date, Text) {
-    if days.has(key.0) and schedule.is_open(db, key.0) and schedule.is_free(db, key.1, key.0) {
-      db.asks.row(key)?.asker_id == schedule.on_call(db, key.0)
-    } else {
-      identical(db.asks.row(key), (old db).asks.row(key))
-    }
-  }
-
-  asks.add_all(edit db, edit tx, possible_asks(db, days))
-}
-
-fn possible_asks(db: State, days: [Date]) -> List<(Date, Text)> {
-  claim every key: (Date, Text) {
-    result.has(key) == (days.has(key.0) and asks.is_askable(db, key))
-  }
-
-  days.flat_map(day => asks.still_possible(db, day))
 }
 
 // A cover that's been agreed stays, since someone has planned around it.

@@ -126,9 +126,9 @@ test "a post asks nobody for a day that was open already, isn't the poster's, or
   play(() => {
     LeesCrew { admin, ann, bo, cy, lee } = lees_crew()
     post_days(cy, 1, last: 3)
-    set_order(admin, 2, [cy.id, ann.id, bo.id, lee.id])  // This opens tomorrow.
+    set_order(admin, 2, [cy.id])  // This opens tomorrow, with nobody to ask.
+    set_order(admin, 2, [cy.id, ann.id, bo.id, lee.id])
     post_days(cy, 2, note: "Ill")
-    disable(lee, ann)  // This opens today.
     expect not story(lee).any(sentence => sentence.contains("asked"))
   })
 }
