@@ -8,7 +8,7 @@ import ./covers { cover_for, take_from }
 import ./history { story }
 import ./main { play }
 import ./people
-import ./team { Crew, LeesCrew, crew, disable, enable, lees_crew, set_order }
+import ./team { Crew, LeesCrew, crew, crew_handing_over_at, disable, enable, lees_crew, set_order }
 import ./time_off { post_days }
 
 with scenarios
@@ -19,11 +19,16 @@ pub fn after_quiet() -> Checkpoint {
   checkpoint()
 }
 
-// The first line of each mail to them, in alphabetical order.
+// The first line of each mail to them, in the order that they came.
+fn inbox(name: Str, since: Checkpoint) -> List<Text> {
+  mails = since.outgoing_calls("MAIL {name}@example.com")
+  mails.map(sent => Text(last_as_reply([sent]).body.lines()[0]))
+}
+
+// The same a minute from now, in alphabetical order.
 pub fn news_for(name: Str, since: Checkpoint) -> List<Text> {
   wait(1m)
-  mails = since.outgoing_calls("MAIL {name}@example.com")
-  mails.map(sent => Text(last_as_reply([sent]).body.lines()[0])).sorted()
+  inbox(name, since).sorted()
 }
 
 test "a teammate hears that they're asked, and the asker hears each answer" {
@@ -233,4 +238,54 @@ test "an odd name doesn't stop a notice" {
 
 test "a subject is one line, even with a name from before those were tidied" {
   expect subject_for("Bo\r\nBcc: cy took it") == "Bo Bcc: cy took it"
+}
+
+// ## In the history's order
+
+test "after an outage, a correction comes after the order that it replaces" {
+  (outage, is_restarted) = each((70s, false), (1h, true))
+  play(() => {
+    LeesCrew { ann, bo, cy, lee, .. } = crew_handing_over_at(0)
+    since = after_quiet()
+    set_peer("smtp", :down)
+    set_order(lee.client, 8, [ann.id, bo.id, cy.id, lee.id])
+    wait(outage - 30s)
+    if is_restarted {
+      kill()
+      start([])
+    }
+
+    wait(30s)
+    set_peer("smtp", :ok)
+    set_order(lee.client, 8, [cy.id, bo.id, ann.id, lee.id])
+    wait(15m)
+    for name in ["ann", "bo", "cy", "admin"] {
+      expect inbox(name, since) == [
+        "lee set the order from Mon, Mar 8: ann, bo, cy, lee.",
+        "lee set the order from Mon, Mar 8: cy, bo, ann, lee.",
+      ]
+    }
+  })
+}
+
+test "after an outage, a take comes before its canceling, and an ask that it ended isn't sent" {
+  play(() => {
+    LeesCrew { ann, bo, cy, lee, .. } = crew_handing_over_at(0)
+    post_days(ann, 5)
+    since = after_quiet()
+    set_peer("smtp", :down)
+    ask_for(ann, cy, 5)
+    take_from(bo, ann, 5)
+    wait(10m)
+    set_order(lee.client, 3, [bo.id, cy.id, lee.id, ann.id], canceling: [5])
+    set_peer("smtp", :ok)
+    wait(15m)
+    order = "lee set the order from Wed, Mar 3: bo, cy, lee, ann."
+    expect inbox("ann", since) == [
+      "bo took Fri, Mar 5 from ann, for 1 point.",
+      order,
+      "lee changed the order, so bo no longer covers Fri, Mar 5 for ann.",
+    ]
+    expect inbox("cy", since) == [order]
+  })
 }
