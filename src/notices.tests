@@ -1,7 +1,9 @@
 import calls { Edit }
+import random
 import tasks
 import server/scenarios { Checkpoint, checkpoint, kill, last_as_reply, set_peer, start, wait }
 import ../share/days { march }
+import ../share/words
 import ./account
 import ./asks { ask_for }
 import ./covers { cover_for, take_from }
@@ -287,5 +289,71 @@ test "after an outage, a take comes before its canceling, and an ask that it end
       "lee changed the order, so bo no longer covers Fri, Mar 5 for ann.",
     ]
     expect inbox("cy", since) == [order]
+  })
+}
+
+fn without_repeats(mails: [Text]) -> List<Text> {
+  var seen = Set<Text>(), firsts = List<Text>()
+  for mail in mails {
+    if seen.add(mail) { firsts.push(mail) }
+  }
+
+  firsts
+}
+
+fn make_trouble(edit rng: random.Rng) {
+  match rng.below(8) {
+    0 | 1 => set_peer("smtp", :down, optional: true)
+    2 => set_peer("smtp", :status(451), optional: true)  // It puts off each mail for five minutes.
+    3 | 4 => set_peer("smtp", :ok, optional: true)
+    5 => {
+      kill()
+      start([])
+    }
+    else => {}
+  }
+
+  wait([1s, 5s, 70s, 10m][rng.below(4)])
+}
+
+test "whatever the relay and the server do, notices come in the history's order, and no stale ask" {
+  set_time_limit(5m)
+  seed = each(1..=8)
+  play(() => {
+    LeesCrew { ann, bo, cy, lee, .. } = lees_crew()
+    since = after_quiet()
+    var rng = random.new(seed), open = List<Int>(), taken = List<(Text, Checkpoint)>()
+    for step in 0..12 {
+      day = 5 + 4 * step  // Ann's
+      match rng.below(3) {
+        0 => set_order(lee.client, 100 + step, [if step % 2 == 0 { ann.id } else { bo.id }])
+        1 if open.pop() is some(open_day) => {
+          take_from(bo, ann, open_day)
+          taken.push(("asked cy to take {words.day(march(open_day))} ", checkpoint()))
+        }
+        else => {
+          lee.client.send(Server.time_off.post(ann.id, march(day), march(day), ""))
+          lee.client.send(Server.asks.ask(march(day), ann.id, cy.id))
+          open.push(day)
+        }
+      }
+
+      make_trouble(edit rng)
+    }
+
+    set_peer("smtp", :ok, optional: true)
+    wait(15m)
+    told = story(lee).map(sentence => "{sentence}.")
+    expect without_repeats(inbox("bo", since)) == told.filter(it => it.contains("set the order"))
+    expect without_repeats(inbox("ann", since)) == told.filter(it => not it.contains("asked"))
+
+    // An ask that has ended may have been sent before it did.
+    got = without_repeats(inbox("cy", since))
+    expect got == told.filter(it => {
+      has_ended = taken.any(((ask, _)) => it.contains(ask))
+      it.contains("set the order") or (it.contains("asked") and (got.has(it) or not has_ended))
+    })
+
+    for (ask, ended) in taken { expect not inbox("cy", ended).any(it => it.contains(ask)) }
   })
 }
