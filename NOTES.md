@@ -27,6 +27,7 @@
 21. The screens, the mail, the round and what may be posted or taken all agree on which day it is.
 22. Setting the handover moves no points.
 23. Whatever opens today or tomorrow, everyone who is free that day is asked at once.
+24. A notice never reaches someone after one about something that happened later, unless it's a repeat.
 
 ## Other rules
 
@@ -89,6 +90,9 @@
 
 ### Mail
 - You're mailed when a teammate asks you to take a day, when someone takes or declines yours, when a lead changes your days off, when your cover is canceled, and when the order, the time zone or the handover changes. Posting a day mails nobody else, unless it asks them.
+- Those mails are **notices**. Each person's are sent one at a time, in the history's order, and never wait for another person's. Morning mail and invitations don't wait for them, or hold them up.
+- A notice is given up if the relay refuses it for good, or if it fails three days or more after what it tells of. The next is then tried. A new notice has its person's earlier ones tried again at once.
+- An ask's notice is sent only while that ask is in its teammate's banner. So it's dropped if the ask has ended, its day is over, or they're no longer free, even if they've been asked for that day again.
 - A round sends each person on the team one **morning mail**, or none if there's nothing to tell them. It gives these, soonest day first:
   - each day that the round asked of them, and any ask in their banner for today or tomorrow, with whose day it is and its points;
   - that they're on call tomorrow, for whom if it's a cover, and from what hour unless that's midnight;

@@ -13,7 +13,7 @@ import ./team { Teammate }
 pub fn record(edit db: State, edit tx: Tx, take event: Event, is_round: Bool = false) {
   if is_round != (tx.user_id == app_id) { panic("a round is the app's, and nothing else is") }
   id = tx.new_id()
-  if not is_round { notices.queue(db, edit tx, id, event) }
+  if not is_round { notices.queue(edit db, edit tx, id, event) }
   db.history.insert(id, Entry { at: tx.now, actor_id: tx.user_id, event })
 }
 

@@ -120,7 +120,7 @@ fn send(mailer: Mailer, site_url: Href, queued: MorningMail) {
   sentences = items.map(item => sentence(db, today, item))
   headline = sentences.first() else return
   text = "{sentences.join(".\n")}.\n\n{next_step(items)}: {site_url}\n"
-  notices.deliver(mailer, member.name, headline, text)
+  jobs.require_sent(notices.try_send(mailer, member.name, headline, text))
 }
 
 fn sentence(db: State, today: Date, item: Item) -> Text {

@@ -1,21 +1,29 @@
 // Mails people about what others have done that affects their days. A notice is queued in the
 // change that causes it, so a crash can't lose one.
+//
+// Jobs run in any order, so each person's notices wait in line in `State.unsent`, which has them in
+// the history's order. Only the first in a line has a job.
 import error
 import json { Json }
+import logging
 import smtp
 import server/backend { Tx }
 import server/jobs
 import server/mail
 import server/members { Members }
+import server/rules
 import ../share/words
 import ./access
 import ./account
+import ./asks
 import ./history
 import ./mail_settings { Mailer }
 import ./names
 import ./schedule
 import ./state { database, Event, State }
 import ./team
+
+const give_up_after = 72h
 
 data Notice { entry_id: Text, to_id: Text }
 
@@ -28,12 +36,41 @@ Notices is jobs.Queue {
   Value = Notice
 }
 
-pub fn queue(db: State, edit tx: Tx, entry_id: Str, event: Event) {
+pub fn queue(edit db: State, edit tx: Tx, entry_id: Str, event: Event) {
   for to_id in affected_by(db, tx.members, event) {
     if to_id != tx.user_id and team.is_on_team(db, to_id) {
-      Notices {}.add(edit tx, to_id, Notice { entry_id, to_id })
+      db.unsent.put((to_id, entry_id), ())
+      if (Notices {}).count_for(tx, to_id) == 0 {
+        start_next(db, edit tx, to_id)
+      } else {
+        Notices {}.retry_now_for(edit tx, to_id)  // The relay may be back since the last try.
+      }
     }
   }
+}
+
+fn start_next(db: State, edit tx: Tx, to_id: Str) {
+  (_, entry_id) = db.unsent.all().under(to_id).limit(1).keys().first() else return
+  Notices {}.add(edit tx, to_id, Notice { entry_id, to_id })
+}
+
+// Earlier releases had no lines, and gave every notice a job. Call this before serving.
+pub fn line_up_earlier_jobs() {
+  database.change(rules.no_caller(), (db, tx) => {
+    for id in db.profiles.all().keys() {
+      if db.unsent.count_under(id) == 0 { line_up(edit db, edit tx, id) }
+    }
+  })
+}
+
+fn line_up(edit db: State, edit tx: Tx, to_id: Str) {
+  while (Notices {}).first_for(tx, to_id) is some(job) {
+    db.unsent.put((to_id, job.value.entry_id), ())
+    Notices {}.cancel(edit tx, job)
+  }
+
+  Notices {}.remove_for(edit tx, to_id)  // Or `queue` would bring back any that were given up.
+  start_next(db, edit tx, to_id)
 }
 
 fn affected_by(db: State, members: Members, event: Event) -> List<Text> {
@@ -61,23 +98,56 @@ table next_step(event: Event) -> Str {
 // Sends notices until the server stops. account_mail logs what's wrong with the settings.
 pub fn send_all() {
   (mailer, site_url) = (mail_settings.mailer(), mail_settings.site_url()) catch _ { return }
-  Notices {}.run_calls(database, :one_peer, job => send(mailer, site_url, job.value))
+
+  // A job that the queue gave up would leave the rest of its line waiting, so `send` decides that.
+  options = jobs.Options { give_up: :not_ever, max_concurrent_per_owner: 1 }
+  Notices {}.run(
+    database,
+    :one_peer,
+    job => send(mailer, site_url, job.value),
+    (db, tx, notice, _) => {
+      db.unsent.remove((notice.to_id, notice.entry_id))
+      start_next(db, edit tx, notice.to_id)
+    },
+    options,
+  )
 }
 
+// This fails only if the notice should be tried again.
 fn send(mailer: Mailer, site_url: Href, notice: Notice) {
   db = database.state()
   if not team.is_on_team(db, notice.to_id) { return }  // They've left since it was queued.
   entry = db.history.get(notice.entry_id) else panic("the history keeps every entry")
+  if is_ended_ask(db, notice.entry_id, entry.event, Clock.now()) { return }
   member = database.members().get(notice.to_id) else return  // Their invitation was deleted.
   news = history.sentence(db, entry)
   next_day = next_day_of_leaver(db, entry.event, Clock.now())
-  deliver(mailer, member.name, news, "{news}.{next_day}\n\n{next_step(entry.event)}: {site_url}\n")
+  text = "{news}.{next_day}\n\n{next_step(entry.event)}: {site_url}\n"
+  verdict = try_send(mailer, member.name, news, text)
+  is_hopeless = verdict is :give_up(_, _) or Clock.now() >= entry.at + give_up_after
+  jobs.require_sent(verdict) catch e {
+    if not is_hopeless { fail e }
+    logging.error("gave up on a notice to {notice.to_id}: {e}")
+  }
 }
 
-// Call this in a job, which is tried again if it fails.
-pub fn deliver(mailer: Mailer, email: Str, headline: Str, text: Str) {
+// If they've been asked for that day again, the ask in their banner is the later one.
+fn is_ended_ask(db: State, entry_id: Str, event: Event, now: Moment) -> Bool {
+  :asked(day, _, id) = event else return false
+  if day < db.today(now) or not asks.awaits_answer(db, id, day) { return true }
+  for later in db.history.all().after(entry_id) {
+    if later.value().event is :asked(later_day, _, later_id)
+        and (later_day, later_id) == (day, id) {
+      return true
+    }
+  }
+
+  false
+}
+
+pub fn try_send(mailer: Mailer, email: Str, headline: Str, text: Str) -> error.Verdict<Text> {
   address =
-    smtp.Address.parse_international(email) else fail jobs.give_up(error.other("bad address"))
+    smtp.Address.parse_international(email) else return :give_up(error.other("bad address"), none)
   message = smtp.Mail {
     sender: smtp.Mailbox { name: names.app_name, address: mailer.sender },
     to: [smtp.Mailbox { name: "", address }],
@@ -85,7 +155,7 @@ pub fn deliver(mailer: Mailer, email: Str, headline: Str, text: Str) {
     text,
   }
 
-  with mail.Transport = mailer.relay { jobs.require_sent(mail.try_send("", message)) }
+  with mail.Transport = mailer.relay { mail.try_send("", message) }
 }
 
 // This is worked out as the mail is sent, so that one that was held up doesn't give a day that's

@@ -1,6 +1,7 @@
 import calls { Edit }
 import random
 import tasks
+import server/saved_state
 import server/scenarios { Checkpoint, checkpoint, kill, last_as_reply, set_peer, start, wait }
 import ../share/days { march }
 import ../share/words
@@ -10,7 +11,9 @@ import ./covers { cover_for, take_from }
 import ./history { story }
 import ./main { play }
 import ./people
-import ./team { Crew, LeesCrew, crew, crew_handing_over_at, disable, enable, lees_crew, set_order }
+import ./team {
+  Crew, Engineer, LeesCrew, crew, crew_handing_over_at, disable, enable, lees_crew, set_order,
+}
 import ./time_off { post_days }
 
 with scenarios
@@ -203,7 +206,7 @@ test "held-up notices of every kind reach someone just if they're on the team by
     lead.send(Server.time_off.cancel(ann.id, march(5), march(5)))
     post_days(bo, 6)
     ask_for(bo, ann, 6)
-    set_order(lead, 3, [bo.id], canceling: [5])
+    set_order(lead, 3, [bo.id, ann.id, cy.id], canceling: [5])  // Ann's ask still waits.
     lead.send(Server.team.set_zone("Europe/Berlin"))
 
     if fate is not :stays { lead.send(Server.people.set_disabled(ann.id, true)) }
@@ -356,4 +359,127 @@ test "whatever the relay and the server do, notices come in the history's order,
 
     for (ask, ended) in taken { expect not inbox("cy", ended).any(it => it.contains(ask)) }
   })
+}
+
+type Ending = answered | withdrawn | asked_again | over | day_off | none_yet
+
+test "a held-up ask is sent only if it's still in the banner, and isn't mistaken for a later one" {
+  ending = each(Ending.all)
+  play(() => {
+    LeesCrew { ann, cy, lee, .. } = crew_handing_over_at(0)
+    since = after_quiet()
+    set_peer("smtp", :down)
+    post_days(ann, 1)
+    wait(1m)
+    match ending {
+      :answered => cy.client.send(Server.asks.decline(march(1), ann.id))
+      :withdrawn | :asked_again => ann.client.send(Server.time_off.withdraw(ann.id, march(1)))
+      :over => wait(11h)
+      :day_off => post_days(cy, 1)
+      :none_yet => {}
+    }
+
+    if ending is :asked_again {
+      lee.client.send(Server.time_off.post(ann.id, march(1), march(1), ""))
+    }
+
+    set_peer("smtp", :ok)
+    wait(15m)
+    expect inbox("cy", since).join("") == match ending {
+      :none_yet => "ann asked cy to take Mon, Mar 1."
+      :asked_again => "lee asked cy to take Mon, Mar 1 for ann."
+      else => ""
+    }
+  })
+}
+
+fn post_for(lead: Engineer, person: Engineer, day: Int) {
+  lead.client.send(Server.time_off.post(person.id, march(day), march(day), ""))
+}
+
+fn posts_mailed(name: Str, since: Checkpoint) -> List<Text> {
+  inbox(name, since)
+    .filter_map(it => it.strip_prefix("lee posted time off for {name}: ").map(rest => Text(rest)))
+}
+
+test "a notice that's refused for good doesn't hold up the next, and isn't sent after it" {
+  play(() => {
+    LeesCrew { ann, lee, .. } = lees_crew()
+    refused = after_quiet()
+    set_peer("smtp", :status(550))
+    post_for(lee, ann, 20)
+    since = after_quiet()
+    expect refused.was_logged("gave up on a notice")
+    set_peer("smtp", :ok)
+    post_for(lee, ann, 22)
+    for pause in [5s, 1h] {
+      wait(pause)
+      expect posts_mailed("ann", since) == ["Mon, Mar 22."]
+    }
+  })
+}
+
+test "a notice that's put off holds up nobody else's, and goes at once with its person's next" {
+  play(() => {
+    LeesCrew { ann, bo, lee, .. } = lees_crew()
+    _ = after_quiet()
+    set_peer("smtp", :status(451))
+    for day in [20, 22] { post_for(lee, ann, day) }
+    since = after_quiet()
+    set_peer("smtp", :ok)
+    post_for(lee, bo, 20)
+    wait(5s)
+    expect posts_mailed("bo", since) == ["Sat, Mar 20."] and posts_mailed("ann", since).is_empty()
+    post_for(lee, ann, 23)
+    wait(5s)
+    expect posts_mailed("ann", since) == ["Sat, Mar 20.", "Mon, Mar 22.", "Tue, Mar 23."]
+  })
+}
+
+test "each notice is given up three days after its own entry, and those behind it go on" {
+  set_time_limit(5m)
+  trouble = each(scenarios.PeerResponse.down, :status(451), :stall)
+  play(() => {
+    LeesCrew { ann, lee, .. } = lees_crew()
+    _ = after_quiet()
+    set_peer("smtp", trouble)
+    for day in [20, 22, 23] { post_for(lee, ann, day) }
+    wait(3h)
+    for day in [24, 26] { post_for(lee, ann, day) }
+    wait(71h)
+    since = checkpoint()
+    set_peer("smtp", :ok)
+    wait(30m)
+    expect posts_mailed("ann", since) == ["Wed, Mar 24.", "Fri, Mar 26."]
+  })
+}
+
+test "notices that two people cause at once come in the history's order, whatever goes wrong" {
+  set_time_limit(5m)
+  play(() => {
+    LeesCrew { admin, ann, lee, .. } = lees_crew()
+    (leads, since) = ([copy admin, copy lee.client], after_quiet())
+    simulate(() => {
+      _ = tasks.map_index(2, i => {
+        leads[i].post_call(Server.time_off.post(ann.id, march(20 + 2 * i), march(20 + 2 * i), ""))
+      })
+
+      wait(5s)
+    })
+
+    wait(15m)
+    expect without_repeats(inbox("ann", since)) == story(lee).map(sentence => "{sentence}.")
+  })
+}
+
+test "the jobs of an earlier release are put in line by their entries, and only the first is left" {
+  var tx = saved_state.fake_tx("", Moment.epoch(), 0), db = State {}
+  for entry_id in ["3", "1", "2"] {
+    Notices {}.add(edit tx, "ann", Notice { entry_id, to_id: "ann" })
+  }
+
+  line_up(edit db, edit tx, "ann")
+  expect db.unsent.all().keys().map(key => key.1) == ["1", "2", "3"]
+  expect (Notices {}).count_for(tx, "ann") == 1
+  expect (Notices {}).first_for(tx, "ann")?.value.entry_id == "1"
 }

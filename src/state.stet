@@ -65,6 +65,7 @@ pub type State {
   pub asks: store.Table<(Date, Text), Ask> = store.Table(),  // by day and who was asked
   pub history: store.Table<Text, Entry> = store.Table(),  // oldest first
   pub rounds: store.Table<Date, Round> = store.Table(),  // by date, so that no date has two
+  pub unsent: store.Table<(Text, Text), ()> = store.Table(),  // notices, by account and entry id
 }
 
 pub State is store.Tables
@@ -116,7 +117,19 @@ pub State is saved_state.Stored {
   // also shows that no mutation can break its rule.
   fn rules(before: State, after: State, edit tx: saved_state.Tx) {
     // A new field won't compile until it's listed here.
-    State { profiles, rotation, zone, handover, days_off, covers, asks, history, rounds } = after
+    State {
+      profiles,
+      rotation,
+      zone,
+      handover,
+      days_off,
+      covers,
+      asks,
+      history,
+      rounds,
+      unsent: _,
+    } = after
+
     is_lead = tx.role >= Role.lead.rank()
     is_round = not rounds.all_changes(before.rounds, (_, _, _) => false)
     today = before.today(tx.now)
