@@ -148,6 +148,24 @@ test "the app's name is refused in a rename or an invitation, as a teammate's is
   })
 }
 
+test "a hidden character, another hyphen or a curly apostrophe doesn't make a new name"
+    with scenarios {
+  play(() => {
+    LeesCrew { bo, lee, .. } = lees_crew()
+    expect rename_to(bo.client, "Ann\u{fffc}") fails e and e.message.contains("hidden character")
+    for hyphen in ["\u{2010}", "\u{2011}", "\u{2013}"] {
+      expect invite_as(lee.client, "On{hyphen}Call Favors") fails e and e.message == name_is_taken
+    }
+
+    lee.client.send(Server.people.invite("Pat O'Neil", "pat@example.com", :engineer))
+    expect invite_as(lee.client, "Pat O\u{2019}Neil") fails e and e.message == name_is_taken
+    for name in ["Anne", "Mary-Jane", "Jo\u{2013}Ann O\u{2019}Neil"] {
+      invite_as(lee.client, "{name}")
+      expect roster(lee.client)[5..] == ["Pat O'Neil", name]
+    }
+  })
+}
+
 test "the form says why it can't invite a namesake of an invitee" with scenarios, test_tabs {
   play(() => {
     admin = signed_in("admin")
