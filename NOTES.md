@@ -18,7 +18,7 @@
 12. An order names nobody twice, and only people who are on the team when it's set. Everyone whom an order or a cover names keeps a profile.
 13. Only a team lead changes who is on the team, and someone has left just while their account is disabled.
 14. Every change to the order, the time zone, the handover, a day off, a cover or an ask is in the history. So is every disabling and enabling.
-15. Nobody is given the app's name, or that of a teammate, past, present or invited, by a rename or by an invitation, whatever its case or spacing. A new name is one line, with no hidden characters.
+15. Nobody is given the app's name, or that of a teammate, past, present or invited, by a rename or by an invitation, whatever its case, its spacing, or its kind of dash or apostrophe. A new name is one line, with no hidden characters.
 16. Disabling or enabling someone never changes who is on call on any day, or any balance.
 17. Nothing is added to the history, or mailed from it, unless something has changed.
 18. A round only asks and mails. It never changes who is on call, a day off or a balance, and asks only free teammates, for open days.
@@ -44,6 +44,8 @@
 - Namesakes who are already saved stay, and an invitation can be sent again to the same address under the same name.
 - An admin who is added by the server's settings is called "Admin", even if a teammate is too.
 - Someone who was already called "On-Call Favors" keeps that name, but what they do is shown as done by "On-Call Favors (a teammate)".
+- When names are compared, all hyphens and dashes count as one, and so do straight and curly apostrophes. A missing space still makes a different name, and names are shown as they were typed.
+- A character that's drawn as nothing, such as U+FFFC, is a hidden one. A saved name that has one stays, and is compared without it.
 - Look-alike letters, such as a Latin "a" and a Cyrillic "а", count as different in a name.
 - The history shows each person's current name, and doesn't list renames.
 

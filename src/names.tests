@@ -53,6 +53,6 @@ test "straight and curly apostrophes read the same, and nothing else does" {
 }
 
 test "a missing space, hyphen or apostrophe still makes a different name" {
-  different = ["Jo Ann", "JoAnn", "Jo-Ann", "Jo - Ann", "Jo'Ann"]
+  different = ["Jo Ann", "JoAnn", "Jo-Ann", "Jo - Ann", "Jo'Ann", "JoAnn-", "'JoAnn"]
   expect Set.of(different.map(name => reading(name))).size == different.size
 }
