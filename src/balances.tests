@@ -1,9 +1,9 @@
-import test_tabs { css }
+import test_tabs { BrowserTab, css }
 import server/scenarios
 import ./covers { cover_for }
 import ./main { play }
 import ./people
-import ./team { Crew, Engineer, crew }
+import ./team { Crew, Engineer, LeesCrew, crew, lees_crew }
 
 with scenarios
 
@@ -71,5 +71,25 @@ test "the screen shows each balance with its bar, and each cover" with test_tabs
       "Sat, Mar 6, 2027 Upcoming|di|bo|2",
       "Mon, Mar 1, 2027|di|ann|1",
     ]
+  })
+}
+
+// The days of the covers that a search finds, as "Tue, Mar 2".
+fn found_by(tab: BrowserTab, search: Str) -> List<Text> {
+  tab.type(css(".favors input[type=search]"), search)
+  scenarios.wait(1s)
+  tab.texts(css(".favors td .row")).map(day => Text(day.cut_text(", 20").0))
+}
+
+test "a cover is found by its day as that's shown, and as it was before" with test_tabs {
+  play(() => {
+    LeesCrew { bo, lee, .. } = lees_crew()
+    for day in [2, 6] { cover_for(lee, bo, day) }
+    tab = lee.client.open_tab("/balances")
+    expect found_by(tab, "Tue, Mar 2, 2027") == ["Tue, Mar 2"]
+    expect found_by(tab, "Sat") == ["Sat, Mar 6"]
+    for search in ["Upcoming", "2027-03", "Mar", "lee bo"] {
+      expect found_by(tab, search) == ["Sat, Mar 6", "Tue, Mar 2"]
+    }
   })
 }

@@ -104,6 +104,21 @@ test "the day changes at midnight in the zone that a lead picks" with scenarios,
   })
 }
 
+test "a zone is found and saved with underscores or with spaces" with scenarios, test_tabs {
+  play(() => {
+    tab = crew_handing_over_at(0).lee.client.open_tab("/rotation")
+    for (typed, saved) in [
+      ("America/New_York", "America/New_York"),
+      ("America/Los Angeles", "America/Los_Angeles"),
+    ] {
+      tab.type("Team time zone", typed)
+      expect tab.texts(css("[role=option]")) == [typed]
+      tab.click("Save time zone")
+      expect tab.is_visible("Each day on call runs from midnight to midnight in {saved}.")
+    }
+  })
+}
+
 test "a day on which the clocks change can be taken until it ends, and not after" with scenarios {
   // The 34th of March is April 3. Each is on a weekend, and is worth two points whatever its
   // length.
