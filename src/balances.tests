@@ -93,3 +93,23 @@ test "a cover is found by its day as that's shown, and as it was before" with te
     }
   })
 }
+
+test "a cover is found by each word that its row shows, and it alone by all of them"
+    with test_tabs {
+  set_time_limit(5m)
+  play(() => {
+    LeesCrew { ann, bo, cy, lee, .. } = lees_crew()
+    for (taker, owner, day) in [(cy, ann, 1), (lee, bo, 6), (bo, cy, 39), (ann, lee, 312)] {
+      cover_for(taker, owner, day)
+    }
+
+    tab = lee.client.open_tab("/balances")
+    rows = tab.texts(css(".favors td")).chunks(4).list().map(cells => cells.join(" "))
+    days = found_by(tab, "")
+    expect rows.size == 4 and days.size == 4
+    for i, row in rows {
+      expect found_by(tab, row) == [days[i]]
+      for word in row.words() { expect found_by(tab, word).has(days[i]) }
+    }
+  })
+}
