@@ -56,6 +56,10 @@
 - How long ago something in the history happened goes by the reader's own clock.
 - The machine's clock is trusted to say which days are over.
 
+### Searching
+- A time zone is found by any part of its name, with underscores or spaces, and the list spells it as it was typed.
+- A cover is found by any words that its row shows, and by its date as 2027-03-02. The covers sort by date.
+
 ### Days off and covers
 - A day is **open** when the person on call has it off, or their account is disabled. So days off that a new order lands on open by themselves.
 - Whenever today or tomorrow is open, the "On call today" card marks that day "Needs cover", for every viewer. On a phone, the card shows tomorrow only then.

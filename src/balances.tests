@@ -106,10 +106,14 @@ test "a cover is found by each word that its row shows, and it alone by all of t
     tab = lee.client.open_tab("/balances")
     rows = tab.texts(css(".favors td")).chunks(4).list().map(cells => cells.join(" "))
     days = found_by(tab, "")
-    expect rows.size == 4 and days.size == 4
+    expect days == ["Thu, Jan 6", "Thu, Apr 8", "Sat, Mar 6", "Mon, Mar 1"] and rows.size == 4
     for i, row in rows {
       expect found_by(tab, row) == [days[i]]
       for word in row.words() { expect found_by(tab, word).has(days[i]) }
     }
+
+    expect found_by(tab, "Upcoming") == days[..3]
+    tab.click("Day")
+    expect found_by(tab, "") == days.reversed()
   })
 }

@@ -116,6 +116,14 @@ test "a zone is found and saved with underscores or with spaces" with scenarios,
       tab.click("Save time zone")
       expect tab.is_visible("Each day on call runs from midnight to midnight in {saved}.")
     }
+
+    tab.type("Team time zone", "dakota/new_s")
+    tab.click(css("[role=option]"))
+    for _ in 0..2 {
+      tab.click("Save time zone")
+      expect tab.has_text(css(".zone"), "in America/North_Dakota/New_Salem.")
+      expect not tab.is_visible("Choose one of the options.")
+    }
   })
 }
 

@@ -5,20 +5,23 @@ import extra/data_table { DataTable }
 import ../../share/words
 import ../../src/balances { Favor }
 
-data Line { day: Date, taker: Text, owner: Text, points: Int }
+// The table sorts by `day`, and searches the words that are drawn for it too.
+data Line { day: Date, day_text: Text, badge: Text, taker: Text, owner: Text, points: Int }
 
 pub Line is fields.Fields
 
 pub view FavorsTable(favors: [Favor], today: Date) {
   live lines = favors.map(it => Line {
     day: it.day,
+    day_text: "{words.day(it.day)}, {it.day.year}",
+    badge: if it.day > today { "Upcoming" } else { "" },
     taker: it.taker.name,
     owner: it.owner.name,
     points: it.points,
   })
 
   live columns = [
-    data_table.column("day", "Day"),
+    data_table.column("day", "Day", also_shows: ["day_text", "badge"]),
     data_table.column("taker", "Covered by", filter: true),
     data_table.column("owner", "For", filter: true),
     data_table.column("points", "Points", numeric: true),
@@ -33,8 +36,8 @@ pub view FavorsTable(favors: [Favor], today: Date) {
         view cell(line, field) {
           if field == "day" {
             <span class="row">
-              "{words.day(line.day)}, {line.day.year} "
-              if line.day > today { <span class="badge">"Upcoming"</span> }
+              "{line.day_text} "
+              if not line.badge.is_empty() { <span class="badge">{line.badge}</span> }
             </span>
           } else {
             "{@table.cell_text(line, field)}"

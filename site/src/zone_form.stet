@@ -35,8 +35,16 @@ pub view ZoneForm(zone: Str) {
 }
 
 fn matching(zones: [Text], typed: Str) -> List<Option> {
+  wanted = typed.replace("_", " ")
   var found = zones.map(zone => option_for(zone))
-  found.retain(option => text_search.contains(option.label, typed))
+  found.retain(option => text_search.contains(option.label, wanted))
+  found.sort_by(option => option.label != wanted)  // so that "GMT" isn't cut off by "Etc/GMT+1"
   found.truncate(max_suggestions)
-  found
+
+  // A name that's typed in full only counts as a choice if it's spelled as its label is.
+  if typed.has('_') {
+    found.map(option => Option { ..option, label: option.value })
+  } else {
+    found
+  }
 }
