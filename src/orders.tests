@@ -4,9 +4,12 @@ import ../share/days { march }
 import ./account { signed_in }
 import ./balances { owing }
 import ./covers { cover_for }
+import ./history { story }
 import ./main { play }
+import ./morning_mail { all_mail }
+import ./notices { after_quiet }
 import ./people
-import ./team { Crew, crew, engineer, set_order }
+import ./team { Crew, LeesCrew, crew, crew_handing_over_at, engineer, set_order }
 
 with scenarios
 
@@ -143,5 +146,30 @@ test "a lead is shown the covers that an order would cancel, and asked first" wi
     tab.click("Save order")
     tab.click("Save and cancel 2 covers")
     expect owing(ann) == "bo -1, ann 1"
+  })
+}
+
+test "saving the order untouched changes nothing, unless that undoes one that's planned"
+    with test_tabs {
+  play(() => {
+    LeesCrew { ann, bo, cy, lee, .. } = crew_handing_over_at(0)
+    (tab, since) = (lee.client.open_tab("/rotation"), after_quiet())
+    tab.click("Set the order")
+    expect tab.texts(css(".editor .name")) == ["bo", "cy", "lee", "ann"]
+    tab.click("Save order")
+    expect story(lee).is_empty() and lee.client.send(Server.orders.plan()).rotation.orders.size == 1
+    expect tab.is_visible("Nothing has changed, since that's the order already.")
+    scenarios.wait(1m)
+    expect all_mail(since).is_empty()
+
+    set_order(lee.client, 8, [cy.id, bo.id, ann.id, lee.id])
+    later = after_quiet()
+    tab.click("Set the order")
+    tab.click("Save order")
+    expect tab.is_visible("The new order starts on Tue, Mar 2.")
+    scenarios.wait(1m)
+    undone = "lee set the order from Tue, Mar 2: bo, cy, lee, ann"
+    expect story(lee)[1..] == [undone]
+    expect all_mail(later) == ["admin", "ann", "bo", "cy"].map(name => "{name}: {undone}.")
   })
 }
