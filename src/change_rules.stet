@@ -161,9 +161,11 @@ fn is_each_day(db: State, span: Span, is_off: Bool) -> Bool {
   span.first.through(span.last).all(day => db.days_off.has((day, span.person_id)) == is_off)
 }
 
-// An entry about days off has to have changed one of those days, and one about an ask, that ask.
+// An entry about days off or an order has to have changed one of those days, and one about an ask,
+// that ask.
 pub fn is_news(before: State, after: State, event: Event) -> Bool {
   match event {
+    :set_order(order) => before.rotation.is_changed_by(order)
     :posted(span) | :withdrew(span) => changes_a_day(before, after, span)
     :asked(day, _, id) => after.asks.get((day, id)) != before.asks.get((day, id))
     else => not (leaves_schedule(before, after) and nobody_leaves_or_returns(before, after))

@@ -403,7 +403,13 @@ test "nothing is recorded unless something has changed" {
     add_entry(edit db, tx, :posted(span))
   })
 
-  expect posting_again == "nothing is recorded unless something has changed"
+  reordering_alike = broken_by_change("lead", (db, tx) => {
+    add_order(edit db, ["bo", "cy", "ann"], 8)
+    add_entry(edit db, tx, :set_order(copy db.rotation.orders[1]))
+  })
+
+  rule = "nothing is recorded unless something has changed"
+  expect posting_again == rule and reordering_alike == rule
 }
 
 // Ann leaves and Di comes back. This returns the two events, and doesn't record them.
