@@ -87,6 +87,7 @@
 
 ### The order
 - A new order starts today or later, with its first person, and replaces any that was to start on or after that day.
+- An order that changes neither whose turn any day is, nor who is in any day's order, succeeds, and saves, records and mails nothing. The page says so. It's still refused as any other would be, as when another lead has changed the order since it was shown.
 - A new order cancels the covers whose turns it moves, and their points go back. The lead confirms that first.
 - A cover whose turn doesn't move stays, even if its taker is left out of the new order.
 - An invitation can't be deleted once its person has been in an order. They can be disabled. If one is deleted, the history calls its person "Someone".

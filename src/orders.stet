@@ -18,6 +18,7 @@ export query plan(_user: User, db: State) -> Plan {
 
 // The lead passes how many orders they saw, and the days whose covers they agreed to cancel. So
 // they can't replace another lead's order unread, or cancel a cover that was taken a moment ago.
+// Returns whether anything has changed.
 export mutation set(
   _: Staff,
   edit db: State,
@@ -25,7 +26,16 @@ export mutation set(
   order: Order,
   order_count: Seen<Int>,
   canceling: List<Date>,
-) {
+) -> Bool {
+  claim if succeeds {
+    result == any day: Date {
+      day >= order.starts and not (old db).rotation.agrees_on(day, order)
+    }
+  }
+
+  claim if succeeds and not result { identical(db, old db) and identical(tx, old tx) }
+  claim if succeeds and result { db.rotation.orders.last() == order }
+
   order_count.check_unchanged(
     db.rotation.orders.size,
     message: "Another lead has just changed the order. Look at theirs before you save yours.",
@@ -33,6 +43,8 @@ export mutation set(
   today = db.today(tx.now)
   access.check_plannable(order.starts, today)
   check_people(db, order)
+  if not db.rotation.is_changed_by(order) { return false }
+
   already_open = asks.open_soon(db, today)
   db.rotation.orders.push(order)
 
@@ -51,6 +63,7 @@ export mutation set(
   cancel_covers(edit db, edit tx, needless)
   asks.end_lapsed(edit db)
   asks.ask_at_once(edit db, edit tx, today, already_open)
+  true
 }
 
 fn cancel_covers(edit db: State, edit tx: Tx, days: [Date]) {

@@ -79,7 +79,7 @@ pub fn enable(lead: Engineer, person: Engineer) {
 
 pub fn set_order(lead: TestClient, starts: Int, people: List<Text>, canceling: [Int] = []) {
   order_count: Int = lead.send(Server.orders.plan()).rotation.orders.size
-  lead.send(
+  _ = lead.send(
     Server.orders.set(
       Order { starts: march(starts), people },
       Seen.of(order_count),

@@ -33,8 +33,12 @@ pub view OrderEditor(plan: Plan, favors: [Favor], today: Date, on.close) {
     canceling = @canceled.map(favor => favor.day)
     if canceling.size > 0 and not await confirm_canceling(canceling.size) { return }
 
-    await Server.orders.set(order, @decision.seen, canceling)
-    toasts.show("The new order starts on {words.day(order.starts)}.", kind: :success)
+    if await Server.orders.set(order, @decision.seen, canceling) {
+      toasts.show("The new order starts on {words.day(order.starts)}.", kind: :success)
+    } else {
+      toasts.show("Nothing has changed, since that's the order already.")
+    }
+
     await on.close()
   }
 
