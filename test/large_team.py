@@ -1,5 +1,5 @@
 #!/usr/bin/env python3
-"""Sets the handover and posts the longest time off, in a team of 200 on the built server."""
+"""Changes the handover, time off, the order and the team, with 200 people on the built server."""
 import datetime, http.client, json, os, subprocess, time, uuid
 
 PORT = int(os.environ["PORT"])
@@ -47,6 +47,26 @@ def post_longest_trip(person_id, first):
     call("time_off/post", person_id=person_id, first=str(first), last=str(last), note="W" * 140)
 
 
+def set_order(starts, people):
+    count = len(call("orders/plan")["rotation"]["orders"])
+    order = {"starts": str(starts), "people": people}
+    return call("orders/set", order=order, order_count=count, canceling=[])
+
+
+def asked_for(date):
+    days = call("open_days/list", limit=366)["soonest"]
+    return [row["was_asked"] for day in days if day["day"] == str(date) for row in day["free"]]
+
+
+def change_at_short_notice(people, tomorrow):
+    assert not set_order(tomorrow + datetime.timedelta(364), people[164:] + people[:164])
+    assert set_order(tomorrow, people[1:] + people[:1]) and asked_for(tomorrow) == []
+    assert set_order(tomorrow, people) and asked_for(tomorrow) == [True] * 199
+    assert set_order(tomorrow, people[1:])
+    call("people/set_disabled", id=people[1], is_disabled=True)
+    assert asked_for(tomorrow) == [True] * 198
+
+
 if __name__ == "__main__":
     settings = {"SMTP": "log", "PORT": str(PORT)}
     settings |= {"ADMIN_EMAIL": ADMIN["email"], "ADMIN_PASSWORD": ADMIN["password"]}
@@ -58,6 +78,7 @@ if __name__ == "__main__":
         [day] = call("open_days/list", limit=366)["soonest"]
         assert [row["was_asked"] for row in day["free"]] == [True] * 199
         assert [request["day"] for request in call("asks/waiting")] == [str(tomorrow)]
+        change_at_short_notice(people, tomorrow)
         call("team/set_handover", hour=0)
         assert call("team/viewer")["handover"] == 0
     finally:
