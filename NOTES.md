@@ -1,7 +1,7 @@
 # Notes
 
 ## Open questions
-- **Is it right to refuse a handover that would bring back yesterday?** A new hour applies at once. But going from midnight to 9:00 at 7:00 on Tuesday would make it Monday again, and Monday could then be taken or reordered, against rule 7. So it's refused, as such a zone is, and the lead is told to try again after 9:00. It could instead be saved and start from the next day.
+None.
 
 ## Rules that must always hold
 1. Every day has exactly one person on call, from the day that the rotation starts. A posted day stays with its person until someone takes it.
@@ -93,7 +93,7 @@
 - An invitation can't be deleted once its person has been in an order. They can be disabled. If one is deleted, the history calls its person "Someone".
 - A lead's new order, zone or handover may change a day that has begun. An order that starts today gives the whole day to its first person. A zone or a handover by which it's already tomorrow ends today at once, and today's cover keeps its points.
 - A new order is refused if it would cancel a cover that's being worked today.
-- Once there's an order, the time zone or the handover can't be changed to one by which it's still yesterday, or already the day after tomorrow.
+- Once there's an order, the time zone or the handover can't be changed to one by which it's still yesterday, or already the day after tomorrow. So going from midnight to 9:00 is refused at 7:00, and the lead is told to try again after 9:00.
 
 ### Mail
 - You're mailed when a teammate asks you to take a day, when someone takes or declines yours, when a lead changes your days off, when your cover is canceled, and when the order, the time zone or the handover changes. Posting a day mails nobody else, unless it asks them.
