@@ -436,6 +436,24 @@ test "a notice that's put off holds up nobody else's, and goes at once with its 
   })
 }
 
+test "a notice that's queued while an earlier one is being tried again doesn't repeat it" {
+  play(() => {
+    LeesCrew { ann, lee, .. } = lees_crew()
+    _ = after_quiet()
+    set_peer("smtp", :status(451))
+    post_for(lee, ann, 20)
+    since = after_quiet()
+    set_peer("smtp", :slow(5s))
+    for day in [22, 23] {
+      post_for(lee, ann, day)
+      wait(2s)
+    }
+
+    wait(15m)
+    expect posts_mailed("ann", since) == ["Sat, Mar 20.", "Mon, Mar 22.", "Tue, Mar 23."]
+  })
+}
+
 test "each notice is given up three days after its own entry, and those behind it go on" {
   set_time_limit(5m)
   trouble = each(scenarios.PeerResponse.down, :status(451), :stall)
