@@ -4,72 +4,69 @@
 None.
 
 ## Rules that must always hold
-1. Every day has exactly one person on call, from the day that the rotation starts. A posted day stays with its person until someone takes it.
-2. If two people take the same day, only the first gets it.
-3. A covered weekday moves one point, and a weekend day two, from the person who was covered to the person who covers. Nothing else moves points, except that a canceled cover's go back.
-4. The team's balances add up to zero.
-5. Nobody is given a cover that they didn't take themselves, and nobody's day is taken unless it's open.
-6. An open day lists just the teammates who are free, starting with whoever owes the most.
-7. Nobody can change who was on call on a day that's over.
-8. Only a team lead sets the order, the time zone or the handover.
+
+### Rounds
+1. A round only asks and mails, and no date gets two, through restarts, crashes and changes of zone or handover.
+
+### People
+2. Only people who were invited see anything, and only leads see email addresses.
+3. Only a team lead changes who is on the team, and someone has left just while their account is disabled.
+4. Nobody is given the app's name, or that of a teammate, past, present or invited, by a rename or by an invitation, whatever its case, its spacing, or its kind of dash or apostrophe. A new name is one line, with no hidden characters.
+
+### The order and the date
+5. Only a team lead sets the order, the time zone or the handover.
+6. Every day has exactly one person on call, from the day that the rotation starts, and nobody can change who that was on a day that's over.
+7. An order names nobody twice, and only people who are on the team when it's set. Everyone whom an order or a cover names keeps a profile.
+8. The screens, the mail, the round and what may be posted or taken all agree on which day it is.
+
+### Days off, covers and points
 9. Only you or a team lead can change your days off, and nobody can once you've left.
-10. The history says only what happened and is never rewritten, and nobody acts in another's name.
-11. Only people who were invited see anything, and only leads see email addresses.
-12. An order names nobody twice, and only people who are on the team when it's set. Everyone whom an order or a cover names keeps a profile.
-13. Only a team lead changes who is on the team, and someone has left just while their account is disabled.
-14. Every change to the order, the time zone, the handover, a day off, a cover or an ask is in the history. So is every disabling and enabling.
-15. Nobody is given the app's name, or that of a teammate, past, present or invited, by a rename or by an invitation, whatever its case, its spacing, or its kind of dash or apostrophe. A new name is one line, with no hidden characters.
-16. Disabling or enabling someone never changes who is on call on any day, or any balance.
-17. Nothing is added to the history, or mailed from it, unless something has changed.
-18. A round only asks and mails. It never changes who is on call, a day off or a balance, and asks only free teammates, for open days.
-19. No date gets two rounds, through restarts, crashes and changes of zone or handover.
-20. Nothing that the app does is recorded in a person's name, and no person can act in the app's.
-21. The screens, the mail, the round and what may be posted or taken all agree on which day it is.
-22. Setting the handover moves no points.
-23. Whatever opens today or tomorrow, everyone who is free that day is asked at once.
-24. A notice never reaches someone after one about something that happened later, unless it's a repeat.
+10. A posted day stays with its person until someone takes it. Only an open day can be taken, nobody is given a cover that they didn't take themselves, and if two people take the same day, only the first gets it.
+11. A covered weekday moves one point, and a weekend day two, from the person who was covered to the person who covers, so the team's balances add up to zero. Nothing else moves points, except that a canceled cover's go back. A round, a disabling, an enabling or a new handover changes no balance, and gives no date to someone else.
+
+### The history
+12. The history has every change to the order, the time zone, the handover, a day off, a cover or an ask, and every disabling and enabling. It says only what happened, and is never rewritten. Nothing is added to it, or mailed from it, unless something has changed. Nobody acts in another's name, whether that's a person's or the app's.
+13. A notice never reaches someone after one about something that happened later, unless it's a repeat.
+
+### Asks
+14. An open day lists just the teammates who are free, starting with whoever owes the most.
+15. Only a free teammate is asked, and only for an open day. Whatever opens today or tomorrow, everyone who is free that day is asked at once.
 
 ## Other rules
+README.md says what an open day, a free teammate, the handover and a round are, and lists the limits.
 
 ### Who may do what
 - An **engineer** sees the whole team's schedule, days off, notes, balances and history. They post their own days, ask teammates to take those, and take others'.
 - A **team lead** also sets the order, the time zone and the handover, invites and disables engineers, and posts days for someone who can't.
 - An **admin** is a lead who also gives out roles. Nobody is on call unless they're put in the order.
-- Nothing caps how much one person does, or the history and mail that it makes.
+- Saving what's already so succeeds, as with the same zone, handover or days off and note, or disabling someone who is disabled.
 
 ### People
-- Disabling someone who is disabled, or enabling someone who is enabled, succeeds, and records and mails nothing.
-- The balance of someone who has left stays.
 - An invitation that's refused for its name makes no account and sends no mail, and an earlier link to that address still works.
-- Namesakes who are already saved stay, and an invitation can be sent again to the same address under the same name.
-- An admin who is added by the server's settings is called "Admin", even if a teammate is too.
-- Someone who was already called "On-Call Favors" keeps that name, but what they do is shown as done by "On-Call Favors (a teammate)".
-- When names are compared, all hyphens and dashes count as one, and so do straight and curly apostrophes. A missing space still makes a different name, and names are shown as they were typed.
-- A character that's drawn as nothing, such as U+FFFC, is a hidden one. A saved name that has one stays, and is compared without it.
-- Look-alike letters, such as a Latin "a" and a Cyrillic "а", count as different in a name.
+- An invitation can be sent again to the same address under the same name.
+- A name that's already saved may be kept, even if it would now be refused. If it's "On-Call Favors", what its person does is shown as done by "On-Call Favors (a teammate)".
+- When names are compared, all hyphens and dashes count as one, and so do straight and curly apostrophes. A missing space makes a different name.
+- A character that's drawn as nothing, such as U+FFFC, is a hidden one. A saved name that has one is compared without it.
 - The history shows each person's current name, and doesn't list renames.
 
 ### The date
-- The **handover** is a whole hour from midnight to noon in the team's one time zone, and is midnight until it's set. It's written as "midnight", "9:00" or "12:00". Saving the same hour again records and mails nothing.
+- The handover is a whole hour in the team's one time zone. It's written as "midnight", "9:00" or "12:00".
 - A day runs from the handover on its own date until the next one, and keeps that date's name and points. "Today" and "tomorrow" mean these days. The weekend is Saturday and Sunday, and holidays are ordinary days.
 - If the clocks skip the hour, the day begins as they jump, though the screens and the mail still give the usual hour. If the hour comes twice, the day begins at the first.
-- How long ago something in the history happened goes by the reader's own clock.
-- The machine's clock is trusted to say which days are over.
 
 ### Searching
 - A time zone is found by any part of its name, with underscores or spaces, and the list spells it as it was typed.
 - A cover is found by any words that its row shows, and by its date as 2027-03-02. The covers sort by date.
 
 ### Days off and covers
-- A day is **open** when the person on call has it off, or their account is disabled. So days off that a new order lands on open by themselves.
+- Days off that a new order lands on open by themselves.
 - Whenever today or tomorrow is open, the "On call today" card marks that day "Needs cover", for every viewer. On a phone, the card shows tomorrow only then.
 - On a phone, that card is above the asks, and the other two cards are below them.
 - Unless the handover is midnight, the card gives the date and hour that today ends, and the form for time off says when a day off begins.
 - "Your next day" is your first day on call after today.
-- Someone is **free** on a day if they're in that day's order, don't have it off, and aren't disabled. Only they can take it.
 - Among those who owe the same, anyone who is on call the day before or after comes last, and the rest go by name.
 - Days can be posted and taken from today until 365 days ahead, and up to 92 at a time.
-- A post whose days are all off already, with that same note, succeeds, and records and mails nothing.
+- Time off lists a person's days in a row together if they have the same note, up to 92 to a row.
 - Canceling a day off closes it if it's open, and leaves a cover that's been agreed.
 - Points move when a day is taken, and not when it's worked.
 - Nobody backs out of a cover alone. They post the day and stay on call until it's taken, and its points pass to whoever takes it. If that's the person whose turn it was, the favor is undone.
@@ -77,11 +74,11 @@ None.
 - The days of someone who has left stay theirs, and open, until they're taken or a new order moves them. Only leads can ask teammates to take those, and nobody can withdraw one.
 
 ### Asking around
-- The app makes a **round** each day at 8:00 in the team's zone, or at the handover if that's later. One that's missed is made within a minute, until its day ends, and not after. A round that finds nothing, even for want of an order, is still that date's round.
+- A round that's missed is made within a minute, until its day ends, and not after. A round that finds nothing, even for want of an order, is still that date's round.
 - A round goes through the open days from today until 14 days ahead, soonest first, including leavers' days. For each, it considers the free teammates who have no ask waiting for that day.
 - For today and tomorrow it asks them all. For a later day it asks the one with the lowest sum of their balance and the points of all the asks in their banner, counting those just made. Ties go by the day's list.
-- A round's asks are in the history in the name "On-Call Favors", and are shown, answered and ended like any other. A round that asks nobody adds nothing to the history.
-- A post, a new order or a disabling that opens today or tomorrow asks everyone who is free that day at once, as if whoever made it had pressed Ask for each. So a lead who makes it, and is free, is asked too, with no mail. An order that moves such an open day to someone else who has it off asks afresh.
+- A round's asks are in the history in the name "On-Call Favors", and are shown, answered and ended like any other.
+- A post, a new order or a disabling that opens today or tomorrow asks as if whoever made it had pressed Ask for each free teammate. So a lead who makes it, and is free, is asked too, with no mail. An order that moves such an open day to someone else who has it off asks afresh.
 - A day that stays open with the same person waits for the round, even if someone has become free for it, or a new zone or handover has made it tomorrow. So does any later day.
 - The banner names who really asked, and whose day it is if that's someone else. An ask that was saved before the app kept this names the day's person.
 
