@@ -3,13 +3,13 @@ import server/request_search
 import server/scenarios { TestClient, anonymous }
 import server/two_worlds
 import ../share/days { march }
-import ./account { joined, signed_in }
-import ./asks { ask_for }
-import ./covers { cover_for }
+import ./helpers {
+  Engineer, ask_for, cover_for, engineer, invited, post_days, set_order, signed_in,
+}
 import ./main { play }
-import ./people { invited }
-import ./team { Engineer, engineer, set_order }
-import ./time_off { post_days }
+import ./people
+import ./time_off
+import ./asks
 
 // This fails if a visitor or someone who has left gets in, or if a role can use what's above it. It
 // finds each export by itself. The team shares all of its data, in replies and in mail.
@@ -79,7 +79,7 @@ const only_for_the_team = """
 // This is called for each of two users, on one server. If the test can't make an export work, it
 // prints a line to add here, and a release waits for that.
 fn set_up_users(name: Str) -> Customer {
-  (user, signed_out, admin) = (engineer(name), joined("old-{name}"), signed_in("admin"))
+  (user, signed_out, admin) = (engineer(name), engineer("old-{name}").client, signed_in("admin"))
   expect signed_out.post("/_calls/sign_out", "").status() == 204
   ((lead, _), (leaver, leaver_id)) = (invited("lead-{name}", :lead), invited("left-{name}", :lead))
   use_the_schedule(

@@ -1,49 +1,19 @@
-// Scenes get their users from `joined` and `signed_in`, and from people.tests and team.tests.
 import tasks
 import test_tabs { BrowserTab, open_tab }
 import server/scenarios {
   Checkpoint, Reply, TestClient, anonymous, as_user, becomes_true, checkpoint, last_as_reply,
 }
+import ./helpers { engineer, mailed_code, rename_to, sign_in_by_form, signed_in }
 import ./main { play }
-import ./people { invited }
-
-// `Server.FILE.NAME(…)` makes the call that the page would. A client's `send` sends it and returns
-// the result, or fails as it would on the page. `post_call` returns the whole reply.
-pub fn joined(name: Str) -> TestClient {
-  if not anyone_may_join { return invited(name).0 }
-  since = checkpoint()
-  _ = post_join(name, none)
-  as_user(name).with_login(post_join(name, mailed_code(name, since)))
-}
+import ./people
 
 fn post_join(name: Str, code: Text?) -> Reply {
   anonymous().post_call(Server.account.join(name, "{name}@example.com", "a-password", code))
 }
 
-// Returns the code in the newest mail to them, which starts with that or with a link that ends in
-// it.
-pub fn mailed_code(name: Str, since: Checkpoint) -> Text {
-  to_them: Text = "MAIL {name.lower_ascii()}@example.com"
-  expect becomes_true(20s, () => not since.outgoing_calls(to_them).is_empty())
-  line = copy last_as_reply(since.outgoing_calls(to_them)).body.lines()[0]
-  Text(line.cut('#').1 else line)
-}
-
-// The settings in `play` add an admin, who is `signed_in("admin")`.
-pub fn signed_in(name: Str) -> TestClient {
-  signing_in = Server.account.sign_in("{name}@example.com", "a-password")
-  as_user(name).with_login(anonymous().post_call(signing_in))
-}
-
-pub fn sign_in_by_form(tab: BrowserTab, name: Str, password: Str) {
-  tab.type("Email", "{name}@example.com")
-  tab.type("Password", password)
-  tab.click("Sign in")
-}
-
 test "signing in takes the right password, which its owner can change" with scenarios, test_tabs {
   play(() => {
-    (_, tab) = (joined("ann"), open_tab("/"))
+    (_, tab) = (engineer("ann").client, open_tab("/"))
     sign_in_by_form(tab, "ann", "a-wrong-one")
     expect tab.is_visible("Those details don't match an account.")
     sign_in_by_form(tab, "ann", "a-password")
@@ -79,13 +49,9 @@ test "the first admin gives themselves a name, but not a blank one" with scenari
   })
 }
 
-pub fn rename_to(client: TestClient, name: UserName) -> Text {
-  client.send(Server.account.rename(Edit.of(client.send(Server.account.my_name()), name)))
-}
-
 test "nobody can give themselves a teammate's name" with scenarios {
   play(() => {
-    (_, bo) = (joined("ann"), joined("bo"))
+    (_, bo) = (engineer("ann").client, engineer("bo").client)
 
     // The last one is drawn from right to left, and so is the rest of any sentence that it's in.
     expect rename_to(bo, each("ann", " ANN ", "ann\u{200b}", "\u{202e}nna")) fails e
@@ -96,7 +62,7 @@ test "nobody can give themselves a teammate's name" with scenarios {
 
 test "of two people who take one name at once, just one gets it" with scenarios {
   play(() => {
-    (old_names, clients) = (["ann", "bo"], [joined("ann"), joined("bo")])
+    (old_names, clients) = (["ann", "bo"], [engineer("ann").client, engineer("bo").client])
     simulate(only: [], () => {
       replies = tasks.map_index(2, i => {
         clients[i].post_call(Server.account.rename(Edit.of(old_names[i], "Sam")))

@@ -2,27 +2,17 @@ import random
 import test_tabs { css }
 import server/scenarios { TestClient, becomes_true, wait }
 import ../share/days { march }
-import ./account { signed_in }
-import ./balances { owing }
-import ./covers { cover_for, take_from }
-import ./history { story }
-import ./main { play }
-import ./morning_mail { all_mail }
-import ./notices { after_quiet, news_for }
-import ./open_days { suggested }
-import ./people
-import ./rounds { banner, wait_until }
-import ./team {
-  Crew, Engineer, LeesCrew, crew, crew_handing_over_at, disable, enable, lees_crew, set_order,
+import ./helpers {
+  Crew, Engineer, LeesCrew, after_quiet, all_mail, ask_for, banner, cover_for, crew,
+  crew_handing_over_at, disable, enable, lees_crew, news_for, owing, post_days, set_order,
+  signed_in, story, suggested, take_from, wait_until,
 }
-import ./time_off { post_days }
+import ./main { play }
+import ./people
 import ./calendar
+import ./time_off
 
 with scenarios
-
-pub fn ask_for(asker: Engineer, teammate: Engineer, day: Int) {
-  asker.client.send(Server.asks.ask(march(day), asker.id, teammate.id))
-}
 
 fn ask_on_behalf(lead: Engineer, asker: Engineer, teammate: Engineer, day: Int) {
   lead.client.send(Server.asks.ask(march(day), asker.id, teammate.id))

@@ -1,17 +1,10 @@
 import test_tabs { BrowserTab, css }
 import server/scenarios
-import ./covers { cover_for }
+import ./helpers { Crew, LeesCrew, cover_for, crew, lees_crew, owing }
 import ./main { play }
 import ./people
-import ./team { Crew, Engineer, LeesCrew, crew, lees_crew }
 
 with scenarios
-
-// Lists the balances that aren't zero, as "ann -1, bo 1".
-pub fn owing(viewer: Engineer) -> Text {
-  uneven = viewer.client.send(Server.balances.standings()).filter(it => it.balance != 0)
-  uneven.map(it => "{it.person.name} {it.balance}").join(", ")
-}
 
 test "a weekday moves one point, and a Saturday or a Sunday moves two" {
   play(() => {

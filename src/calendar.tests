@@ -1,16 +1,13 @@
 import test_tabs { css }
 import server/scenarios { becomes_true, wait }
 import ../share/days { Handover, march }
-import ./account { signed_in }
-import ./covers { cover_for, take_from }
+import ./helpers {
+  Crew, Engineer, LeesCrew, absences, cover_for, crew, crew_handing_over_at, disable, engineer,
+  hand_over_at, lees_crew, post_days, set_order, signed_in, take_from, wait_until,
+}
 import ./main { play }
 import ./people
-import ./rounds { wait_until }
-import ./team {
-  Crew, Engineer, LeesCrew, crew, crew_handing_over_at, disable, engineer, hand_over_at, lees_crew,
-  set_order,
-}
-import ./time_off { absences, post_days }
+import ./time_off
 
 with scenarios
 

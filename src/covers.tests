@@ -3,24 +3,14 @@ import tasks
 import server/scenarios { anonymous, kill, start, wait }
 import ../share/days { march }
 import ../share/rotation { Order }
-import ./balances { owing }
 import ./calendar
+import ./helpers { Crew, absences, cover_for, crew, owing, post_days, take_from }
 import ./main { play }
 import ./orders
 import ./people
-import ./team { Crew, Engineer, crew }
-import ./time_off { absences, post_days }
+import ./time_off
 
 with scenarios
-
-pub fn take_from(taker: Engineer, asker: Engineer, day: Int) {
-  taker.client.send(Server.covers.take_day(march(day), asker.id))
-}
-
-pub fn cover_for(taker: Engineer, asker: Engineer, day: Int) {
-  post_days(asker, day)
-  take_from(taker, asker, day)
-}
 
 test "of three people who take a day at once, just one gets it, and the others are told who" {
   play(() => {

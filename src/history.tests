@@ -1,21 +1,16 @@
 import test_tabs { css }
 import server/scenarios
 import ../share/days { march }
-import ./balances { owing }
 import ./calendar
-import ./covers { cover_for, take_from }
+import ./helpers {
+  Crew, LeesCrew, after_quiet, cover_for, crew, disable, enable, lees_crew, news_for, owing,
+  post_days, set_order, story, take_from,
+}
 import ./main { play }
-import ./notices { after_quiet, news_for }
 import ./state { app_id, Profile }
-import ./team { Crew, Engineer, LeesCrew, crew, disable, enable, lees_crew, set_order }
-import ./time_off { post_days }
+import ./time_off
 
 with scenarios
-
-// What has happened since the crew's order was set, oldest first.
-pub fn story(viewer: Engineer) -> List<Text> {
-  viewer.client.send(Server.history.newest(none)).happenings.reversed()[1..].map(it => it.sentence)
-}
 
 test "the history has each step, even of a cover that's been canceled" with test_tabs {
   play(() => {

@@ -1,12 +1,8 @@
 // Scenes run the real main on a simulated network, disk and clock.
 import test_tabs { css, open_tab }
 import server/scenarios
-import ./account { joined, rename_to }  // `joined` is so that stet eval has it.
-import ./asks { ask_for }
-import ./covers { cover_for }
+import ./helpers { Crew, ask_for, cover_for, crew, post_days, rename_to }
 import ./people
-import ./team { Crew, crew }
-import ./time_off { post_days }
 
 // Starts the server and runs a scene. Put any settings that the server needs here, as in "LIMIT=5".
 pub fn play(scene: fn()) {

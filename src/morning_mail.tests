@@ -1,22 +1,14 @@
 import server/scenarios { Checkpoint, checkpoint, kill, last_as_reply, set_peer, start, wait }
 import ../share/days { march }
-import ./covers { cover_for, take_from }
+import ./helpers {
+  LeesCrew, all_mail, cover_for, crew_handing_over_at, lees_crew, morning, post_days, take_from,
+  wait_until,
+}
 import ./main { play }
 import ./people
-import ./rounds { morning, wait_until }
-import ./team { LeesCrew, crew_handing_over_at, disable, lees_crew }
-import ./time_off { post_days }
+import ./time_off
 
 with scenarios
-
-// Each mail to Lee's crew, as "bo: One line. Another.", without the link that ends it.
-pub fn all_mail(since: Checkpoint) -> List<Text> {
-  ["admin", "ann", "bo", "cy", "lee"].flat_map(name => {
-    since.outgoing_calls("MAIL {name}@example.com").map(sent => {
-      "{name}: {last_as_reply([sent]).body.cut_text("\n\n").0.replace("\n", " ")}"
-    })
-  })
-}
 
 fn release_mail() -> List<Text> {
   since = checkpoint()

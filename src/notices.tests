@@ -6,35 +6,15 @@ import server/scenarios { Checkpoint, checkpoint, kill, last_as_reply, set_peer,
 import ../share/days { march }
 import ../share/words
 import ./account
-import ./asks { ask_for }
-import ./covers { cover_for, take_from }
-import ./history { story }
+import ./helpers {
+  Crew, Engineer, LeesCrew, after_quiet, ask_for, cover_for, crew, crew_handing_over_at, disable,
+  enable, inbox, lees_crew, news_for, post_days, set_order, story, take_from,
+}
 import ./main { play }
 import ./people
-import ./team {
-  Crew, Engineer, LeesCrew, crew, crew_handing_over_at, disable, enable, lees_crew, set_order,
-}
-import ./time_off { post_days }
+import ./time_off
 
 with scenarios
-
-// Lets the mail that's queued go out first.
-pub fn after_quiet() -> Checkpoint {
-  wait(1m)
-  checkpoint()
-}
-
-// The first line of each mail to them, in the order that they came.
-fn inbox(name: Str, since: Checkpoint) -> List<Text> {
-  mails = since.outgoing_calls("MAIL {name}@example.com")
-  mails.map(sent => Text(last_as_reply([sent]).body.lines()[0]))
-}
-
-// The same a minute from now, in alphabetical order.
-pub fn news_for(name: Str, since: Checkpoint) -> List<Text> {
-  wait(1m)
-  inbox(name, since).sorted()
-}
 
 test "a teammate hears that they're asked, and the asker hears each answer" {
   play(() => {

@@ -1,20 +1,10 @@
 import test_tabs { css }
 import server/scenarios { becomes_true, wait }
-import ./balances { owing }
-import ./covers { cover_for, take_from }
+import ./helpers { Crew, cover_for, crew, owing, post_days, suggested, take_from }
 import ./main { play }
 import ./people
-import ./team { Crew, Engineer, crew }
-import ./time_off { post_days }
 
 with scenarios
-
-// Describes each open day as "9: cy, di", with its free teammates in order.
-pub fn suggested(viewer: Engineer) -> List<Text> {
-  viewer.client.send(Server.open_days.list(9)).soonest.map(open => {
-    "{open.day.day}: {open.free.map(it => it.person.name).join(", ")}"
-  })
-}
 
 test "whoever owes the most is suggested first" {
   play(() => {

@@ -1,15 +1,12 @@
 import test_tabs { css }
 import server/scenarios { anonymous }
 import ../share/days { march }
-import ./account { signed_in }
-import ./balances { owing }
-import ./covers { cover_for }
-import ./history { story }
+import ./helpers {
+  Crew, LeesCrew, after_quiet, all_mail, cover_for, crew, crew_handing_over_at, engineer, owing,
+  set_order, signed_in, story,
+}
 import ./main { play }
-import ./morning_mail { all_mail }
-import ./notices { after_quiet }
 import ./people
-import ./team { Crew, LeesCrew, crew, crew_handing_over_at, engineer, set_order }
 
 with scenarios
 

@@ -2,26 +2,13 @@ import calls { Edit }
 import tasks
 import test_tabs { css, open_tab }
 import server/scenarios { TestClient, anonymous, checkpoint, kill, start, wait }
-import ./account { mailed_code, rename_to, signed_in }
+import ./helpers {
+  LeesCrew, after_quiet, disable, id_of, invited, lees_crew, mailed_code, news_for, rename_to,
+  signed_in,
+}
 import ./main { play }
-import ./notices { after_quiet, news_for }
 import ./people
 import ./reset
-import ./roles { Role }
-import ./team { LeesCrew, disable, lees_crew }
-
-// Returns someone whom the admin has invited, and their account's id.
-pub fn invited(name: Str, role: Role = :engineer) -> (TestClient, Text) {
-  (admin, since) = (signed_in("admin"), checkpoint())
-  admin.send(Server.people.invite(name, "{name}@example.com", role))
-  anonymous().send(Server.reset.set_password(mailed_code(name, since), "a-password"))
-  (signed_in(name), id_of(admin, name))
-}
-
-fn id_of(staff: TestClient, name: Str) -> Text {
-  everyone = staff.send(Server.people.list())
-  copy (everyone.first_where(it => it.email == "{name}@example.com") else panic("not listed")).id
-}
 
 test "an admin invites someone as a lead, demotes them, and disables them"
     with scenarios, test_tabs {

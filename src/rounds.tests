@@ -3,49 +3,18 @@ import test_tabs { css }
 import server/scenarios { checkpoint, kill, move_clock, set_disk_fault, start, stored_rows, wait }
 import ../share/days { march }
 import ../share/words
-import ./account { signed_in }
-import ./asks { ask_for }
-import ./balances { owing }
 import ./calendar
-import ./covers { cover_for, take_from }
-import ./history { story }
-import ./main { play }
-import ./morning_mail { all_mail }
-import ./notices { after_quiet, news_for }
-import ./state { utc }
-import ./team {
-  Engineer, LeesCrew, crew_handing_over_at, disable, enable, hand_over_at, lees_crew, on_call_now,
+import ./helpers {
+  Engineer, LeesCrew, Morning, after_quiet, all_mail, ask_for, banner, cover_for,
+  crew_handing_over_at, disable, enable, hand_over_at, lees_crew, morning, news_for, on_call_now,
+  owing, post_days, signed_in, story, take_from, utc, wait_until, watch,
 }
-import ./time_off { post_days }
+import ./main { play }
+import ./time_off
+import ./team
+import ./covers
 
 with scenarios
-
-pub fn wait_until(time_in_2027: Str) { wait(utc(time_in_2027) - Clock.now()) }
-
-// `asked` is what the history gained, with each of the app's asks as "cy Tue, Mar 9 for ann".
-pub data Morning { asked: List<Text>, mail: List<Text> }
-
-fn watch(viewer: Engineer, meanwhile: fn()) -> Morning {
-  (earlier, since) = (story(viewer).size, checkpoint())
-  meanwhile()
-  wait(1m)
-  Morning {
-    asked: story(viewer)[earlier..]
-      .map(it => it.replace("On-Call Favors asked ", "").replace(" to take", "")),
-    mail: all_mail(since),
-  }
-}
-
-// Waits for the round on this day of March.
-pub fn morning(viewer: Engineer, day: Int) -> Morning {
-  wait_until("03-{day.zero_pad(2)}T07:59")
-  watch(viewer, () => wait(1m))
-}
-
-// The days of March that are in their banner.
-pub fn banner(person: Engineer) -> List<Int> {
-  person.client.send(Server.asks.waiting()).map(request => Int(request.day.day))
-}
 
 fn on_call(day: Int) -> Text { "You're on call on {words.day(march(day))} (tomorrow)." }
 

@@ -3,16 +3,13 @@
 import random
 import server/scenarios
 import ../share/days { Handover, march }
-import ./account { signed_in }
 import ./balances
 import ./calendar
-import ./covers { take_from }
+import ./helpers { Crew, Engineer, banner, crew, post_days, set_order, signed_in, take_from }
 import ./main { play }
 import ./open_days
-import ./rounds { banner }
-import ./team { Crew, Engineer, crew, set_order }
-import ./time_off { post_days }
 import ./people
+import ./time_off
 
 const last_day = 9    // that anyone posts or takes
 const wall_size = 23  // The last round, on the 7th, looks at the 21st and the day after it.

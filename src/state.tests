@@ -2,6 +2,7 @@
 // never do, so nothing else would notice if a rule were weakened or removed.
 import ../share/days { march }
 import ../share/rotation { Order }
+import ./helpers { utc }
 
 // Ann, Bo and Cy have taken turns since March 1, so the 4th, the 7th and the 10th are Ann's. She
 // has posted all three, and Bo has taken the 10th. Cy is away on the 7th, and Di has left.
@@ -579,8 +580,6 @@ test "the time zone is a known one, even before there's an order" {
 }
 
 // ## The team's date
-
-pub fn utc(time_in_2027: Str) -> Moment { time.parse("2027-{time_in_2027}:00Z") else never }
 
 test "a day on which the clocks change runs from its own midnight to the next" {
   (zone, date, begins, ends) = each(

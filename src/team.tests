@@ -3,90 +3,14 @@ import tasks
 import test_tabs { css }
 import server/scenarios { TestClient }
 import ../share/days { Handover, march }
-import ../share/rotation { Order }
-import ../share/words
-import ./account { signed_in }
-import ./balances { owing }
 import ./calendar
-import ./covers { cover_for, take_from }
-import ./history { story }
+import ./helpers {
+  Crew, Engineer, LeesCrew, after_quiet, all_mail, banner, cover_for, crew, crew_handing_over_at,
+  engineer, hand_over_at, lees_crew, on_call_now, owing, post_days, set_order, signed_in, story,
+  take_from, utc, wait_until,
+}
 import ./main { play }
-import ./morning_mail { all_mail }
-import ./notices { after_quiet }
 import ./open_days
-import ./orders
-import ./people { invited }
-import ./roles { Role }
-import ./rounds { banner, wait_until }
-import ./state { utc }
-import ./time_off { post_days }
-
-pub data Engineer { client: TestClient, id: Text }
-pub data Crew { lead: TestClient, ann: Engineer, bo: Engineer, cy: Engineer, di: Engineer }
-
-pub fn engineer(name: Str, role: Role = :engineer) -> Engineer {
-  (client, id) = invited(name, role)
-  Engineer { client, id }
-}
-
-// The team that most scenes use. Its lead isn't in the order, which gives these turns in March:
-//
-//     Mon     Tue     Wed     Thu     Fri     Sat     Sun
-//     1 ann   2 bo    3 cy    4 di    5 ann   6 bo    7 cy
-//     8 di    9 ann   10 bo   11 cy   12 di   13 ann  14 bo
-pub fn crew() -> Crew {
-  (ann, bo, cy, di) = (engineer("ann"), engineer("bo"), engineer("cy"), engineer("di"))
-  lead = signed_in("admin")
-  set_order(lead, 1, [ann.id, bo.id, cy.id, di.id])
-  Crew { lead, ann, bo, cy, di }
-}
-
-pub data LeesCrew { admin: TestClient, ann: Engineer, bo: Engineer, cy: Engineer, lee: Engineer }
-
-// The same turns, except that Di's go to Lee, who is a lead.
-pub fn lees_crew() -> LeesCrew {
-  (ann, bo, cy) = (engineer("ann"), engineer("bo"), engineer("cy"))
-  (lee, admin) = (engineer("lee", :lead), signed_in("admin"))
-  set_order(admin, 1, [ann.id, bo.id, cy.id, lee.id])
-  LeesCrew { admin, ann, bo, cy, lee }
-}
-
-// Lee's crew at 13:00 on Monday, March 1, just after Lee has set the handover.
-pub fn crew_handing_over_at(hour: Handover) -> LeesCrew {
-  people = lees_crew()
-  wait_until("03-01T13:00")
-  hand_over_at(people.lee, hour)
-  people
-}
-
-pub fn hand_over_at(lead: Engineer, hour: Handover) {
-  lead.client.send(Server.team.set_handover(hour))
-}
-
-// Gives the team's day and who is on call, as in "Mon, Mar 1: ann".
-pub fn on_call_now(viewer: Engineer) -> Text {
-  today = viewer.client.send(Server.calendar.summary()).today
-  "{words.day(today.date)}: {today.on_call?.name else "nobody"}"
-}
-
-pub fn disable(lead: Engineer, person: Engineer) {
-  lead.client.send(Server.people.set_disabled(person.id, true))
-}
-
-pub fn enable(lead: Engineer, person: Engineer) {
-  lead.client.send(Server.people.set_disabled(person.id, false))
-}
-
-pub fn set_order(lead: TestClient, starts: Int, people: List<Text>, canceling: [Int] = []) {
-  order_count: Int = lead.send(Server.orders.plan()).rotation.orders.size
-  _ = lead.send(
-    Server.orders.set(
-      Order { starts: march(starts), people },
-      Seen.of(order_count),
-      canceling.map(march),
-    )
-  )
-}
 
 test "the day changes at midnight in the zone that a lead picks" with scenarios, test_tabs {
   play(() => {

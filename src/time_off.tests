@@ -2,26 +2,13 @@ import tasks
 import test_tabs { css }
 import server/scenarios
 import ../share/days { march }
-import ./covers { cover_for, take_from }
-import ./history { story }
+import ./helpers {
+  Crew, LeesCrew, absences, after_quiet, cover_for, crew, crew_handing_over_at, disable, lees_crew,
+  news_for, post_days, set_order, story, take_from,
+}
 import ./main { play }
-import ./notices { after_quiet, news_for }
-import ./team { Crew, Engineer, LeesCrew, crew, disable, lees_crew, set_order }
 
 with scenarios
-
-pub fn post_days(person: Engineer, first: Int, last: Int? = none, note: Note = "") {
-  person.client.send(Server.time_off.post(person.id, march(first), march(last else first), note))
-}
-
-// Describes each absence as "ann 4-9 open 5 bo:9", if Bo covers the 9th.
-pub fn absences(viewer: Engineer) -> List<Text> {
-  viewer.client.send(Server.time_off.upcoming()).map(absence => {
-    open = absence.open.map(day => "{day.day}").join(",")
-    covered = absence.covered.map(it => " {it.taker.name}:{it.day.day}").join("")
-    "{absence.person.name} {absence.first.day}-{absence.last.day} open {open}{covered}"
-  })
-}
 
 test "days off in a row are listed together, with the turns that they open" {
   play(() => {
@@ -205,7 +192,7 @@ test "the form gives the round's hour, and when a day off begins unless that's m
     (9, "A day off begins at 9:00 on its date, and ends at 9:00 the next day. ", "9:00"),
   )
   play(() => {
-    tab = team.crew_handing_over_at(handover).ann.client.open_tab("/time-off")
+    tab = crew_handing_over_at(handover).ann.client.open_tab("/time-off")
     asking =
       "If this opens today or tomorrow, everyone who is free is asked at once. For later days,"
     expect tab.texts(css("form small"))
