@@ -3,9 +3,7 @@ import server/request_search
 import server/scenarios { TestClient, anonymous }
 import server/two_worlds
 import ../share/days { march }
-import ./helpers {
-  Engineer, ask_for, cover_for, engineer, invited, post_days, set_order, signed_in,
-}
+import ./helpers { Caller, ask_for, cover_for, invited, post_days, set_order, signed_in }
 import ./main { play }
 import ./people
 import ./time_off
@@ -23,9 +21,9 @@ test "each route refuses those that it isn't for" with scenarios {
 test "only leads can tell what a member's email address is" with scenarios {
   set_time_limit(5m)
   two_worlds.run(play, worlds => {
-    (admin, bo, cy) = (signed_in("admin"), engineer("bo"), engineer("cy"))
+    (admin, bo, cy) = (signed_in("admin"), invited("bo"), invited("cy"))
     _ = worlds.secretly_either(
-      owner: admin,
+      owner: admin.client,
       outsiders: [bo.client, anonymous()],
       () => admin.post_call(Server.people.invite("Ann", "ann@example.com", :engineer)),
       () => admin.post_call(Server.people.invite("Ann", "amy@example.com", :engineer)),
@@ -37,13 +35,13 @@ test "only leads can tell what a member's email address is" with scenarios {
 test "a visitor or someone who has left can't tell who is away" with scenarios {
   set_time_limit(5m)
   two_worlds.run(play, worlds => {
-    (admin, ann, leaver) = (signed_in("admin"), engineer("ann"), engineer("bo"))
+    (admin, ann, leaver) = (signed_in("admin"), invited("ann"), invited("bo"))
     set_order(admin, 1, [ann.id, leaver.id])
     admin.send(Server.people.set_disabled(leaver.id, true))
     _ = worlds.secretly(
       owner: ann.client,
       outsiders: [leaver.client, anonymous()],
-      () => ann.client.post_call(Server.time_off.post(ann.id, march(3), march(4), "Surgery")),
+      () => ann.post_call(Server.time_off.post(ann.id, march(3), march(4), "Surgery")),
     )
 
     // The test can't guess this call's arguments.
@@ -79,31 +77,31 @@ const only_for_the_team = """
 // This is called for each of two users, on one server. If the test can't make an export work, it
 // prints a line to add here, and a release waits for that.
 fn set_up_users(name: Str) -> Customer {
-  (user, signed_out, admin) = (engineer(name), engineer("old-{name}").client, signed_in("admin"))
-  expect signed_out.post("/_calls/sign_out", "").status() == 204
-  ((lead, _), (leaver, leaver_id)) = (invited("lead-{name}", :lead), invited("left-{name}", :lead))
+  (user, signed_out, admin) = (invited(name), invited("old-{name}"), signed_in("admin"))
+  expect signed_out.client.post("/_calls/sign_out", "").status() == 204
+  (lead, leaver) = (invited("lead-{name}", :lead), invited("left-{name}", :lead))
   use_the_schedule(
     admin,
     user,
-    engineer("mate-{name}"),
+    invited("mate-{name}"),
     if name == access_test.names[0] { 1 } else { 21 },
   )
-  admin.send(Server.people.set_disabled(leaver_id, true))
+  admin.send(Server.people.set_disabled(leaver.id, true))
   Customer {
     people: [user.client],
-    staff: [copy admin, copy lead],  // They may see every user's data.
+    staff: [admin.client, lead.client],  // They may see every user's data.
     staff_only: only_for_leads.words().list().map(route => Text(route)),
     refused: [
-      (signed_out, only_for_the_team),
-      (leaver, only_for_the_team),
+      (signed_out.client, only_for_the_team),
+      (leaver.client, only_for_the_team),
       (user.client, only_for_leads),
-      (lead, only_for_admins),
+      (lead.client, only_for_admins),
     ],
   }
 }
 
 // Makes the calls whose arguments have to agree, which the tests above can't guess.
-fn use_the_schedule(lead: TestClient, user: Engineer, mate: Engineer, first_day: Int) {
+fn use_the_schedule(lead: Caller, user: Caller, mate: Caller, first_day: Int) {
   lead.send(Server.team.set_zone("UTC"))
   set_order(lead, first_day, [user.id, mate.id])
   cover_for(user, mate, first_day + 1)
@@ -111,7 +109,7 @@ fn use_the_schedule(lead: TestClient, user: Engineer, mate: Engineer, first_day:
   ask_for(user, mate, first_day + 2)
   post_days(mate, first_day + 7)
   ask_for(mate, user, first_day + 7)
-  user.client.send(Server.asks.decline(march(first_day + 7), mate.id))
-  user.client.send(Server.time_off.withdraw(user.id, march(first_day + 6)))
-  user.client.send(Server.time_off.cancel(user.id, march(first_day + 5), march(first_day + 5)))
+  user.send(Server.asks.decline(march(first_day + 7), mate.id))
+  user.send(Server.time_off.withdraw(user.id, march(first_day + 6)))
+  user.send(Server.time_off.cancel(user.id, march(first_day + 5), march(first_day + 5)))
 }

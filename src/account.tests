@@ -3,7 +3,7 @@ import test_tabs { BrowserTab, open_tab }
 import server/scenarios {
   Checkpoint, Reply, TestClient, anonymous, as_user, becomes_true, checkpoint, last_as_reply,
 }
-import ./helpers { engineer, mailed_code, rename_to, sign_in_by_form, signed_in }
+import ./helpers { invited, mailed_code, rename_to, sign_in_by_form, signed_in }
 import ./main { play }
 import ./people
 
@@ -13,7 +13,7 @@ fn post_join(name: Str, code: Text?) -> Reply {
 
 test "signing in takes the right password, which its owner can change" with scenarios, test_tabs {
   play(() => {
-    (_, tab) = (engineer("ann").client, open_tab("/"))
+    (_, tab) = (invited("ann"), open_tab("/"))
     sign_in_by_form(tab, "ann", "a-wrong-one")
     expect tab.is_visible("Those details don't match an account.")
     sign_in_by_form(tab, "ann", "a-password")
@@ -51,7 +51,7 @@ test "the first admin gives themselves a name, but not a blank one" with scenari
 
 test "nobody can give themselves a teammate's name" with scenarios {
   play(() => {
-    (_, bo) = (engineer("ann").client, engineer("bo").client)
+    (_, bo) = (invited("ann"), invited("bo"))
 
     // The last one is drawn from right to left, and so is the rest of any sentence that it's in.
     expect rename_to(bo, each("ann", " ANN ", "ann\u{200b}", "\u{202e}nna")) fails e
@@ -62,7 +62,7 @@ test "nobody can give themselves a teammate's name" with scenarios {
 
 test "of two people who take one name at once, just one gets it" with scenarios {
   play(() => {
-    (old_names, clients) = (["ann", "bo"], [engineer("ann").client, engineer("bo").client])
+    (old_names, clients) = (["ann", "bo"], [invited("ann"), invited("bo")])
     simulate(only: [], () => {
       replies = tasks.map_index(2, i => {
         clients[i].post_call(Server.account.rename(Edit.of(old_names[i], "Sam")))

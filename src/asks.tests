@@ -3,9 +3,9 @@ import test_tabs { css }
 import server/scenarios { TestClient, becomes_true, wait }
 import ../share/days { march }
 import ./helpers {
-  Crew, Engineer, LeesCrew, after_quiet, all_mail, ask_for, banner, cover_for, crew,
-  crew_handing_over_at, disable, enable, lees_crew, news_for, owing, post_days, set_order,
-  signed_in, story, suggested, take_from, wait_until,
+  Caller, Crew, after_quiet, all_mail, ask_for, banner, cover_for, crew, crew_handing_over_at,
+  disable, enable, news_for, owing, post_days, set_order, signed_in, story, suggested, take_from,
+  wait_until,
 }
 import ./main { play }
 import ./people
@@ -14,8 +14,8 @@ import ./time_off
 
 with scenarios
 
-fn ask_on_behalf(lead: Engineer, asker: Engineer, teammate: Engineer, day: Int) {
-  lead.client.send(Server.asks.ask(march(day), asker.id, teammate.id))
+fn ask_on_behalf(lead: Caller, asker: Caller, teammate: Caller, day: Int) {
+  lead.send(Server.asks.ask(march(day), asker.id, teammate.id))
 }
 
 test "only a free teammate can be asked, just once, and only for your own open day" {
@@ -24,7 +24,7 @@ test "only a free teammate can be asked, just once, and only for your own open d
     expect ask_for(ann, bo, 5) fails e and e.message == "ann doesn't need that day covered."
     post_days(ann, 5)
     post_days(cy, 5)
-    expect cy.client.send(Server.asks.ask(march(5), ann.id, bo.id)) fails e and e.kind is :forbidden
+    expect cy.send(Server.asks.ask(march(5), ann.id, bo.id)) fails e and e.kind is :forbidden
     expect ask_for(ann, cy, 5) fails e and e.message == "They aren't free that day."
     ask_for(ann, bo, 5)
     expect ask_for(ann, bo, 5) fails e and e.message == "They've already been asked."
@@ -36,17 +36,17 @@ test "an ask lapses when someone else takes the day, who can then ask afresh" {
     Crew { ann, bo, cy, .. } = crew()
     post_days(ann, 5)
     ask_for(ann, bo, 5)
-    expect cy.client.send(Server.asks.waiting()).is_empty()
+    expect cy.send(Server.asks.waiting()).is_empty()
     declining = Server.asks.decline(march(5), ann.id)
-    expect cy.client.send(declining) fails e and e.message.contains("Nobody is waiting")
+    expect cy.send(declining) fails e and e.message.contains("Nobody is waiting")
     take_from(cy, ann, 5)
-    expect bo.client.send(declining) fails e and e.message == "cy has already taken Fri, Mar 5."
+    expect bo.send(declining) fails e and e.message == "cy has already taken Fri, Mar 5."
     post_days(cy, 5)
-    expect bo.client.send(Server.asks.waiting()).is_empty()
+    expect bo.send(Server.asks.waiting()).is_empty()
     ask_for(cy, bo, 5)
-    expect bo.client.send(Server.asks.waiting())[0].asker.name == "cy"
-    cy.client.send(Server.time_off.withdraw(cy.id, march(5)))
-    expect bo.client.send(Server.asks.waiting()).is_empty()
+    expect bo.send(Server.asks.waiting())[0].asker.name == "cy"
+    cy.send(Server.time_off.withdraw(cy.id, march(5)))
+    expect bo.send(Server.asks.waiting()).is_empty()
   })
 }
 
@@ -56,10 +56,10 @@ test "an ask that has lapsed doesn't come back when its asker takes the day back
     post_days(ann, 5)
     ask_for(ann, bo, 5)
     take_from(cy, ann, 5)
-    ann.client.send(Server.time_off.cancel(ann.id, march(5), march(5)))
+    ann.send(Server.time_off.cancel(ann.id, march(5), march(5)))
     cover_for(ann, cy, 5)
     post_days(ann, 5)
-    expect bo.client.send(Server.asks.waiting()).is_empty()
+    expect bo.send(Server.asks.waiting()).is_empty()
     ask_for(ann, bo, 5)
   })
 }
@@ -69,9 +69,9 @@ test "someone who posts a day again can ask the same teammate again" {
     Crew { ann, bo, .. } = crew()
     post_days(ann, 5)
     ask_for(ann, bo, 5)
-    ann.client.send(Server.time_off.withdraw(ann.id, march(5)))
+    ann.send(Server.time_off.withdraw(ann.id, march(5)))
     post_days(ann, 5)
-    expect bo.client.send(Server.asks.waiting()).is_empty()
+    expect bo.send(Server.asks.waiting()).is_empty()
     ask_for(ann, bo, 5)
   })
 }
@@ -79,24 +79,24 @@ test "someone who posts a day again can ask the same teammate again" {
 type Move = post | withdraw | cancel | ask | decline | take_day | reorder
 
 // Makes a move about March 5, between the person on call and someone who may be the same.
-fn make_move(move: Move, lead: TestClient, holder: Engineer, other: Engineer, order: List<Text>) {
+fn make_move(move: Move, lead: Caller, holder: Caller, other: Caller, order: List<Text>) {
   day = march(5)
   match move {
     :post => post_days(holder, 5)
-    :withdraw => holder.client.send(Server.time_off.withdraw(holder.id, day))
-    :cancel => other.client.send(Server.time_off.cancel(other.id, day, day))
+    :withdraw => holder.send(Server.time_off.withdraw(holder.id, day))
+    :cancel => other.send(Server.time_off.cancel(other.id, day, day))
     :ask => ask_for(holder, other, 5)
-    :decline => other.client.send(Server.asks.decline(day, holder.id))
+    :decline => other.send(Server.asks.decline(day, holder.id))
     :take_day => take_from(other, holder, 5)
     :reorder => set_order(lead, 5, order) catch _ { set_order(lead, 5, order, canceling: [5]) }
   }
 }
 
 // Disables the person on call, or enables whoever is gone.
-fn switch_leaver(lead: TestClient, edit people: [Engineer; 3], edit leaver: Int?, holder: Int) {
+fn switch_leaver(lead: Caller, edit people: [Caller; 3], edit leaver: Int?, holder: Int) {
   lead.send(Server.people.set_disabled(people[leaver else holder].id, leaver is none))
   if leaver.take() is some(who) {
-    people[who].client = signed_in(["ann", "bo", "cy"][who])
+    people[who] = signed_in(["ann", "bo", "cy"][who])
   } else {
     leaver = holder
   }
@@ -107,7 +107,7 @@ test "an ask waits just until it's answered, or its day closes or changes hands"
   seed = each(1..=5)
   has_leavers = seed > 3
   play(() => {
-    Crew { lead, ann, bo, cy, .. } = crew()
+    Crew { admin, ann, bo, cy, .. } = crew()
     var people = [ann, bo, cy], leaver: Int? = none
     var rng = random.new(seed), order = people.map(it => it.id), holder = 0, asked = Set<Int>()
     for _ in 0..250 {
@@ -115,15 +115,15 @@ test "an ask waits just until it's answered, or its day closes or changes hands"
       other = rng.below(3)
       rng.shuffle(edit order)
       if has_leavers and rng.below(4) == 0 {
-        switch_leaver(lead, edit people, edit leaver, holder)
+        switch_leaver(admin, edit people, edit leaver, holder)
       } else {
         present = order.filter(id => leaver.map(who => people[who].id) != id)
-        is_refused = make_move(move, lead, people[holder], people[other], present) fails _
+        is_refused = make_move(move, admin, people[holder], people[other], present) fails _
         if move is :ask and not is_refused { asked.add(other) }
         if move is :decline and not is_refused { _ = asked.swap_remove(other) }
       }
 
-      day = lead.send(Server.calendar.detail(march(5))).day
+      day = admin.send(Server.calendar.detail(march(5))).day
       if not day.is_open or day.on_call?.id != people[holder].id { asked = Set() }
       holder = people.find_where(it => day.on_call?.id == it.id) else never
       for who, person in people {
@@ -138,9 +138,9 @@ test "an ask waits until the end of its day" {
   play(() => {
     Crew { ann, bo, .. } = crew()
     post_days(ann, 1)  // That's today, so it asks Bo.
-    expect bo.client.send(Server.asks.waiting()).size == 1
+    expect bo.send(Server.asks.waiting()).size == 1
     wait(15h)
-    expect bo.client.send(Server.asks.waiting()).is_empty()
+    expect bo.send(Server.asks.waiting()).is_empty()
   })
 }
 
@@ -148,20 +148,20 @@ test "the first who is asked can't, so the next is asked and takes the day" with
   play(() => {
     Crew { ann, bo, cy, .. } = crew()
     post_days(ann, 5)
-    asker = ann.client.open_tab("/")
+    asker = ann.open_tab("/")
     asker.click("Ask cy to take Fri, Mar 5")
     expect asker.is_visible("Asked")
 
-    first = cy.client.open_tab("/")
+    first = cy.open_tab("/")
     expect first.is_visible("ann asks you to take Fri, Mar 5, for 1 point.")
     expect not first.is_visible("Ask bo to take Fri, Mar 5")
     first.click("I can't, Fri, Mar 5")
     expect first.count(css(".request")) == 0
-    expect becomes_true(5s, () => asker.texts(css(".free .name")) == ["bo", "di"])
+    expect becomes_true(5s, () => asker.texts(css(".free .name")) == ["bo", "lee"])
 
     wait(1s)
     asker.click("Ask bo to take Fri, Mar 5")
-    second = bo.client.open_tab("/")
+    second = bo.open_tab("/")
     second.click("I'll take it, Fri, Mar 5")
     second.click("Take it")
     expect second.is_visible("Fri, Mar 5: bo for ann") and second.count(css(".request")) == 0
@@ -176,17 +176,17 @@ test "an ask that was saved without its sender reads as coming from the day's pe
 
 test "a lead asks a teammate to take a leaver's day, and they take it" with test_tabs {
   play(() => {
-    LeesCrew { ann, cy, lee, .. } = lees_crew()
+    Crew { ann, cy, lee, .. } = crew()
     disable(lee, ann)
     since = after_quiet()
-    tab = cy.client.open_tab("/")
+    tab = cy.open_tab("/")
     expect tab.is_visible("lee asks you to take Mon, Mar 1 for ann, for 1 point.")
     tab.click("I'll take it, Mon, Mar 1")
     tab.click("Take it")
     expect owing(cy) == "ann -1, cy 1" and tab.count(css(".request")) == 0
     expect tab.texts(css(".now .figure, .now .badge")) == ["cy"]
 
-    office = lee.client.open_tab("/")
+    office = lee.open_tab("/")
     office.click("Ask cy to take Fri, Mar 5")
     expect office.is_visible("Asked")
     expect news_for("cy", since) == ["lee asked cy to take Fri, Mar 5 for ann."]
@@ -195,7 +195,7 @@ test "a lead asks a teammate to take a leaver's day, and they take it" with test
 
 test "only a lead asks for a leaver, and nobody changes their days off" with test_tabs {
   play(() => {
-    LeesCrew { ann, bo, cy, lee, .. } = lees_crew()
+    Crew { ann, bo, cy, lee, .. } = crew()
     if each(false, true) { post_days(ann, 5) }
     disable(lee, ann)
     expect ask_on_behalf(bo, ann, cy, 5) fails e and e.kind is :forbidden
@@ -204,11 +204,11 @@ test "only a lead asks for a leaver, and nobody changes their days off" with tes
       Server.time_off.cancel(ann.id, march(5), march(5)),
       Server.time_off.post(ann.id, march(5), march(5), ""),
     ] {
-      expect lee.client.send(change) fails e and e.message == "They're no longer on the team."
+      expect lee.send(change) fails e and e.message == "They're no longer on the team."
     }
 
     for (viewer, may_ask) in [(bo, false), (lee, true)] {
-      tab = viewer.client.open_tab("/")
+      tab = viewer.open_tab("/")
       expect tab.is_visible("Ask cy to take Fri, Mar 5") == may_ask
       expect not tab.is_visible("Withdraw Fri, Mar 5")
     }
@@ -217,11 +217,11 @@ test "only a lead asks for a leaver, and nobody changes their days off" with tes
 
 test "the leads and admins hear that someone can't take a leaver's day" {
   play(() => {
-    LeesCrew { admin, ann, cy, lee, .. } = lees_crew()
+    Crew { admin, ann, cy, lee, .. } = crew()
     disable(lee, ann)
     ask_on_behalf(lee, ann, cy, 5)
     since = after_quiet()
-    cy.client.send(Server.asks.decline(march(5), ann.id))
+    cy.send(Server.asks.decline(march(5), ann.id))
     for name in ["lee", "admin"] {
       expect news_for(name, since) == ["cy can't take Fri, Mar 5 from ann."]
     }
@@ -235,12 +235,12 @@ test "the leads and admins hear that someone can't take a leaver's day" {
 test "a lead isn't mailed their own answer, and no lead hears one unless the day is a leaver's" {
   has_left = each(false, true)
   play(() => {
-    LeesCrew { ann, lee, .. } = lees_crew()
+    Crew { ann, lee, .. } = crew()
     post_days(ann, 5)
     ask_for(ann, lee, 5)
     if has_left { disable(lee, ann) }
     since = after_quiet()
-    lee.client.send(Server.asks.decline(march(5), ann.id))
+    lee.send(Server.asks.decline(march(5), ann.id))
     told = ["admin", "ann", "bo", "lee"].filter(name => not news_for(name, since).is_empty())
     expect told == [if has_left { "admin" } else { "ann" }]
   })
@@ -248,7 +248,7 @@ test "a lead isn't mailed their own answer, and no lead hears one unless the day
 
 test "enabling someone ends the asks for the days that it closes, and no others" {
   play(() => {
-    LeesCrew { ann, bo, cy, lee, .. } = lees_crew()
+    Crew { ann, bo, cy, lee, .. } = crew()
     post_days(ann, 5)
     disable(lee, ann)
     ask_on_behalf(lee, ann, bo, 9)
@@ -263,17 +263,17 @@ test "enabling someone ends the asks for the days that it closes, and no others"
 // ## A lead's change at short notice
 
 // Each ask in their banner, as "2 for cy, from lee".
-fn requests(person: Engineer) -> List<Text> {
-  waiting = person.client.send(Server.asks.waiting())
+fn requests(person: Caller) -> List<Text> {
+  waiting = person.send(Server.asks.waiting())
   waiting.map(it => "{it.day.day} for {it.asker.name}, from {it.sender.name}")
 }
 
 test "an order that opens tomorrow asks everyone who is free at once, in the lead's name" {
   play(() => {
-    LeesCrew { ann, bo, cy, lee, .. } = crew_handing_over_at(9)
+    Crew { ann, bo, cy, lee, .. } = crew_handing_over_at(9)
     post_days(cy, 2)
     since = after_quiet()
-    set_order(lee.client, 2, [cy.id, ann.id, bo.id, lee.id])
+    set_order(lee, 2, [cy.id, ann.id, bo.id, lee.id])
     for person in [ann, bo, lee] { expect requests(person) == ["2 for cy, from lee"] }
     expect requests(cy).is_empty()
     expect story(lee)[2..] == [
@@ -291,9 +291,9 @@ test "an order that opens tomorrow asks everyone who is free at once, in the lea
 
 test "an order that opens the day after tomorrow leaves it for the round" {
   play(() => {
-    LeesCrew { ann, bo, cy, lee, .. } = crew_handing_over_at(9)
+    Crew { ann, bo, cy, lee, .. } = crew_handing_over_at(9)
     post_days(ann, 3)
-    set_order(lee.client, 3, [ann.id, bo.id, cy.id, lee.id])
+    set_order(lee, 3, [ann.id, bo.id, cy.id, lee.id])
     wait_until("03-02T08:59")
     for person in [ann, bo, cy, lee] { expect requests(person).is_empty() }
     wait(2m)
@@ -305,7 +305,7 @@ test "an order that opens the day after tomorrow leaves it for the round" {
 
 test "disabling tomorrow's person asks for that day alone, and enabling them ends those asks" {
   play(() => {
-    LeesCrew { ann, bo, cy, lee, .. } = crew_handing_over_at(0)
+    Crew { ann, bo, cy, lee, .. } = crew()
     disable(lee, bo)
     for person in [ann, cy, lee] { expect requests(person) == ["2 for bo, from lee"] }
     enable(lee, bo)
@@ -315,10 +315,10 @@ test "disabling tomorrow's person asks for that day alone, and enabling them end
 
 test "an order that moves an open day to someone else who has it off asks afresh" {
   play(() => {
-    LeesCrew { ann, bo, cy, lee, .. } = crew_handing_over_at(0)
+    Crew { ann, bo, cy, lee, .. } = crew()
     post_days(bo, 2)
-    cy.client.send(Server.asks.decline(march(2), bo.id))
-    set_order(lee.client, 2, [cy.id, ann.id, bo.id, lee.id])
+    cy.send(Server.asks.decline(march(2), bo.id))
+    set_order(lee, 2, [cy.id, ann.id, bo.id, lee.id])
     for person in [ann, lee] { expect requests(person) == ["2 for cy, from lee"] }
     for person in [bo, cy] { expect requests(person).is_empty() }
   })
@@ -326,21 +326,21 @@ test "an order that moves an open day to someone else who has it off asks afresh
 
 test "an order that cancels a cover can open both today and tomorrow" {
   play(() => {
-    LeesCrew { ann, bo, cy, lee, .. } = crew_handing_over_at(0)
+    Crew { ann, bo, cy, lee, .. } = crew()
     cover_for(ann, bo, 2)
     post_days(cy, 1)
     post_days(lee, 2)
-    set_order(lee.client, 1, [cy.id, lee.id, ann.id, bo.id], canceling: [2])
+    set_order(lee, 1, [cy.id, lee.id, ann.id, bo.id], canceling: [2])
     expect banner(ann) == [1, 2] and banner(bo) == [1] and banner(cy) == [2] and banner(lee) == [1]
   })
 }
 
 test "a day that stays open with the same person waits for the round" {
   play(() => {
-    LeesCrew { ann, bo, cy, lee, .. } = crew_handing_over_at(0)
-    set_order(lee.client, 2, [bo.id, ann.id])
+    Crew { ann, bo, cy, lee, .. } = crew()
+    set_order(lee, 2, [bo.id, ann.id])
     post_days(bo, 2)
-    set_order(lee.client, 2, [bo.id, ann.id, cy.id])
+    set_order(lee, 2, [bo.id, ann.id, cy.id])
     disable(lee, bo)
     expect requests(ann) == ["2 for bo, from bo"] and requests(cy).is_empty()
     wait_until("03-02T08:01")

@@ -1,6 +1,6 @@
 import test_tabs { BrowserTab, css }
 import server/scenarios
-import ./helpers { Crew, LeesCrew, cover_for, crew, lees_crew, owing }
+import ./helpers { Crew, cover_for, crew, owing }
 import ./main { play }
 import ./people
 
@@ -8,15 +8,15 @@ with scenarios
 
 test "a weekday moves one point, and a Saturday or a Sunday moves two" {
   play(() => {
-    Crew { ann, bo, cy, di, .. } = crew()
-    cover_for(di, ann, 5)
-    expect owing(ann) == "ann -1, di 1"
-    cover_for(di, bo, 6)
-    expect owing(ann) == "bo -2, ann -1, di 3"
+    Crew { ann, bo, cy, lee, .. } = crew()
+    cover_for(lee, ann, 5)
+    expect owing(ann) == "ann -1, lee 1"
+    cover_for(lee, bo, 6)
+    expect owing(ann) == "bo -2, ann -1, lee 3"
     cover_for(bo, cy, 7)
-    expect owing(ann) == "cy -2, ann -1, di 3"
-    cover_for(ann, di, 8)
-    expect owing(ann) == "cy -2, di 2"
+    expect owing(ann) == "cy -2, ann -1, lee 3"
+    cover_for(ann, lee, 8)
+    expect owing(ann) == "cy -2, lee 2"
   })
 }
 
@@ -31,26 +31,26 @@ test "the points follow a cover that's passed on" {
 
 test "someone who has left is listed only while they have a balance" {
   play(() => {
-    Crew { lead, ann, bo, cy, .. } = crew()
+    Crew { admin, ann, bo, cy, .. } = crew()
     cover_for(ann, bo, 6)
-    for leaver in [bo, cy] { lead.send(Server.people.set_disabled(leaver.id, true)) }
-    names = lead.send(Server.balances.standings()).map(it => it.person.name)
-    expect names == ["bo", "Admin", "di", "ann"]
+    for leaver in [bo, cy] { admin.send(Server.people.set_disabled(leaver.id, true)) }
+    names = admin.send(Server.balances.standings()).map(it => it.person.name)
+    expect names == ["bo", "Admin", "lee", "ann"]
   })
 }
 
 test "the screen shows each balance with its bar, and each cover" with test_tabs {
   play(() => {
-    Crew { ann, bo, cy, di, .. } = crew()
-    tab = ann.client.open_tab("/balances")
+    Crew { ann, bo, cy, lee, .. } = crew()
+    tab = ann.open_tab("/balances")
     expect tab.is_visible("Nobody has covered for anyone yet.")
-    cover_for(di, ann, 1)
-    cover_for(di, bo, 6)
-    cover_for(di, cy, 7)
+    cover_for(lee, ann, 1)
+    cover_for(lee, bo, 6)
+    cover_for(lee, cy, 7)
     cover_for(cy, bo, 10)
     tab.reload()
 
-    expect tab.texts(css(".standings .name")) == ["bo", "ann", "cy", "Admin", "di"]
+    expect tab.texts(css(".standings .name")) == ["bo", "ann", "cy", "Admin", "lee"]
     expect tab.texts(css(".standings .balance")) == ["−3", "−1", "−1", "0", "+5"]
     expect tab.texts(css(".standings td:nth-child(4)")) == ["0", "0", "1", "0", "3"]
     expect tab.texts(css(".standings td:nth-child(5)")) == ["2", "1", "1", "0", "0"]
@@ -60,9 +60,9 @@ test "the screen shows each balance with its bar, and each cover" with test_tabs
 
     expect tab.texts(css(".favors td")).chunks(4).list().map(cells => cells.join("|")) == [
       "Wed, Mar 10, 2027 Upcoming|cy|bo|1",
-      "Sun, Mar 7, 2027 Upcoming|di|cy|2",
-      "Sat, Mar 6, 2027 Upcoming|di|bo|2",
-      "Mon, Mar 1, 2027|di|ann|1",
+      "Sun, Mar 7, 2027 Upcoming|lee|cy|2",
+      "Sat, Mar 6, 2027 Upcoming|lee|bo|2",
+      "Mon, Mar 1, 2027|lee|ann|1",
     ]
   })
 }
@@ -76,9 +76,9 @@ fn found_by(tab: BrowserTab, search: Str) -> List<Text> {
 
 test "a cover is found by its day as that's shown, and as it was before" with test_tabs {
   play(() => {
-    LeesCrew { bo, lee, .. } = lees_crew()
+    Crew { bo, lee, .. } = crew()
     for day in [2, 6] { cover_for(lee, bo, day) }
-    tab = lee.client.open_tab("/balances")
+    tab = lee.open_tab("/balances")
     expect found_by(tab, "Tue, Mar 2, 2027") == ["Tue, Mar 2"]
     expect found_by(tab, "Sat") == ["Sat, Mar 6"]
     for search in ["Upcoming", "2027-03", "Mar", "lee bo"] {
@@ -91,12 +91,12 @@ test "a cover is found by each word that its row shows, and it alone by all of t
     with test_tabs {
   set_time_limit(5m)
   play(() => {
-    LeesCrew { ann, bo, cy, lee, .. } = lees_crew()
+    Crew { ann, bo, cy, lee, .. } = crew()
     for (taker, owner, day) in [(cy, ann, 1), (lee, bo, 6), (bo, cy, 39), (ann, lee, 312)] {
       cover_for(taker, owner, day)
     }
 
-    tab = lee.client.open_tab("/balances")
+    tab = lee.open_tab("/balances")
     rows = tab.texts(css(".favors td")).chunks(4).list().map(cells => cells.join(" "))
     days = found_by(tab, "")
     expect days == ["Thu, Jan 6", "Thu, Apr 8", "Sat, Mar 6", "Mon, Mar 1"] and rows.size == 4

@@ -2,8 +2,8 @@ import test_tabs { css }
 import server/scenarios { becomes_true, wait }
 import ../share/days { Handover, march }
 import ./helpers {
-  Crew, Engineer, LeesCrew, absences, cover_for, crew, crew_handing_over_at, disable, engineer,
-  hand_over_at, lees_crew, post_days, set_order, signed_in, take_from, wait_until,
+  Caller, Crew, absences, cover_for, crew, crew_handing_over_at, disable, invited, post_days,
+  set_handover, set_order, signed_in, take_from, wait_until,
 }
 import ./main { play }
 import ./people
@@ -16,14 +16,14 @@ test "the calendar lays covers and open days over the rotation" with test_tabs {
     Crew { ann, bo, cy, .. } = crew()
     cover_for(ann, bo, 6)
     post_days(cy, 3)
-    tab = ann.client.open_tab("/")
-    expect tab.texts(css(".holder"))[..9].join(" ") == "ann bo cy di ann ann cy di ann"
+    tab = ann.open_tab("/")
+    expect tab.texts(css(".holder"))[..9].join(" ") == "ann bo cy lee ann ann cy lee ann"
     expect tab.texts(css(".day.mine .date"))[..4] == ["Mar 1", "5", "6", "9"]
     expect tab.texts(css(".day.weekend .date"))[..3] == ["6", "7", "13"]
     expect tab.texts(css(".day.open .date")) == ["3"]
     expect tab.texts(css(".my-next p")) == ["Fri, Mar 5", "in 4 days"]  // Today is hers too.
-    expect bo.client.open_tab("/").texts(css(".my-next p")) == ["Tue, Mar 2", "tomorrow"]
-    expect cy.client.open_tab("/").is_visible("in 2 days, unless someone takes it")
+    expect bo.open_tab("/").texts(css(".my-next p")) == ["Tue, Mar 2", "tomorrow"]
+    expect cy.open_tab("/").is_visible("in 2 days, unless someone takes it")
     expect tab.texts(css(".remark")) == ["Needs cover", "for bo"]
 
     tab.click("Later weeks")
@@ -37,20 +37,19 @@ test "the summary has today's person, and the viewer's own next day and balance"
     Crew { ann, bo, cy, .. } = crew()
     cover_for(cy, ann, 1)
     cover_for(cy, bo, 6)
-    tab = ann.client.open_tab("/")
+    tab = ann.open_tab("/")
     expect tab.texts(css(".now p")) == ["cy", "covering for ann, until midnight UTC", "bo"]
     expect tab.texts(css(".my-next p")) == ["Fri, Mar 5", "in 4 days"]
     expect tab.texts(css(".my-balance p")) == ["−1", "You owe the team 1 point"]
-    expect cy.client.open_tab("/").texts(css(".my-balance p"))
-      == ["+3", "The team owes you 3 points"]
+    expect cy.open_tab("/").texts(css(".my-balance p")) == ["+3", "The team owes you 3 points"]
   })
 }
 
 test "everyone's card says that today needs cover once its person has left" with test_tabs {
   play(() => {
-    LeesCrew { admin, ann, bo, cy, lee } = lees_crew()
+    Crew { admin, ann, bo, cy, lee } = crew()
     disable(lee, ann)
-    for viewer in [admin, bo.client, cy.client, lee.client] {
+    for viewer in [admin, bo, cy, lee] {
       tab = viewer.open_tab("/")
       expect tab.texts(css(".who .figure, .who .badge")) == ["ann", "Needs cover"]
       expect tab.texts(css(".tomorrow p, .tomorrow .badge")) == ["bo"]
@@ -60,9 +59,9 @@ test "everyone's card says that today needs cover once its person has left" with
 
 test "the card says that a posted tomorrow needs cover, until it's taken" with test_tabs {
   play(() => {
-    LeesCrew { ann, bo, cy, .. } = lees_crew()
+    Crew { ann, bo, cy, .. } = crew()
     post_days(bo, 2)
-    tab = ann.client.open_tab("/")
+    tab = ann.open_tab("/")
     expect tab.texts(css(".who .figure, .who .badge")) == ["ann"]
     expect tab.texts(css(".tomorrow p, .tomorrow .badge")) == ["bo", "Needs cover"]
     take_from(cy, bo, 2)
@@ -78,7 +77,7 @@ table Plight | needs_cover: Bool {
   taker_off  | true
 }
 
-fn bring_about(plight: Plight, person: Engineer, day: Int, lead: Engineer) {
+fn bring_about(plight: Plight, person: Caller, day: Int, lead: Caller) {
   if plight is :off { post_days(person, day) }
   if plight is :left | :covered | :taker_off { disable(lead, person) }
   if plight is :covered | :taker_off { take_from(lead, person, day) }
@@ -90,10 +89,10 @@ test "the card marks today and tomorrow just when they're open, even on a phone"
   today = each(Plight.working, :off, :left, :covered, :taker_off)
   tomorrow = each(Plight.working, :off, :left, :covered, :taker_off)
   play(() => {
-    LeesCrew { ann, bo, cy, lee, .. } = lees_crew()
+    Crew { ann, bo, cy, lee, .. } = crew()
     bring_about(today, ann, 1, lee)
     bring_about(tomorrow, bo, 2, lee)
-    tab = cy.client.open_tab("/")
+    tab = cy.open_tab("/")
     for width in [1280, 390] {
       tab.resize(width, 800)
       expect not tab.overflows_horizontally(css(".now"))
@@ -106,9 +105,9 @@ test "the card marks today and tomorrow just when they're open, even on a phone"
 test "someone with no day in the coming year is told just that" with test_tabs {
   is_in_order = each(true, false)
   play(() => {
-    (lead, ann, bo) = (signed_in("admin"), engineer("ann"), engineer("bo"))
-    set_order(lead, 366, if is_in_order { [ann.id, bo.id] } else { [ann.id] })
-    expect bo.client.open_tab("/").texts(css(".my-next p")) == ["None", "in the coming year"]
+    (admin, ann, bo) = (signed_in("admin"), invited("ann"), invited("bo"))
+    set_order(admin, 366, if is_in_order { [ann.id, bo.id] } else { [ann.id] })
+    expect bo.open_tab("/").texts(css(".my-next p")) == ["None", "in the coming year"]
   })
 }
 
@@ -116,7 +115,7 @@ test "a screen that's left open moves on at midnight" with test_tabs {
   play(() => {
     Crew { ann, .. } = crew()
     wait(14h + 58m)
-    tab = ann.client.open_tab("/")
+    tab = ann.open_tab("/")
     expect tab.texts(css(".now .figure")) == ["ann"]
     expect becomes_true(3m, () => tab.texts(css(".now .figure")) == ["bo"])
     expect tab.texts(css("[aria-current=date] .date")) == ["2"]
@@ -127,9 +126,9 @@ test "a screen that's left open moves on at midnight" with test_tabs {
 test "a screen that's left open moves on at the handover" with test_tabs {
   hour: Handover = each(9, 6)
   play(() => {
-    LeesCrew { cy, .. } = crew_handing_over_at(hour)
+    Crew { cy, .. } = crew_handing_over_at(hour)
     wait_until("03-02T0{hour - 1}:59")
-    tab = cy.client.open_tab("/")
+    tab = cy.open_tab("/")
     expect tab.texts(css(".who > *"))
       == ["On call today, Mon, Mar 1", "ann", "until Tue, Mar 2, {hour}:00 UTC"]
     expect tab.texts(css("[aria-current=date] .date")) == ["Mar 1"]
@@ -145,23 +144,23 @@ test "a screen that's left open moves on at the handover" with test_tabs {
 
 test "the card follows a handover that's set back to midnight" with test_tabs {
   play(() => {
-    LeesCrew { ann, cy, lee, .. } = crew_handing_over_at(9)
+    Crew { ann, cy, lee, .. } = crew_handing_over_at(9)
     cover_for(cy, ann, 1)
     wait_until("03-02T07:00")
-    tab = cy.client.open_tab("/")
+    tab = cy.open_tab("/")
     expect tab.texts(css(".who p")) == ["cy", "covering for ann, until Tue, Mar 2, 9:00 UTC"]
-    hand_over_at(lee, 0)
+    set_handover(lee, 0)
     expect becomes_true(5s, () => tab.texts(css(".who p")) == ["bo", "until midnight UTC"])
   })
 }
 
 test "a new team is told what to do, and then that its rotation is yet to start" with test_tabs {
   play(() => {
-    (lead, ann) = (signed_in("admin"), engineer("ann"))
-    expect lead.open_tab("/").is_visible("Invite your engineers")
-    tab = ann.client.open_tab("/")
+    (admin, ann) = (signed_in("admin"), invited("ann"))
+    expect admin.open_tab("/").is_visible("Invite your engineers")
+    tab = ann.open_tab("/")
     expect tab.has_text(css("main"), "as soon as a team lead sets the order")
-    set_order(lead, 3, [ann.id])
+    set_order(admin, 3, [ann.id])
     expect becomes_true(5s, () => tab.is_visible("The rotation hasn't started"))
     expect tab.is_visible("Tue, Mar 2: nobody") and tab.is_visible("Wed, Mar 3: ann")
   })
@@ -169,13 +168,13 @@ test "a new team is told what to do, and then that its rotation is yet to start"
 
 test "a lead is reminded to take someone who has left out of the order" with test_tabs {
   play(() => {
-    Crew { lead, ann, bo, .. } = crew()
+    Crew { admin, ann, bo, .. } = crew()
     post_days(bo, 6)
-    lead.send(Server.people.set_disabled(bo.id, true))
+    admin.send(Server.people.set_disabled(bo.id, true))
     expect absences(ann).is_empty()
-    tab = lead.open_tab("/")
+    tab = admin.open_tab("/")
     expect tab.has_text(css(".leavers"), "still in the order: bo.")
-    set_order(lead, 3, [ann.id])
+    set_order(admin, 3, [ann.id])
     expect becomes_true(5s, () => tab.count(css(".leavers")) == 0)
     expect tab.texts(css(".plea")) == ["bo has left the team"]
   })
@@ -183,13 +182,13 @@ test "a lead is reminded to take someone who has left out of the order" with tes
 
 test "someone whose invitation was deleted isn't listed as having the day off" {
   play(() => {
-    Crew { lead, bo, .. } = crew()
-    lead.send(Server.people.invite("eve", "eve@example.com", :engineer))
-    eve = lead.send(Server.people.list()).last() else never
-    lead.send(Server.time_off.post(eve.id, march(5), march(5), ""))
+    Crew { admin, bo, .. } = crew()
+    admin.send(Server.people.invite("eve", "eve@example.com", :engineer))
+    eve = admin.send(Server.people.list()).last() else never
+    admin.send(Server.time_off.post(eve.id, march(5), march(5), ""))
     post_days(bo, 5)
-    expect lead.send(Server.calendar.detail(march(5))).others_off == ["bo", "eve"]
-    lead.send(Server.people.withdraw(eve.id))
-    expect lead.send(Server.calendar.detail(march(5))).others_off == ["bo"]
+    expect admin.send(Server.calendar.detail(march(5))).others_off == ["bo", "eve"]
+    admin.send(Server.people.withdraw(eve.id))
+    expect admin.send(Server.calendar.detail(march(5))).others_off == ["bo"]
   })
 }

@@ -14,12 +14,12 @@ with scenarios
 
 test "of three people who take a day at once, just one gets it, and the others are told who" {
   play(() => {
-    Crew { ann, bo, cy, di, .. } = crew()
+    Crew { ann, bo, cy, lee, .. } = crew()
     post_days(ann, 5)
-    (takers, names) = ([bo, cy, di], ["bo", "cy", "di"])
+    (takers, names) = ([bo, cy, lee], ["bo", "cy", "lee"])
     taking = Server.covers.take_day(march(5), ann.id)
     simulate(only: [], () => {
-      replies = tasks.map_index(3, i => takers[i].client.post_call(taking))
+      replies = tasks.map_index(3, i => takers[i].post_call(taking))
       winner = names[replies.find_where(reply => reply.status() == 200) else never]
       expect replies.count(reply => reply.contains("{winner} has already taken Fri, Mar 5.")) == 2
       expect absences(ann) == ["ann 5-5 open  {winner}:5"]
@@ -32,18 +32,18 @@ type Rival = withdrawal | new_order
 test "a take that races a withdrawal or a new order either wins or leaves no trace" {
   rival = each(Rival.withdrawal, :new_order)
   play(() => {
-    Crew { lead, ann, bo, cy, .. } = crew()
+    Crew { admin, ann, bo, cy, .. } = crew()
     post_days(ann, 5)
     order = Order { starts: march(5), people: [cy.id, bo.id] }
     simulate(only: [], () => {
       replies = tasks.map_index(2, i => match (i, rival) {
-        (0, _) => bo.client.post_call(Server.covers.take_day(march(5), ann.id))
-        (_, :withdrawal) => ann.client.post_call(Server.time_off.withdraw(ann.id, march(5)))
-        (_, :new_order) => lead.post_call(Server.orders.set(order, Seen.of(1), []))
+        (0, _) => bo.post_call(Server.covers.take_day(march(5), ann.id))
+        (_, :withdrawal) => ann.post_call(Server.time_off.withdraw(ann.id, march(5)))
+        (_, :new_order) => admin.post_call(Server.orders.set(order, Seen.of(1), []))
       })
 
       expect replies.map(reply => reply.status()).sorted() == [200, 400]
-      day = lead.send(Server.calendar.detail(march(5))).day
+      day = admin.send(Server.calendar.detail(march(5))).day
       expect not day.is_open
       if replies[0].status() == 200 {
         expect day.on_call?.name == "bo" and owing(ann) == "ann -1, bo 1"
@@ -65,7 +65,7 @@ test "a day is taken once, even if the server crashes or its disk fails" {
     kill()
     start([])
     expect owing(ann) == "ann -1, bo 1"
-    happenings = ann.client.send(Server.history.newest(none)).happenings
+    happenings = ann.send(Server.history.newest(none)).happenings
     expect happenings.count(it => it.topic is :cover) == 1
     expect take_from(cy, ann, 5) fails e and e.message == "bo has already taken Fri, Mar 5."
   })
@@ -73,13 +73,13 @@ test "a day is taken once, even if the server crashes or its disk fails" {
 
 test "only a free teammate can take a day" {
   play(() => {
-    Crew { lead, ann, bo, .. } = crew()
+    Crew { admin, ann, bo, .. } = crew()
     post_days(ann, 5)
     post_days(bo, 5)
     taking = Server.covers.take_day(march(5), ann.id)
-    expect ann.client.send(taking) fails e and e.message.contains("You have that day off")
-    expect bo.client.send(taking) fails e and e.message.contains("You have that day off")
-    expect lead.send(taking) fails e and e.message.contains("in the rotation that day")
+    expect ann.send(taking) fails e and e.message.contains("You have that day off")
+    expect bo.send(taking) fails e and e.message.contains("You have that day off")
+    expect admin.send(taking) fails e and e.message.contains("in the rotation that day")
     expect anonymous().send(taking) fails e and e.kind is :signed_out
   })
 }
@@ -103,7 +103,7 @@ test "a cover can be passed on, and taken back by the person whose turn it was" 
     cover_for(cy, bo, 5)
     expect absences(ann) == ["ann 5-5 open  cy:5", "bo 5-5 open "]
 
-    ann.client.send(Server.time_off.cancel(ann.id, march(5), march(5)))
+    ann.send(Server.time_off.cancel(ann.id, march(5), march(5)))
     expect take_from(ann, cy, 5) fails e and e.message == "cy doesn't need that day covered."
     cover_for(ann, cy, 5)
     post_days(ann, 5)
@@ -116,20 +116,20 @@ test "a posted day can be withdrawn until someone takes it" {
     Crew { ann, bo, .. } = crew()
     withdrawing = Server.time_off.withdraw(ann.id, march(5))
     post_days(ann, 5)
-    expect bo.client.send(withdrawing) fails e and e.kind is :forbidden
-    ann.client.send(withdrawing)
+    expect bo.send(withdrawing) fails e and e.kind is :forbidden
+    ann.send(withdrawing)
     expect take_from(bo, ann, 5) fails e and e.message == "ann doesn't need that day covered."
     cover_for(bo, ann, 5)
-    expect ann.client.send(withdrawing) fails e and e.message == "bo has already taken Fri, Mar 5."
+    expect ann.send(withdrawing) fails e and e.message == "bo has already taken Fri, Mar 5."
   })
 }
 
 test "the days of someone who has left are open" {
   play(() => {
-    Crew { lead, ann, bo, .. } = crew()
-    lead.send(Server.people.set_disabled(ann.id, true))
+    Crew { admin, ann, bo, .. } = crew()
+    admin.send(Server.people.set_disabled(ann.id, true))
     take_from(bo, ann, 5)
-    lead.send(Server.people.set_disabled(ann.id, false))
+    admin.send(Server.people.set_disabled(ann.id, false))
     expect take_from(bo, ann, 9) fails e and e.message == "ann doesn't need that day covered."
   })
 }

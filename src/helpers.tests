@@ -1,13 +1,10 @@
 // What the scenes share. They start the server with `play`, from main.tests. A day is a day of
 // March 2027, so 32 is April 1.
-//
-// `Server.FILE.NAME(…)` makes the call that the page would. A client's `send` sends it and returns
-// the result, or fails as it would on the page. `post_call` returns the whole reply.
-import calls { Edit, Seen }
+import calls { Edit, ExportCall, Seen }
 import test_tabs { BrowserTab }
 import time
 import server/scenarios {
-  Checkpoint, TestClient, anonymous, as_user, becomes_true, checkpoint, last_as_reply, wait,
+  Checkpoint, Reply, TestClient, anonymous, as_user, becomes_true, checkpoint, last_as_reply, wait,
 }
 import ../share/days { Handover, march }
 import ../share/rotation { Order }
@@ -34,12 +31,23 @@ pub fn wait_until(time_in_2027: Str) { wait(utc(time_in_2027) - Clock.now()) }
 
 // ## People
 
-pub data Engineer { client: TestClient, id: Text }
+// Someone who is signed in, whatever their role.
+pub data Caller { client: TestClient, id: Text }
+
+// `Server.FILE.NAME(…)` makes the call that the page would. This sends it and returns the result,
+// or fails as it would on the page.
+pub fn Caller.send<T: Owned>(self, call: ExportCall<T>) -> T { @client.send(call) }
+
+// The same, but it returns the whole reply, even of a refusal.
+pub fn Caller.post_call<T: Owned>(self, call: ExportCall<T>) -> Reply { @client.post_call(call) }
+
+pub fn Caller.open_tab(self, address: Str) -> BrowserTab { @client.open_tab(address) }
 
 // The settings in `play` add an admin, who is `signed_in("admin")`.
-pub fn signed_in(name: Str) -> TestClient {
+pub fn signed_in(name: Str) -> Caller {
   signing_in = Server.account.sign_in("{name}@example.com", "a-password")
-  as_user(name).with_login(anonymous().post_call(signing_in))
+  client = as_user(name).with_login(anonymous().post_call(signing_in))
+  Caller { id: client.send(Server.team.viewer()).me.id, client }
 }
 
 pub fn sign_in_by_form(tab: BrowserTab, name: Str, password: Str) {
@@ -48,71 +56,58 @@ pub fn sign_in_by_form(tab: BrowserTab, name: Str, password: Str) {
   tab.click("Sign in")
 }
 
-// Returns someone whom the admin has invited, and their account's id.
-pub fn invited(name: Str, role: Role = :engineer) -> (TestClient, Text) {
+// The admin invites them, and they choose a password and sign in.
+pub fn invited(name: Str, role: Role = :engineer) -> Caller {
   (admin, since) = (signed_in("admin"), checkpoint())
   admin.send(Server.people.invite(name, "{name}@example.com", role))
   anonymous().send(Server.reset.set_password(mailed_code(name, since), "a-password"))
-  (signed_in(name), id_of(admin, name))
+  signed_in(name)
 }
 
-pub fn id_of(staff: TestClient, name: Str) -> Text {
-  everyone = staff.send(Server.people.list())
+// This finds an account by its address, even if its invitation hasn't been accepted.
+pub fn id_of(lead: Caller, name: Str) -> Text {
+  everyone = lead.send(Server.people.list())
   copy (everyone.first_where(it => it.email == "{name}@example.com") else panic("not listed")).id
 }
 
-pub fn engineer(name: Str, role: Role = :engineer) -> Engineer {
-  (client, id) = invited(name, role)
-  Engineer { client, id }
-}
+pub data Crew { admin: Caller, ann: Caller, bo: Caller, cy: Caller, lee: Caller }
 
-pub data Crew { lead: TestClient, ann: Engineer, bo: Engineer, cy: Engineer, di: Engineer }
-
-// The team that most scenes use. Its lead isn't in the order, which gives these turns in March:
+// The team that most scenes use, just after 9:00 on Monday, March 1, whose round is over. Lee is a
+// lead, and the admin isn't in the order, which gives these turns:
 //
 //     Mon     Tue     Wed     Thu     Fri     Sat     Sun
-//     1 ann   2 bo    3 cy    4 di    5 ann   6 bo    7 cy
-//     8 di    9 ann   10 bo   11 cy   12 di   13 ann  14 bo
+//     1 ann   2 bo    3 cy    4 lee   5 ann   6 bo    7 cy
+//     8 lee   9 ann   10 bo   11 cy   12 lee  13 ann  14 bo
 pub fn crew() -> Crew {
-  (ann, bo, cy, di) = (engineer("ann"), engineer("bo"), engineer("cy"), engineer("di"))
-  lead = signed_in("admin")
-  set_order(lead, 1, [ann.id, bo.id, cy.id, di.id])
-  Crew { lead, ann, bo, cy, di }
-}
-
-pub data LeesCrew { admin: TestClient, ann: Engineer, bo: Engineer, cy: Engineer, lee: Engineer }
-
-// The same turns, except that Di's go to Lee, who is a lead.
-pub fn lees_crew() -> LeesCrew {
-  (ann, bo, cy) = (engineer("ann"), engineer("bo"), engineer("cy"))
-  (lee, admin) = (engineer("lee", :lead), signed_in("admin"))
+  (ann, bo, cy) = (invited("ann"), invited("bo"), invited("cy"))
+  (lee, admin) = (invited("lee", :lead), signed_in("admin"))
   set_order(admin, 1, [ann.id, bo.id, cy.id, lee.id])
-  LeesCrew { admin, ann, bo, cy, lee }
+  Crew { admin, ann, bo, cy, lee }
 }
 
-// Lee's crew at 13:00 on Monday, March 1, just after Lee has set the handover.
-pub fn crew_handing_over_at(hour: Handover) -> LeesCrew {
-  people = lees_crew()
+// The crew at 13:00 that Monday, just after Lee has set the handover.
+pub fn crew_handing_over_at(hour: Handover) -> Crew {
+  everyone = crew()
   wait_until("03-01T13:00")
-  hand_over_at(people.lee, hour)
-  people
+  set_handover(everyone.lee, hour)
+  everyone
 }
 
 // ## What they do
 
-pub fn rename_to(client: TestClient, name: UserName) -> Text {
-  client.send(Server.account.rename(Edit.of(client.send(Server.account.my_name()), name)))
+pub fn rename_to(person: Caller, name: UserName) -> Text {
+  person.send(Server.account.rename(Edit.of(person.send(Server.account.my_name()), name)))
 }
 
-pub fn disable(lead: Engineer, person: Engineer) {
-  lead.client.send(Server.people.set_disabled(person.id, true))
+pub fn disable(lead: Caller, person: Caller) {
+  lead.send(Server.people.set_disabled(person.id, true))
 }
 
-pub fn enable(lead: Engineer, person: Engineer) {
-  lead.client.send(Server.people.set_disabled(person.id, false))
+pub fn enable(lead: Caller, person: Caller) {
+  lead.send(Server.people.set_disabled(person.id, false))
 }
 
-pub fn set_order(lead: TestClient, starts: Int, people: List<Text>, canceling: [Int] = []) {
+pub fn set_order(lead: Caller, starts: Int, people: List<Text>, canceling: [Int] = []) {
   order_count: Int = lead.send(Server.orders.plan()).rotation.orders.size
   _ = lead.send(
     Server.orders.set(
@@ -123,23 +118,21 @@ pub fn set_order(lead: TestClient, starts: Int, people: List<Text>, canceling: [
   )
 }
 
-pub fn hand_over_at(lead: Engineer, hour: Handover) {
-  lead.client.send(Server.team.set_handover(hour))
+pub fn set_handover(lead: Caller, hour: Handover) { lead.send(Server.team.set_handover(hour)) }
+
+pub fn post_days(person: Caller, first: Int, last: Int? = none, note: Note = "") {
+  person.send(Server.time_off.post(person.id, march(first), march(last else first), note))
 }
 
-pub fn post_days(person: Engineer, first: Int, last: Int? = none, note: Note = "") {
-  person.client.send(Server.time_off.post(person.id, march(first), march(last else first), note))
+pub fn ask_for(asker: Caller, teammate: Caller, day: Int) {
+  asker.send(Server.asks.ask(march(day), asker.id, teammate.id))
 }
 
-pub fn ask_for(asker: Engineer, teammate: Engineer, day: Int) {
-  asker.client.send(Server.asks.ask(march(day), asker.id, teammate.id))
+pub fn take_from(taker: Caller, asker: Caller, day: Int) {
+  taker.send(Server.covers.take_day(march(day), asker.id))
 }
 
-pub fn take_from(taker: Engineer, asker: Engineer, day: Int) {
-  taker.client.send(Server.covers.take_day(march(day), asker.id))
-}
-
-pub fn cover_for(taker: Engineer, asker: Engineer, day: Int) {
+pub fn cover_for(taker: Caller, asker: Caller, day: Int) {
   post_days(asker, day)
   take_from(taker, asker, day)
 }
@@ -147,41 +140,41 @@ pub fn cover_for(taker: Engineer, asker: Engineer, day: Int) {
 // ## What they see
 
 // Gives the team's day and who is on call, as in "Mon, Mar 1: ann".
-pub fn on_call_now(viewer: Engineer) -> Text {
-  today = viewer.client.send(Server.calendar.summary()).today
+pub fn on_call_now(viewer: Caller) -> Text {
+  today = viewer.send(Server.calendar.summary()).today
   "{words.day(today.date)}: {today.on_call?.name else "nobody"}"
 }
 
 // Describes each absence as "ann 4-9 open 5 bo:9", if Bo covers the 9th.
-pub fn absences(viewer: Engineer) -> List<Text> {
-  viewer.client.send(Server.time_off.upcoming()).map(absence => {
+pub fn absences(viewer: Caller) -> List<Text> {
+  viewer.send(Server.time_off.upcoming()).map(absence => {
     open = absence.open.map(day => "{day.day}").join(",")
     covered = absence.covered.map(it => " {it.taker.name}:{it.day.day}").join("")
     "{absence.person.name} {absence.first.day}-{absence.last.day} open {open}{covered}"
   })
 }
 
-// Describes each open day as "9: cy, di", with its free teammates in order.
-pub fn suggested(viewer: Engineer) -> List<Text> {
-  viewer.client.send(Server.open_days.list(9)).soonest.map(open => {
+// Describes each open day as "9: cy, lee", with its free teammates in order.
+pub fn suggested(viewer: Caller) -> List<Text> {
+  viewer.send(Server.open_days.list(9)).soonest.map(open => {
     "{open.day.day}: {open.free.map(it => it.person.name).join(", ")}"
   })
 }
 
 // The days of March that are in their banner.
-pub fn banner(person: Engineer) -> List<Int> {
-  person.client.send(Server.asks.waiting()).map(request => Int(request.day.day))
+pub fn banner(person: Caller) -> List<Int> {
+  person.send(Server.asks.waiting()).map(request => Int(request.day.day))
 }
 
 // Lists the balances that aren't zero, as "ann -1, bo 1".
-pub fn owing(viewer: Engineer) -> Text {
-  uneven = viewer.client.send(Server.balances.standings()).filter(it => it.balance != 0)
+pub fn owing(viewer: Caller) -> Text {
+  uneven = viewer.send(Server.balances.standings()).filter(it => it.balance != 0)
   uneven.map(it => "{it.person.name} {it.balance}").join(", ")
 }
 
 // What has happened since the crew's order was set, oldest first.
-pub fn story(viewer: Engineer) -> List<Text> {
-  viewer.client.send(Server.history.newest(none)).happenings.reversed()[1..].map(it => it.sentence)
+pub fn story(viewer: Caller) -> List<Text> {
+  viewer.send(Server.history.newest(none)).happenings.reversed()[1..].map(it => it.sentence)
 }
 
 // ## Mail
@@ -204,7 +197,7 @@ pub fn news_for(name: Str, since: Checkpoint) -> List<Text> {
   inbox(name, since).sorted()
 }
 
-// Each mail to Lee's crew, as "bo: One line. Another.", without the link that ends it.
+// Each mail to the crew, as "bo: One line. Another.", without the link that ends it.
 pub fn all_mail(since: Checkpoint) -> List<Text> {
   ["admin", "ann", "bo", "cy", "lee"].flat_map(name => {
     since.outgoing_calls("MAIL {name}@example.com").map(sent => {
@@ -227,7 +220,7 @@ pub fn mailed_code(name: Str, since: Checkpoint) -> Text {
 // `asked` is what the history gained, with each of the app's asks as "cy Tue, Mar 9 for ann".
 pub data Morning { asked: List<Text>, mail: List<Text> }
 
-pub fn watch(viewer: Engineer, meanwhile: fn()) -> Morning {
+pub fn watch(viewer: Caller, meanwhile: fn()) -> Morning {
   (earlier, since) = (story(viewer).size, checkpoint())
   meanwhile()
   wait(1m)
@@ -239,7 +232,7 @@ pub fn watch(viewer: Engineer, meanwhile: fn()) -> Morning {
 }
 
 // Waits for the round on this day of March.
-pub fn morning(viewer: Engineer, day: Int) -> Morning {
+pub fn morning(viewer: Caller, day: Int) -> Morning {
   wait_until("03-{day.zero_pad(2)}T07:59")
   watch(viewer, () => wait(1m))
 }

@@ -3,8 +3,8 @@ import server/scenarios
 import ../share/days { march }
 import ./calendar
 import ./helpers {
-  Crew, LeesCrew, after_quiet, cover_for, crew, disable, enable, lees_crew, news_for, owing,
-  post_days, set_order, story, take_from,
+  Crew, after_quiet, cover_for, crew, disable, enable, news_for, owing, post_days, set_order, story,
+  take_from,
 }
 import ./main { play }
 import ./state { app_id, Profile }
@@ -14,12 +14,12 @@ with scenarios
 
 test "the history has each step, even of a cover that's been canceled" with test_tabs {
   play(() => {
-    Crew { lead, ann, bo, cy, .. } = crew()
+    Crew { admin, ann, bo, cy, .. } = crew()
     cover_for(ann, bo, 6)
     cover_for(cy, ann, 6)
-    lead.send(Server.time_off.cancel(bo.id, march(6), march(6)))
-    set_order(lead, 3, [ann.id], canceling: [6])
-    tab = bo.client.open_tab("/history")
+    admin.send(Server.time_off.cancel(bo.id, march(6), march(6)))
+    set_order(admin, 3, [ann.id], canceling: [6])
+    tab = bo.open_tab("/history")
     expect tab.texts(css(".badge"))[..4] == ["Cover canceled", "Rotation", "Time off", "Cover"]
     expect tab.texts(css(".sentence")) == [
       "Admin changed the order, so cy no longer covers Sat, Mar 6 for bo",
@@ -29,14 +29,14 @@ test "the history has each step, even of a cover that's been canceled" with test
       "ann posted time off: Sat, Mar 6",
       "ann took Sat, Mar 6 from bo, for 2 points",
       "bo posted time off: Sat, Mar 6",
-      "Admin set the order from Mon, Mar 1: ann, bo, cy, di",
+      "Admin set the order from Mon, Mar 1: ann, bo, cy, lee",
     ]
   })
 }
 
 test "a lead can't take someone's weekend unnoticed by disabling them for a moment" {
   play(() => {
-    LeesCrew { admin, bo, lee, .. } = lees_crew()
+    Crew { admin, bo, lee, .. } = crew()
     since = after_quiet()
     disable(lee, bo)
     take_from(lee, bo, 6)
@@ -57,10 +57,10 @@ test "a lead can't take someone's weekend unnoticed by disabling them for a mome
 
 test "the screen shows who disabled and enabled whom" with test_tabs {
   play(() => {
-    LeesCrew { ann, cy, lee, .. } = lees_crew()
+    Crew { ann, cy, lee, .. } = crew()
     disable(lee, cy)
     enable(lee, cy)
-    expect ann.client.open_tab("/history").texts(css(".sentence, .badge"))[..4]
+    expect ann.open_tab("/history").texts(css(".sentence, .badge"))[..4]
       == ["lee enabled cy", "People", "lee disabled cy", "People"]
   })
 }
@@ -69,7 +69,7 @@ test "the older page starts where the first one ends" with test_tabs {
   play(() => {
     Crew { ann, .. } = crew()
     for day in 3..=43 { post_days(ann, day) }
-    tab = ann.client.open_tab("/history")
+    tab = ann.open_tab("/history")
     expect tab.texts(css(".sentence")).last() == "ann posted time off: Thu, Mar 4"
     tab.click("Older")
     expect tab.texts(css(".sentence")).first() == "ann posted time off: Wed, Mar 3"

@@ -23,11 +23,11 @@ test "with no settings, the server starts and says how to add an admin" with sce
 
 test "an ask from someone with a long name fits a phone" with scenarios, test_tabs {
   play(() => {
-    Crew { cy, di, .. } = crew()
-    _ = rename_to(di.client, "dionysios.papadimitrakopoulos.oncall@example.com")
-    post_days(di, 4)
-    ask_for(di, cy, 4)
-    tab = cy.client.open_tab("/")
+    Crew { cy, lee, .. } = crew()
+    _ = rename_to(lee, "dionysios.papadimitrakopoulos.oncall@example.com")
+    post_days(lee, 4)
+    ask_for(lee, cy, 4)
+    tab = cy.open_tab("/")
     tab.resize(390, 800)
     expect not tab.overflows_horizontally(css("html"))
   })
@@ -39,7 +39,7 @@ test "who is on call comes before the asks on a phone, and after them elsewhere"
     Crew { ann, cy, .. } = crew()
     post_days(ann, 5, last: 17)
     for day in [5, 9, 13, 17] { ask_for(ann, cy, day) }
-    tab = cy.client.open_tab("/")
+    tab = cy.open_tab("/")
     layouts: List<(Int, List<Text>)> = [
       (390, [".now", ".request:first-child", ".request:nth-child(4)", ".my-next"]),
       (1280, [".request:first-child", ".request:nth-child(4)", ".now"]),
@@ -57,15 +57,15 @@ test "every screen fits its window, with the longest names and notes" with scena
   set_time_limit(5m)
   width = each(390, 1280)
   play(() => {
-    Crew { lead, ann, bo, cy, di } = crew()
-    for i, person in [ann, bo, cy, di] { _ = rename_to(person.client, "W".repeat(99) + "{i}") }
+    Crew { admin, ann, bo, cy, lee } = crew()
+    for i, person in [ann, bo, cy, lee] { _ = rename_to(person, "W".repeat(99) + "{i}") }
 
-    cover_for(di, ann, 1)
-    post_days(di, 4, note: "W".repeat(140))
-    ask_for(di, cy, 4)
-    lead.send(Server.people.set_disabled(bo.id, true))
-    lead.send(Server.people.set_role(cy.id, :lead))
-    tab = cy.client.open_tab("/")
+    cover_for(lee, ann, 1)
+    post_days(lee, 4, note: "W".repeat(140))
+    ask_for(lee, cy, 4)
+    admin.send(Server.people.set_disabled(bo.id, true))
+    admin.send(Server.people.set_role(cy.id, :lead))
+    tab = cy.open_tab("/")
     tab.resize(width, 800)
 
     screens: List<(Text, List<Text>)> = [
@@ -94,9 +94,9 @@ test "every screen fits its window, with the longest names and notes" with scena
 
 test "the banner about a leaver is as wide as the cards below it" with scenarios, test_tabs {
   play(() => {
-    Crew { lead, bo, .. } = crew()
-    lead.send(Server.people.set_disabled(bo.id, true))
-    tab = lead.open_tab("/")
+    Crew { admin, bo, .. } = crew()
+    admin.send(Server.people.set_disabled(bo.id, true))
+    tab = admin.open_tab("/")
     for width in [1280, 390] {
       tab.resize(width, 800)
       (banner, cards) = (tab.bounding_box(css(".leavers")), tab.bounding_box(css(".summary")))
@@ -111,7 +111,7 @@ test "a row of time off that has a Cancel button lines up with the others"
     Crew { ann, bo, .. } = crew()
     post_days(ann, 5)
     post_days(bo, 6)
-    tab = ann.client.open_tab("/time-off")
+    tab = ann.open_tab("/time-off")
     for width in [1280, 390] {
       tab.resize(width, 800)
       expect tab.bounding_box(css(".absence:has(button) .when")).x

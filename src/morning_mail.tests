@@ -1,8 +1,7 @@
 import server/scenarios { Checkpoint, checkpoint, kill, last_as_reply, set_peer, start, wait }
 import ../share/days { march }
 import ./helpers {
-  LeesCrew, all_mail, cover_for, crew_handing_over_at, lees_crew, morning, post_days, take_from,
-  wait_until,
+  Crew, all_mail, cover_for, crew, crew_handing_over_at, morning, post_days, take_from, wait_until,
 }
 import ./main { play }
 import ./people
@@ -19,7 +18,7 @@ fn release_mail() -> List<Text> {
 
 test "a morning mail ends with a link to the schedule" {
   play(() => {
-    LeesCrew { ann, .. } = lees_crew()
+    Crew { ann, .. } = crew()
     post_days(ann, 13)
     since = checkpoint()
     _ = morning(ann, 2)
@@ -35,7 +34,7 @@ test "a morning mail ends with a link to the schedule" {
 test "a held-up mail leaves out what's been settled, and isn't sent if that's everything" {
   is_restarted = each(false, true)
   play(() => {
-    LeesCrew { ann, bo, cy, lee, .. } = lees_crew()
+    Crew { ann, bo, cy, lee, .. } = crew()
     post_days(cy, 3)
     post_days(ann, 5)
     for person in [ann, bo, cy, lee] { post_days(person, 9) }
@@ -44,7 +43,7 @@ test "a held-up mail leaves out what's been settled, and isn't sent if that's ev
     expect morning(lee, 2).asked.last() == "cy Fri, Mar 5 for ann"
 
     take_from(bo, cy, 3)
-    bo.client.send(Server.time_off.cancel(bo.id, march(9), march(9)))
+    bo.send(Server.time_off.cancel(bo.id, march(9), march(9)))
     if is_restarted {
       kill()
       start([])
@@ -59,7 +58,7 @@ test "a held-up mail leaves out what's been settled, and isn't sent if that's ev
 
 test "a mail that's held up past midnight goes by the new date" {
   play(() => {
-    LeesCrew { bo, cy, lee, .. } = lees_crew()
+    Crew { bo, cy, lee, .. } = crew()
     post_days(bo, 2, last: 3)
     post_days(cy, 3)
     wait(1m)
@@ -83,7 +82,7 @@ test "a held-up mail says tomorrow until the handover, and gives its hour" {
     ("03-03T09:01", ["lee: You're on call on Thu, Mar 4 (tomorrow), from 9:00."]),
   )
   play(() => {
-    LeesCrew { bo, cy, .. } = crew_handing_over_at(9)
+    Crew { bo, cy, .. } = crew_handing_over_at(9)
     cover_for(bo, cy, 3)
     wait(1m)
     set_peer("smtp", :down)
@@ -95,7 +94,7 @@ test "a held-up mail says tomorrow until the handover, and gives its hour" {
 test "a held-up mail goes by whether its reader is still a lead, and still on the team" {
   has_left = each(false, true)
   play(() => {
-    LeesCrew { admin, cy, lee, .. } = lees_crew()
+    Crew { admin, cy, lee, .. } = crew()
     post_days(cy, 3)
     wait(1m)
     set_peer("smtp", :down)

@@ -7,8 +7,8 @@ import ../share/days { march }
 import ../share/words
 import ./account
 import ./helpers {
-  Crew, Engineer, LeesCrew, after_quiet, ask_for, cover_for, crew, crew_handing_over_at, disable,
-  enable, inbox, lees_crew, news_for, post_days, set_order, story, take_from,
+  Caller, Crew, after_quiet, ask_for, cover_for, crew, disable, enable, inbox, news_for, post_days,
+  set_order, story, take_from, wait_until,
 }
 import ./main { play }
 import ./people
@@ -22,33 +22,33 @@ test "a teammate hears that they're asked, and the asker hears each answer" {
     since = after_quiet()
     post_days(ann, 5)
     ask_for(ann, bo, 5)
-    bo.client.send(Server.asks.decline(march(5), ann.id))
+    bo.send(Server.asks.decline(march(5), ann.id))
     take_from(cy, ann, 5)
     expect news_for("bo", since) == ["ann asked bo to take Fri, Mar 5."]
     expect news_for("ann", since)
       == ["bo can't take Fri, Mar 5 from ann.", "cy took Fri, Mar 5 from ann, for 1 point."]
-    expect news_for("cy", since).is_empty() and news_for("di", since).is_empty()
+    expect news_for("cy", since).is_empty() and news_for("lee", since).is_empty()
   })
 }
 
 test "everyone hears of a new order, and both people of a canceled cover" {
   play(() => {
-    Crew { lead, ann, bo, cy, .. } = crew()
+    Crew { admin, ann, bo, cy, .. } = crew()
     cover_for(bo, ann, 5)
     since = after_quiet()
-    set_order(lead, 3, [cy.id], canceling: [5])
+    set_order(admin, 3, [cy.id], canceling: [5])
     order = "Admin set the order from Wed, Mar 3: cy."
     canceled = "Admin changed the order, so bo no longer covers Fri, Mar 5 for ann."
-    expect news_for("di", since) == [order]
+    expect news_for("lee", since) == [order]
     expect news_for(each("ann", "bo"), since) == [canceled, order]
   })
 }
 
 test "someone hears that a lead has posted their day, even if the server is then killed" {
   play(() => {
-    Crew { lead, ann, .. } = crew()
+    Crew { admin, ann, .. } = crew()
     since = after_quiet()
-    lead.send(Server.time_off.post(ann.id, march(5), march(5), ""))
+    admin.send(Server.time_off.post(ann.id, march(5), march(5), ""))
     kill()
     start([])
     expect news_for("ann", since).has("Admin posted time off for ann: Fri, Mar 5.")
@@ -57,16 +57,16 @@ test "someone hears that a lead has posted their day, even if the server is then
 
 test "posting the same time off again records and mails nothing, unless it adds a day or a note" {
   play(() => {
-    LeesCrew { cy, lee, .. } = lees_crew()
+    Crew { cy, lee, .. } = crew()
     since = after_quiet()
     for _ in 0..5 {
-      lee.client.send(Server.time_off.post(cy.id, march(3), march(3), ""))
+      lee.send(Server.time_off.post(cy.id, march(3), march(3), ""))
     }
 
     expect story(lee).size == 1 and news_for("cy", since).size == 1
-    lee.client.send(Server.time_off.post(cy.id, march(3), march(3), "Ill"))
+    lee.send(Server.time_off.post(cy.id, march(3), march(3), "Ill"))
     expect story(lee).size == 2 and news_for("cy", since).size == 2
-    lee.client.send(Server.time_off.post(cy.id, march(3), march(4), "Ill"))
+    lee.send(Server.time_off.post(cy.id, march(3), march(4), "Ill"))
     expect story(lee).size == 3 and news_for("cy", since).size == 3
     post_days(cy, 4, note: "Ill")
     expect story(lee).size == 3
@@ -75,7 +75,7 @@ test "posting the same time off again records and mails nothing, unless it adds 
 
 test "the rest of the team hears once that someone is disabled, and of their next day" {
   play(() => {
-    LeesCrew { ann, lee, .. } = lees_crew()
+    Crew { ann, lee, .. } = crew()
     since = after_quiet()
     for _ in 0..2 {
       disable(lee, ann)
@@ -93,7 +93,7 @@ test "the rest of the team hears once that someone is disabled, and of their nex
 
 test "the whole team hears once that someone is enabled, apart from whoever did it" {
   play(() => {
-    LeesCrew { ann, bo, cy, lee, .. } = lees_crew()
+    Crew { ann, bo, cy, lee, .. } = crew()
     for leaver in [ann, bo] { disable(lee, leaver) }
     (earlier, since) = (story(lee).size, after_quiet())
     for person in [bo, bo, cy] { enable(lee, person) }
@@ -105,8 +105,8 @@ test "the whole team hears once that someone is enabled, apart from whoever did 
 
 test "if two leads disable someone at once, just one is recorded and mailed" {
   play(() => {
-    LeesCrew { admin, ann, lee, .. } = lees_crew()
-    (leads, since) = ([copy admin, copy lee.client], after_quiet())
+    Crew { admin, ann, lee, .. } = crew()
+    (leads, since) = ([copy admin, copy lee], after_quiet())
     disabling = Server.people.set_disabled(ann.id, true)
     simulate(only: [], () => {
       expect tasks.map_index(2, i => leads[i].post_call(disabling).status()) == [200, 200]
@@ -117,7 +117,7 @@ test "if two leads disable someone at once, just one is recorded and mailed" {
 
 test "a leaver's next day may be a cover, and isn't a turn that's been taken" {
   play(() => {
-    LeesCrew { ann, bo, cy, lee, .. } = lees_crew()
+    Crew { ann, bo, cy, lee, .. } = crew()
     cover_for(cy, ann, 1)
     cover_for(ann, bo, 2)
     since = after_quiet()
@@ -129,7 +129,7 @@ test "a leaver's next day may be a cover, and isn't a turn that's been taken" {
 test "a leaver's next day is left out if it's more than a year off" {
   (starts, ending) = each((365, " ann's next day on call is Tue, Feb 29."), (366, ""))
   play(() => {
-    LeesCrew { admin, ann, bo, lee, .. } = lees_crew()
+    Crew { admin, ann, bo, lee, .. } = crew()
     set_order(admin, 1, [bo.id])
     set_order(admin, starts, [bo.id, ann.id])
     since = after_quiet()
@@ -140,7 +140,7 @@ test "a leaver's next day is left out if it's more than a year off" {
 
 test "a notice that's held up past midnight doesn't give a leaver's day that's over" {
   play(() => {
-    LeesCrew { ann, lee, .. } = lees_crew()
+    Crew { ann, lee, .. } = crew()
     wait(14h + 55m)
     set_peer("smtp", :down)
     disable(lee, ann)
@@ -154,11 +154,11 @@ test "a notice that's held up past midnight doesn't give a leaver's day that's o
 
 test "a notice that's been held up isn't sent to someone who has left since" {
   play(() => {
-    Crew { lead, ann, bo, .. } = crew()
+    Crew { admin, ann, bo, .. } = crew()
     _ = after_quiet()
     set_peer("smtp", :down)
-    set_order(lead, 2, [bo.id])
-    lead.send(Server.people.set_disabled(ann.id, true))
+    set_order(admin, 2, [bo.id])
+    admin.send(Server.people.set_disabled(ann.id, true))
     since = after_quiet()
     set_peer("smtp", :ok)
     wait(20m)
@@ -176,21 +176,21 @@ type Fate = stays | leaves | comes_back
 test "held-up notices of every kind reach someone just if they're on the team by then" {
   (fate, is_restarted) = (each(Fate.stays, :leaves, :comes_back), each(false, true))
   play(() => {
-    Crew { lead, ann, bo, cy, .. } = crew()
+    Crew { admin, ann, bo, cy, .. } = crew()
     _ = after_quiet()
     set_peer("smtp", :down)
-    lead.send(Server.time_off.post(ann.id, march(5), march(5), ""))
+    admin.send(Server.time_off.post(ann.id, march(5), march(5), ""))
     ask_for(ann, bo, 5)
-    bo.client.send(Server.asks.decline(march(5), ann.id))
+    bo.send(Server.asks.decline(march(5), ann.id))
     take_from(cy, ann, 5)
-    lead.send(Server.time_off.cancel(ann.id, march(5), march(5)))
+    admin.send(Server.time_off.cancel(ann.id, march(5), march(5)))
     post_days(bo, 6)
     ask_for(bo, ann, 6)
-    set_order(lead, 3, [bo.id, ann.id, cy.id], canceling: [5])  // Ann's ask still waits.
-    lead.send(Server.team.set_zone("Europe/Berlin"))
+    set_order(admin, 3, [bo.id, ann.id, cy.id], canceling: [5])  // Ann's ask still waits.
+    admin.send(Server.team.set_zone("Europe/Berlin"))
 
-    if fate is not :stays { lead.send(Server.people.set_disabled(ann.id, true)) }
-    if fate is :comes_back { lead.send(Server.people.set_disabled(ann.id, false)) }
+    if fate is not :stays { admin.send(Server.people.set_disabled(ann.id, true)) }
+    if fate is :comes_back { admin.send(Server.people.set_disabled(ann.id, false)) }
     if is_restarted {
       kill()
       start([])
@@ -214,7 +214,7 @@ test "an odd name doesn't stop a notice" {
   play(() => {
     Crew { ann, bo, .. } = crew()
     name = each("Bø 李", "Bo\r\nBcc: cy@example.com")
-    _ = bo.client.send(Server.account.rename(Edit.of("bo", name)))
+    _ = bo.send(Server.account.rename(Edit.of("bo", name)))
     since = after_quiet()
     cover_for(bo, ann, 5)
     expect news_for("ann", since).size == 1 and news_for("cy", since).is_empty()
@@ -230,10 +230,10 @@ test "a subject is one line, even with a name from before those were tidied" {
 test "after an outage, a correction comes after the order that it replaces" {
   (outage, is_restarted) = each((70s, false), (1h, true))
   play(() => {
-    LeesCrew { ann, bo, cy, lee, .. } = crew_handing_over_at(0)
+    Crew { ann, bo, cy, lee, .. } = crew()
     since = after_quiet()
     set_peer("smtp", :down)
-    set_order(lee.client, 8, [ann.id, bo.id, cy.id, lee.id])
+    set_order(lee, 8, [ann.id, bo.id, cy.id, lee.id])
     wait(outage - 30s)
     if is_restarted {
       kill()
@@ -242,7 +242,7 @@ test "after an outage, a correction comes after the order that it replaces" {
 
     wait(30s)
     set_peer("smtp", :ok)
-    set_order(lee.client, 8, [cy.id, bo.id, ann.id, lee.id])
+    set_order(lee, 8, [cy.id, bo.id, ann.id, lee.id])
     wait(15m)
     for name in ["ann", "bo", "cy", "admin"] {
       expect inbox(name, since) == [
@@ -255,14 +255,14 @@ test "after an outage, a correction comes after the order that it replaces" {
 
 test "after an outage, a take comes before its canceling, and an ask that it ended isn't sent" {
   play(() => {
-    LeesCrew { ann, bo, cy, lee, .. } = crew_handing_over_at(0)
+    Crew { ann, bo, cy, lee, .. } = crew()
     post_days(ann, 5)
     since = after_quiet()
     set_peer("smtp", :down)
     ask_for(ann, cy, 5)
     take_from(bo, ann, 5)
     wait(10m)
-    set_order(lee.client, 3, [bo.id, cy.id, lee.id, ann.id], canceling: [5])
+    set_order(lee, 3, [bo.id, cy.id, lee.id, ann.id], canceling: [5])
     set_peer("smtp", :ok)
     wait(15m)
     order = "lee set the order from Wed, Mar 3: bo, cy, lee, ann."
@@ -303,20 +303,20 @@ test "whatever the relay and the server do, notices come in the history's order,
   set_time_limit(5m)
   seed = each(1..=8)
   play(() => {
-    LeesCrew { ann, bo, cy, lee, .. } = lees_crew()
+    Crew { ann, bo, cy, lee, .. } = crew()
     since = after_quiet()
     var rng = random.new(seed), open = List<Int>(), taken = List<(Text, Checkpoint)>()
     for step in 0..12 {
       day = 5 + 4 * step  // Ann's
       match rng.below(3) {
-        0 => set_order(lee.client, 100 + step, [if step % 2 == 0 { ann.id } else { bo.id }])
+        0 => set_order(lee, 100 + step, [if step % 2 == 0 { ann.id } else { bo.id }])
         1 if open.pop() is some(open_day) => {
           take_from(bo, ann, open_day)
           taken.push(("asked cy to take {words.day(march(open_day))} ", checkpoint()))
         }
         else => {
-          lee.client.send(Server.time_off.post(ann.id, march(day), march(day), ""))
-          lee.client.send(Server.asks.ask(march(day), ann.id, cy.id))
+          lee.send(Server.time_off.post(ann.id, march(day), march(day), ""))
+          lee.send(Server.asks.ask(march(day), ann.id, cy.id))
           open.push(day)
         }
       }
@@ -346,21 +346,21 @@ type Ending = answered | withdrawn | asked_again | over | day_off | none_yet
 test "a held-up ask is sent only if it's still in the banner, and isn't mistaken for a later one" {
   ending = each(Ending.all)
   play(() => {
-    LeesCrew { ann, cy, lee, .. } = crew_handing_over_at(0)
+    Crew { ann, cy, lee, .. } = crew()
     since = after_quiet()
     set_peer("smtp", :down)
     post_days(ann, 1)
     wait(1m)
     match ending {
-      :answered => cy.client.send(Server.asks.decline(march(1), ann.id))
-      :withdrawn | :asked_again => ann.client.send(Server.time_off.withdraw(ann.id, march(1)))
-      :over => wait(11h)
+      :answered => cy.send(Server.asks.decline(march(1), ann.id))
+      :withdrawn | :asked_again => ann.send(Server.time_off.withdraw(ann.id, march(1)))
+      :over => wait_until("03-02T00:02")
       :day_off => post_days(cy, 1)
       :none_yet => {}
     }
 
     if ending is :asked_again {
-      lee.client.send(Server.time_off.post(ann.id, march(1), march(1), ""))
+      lee.send(Server.time_off.post(ann.id, march(1), march(1), ""))
     }
 
     set_peer("smtp", :ok)
@@ -373,8 +373,8 @@ test "a held-up ask is sent only if it's still in the banner, and isn't mistaken
   })
 }
 
-fn post_for(lead: Engineer, person: Engineer, day: Int) {
-  lead.client.send(Server.time_off.post(person.id, march(day), march(day), ""))
+fn post_for(lead: Caller, person: Caller, day: Int) {
+  lead.send(Server.time_off.post(person.id, march(day), march(day), ""))
 }
 
 fn posts_mailed(name: Str, since: Checkpoint) -> List<Text> {
@@ -384,7 +384,7 @@ fn posts_mailed(name: Str, since: Checkpoint) -> List<Text> {
 
 test "a notice that's refused for good doesn't hold up the next, and isn't sent after it" {
   play(() => {
-    LeesCrew { ann, lee, .. } = lees_crew()
+    Crew { ann, lee, .. } = crew()
     refused = after_quiet()
     set_peer("smtp", :status(550))
     post_for(lee, ann, 20)
@@ -401,7 +401,7 @@ test "a notice that's refused for good doesn't hold up the next, and isn't sent 
 
 test "a notice that's put off holds up nobody else's, and goes at once with its person's next" {
   play(() => {
-    LeesCrew { ann, bo, lee, .. } = lees_crew()
+    Crew { ann, bo, lee, .. } = crew()
     _ = after_quiet()
     set_peer("smtp", :status(451))
     for day in [20, 22] { post_for(lee, ann, day) }
@@ -418,7 +418,7 @@ test "a notice that's put off holds up nobody else's, and goes at once with its 
 
 test "a notice that's queued while an earlier one is being tried again doesn't repeat it" {
   play(() => {
-    LeesCrew { ann, lee, .. } = lees_crew()
+    Crew { ann, lee, .. } = crew()
     _ = after_quiet()
     set_peer("smtp", :status(451))
     post_for(lee, ann, 20)
@@ -438,7 +438,7 @@ test "each notice is given up three days after its own entry, and those behind i
   set_time_limit(5m)
   trouble = each(scenarios.PeerResponse.down, :status(451), :stall)
   play(() => {
-    LeesCrew { ann, lee, .. } = lees_crew()
+    Crew { ann, lee, .. } = crew()
     _ = after_quiet()
     set_peer("smtp", trouble)
     for day in [20, 22, 23] { post_for(lee, ann, day) }
@@ -455,8 +455,8 @@ test "each notice is given up three days after its own entry, and those behind i
 test "notices that two people cause at once come in the history's order, whatever goes wrong" {
   set_time_limit(5m)
   play(() => {
-    LeesCrew { admin, ann, lee, .. } = lees_crew()
-    (leads, since) = ([copy admin, copy lee.client], after_quiet())
+    Crew { admin, ann, lee, .. } = crew()
+    (leads, since) = ([copy admin, copy lee], after_quiet())
     simulate(() => {
       _ = tasks.map_index(2, i => {
         leads[i].post_call(Server.time_off.post(ann.id, march(20 + 2 * i), march(20 + 2 * i), ""))

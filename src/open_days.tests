@@ -8,11 +8,11 @@ with scenarios
 
 test "whoever owes the most is suggested first" {
   play(() => {
-    Crew { ann, bo, cy, di, .. } = crew()
+    Crew { ann, bo, cy, lee, .. } = crew()
     cover_for(cy, bo, 2)
-    cover_for(cy, di, 20)
+    cover_for(cy, lee, 20)
     post_days(ann, 9)
-    expect suggested(ann) == ["9: di, bo, cy"]
+    expect suggested(ann) == ["9: lee, bo, cy"]
   })
 }
 
@@ -21,18 +21,18 @@ test "among equals, those on call the day before or after come last" {
     Crew { ann, bo, .. } = crew()
     post_days(ann, 9)
     post_days(bo, 6)
-    expect suggested(ann) == ["6: di, ann, cy", "9: cy, bo, di"]
+    expect suggested(ann) == ["6: lee, ann, cy", "9: cy, bo, lee"]
   })
 }
 
 test "nobody is suggested who has the day off or has left" {
   play(() => {
-    Crew { lead, ann, bo, cy, .. } = crew()
+    Crew { admin, ann, bo, cy, .. } = crew()
     post_days(ann, 1)
     post_days(cy, 1)
-    expect suggested(ann) == ["1: di, bo"]
-    lead.send(Server.people.set_disabled(bo.id, true))
-    expect suggested(ann)[..2] == ["1: di", "2: di, ann, cy"]
+    expect suggested(ann) == ["1: lee, bo"]
+    admin.send(Server.people.set_disabled(bo.id, true))
+    expect suggested(ann)[..2] == ["1: lee", "2: lee, ann, cy"]
   })
 }
 
@@ -40,9 +40,9 @@ test "a day that nobody took is no longer listed once it's over" {
   play(() => {
     Crew { ann, .. } = crew()
     post_days(ann, 1, last: 9)
-    expect ann.client.send(Server.open_days.list(1)).total == 3
+    expect ann.send(Server.open_days.list(1)).total == 3
     wait(15h)
-    expect suggested(ann) == ["5: cy, bo, di", "9: cy, bo, di"]
+    expect suggested(ann) == ["5: cy, bo, lee", "9: cy, bo, lee"]
   })
 }
 
@@ -50,15 +50,15 @@ test "a day that nobody took is no longer listed once it's over" {
 
 test "an engineer posts a day, and a teammate sees it and takes it" with test_tabs {
   play(() => {
-    Crew { ann, bo, cy, di, .. } = crew()
+    Crew { ann, bo, cy, lee, .. } = crew()
     cover_for(ann, cy, 3)
-    (asker, taker) = (bo.client.open_tab("/"), di.client.open_tab("/"))
+    (asker, taker) = (bo.open_tab("/"), lee.open_tab("/"))
     asker.click("Sat, Mar 6: bo")
     asker.type("Note for the team (optional)", "Wedding")
     asker.click("Post this day")
 
     expect becomes_true(5s, () => taker.is_visible("bo needs cover: “Wedding”"))
-    expect taker.texts(css(".free .name")) == ["cy", "di", "ann"]
+    expect taker.texts(css(".free .name")) == ["cy", "lee", "ann"]
     expect taker.texts(css(".free .standing")) == ["owes 1", "is even", "is owed 1"]
     expect taker.count(css(".free small")) == 2  // Cy has the day after, and Ann the day before.
     expect taker.count(css(".free li:nth-child(2) small")) == 0
@@ -67,7 +67,7 @@ test "an engineer posts a day, and a teammate sees it and takes it" with test_ta
     wait(1s)
     taker.click("Take this day, Sat, Mar 6")
     taker.click("Take it")
-    expect taker.is_visible("Sat, Mar 6: di for bo") and taker.count(css(".open-day")) == 0
+    expect taker.is_visible("Sat, Mar 6: lee for bo") and taker.count(css(".open-day")) == 0
     expect taker.texts(css(".my-balance .figure")) == ["+2"]
     expect becomes_true(5s, () => asker.is_visible("on call, covering for bo"))
   })
@@ -77,7 +77,7 @@ test "of two people who both press Take, the second is told who got it" with tes
   play(() => {
     Crew { ann, bo, cy, .. } = crew()
     post_days(ann, 5)
-    tab = cy.client.open_tab("/")
+    tab = cy.open_tab("/")
     tab.click("Take this day, Fri, Mar 5")
     take_from(bo, ann, 5)
     wait(each(0s, 5s))  // With the wait, the day leaves Cy's list while the question is up.
@@ -91,7 +91,7 @@ test "a day's points move once, whatever the network does" with test_tabs {
   play(() => {
     Crew { ann, bo, .. } = crew()
     post_days(ann, 5)
-    tab = bo.client.open_tab("/")
+    tab = bo.open_tab("/")
     tab.click("Take this day, Fri, Mar 5")
     tab.set_network(each(:lost_request(1), :lost_reply(1), :repeat(5s)))
     tab.click("Take it")
@@ -103,7 +103,7 @@ test "a day's points move once, whatever the network does" with test_tabs {
 
 test "someone who wakes up ill can post today, and is on call until it's taken" with test_tabs {
   play(() => {
-    tab = crew().ann.client.open_tab("/")
+    tab = crew().ann.open_tab("/")
     tab.click("Mon, Mar 1: ann")
     tab.click("Post this day")
     tab.click("Close")
@@ -114,11 +114,11 @@ test "someone who wakes up ill can post today, and is on call until it's taken" 
 
 test "people are offered only what they may do" with test_tabs {
   play(() => {
-    Crew { lead, ann, cy, .. } = crew()
+    Crew { admin, ann, cy, .. } = crew()
     post_days(ann, 5, last: 6)
     post_days(cy, 3)
     wait(24h)
-    tab = ann.client.open_tab("/")
+    tab = ann.open_tab("/")
     expect tab.is_visible("Take this day, Wed, Mar 3") and not tab.is_visible("Withdraw Wed, Mar 3")
     expect not tab.is_visible("Take this day, Fri, Mar 5")
     tab.click("Withdraw Fri, Mar 5")
@@ -129,20 +129,20 @@ test "people are offered only what they may do" with test_tabs {
       tab.click("Close")
     }
 
-    office = lead.open_tab("/")
+    office = admin.open_tab("/")
     office.click("Sat, Mar 6: bo")
     expect office.is_visible("Off that day: ann")
     office.click("Post it for bo")
-    expect office.texts(css("dialog .free .name")) == ["di", "cy"]
+    expect office.texts(css("dialog .free .name")) == ["lee", "cy"]
   })
 }
 
 test "a long list starts with the soonest days, and says when nobody is free" with test_tabs {
   play(() => {
-    Crew { ann, bo, cy, di, .. } = crew()
+    Crew { ann, bo, cy, lee, .. } = crew()
     post_days(ann, 1, last: 25)
-    for other in [bo, cy, di] { post_days(other, 1) }
-    tab = ann.client.open_tab("/")
+    for other in [bo, cy, lee] { post_days(other, 1) }
+    tab = ann.open_tab("/")
     expect tab.is_visible("Nobody in the rotation is free, so ann stays on call.")
     expect tab.count(css(".open-day")) == 5
     tab.click("Show all 7")

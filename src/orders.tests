@@ -2,8 +2,7 @@ import test_tabs { css }
 import server/scenarios { anonymous }
 import ../share/days { march }
 import ./helpers {
-  Crew, LeesCrew, after_quiet, all_mail, cover_for, crew, crew_handing_over_at, engineer, owing,
-  set_order, signed_in, story,
+  Crew, after_quiet, all_mail, cover_for, crew, invited, owing, set_order, signed_in, story,
 }
 import ./main { play }
 import ./people
@@ -13,78 +12,78 @@ with scenarios
 test "only a lead sets the order, and a stranger can't see it" {
   play(() => {
     Crew { ann, .. } = crew()
-    expect set_order(ann.client, 2, [ann.id]) fails e and e.kind is :forbidden
+    expect set_order(ann, 2, [ann.id]) fails e and e.kind is :forbidden
     expect anonymous().send(Server.orders.plan()) fails e and e.kind is :signed_out
   })
 }
 
 test "an order that makes no sense is refused, with the reason" {
   play(() => {
-    Crew { lead, ann, bo, .. } = crew()
-    expect set_order(lead, 0, [ann.id]) fails e and e.message == "That day has already passed."
-    expect set_order(lead, 367, [ann.id]) fails e and e.message.contains("up to a year ahead")
-    expect set_order(lead, 2, [ann.id, bo.id, ann.id]) fails e and e.message.contains("twice")
-    expect set_order(lead, 2, ["nobody"]) fails e and e.message.contains("no longer on the team")
-    lead.send(Server.people.set_disabled(bo.id, true))
-    expect set_order(lead, 2, [bo.id]) fails e and e.message.contains("no longer on the team")
+    Crew { admin, ann, bo, .. } = crew()
+    expect set_order(admin, 0, [ann.id]) fails e and e.message == "That day has already passed."
+    expect set_order(admin, 367, [ann.id]) fails e and e.message.contains("up to a year ahead")
+    expect set_order(admin, 2, [ann.id, bo.id, ann.id]) fails e and e.message.contains("twice")
+    expect set_order(admin, 2, ["nobody"]) fails e and e.message.contains("no longer on the team")
+    admin.send(Server.people.set_disabled(bo.id, true))
+    expect set_order(admin, 2, [bo.id]) fails e and e.message.contains("no longer on the team")
   })
 }
 
 test "a lead can't replace an order that they haven't seen" {
   play(() => {
-    Crew { lead, ann, .. } = crew()
+    Crew { admin, ann, .. } = crew()
     order = Order { starts: march(2), people: [ann.id] }
-    expect lead.send(Server.orders.set(order, Seen.of(0), [])) fails e
+    expect admin.send(Server.orders.set(order, Seen.of(0), [])) fails e
       and e.message.contains("Another lead has just changed the order")
   })
 }
 
 test "a new order cancels just the covers whose turns it moves, and their points go back" {
   play(() => {
-    Crew { lead, ann, bo, cy, di } = crew()
+    Crew { admin, ann, bo, cy, lee } = crew()
     cover_for(cy, ann, 5)
-    cover_for(di, bo, 6)
-    expect set_order(lead, 5, [ann.id, cy.id]) fails e
+    cover_for(lee, bo, 6)
+    expect set_order(admin, 5, [ann.id, cy.id]) fails e
       and e.message.contains("covers have just changed")
-    expect owing(ann) == "bo -2, ann -1, cy 1, di 2"
-    set_order(lead, 5, [ann.id, cy.id], canceling: [6])
+    expect owing(ann) == "bo -2, ann -1, cy 1, lee 2"
+    set_order(admin, 5, [ann.id, cy.id], canceling: [6])
     expect owing(ann) == "ann -1, cy 1"
   })
 }
 
 test "a new order can't take away a cover that has begun or is over" {
   play(() => {
-    Crew { lead, ann, cy, .. } = crew()
+    Crew { admin, ann, cy, .. } = crew()
     cover_for(cy, ann, 1)
-    expect set_order(lead, 1, [cy.id], canceling: [1]) fails e and e.message.contains("has begun")
+    expect set_order(admin, 1, [cy.id], canceling: [1]) fails e and e.message.contains("has begun")
     scenarios.wait(24h)
-    set_order(lead, 2, [cy.id])
+    set_order(admin, 2, [cy.id])
     expect owing(ann) == "ann -1, cy 1"
   })
 }
 
 test "an invitation can't be deleted once its person has been in the order" {
   play(() => {
-    Crew { lead, .. } = crew()
-    lead.send(Server.people.invite("eve", "eve@example.com", :engineer))
-    eve = lead.send(Server.people.list()).last() else never
-    set_order(lead, 2, [eve.id])
-    expect lead.send(Server.people.withdraw(eve.id)) fails e and e.message.contains("Disable them")
+    Crew { admin, .. } = crew()
+    admin.send(Server.people.invite("eve", "eve@example.com", :engineer))
+    eve = admin.send(Server.people.list()).last() else never
+    set_order(admin, 2, [eve.id])
+    expect admin.send(Server.people.withdraw(eve.id)) fails e and e.message.contains("Disable them")
   })
 }
 
 test "everyone sees the current order from today, and the one that's planned" with test_tabs {
   play(() => {
-    Crew { lead, ann, di, .. } = crew()
-    set_order(lead, 4, [ann.id, di.id])
+    Crew { admin, ann, lee, .. } = crew()
+    set_order(admin, 4, [ann.id, lee.id])
     scenarios.wait(24h)
-    tab = ann.client.open_tab("/rotation")
+    tab = ann.open_tab("/rotation")
     expect tab.texts(css(".order h2")) == ["Current order", "From Thu, Mar 4"]
-    expect tab.texts(css(".order .name")) == ["bo", "cy", "di", "ann", "ann", "di"]
+    expect tab.texts(css(".order .name")) == ["bo", "cy", "lee", "ann", "ann", "lee"]
     expect tab.texts(css(".turn")) == ["Tue, Mar 2", "Wed, Mar 3", "Thu, Mar 4", "Fri, Mar 5"]
     expect not tab.is_visible("Set the order")
 
-    office = lead.open_tab("/rotation")
+    office = admin.open_tab("/rotation")
     office.click("Set the order")
     expect office.is_visible("This replaces the order that was to start on Thu, Mar 4.")
     office.type("Starts on", "2027-03-05")
@@ -94,7 +93,7 @@ test "everyone sees the current order from today, and the one that's planned" wi
 
 test "a lead sets the first order, which can't be empty" with test_tabs {
   play(() => {
-    _ = (engineer("ann"), engineer("bo"))
+    _ = (invited("ann"), invited("bo"))
     tab = signed_in("admin").open_tab("/rotation")
     tab.click("Set the order")
     tab.click("Save order")
@@ -109,28 +108,28 @@ test "a lead sets the first order, which can't be empty" with test_tabs {
 
 test "the editor begins from the turns as they are, and a lead rearranges them" with test_tabs {
   play(() => {
-    tab = crew().lead.open_tab("/rotation")
+    tab = crew().admin.open_tab("/rotation")
     tab.click("Set the order")
-    expect tab.texts(css(".editor .name")) == ["bo", "cy", "di", "ann"]
+    expect tab.texts(css(".editor .name")) == ["bo", "cy", "lee", "ann"]
     tab.type("Starts on", "2027-03-08")
-    expect tab.texts(css(".editor .name")) == ["di", "ann", "bo", "cy"]
+    expect tab.texts(css(".editor .name")) == ["lee", "ann", "bo", "cy"]
     tab.click("Remove bo")
-    tab.press_in("Move di", "space")
+    tab.press_in("Move lee", "space")
     tab.press("down")
     tab.press("space")
     expect tab.texts(css(".first-turn")) == ["Mon, Mar 8", "Tue, Mar 9", "Wed, Mar 10"]
     tab.click("Save order")
-    expect tab.texts(css(".order + .order .name")) == ["ann", "di", "cy"]
+    expect tab.texts(css(".order + .order .name")) == ["ann", "lee", "cy"]
   })
 }
 
 test "a lead is shown the covers that an order would cancel, and asked first" with test_tabs {
   play(() => {
-    Crew { lead, ann, bo, cy, di } = crew()
+    Crew { admin, ann, bo, cy, lee } = crew()
     cover_for(ann, bo, 2)
-    cover_for(di, cy, 7)
-    cover_for(bo, di, 8)
-    tab = lead.open_tab("/rotation")
+    cover_for(lee, cy, 7)
+    cover_for(bo, lee, 8)
+    tab = admin.open_tab("/rotation")
     tab.click("Set the order")
     expect tab.count(css(".canceled")) == 0
     tab.click("Remove bo")
@@ -139,7 +138,7 @@ test "a lead is shown the covers that an order would cancel, and asked first" wi
     tab.click("Set the order")
     tab.click("Remove ann")
     expect tab.texts(css(".canceled li"))
-      == ["Sun, Mar 7: di for cy (2 points)", "Mon, Mar 8: bo for di (1 point)"]
+      == ["Sun, Mar 7: lee for cy (2 points)", "Mon, Mar 8: bo for lee (1 point)"]
     tab.click("Save order")
     tab.click("Save and cancel 2 covers")
     expect owing(ann) == "bo -1, ann 1"
@@ -149,17 +148,17 @@ test "a lead is shown the covers that an order would cancel, and asked first" wi
 test "saving the order untouched changes nothing, unless that undoes one that's planned"
     with test_tabs {
   play(() => {
-    LeesCrew { ann, bo, cy, lee, .. } = crew_handing_over_at(0)
-    (tab, since) = (lee.client.open_tab("/rotation"), after_quiet())
+    Crew { ann, bo, cy, lee, .. } = crew()
+    (tab, since) = (lee.open_tab("/rotation"), after_quiet())
     tab.click("Set the order")
     expect tab.texts(css(".editor .name")) == ["bo", "cy", "lee", "ann"]
     tab.click("Save order")
-    expect story(lee).is_empty() and lee.client.send(Server.orders.plan()).rotation.orders.size == 1
+    expect story(lee).is_empty() and lee.send(Server.orders.plan()).rotation.orders.size == 1
     expect tab.is_visible("Nothing has changed, since that's the order already.")
     scenarios.wait(1m)
     expect all_mail(since).is_empty()
 
-    set_order(lee.client, 8, [cy.id, bo.id, ann.id, lee.id])
+    set_order(lee, 8, [cy.id, bo.id, ann.id, lee.id])
     later = after_quiet()
     tab.click("Set the order")
     tab.click("Save order")

@@ -3,7 +3,7 @@ import tasks
 import test_tabs { css, open_tab }
 import server/scenarios { TestClient, anonymous, checkpoint, kill, start, wait }
 import ./helpers {
-  LeesCrew, after_quiet, disable, id_of, invited, lees_crew, mailed_code, news_for, rename_to,
+  Caller, Crew, after_quiet, crew, disable, id_of, invited, mailed_code, news_for, rename_to,
   signed_in,
 }
 import ./main { play }
@@ -34,7 +34,7 @@ test "an admin invites someone as a lead, demotes them, and disables them"
 
 test "a lead can't give a role, or change their equals or an admin" with scenarios {
   play(() => {
-    ((ann, _), _) = (invited("ann", :lead), invited("bo", :lead))
+    (ann, _) = (invited("ann", :lead), invited("bo", :lead))
     inviting = Server.people.invite("cy", "cy@example.com", :lead)
     expect ann.send(inviting) fails e and e.kind is :forbidden
     for person in ann.send(Server.people.list()) {
@@ -45,23 +45,22 @@ test "a lead can't give a role, or change their equals or an admin" with scenari
 
 test "an admin can disable another, even the first, but not themselves" with scenarios {
   play(() => {
-    ((ann, ann_id), first) = (invited("ann", :admin), signed_in("admin"))
-    ann.send(Server.people.set_disabled(id_of(ann, "admin"), true))
+    (ann, first) = (invited("ann", :admin), signed_in("admin"))
+    ann.send(Server.people.set_disabled(first.id, true))
     expect first.send(Server.people.list()) fails e and e.kind is :signed_out
-    expect ann.send(Server.people.set_disabled(ann_id, true)) fails e and e.kind is :forbidden
+    expect ann.send(Server.people.set_disabled(ann.id, true)) fails e and e.kind is :forbidden
   })
 }
 
 test "if two admins remove each other at once, one is left" with scenarios {
   is_demotion = each(true, false)
   play(() => {
-    ((ann, ann_id), first) = (invited("ann", :admin), signed_in("admin"))
-    first_id = id_of(ann, "admin")
+    (ann, first) = (invited("ann", :admin), signed_in("admin"))
     simulate(only: [], () => {
       replies = tasks.map_index(2, i => match (i, is_demotion) {
-        (0, true) => ann.post_call(Server.people.set_role(first_id, :lead))
-        (0, false) => ann.post_call(Server.people.set_disabled(first_id, true))
-        else => first.post_call(Server.people.set_disabled(ann_id, true))
+        (0, true) => ann.post_call(Server.people.set_role(first.id, :lead))
+        (0, false) => ann.post_call(Server.people.set_disabled(first.id, true))
+        else => first.post_call(Server.people.set_disabled(ann.id, true))
       })
 
       expect replies.count(reply => reply.status() == 200) == 1
@@ -70,7 +69,7 @@ test "if two admins remove each other at once, one is left" with scenarios {
 }
 
 // Describes each account as "ann" or "ann left", and expects its profile to agree.
-fn roster(staff: TestClient) -> List<Text> {
+fn roster(staff: Caller) -> List<Text> {
   staff.send(Server.people.list()).map(person => {
     expect person.teammate.has_left == person.is_disabled
     "{person.teammate.name}{if person.is_disabled { " left" } else { "" }}"
@@ -100,27 +99,27 @@ test "a profile follows its account through an invitation's whole life" with sce
 
 const name_is_taken = "A teammate has that name. Add something to tell them apart."
 
-fn invite_as(lead: TestClient, name: UserName) {
+fn invite_as(lead: Caller, name: UserName) {
   lead.send(Server.people.invite(name, "new@example.com", :engineer))
 }
 
 test "an invitation under a teammate's name is refused, and leaves nothing behind" with scenarios {
   play(() => {
-    LeesCrew { ann, lee, .. } = lees_crew()
+    Crew { ann, lee, .. } = crew()
     since = after_quiet()
     for _ in 0..2 {
-      expect invite_as(lee.client, " ANN ") fails e and e.message == name_is_taken
-      expect news_for("new", since).is_empty() and roster(lee.client).size == 5
+      expect invite_as(lee, " ANN ") fails e and e.message == name_is_taken
+      expect news_for("new", since).is_empty() and roster(lee).size == 5
       disable(lee, ann)
     }
 
     for count in 1..=2 {
-      invite_as(lee.client, "Ann B")
+      invite_as(lee, "Ann B")
       expect news_for("new", since).size == count
     }
 
-    expect invite_as(lee.client, "Bo") fails e and e.message == name_is_taken
-    expect news_for("new", since).size == 2 and roster(lee.client)[5..] == ["Ann B"]
+    expect invite_as(lee, "Bo") fails e and e.message == name_is_taken
+    expect news_for("new", since).size == 2 and roster(lee)[5..] == ["Ann B"]
     anonymous().send(Server.reset.set_password(mailed_code("new", since), "a-password"))
   })
 }
@@ -128,27 +127,27 @@ test "an invitation under a teammate's name is refused, and leaves nothing behin
 test "the app's name is refused in a rename or an invitation, as a teammate's is" with scenarios {
   name: UserName = each("On-Call Favors", "on-call FAVORS", " Ｏn-Call\u{a0} Favors ")
   play(() => {
-    LeesCrew { bo, lee, .. } = lees_crew()
-    expect rename_to(bo.client, name) fails e and e.message.starts_with("A teammate has that name.")
-    expect invite_as(lee.client, name) fails e and e.message == name_is_taken
-    expect roster(lee.client) == ["Admin", "ann", "bo", "cy", "lee"]
+    Crew { bo, lee, .. } = crew()
+    expect rename_to(bo, name) fails e and e.message.starts_with("A teammate has that name.")
+    expect invite_as(lee, name) fails e and e.message == name_is_taken
+    expect roster(lee) == ["Admin", "ann", "bo", "cy", "lee"]
   })
 }
 
 test "a hidden character, another hyphen or a curly apostrophe doesn't make a new name"
     with scenarios {
   play(() => {
-    LeesCrew { bo, lee, .. } = lees_crew()
-    expect rename_to(bo.client, "Ann\u{fffc}") fails e and e.message.contains("hidden character")
+    Crew { bo, lee, .. } = crew()
+    expect rename_to(bo, "Ann\u{fffc}") fails e and e.message.contains("hidden character")
     for hyphen in ["\u{2010}", "\u{2011}", "\u{2013}"] {
-      expect invite_as(lee.client, "On{hyphen}Call Favors") fails e and e.message == name_is_taken
+      expect invite_as(lee, "On{hyphen}Call Favors") fails e and e.message == name_is_taken
     }
 
-    lee.client.send(Server.people.invite("Pat O'Neil", "pat@example.com", :engineer))
-    expect invite_as(lee.client, "Pat O\u{2019}Neil") fails e and e.message == name_is_taken
+    lee.send(Server.people.invite("Pat O'Neil", "pat@example.com", :engineer))
+    expect invite_as(lee, "Pat O\u{2019}Neil") fails e and e.message == name_is_taken
     for name in ["Anne", "Mary-Jane", "Jo\u{2013}Ann O\u{2019}Neil"] {
-      invite_as(lee.client, "{name}")
-      expect roster(lee.client)[5..] == ["Pat O'Neil", name]
+      invite_as(lee, "{name}")
+      expect roster(lee)[5..] == ["Pat O'Neil", name]
     }
   })
 }
@@ -168,7 +167,7 @@ test "the form says why it can't invite a namesake of an invitee" with scenarios
 
 test "of two invitations and a rename to one name at once, just one gets it" with scenarios {
   play(() => {
-    ((ann, _), admin) = (invited("ann"), signed_in("admin"))
+    (ann, admin) = (invited("ann"), signed_in("admin"))
     simulate(only: [], () => {
       replies = tasks.map_index(3, i => match i {
         0 => ann.post_call(Server.account.rename(Edit.of("ann", "Sam")))
@@ -198,7 +197,7 @@ test "namesakes who are already saved can keep that name" with scenarios {
 
 test "a restart brings nobody back, and an admin that it adds has a profile" with scenarios {
   play(() => {
-    (ann, _) = invited("ann", :admin)
+    ann = invited("ann", :admin)
     ann.send(Server.people.set_disabled(id_of(ann, "admin"), true))
     kill()
     start([])
@@ -211,11 +210,11 @@ test "a restart brings nobody back, and an admin that it adds has a profile" wit
 
 test "someone who renames themselves just as they're disabled has still left" with scenarios {
   play(() => {
-    ((ann, id), admin) = (invited("ann"), signed_in("admin"))
+    (ann, admin) = (invited("ann"), signed_in("admin"))
     simulate(only: [], () => {
       statuses = tasks.map_index(2, i => match i {
         0 => ann.post_call(Server.account.rename(Edit.of("ann", "Annie"))).status()
-        else => admin.post_call(Server.people.set_disabled(id, true)).status()
+        else => admin.post_call(Server.people.set_disabled(ann.id, true)).status()
       })
 
       expect roster(admin) == ["Admin", if statuses[0] == 200 { "Annie left" } else { "ann left" }]

@@ -5,9 +5,9 @@ import ../share/days { march }
 import ../share/words
 import ./calendar
 import ./helpers {
-  Engineer, LeesCrew, Morning, after_quiet, all_mail, ask_for, banner, cover_for,
-  crew_handing_over_at, disable, enable, hand_over_at, lees_crew, morning, news_for, on_call_now,
-  owing, post_days, signed_in, story, take_from, utc, wait_until, watch,
+  Caller, Crew, Morning, after_quiet, all_mail, ask_for, banner, cover_for, crew,
+  crew_handing_over_at, disable, enable, morning, news_for, on_call_now, owing, post_days,
+  set_handover, signed_in, story, take_from, utc, wait_until, watch,
 }
 import ./main { play }
 import ./time_off
@@ -24,7 +24,7 @@ fn for_ann(day: Int) -> Text {
 
 test "rounds spread a trip over the team, up to 14 days ahead" {
   play(() => {
-    LeesCrew { ann, bo, cy, lee, .. } = lees_crew()
+    Crew { ann, bo, cy, lee, .. } = crew()
     _ = after_quiet()
     expect watch(lee, () => post_days(ann, 9, last: 19)).mail.is_empty()
     tuesday = morning(lee, 2)
@@ -48,7 +48,7 @@ test "rounds spread a trip over the team, up to 14 days ahead" {
 
 test "someone who owes enough is asked for two days, and answers as for any ask" {
   play(() => {
-    LeesCrew { ann, bo, cy, lee, .. } = lees_crew()
+    Crew { ann, bo, cy, lee, .. } = crew()
     cover_for(bo, cy, 7)
     post_days(ann, 5, last: 9)
     tuesday = morning(lee, 2)
@@ -57,7 +57,7 @@ test "someone who owes enough is asked for two days, and answers as for any ask"
 
     since = checkpoint()
     take_from(cy, ann, 5)
-    cy.client.send(Server.asks.decline(march(9), ann.id))
+    cy.send(Server.asks.decline(march(9), ann.id))
     expect news_for("ann", since)
       == ["cy can't take Tue, Mar 9 from ann.", "cy took Fri, Mar 5 from ann, for 1 point."]
     expect morning(lee, 3).asked == ["lee Tue, Mar 9 for ann"]
@@ -69,7 +69,7 @@ test "someone who owes enough is asked for two days, and answers as for any ask"
 
 test "after a post at short notice, the round reminds everyone of today, and asks for the rest" {
   play(() => {
-    LeesCrew { bo, lee, .. } = lees_crew()
+    Crew { bo, lee, .. } = crew()
     post_days(bo, 2, last: 6)
     tuesday = morning(lee, 2)
     expect tuesday.asked == ["lee Sat, Mar 6 for bo"]
@@ -87,7 +87,7 @@ test "after a post at short notice, the round reminds everyone of today, and ask
 
 test "everyone is asked for tomorrow, just once, and an untaken day stays where it is" {
   play(() => {
-    LeesCrew { admin, cy, lee, .. } = lees_crew()
+    Crew { admin, cy, lee, .. } = crew()
     post_days(cy, 3)
     expect story(lee).size == 1
     tuesday = morning(lee, 2)
@@ -112,14 +112,14 @@ test "everyone is asked for tomorrow, just once, and an untaken day stays where 
 
 test "nobody is asked for a day until someone is free" {
   play(() => {
-    LeesCrew { ann, bo, cy, lee, .. } = lees_crew()
+    Crew { ann, bo, cy, lee, .. } = crew()
     for person in [ann, bo, cy, lee] { post_days(person, 9) }
     tuesday = morning(lee, 2)
     expect tuesday.asked.is_empty()
     stuck = "Nobody is free to take Tue, Mar 9 for ann."
     expect tuesday.mail == ["admin: {stuck}", "cy: {on_call(3)}", "lee: {stuck}"]
 
-    bo.client.send(Server.time_off.cancel(bo.id, march(9), march(9)))
+    bo.send(Server.time_off.cancel(bo.id, march(9), march(9)))
     wednesday = morning(lee, 3)
     expect wednesday.asked == ["bo Tue, Mar 9 for ann"]
     expect wednesday.mail == ["bo: {for_ann(9)}", "lee: {on_call(4)}"]
@@ -128,7 +128,7 @@ test "nobody is asked for a day until someone is free" {
 
 test "a leaver's days are asked for, and each banner says who asked" with test_tabs {
   play(() => {
-    LeesCrew { ann, bo, cy, lee, .. } = lees_crew()
+    Crew { ann, bo, cy, lee, .. } = crew()
     disable(lee, ann)
     expect story(lee)[1..]
       == ["bo", "cy", "lee"].map(name => "lee asked {name} to take Mon, Mar 1 for ann")
@@ -137,8 +137,8 @@ test "a leaver's days are asked for, and each banner says who asked" with test_t
       == ["cy Fri, Mar 5 for ann", "bo Tue, Mar 9 for ann", "lee Sat, Mar 13 for ann"]
     expect tuesday.mail.map(mail => Text(mail.cut(':').0)) == ["bo", "cy", "lee"]
 
-    lee.client.send(Server.asks.ask(march(5), ann.id, bo.id))
-    tab = bo.client.open_tab("/")
+    lee.send(Server.asks.ask(march(5), ann.id, bo.id))
+    tab = bo.open_tab("/")
     expect tab.texts(css(".request p")) == [
       "lee asks you to take Fri, Mar 5 for ann, for 1 point.",
       "On-Call Favors asks you to take Tue, Mar 9 for ann, for 1 point.",
@@ -154,7 +154,7 @@ test "a leaver's days are asked for, and each banner says who asked" with test_t
 test "an ask counts against someone while it's in their banner, however far off its day is" {
   has_it_off = each(false, true)
   play(() => {
-    LeesCrew { ann, cy, .. } = lees_crew()
+    Crew { ann, cy, .. } = crew()
     for day in [9, 365] { post_days(ann, day) }
     ask_for(ann, cy, 365)
     if has_it_off { post_days(cy, 365) }
@@ -168,8 +168,8 @@ const nothing = Morning { asked: [], mail: [] }
 
 test "a restart repeats no round, and an outage is followed by just one" {
   play(() => {
-    LeesCrew { ann, lee, .. } = lees_crew()
-    expect ann.client.send(Server.calendar.summary()).my_next?.date == march(5)
+    Crew { ann, lee, .. } = crew()
+    expect ann.send(Server.calendar.summary()).my_next?.date == march(5)
     post_days(ann, 9)
     expect morning(lee, 2).asked == ["cy Tue, Mar 9 for ann"]
     wait_until("03-02T08:30")
@@ -191,14 +191,14 @@ test "a restart repeats no round, and an outage is followed by just one" {
 
 test "the round follows the team's zone and its clocks, and no date gets a second" {
   play(() => {
-    LeesCrew { ann, lee, .. } = lees_crew()
+    Crew { ann, lee, .. } = crew()
     post_days(ann, 9)
     wait_until("03-02T06:00")
-    expect watch(lee, () => lee.client.send(Server.team.set_zone("Asia/Tokyo"))).asked
+    expect watch(lee, () => lee.send(Server.team.set_zone("Asia/Tokyo"))).asked
       == ["lee set the time zone to Asia/Tokyo", "cy Tue, Mar 9 for ann"]
 
     wait_until("03-02T07:00")
-    lee.client.send(Server.team.set_zone("America/New_York"))
+    lee.send(Server.team.set_zone("America/New_York"))
     _ = after_quiet()
     expect watch(lee, () => wait_until("03-03T12:58")) == nothing
     expect watch(lee, () => wait(1m)).asked == ["bo Tue, Mar 9 for ann"]
@@ -225,7 +225,7 @@ test "a zone that brings back yesterday, as it may before there's an order, give
 
 test "a clock that was a day fast doesn't give that date a second round, or hold up the others" {
   play(() => {
-    LeesCrew { ann, lee, .. } = lees_crew()
+    Crew { ann, lee, .. } = crew()
     post_days(ann, 9)
     wait_until("03-02T07:00")
     expect watch(lee, () => move_clock(26h)).asked == ["cy Tue, Mar 9 for ann"]
@@ -237,7 +237,7 @@ test "a clock that was a day fast doesn't give that date a second round, or hold
 
 test "a round that can't be saved is made once the disk has room" {
   play(() => {
-    LeesCrew { ann, lee, .. } = lees_crew()
+    Crew { ann, lee, .. } = crew()
     post_days(ann, 9)
     wait_until("03-02T07:59")
     late = watch(lee, () => {
@@ -255,7 +255,7 @@ test "a round that can't be saved is made once the disk has room" {
 test "whatever goes wrong during a round, it's made once and its mail is sent" {
   set_time_limit(5m)
   play(() => {
-    LeesCrew { ann, lee, .. } = lees_crew()
+    Crew { ann, lee, .. } = crew()
     post_days(ann, 9)
     wait_until("03-02T07:59")
     wait(58s)
@@ -271,18 +271,18 @@ test "whatever goes wrong during a round, it's made once and its mail is sent" {
 
 test "a day that's taken just as the round is due leaves no ask behind" {
   play(() => {
-    LeesCrew { ann, bo, cy, lee, .. } = lees_crew()
+    Crew { ann, bo, cy, lee, .. } = crew()
     post_days(cy, 3)
     wait_until("03-02T06:00")
     delay = each(0s, 2s, 5s)
     simulate(only: [], () => {
       statuses = tasks.map_index(2, i => {
         if i == 0 {
-          return lee.client.post_call(Server.team.set_zone("Asia/Tokyo")).status()
+          return lee.post_call(Server.team.set_zone("Asia/Tokyo")).status()
         }
 
         wait(delay)
-        bo.client.post_call(Server.covers.take_day(march(3), cy.id)).status()
+        bo.post_call(Server.covers.take_day(march(3), cy.id)).status()
       })
 
       wait(1m)
@@ -295,7 +295,7 @@ test "a day that's taken just as the round is due leaves no ask behind" {
 // ## With a handover
 
 // Waits for the round at this time, and checks that nothing happens until a minute before it.
-fn round_at(viewer: Engineer, time_in_2027: Str) -> Morning {
+fn round_at(viewer: Caller, time_in_2027: Str) -> Morning {
   _ = after_quiet()
   expect watch(viewer, () => wait(utc(time_in_2027) - 2m - Clock.now())) == nothing
   watch(viewer, () => wait(1m))
@@ -303,7 +303,7 @@ fn round_at(viewer: Engineer, time_in_2027: Str) -> Morning {
 
 test "the round waits for a later handover, and short notice goes by it too" {
   play(() => {
-    LeesCrew { ann, cy, lee, .. } = crew_handing_over_at(9)
+    Crew { ann, cy, lee, .. } = crew_handing_over_at(9)
     post_days(ann, 9)
     wait_until("03-02T07:00")
     expect watch(lee, () => post_days(cy, 3)).asked == ["cy posted time off: Wed, Mar 3"]
@@ -319,7 +319,7 @@ test "the round waits for a later handover, and short notice goes by it too" {
 
 test "after an earlier handover, the round is still at 8:00" {
   play(() => {
-    LeesCrew { ann, lee, .. } = crew_handing_over_at(6)
+    Crew { ann, lee, .. } = crew_handing_over_at(6)
     post_days(ann, 9)
     wait_until("03-02T05:59")
     expect on_call_now(lee) == "Mon, Mar 1: ann"
@@ -330,24 +330,24 @@ test "after an earlier handover, the round is still at 8:00" {
 
 test "the round follows a new handover at once, and no day gets a second" {
   play(() => {
-    LeesCrew { ann, lee, .. } = crew_handing_over_at(9)
+    Crew { ann, lee, .. } = crew_handing_over_at(9)
     post_days(ann, 9)
     wait_until("03-02T07:00")
-    expect watch(lee, () => hand_over_at(lee, 0)).asked == ["lee set the handover to midnight"]
+    expect watch(lee, () => set_handover(lee, 0)).asked == ["lee set the handover to midnight"]
     expect round_at(lee, "03-02T08:00")
       == Morning { asked: ["cy Tue, Mar 9 for ann"], mail: ["cy: {on_call(3)} {for_ann(9)}"] }
 
     wait_until("03-02T12:00")
-    expect watch(lee, () => hand_over_at(lee, 12)).asked == ["lee set the handover to 12:00"]
+    expect watch(lee, () => set_handover(lee, 12)).asked == ["lee set the handover to 12:00"]
     wait_until("03-03T10:00")
-    expect watch(lee, () => hand_over_at(lee, 9)).asked
+    expect watch(lee, () => set_handover(lee, 9)).asked
       == ["lee set the handover to 9:00", "bo Tue, Mar 9 for ann"]
   })
 }
 
 test "a missed round is made up after midnight, until its day ends" {
   play(() => {
-    LeesCrew { ann, lee, .. } = crew_handing_over_at(9)
+    Crew { ann, lee, .. } = crew_handing_over_at(9)
     post_days(ann, 9)
     wait_until("03-02T08:30")
     tuesday = watch(lee, () => {

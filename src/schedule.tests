@@ -5,7 +5,7 @@ import server/scenarios
 import ../share/days { Handover, march }
 import ./balances
 import ./calendar
-import ./helpers { Crew, Engineer, banner, crew, post_days, set_order, signed_in, take_from }
+import ./helpers { Caller, Crew, banner, crew, post_days, set_order, signed_in, take_from }
 import ./main { play }
 import ./open_days
 import ./people
@@ -13,7 +13,7 @@ import ./time_off
 
 const last_day = 9    // that anyone posts or takes
 const wall_size = 23  // The last round, on the 7th, looks at the 21st and the day after it.
-const names: [Str; 4] = ["ann", "bo", "cy", "di"]
+const names: [Str; 4] = ["ann", "bo", "cy", "lee"]
 
 // People are numbered from 0 to 3, and each list of days is indexed by the day of March.
 data Wall {
@@ -116,7 +116,7 @@ fn pass_hours(edit wall: Wall, count: Int) {
   }
 }
 
-fn move_handover(edit wall: Wall, lead: scenarios.TestClient, hour: Handover) {
+fn move_handover(edit wall: Wall, lead: Caller, hour: Handover) {
   is_refused = lead.send(Server.team.set_handover(hour)) fails _
   expect is_refused == (wall.today == wall.date and wall.hour < hour)
   if not is_refused { wall.handover = hour }
@@ -129,8 +129,8 @@ test "the schedule, balances, suggestions and asks agree with a wall calendar" w
   seed = each(1..=14)
   (has_leavers, has_handovers) = (seed > 6, seed > 10)
   play(() => {
-    Crew { lead, ann, bo, cy, di } = crew()
-    var people = [ann, bo, cy, di]
+    Crew { admin, ann, bo, cy, lee } = crew()
+    var people = [ann, bo, cy, lee]
     var wall = Wall {}, rng = random.new(seed)
     for step in 1..=150 {
       (who, day) = (rng.below(4), wall.today + rng.below(last_day + 1 - wall.today))
@@ -138,7 +138,7 @@ test "the schedule, balances, suggestions and asks agree with a wall calendar" w
       if has_handovers and step % 7 == 0 {
         pass_hours(edit wall, 1 + rng.below(7))
       } else if has_handovers and step % 9 == 0 {
-        move_handover(edit wall, lead, rng.below(13))
+        move_handover(edit wall, admin, rng.below(13))
       } else if not has_handovers and step % 25 == 0 {
         pass_hours(edit wall, 24)
       } else if step % 20 == 0 and day > wall.today {
@@ -146,12 +146,12 @@ test "the schedule, balances, suggestions and asks agree with a wall calendar" w
         rng.shuffle(edit order)
         order.truncate(3 + rng.below(2))
         order.retain(i => not wall.has_left[i])
-        set_order(lead, day, order.map(i => people[i].id), canceling: wall.reorder(day, order))
+        set_order(admin, day, order.map(i => people[i].id), canceling: wall.reorder(day, order))
       } else if has_leavers and step % 13 == 0 {
         person = wall.has_left.find(true) else who  // One is gone at a time.
         wall.has_left[person] = not wall.has_left[person]
-        lead.send(Server.people.set_disabled(people[person].id, wall.has_left[person]))
-        if not wall.has_left[person] { people[person].client = signed_in(names[person]) }
+        admin.send(Server.people.set_disabled(people[person].id, wall.has_left[person]))
+        if not wall.has_left[person] { people[person] = signed_in(names[person]) }
       } else if rng.below(3) == 0 {
         person = if rng.below(3) == 0 { who } else { wall.holders[day] }
         if not wall.has_left[person] { switch_day_off(edit wall, people[person], person, day) }
@@ -182,9 +182,9 @@ fn ask_at_short_notice(edit wall: Wall, earlier: Wall) {
   }
 }
 
-fn switch_day_off(edit wall: Wall, person: Engineer, who: Int, day: Int) {
+fn switch_day_off(edit wall: Wall, person: Caller, who: Int, day: Int) {
   if wall.off.has((who, day)) {
-    person.client.send(Server.time_off.cancel(person.id, march(day), march(day)))
+    person.send(Server.time_off.cancel(person.id, march(day), march(day)))
     _ = wall.off.swap_remove((who, day))
   } else {
     post_days(person, day)
@@ -192,14 +192,14 @@ fn switch_day_off(edit wall: Wall, person: Engineer, who: Int, day: Int) {
   }
 }
 
-fn compare(wall: Wall, people: [Engineer]) {
-  viewer = wall.has_left.find(false) else never
-  (client, ids) = (people[viewer].client, people.map(person => person.id))
-  expect client.send(Server.team.viewer()).today == march(wall.today)
-  shown = client.send(Server.calendar.weeks(0))[..wall_size - 1].map(day => day.on_call?.id else "")
+fn compare(wall: Wall, people: [Caller]) {
+  present = wall.has_left.find(false) else never
+  (viewer, ids) = (people[present], people.map(person => person.id))
+  expect viewer.send(Server.team.viewer()).today == march(wall.today)
+  shown = viewer.send(Server.calendar.weeks(0))[..wall_size - 1].map(day => day.on_call?.id else "")
   expect shown.join(" ") == wall.holders[1..].map(who => ids[who]).join(" ")
 
-  standings = client.send(Server.balances.standings())
+  standings = viewer.send(Server.balances.standings())
   for standing in standings {
     expect standing.balance == (ids.find(standing.person.id).map(who => wall.tally[who]) else 0)
   }
@@ -210,7 +210,7 @@ fn compare(wall: Wall, people: [Engineer]) {
     if not wall.has_left[who] { expect banner(people[who]) == wall.banner(who) }
   }
 
-  open = client.send(Server.open_days.list(last_day)).soonest
+  open = viewer.send(Server.open_days.list(last_day)).soonest
   for day in 1..=last_day {
     found = open.first_where(it => it.day == march(day))
     expect (found is not none) == wall.is_open(day)

@@ -5,32 +5,31 @@ import server/scenarios { TestClient }
 import ../share/days { Handover, march }
 import ./calendar
 import ./helpers {
-  Crew, Engineer, LeesCrew, after_quiet, all_mail, banner, cover_for, crew, crew_handing_over_at,
-  engineer, hand_over_at, lees_crew, on_call_now, owing, post_days, set_order, signed_in, story,
-  take_from, utc, wait_until,
+  Crew, after_quiet, all_mail, banner, cover_for, crew, crew_handing_over_at, invited, on_call_now,
+  owing, post_days, set_handover, set_order, signed_in, story, take_from, utc, wait_until,
 }
 import ./main { play }
 import ./open_days
 
 test "the day changes at midnight in the zone that a lead picks" with scenarios, test_tabs {
   play(() => {
-    Crew { lead, ann, .. } = crew()
-    tab = lead.open_tab("/rotation")
+    Crew { admin, ann, .. } = crew()
+    tab = admin.open_tab("/rotation")
     tab.type("Team time zone", "Asia/Tokyo")
     tab.click("Save time zone")
     expect tab.is_visible("Each day on call runs from midnight to midnight in Asia/Tokyo.")
     tab.close()
 
     scenarios.wait(5h)
-    expect ann.client.send(Server.team.viewer()).today == march(1)
+    expect ann.send(Server.team.viewer()).today == march(1)
     scenarios.wait(1h)
-    expect ann.client.send(Server.team.viewer()).today == march(2)
+    expect ann.send(Server.team.viewer()).today == march(2)
   })
 }
 
 test "a zone is found and saved with underscores or with spaces" with scenarios, test_tabs {
   play(() => {
-    tab = crew_handing_over_at(0).lee.client.open_tab("/rotation")
+    tab = crew().lee.open_tab("/rotation")
     for (typed, saved) in [
       ("America/New_York", "America/New_York"),
       ("America/Los Angeles", "America/Los_Angeles"),
@@ -62,20 +61,20 @@ test "a day on which the clocks change can be taken until it ends, and not after
   is_over = each(false, true)
   play(() => {
     scenarios.wait(utc(ends) - 36h - Clock.now())
-    (lead, ann, bo) = (signed_in("admin"), engineer("ann"), engineer("bo"))
-    lead.send(Server.team.set_zone(zone))
-    set_order(lead, day, [ann.id, bo.id])
+    (admin, ann, bo) = (signed_in("admin"), invited("ann"), invited("bo"))
+    admin.send(Server.team.set_zone(zone))
+    set_order(admin, day, [ann.id, bo.id])
     post_days(ann, day)
     scenarios.wait(utc(ends) - 5s - Clock.now())
     if is_over { scenarios.wait(10s) }
 
-    today = lead.send(Server.calendar.summary()).today
-    open = lead.send(Server.open_days.list(9)).total
+    today = admin.send(Server.calendar.summary()).today
+    open = admin.send(Server.open_days.list(9)).total
     if is_over {
       expect today.date == march(day + 1) and today.on_call?.name == "bo" and open == 0
       passed = "That day has already passed."
       expect take_from(bo, ann, day) fails e and e.message == passed
-      expect set_order(lead, day, [bo.id]) fails e and e.message == passed
+      expect set_order(admin, day, [bo.id]) fails e and e.message == passed
       expect owing(ann) == ""
     } else {
       expect today.date == march(day) and today.on_call?.name == "ann" and open == 1
@@ -88,43 +87,43 @@ test "a day on which the clocks change can be taken until it ends, and not after
 test "two zones that agreed in winter can be on different days once one's clocks change"
     with scenarios {
   play(() => {
-    Crew { lead, .. } = crew()
-    lead.send(Server.team.set_zone("America/Denver"))
+    Crew { admin, .. } = crew()
+    admin.send(Server.team.set_zone("America/Denver"))
     scenarios.wait(utc("03-15T06:30") - Clock.now())
     to_phoenix = Server.team.set_zone("America/Phoenix")
-    expect lead.send(to_phoenix) fails e and e.message.contains("still yesterday")
+    expect admin.send(to_phoenix) fails e and e.message.contains("still yesterday")
     scenarios.wait(30m)
-    lead.send(to_phoenix)
-    expect lead.send(Server.team.viewer()).today == march(15)
+    admin.send(to_phoenix)
+    expect admin.send(Server.team.viewer()).today == march(15)
   })
 }
 
 test "a zone is refused if it's unknown, or would bring back a day that's over" with scenarios {
   play(() => {
-    Crew { lead, ann, .. } = crew()
-    expect ann.client.send(Server.team.set_zone("Asia/Tokyo")) fails e and e.kind is :forbidden
-    expect lead.send(Server.team.set_zone("Mars")) fails e and e.message.contains("from the list")
-    expect lead.send(Server.team.set_zone("Pacific/Honolulu")) fails e
+    Crew { admin, ann, .. } = crew()
+    expect ann.send(Server.team.set_zone("Asia/Tokyo")) fails e and e.kind is :forbidden
+    expect admin.send(Server.team.set_zone("Mars")) fails e and e.message.contains("from the list")
+    expect admin.send(Server.team.set_zone("Pacific/Honolulu")) fails e
       and e.message.contains("still yesterday")
   })
 }
 
 test "a zone is refused if it would skip a day" with scenarios {
   play(() => {
-    Crew { lead, .. } = crew()
+    Crew { admin, .. } = crew()
     scenarios.wait(3h)
-    lead.send(Server.team.set_zone("Pacific/Pago_Pago"))
+    admin.send(Server.team.set_zone("Pacific/Pago_Pago"))
     scenarios.wait(utc("03-02T10:30") - Clock.now())  // That's the 1st here, and the 3rd there.
-    expect lead.send(Server.team.set_zone("Pacific/Kiritimati")) fails e and e.kind is :invalid
-    expect lead.send(Server.team.viewer()).today == march(1)
+    expect admin.send(Server.team.set_zone("Pacific/Kiritimati")) fails e and e.kind is :invalid
+    expect admin.send(Server.team.viewer()).today == march(1)
   })
 }
 
 test "any zone will do until there's an order" with scenarios {
   play(() => {
-    lead = signed_in("admin")
-    lead.send(Server.team.set_zone("Pacific/Honolulu"))
-    expect lead.send(Server.team.viewer()).today == march(0)
+    admin = signed_in("admin")
+    admin.send(Server.team.set_zone("Pacific/Honolulu"))
+    expect admin.send(Server.team.viewer()).today == march(0)
   })
 }
 
@@ -132,12 +131,12 @@ test "any zone will do until there's an order" with scenarios {
 
 test "a new handover is recorded and mailed once, and outlasts a restart" with scenarios {
   play(() => {
-    LeesCrew { admin, bo, lee, .. } = lees_crew()
+    Crew { admin, bo, lee, .. } = crew()
     wait_until("03-01T13:00")
     since = after_quiet()
-    hand_over_at(lee, 0)
-    hand_over_at(lee, 9)
-    hand_over_at(lee, 9)
+    set_handover(lee, 0)
+    set_handover(lee, 9)
+    set_handover(lee, 9)
     scenarios.wait(1m)
     expect story(bo) == ["lee set the handover to 9:00"]
     expect all_mail(since)
@@ -145,7 +144,7 @@ test "a new handover is recorded and mailed once, and outlasts a restart" with s
 
     scenarios.kill()
     scenarios.start([])
-    expect bo.client.send(Server.team.viewer()).handover == 9
+    expect bo.send(Server.team.viewer()).handover == 9
     admin.send(Server.team.set_handover(12))
     admin.send(Server.team.set_handover(0))
     expect story(bo)[1..]
@@ -156,9 +155,9 @@ test "a new handover is recorded and mailed once, and outlasts a restart" with s
 test "a lead sets the handover on Rotation, and everyone else reads it there"
     with scenarios, test_tabs {
   play(() => {
-    LeesCrew { admin, bo, lee, .. } = lees_crew()
+    Crew { admin, bo, lee, .. } = crew()
     wait_until("03-02T07:00")
-    tab = lee.client.open_tab("/rotation")
+    tab = lee.open_tab("/rotation")
     expect tab.texts(css("option")).join(" ")
       == "midnight 1:00 2:00 3:00 4:00 5:00 6:00 7:00 8:00 9:00 10:00 11:00 12:00"
     tab.type("Handover", "9:00")
@@ -167,14 +166,14 @@ test "a lead sets the handover on Rotation, and everyone else reads it there"
     tab.close()
 
     wait_until("03-02T13:00")
-    later = lee.client.open_tab("/rotation")
+    later = lee.open_tab("/rotation")
     later.type("Handover", "9:00")
     later.click("Save handover")
     at_nine = "Each day on call runs from 9:00 to 9:00 in UTC."
     expect later.is_visible(at_nine)
     scenarios.kill()
     scenarios.start([])
-    engineers_tab = bo.client.open_tab("/rotation")
+    engineers_tab = bo.open_tab("/rotation")
     expect engineers_tab.is_visible(at_nine) and not engineers_tab.is_visible("Save handover")
 
     admin.send(Server.team.set_handover(6))
@@ -185,19 +184,19 @@ test "a lead sets the handover on Rotation, and everyone else reads it there"
 test "a handover is refused from an engineer, or if it isn't a whole hour up to noon"
     with scenarios {
   play(() => {
-    LeesCrew { bo, lee, .. } = crew_handing_over_at(9)
-    expect hand_over_at(bo, 10) fails e and e.kind is :forbidden
+    Crew { bo, lee, .. } = crew_handing_over_at(9)
+    expect set_handover(bo, 10) fails e and e.kind is :forbidden
     for (hour, status) in [("13", 400), ("-1", 400), ("9.5", 400), ("9", 200)] {
       expect lee.client.post("/_calls/team/set_handover", "\{\"hour\": {hour}}").status() == status
     }
 
-    expect story(bo).size == 1 and bo.client.send(Server.team.viewer()).handover == 9
+    expect story(bo).size == 1 and bo.send(Server.team.viewer()).handover == 9
   })
 }
 
 test "in the small hours it's still the day before, at that day's points" with scenarios {
   play(() => {
-    LeesCrew { ann, bo, cy, lee, .. } = crew_handing_over_at(9)
+    Crew { ann, bo, cy, lee, .. } = crew_handing_over_at(9)
     wait_until("03-06T02:00")
     post_days(ann, 5)
     for person in [bo, cy, lee] { expect banner(person) == [5] }
@@ -213,7 +212,7 @@ test "in the small hours it's still the day before, at that day's points" with s
 test "a day can be posted, taken and reordered until the next handover, and not after"
     with scenarios {
   play(() => {
-    LeesCrew { admin, ann, bo, cy, lee } = crew_handing_over_at(9)
+    Crew { admin, ann, bo, cy, lee } = crew_handing_over_at(9)
     wait_until("03-02T08:59")
     set_order(admin, 1, [ann.id, bo.id, cy.id, lee.id])
     cover_for(bo, ann, 1)
@@ -231,28 +230,28 @@ test "a day can be posted, taken and reordered until the next handover, and not 
 
 test "an earlier handover can end today at once, and its cover keeps its points" with scenarios {
   play(() => {
-    LeesCrew { ann, cy, lee, .. } = crew_handing_over_at(9)
+    Crew { ann, cy, lee, .. } = crew_handing_over_at(9)
     cover_for(cy, ann, 1)
     wait_until("03-02T07:00")
     expect on_call_now(lee) == "Mon, Mar 1: cy"
-    hand_over_at(lee, 0)
+    set_handover(lee, 0)
     expect on_call_now(lee) == "Tue, Mar 2: bo" and owing(lee) == "ann -1, cy 1"
   })
 }
 
 test "a later handover is refused while it would bring back a day that's over" with scenarios {
   play(() => {
-    LeesCrew { lee, .. } = lees_crew()
+    Crew { lee, .. } = crew()
     wait_until("03-02T08:59")
-    expect hand_over_at(lee, 9) fails e
+    expect set_handover(lee, 9) fails e
       and e.message == "That would bring back yesterday. Try again after 9:00."
     expect story(lee).is_empty()
     wait_until("03-02T09:00")
-    hand_over_at(lee, 9)
+    set_handover(lee, 9)
     expect on_call_now(lee) == "Tue, Mar 2: bo"
 
     wait_until("03-03T07:00")
-    hand_over_at(lee, 12)  // Tuesday isn't over, so it can be made longer.
+    set_handover(lee, 12)  // Tuesday isn't over, so it can be made longer.
     wait_until("03-03T11:59")
     expect on_call_now(lee) == "Tue, Mar 2: bo"
   })
@@ -260,20 +259,20 @@ test "a later handover is refused while it would bring back a day that's over" w
 
 test "any handover will do until there's an order" with scenarios {
   play(() => {
-    lee = engineer("lee", :lead)
-    hand_over_at(lee, 12)
+    lee = invited("lee", :lead)
+    set_handover(lee, 12)
     expect on_call_now(lee) == "Sun, Feb 28: nobody"
   })
 }
 
 test "a new zone is judged by the handover" with scenarios {
   play(() => {
-    LeesCrew { lee, .. } = crew_handing_over_at(9)
+    Crew { lee, .. } = crew_handing_over_at(9)
     to_new_york = Server.team.set_zone("America/New_York")  // It's 8:00 there.
-    expect lee.client.send(to_new_york) fails e
+    expect lee.send(to_new_york) fails e
       and e.message == "It's still yesterday there. Try again after 9:00 in that zone."
     wait_until("03-02T02:00")
-    lee.client.send(to_new_york)
+    lee.send(to_new_york)
     expect on_call_now(lee) == "Mon, Mar 1: ann"
   })
 }
@@ -281,14 +280,15 @@ test "a new zone is judged by the handover" with scenarios {
 test "of a zone and a handover that together would bring back a day, only the first is saved"
     with scenarios {
   play(() => {
-    LeesCrew { admin, lee, .. } = crew_handing_over_at(0)
+    Crew { admin, lee, .. } = crew()
+    wait_until("03-01T13:00")
     simulate(only: [], () => {
       statuses = tasks.map_index(2, i => {
         if i == 0 {
           return admin.post_call(Server.team.set_zone("America/New_York")).status()
         }
 
-        lee.client.post_call(Server.team.set_handover(9)).status()
+        lee.post_call(Server.team.set_handover(9)).status()
       })
 
       expect statuses.sorted() == [200, 400] and story(lee).size == 1
@@ -299,8 +299,8 @@ test "of a zone and a handover that together would bring back a day, only the fi
 
 test "a day whose handover the clocks skip begins as they jump" with scenarios {
   play(() => {
-    LeesCrew { lee, .. } = crew_handing_over_at(2)
-    lee.client.send(Server.team.set_zone("America/New_York"))
+    Crew { lee, .. } = crew_handing_over_at(2)
+    lee.send(Server.team.set_zone("America/New_York"))
     for (at, shown) in [
       ("03-14T06:59", "Sat, Mar 13: ann"),
       ("03-14T07:00", "Sun, Mar 14: bo"),
@@ -315,12 +315,12 @@ test "a day whose handover the clocks skip begins as they jump" with scenarios {
 
 test "a day whose handover comes twice begins at the first" with scenarios {
   play(() => {
-    LeesCrew { lee, .. } = crew_handing_over_at(1)
-    lee.client.send(Server.team.set_zone("America/New_York"))
+    Crew { lee, .. } = crew_handing_over_at(1)
+    lee.send(Server.team.set_zone("America/New_York"))
     scenarios.kill()
     wait_until("11-07T04:59")
     scenarios.start([])
-    viewer = Engineer { client: signed_in("lee"), id: lee.id }
+    viewer = signed_in("lee")
     expect on_call_now(viewer) == "Sat, Nov 6: cy"
     for at in ["11-07T05:00", "11-07T05:59", "11-07T06:00"] {
       wait_until(at)

@@ -3,8 +3,8 @@ import test_tabs { css }
 import server/scenarios
 import ../share/days { march }
 import ./helpers {
-  Crew, LeesCrew, absences, after_quiet, cover_for, crew, crew_handing_over_at, disable, lees_crew,
-  news_for, post_days, set_order, story, take_from,
+  Crew, absences, after_quiet, cover_for, crew, crew_handing_over_at, disable, news_for, post_days,
+  set_order, story, take_from,
 }
 import ./main { play }
 
@@ -19,7 +19,7 @@ test "days off in a row are listed together, with the turns that they open" {
     post_days(bo, 5, last: 6)
     expect absences(bo) == ["ann 4-9 open 5,9", "bo 5-6 open 6", "ann 11-11 open "]
 
-    ann.client.send(Server.time_off.cancel(ann.id, march(4), march(6)))
+    ann.send(Server.time_off.cancel(ann.id, march(4), march(6)))
     expect absences(bo) == ["bo 5-6 open 6", "ann 7-9 open 9", "ann 11-11 open "]
   })
 }
@@ -35,9 +35,9 @@ test "time off that has begun is listed from today, so that the rest can be canc
 
 test "a new order opens the days off that it lands on, and closes the others" {
   play(() => {
-    Crew { lead, ann, bo, .. } = crew()
+    Crew { admin, ann, bo, .. } = crew()
     post_days(ann, 4, last: 6)
-    set_order(lead, 2, [ann.id, bo.id])
+    set_order(admin, 2, [ann.id, bo.id])
     expect absences(bo) == ["ann 4-6 open 4,6"]
   })
 }
@@ -57,15 +57,15 @@ test "days that are over, too far off or the wrong way round are refused" {
 
 test "only you or a lead can change your days off" {
   play(() => {
-    Crew { lead, ann, bo, .. } = crew()
+    Crew { admin, ann, bo, .. } = crew()
     posting = Server.time_off.post(ann.id, march(5), march(5), "")
     canceling = Server.time_off.cancel(ann.id, march(5), march(5))
-    expect bo.client.send(posting) fails e and e.kind is :forbidden
-    lead.send(posting)
-    expect not bo.client.send(Server.time_off.upcoming())[0].may_cancel
-    expect bo.client.send(canceling) fails e and e.kind is :forbidden
-    lead.send(canceling)
-    expect ann.client.send(canceling) fails e and e.message.contains("already been canceled")
+    expect bo.send(posting) fails e and e.kind is :forbidden
+    admin.send(posting)
+    expect not bo.send(Server.time_off.upcoming())[0].may_cancel
+    expect bo.send(canceling) fails e and e.kind is :forbidden
+    admin.send(canceling)
+    expect ann.send(canceling) fails e and e.message.contains("already been canceled")
     expect absences(ann).is_empty()
   })
 }
@@ -74,7 +74,7 @@ test "only you or a lead can change your days off" {
 
 test "a post that opens tomorrow asks everyone who is free at once, and only for that day" {
   play(() => {
-    LeesCrew { bo, .. } = lees_crew()
+    Crew { bo, .. } = crew()
     since = after_quiet()
     post_days(bo, 2, last: 6)
     post_days(bo, 2, last: 6, note: "Ill")
@@ -95,11 +95,11 @@ test "a post that opens tomorrow asks everyone who is free at once, and only for
 
 test "a lead's post for today and tomorrow asks in the lead's name, and only those who are free" {
   play(() => {
-    LeesCrew { ann, bo, cy, lee, .. } = lees_crew()
+    Crew { ann, bo, cy, lee, .. } = crew()
     cover_for(ann, bo, 2)
     disable(lee, cy)
     (earlier, since) = (story(lee).size, after_quiet())
-    lee.client.send(Server.time_off.post(ann.id, march(1), march(2), ""))
+    lee.send(Server.time_off.post(ann.id, march(1), march(2), ""))
     expect story(lee)[earlier + 1..] == [
       "lee asked bo to take Mon, Mar 1 for ann",
       "lee asked lee to take Mon, Mar 1 for ann",
@@ -111,7 +111,7 @@ test "a lead's post for today and tomorrow asks in the lead's name, and only tho
 
 test "a post asks nobody for a day that was open already, isn't the poster's, or is further off" {
   play(() => {
-    LeesCrew { admin, ann, bo, cy, lee } = lees_crew()
+    Crew { admin, ann, bo, cy, lee } = crew()
     post_days(cy, 1, last: 3)
     set_order(admin, 2, [cy.id])  // This opens tomorrow, with nobody to ask.
     set_order(admin, 2, [cy.id, ann.id, bo.id, lee.id])
@@ -122,8 +122,8 @@ test "a post asks nobody for a day that was open already, isn't the poster's, or
 
 test "if someone and their lead post today at once, each teammate is asked once" {
   play(() => {
-    Crew { lead, ann, bo, .. } = crew()
-    (posters, since) = ([copy lead, copy ann.client], after_quiet())
+    Crew { admin, ann, bo, .. } = crew()
+    (posters, since) = ([copy admin, copy ann], after_quiet())
     simulate(only: [], () => {
       statuses = tasks.map_index(2, i => {
         posters[i].post_call(Server.time_off.post(ann.id, march(1), march(1), ["Ill", "Flu"][i]))
@@ -142,7 +142,7 @@ test "an engineer sees what a trip would cost, posts it, and cancels it" with te
   play(() => {
     Crew { ann, bo, cy, .. } = crew()
     cover_for(ann, bo, 6)
-    tab = ann.client.open_tab("/time-off")
+    tab = ann.open_tab("/time-off")
     expect tab.has_text(css("form"), "today or tomorrow, everyone who is free is asked at once.")
     expect tab.has_text(css("form"), "asks around at 8:00 each morning, from 14 days before.")
     tab.type("First day", "2027-03-04")
@@ -171,7 +171,7 @@ test "an engineer sees what a trip would cost, posts it, and cancels it" with te
 
 test "a lead posts for someone who is ill, after a mistake that's explained" with test_tabs {
   play(() => {
-    tab = crew().lead.open_tab("/time-off")
+    tab = crew().admin.open_tab("/time-off")
     expect tab.is_visible("Nobody has any days off coming up.")
     tab.type("Who", "cy")
     tab.type("First day", "2027-03-03")
@@ -192,7 +192,7 @@ test "the form gives the round's hour, and when a day off begins unless that's m
     (9, "A day off begins at 9:00 on its date, and ends at 9:00 the next day. ", "9:00"),
   )
   play(() => {
-    tab = crew_handing_over_at(handover).ann.client.open_tab("/time-off")
+    tab = crew_handing_over_at(handover).ann.open_tab("/time-off")
     asking =
       "If this opens today or tomorrow, everyone who is free is asked at once. For later days,"
     expect tab.texts(css("form small"))
