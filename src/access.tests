@@ -3,7 +3,10 @@ import server/request_search
 import server/scenarios { TestClient, anonymous }
 import server/two_worlds
 import ../share/days { march }
-import ./helpers { Caller, ask_for, cover_for, invited, post_days, set_order, signed_in }
+import ./helpers {
+  Caller, ask_for, cancel_days, cover_for, decline_from, disable, invited, move_to_zone, post_days,
+  set_order, signed_in, withdraw_day,
+}
 import ./main { play }
 import ./people
 import ./time_off
@@ -37,7 +40,7 @@ test "a visitor or someone who has left can't tell who is away" with scenarios {
   two_worlds.run(play, worlds => {
     (admin, ann, leaver) = (signed_in("admin"), invited("ann"), invited("bo"))
     set_order(admin, 1, [ann.id, leaver.id])
-    admin.send(Server.people.set_disabled(leaver.id, true))
+    disable(admin, leaver)
     _ = worlds.secretly(
       owner: ann.client,
       outsiders: [leaver.client, anonymous()],
@@ -86,7 +89,7 @@ fn set_up_users(name: Str) -> Customer {
     invited("mate-{name}"),
     if name == access_test.names[0] { 1 } else { 21 },
   )
-  admin.send(Server.people.set_disabled(leaver.id, true))
+  disable(admin, leaver)
   Customer {
     people: [user.client],
     staff: [admin.client, lead.client],  // They may see every user's data.
@@ -102,14 +105,14 @@ fn set_up_users(name: Str) -> Customer {
 
 // Makes the calls whose arguments have to agree, which the tests above can't guess.
 fn use_the_schedule(lead: Caller, user: Caller, mate: Caller, first_day: Int) {
-  lead.send(Server.team.set_zone("UTC"))
+  move_to_zone(lead, "UTC")
   set_order(lead, first_day, [user.id, mate.id])
   cover_for(user, mate, first_day + 1)
   post_days(user, first_day + 2, last: first_day + 6, note: "Away")
   ask_for(user, mate, first_day + 2)
   post_days(mate, first_day + 7)
   ask_for(mate, user, first_day + 7)
-  user.send(Server.asks.decline(march(first_day + 7), mate.id))
-  user.send(Server.time_off.withdraw(user.id, march(first_day + 6)))
-  user.send(Server.time_off.cancel(user.id, march(first_day + 5), march(first_day + 5)))
+  decline_from(user, mate, first_day + 7)
+  withdraw_day(user, first_day + 6)
+  cancel_days(user, first_day + 5)
 }

@@ -3,9 +3,9 @@ import test_tabs { css }
 import server/scenarios { TestClient, becomes_true, wait }
 import ../share/days { march }
 import ./helpers {
-  Caller, Crew, after_quiet, all_mail, ask_for, banner, cover_for, crew, crew_handing_over_at,
-  disable, enable, news_for, owing, post_days, set_order, signed_in, story, suggested, take_from,
-  wait_until,
+  Caller, Crew, after_quiet, all_mail, ask_for, banner, cancel_days, cover_for, crew,
+  crew_handing_over_at, decline_from, disable, enable, news_for, owing, post_days, set_order,
+  signed_in, story, suggested, take_from, wait_until, withdraw_day,
 }
 import ./main { play }
 import ./people
@@ -14,17 +14,13 @@ import ./time_off
 
 with scenarios
 
-fn ask_on_behalf(lead: Caller, asker: Caller, teammate: Caller, day: Int) {
-  lead.send(Server.asks.ask(march(day), asker.id, teammate.id))
-}
-
 test "only a free teammate can be asked, just once, and only for your own open day" {
   play(() => {
     Crew { ann, bo, cy, .. } = crew()
     expect ask_for(ann, bo, 5) fails e and e.message == "ann doesn't need that day covered."
     post_days(ann, 5)
     post_days(cy, 5)
-    expect cy.send(Server.asks.ask(march(5), ann.id, bo.id)) fails e and e.kind is :forbidden
+    expect ask_for(ann, bo, 5, by: cy) fails e and e.kind is :forbidden
     expect ask_for(ann, cy, 5) fails e and e.message == "They aren't free that day."
     ask_for(ann, bo, 5)
     expect ask_for(ann, bo, 5) fails e and e.message == "They've already been asked."
@@ -37,15 +33,14 @@ test "an ask lapses when someone else takes the day, who can then ask afresh" {
     post_days(ann, 5)
     ask_for(ann, bo, 5)
     expect cy.send(Server.asks.waiting()).is_empty()
-    declining = Server.asks.decline(march(5), ann.id)
-    expect cy.send(declining) fails e and e.message.contains("Nobody is waiting")
+    expect decline_from(cy, ann, 5) fails e and e.message.contains("Nobody is waiting")
     take_from(cy, ann, 5)
-    expect bo.send(declining) fails e and e.message == "cy has already taken Fri, Mar 5."
+    expect decline_from(bo, ann, 5) fails e and e.message == "cy has already taken Fri, Mar 5."
     post_days(cy, 5)
     expect bo.send(Server.asks.waiting()).is_empty()
     ask_for(cy, bo, 5)
     expect bo.send(Server.asks.waiting())[0].asker.name == "cy"
-    cy.send(Server.time_off.withdraw(cy.id, march(5)))
+    withdraw_day(cy, 5)
     expect bo.send(Server.asks.waiting()).is_empty()
   })
 }
@@ -56,7 +51,7 @@ test "an ask that has lapsed doesn't come back when its asker takes the day back
     post_days(ann, 5)
     ask_for(ann, bo, 5)
     take_from(cy, ann, 5)
-    ann.send(Server.time_off.cancel(ann.id, march(5), march(5)))
+    cancel_days(ann, 5)
     cover_for(ann, cy, 5)
     post_days(ann, 5)
     expect bo.send(Server.asks.waiting()).is_empty()
@@ -69,7 +64,7 @@ test "someone who posts a day again can ask the same teammate again" {
     Crew { ann, bo, .. } = crew()
     post_days(ann, 5)
     ask_for(ann, bo, 5)
-    ann.send(Server.time_off.withdraw(ann.id, march(5)))
+    withdraw_day(ann, 5)
     post_days(ann, 5)
     expect bo.send(Server.asks.waiting()).is_empty()
     ask_for(ann, bo, 5)
@@ -80,13 +75,12 @@ type Move = post | withdraw | cancel | ask | decline | take_day | reorder
 
 // Makes a move about March 5, between the person on call and someone who may be the same.
 fn make_move(move: Move, lead: Caller, holder: Caller, other: Caller, order: List<Text>) {
-  day = march(5)
   match move {
     :post => post_days(holder, 5)
-    :withdraw => holder.send(Server.time_off.withdraw(holder.id, day))
-    :cancel => other.send(Server.time_off.cancel(other.id, day, day))
+    :withdraw => withdraw_day(holder, 5)
+    :cancel => cancel_days(other, 5)
     :ask => ask_for(holder, other, 5)
-    :decline => other.send(Server.asks.decline(day, holder.id))
+    :decline => decline_from(other, holder, 5)
     :take_day => take_from(other, holder, 5)
     :reorder => set_order(lead, 5, order) catch _ { set_order(lead, 5, order, canceling: [5]) }
   }
@@ -198,7 +192,7 @@ test "only a lead asks for a leaver, and nobody changes their days off" with tes
     Crew { ann, bo, cy, lee, .. } = crew()
     if each(false, true) { post_days(ann, 5) }
     disable(lee, ann)
-    expect ask_on_behalf(bo, ann, cy, 5) fails e and e.kind is :forbidden
+    expect ask_for(ann, cy, 5, by: bo) fails e and e.kind is :forbidden
     for change in [
       Server.time_off.withdraw(ann.id, march(5)),
       Server.time_off.cancel(ann.id, march(5), march(5)),
@@ -219,9 +213,9 @@ test "the leads and admins hear that someone can't take a leaver's day" {
   play(() => {
     Crew { admin, ann, cy, lee, .. } = crew()
     disable(lee, ann)
-    ask_on_behalf(lee, ann, cy, 5)
+    ask_for(ann, cy, 5, by: lee)
     since = after_quiet()
-    cy.send(Server.asks.decline(march(5), ann.id))
+    decline_from(cy, ann, 5)
     for name in ["lee", "admin"] {
       expect news_for(name, since) == ["cy can't take Fri, Mar 5 from ann."]
     }
@@ -240,7 +234,7 @@ test "a lead isn't mailed their own answer, and no lead hears one unless the day
     ask_for(ann, lee, 5)
     if has_left { disable(lee, ann) }
     since = after_quiet()
-    lee.send(Server.asks.decline(march(5), ann.id))
+    decline_from(lee, ann, 5)
     told = ["admin", "ann", "bo", "lee"].filter(name => not news_for(name, since).is_empty())
     expect told == [if has_left { "admin" } else { "ann" }]
   })
@@ -251,12 +245,12 @@ test "enabling someone ends the asks for the days that it closes, and no others"
     Crew { ann, bo, cy, lee, .. } = crew()
     post_days(ann, 5)
     disable(lee, ann)
-    ask_on_behalf(lee, ann, bo, 9)
-    ask_on_behalf(lee, ann, cy, 5)
+    ask_for(ann, bo, 9, by: lee)
+    ask_for(ann, cy, 5, by: lee)
     enable(lee, ann)
     disable(lee, ann)
     expect banner(bo) == [1] and banner(cy) == [1, 5]  // Disabling her asks for today.
-    ask_on_behalf(lee, ann, bo, 9)
+    ask_for(ann, bo, 9, by: lee)
   })
 }
 
@@ -317,7 +311,7 @@ test "an order that moves an open day to someone else who has it off asks afresh
   play(() => {
     Crew { ann, bo, cy, lee, .. } = crew()
     post_days(bo, 2)
-    cy.send(Server.asks.decline(march(2), bo.id))
+    decline_from(cy, bo, 2)
     set_order(lee, 2, [cy.id, ann.id, bo.id, lee.id])
     for person in [ann, lee] { expect requests(person) == ["2 for cy, from lee"] }
     for person in [bo, cy] { expect requests(person).is_empty() }

@@ -1,8 +1,7 @@
 import test_tabs { BrowserTab, css }
 import server/scenarios
-import ./helpers { Crew, cover_for, crew, owing }
+import ./helpers { Crew, cover_for, crew, disable, owing }
 import ./main { play }
-import ./people
 
 with scenarios
 
@@ -33,7 +32,7 @@ test "someone who has left is listed only while they have a balance" {
   play(() => {
     Crew { admin, ann, bo, cy, .. } = crew()
     cover_for(ann, bo, 6)
-    for leaver in [bo, cy] { admin.send(Server.people.set_disabled(leaver.id, true)) }
+    for leaver in [bo, cy] { disable(admin, leaver) }
     names = admin.send(Server.balances.standings()).map(it => it.person.name)
     expect names == ["bo", "Admin", "lee", "ann"]
   })

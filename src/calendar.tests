@@ -2,8 +2,8 @@ import test_tabs { css }
 import server/scenarios { becomes_true, wait }
 import ../share/days { Handover, march }
 import ./helpers {
-  Caller, Crew, absences, cover_for, crew, crew_handing_over_at, disable, invited, post_days,
-  set_handover, set_order, signed_in, take_from, wait_until,
+  Caller, Crew, absences, cover_for, crew, crew_handing_over_at, disable, invited, move_handover,
+  post_days, set_order, signed_in, take_from, wait_until,
 }
 import ./main { play }
 import ./people
@@ -149,7 +149,7 @@ test "the card follows a handover that's set back to midnight" with test_tabs {
     wait_until("03-02T07:00")
     tab = cy.open_tab("/")
     expect tab.texts(css(".who p")) == ["cy", "covering for ann, until Tue, Mar 2, 9:00 UTC"]
-    set_handover(lee, 0)
+    move_handover(lee, 0)
     expect becomes_true(5s, () => tab.texts(css(".who p")) == ["bo", "until midnight UTC"])
   })
 }
@@ -170,7 +170,7 @@ test "a lead is reminded to take someone who has left out of the order" with tes
   play(() => {
     Crew { admin, ann, bo, .. } = crew()
     post_days(bo, 6)
-    admin.send(Server.people.set_disabled(bo.id, true))
+    disable(admin, bo)
     expect absences(ann).is_empty()
     tab = admin.open_tab("/")
     expect tab.has_text(css(".leavers"), "still in the order: bo.")

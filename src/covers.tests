@@ -4,10 +4,12 @@ import server/scenarios { anonymous, kill, start, wait }
 import ../share/days { march }
 import ../share/rotation { Order }
 import ./calendar
-import ./helpers { Crew, absences, cover_for, crew, owing, post_days, take_from }
+import ./helpers {
+  Crew, absences, cancel_days, cover_for, crew, disable, enable, owing, post_days, take_from,
+  withdraw_day,
+}
 import ./main { play }
 import ./orders
-import ./people
 import ./time_off
 
 with scenarios
@@ -76,11 +78,11 @@ test "only a free teammate can take a day" {
     Crew { admin, ann, bo, .. } = crew()
     post_days(ann, 5)
     post_days(bo, 5)
-    taking = Server.covers.take_day(march(5), ann.id)
-    expect ann.send(taking) fails e and e.message.contains("You have that day off")
-    expect bo.send(taking) fails e and e.message.contains("You have that day off")
-    expect admin.send(taking) fails e and e.message.contains("in the rotation that day")
-    expect anonymous().send(taking) fails e and e.kind is :signed_out
+    expect take_from(ann, ann, 5) fails e and e.message.contains("You have that day off")
+    expect take_from(bo, ann, 5) fails e and e.message.contains("You have that day off")
+    expect take_from(admin, ann, 5) fails e and e.message.contains("in the rotation that day")
+    expect anonymous().send(Server.covers.take_day(march(5), ann.id)) fails e
+      and e.kind is :signed_out
   })
 }
 
@@ -103,7 +105,7 @@ test "a cover can be passed on, and taken back by the person whose turn it was" 
     cover_for(cy, bo, 5)
     expect absences(ann) == ["ann 5-5 open  cy:5", "bo 5-5 open "]
 
-    ann.send(Server.time_off.cancel(ann.id, march(5), march(5)))
+    cancel_days(ann, 5)
     expect take_from(ann, cy, 5) fails e and e.message == "cy doesn't need that day covered."
     cover_for(ann, cy, 5)
     post_days(ann, 5)
@@ -114,22 +116,21 @@ test "a cover can be passed on, and taken back by the person whose turn it was" 
 test "a posted day can be withdrawn until someone takes it" {
   play(() => {
     Crew { ann, bo, .. } = crew()
-    withdrawing = Server.time_off.withdraw(ann.id, march(5))
     post_days(ann, 5)
-    expect bo.send(withdrawing) fails e and e.kind is :forbidden
-    ann.send(withdrawing)
+    expect withdraw_day(ann, 5, by: bo) fails e and e.kind is :forbidden
+    withdraw_day(ann, 5)
     expect take_from(bo, ann, 5) fails e and e.message == "ann doesn't need that day covered."
     cover_for(bo, ann, 5)
-    expect ann.send(withdrawing) fails e and e.message == "bo has already taken Fri, Mar 5."
+    expect withdraw_day(ann, 5) fails e and e.message == "bo has already taken Fri, Mar 5."
   })
 }
 
 test "the days of someone who has left are open" {
   play(() => {
     Crew { admin, ann, bo, .. } = crew()
-    admin.send(Server.people.set_disabled(ann.id, true))
+    disable(admin, ann)
     take_from(bo, ann, 5)
-    admin.send(Server.people.set_disabled(ann.id, false))
+    enable(admin, ann)
     expect take_from(bo, ann, 9) fails e and e.message == "ann doesn't need that day covered."
   })
 }

@@ -89,7 +89,7 @@ pub fn crew() -> Crew {
 pub fn crew_handing_over_at(hour: Handover) -> Crew {
   everyone = crew()
   wait_until("03-01T13:00")
-  set_handover(everyone.lee, hour)
+  move_handover(everyone.lee, hour)
   everyone
 }
 
@@ -118,23 +118,44 @@ pub fn set_order(lead: Caller, starts: Int, people: List<Text>, canceling: [Int]
   )
 }
 
-pub fn set_handover(lead: Caller, hour: Handover) { lead.send(Server.team.set_handover(hour)) }
+pub fn move_to_zone(lead: Caller, zone: Str) { lead.send(Server.team.set_zone(zone)) }
 
-pub fn post_days(person: Caller, first: Int, last: Int? = none, note: Note = "") {
-  person.send(Server.time_off.post(person.id, march(first), march(last else first), note))
+pub fn move_handover(lead: Caller, hour: Handover) { lead.send(Server.team.set_handover(hour)) }
+
+// Here and below, `by` is someone who does it for them.
+pub fn post_days(
+  person: Caller,
+  first: Int,
+  last: Int? = none,
+  note: Note = "",
+  by: Caller? = none,
+) {
+  (by else person).send(Server.time_off.post(person.id, march(first), march(last else first), note))
 }
 
-pub fn ask_for(asker: Caller, teammate: Caller, day: Int) {
-  asker.send(Server.asks.ask(march(day), asker.id, teammate.id))
+pub fn cancel_days(person: Caller, first: Int, last: Int? = none, by: Caller? = none) {
+  (by else person).send(Server.time_off.cancel(person.id, march(first), march(last else first)))
 }
 
-pub fn take_from(taker: Caller, asker: Caller, day: Int) {
-  taker.send(Server.covers.take_day(march(day), asker.id))
+pub fn withdraw_day(holder: Caller, day: Int, by: Caller? = none) {
+  (by else holder).send(Server.time_off.withdraw(holder.id, march(day)))
 }
 
-pub fn cover_for(taker: Caller, asker: Caller, day: Int) {
-  post_days(asker, day)
-  take_from(taker, asker, day)
+pub fn ask_for(holder: Caller, teammate: Caller, day: Int, by: Caller? = none) {
+  (by else holder).send(Server.asks.ask(march(day), holder.id, teammate.id))
+}
+
+pub fn decline_from(teammate: Caller, holder: Caller, day: Int) {
+  teammate.send(Server.asks.decline(march(day), holder.id))
+}
+
+pub fn take_from(taker: Caller, holder: Caller, day: Int) {
+  taker.send(Server.covers.take_day(march(day), holder.id))
+}
+
+pub fn cover_for(taker: Caller, holder: Caller, day: Int) {
+  post_days(holder, day)
+  take_from(taker, holder, day)
 }
 
 // ## What they see

@@ -3,12 +3,11 @@ import server/scenarios
 import ../share/days { march }
 import ./calendar
 import ./helpers {
-  Crew, after_quiet, cover_for, crew, disable, enable, news_for, owing, post_days, set_order, story,
-  take_from,
+  Crew, after_quiet, cancel_days, cover_for, crew, disable, enable, news_for, owing, post_days,
+  set_order, story, take_from,
 }
 import ./main { play }
 import ./state { app_id, Profile }
-import ./time_off
 
 with scenarios
 
@@ -17,7 +16,7 @@ test "the history has each step, even of a cover that's been canceled" with test
     Crew { admin, ann, bo, cy, .. } = crew()
     cover_for(ann, bo, 6)
     cover_for(cy, ann, 6)
-    admin.send(Server.time_off.cancel(bo.id, march(6), march(6)))
+    cancel_days(bo, 6, by: admin)
     set_order(admin, 3, [ann.id], canceling: [6])
     tab = bo.open_tab("/history")
     expect tab.texts(css(".badge"))[..4] == ["Cover canceled", "Rotation", "Time off", "Cover"]

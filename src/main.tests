@@ -1,7 +1,7 @@
 // Scenes run the real main on a simulated network, disk and clock.
 import test_tabs { css, open_tab }
 import server/scenarios
-import ./helpers { Crew, ask_for, cover_for, crew, post_days, rename_to }
+import ./helpers { Crew, ask_for, cover_for, crew, disable, post_days, rename_to }
 import ./people
 
 // Starts the server and runs a scene. Put any settings that the server needs here, as in "LIMIT=5".
@@ -63,7 +63,7 @@ test "every screen fits its window, with the longest names and notes" with scena
     cover_for(lee, ann, 1)
     post_days(lee, 4, note: "W".repeat(140))
     ask_for(lee, cy, 4)
-    admin.send(Server.people.set_disabled(bo.id, true))
+    disable(admin, bo)
     admin.send(Server.people.set_role(cy.id, :lead))
     tab = cy.open_tab("/")
     tab.resize(width, 800)
@@ -95,7 +95,7 @@ test "every screen fits its window, with the longest names and notes" with scena
 test "the banner about a leaver is as wide as the cards below it" with scenarios, test_tabs {
   play(() => {
     Crew { admin, bo, .. } = crew()
-    admin.send(Server.people.set_disabled(bo.id, true))
+    disable(admin, bo)
     tab = admin.open_tab("/")
     for width in [1280, 390] {
       tab.resize(width, 800)

@@ -1,11 +1,10 @@
 import server/scenarios { Checkpoint, checkpoint, kill, last_as_reply, set_peer, start, wait }
-import ../share/days { march }
 import ./helpers {
-  Crew, all_mail, cover_for, crew, crew_handing_over_at, morning, post_days, take_from, wait_until,
+  Crew, all_mail, cancel_days, cover_for, crew, crew_handing_over_at, morning, post_days, take_from,
+  wait_until,
 }
 import ./main { play }
 import ./people
-import ./time_off
 
 with scenarios
 
@@ -43,7 +42,7 @@ test "a held-up mail leaves out what's been settled, and isn't sent if that's ev
     expect morning(lee, 2).asked.last() == "cy Fri, Mar 5 for ann"
 
     take_from(bo, cy, 3)
-    bo.send(Server.time_off.cancel(bo.id, march(9), march(9)))
+    cancel_days(bo, 9)
     if is_restarted {
       kill()
       start([])

@@ -5,10 +5,10 @@ import server/saved_state
 import server/scenarios { Checkpoint, checkpoint, kill, last_as_reply, set_peer, start, wait }
 import ../share/days { march }
 import ../share/words
-import ./account
 import ./helpers {
-  Caller, Crew, after_quiet, ask_for, cover_for, crew, disable, enable, inbox, news_for, post_days,
-  set_order, story, take_from, wait_until,
+  Crew, after_quiet, ask_for, cancel_days, cover_for, crew, decline_from, disable, enable, inbox,
+  move_to_zone, news_for, post_days, rename_to, set_order, story, take_from, wait_until,
+  withdraw_day,
 }
 import ./main { play }
 import ./people
@@ -22,7 +22,7 @@ test "a teammate hears that they're asked, and the asker hears each answer" {
     since = after_quiet()
     post_days(ann, 5)
     ask_for(ann, bo, 5)
-    bo.send(Server.asks.decline(march(5), ann.id))
+    decline_from(bo, ann, 5)
     take_from(cy, ann, 5)
     expect news_for("bo", since) == ["ann asked bo to take Fri, Mar 5."]
     expect news_for("ann", since)
@@ -48,7 +48,7 @@ test "someone hears that a lead has posted their day, even if the server is then
   play(() => {
     Crew { admin, ann, .. } = crew()
     since = after_quiet()
-    admin.send(Server.time_off.post(ann.id, march(5), march(5), ""))
+    post_days(ann, 5, by: admin)
     kill()
     start([])
     expect news_for("ann", since).has("Admin posted time off for ann: Fri, Mar 5.")
@@ -59,14 +59,12 @@ test "posting the same time off again records and mails nothing, unless it adds 
   play(() => {
     Crew { cy, lee, .. } = crew()
     since = after_quiet()
-    for _ in 0..5 {
-      lee.send(Server.time_off.post(cy.id, march(3), march(3), ""))
-    }
+    for _ in 0..5 { post_days(cy, 3, by: lee) }
 
     expect story(lee).size == 1 and news_for("cy", since).size == 1
-    lee.send(Server.time_off.post(cy.id, march(3), march(3), "Ill"))
+    post_days(cy, 3, note: "Ill", by: lee)
     expect story(lee).size == 2 and news_for("cy", since).size == 2
-    lee.send(Server.time_off.post(cy.id, march(3), march(4), "Ill"))
+    post_days(cy, 3, last: 4, note: "Ill", by: lee)
     expect story(lee).size == 3 and news_for("cy", since).size == 3
     post_days(cy, 4, note: "Ill")
     expect story(lee).size == 3
@@ -158,7 +156,7 @@ test "a notice that's been held up isn't sent to someone who has left since" {
     _ = after_quiet()
     set_peer("smtp", :down)
     set_order(admin, 2, [bo.id])
-    admin.send(Server.people.set_disabled(ann.id, true))
+    disable(admin, ann)
     since = after_quiet()
     set_peer("smtp", :ok)
     wait(20m)
@@ -179,18 +177,18 @@ test "held-up notices of every kind reach someone just if they're on the team by
     Crew { admin, ann, bo, cy, .. } = crew()
     _ = after_quiet()
     set_peer("smtp", :down)
-    admin.send(Server.time_off.post(ann.id, march(5), march(5), ""))
+    post_days(ann, 5, by: admin)
     ask_for(ann, bo, 5)
-    bo.send(Server.asks.decline(march(5), ann.id))
+    decline_from(bo, ann, 5)
     take_from(cy, ann, 5)
-    admin.send(Server.time_off.cancel(ann.id, march(5), march(5)))
+    cancel_days(ann, 5, by: admin)
     post_days(bo, 6)
     ask_for(bo, ann, 6)
     set_order(admin, 3, [bo.id, ann.id, cy.id], canceling: [5])  // Ann's ask still waits.
-    admin.send(Server.team.set_zone("Europe/Berlin"))
+    move_to_zone(admin, "Europe/Berlin")
 
-    if fate is not :stays { admin.send(Server.people.set_disabled(ann.id, true)) }
-    if fate is :comes_back { admin.send(Server.people.set_disabled(ann.id, false)) }
+    if fate is not :stays { disable(admin, ann) }
+    if fate is :comes_back { enable(admin, ann) }
     if is_restarted {
       kill()
       start([])
@@ -214,7 +212,7 @@ test "an odd name doesn't stop a notice" {
   play(() => {
     Crew { ann, bo, .. } = crew()
     name = each("Bø 李", "Bo\r\nBcc: cy@example.com")
-    _ = bo.send(Server.account.rename(Edit.of("bo", name)))
+    _ = rename_to(bo, name)
     since = after_quiet()
     cover_for(bo, ann, 5)
     expect news_for("ann", since).size == 1 and news_for("cy", since).is_empty()
@@ -315,8 +313,8 @@ test "whatever the relay and the server do, notices come in the history's order,
           taken.push(("asked cy to take {words.day(march(open_day))} ", checkpoint()))
         }
         else => {
-          lee.send(Server.time_off.post(ann.id, march(day), march(day), ""))
-          lee.send(Server.asks.ask(march(day), ann.id, cy.id))
+          post_days(ann, day, by: lee)
+          ask_for(ann, cy, day, by: lee)
           open.push(day)
         }
       }
@@ -352,16 +350,14 @@ test "a held-up ask is sent only if it's still in the banner, and isn't mistaken
     post_days(ann, 1)
     wait(1m)
     match ending {
-      :answered => cy.send(Server.asks.decline(march(1), ann.id))
-      :withdrawn | :asked_again => ann.send(Server.time_off.withdraw(ann.id, march(1)))
+      :answered => decline_from(cy, ann, 1)
+      :withdrawn | :asked_again => withdraw_day(ann, 1)
       :over => wait_until("03-02T00:02")
       :day_off => post_days(cy, 1)
       :none_yet => {}
     }
 
-    if ending is :asked_again {
-      lee.send(Server.time_off.post(ann.id, march(1), march(1), ""))
-    }
+    if ending is :asked_again { post_days(ann, 1, by: lee) }
 
     set_peer("smtp", :ok)
     wait(15m)
@@ -371,10 +367,6 @@ test "a held-up ask is sent only if it's still in the banner, and isn't mistaken
       else => ""
     }
   })
-}
-
-fn post_for(lead: Caller, person: Caller, day: Int) {
-  lead.send(Server.time_off.post(person.id, march(day), march(day), ""))
 }
 
 fn posts_mailed(name: Str, since: Checkpoint) -> List<Text> {
@@ -387,11 +379,11 @@ test "a notice that's refused for good doesn't hold up the next, and isn't sent 
     Crew { ann, lee, .. } = crew()
     refused = after_quiet()
     set_peer("smtp", :status(550))
-    post_for(lee, ann, 20)
+    post_days(ann, 20, by: lee)
     since = after_quiet()
     expect refused.was_logged("gave up on a notice")
     set_peer("smtp", :ok)
-    post_for(lee, ann, 22)
+    post_days(ann, 22, by: lee)
     for pause in [5s, 1h] {
       wait(pause)
       expect posts_mailed("ann", since) == ["Mon, Mar 22."]
@@ -404,13 +396,13 @@ test "a notice that's put off holds up nobody else's, and goes at once with its 
     Crew { ann, bo, lee, .. } = crew()
     _ = after_quiet()
     set_peer("smtp", :status(451))
-    for day in [20, 22] { post_for(lee, ann, day) }
+    for day in [20, 22] { post_days(ann, day, by: lee) }
     since = after_quiet()
     set_peer("smtp", :ok)
-    post_for(lee, bo, 20)
+    post_days(bo, 20, by: lee)
     wait(5s)
     expect posts_mailed("bo", since) == ["Sat, Mar 20."] and posts_mailed("ann", since).is_empty()
-    post_for(lee, ann, 23)
+    post_days(ann, 23, by: lee)
     wait(5s)
     expect posts_mailed("ann", since) == ["Sat, Mar 20.", "Mon, Mar 22.", "Tue, Mar 23."]
   })
@@ -421,11 +413,11 @@ test "a notice that's queued while an earlier one is being tried again doesn't r
     Crew { ann, lee, .. } = crew()
     _ = after_quiet()
     set_peer("smtp", :status(451))
-    post_for(lee, ann, 20)
+    post_days(ann, 20, by: lee)
     since = after_quiet()
     set_peer("smtp", :slow(5s))
     for day in [22, 23] {
-      post_for(lee, ann, day)
+      post_days(ann, day, by: lee)
       wait(2s)
     }
 
@@ -441,9 +433,9 @@ test "each notice is given up three days after its own entry, and those behind i
     Crew { ann, lee, .. } = crew()
     _ = after_quiet()
     set_peer("smtp", trouble)
-    for day in [20, 22, 23] { post_for(lee, ann, day) }
+    for day in [20, 22, 23] { post_days(ann, day, by: lee) }
     wait(3h)
-    for day in [24, 26] { post_for(lee, ann, day) }
+    for day in [24, 26] { post_days(ann, day, by: lee) }
     wait(71h)
     since = checkpoint()
     set_peer("smtp", :ok)

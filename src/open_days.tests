@@ -1,8 +1,7 @@
 import test_tabs { css }
 import server/scenarios { becomes_true, wait }
-import ./helpers { Crew, cover_for, crew, owing, post_days, suggested, take_from }
+import ./helpers { Crew, cover_for, crew, disable, owing, post_days, suggested, take_from }
 import ./main { play }
-import ./people
 
 with scenarios
 
@@ -31,7 +30,7 @@ test "nobody is suggested who has the day off or has left" {
     post_days(ann, 1)
     post_days(cy, 1)
     expect suggested(ann) == ["1: lee, bo"]
-    admin.send(Server.people.set_disabled(bo.id, true))
+    disable(admin, bo)
     expect suggested(ann)[..2] == ["1: lee", "2: lee, ann, cy"]
   })
 }

@@ -2,7 +2,8 @@ import test_tabs { css }
 import server/scenarios { anonymous }
 import ../share/days { march }
 import ./helpers {
-  Crew, after_quiet, all_mail, cover_for, crew, invited, owing, set_order, signed_in, story,
+  Crew, after_quiet, all_mail, cover_for, crew, disable, invited, owing, set_order, signed_in,
+  story,
 }
 import ./main { play }
 import ./people
@@ -24,7 +25,7 @@ test "an order that makes no sense is refused, with the reason" {
     expect set_order(admin, 367, [ann.id]) fails e and e.message.contains("up to a year ahead")
     expect set_order(admin, 2, [ann.id, bo.id, ann.id]) fails e and e.message.contains("twice")
     expect set_order(admin, 2, ["nobody"]) fails e and e.message.contains("no longer on the team")
-    admin.send(Server.people.set_disabled(bo.id, true))
+    disable(admin, bo)
     expect set_order(admin, 2, [bo.id]) fails e and e.message.contains("no longer on the team")
   })
 }

@@ -46,9 +46,9 @@ test "a lead can't give a role, or change their equals or an admin" with scenari
 test "an admin can disable another, even the first, but not themselves" with scenarios {
   play(() => {
     (ann, first) = (invited("ann", :admin), signed_in("admin"))
-    ann.send(Server.people.set_disabled(first.id, true))
+    disable(ann, first)
     expect first.send(Server.people.list()) fails e and e.kind is :signed_out
-    expect ann.send(Server.people.set_disabled(ann.id, true)) fails e and e.kind is :forbidden
+    expect disable(ann, ann) fails e and e.kind is :forbidden
   })
 }
 

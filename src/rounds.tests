@@ -5,12 +5,11 @@ import ../share/days { march }
 import ../share/words
 import ./calendar
 import ./helpers {
-  Caller, Crew, Morning, after_quiet, all_mail, ask_for, banner, cover_for, crew,
-  crew_handing_over_at, disable, enable, morning, news_for, on_call_now, owing, post_days,
-  set_handover, signed_in, story, take_from, utc, wait_until, watch,
+  Caller, Crew, Morning, after_quiet, all_mail, ask_for, banner, cancel_days, cover_for, crew,
+  crew_handing_over_at, decline_from, disable, enable, morning, move_handover, move_to_zone,
+  news_for, on_call_now, owing, post_days, signed_in, story, take_from, utc, wait_until, watch,
 }
 import ./main { play }
-import ./time_off
 import ./team
 import ./covers
 
@@ -57,7 +56,7 @@ test "someone who owes enough is asked for two days, and answers as for any ask"
 
     since = checkpoint()
     take_from(cy, ann, 5)
-    cy.send(Server.asks.decline(march(9), ann.id))
+    decline_from(cy, ann, 9)
     expect news_for("ann", since)
       == ["cy can't take Tue, Mar 9 from ann.", "cy took Fri, Mar 5 from ann, for 1 point."]
     expect morning(lee, 3).asked == ["lee Tue, Mar 9 for ann"]
@@ -119,7 +118,7 @@ test "nobody is asked for a day until someone is free" {
     stuck = "Nobody is free to take Tue, Mar 9 for ann."
     expect tuesday.mail == ["admin: {stuck}", "cy: {on_call(3)}", "lee: {stuck}"]
 
-    bo.send(Server.time_off.cancel(bo.id, march(9), march(9)))
+    cancel_days(bo, 9)
     wednesday = morning(lee, 3)
     expect wednesday.asked == ["bo Tue, Mar 9 for ann"]
     expect wednesday.mail == ["bo: {for_ann(9)}", "lee: {on_call(4)}"]
@@ -137,7 +136,7 @@ test "a leaver's days are asked for, and each banner says who asked" with test_t
       == ["cy Fri, Mar 5 for ann", "bo Tue, Mar 9 for ann", "lee Sat, Mar 13 for ann"]
     expect tuesday.mail.map(mail => Text(mail.cut(':').0)) == ["bo", "cy", "lee"]
 
-    lee.send(Server.asks.ask(march(5), ann.id, bo.id))
+    ask_for(ann, bo, 5, by: lee)
     tab = bo.open_tab("/")
     expect tab.texts(css(".request p")) == [
       "lee asks you to take Fri, Mar 5 for ann, for 1 point.",
@@ -194,11 +193,11 @@ test "the round follows the team's zone and its clocks, and no date gets a secon
     Crew { ann, lee, .. } = crew()
     post_days(ann, 9)
     wait_until("03-02T06:00")
-    expect watch(lee, () => lee.send(Server.team.set_zone("Asia/Tokyo"))).asked
+    expect watch(lee, () => move_to_zone(lee, "Asia/Tokyo")).asked
       == ["lee set the time zone to Asia/Tokyo", "cy Tue, Mar 9 for ann"]
 
     wait_until("03-02T07:00")
-    lee.send(Server.team.set_zone("America/New_York"))
+    move_to_zone(lee, "America/New_York")
     _ = after_quiet()
     expect watch(lee, () => wait_until("03-03T12:58")) == nothing
     expect watch(lee, () => wait(1m)).asked == ["bo Tue, Mar 9 for ann"]
@@ -214,7 +213,7 @@ test "a zone that brings back yesterday, as it may before there's an order, give
     admin = signed_in("admin")
     wait(1m)
     expect stored_rows("rounds").size == 1
-    admin.send(Server.team.set_zone("Pacific/Honolulu"))  // It's 23:00 on February 28 there.
+    move_to_zone(admin, "Pacific/Honolulu")  // It's 23:00 on February 28 there.
     wait(1m)
     both = stored_rows("rounds")
     expect both.size == 2
@@ -333,14 +332,14 @@ test "the round follows a new handover at once, and no day gets a second" {
     Crew { ann, lee, .. } = crew_handing_over_at(9)
     post_days(ann, 9)
     wait_until("03-02T07:00")
-    expect watch(lee, () => set_handover(lee, 0)).asked == ["lee set the handover to midnight"]
+    expect watch(lee, () => move_handover(lee, 0)).asked == ["lee set the handover to midnight"]
     expect round_at(lee, "03-02T08:00")
       == Morning { asked: ["cy Tue, Mar 9 for ann"], mail: ["cy: {on_call(3)} {for_ann(9)}"] }
 
     wait_until("03-02T12:00")
-    expect watch(lee, () => set_handover(lee, 12)).asked == ["lee set the handover to 12:00"]
+    expect watch(lee, () => move_handover(lee, 12)).asked == ["lee set the handover to 12:00"]
     wait_until("03-03T10:00")
-    expect watch(lee, () => set_handover(lee, 9)).asked
+    expect watch(lee, () => move_handover(lee, 9)).asked
       == ["lee set the handover to 9:00", "bo Tue, Mar 9 for ann"]
   })
 }

@@ -5,11 +5,13 @@ import server/scenarios
 import ../share/days { Handover, march }
 import ./balances
 import ./calendar
-import ./helpers { Caller, Crew, banner, crew, post_days, set_order, signed_in, take_from }
+import ./helpers {
+  Caller, Crew, banner, cancel_days, crew, move_handover, post_days, set_order, signed_in,
+  take_from,
+}
 import ./main { play }
 import ./open_days
 import ./people
-import ./time_off
 
 const last_day = 9    // that anyone posts or takes
 const wall_size = 23  // The last round, on the 7th, looks at the 21st and the day after it.
@@ -116,8 +118,8 @@ fn pass_hours(edit wall: Wall, count: Int) {
   }
 }
 
-fn move_handover(edit wall: Wall, lead: Caller, hour: Handover) {
-  is_refused = lead.send(Server.team.set_handover(hour)) fails _
+fn try_handover(edit wall: Wall, lead: Caller, hour: Handover) {
+  is_refused = move_handover(lead, hour) fails _
   expect is_refused == (wall.today == wall.date and wall.hour < hour)
   if not is_refused { wall.handover = hour }
   scenarios.wait(10s)
@@ -138,7 +140,7 @@ test "the schedule, balances, suggestions and asks agree with a wall calendar" w
       if has_handovers and step % 7 == 0 {
         pass_hours(edit wall, 1 + rng.below(7))
       } else if has_handovers and step % 9 == 0 {
-        move_handover(edit wall, admin, rng.below(13))
+        try_handover(edit wall, admin, rng.below(13))
       } else if not has_handovers and step % 25 == 0 {
         pass_hours(edit wall, 24)
       } else if step % 20 == 0 and day > wall.today {
@@ -184,7 +186,7 @@ fn ask_at_short_notice(edit wall: Wall, earlier: Wall) {
 
 fn switch_day_off(edit wall: Wall, person: Caller, who: Int, day: Int) {
   if wall.off.has((who, day)) {
-    person.send(Server.time_off.cancel(person.id, march(day), march(day)))
+    cancel_days(person, day)
     _ = wall.off.swap_remove((who, day))
   } else {
     post_days(person, day)

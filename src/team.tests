@@ -5,8 +5,9 @@ import server/scenarios { TestClient }
 import ../share/days { Handover, march }
 import ./calendar
 import ./helpers {
-  Crew, after_quiet, all_mail, banner, cover_for, crew, crew_handing_over_at, invited, on_call_now,
-  owing, post_days, set_handover, set_order, signed_in, story, take_from, utc, wait_until,
+  Crew, after_quiet, all_mail, banner, cover_for, crew, crew_handing_over_at, invited,
+  move_handover, move_to_zone, on_call_now, owing, post_days, set_order, signed_in, story,
+  take_from, utc, wait_until,
 }
 import ./main { play }
 import ./open_days
@@ -62,7 +63,7 @@ test "a day on which the clocks change can be taken until it ends, and not after
   play(() => {
     scenarios.wait(utc(ends) - 36h - Clock.now())
     (admin, ann, bo) = (signed_in("admin"), invited("ann"), invited("bo"))
-    admin.send(Server.team.set_zone(zone))
+    move_to_zone(admin, zone)
     set_order(admin, day, [ann.id, bo.id])
     post_days(ann, day)
     scenarios.wait(utc(ends) - 5s - Clock.now())
@@ -88,12 +89,11 @@ test "two zones that agreed in winter can be on different days once one's clocks
     with scenarios {
   play(() => {
     Crew { admin, .. } = crew()
-    admin.send(Server.team.set_zone("America/Denver"))
-    scenarios.wait(utc("03-15T06:30") - Clock.now())
-    to_phoenix = Server.team.set_zone("America/Phoenix")
-    expect admin.send(to_phoenix) fails e and e.message.contains("still yesterday")
+    move_to_zone(admin, "America/Denver")
+    wait_until("03-15T06:30")
+    expect move_to_zone(admin, "America/Phoenix") fails e and e.message.contains("still yesterday")
     scenarios.wait(30m)
-    admin.send(to_phoenix)
+    move_to_zone(admin, "America/Phoenix")
     expect admin.send(Server.team.viewer()).today == march(15)
   })
 }
@@ -101,10 +101,9 @@ test "two zones that agreed in winter can be on different days once one's clocks
 test "a zone is refused if it's unknown, or would bring back a day that's over" with scenarios {
   play(() => {
     Crew { admin, ann, .. } = crew()
-    expect ann.send(Server.team.set_zone("Asia/Tokyo")) fails e and e.kind is :forbidden
-    expect admin.send(Server.team.set_zone("Mars")) fails e and e.message.contains("from the list")
-    expect admin.send(Server.team.set_zone("Pacific/Honolulu")) fails e
-      and e.message.contains("still yesterday")
+    expect move_to_zone(ann, "Asia/Tokyo") fails e and e.kind is :forbidden
+    expect move_to_zone(admin, "Mars") fails e and e.message.contains("from the list")
+    expect move_to_zone(admin, "Pacific/Honolulu") fails e and e.message.contains("still yesterday")
   })
 }
 
@@ -112,9 +111,9 @@ test "a zone is refused if it would skip a day" with scenarios {
   play(() => {
     Crew { admin, .. } = crew()
     scenarios.wait(3h)
-    admin.send(Server.team.set_zone("Pacific/Pago_Pago"))
-    scenarios.wait(utc("03-02T10:30") - Clock.now())  // That's the 1st here, and the 3rd there.
-    expect admin.send(Server.team.set_zone("Pacific/Kiritimati")) fails e and e.kind is :invalid
+    move_to_zone(admin, "Pacific/Pago_Pago")
+    wait_until("03-02T10:30")  // That's the 1st here, and the 3rd there.
+    expect move_to_zone(admin, "Pacific/Kiritimati") fails e and e.kind is :invalid
     expect admin.send(Server.team.viewer()).today == march(1)
   })
 }
@@ -122,7 +121,7 @@ test "a zone is refused if it would skip a day" with scenarios {
 test "any zone will do until there's an order" with scenarios {
   play(() => {
     admin = signed_in("admin")
-    admin.send(Server.team.set_zone("Pacific/Honolulu"))
+    move_to_zone(admin, "Pacific/Honolulu")
     expect admin.send(Server.team.viewer()).today == march(0)
   })
 }
@@ -134,9 +133,9 @@ test "a new handover is recorded and mailed once, and outlasts a restart" with s
     Crew { admin, bo, lee, .. } = crew()
     wait_until("03-01T13:00")
     since = after_quiet()
-    set_handover(lee, 0)
-    set_handover(lee, 9)
-    set_handover(lee, 9)
+    move_handover(lee, 0)
+    move_handover(lee, 9)
+    move_handover(lee, 9)
     scenarios.wait(1m)
     expect story(bo) == ["lee set the handover to 9:00"]
     expect all_mail(since)
@@ -145,8 +144,8 @@ test "a new handover is recorded and mailed once, and outlasts a restart" with s
     scenarios.kill()
     scenarios.start([])
     expect bo.send(Server.team.viewer()).handover == 9
-    admin.send(Server.team.set_handover(12))
-    admin.send(Server.team.set_handover(0))
+    move_handover(admin, 12)
+    move_handover(admin, 0)
     expect story(bo)[1..]
       == ["Admin set the handover to 12:00", "Admin set the handover to midnight"]
   })
@@ -176,7 +175,7 @@ test "a lead sets the handover on Rotation, and everyone else reads it there"
     engineers_tab = bo.open_tab("/rotation")
     expect engineers_tab.is_visible(at_nine) and not engineers_tab.is_visible("Save handover")
 
-    admin.send(Server.team.set_handover(6))
+    move_handover(admin, 6)
     expect scenarios.becomes_true(1m, () => later.value("Handover") == "6")
   })
 }
@@ -185,7 +184,7 @@ test "a handover is refused from an engineer, or if it isn't a whole hour up to 
     with scenarios {
   play(() => {
     Crew { bo, lee, .. } = crew_handing_over_at(9)
-    expect set_handover(bo, 10) fails e and e.kind is :forbidden
+    expect move_handover(bo, 10) fails e and e.kind is :forbidden
     for (hour, status) in [("13", 400), ("-1", 400), ("9.5", 400), ("9", 200)] {
       expect lee.client.post("/_calls/team/set_handover", "\{\"hour\": {hour}}").status() == status
     }
@@ -234,7 +233,7 @@ test "an earlier handover can end today at once, and its cover keeps its points"
     cover_for(cy, ann, 1)
     wait_until("03-02T07:00")
     expect on_call_now(lee) == "Mon, Mar 1: cy"
-    set_handover(lee, 0)
+    move_handover(lee, 0)
     expect on_call_now(lee) == "Tue, Mar 2: bo" and owing(lee) == "ann -1, cy 1"
   })
 }
@@ -243,15 +242,15 @@ test "a later handover is refused while it would bring back a day that's over" w
   play(() => {
     Crew { lee, .. } = crew()
     wait_until("03-02T08:59")
-    expect set_handover(lee, 9) fails e
+    expect move_handover(lee, 9) fails e
       and e.message == "That would bring back yesterday. Try again after 9:00."
     expect story(lee).is_empty()
     wait_until("03-02T09:00")
-    set_handover(lee, 9)
+    move_handover(lee, 9)
     expect on_call_now(lee) == "Tue, Mar 2: bo"
 
     wait_until("03-03T07:00")
-    set_handover(lee, 12)  // Tuesday isn't over, so it can be made longer.
+    move_handover(lee, 12)  // Tuesday isn't over, so it can be made longer.
     wait_until("03-03T11:59")
     expect on_call_now(lee) == "Tue, Mar 2: bo"
   })
@@ -260,7 +259,7 @@ test "a later handover is refused while it would bring back a day that's over" w
 test "any handover will do until there's an order" with scenarios {
   play(() => {
     lee = invited("lee", :lead)
-    set_handover(lee, 12)
+    move_handover(lee, 12)
     expect on_call_now(lee) == "Sun, Feb 28: nobody"
   })
 }
@@ -268,11 +267,12 @@ test "any handover will do until there's an order" with scenarios {
 test "a new zone is judged by the handover" with scenarios {
   play(() => {
     Crew { lee, .. } = crew_handing_over_at(9)
-    to_new_york = Server.team.set_zone("America/New_York")  // It's 8:00 there.
-    expect lee.send(to_new_york) fails e
+
+    // It's 8:00 there.
+    expect move_to_zone(lee, "America/New_York") fails e
       and e.message == "It's still yesterday there. Try again after 9:00 in that zone."
     wait_until("03-02T02:00")
-    lee.send(to_new_york)
+    move_to_zone(lee, "America/New_York")
     expect on_call_now(lee) == "Mon, Mar 1: ann"
   })
 }
@@ -300,7 +300,7 @@ test "of a zone and a handover that together would bring back a day, only the fi
 test "a day whose handover the clocks skip begins as they jump" with scenarios {
   play(() => {
     Crew { lee, .. } = crew_handing_over_at(2)
-    lee.send(Server.team.set_zone("America/New_York"))
+    move_to_zone(lee, "America/New_York")
     for (at, shown) in [
       ("03-14T06:59", "Sat, Mar 13: ann"),
       ("03-14T07:00", "Sun, Mar 14: bo"),
@@ -316,7 +316,7 @@ test "a day whose handover the clocks skip begins as they jump" with scenarios {
 test "a day whose handover comes twice begins at the first" with scenarios {
   play(() => {
     Crew { lee, .. } = crew_handing_over_at(1)
-    lee.send(Server.team.set_zone("America/New_York"))
+    move_to_zone(lee, "America/New_York")
     scenarios.kill()
     wait_until("11-07T04:59")
     scenarios.start([])

@@ -3,8 +3,8 @@ import test_tabs { css }
 import server/scenarios
 import ../share/days { march }
 import ./helpers {
-  Crew, absences, after_quiet, cover_for, crew, crew_handing_over_at, disable, news_for, post_days,
-  set_order, story, take_from,
+  Crew, absences, after_quiet, cancel_days, cover_for, crew, crew_handing_over_at, disable,
+  news_for, post_days, set_order, story, take_from,
 }
 import ./main { play }
 
@@ -19,7 +19,7 @@ test "days off in a row are listed together, with the turns that they open" {
     post_days(bo, 5, last: 6)
     expect absences(bo) == ["ann 4-9 open 5,9", "bo 5-6 open 6", "ann 11-11 open "]
 
-    ann.send(Server.time_off.cancel(ann.id, march(4), march(6)))
+    cancel_days(ann, 4, last: 6)
     expect absences(bo) == ["bo 5-6 open 6", "ann 7-9 open 9", "ann 11-11 open "]
   })
 }
@@ -58,14 +58,12 @@ test "days that are over, too far off or the wrong way round are refused" {
 test "only you or a lead can change your days off" {
   play(() => {
     Crew { admin, ann, bo, .. } = crew()
-    posting = Server.time_off.post(ann.id, march(5), march(5), "")
-    canceling = Server.time_off.cancel(ann.id, march(5), march(5))
-    expect bo.send(posting) fails e and e.kind is :forbidden
-    admin.send(posting)
+    expect post_days(ann, 5, by: bo) fails e and e.kind is :forbidden
+    post_days(ann, 5, by: admin)
     expect not bo.send(Server.time_off.upcoming())[0].may_cancel
-    expect bo.send(canceling) fails e and e.kind is :forbidden
-    admin.send(canceling)
-    expect ann.send(canceling) fails e and e.message.contains("already been canceled")
+    expect cancel_days(ann, 5, by: bo) fails e and e.kind is :forbidden
+    cancel_days(ann, 5, by: admin)
+    expect cancel_days(ann, 5) fails e and e.message.contains("already been canceled")
     expect absences(ann).is_empty()
   })
 }
@@ -99,7 +97,7 @@ test "a lead's post for today and tomorrow asks in the lead's name, and only tho
     cover_for(ann, bo, 2)
     disable(lee, cy)
     (earlier, since) = (story(lee).size, after_quiet())
-    lee.send(Server.time_off.post(ann.id, march(1), march(2), ""))
+    post_days(ann, 1, last: 2, by: lee)
     expect story(lee)[earlier + 1..] == [
       "lee asked bo to take Mon, Mar 1 for ann",
       "lee asked lee to take Mon, Mar 1 for ann",
