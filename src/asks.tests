@@ -4,8 +4,8 @@ import server/scenarios { TestClient, becomes_true, wait }
 import ../share/days { march }
 import ./helpers {
   Caller, Crew, after_quiet, all_mail, ask_for, banner, cancel_days, cover_for, crew,
-  crew_handing_over_at, decline_from, disable, enable, news_for, owing, post_days, set_order,
-  signed_in, story, suggested, take_from, wait_until, withdraw_day,
+  crew_handing_over_at, decline_from, disable, enable, inbox, owing, post_days, set_order,
+  signed_in, story, suggested, take_from, wait_for_mail, wait_until, withdraw_day,
 }
 import ./main { play }
 import ./people
@@ -183,7 +183,8 @@ test "a lead asks a teammate to take a leaver's day, and they take it" with test
     office = lee.open_tab("/")
     office.click("Ask cy to take Fri, Mar 5")
     expect office.is_visible("Asked")
-    expect news_for("cy", since) == ["lee asked cy to take Fri, Mar 5 for ann."]
+    wait_for_mail()
+    expect inbox("cy", since) == ["lee asked cy to take Fri, Mar 5 for ann."]
   })
 }
 
@@ -216,11 +217,12 @@ test "the leads and admins hear that someone can't take a leaver's day" {
     ask_for(ann, cy, 5, by: lee)
     since = after_quiet()
     decline_from(cy, ann, 5)
+    wait_for_mail()
     for name in ["lee", "admin"] {
-      expect news_for(name, since) == ["cy can't take Fri, Mar 5 from ann."]
+      expect inbox(name, since) == ["cy can't take Fri, Mar 5 from ann."]
     }
 
-    for name in ["ann", "bo", "cy"] { expect news_for(name, since).is_empty() }
+    for name in ["ann", "bo", "cy"] { expect inbox(name, since).is_empty() }
     day = admin.send(Server.calendar.detail(march(5))).day
     expect day.on_call?.name == "ann" and day.is_open and suggested(lee)[1] == "5: bo, lee"
   })
@@ -235,7 +237,8 @@ test "a lead isn't mailed their own answer, and no lead hears one unless the day
     if has_left { disable(lee, ann) }
     since = after_quiet()
     decline_from(lee, ann, 5)
-    told = ["admin", "ann", "bo", "lee"].filter(name => not news_for(name, since).is_empty())
+    wait_for_mail()
+    told = ["admin", "ann", "bo", "lee"].filter(name => not inbox(name, since).is_empty())
     expect told == [if has_left { "admin" } else { "ann" }]
   })
 }
@@ -277,7 +280,7 @@ test "an order that opens tomorrow asks everyone who is free at once, in the lea
       "lee asked lee to take Tue, Mar 2 for cy",
     ]
 
-    wait(1m)
+    wait_for_mail()
     expect all_mail(since).filter(mail => mail.contains("asked"))
       == ["ann", "bo"].map(name => "{name}: lee asked {name} to take Tue, Mar 2 for cy.")
   })

@@ -200,40 +200,35 @@ pub fn story(viewer: Caller) -> List<Text> {
 
 // ## Mail
 
-// Lets the mail that's queued go out first.
+// Long enough for all that's queued to be sent, if the relay is up.
+pub fn wait_for_mail() { wait(1m) }
+
+// A point from which to read mail, with nothing from before it still to come.
 pub fn after_quiet() -> Checkpoint {
-  wait(1m)
+  wait_for_mail()
   checkpoint()
 }
 
-// The first line of each mail to them, in the order that they came.
+// The mail that they've been sent so far, oldest first. Each is given as its first paragraph, on
+// one line, which leaves out the closing link.
 pub fn inbox(name: Str, since: Checkpoint) -> List<Text> {
-  mails = since.outgoing_calls("MAIL {name}@example.com")
-  mails.map(sent => Text(last_as_reply([sent]).body.lines()[0]))
-}
-
-// The same a minute from now, in alphabetical order.
-pub fn news_for(name: Str, since: Checkpoint) -> List<Text> {
-  wait(1m)
-  inbox(name, since).sorted()
-}
-
-// Each mail to the crew, as "bo: One line. Another.", without the link that ends it.
-pub fn all_mail(since: Checkpoint) -> List<Text> {
-  ["admin", "ann", "bo", "cy", "lee"].flat_map(name => {
-    since.outgoing_calls("MAIL {name}@example.com").map(sent => {
-      "{name}: {last_as_reply([sent]).body.cut_text("\n\n").0.replace("\n", " ")}"
-    })
+  since.outgoing_calls("MAIL {name}@example.com").map(sent => {
+    last_as_reply([sent]).body.cut_text("\n\n").0.replace("\n", " ")
   })
 }
 
-// Returns the code in the newest mail to them, which starts with that or with a link that ends in
-// it.
+// The crew's inboxes one after another, with each mail as "bo: One line. Another."
+pub fn all_mail(since: Checkpoint) -> List<Text> {
+  ["admin", "ann", "bo", "cy", "lee"].flat_map(name => {
+    inbox(name, since).map(mail => "{name}: {mail}")
+  })
+}
+
+// Waits for a link to choose a password, and returns the code that the newest one ends in.
 pub fn mailed_code(name: Str, since: Checkpoint) -> Text {
-  to_them: Text = "MAIL {name.lower_ascii()}@example.com"
-  expect becomes_true(20s, () => not since.outgoing_calls(to_them).is_empty())
-  line = copy last_as_reply(since.outgoing_calls(to_them)).body.lines()[0]
-  Text(line.cut('#').1 else line)
+  expect becomes_true(20s, () => not inbox(name, since).is_empty())
+  link = inbox(name, since).last() else never
+  Text(link.cut('#').1 else panic("the mail has no code"))
 }
 
 // ## Rounds
@@ -244,7 +239,7 @@ pub data Morning { asked: List<Text>, mail: List<Text> }
 pub fn watch(viewer: Caller, meanwhile: fn()) -> Morning {
   (earlier, since) = (story(viewer).size, checkpoint())
   meanwhile()
-  wait(1m)
+  wait_for_mail()
   Morning {
     asked: story(viewer)[earlier..]
       .map(it => it.replace("On-Call Favors asked ", "").replace(" to take", "")),

@@ -3,8 +3,8 @@ import server/scenarios
 import ../share/days { march }
 import ./calendar
 import ./helpers {
-  Crew, after_quiet, cancel_days, cover_for, crew, disable, enable, news_for, owing, post_days,
-  set_order, story, take_from,
+  Crew, after_quiet, cancel_days, cover_for, crew, disable, enable, inbox, owing, post_days,
+  set_order, story, take_from, wait_for_mail,
 }
 import ./main { play }
 import ./state { app_id, Profile }
@@ -50,7 +50,8 @@ test "a lead can't take someone's weekend unnoticed by disabling them for a mome
     ]
     expect owing(lee) == "bo -2, lee 2"
     expect admin.send(Server.calendar.detail(march(6))).day.on_call?.name == "lee"
-    expect news_for("bo", since) == ["lee enabled bo."]
+    wait_for_mail()
+    expect inbox("bo", since) == ["lee enabled bo."]
   })
 }
 

@@ -7,7 +7,7 @@ import ../share/days { march }
 import ../share/words
 import ./helpers {
   Crew, after_quiet, ask_for, cancel_days, cover_for, crew, decline_from, disable, enable, inbox,
-  move_to_zone, news_for, post_days, rename_to, set_order, story, take_from, wait_until,
+  move_to_zone, post_days, rename_to, set_order, story, take_from, wait_for_mail, wait_until,
   withdraw_day,
 }
 import ./main { play }
@@ -24,10 +24,11 @@ test "a teammate hears that they're asked, and the asker hears each answer" {
     ask_for(ann, bo, 5)
     decline_from(bo, ann, 5)
     take_from(cy, ann, 5)
-    expect news_for("bo", since) == ["ann asked bo to take Fri, Mar 5."]
-    expect news_for("ann", since)
+    wait_for_mail()
+    expect inbox("bo", since) == ["ann asked bo to take Fri, Mar 5."]
+    expect inbox("ann", since)
       == ["bo can't take Fri, Mar 5 from ann.", "cy took Fri, Mar 5 from ann, for 1 point."]
-    expect news_for("cy", since).is_empty() and news_for("lee", since).is_empty()
+    expect inbox("cy", since).is_empty() and inbox("lee", since).is_empty()
   })
 }
 
@@ -39,8 +40,9 @@ test "everyone hears of a new order, and both people of a canceled cover" {
     set_order(admin, 3, [cy.id], canceling: [5])
     order = "Admin set the order from Wed, Mar 3: cy."
     canceled = "Admin changed the order, so bo no longer covers Fri, Mar 5 for ann."
-    expect news_for("lee", since) == [order]
-    expect news_for(each("ann", "bo"), since) == [canceled, order]
+    wait_for_mail()
+    expect inbox("lee", since) == [order]
+    expect inbox(each("ann", "bo"), since) == [order, canceled]
   })
 }
 
@@ -51,7 +53,8 @@ test "someone hears that a lead has posted their day, even if the server is then
     post_days(ann, 5, by: admin)
     kill()
     start([])
-    expect news_for("ann", since).has("Admin posted time off for ann: Fri, Mar 5.")
+    wait_for_mail()
+    expect inbox("ann", since).has("Admin posted time off for ann: Fri, Mar 5.")
   })
 }
 
@@ -61,11 +64,14 @@ test "posting the same time off again records and mails nothing, unless it adds 
     since = after_quiet()
     for _ in 0..5 { post_days(cy, 3, by: lee) }
 
-    expect story(lee).size == 1 and news_for("cy", since).size == 1
+    wait_for_mail()
+    expect story(lee).size == 1 and inbox("cy", since).size == 1
     post_days(cy, 3, note: "Ill", by: lee)
-    expect story(lee).size == 2 and news_for("cy", since).size == 2
+    wait_for_mail()
+    expect story(lee).size == 2 and inbox("cy", since).size == 2
     post_days(cy, 3, last: 4, note: "Ill", by: lee)
-    expect story(lee).size == 3 and news_for("cy", since).size == 3
+    wait_for_mail()
+    expect story(lee).size == 3 and inbox("cy", since).size == 3
     post_days(cy, 4, note: "Ill")
     expect story(lee).size == 3
   })
@@ -78,12 +84,13 @@ test "the rest of the team hears once that someone is disabled, and of their nex
     for _ in 0..2 {
       disable(lee, ann)
       disabled = "lee disabled ann. ann's next day on call is Mon, Mar 1."
-      expect news_for("admin", since) == [disabled]
+      wait_for_mail()
+      expect inbox("admin", since) == [disabled]
       for name in ["bo", "cy"] {
-        expect news_for(name, since) == ["lee asked {name} to take Mon, Mar 1 for ann.", disabled]
+        expect inbox(name, since) == [disabled, "lee asked {name} to take Mon, Mar 1 for ann."]
       }
 
-      expect news_for("ann", since).is_empty() and news_for("lee", since).is_empty()
+      expect inbox("ann", since).is_empty() and inbox("lee", since).is_empty()
       expect story(lee)[0] == "lee disabled ann" and story(lee).size == 4  // Three are asks.
     }
   })
@@ -95,8 +102,9 @@ test "the whole team hears once that someone is enabled, apart from whoever did 
     for leaver in [ann, bo] { disable(lee, leaver) }
     (earlier, since) = (story(lee).size, after_quiet())
     for person in [bo, bo, cy] { enable(lee, person) }
-    for name in ["bo", "cy", "admin"] { expect news_for(name, since) == ["lee enabled bo."] }
-    expect news_for("ann", since).is_empty() and news_for("lee", since).is_empty()
+    wait_for_mail()
+    for name in ["bo", "cy", "admin"] { expect inbox(name, since) == ["lee enabled bo."] }
+    expect inbox("ann", since).is_empty() and inbox("lee", since).is_empty()
     expect story(lee)[earlier..] == ["lee enabled bo"]
   })
 }
@@ -108,7 +116,8 @@ test "if two leads disable someone at once, just one is recorded and mailed" {
     disabling = Server.people.set_disabled(ann.id, true)
     simulate(only: [], () => {
       expect tasks.map_index(2, i => leads[i].post_call(disabling).status()) == [200, 200]
-      expect story(lee).size == 4 and news_for("bo", since).size == 2  // Three are asked for today.
+      wait_for_mail()
+      expect story(lee).size == 4 and inbox("bo", since).size == 2  // Three are asked for today.
     })
   })
 }
@@ -120,7 +129,8 @@ test "a leaver's next day may be a cover, and isn't a turn that's been taken" {
     cover_for(ann, bo, 2)
     since = after_quiet()
     disable(lee, ann)
-    expect news_for("admin", since) == ["lee disabled ann. ann's next day on call is Tue, Mar 2."]
+    wait_for_mail()
+    expect inbox("admin", since) == ["lee disabled ann. ann's next day on call is Tue, Mar 2."]
   })
 }
 
@@ -132,7 +142,8 @@ test "a leaver's next day is left out if it's more than a year off" {
     set_order(admin, starts, [bo.id, ann.id])
     since = after_quiet()
     disable(lee, ann)
-    expect news_for("bo", since) == ["lee disabled ann.{ending}"]
+    wait_for_mail()
+    expect inbox("bo", since) == ["lee disabled ann.{ending}"]
   })
 }
 
@@ -146,7 +157,7 @@ test "a notice that's held up past midnight doesn't give a leaver's day that's o
     since = checkpoint()
     set_peer("smtp", :ok)
     wait(20m)
-    expect news_for("admin", since) == ["lee disabled ann. ann's next day on call is Fri, Mar 5."]
+    expect inbox("admin", since) == ["lee disabled ann. ann's next day on call is Fri, Mar 5."]
   })
 }
 
@@ -160,11 +171,11 @@ test "a notice that's been held up isn't sent to someone who has left since" {
     since = after_quiet()
     set_peer("smtp", :ok)
     wait(20m)
-    expect news_for("ann", since).is_empty()
-    expect news_for("bo", since) == [
-      "Admin asked bo to take Mon, Mar 1 for ann.",
-      "Admin disabled ann. ann's next day on call is Mon, Mar 1.",
+    expect inbox("ann", since).is_empty()
+    expect inbox("bo", since) == [
       "Admin set the order from Tue, Mar 2: bo.",
+      "Admin disabled ann. ann's next day on call is Mon, Mar 1.",
+      "Admin asked bo to take Mon, Mar 1 for ann.",
     ]
   })
 }
@@ -197,7 +208,7 @@ test "held-up notices of every kind reach someone just if they're on the team by
     since = after_quiet()
     set_peer("smtp", :ok)
     wait(20m)
-    news = news_for("ann", since)
+    news = inbox("ann", since)
     expect news.size == match fate {
       :stays => 8
       :leaves => 0
@@ -215,7 +226,8 @@ test "an odd name doesn't stop a notice" {
     _ = rename_to(bo, name)
     since = after_quiet()
     cover_for(bo, ann, 5)
-    expect news_for("ann", since).size == 1 and news_for("cy", since).is_empty()
+    wait_for_mail()
+    expect inbox("ann", since).size == 1 and inbox("cy", since).is_empty()
   })
 }
 

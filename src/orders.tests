@@ -3,7 +3,7 @@ import server/scenarios { anonymous }
 import ../share/days { march }
 import ./helpers {
   Crew, after_quiet, all_mail, cover_for, crew, disable, invited, owing, set_order, signed_in,
-  story,
+  story, wait_for_mail,
 }
 import ./main { play }
 import ./people
@@ -156,7 +156,7 @@ test "saving the order untouched changes nothing, unless that undoes one that's 
     tab.click("Save order")
     expect story(lee).is_empty() and lee.send(Server.orders.plan()).rotation.orders.size == 1
     expect tab.is_visible("Nothing has changed, since that's the order already.")
-    scenarios.wait(1m)
+    wait_for_mail()
     expect all_mail(since).is_empty()
 
     set_order(lee, 8, [cy.id, bo.id, ann.id, lee.id])
@@ -164,7 +164,7 @@ test "saving the order untouched changes nothing, unless that undoes one that's 
     tab.click("Set the order")
     tab.click("Save order")
     expect tab.is_visible("The new order starts on Tue, Mar 2.")
-    scenarios.wait(1m)
+    wait_for_mail()
     undone = "lee set the order from Tue, Mar 2: bo, cy, lee, ann"
     expect story(lee)[1..] == [undone]
     expect all_mail(later) == ["admin", "ann", "bo", "cy"].map(name => "{name}: {undone}.")

@@ -3,8 +3,8 @@ import tasks
 import test_tabs { css, open_tab }
 import server/scenarios { TestClient, anonymous, checkpoint, kill, start, wait }
 import ./helpers {
-  Caller, Crew, after_quiet, crew, disable, id_of, invited, mailed_code, news_for, rename_to,
-  signed_in,
+  Caller, Crew, after_quiet, crew, disable, id_of, inbox, invited, mailed_code, rename_to,
+  signed_in, wait_for_mail,
 }
 import ./main { play }
 import ./people
@@ -109,17 +109,20 @@ test "an invitation under a teammate's name is refused, and leaves nothing behin
     since = after_quiet()
     for _ in 0..2 {
       expect invite_as(lee, " ANN ") fails e and e.message == name_is_taken
-      expect news_for("new", since).is_empty() and roster(lee).size == 5
+      wait_for_mail()
+      expect inbox("new", since).is_empty() and roster(lee).size == 5
       disable(lee, ann)
     }
 
     for count in 1..=2 {
       invite_as(lee, "Ann B")
-      expect news_for("new", since).size == count
+      wait_for_mail()
+      expect inbox("new", since).size == count
     }
 
     expect invite_as(lee, "Bo") fails e and e.message == name_is_taken
-    expect news_for("new", since).size == 2 and roster(lee)[5..] == ["Ann B"]
+    wait_for_mail()
+    expect inbox("new", since).size == 2 and roster(lee)[5..] == ["Ann B"]
     anonymous().send(Server.reset.set_password(mailed_code("new", since), "a-password"))
   })
 }

@@ -6,8 +6,8 @@ import ../share/words
 import ./calendar
 import ./helpers {
   Caller, Crew, Morning, after_quiet, all_mail, ask_for, banner, cancel_days, cover_for, crew,
-  crew_handing_over_at, decline_from, disable, enable, morning, move_handover, move_to_zone,
-  news_for, on_call_now, owing, post_days, signed_in, story, take_from, utc, wait_until, watch,
+  crew_handing_over_at, decline_from, disable, enable, inbox, morning, move_handover, move_to_zone,
+  on_call_now, owing, post_days, signed_in, story, take_from, utc, wait_for_mail, wait_until, watch,
 }
 import ./main { play }
 import ./team
@@ -57,8 +57,9 @@ test "someone who owes enough is asked for two days, and answers as for any ask"
     since = checkpoint()
     take_from(cy, ann, 5)
     decline_from(cy, ann, 9)
-    expect news_for("ann", since)
-      == ["cy can't take Tue, Mar 9 from ann.", "cy took Fri, Mar 5 from ann, for 1 point."]
+    wait_for_mail()
+    expect inbox("ann", since)
+      == ["cy took Fri, Mar 5 from ann, for 1 point.", "cy can't take Tue, Mar 9 from ann."]
     expect morning(lee, 3).asked == ["lee Tue, Mar 9 for ann"]
     expect owing(lee) == "ann -1, cy -1, bo 2"
     expect morning(lee, 4).mail

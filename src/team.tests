@@ -7,7 +7,7 @@ import ./calendar
 import ./helpers {
   Crew, after_quiet, all_mail, banner, cover_for, crew, crew_handing_over_at, invited,
   move_handover, move_to_zone, on_call_now, owing, post_days, set_order, signed_in, story,
-  take_from, utc, wait_until,
+  take_from, utc, wait_for_mail, wait_until,
 }
 import ./main { play }
 import ./open_days
@@ -136,7 +136,7 @@ test "a new handover is recorded and mailed once, and outlasts a restart" with s
     move_handover(lee, 0)
     move_handover(lee, 9)
     move_handover(lee, 9)
-    scenarios.wait(1m)
+    wait_for_mail()
     expect story(bo) == ["lee set the handover to 9:00"]
     expect all_mail(since)
       == ["admin", "ann", "bo", "cy"].map(name => "{name}: lee set the handover to 9:00.")

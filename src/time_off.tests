@@ -3,8 +3,8 @@ import test_tabs { css }
 import server/scenarios
 import ../share/days { march }
 import ./helpers {
-  Crew, absences, after_quiet, cancel_days, cover_for, crew, crew_handing_over_at, disable,
-  news_for, post_days, set_order, story, take_from,
+  Crew, absences, after_quiet, cancel_days, cover_for, crew, crew_handing_over_at, disable, inbox,
+  post_days, set_order, story, take_from, wait_for_mail,
 }
 import ./main { play }
 
@@ -83,11 +83,12 @@ test "a post that opens tomorrow asks everyone who is free at once, and only for
       "bo asked lee to take Tue, Mar 2",
       "bo posted time off: Tue, Mar 2 – Sat, Mar 6",
     ]
+    wait_for_mail()
     for name in ["ann", "cy", "lee"] {
-      expect news_for(name, since) == ["bo asked {name} to take Tue, Mar 2."]
+      expect inbox(name, since) == ["bo asked {name} to take Tue, Mar 2."]
     }
 
-    expect news_for("admin", since).is_empty() and news_for("bo", since).is_empty()
+    expect inbox("admin", since).is_empty() and inbox("bo", since).is_empty()
   })
 }
 
@@ -103,7 +104,8 @@ test "a lead's post for today and tomorrow asks in the lead's name, and only tho
       "lee asked lee to take Mon, Mar 1 for ann",
       "lee asked lee to take Tue, Mar 2 for ann",
     ]
-    expect news_for("bo", since).size == 1 and news_for("lee", since).is_empty()
+    wait_for_mail()
+    expect inbox("bo", since).size == 1 and inbox("lee", since).is_empty()
   })
 }
 
@@ -128,7 +130,8 @@ test "if someone and their lead post today at once, each teammate is asked once"
           .status()
       })
 
-      expect statuses == [200, 200] and news_for("bo", since).size == 1
+      wait_for_mail()
+      expect statuses == [200, 200] and inbox("bo", since).size == 1
       expect story(bo).count(sentence => sentence.contains("asked")) == 3
     })
   })
