@@ -3,11 +3,13 @@ import server/scenarios
 import ../share/days { march }
 import ./calendar
 import ./helpers {
-  Crew, after_quiet, cancel_days, cover_for, crew, disable, enable, inbox, owing, post_days,
-  set_order, story, take_from, wait_for_mail,
+  Crew, absences, after_quiet, all_mail, cancel_days, cover_for, crew, disable, enable, id_of,
+  inbox, owing, post_days, rename_to, set_order, story, take_from, wait_for_mail,
 }
 import ./main { play }
+import ./people
 import ./state { app_id, Profile }
+import ./time_off
 
 with scenarios
 
@@ -73,6 +75,35 @@ test "the older page starts where the first one ends" with test_tabs {
     expect tab.texts(css(".sentence")).last() == "ann posted time off: Thu, Mar 4"
     tab.click("Older")
     expect tab.texts(css(".sentence")).first() == "ann posted time off: Wed, Mar 3"
+  })
+}
+
+test "a new name shows in old entries and on the calendar, and isn't recorded or mailed"
+    with test_tabs {
+  play(() => {
+    Crew { ann, bo, .. } = crew()
+    cover_for(bo, ann, 5)
+    since = after_quiet()
+    _ = rename_to(bo, "Bo van Dam")
+    wait_for_mail()
+    expect story(ann)
+      == ["ann posted time off: Fri, Mar 5", "Bo van Dam took Fri, Mar 5 from ann, for 1 point"]
+    expect ann.open_tab("/").texts(css(".holder"))[4] == "Bo v."
+    expect all_mail(since).is_empty()
+  })
+}
+
+test "someone whose invitation was deleted is Someone, even once their name is used again" {
+  play(() => {
+    Crew { lee, .. } = crew()
+    lee.send(Server.people.invite("Eve", "eve@example.com", :engineer))
+    eve_id = id_of(lee, "eve")
+    lee.send(Server.time_off.post(eve_id, march(5), march(5), ""))
+    lee.send(Server.people.withdraw(eve_id))
+    told = "lee posted time off for Someone: Fri, Mar 5"
+    expect story(lee) == [told] and absences(lee).is_empty()
+    lee.send(Server.people.invite("Eve", "another@example.com", :engineer))
+    expect story(lee) == [told]
   })
 }
 

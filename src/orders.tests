@@ -1,9 +1,10 @@
 import test_tabs { css }
 import server/scenarios { anonymous }
 import ../share/days { march }
+import ./calendar
 import ./helpers {
-  Crew, after_quiet, all_mail, cover_for, crew, disable, invited, owing, set_order, signed_in,
-  story, wait_for_mail,
+  Crew, after_quiet, all_mail, cover_for, crew, disable, invited, move_to_zone, owing, post_days,
+  set_order, signed_in, story, suggested, wait_for_mail,
 }
 import ./main { play }
 import ./people
@@ -39,6 +40,23 @@ test "a lead can't replace an order that they haven't seen" {
   })
 }
 
+test "an unseen order can't be saved again, though the same zone can, which changes nothing" {
+  play(() => {
+    Crew { admin, ann, bo, cy, lee } = crew()
+    order = Order { starts: march(8), people: [cy.id, bo.id, ann.id, lee.id] }
+    set_order(admin, 8, order.people)
+    since = after_quiet()
+    expect lee.send(Server.orders.set(order, Seen.of(1), [])) fails e
+      and e.message
+        == "Another lead has just changed the order. Look at theirs before you save yours."
+
+    move_to_zone(lee, "UTC")
+    wait_for_mail()
+    expect story(lee) == ["Admin set the order from Mon, Mar 8: cy, bo, ann, lee"]
+    expect all_mail(since).is_empty()
+  })
+}
+
 test "a new order cancels just the covers whose turns it moves, and their points go back" {
   play(() => {
     Crew { admin, ann, bo, cy, lee } = crew()
@@ -49,6 +67,18 @@ test "a new order cancels just the covers whose turns it moves, and their points
     expect owing(ann) == "bo -2, ann -1, cy 1, lee 2"
     set_order(admin, 5, [ann.id, cy.id], canceling: [6])
     expect owing(ann) == "ann -1, cy 1"
+  })
+}
+
+test "a cover stays when its taker is left out of a new order, and can still be passed on" {
+  play(() => {
+    Crew { ann, bo, cy, lee, .. } = crew()
+    cover_for(cy, ann, 5)
+    set_order(lee, 5, [ann.id, bo.id, lee.id])
+    expect lee.send(Server.calendar.detail(march(5))).day.on_call?.name == "cy"
+    expect owing(lee) == "ann -1, cy 1"
+    post_days(cy, 5)
+    expect suggested(cy) == ["5: bo, lee"]
   })
 }
 

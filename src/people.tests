@@ -32,6 +32,18 @@ test "an admin invites someone as a lead, demotes them, and disables them"
   })
 }
 
+test "a screen that's open when its person is disabled is hidden within a minute"
+    with scenarios, test_tabs {
+  play(() => {
+    Crew { bo, lee, .. } = crew()
+    tab = bo.open_tab("/time-off")
+    expect tab.is_visible("Who is away")
+    disable(lee, bo)
+    expect scenarios.becomes_true(1m, () => tab.is_visible("Your session has ended."))
+    expect not tab.is_visible("Who is away")
+  })
+}
+
 test "a lead can't give a role, or change their equals or an admin" with scenarios {
   play(() => {
     (ann, _) = (invited("ann", :lead), invited("bo", :lead))

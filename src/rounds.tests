@@ -345,6 +345,20 @@ test "the round follows a new handover at once, and no day gets a second" {
   })
 }
 
+test "an open day that a new handover makes tomorrow waits for the round" {
+  play(() => {
+    Crew { ann, bo, cy, lee, .. } = crew_handing_over_at(9)
+    post_days(cy, 3)
+    wait_until("03-02T07:00")
+    move_handover(lee, 0)
+    wait_until("03-02T07:59")
+    for person in [ann, bo, lee] { expect banner(person).is_empty() }
+    wait(2m)
+    expect story(lee)[3..]
+      == ["ann", "bo", "lee"].map(name => "On-Call Favors asked {name} to take Wed, Mar 3 for cy")
+  })
+}
+
 test "a missed round is made up after midnight, until its day ends" {
   play(() => {
     Crew { ann, lee, .. } = crew_handing_over_at(9)

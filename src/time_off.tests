@@ -2,11 +2,13 @@ import tasks
 import test_tabs { css }
 import server/scenarios
 import ../share/days { march }
+import ./calendar
 import ./helpers {
   Crew, absences, after_quiet, cancel_days, cover_for, crew, crew_handing_over_at, disable, inbox,
   post_days, set_order, story, take_from, wait_for_mail,
 }
 import ./main { play }
+import ./open_days
 
 with scenarios
 
@@ -21,6 +23,31 @@ test "days off in a row are listed together, with the turns that they open" {
 
     cancel_days(ann, 4, last: 6)
     expect absences(bo) == ["bo 5-6 open 6", "ann 7-9 open 9", "ann 11-11 open "]
+  })
+}
+
+test "a day that's posted again splits a trip, and canceling it takes it out of the trip" {
+  play(() => {
+    Crew { ann, .. } = crew()
+    post_days(ann, 3, last: 19, note: "trip")
+    post_days(ann, 9, note: "dentist")
+    expect absences(ann) == ["ann 3-8 open 5", "ann 9-9 open 9", "ann 10-19 open 13,17"]
+
+    cancel_days(ann, 9)
+    day = ann.send(Server.calendar.detail(march(9))).day
+    expect day.on_call?.name == "ann" and not day.is_open
+    expect ann.send(Server.open_days.list(9)).soonest.map(open => open.day)
+      == [5, 13, 17].map(march)
+  })
+}
+
+test "a row of time off has 92 days at most" {
+  play(() => {
+    Crew { ann, .. } = crew()
+    post_days(ann, 3, last: 94, note: "leave")
+    post_days(ann, 95, last: 102, note: "leave")
+    expect ann.send(Server.time_off.upcoming()).map(row => "{row.first} to {row.last}")
+      == ["2027-03-03 to 2027-06-02", "2027-06-03 to 2027-06-10"]
   })
 }
 
