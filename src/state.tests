@@ -21,22 +21,32 @@ fn sample_state(edit tx: saved_state.Tx) -> State {
   sample
 }
 
-fn tx_on_march_7(role: Role) -> saved_state.Tx {
-  saved_state.fake_tx("", march(7).start_of_day(), role.rank())
+// When a change is made, and how the team's settings stand before it.
+data Setting {
+  at: Text = "03-07T00:00",
+  zone: Text = "UTC",
+  handover: Handover = 0,
+  has_order: Bool = true,
 }
 
-// Returns the first rule that someone would break by making this change on March 7. Where rules
-// overlap, a test names the one that it's about, so that another can't stand in for it.
+table role_of(name: Str) -> Role {
+  "lead"  => :lead
+  "admin" => :admin
+  else    => :engineer
+}
+
+// Returns the first rule that someone, or "app", would break by making this change to the sample.
+// Where rules overlap, a test names the one that it's about, so that another can't stand in for it.
 fn broken_by_change(
   name: Str,
   change: fn(edit State, edit saved_state.Tx),
   is_recorded: Bool = true,
-  at: Str = "03-07T00:00",
+  setting: Setting = Setting {},
 ) -> Text? {
-  role: Role = if name == "lead" { :lead } else { :engineer }
-  var tx = saved_state.fake_tx("", utc(at), role.rank())
-  before = sample_state(edit tx)
-  saved_state.act_as(edit tx, id_of(before, name))
+  var tx = saved_state.fake_tx("", utc(setting.at), role_of(name).rank())
+  var before = State { ..sample_state(edit tx), zone: setting.zone, handover: setting.handover }
+  if not setting.has_order { before = State { profiles: before.profiles } }
+  saved_state.act_as(edit tx, if name == "app" { app_id } else { id_of(before, name) })
   var after = copy before
   change(edit after, edit tx)
   if is_recorded and not change_rules.leaves_schedule(before, after) { record(edit after, tx) }
@@ -44,8 +54,8 @@ fn broken_by_change(
   tx.broken_rule.map(rule => "{rule}")
 }
 
-fn broken_rule(name: Str, make_edit: fn(edit State)) -> Text? {
-  broken_by_change(name, (db, _) => make_edit(edit db))
+fn broken_rule(name: Str, make_edit: fn(edit State), setting: Setting = Setting {}) -> Text? {
+  broken_by_change(name, (db, _) => make_edit(edit db), setting: setting)
 }
 
 fn is_allowed(name: Str, make_edit: fn(edit State)) -> Bool { broken_rule(name, make_edit) is none }
@@ -53,7 +63,7 @@ fn is_allowed(name: Str, make_edit: fn(edit State)) -> Bool { broken_rule(name, 
 // Returns the first rule that someone would break by moving the handover from midnight at that
 // time.
 fn broken_by_handover(name: Str, at: Str, handover: Handover) -> Text? {
-  broken_by_change(name, (db, _) => { db.handover = handover }, at: at)
+  broken_rule(name, db => { db.handover = handover }, Setting { at })
 }
 
 fn id_of(db: State, name: Str) -> Text {
@@ -217,17 +227,10 @@ test "a new time zone doesn't bring back a day that's over" {
 }
 
 test "a new time zone doesn't skip a day" {
-  var tx = saved_state.fake_tx("", utc("03-07T10:30"), Role.lead.rank())
-  before = State { ..sample_state(edit tx), zone: "Pacific/Pago_Pago" }
-  saved_state.act_as(edit tx, id_of(before, "lead"))
-  (zone, broken) = each(
-    ("Asia/Tokyo", none),
-    ("Pacific/Kiritimati", some("by a new time zone or handover it's today or tomorrow")),
-  )
-  var after = State { ..copy before, zone }
-  record(edit after, tx)
-  saved_state.run_rules(before, after, edit tx)
-  expect tx.broken_rule.map(rule => "{rule}") == broken
+  setting = Setting { at: "03-07T10:30", zone: "Pacific/Pago_Pago" }
+  expect broken_rule("lead", db => { db.zone = "Asia/Tokyo" }, setting) is none
+  expect broken_rule("lead", db => { db.zone = "Pacific/Kiritimati" }, setting)
+    == "by a new time zone or handover it's today or tomorrow"
 }
 
 test "a new handover doesn't bring back a day that's over" {
@@ -237,7 +240,7 @@ test "a new handover doesn't bring back a day that's over" {
 }
 
 test "a new handover leaves the order and the covers" {
-  broken = broken_by_change("lead", at: "03-07T13:00", change: (db, _) => {
+  broken = broken_rule("lead", setting: Setting { at: "03-07T13:00" }, make_edit: db => {
     db.handover = 9
     if each(true, false) { give_every_turn(edit db, "bo", 20) } else { db.covers.remove(march(10)) }
   })
@@ -383,7 +386,7 @@ test "a change to the schedule adds to the history" {
   broken = broken_by_change(
     name,
     is_recorded: false,
-    at: "03-07T09:00",
+    setting: Setting { at: "03-07T09:00" },
     change: (db, _) => match part {
       :order => give_every_turn(edit db, "bo", 20)
       :zone => db.zone = "Asia/Tokyo"
@@ -448,14 +451,7 @@ test "disabling or enabling someone leaves the order and the covers" {
 
 // Returns the first rule that the app would break by making this change at that time.
 fn broken_by_app(at: Str, make_edit: fn(edit State), handover: Handover = 0) -> Text? {
-  var tx = saved_state.fake_tx(app_id, utc(at), Role.engineer.rank())
-  before = State { ..sample_state(edit tx), handover }
-  saved_state.act_as(edit tx, app_id)
-  var after = copy before
-  make_edit(edit after)
-  if not change_rules.leaves_schedule(before, after) { record(edit after, tx) }
-  saved_state.run_rules(before, after, edit tx)
-  tx.broken_rule.map(rule => "{rule}")
+  broken_rule("app", make_edit, Setting { at, handover })
 }
 
 fn mark_round(edit db: State, day: Int) { db.rounds.put(march(day), Round { at: Moment.epoch() }) }
@@ -521,14 +517,9 @@ test "the app doesn't act in a person's name" {
 test "no person acts in the app's name" {
   expect broken_rule("lead", db => ask_bo_for_ann(edit db, app_id))
     == "a new ask names who really asked"
-
-  var tx = saved_state.fake_tx("", utc("03-07T08:00"), Role.admin.rank())
-  before = sample_state(edit tx)
-  saved_state.act_as(edit tx, id_of(before, "lead"))
-  var after = copy before
-  mark_round(edit after, 7)
-  saved_state.run_rules(before, after, edit tx)
-  expect tx.broken_rule.map(rule => "{rule}") == "only the app makes a round"
+  expect broken_rule(each("lead", "admin"), db => mark_round(edit db, 7), Setting {
+    at: "03-07T08:00",
+  }) == "only the app makes a round"
 }
 
 // A visitor's change has no caller either.
@@ -547,11 +538,16 @@ test "an order names nobody twice" {
 test "everyone who has been in an order keeps a profile, even once it's been replaced" {
   expect broken_by_change("lead", (db, tx) => remove_person(edit db, edit tx, "di")) is none
   name = each("ann", "bo", "cy")
-  at = "02-20T00:00"  // Once the rotation has started, removing someone could also open tomorrow.
-  expect broken_by_change("lead", (db, tx) => remove_person(edit db, edit tx, name), at: at)
-    == "everyone who has been in an order keeps a profile"
 
-  with_new_order = broken_by_change("lead", at: at, change: (db, tx) => {
+  // Once the rotation has started, removing someone could also open tomorrow.
+  setting = Setting { at: "02-20T00:00" }
+  expect broken_by_change(
+    "lead",
+    (db, tx) => remove_person(edit db, edit tx, name),
+    setting: setting,
+  ) == "everyone who has been in an order keeps a profile"
+
+  with_new_order = broken_by_change("lead", setting: setting, change: (db, tx) => {
     give_every_turn(edit db, "lead", 20)
     remove_person(edit db, edit tx, name)
   })
@@ -561,7 +557,7 @@ test "everyone who has been in an order keeps a profile, even once it's been rep
 
 // No change gets this far, but rows from another release could.
 test "a saved cover is refused if its day, its owner or its taker is wrong" {
-  var tx = tx_on_march_7(:lead)
+  var tx = saved_state.fake_tx("", utc("03-07T00:00"), Role.lead.rank())
   var db = sample_state(edit tx)
   force_cover(edit db, 4, "ann", "cy")
   expect row_rules.covers_pass(db)
@@ -571,12 +567,8 @@ test "a saved cover is refused if its day, its owner or its taker is wrong" {
 }
 
 test "the time zone is a known one, even before there's an order" {
-  var tx = tx_on_march_7(:lead)
-  saved_state.act_as(edit tx, "lead")
-  var after = State { zone: "Mars" }
-  record(edit after, tx)
-  saved_state.run_rules(State {}, after, edit tx)
-  expect tx.broken_rule.map(rule => "{rule}") == "the time zone is a known one"
+  expect broken_rule("lead", db => { db.zone = "Mars" }, Setting { has_order: false })
+    == "the time zone is a known one"
 }
 
 // ## The team's date
