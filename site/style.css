@@ -16,7 +16,6 @@
 .sign-in-again[open] { display: grid; gap: 1rem }
 .sign-in-again > .row { order: -1 }
 .sign-in-again::backdrop { background: var(--background) }
-fieldset[name=code] { display: contents }
 
 .dead-end { padding: 12vh 1rem; text-align: center }
 .entrance { max-width: 27rem; padding-top: 10vh }

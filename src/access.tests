@@ -1,9 +1,12 @@
 import server/access_test { Customer }
 import server/request_search
-import server/scenarios { TestClient, anonymous }
+import server/scenarios { anonymous }
 import server/two_worlds
 import ../share/days { march }
-import ./helpers { Caller, ask_for, cancel_days, cover_for, decline_from, disable, invited, move_to_zone, post_days, set_order, signed_in, withdraw_day }
+import ./helpers {
+  Caller, ask_for, cancel_days, cover_for, decline_from, disable, invited, move_to_zone, post_days,
+  set_order, signed_in, withdraw_day,
+}
 import ./main { play }
 import ./people
 import ./time_off
@@ -52,7 +55,7 @@ test "a visitor or someone who has left can't tell who is away" with scenarios {
 }
 
 // The proofs say nothing of a call that panics, or of the rule that ties profiles to accounts.
-// Joining is still tried, but isn't expected to save anything.
+// `join` is tried too, but it only refuses, so it isn't expected to save anything.
 test "no request panics or breaks a rule" (seed: request_search.Seed) with scenarios {
   set_time_limit(10m)
   request_search.run(play, seed, set_up_users, except: ["POST /_calls/account/join"])

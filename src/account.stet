@@ -1,11 +1,9 @@
-// Joining, signing in, and a user's own account.
+// Signing in, and a user's own account.
 import calls { Edit }
 import server/backend { Password, Session, Tx, User }
-import ../share/joining { anyone_may_join }
-import ./account_mail
 import ./names
 import ./roles { Role }
-import ./state { database, Profile, State }
+import ./state { database, State }
 
 pub type UserName = state.UserName
 
@@ -32,10 +30,8 @@ export query has_no_accounts(_user: User?, db: State) -> Bool by anyone { db.pro
 
 export query is_admin(user: User) -> Bool { user.role >= Role.admin.rank() }
 
-// The page calls this twice: the first call mails a code, and the second brings it. Without that, a
-// stranger could take someone's address, and be given their records by a lead who goes by it. The
-// function that's passed last runs in the transaction that adds the user. It can refuse them or
-// save rows.
+// Nobody can sign up, since the schedule says when each engineer is away. The page doesn't call
+// this, and it only refuses. Its parameters decide which requests are refused as malformed instead.
 export mutation join(
   edit session: Session,
   name: UserName,
@@ -45,13 +41,8 @@ export mutation join(
 ) by anyone {
   safe to repeat
 
-  if not anyone_may_join { fail calls.forbidden("You need an invitation to join.") }
-  account_mail.check_can_send()
-  backend.sign_up_with_code(edit session, email, password, code, database, (draft, user) => {
-    // A rule's proof sees only what's tested inside the change.
-    if not anyone_may_join { panic("they were refused above") }
-    draft.state.profiles.insert(user.id, Profile { name })
-  })
+  _ = (session, name, email, password, code)
+  fail calls.forbidden("You need an invitation to join.")
 }
 
 export mutation sign_in(edit session: Session, email: Text, password: Password) by anyone {

@@ -1,15 +1,9 @@
 import tasks
-import test_tabs { BrowserTab, open_tab }
-import server/scenarios {
-  Checkpoint, Reply, TestClient, anonymous, as_user, becomes_true, checkpoint, last_as_reply,
-}
-import ./helpers { invited, mailed_code, rename_to, sign_in_by_form, signed_in }
+import test_tabs { open_tab }
+import server/scenarios { anonymous, checkpoint }
+import ./helpers { inbox, invited, rename_to, sign_in_by_form, signed_in, wait_for_mail }
 import ./main { play }
 import ./people
-
-fn post_join(name: Str, code: Text?) -> Reply {
-  anonymous().post_call(Server.account.join(name, "{name}@example.com", "a-password", code))
-}
 
 test "signing in takes the right password, which its owner can change" with scenarios, test_tabs {
   play(() => {
@@ -25,13 +19,15 @@ test "signing in takes the right password, which its owner can change" with scen
   })
 }
 
-test "nobody joins without the code that was mailed to their address" with scenarios {
+test "a call to join is refused, with or without a code, and makes no account or mail"
+    with scenarios {
   play(() => {
-    since = checkpoint()
-    _ = post_join("ann", none)
-    code = if anyone_may_join { mailed_code("ann", since) } else { "" }
-    refusal = if anyone_may_join { "That code is wrong" } else { "You need an invitation" }
-    expect post_join("bo", code).contains(refusal)
+    (since, code) = (checkpoint(), each<Text?>(none, "", "k7qm-2x9d-ht4b"))
+    expect anonymous().send(Server.account.join("bo", "bo@example.com", "a-password", code)) fails e
+      and e.kind is :forbidden
+      and e.message == "You need an invitation to join."
+    wait_for_mail()
+    expect inbox("bo", since).is_empty()
     expect anonymous().send(Server.account.sign_in("bo@example.com", "a-password")) fails _
   })
 }

@@ -1,10 +1,14 @@
-import calls { Seen }
+import calls
 import tasks
 import test_tabs { css }
-import server/scenarios { TestClient }
+import server/scenarios
 import ../share/days { Handover, march }
 import ./calendar
-import ./helpers { Crew, after_quiet, all_mail, banner, cover_for, crew, crew_handing_over_at, invited, move_handover, move_to_zone, on_call_now, owing, post_days, set_order, signed_in, story, take_from, utc, wait_for_mail, wait_until }
+import ./helpers {
+  Crew, after_quiet, all_mail, banner, cover_for, crew, crew_handing_over_at, invited,
+  move_handover, move_to_zone, on_call_now, owing, post_days, set_order, signed_in, story,
+  take_from, utc, wait_for_mail, wait_until,
+}
 import ./main { play }
 import ./open_days
 
