@@ -2,11 +2,7 @@ import random
 import test_tabs { css }
 import server/scenarios { becomes_true, wait }
 import ../share/days { march }
-import ./helpers {
-  Caller, Crew, after_quiet, all_mail, ask_for, banner, cancel_days, cover_for, crew,
-  crew_handing_over_at, decline_from, disable, enable, inbox, owing, post_days, set_order,
-  signed_in, story, suggested, take_from, wait_for_mail, wait_until, withdraw_day,
-}
+import ./helpers { Caller, Crew, after_quiet, all_mail, ask_for, banner, cancel_days, cover_for, crew, crew_handing_over_at, decline_from, disable, enable, inbox, owing, post_days, set_order, signed_in, story, suggested, take_from, wait_for_mail, wait_until, withdraw_day }
 import ./main { play }
 import ./people
 import ./calendar

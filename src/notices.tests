@@ -5,11 +5,7 @@ import server/saved_state
 import server/scenarios { Checkpoint, checkpoint, kill, set_peer, start, wait }
 import ../share/days { march }
 import ../share/words
-import ./helpers {
-  Crew, after_quiet, ask_for, cancel_days, cover_for, crew, decline_from, disable, enable, inbox,
-  move_to_zone, post_days, rename_to, set_order, story, take_from, wait_for_mail, wait_until,
-  withdraw_day,
-}
+import ./helpers { Crew, after_quiet, ask_for, cancel_days, cover_for, crew, decline_from, disable, enable, inbox, move_to_zone, post_days, rename_to, set_order, story, take_from, wait_for_mail, wait_until, withdraw_day }
 import ./main { play }
 import ./people
 import ./time_off

@@ -10,12 +10,13 @@ import ./morning_mail
 import ./schedule
 import ./state { database, Round, State }
 import ./suggestions
+import ./team_clock
 
 // This goes on until the server stops. `jobs.daily` can't follow a zone that changes, and
 // `jobs.every` would write to the disk at each look.
 pub fn run_each_morning() {
   loop {
-    if database.state().is_round_due(Clock.now()) {
+    if team_clock.is_round_due(database.state(), Clock.now()) {
       database.change(rules.no_caller(), (db, tx) => run(edit db, edit tx))
     }
 
@@ -26,13 +27,13 @@ pub fn run_each_morning() {
 // A round is one change, so a crash leaves all of it or none.
 fn run(edit db: State, edit tx: Tx) {
   // Nobody who could take today or tomorrow is left unasked.
-  claim if (old db).is_round_due(old tx.now) {
+  claim if team_clock.is_round_due(old db, old tx.now) {
     every key: (Date, Text) {
       if 0 <= time.days_between((old db).today(old tx.now), key.0) <= 1 { not is_askable(db, key) }
     }
   }
 
-  if not db.is_round_due(tx.now) { return }  // The zone has just changed.
+  if not team_clock.is_round_due(db, tx.now) { return }  // The zone has just changed.
   today = db.today(tx.now)
   planned = plan(db, today)
   asks.add_all(edit db, edit tx, planned, is_round: true)

@@ -1,8 +1,7 @@
 // What the server saves. Rows are held in memory, and each change is synced to a log on disk before
 // the reply is sent.
-import time { Date, Hour, TimeOfDay }
+import time { Date }
 import tzdata
-import zone { LocalTime, Zone }
 import server/members
 import server/saved_state
 import server/store
@@ -12,6 +11,7 @@ import ./change_rules
 import ./names
 import ./roles { Role }
 import ./row_rules { is_valid }
+import ./team_clock
 
 // A form shows the message that follows each `where`.
 pub type UserName = Text
@@ -71,31 +71,7 @@ pub type State {
 pub State is store.Tables
 
 // The screens, the mail, the round and the rules all ask this, so they agree on which day it is.
-pub fn State.today(self, now: Moment) -> Date { day_in(@zone, @handover, now) }
-
-pub fn day_in(zone_name: Str, handover: Handover, now: Moment) -> Date {
-  clocks = known_zone(zone_name)
-  date = clocks.to_local(now).date
-  if now < first_reaches(clocks, date, handover) { days.plus(date, -1) } else { date }
-}
-
-pub fn State.is_round_due(self, now: Moment) -> Bool {
-  today = @today(now)
-  not @rounds.has(today)
-    and now >= first_reaches(known_zone(@zone), today, days.round_hour(@handover))
-}
-
-fn known_zone(name: Str) -> Zone { tzdata.load(name) else panic("only a known zone is saved") }
-
-// When the clocks first show this hour, or jump past it. Comparing the hour that they show wouldn't
-// do, since some go back to before an hour that they've passed.
-fn first_reaches(clocks: Zone, date: Date, hour: Hour) -> Moment {
-  time_of_day = TimeOfDay { hour, minute: 0, second: 0, ms: 0 }
-  match clocks.to_moment(LocalTime { date, time: time_of_day }) {
-    :unique(at) | :ambiguous(at, _) => at
-    :skipped(before_jump, _) => clocks.next_change(before_jump) else panic("the clocks jump")
-  }
-}
+pub fn State.today(self, now: Moment) -> Date { team_clock.day_in(@zone, @handover, now) }
 
 pub const database = saved_state.Database<State>.new()
 
@@ -135,7 +111,7 @@ pub State is saved_state.Stored {
     today = before.today(tx.now)
 
     only_due = rounds.all_changes(before.rounds, (date, _, _) => {
-      date == today and before.is_round_due(tx.now)
+      date == today and team_clock.is_round_due(before, tx.now)
     })
 
     kept_one_round = tx.keeps_rule("a day gets one round, from 8:00 or a later handover", only_due)

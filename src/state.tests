@@ -570,80 +570,3 @@ test "the time zone is a known one, even before there's an order" {
   expect broken_rule("lead", db => { db.zone = "Mars" }, Setting { has_order: false })
     == "the time zone is a known one"
 }
-
-// ## The team's date
-
-test "a day on which the clocks change runs from its own midnight to the next" {
-  (zone, date, begins, ends) = each(
-    ("America/New_York", "03-14", "03-14T05:00", "03-15T04:00"),     // 23 hours
-    ("America/New_York", "11-07", "11-07T04:00", "11-08T05:00"),     // 25 hours
-    ("Europe/Berlin", "03-28", "03-27T23:00", "03-28T22:00"),        // ahead of UTC
-    ("America/Santiago", "09-05", "09-05T04:00", "09-06T03:00"),     // It starts at 01:00.
-    ("America/Havana", "11-07", "11-07T04:00", "11-08T05:00"),       // 00:00 comes twice.
-    ("America/Santiago", "04-03", "04-03T03:00", "04-04T04:00"),     // 23:00 comes twice.
-    ("America/Nuuk", "03-27", "03-27T02:00", "03-28T01:00"),         // It ends at 23:00.
-    ("Australia/Lord_Howe", "04-04", "04-03T13:00", "04-04T13:30"),  // 24 and a half hours
-  )
-  expect_day(zone, 0, date, begins, ends)
-}
-
-test "a day begins as the clocks jump over its handover, or the first time that they show it" {
-  (zone, handover, date, begins, ends) = each<(Str, Handover, Str, Str, Str)>(
-    ("UTC", 12, "03-06", "03-06T12:00", "03-07T12:00"),
-    ("America/New_York", 9, "03-13", "03-13T14:00", "03-14T13:00"),  // 23 hours
-    ("America/New_York", 2, "03-14", "03-14T07:00", "03-15T06:00"),  // 2:00 is skipped.
-    ("America/New_York", 1, "11-07", "11-07T05:00", "11-08T06:00"),  // 1:00 comes twice.
-    ("America/New_York", 2, "11-07", "11-07T07:00", "11-08T07:00"),  // 2:00 comes once, and late.
-    ("Pacific/Chatham", 3, "09-26", "09-25T14:00", "09-26T13:15"),   // 2:45 jumps to 3:45.
-    ("Pacific/Chatham", 3, "04-04", "04-03T13:15", "04-04T14:15"),   // 3:45 goes back to 2:45.
-    ("Antarctica/Troll", 2, "10-31", "10-31T00:00", "11-01T02:00"),  // 3:00 goes back to 1:00.
-  )
-  expect_day(zone, handover, date, begins, ends)
-}
-
-fn expect_day(zone_name: Str, handover: Handover, date: Str, begins: Str, ends: Str) {
-  day = Date.parse("2027-{date}") else never
-  expect some(day_in(zone_name, handover, utc(begins) - 1ms)) == day.plus_days(-1)
-  expect day_in(zone_name, handover, utc(begins)) == day
-  expect day_in(zone_name, handover, utc(ends) - 1ms) == day
-  expect some(day_in(zone_name, handover, utc(ends))) == day.plus_days(1)
-}
-
-// The model goes by the latest time that the clocks have shown, so its day can never go back.
-test "around each change of any zone's clocks, the day is that of a watch that never goes back" {
-  set_time_limit(5m)
-  handover: Handover = each(0..=12)
-  for name in tzdata.names() {
-    clocks = tzdata.load(name) else never
-    var from = utc("01-01T00:00")
-    while clocks.next_change(from) is some(change) and change < utc("12-31T00:00") {
-      var watch = Moment.epoch()
-      for quarter in -12..=52 {
-        at = change + 15m * quarter
-        for now in [at - 1ms, at] {
-          watch = max(watch, now + 1s * clocks.offset_at(now).seconds)
-          expect day_in(name, handover, now) == time.date(watch - 1h * handover)
-        }
-      }
-
-      from = change
-    }
-  }
-}
-
-// A zone that set its clocks back across midnight would reopen a day that's over. Newfoundland did
-// until 2011, so this is here for the day that newer zone data has another.
-test "no zone's date goes back, or skips a day, when its clocks change" {
-  end = utc("01-01T00:00") + 24h * 365 * 20
-  var changes = 0
-  for name in tzdata.names() {
-    zone = tzdata.load(name) else never
-    var at = utc("01-01T00:00")
-    while zone.next_change(at) is some(change) and change < end {
-      expect time.days_between(day_in(name, 0, change - 1ms), day_in(name, 0, change)) is 0 | 1
-      (at, changes) = (change, changes + 1)
-    }
-  }
-
-  expect changes > 1000
-}

@@ -1,15 +1,13 @@
-// The people on the team, as every screen shows them.
-import calls
+// The team as every screen shows it, and the calls that lead to its clock (team_clock.stet).
 import time { Date }
 import tzdata
 import server/backend { Now, Staff, Tx, User }
 import ../share/days { Handover }
-import ../share/words
 import ./access
 import ./account
-import ./history
 import ./names
 import ./state { app_id, State }
+import ./team_clock
 
 const color_count = 8
 
@@ -63,38 +61,17 @@ export query viewer(user: User, db: State, now: Now) -> Viewer {
   }
 }
 
+// These three are exported from here because a call's address has its file's name in it.
 export query zones(_: Staff, _db: State) -> List<Text> { tzdata.names() }
 
 export mutation set_zone(_: Staff, edit db: State, edit tx: Tx, zone: Text) {
-  if tzdata.load(zone) is none { fail calls.invalid("Choose a time zone from the list.") }
-  if not db.rotation.orders.is_empty() {
-    check_new_date(db.today(tx.now), state.day_in(zone, db.handover, tx.now), db.handover)
-  }
-
-  if zone != db.zone { history.record(edit db, edit tx, :set_zone(zone)) }
-  db.zone = zone
-}
-
-fn check_new_date(today: Date, there: Date, handover: Handover) {
-  hour = words.hour(handover)
-  if there < today {
-    fail calls.invalid("It's still yesterday there. Try again after {hour} in that zone.")
-  }
-
-  if time.days_between(today, there) > 1 {
-    fail calls.invalid("That would skip tomorrow. Try again after {hour} in the team's zone.")
-  }
+  team_clock.set_zone(edit db, edit tx, zone)
 }
 
 export mutation set_handover(_: Staff, edit db: State, edit tx: Tx, hour: Handover) {
-  spec new_today = state.day_in((old db).zone, hour, old tx.now)
+  spec new_today = team_clock.day_in((old db).zone, hour, old tx.now)
   claim succeeds == ((old db).rotation.orders.is_empty() or new_today >= (old db).today(old tx.now))
   claim if succeeds { db.handover == hour }
 
-  if not db.rotation.orders.is_empty() and state.day_in(db.zone, hour, tx.now) < db.today(tx.now) {
-    fail calls.invalid("That would bring back yesterday. Try again after {words.hour(hour)}.")
-  }
-
-  if hour != db.handover { history.record(edit db, edit tx, :set_handover(hour)) }
-  db.handover = hour
+  team_clock.set_handover(edit db, edit tx, hour)
 }
