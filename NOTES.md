@@ -4,32 +4,33 @@
 None.
 
 ## Rules that must always hold
+Each heading names the file that puts every change to its rules, and the comments there give these numbers. A rule that's kept elsewhere says where.
 
-### Rounds
+### Rounds: src/rules/round_rules.stet
 1. A round only asks and mails, and no date gets two, through restarts, crashes and changes of zone or handover.
 
-### People
-2. Only people who were invited see anything, and only leads see email addresses.
+### People: src/rules/people_rules.stet
+2. Only people who were invited see anything, and only leads see email addresses. (The `User` or `Staff` that each export takes.)
 3. Only a team lead changes who is on the team, and someone has left just while their account is disabled.
 4. Nobody is given the app's name, or that of a teammate, past, present or invited, by a rename or by an invitation, whatever its case, its spacing, or its kind of dash or apostrophe. A new name is one line, with no hidden characters.
 
-### The order and the date
+### The order and the date: src/rules/order_rules.stet
 5. Only a team lead sets the order, the time zone or the handover.
-6. Every day has exactly one person on call, from the day that the rotation starts, and nobody can change who that was on a day that's over.
-7. An order names nobody twice, and only people who are on the team when it's set. Everyone whom an order or a cover names keeps a profile.
-8. The screens, the mail, the round and what may be posted or taken all agree on which day it is.
+6. Every day has exactly one person on call, from the day that the rotation starts, and nobody can change who that was on a day that's over. (Also src/schedule.stet, and cover_rules.stet.)
+7. An order names nobody twice, and only people who are on the team when it's set. Everyone whom an order or a cover names keeps a profile. (Also src/rules/row_rules.stet.)
+8. The screens, the mail, the round and what may be posted or taken all agree on which day it is. (`State.today`.)
 
-### Days off, covers and points
+### Days off, covers and points: src/rules/cover_rules.stet
 9. Only you or a team lead can change your days off, and nobody can once you've left.
-10. A posted day stays with its person until someone takes it. Only an open day can be taken, nobody is given a cover that they didn't take themselves, and if two people take the same day, only the first gets it.
-11. A covered weekday moves one point, and a weekend day two, from the person who was covered to the person who covers, so the team's balances add up to zero. Nothing else moves points, except that a canceled cover's go back. A round, a disabling, an enabling or a new handover changes no balance, and gives no date to someone else.
+10. A posted day stays with its person until someone takes it. Only an open day can be taken, nobody is given a cover that they didn't take themselves, and if two people take the same day, only the first gets it. (Also `take_day` in src/covers.stet.)
+11. A covered weekday moves one point, and a weekend day two, from the person who was covered to the person who covers, so the team's balances add up to zero. Nothing else moves points, except that a canceled cover's go back. A round, a disabling, an enabling or a new handover changes no balance, and gives no date to someone else. (Also src/ledger.stet.)
 
-### The history
-12. The history has every change to the order, the time zone, the handover, a day off, a cover or an ask, and every disabling and enabling. It says only what happened, and is never rewritten. Nothing is added to it, or mailed from it, unless something has changed. Nobody acts in another's name, whether that's a person's or the app's.
-13. A notice never reaches someone after one about something that happened later, unless it's a repeat.
+### The history: src/rules/history_rules.stet
+12. The history has every change to the order, the time zone, the handover, a day off, a cover or an ask, and every disabling and enabling. It says only what happened, and is never rewritten. Nothing is added to it, or mailed from it, unless something has changed. Nobody acts in another's name, whether that's a person's or the app's. (Also ask_rules.stet.)
+13. A notice never reaches someone after one about something that happened later, unless it's a repeat. (src/notices.stet.)
 
-### Asks
-14. An open day lists just the teammates who are free, starting with whoever owes the most.
+### Asks: src/rules/ask_rules.stet
+14. An open day lists just the teammates who are free, starting with whoever owes the most. (src/suggestions.stet.)
 15. Only a free teammate is asked, and only for an open day. Whatever opens today or tomorrow, everyone who is free that day is asked at once.
 
 ## Other rules

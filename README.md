@@ -84,7 +84,7 @@ The rest is only tested: drawing every screen, the asks in your banner, the list
 The tests include people racing for a day, stale screens, lost replies, crashes, midnight and later handovers, faults and changes of zone or handover around a round, a team of 200, random outages of the mail relay, random runs against a plain model that makes rounds and moves the handover too, and a search for a request that panics. That search seldom manages to take or decline a day, delete an invitation or set a password, which the other tests do.
 
 ## Finding your way
-- src/state.stet has what's saved and its rules, whose longer parts are in src/change_rules.stet and src/row_rules.stet. Who is on call (src/schedule.stet), the balances (src/ledger.stet) and the suggestions (src/suggestions.stet) are worked out from that, and never saved.
+- src/state.stet has what's saved, and src/rules/ its rules. Who is on call (src/schedule.stet), the balances (src/ledger.stet) and the suggestions (src/suggestions.stet) are worked out from that, and never saved.
 - src/rounds.stet is the morning round, and src/morning_mail.stet its mail. Other mail about the schedule is in src/notices.stet, which keeps each person's in order.
 - src/access.stet says who may act for whom. No table is private, since only invited people have accounts, and they may read every row.
 - site/src/ is the page, starting at app.stet. share/ is what both sides use.

@@ -9,7 +9,7 @@ import ./account
 import ./asks
 import ./history
 import ./ledger
-import ./row_rules { is_valid }
+import ./rules/row_rules { is_valid }
 import ./schedule { is_free, is_open, on_call }
 import ./state { Cover, State }
 

@@ -5,7 +5,7 @@ import ../share/days
 import ./access
 import ./ledger
 import ./roles { Role }
-import ./row_rules { is_valid }
+import ./rules/row_rules { is_valid }
 import ./schedule
 import ./state { State }
 import ./suggestions { Suggestion }

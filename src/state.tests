@@ -49,7 +49,7 @@ fn broken_by_change(
   saved_state.act_as(edit tx, if name == "app" { app_id } else { id_of(before, name) })
   var after = copy before
   change(edit after, edit tx)
-  if is_recorded and not change_rules.leaves_schedule(before, after) { record(edit after, tx) }
+  if is_recorded and not history_rules.leaves_schedule(before, after) { record(edit after, tx) }
   saved_state.run_rules(before, after, edit tx)
   tx.broken_rule.map(rule => "{rule}")
 }

@@ -2,7 +2,7 @@
 import time { Date }
 import unicode
 import ./asks
-import ./row_rules { is_valid }
+import ./rules/row_rules { is_valid }
 import ./schedule { is_free }
 import ./state { State }
 import ./team { Teammate }

@@ -1,6 +1,45 @@
-// How the saved rows agree with one another, and the tests by which `State.invariants` checks that.
+// How the saved rows agree with one another. These are `State.invariants`, which keep parts of
+// rules 7 and 11.
 import time { Date }
-import ./state { State }
+import tzdata
+import server/saved_state { Checks }
+import ../state { State }
+
+pub fn check(before: State, after: State, edit checks: Checks) {
+  State { profiles, rotation, zone, covers, .. } = after
+  has_same_orders = rotation == before.rotation
+
+  checks.guard_rule(
+    "an order names nobody twice, and nobody who has no profile",
+    has_same_orders or orders_pass(after),
+  )
+
+  covers_are_sound = if has_same_orders {
+    covers.all_changes(before.covers, (day, _, _) => cover_passes(after, day))
+  } else {
+    covers_pass(after)
+  }
+
+  checks.guard_rule(
+    "a cover is of its day's turn, by someone who has been in an order",
+    covers_are_sound,
+  )
+
+  checks.guard_rule(
+    "everyone who has been in an order keeps a profile",
+    profiles.all_changes(
+      before.profiles,
+      (id, _, _) => profiles.has(id) or not rotation.has_named(id),
+    ),
+  )
+
+  // Every query and change would panic otherwise, including the one that could put it right.
+  kept_zone = checks.keeps_rule(
+    "the time zone is a known one",
+    zone == before.zone or tzdata.load(zone) is not none,
+  )
+  proved require kept_zone
+}
 
 // This is true of every State that the server runs on, so a claim about a query may assume it.
 pub spec fn is_valid(db: State) -> Bool {
@@ -32,7 +71,7 @@ pub proof fn no_day_or_point_goes_to_a_stranger(db: State, day: Date) {
   }
 }
 
-pub fn orders_pass(db: State) -> Bool {
+fn orders_pass(db: State) -> Bool {
   claim result == has_valid_orders(db)
 
   db.rotation.orders.all(order => {
@@ -40,7 +79,7 @@ pub fn orders_pass(db: State) -> Bool {
   })
 }
 
-pub fn cover_passes(db: State, day: Date) -> Bool {
+fn cover_passes(db: State, day: Date) -> Bool {
   claim result == has_valid_cover(db, day)
 
   cover = db.covers.get(day) else return true
