@@ -1,5 +1,6 @@
 // These tests break each rule in `State.rules` and `State.invariants` on purpose. The mutations
-// never do, so nothing else would notice if a rule were weakened or removed.
+// never do, so nothing else would notice if a rule were weakened or removed. The headings follow
+// the files in rules/.
 import ../share/days { march }
 import ../share/rotation { Order }
 import ./helpers { utc }
@@ -59,12 +60,6 @@ fn broken_rule(name: Str, make_edit: fn(edit State), setting: Setting = Setting 
 }
 
 fn is_allowed(name: Str, make_edit: fn(edit State)) -> Bool { broken_rule(name, make_edit) is none }
-
-// Returns the first rule that someone would break by moving the handover from midnight at that
-// time.
-fn broken_by_handover(name: Str, at: Str, handover: Handover) -> Text? {
-  broken_rule(name, db => { db.handover = handover }, Setting { at })
-}
 
 fn id_of(db: State, name: Str) -> Text {
   db.profiles.all().keys().first_where(id => db.profiles.get(id)?.name == name) else "unknown"
@@ -132,7 +127,63 @@ fn ask_bo_for_ann(edit db: State, sender_id: Text?) {
   db.asks.put((march(7), id_of(db, "bo")), Ask { asker_id: id_of(db, "ann"), sender_id })
 }
 
-// ## Rules
+// ## Rounds
+
+// Returns the first rule that the app would break by making this change at that time.
+fn broken_by_app(at: Str, make_edit: fn(edit State), handover: Handover = 0) -> Text? {
+  broken_rule("app", make_edit, Setting { at, handover })
+}
+
+fn mark_round(edit db: State, day: Int) { db.rounds.put(march(day), Round { at: Moment.epoch() }) }
+
+fn broken_by_round(make_edit: fn(edit State)) -> Text? {
+  broken_by_app("03-07T08:00", db => {
+    mark_round(edit db, 7)
+    make_edit(edit db)
+  })
+}
+
+test "a date gets one round, from 8:00 on that date" {
+  rule = "a day gets one round, from 8:00 or a later handover"
+  expect broken_by_app(each("03-07T08:00", "03-07T23:59"), db => mark_round(edit db, 7)) is none
+  expect broken_by_app(
+    each("03-06T09:00", "03-07T07:59", "03-08T09:00"),
+    db => mark_round(edit db, 7),
+  ) == rule
+  expect broken_by_app("03-06T09:00", db => mark_round(edit db, 6)) == rule
+  expect broken_by_round(db => db.rounds.remove(march(6))) == rule
+}
+
+test "with a handover, a day's round is from 8:00 or that hour, until the next handover" {
+  (handover, too_early, first, last, too_late) = each<(Handover, Str, Str, Str, Str)>(
+    (6, "03-07T07:59", "03-07T08:00", "03-08T05:59", "03-08T06:00"),
+    (9, "03-07T08:59", "03-07T09:00", "03-08T08:59", "03-08T09:00"),
+  )
+  expect broken_by_app(each(first, last), db => mark_round(edit db, 7), handover) is none
+  expect broken_by_app(each(too_early, too_late), db => mark_round(edit db, 7), handover)
+    == "a day gets one round, from 8:00 or a later handover"
+}
+
+test "a round only asks" {
+  rule = "a round only asks"
+  expect broken_by_round(db => ask_bo_for_ann(edit db, app_id)) is none
+  expect broken_by_round(db => force_cover(edit db, 7, "ann", "bo")) == rule
+  expect broken_by_round(db => give_day_off(edit db, "bo", 8)) == rule
+  expect broken_by_round(db => give_every_turn(edit db, "bo", 20)) == rule
+  expect broken_by_round(db => set_has_left(edit db, "ann", true)) == rule
+  expect broken_by_round(db => { db.zone = "Asia/Tokyo" }) == rule
+  expect broken_by_round(db => { db.handover = 6 }) == rule
+}
+
+test "no person acts in the app's name" {
+  expect broken_rule("lead", db => ask_bo_for_ann(edit db, app_id))
+    == "a new ask names who really asked"
+  expect broken_rule(each("lead", "admin"), db => mark_round(edit db, 7), Setting {
+    at: "03-07T08:00",
+  }) == "only the app makes a round"
+}
+
+// ## People
 
 test "only a lead changes someone else's profile" {
   renamed = Profile { name: "Ann" }
@@ -199,6 +250,14 @@ test "neither an account nor its profile changes without the other" {
   expect broken_by_change("lead", (_, tx) => { _ = add_account(edit tx, "eve") }) == rule
 }
 
+// ## The order and the date
+
+// Returns the first rule that someone would break by moving the handover from midnight at that
+// time.
+fn broken_by_handover(name: Str, at: Str, handover: Handover) -> Text? {
+  broken_rule(name, db => { db.handover = handover }, Setting { at })
+}
+
 test "only a lead sets the order, the time zone or the handover" {
   expect broken_by_handover("lead", "03-07T13:00", 9) is none
   expect broken_by_handover("ann", "03-07T13:00", 9)
@@ -214,12 +273,6 @@ test "a new order leaves the days that are over" {
   expect not is_allowed("lead", db => give_every_turn(edit db, "ann", 6))
   expect not is_allowed("lead", db => db.rotation.orders.clear())
   expect not is_allowed("lead", db => db.rotation.orders[0].people.swap(1, 2))
-}
-
-test "a new order names only people who are on the team" {
-  rule = "a new order names only people who are on the team"
-  expect broken_rule("lead", db => give_every_turn(edit db, "nobody", 20)) == rule
-  expect broken_rule("lead", db => give_every_turn(edit db, "di", 20)) == rule
 }
 
 test "a new time zone doesn't bring back a day that's over" {
@@ -239,14 +292,13 @@ test "a new handover doesn't bring back a day that's over" {
     == "by a new time zone or handover it's today or tomorrow"
 }
 
-test "a new handover leaves the order and the covers" {
-  broken = broken_rule("lead", setting: Setting { at: "03-07T13:00" }, make_edit: db => {
-    db.handover = 9
-    if each(true, false) { give_every_turn(edit db, "bo", 20) } else { db.covers.remove(march(10)) }
-  })
-
-  expect broken == "a new handover leaves the order and the covers"
+test "a new order names only people who are on the team" {
+  rule = "a new order names only people who are on the team"
+  expect broken_rule("lead", db => give_every_turn(edit db, "nobody", 20)) == rule
+  expect broken_rule("lead", db => give_every_turn(edit db, "di", 20)) == rule
 }
+
+// ## Days off, covers and points
 
 test "only you or a lead can change your days off" {
   expect is_allowed(each("bo", "lead"), db => give_day_off(edit db, "bo", 9))
@@ -257,6 +309,34 @@ test "only you or a lead can change your days off" {
 test "nobody changes a leaver's days off" {
   expect broken_rule(each("di", "lead"), db => give_day_off(edit db, "di", 8))
     == "nobody changes a leaver's days off"
+}
+
+// Ann leaves and Di comes back. This returns the two events, and doesn't record them.
+fn swap_ann_for_di(edit db: State, edit tx: saved_state.Tx) -> List<Event> {
+  disable_account(db, edit tx, "ann")
+  set_has_left(edit db, "ann", true)
+  members.enable(edit tx, id_of(db, "di"), members.allowed_by_app(), database)
+  set_has_left(edit db, "di", false)
+  [:disabled(id_of(db, "ann")), :enabled(id_of(db, "di"))]
+}
+
+test "disabling or enabling someone leaves the order and the covers" {
+  broken = broken_by_change("lead", (db, tx) => {
+    events = swap_ann_for_di(edit db, edit tx)
+    for event in events { add_entry(edit db, tx, event) }
+    if each(true, false) { give_every_turn(edit db, "di", 20) } else { db.covers.remove(march(10)) }
+  })
+
+  expect broken == "disabling or enabling someone leaves the order and the covers"
+}
+
+test "a new handover leaves the order and the covers" {
+  broken = broken_rule("lead", setting: Setting { at: "03-07T13:00" }, make_edit: db => {
+    db.handover = 9
+    if each(true, false) { give_every_turn(edit db, "bo", 20) } else { db.covers.remove(march(10)) }
+  })
+
+  expect broken == "a new handover leaves the order and the covers"
 }
 
 test "a cover changes only if a free teammate takes the open day" {
@@ -286,6 +366,14 @@ test "a new order leaves no cover on a turn that has moved" {
   })
 }
 
+// ## The history
+
+// A visitor's change has no caller either.
+test "only a round acts in the app's name" {
+  expect broken_by_app("03-07T08:00", db => ask_bo_for_ann(edit db, app_id))
+    == "only a round acts in the app's name"
+}
+
 test "the history is only added to, in your own name" {
   rule = "the history is only added to, in your own name"
   adding = broken_by_change("bo", is_recorded: false, change: (db, tx) => {
@@ -297,6 +385,13 @@ test "the history is only added to, in your own name" {
   expect broken_rule("lead", db => put_entry(edit db, "2", "bo")) == rule
   expect broken_rule("bo", db => put_entry(edit db, "1", "bo", day: 13)) == rule
   expect broken_rule("lead", db => db.history.remove("1")) == rule
+}
+
+test "the app doesn't act in a person's name" {
+  expect broken_by_round(db => ask_bo_for_ann(edit db, id_of(db, "ann")))
+    == "a new ask names who really asked"
+  expect broken_by_round(db => put_entry(edit db, "2", "ann"))
+    == "the history is only added to, in your own name"
 }
 
 // Events of each kind, none of which has happened.
@@ -331,51 +426,6 @@ test "the history can't say that something happened when it didn't" {
   })
 
   expect made_up == rule and backdated == rule
-}
-
-test "only you, a lead or a round can ask for you" {
-  name = each("ann", "lead")
-  expect is_allowed(name, db => ask_bo_for_ann(edit db, id_of(db, name)))
-  expect broken_rule("cy", db => ask_bo_for_ann(edit db, id_of(db, "cy")))
-    == "only you, a lead or a round can ask for you"
-}
-
-test "a new ask names who really asked" {
-  rule = "a new ask names who really asked"
-  expect broken_rule("lead", db => ask_bo_for_ann(edit db, id_of(db, "ann"))) == rule
-  expect broken_rule("lead", db => ask_bo_for_ann(edit db, none)) == rule
-}
-
-test "an ask ends when its day closes or changes hands" {
-  rule = "an ask ends when its day closes or changes hands"
-  closing = broken_rule("ann", db => {
-    ask_bo_for_ann(edit db, id_of(db, "ann"))
-    db.days_off.remove((march(7), id_of(db, "ann")))
-  })
-
-  moving = broken_rule("lead", db => {
-    ask_bo_for_ann(edit db, id_of(db, "lead"))
-    add_order(edit db, ["bo", "ann"], 7)
-  })
-
-  expect closing == rule and moving == rule
-}
-
-test "whatever opens today or tomorrow asks everyone who is free" {
-  rule = "whatever opens today or tomorrow asks everyone who is free"
-  expect broken_rule("bo", db => give_day_off(edit db, "bo", 8)) == rule
-  expect is_allowed("cy", db => give_day_off(edit db, "cy", 9))
-
-  // Today goes from Ann to Cy, who is away too. Only Bo is free.
-  is_asked = each(false, true)
-  moving = broken_rule("lead", db => {
-    add_order(edit db, ["cy", "bo", "ann"], 7)
-    db.covers.remove(march(10))
-    ask = Ask { asker_id: id_of(db, "cy"), sender_id: id_of(db, "lead") }
-    if is_asked { db.asks.put((march(7), id_of(db, "bo")), ask) }
-  })
-
-  expect moving == if is_asked { none } else { some(Text(rule)) }
 }
 
 type Part = order | zone | handover | day_off | cover | ask
@@ -416,15 +466,6 @@ test "nothing is recorded unless something has changed" {
   expect posting_again == rule and reordering_alike == rule
 }
 
-// Ann leaves and Di comes back. This returns the two events, and doesn't record them.
-fn swap_ann_for_di(edit db: State, edit tx: saved_state.Tx) -> List<Event> {
-  disable_account(db, edit tx, "ann")
-  set_has_left(edit db, "ann", true)
-  members.enable(edit tx, id_of(db, "di"), members.allowed_by_app(), database)
-  set_has_left(edit db, "di", false)
-  [:disabled(id_of(db, "ann")), :enabled(id_of(db, "di"))]
-}
-
 test "each disabling and enabling is in the history" {
   left_out = each(none, some(0), some(1))
   broken = broken_by_change("lead", (db, tx) => {
@@ -437,62 +478,34 @@ test "each disabling and enabling is in the history" {
   expect broken == left_out.map(_ => Text("each disabling and enabling is in the history"))
 }
 
-test "disabling or enabling someone leaves the order and the covers" {
-  broken = broken_by_change("lead", (db, tx) => {
-    events = swap_ann_for_di(edit db, edit tx)
-    for event in events { add_entry(edit db, tx, event) }
-    if each(true, false) { give_every_turn(edit db, "di", 20) } else { db.covers.remove(march(10)) }
+// ## Asks
+
+test "only you, a lead or a round can ask for you" {
+  name = each("ann", "lead")
+  expect is_allowed(name, db => ask_bo_for_ann(edit db, id_of(db, name)))
+  expect broken_rule("cy", db => ask_bo_for_ann(edit db, id_of(db, "cy")))
+    == "only you, a lead or a round can ask for you"
+}
+
+test "a new ask names who really asked" {
+  rule = "a new ask names who really asked"
+  expect broken_rule("lead", db => ask_bo_for_ann(edit db, id_of(db, "ann"))) == rule
+  expect broken_rule("lead", db => ask_bo_for_ann(edit db, none)) == rule
+}
+
+test "an ask ends when its day closes or changes hands" {
+  rule = "an ask ends when its day closes or changes hands"
+  closing = broken_rule("ann", db => {
+    ask_bo_for_ann(edit db, id_of(db, "ann"))
+    db.days_off.remove((march(7), id_of(db, "ann")))
   })
 
-  expect broken == "disabling or enabling someone leaves the order and the covers"
-}
-
-// ## Rounds
-
-// Returns the first rule that the app would break by making this change at that time.
-fn broken_by_app(at: Str, make_edit: fn(edit State), handover: Handover = 0) -> Text? {
-  broken_rule("app", make_edit, Setting { at, handover })
-}
-
-fn mark_round(edit db: State, day: Int) { db.rounds.put(march(day), Round { at: Moment.epoch() }) }
-
-fn broken_by_round(make_edit: fn(edit State)) -> Text? {
-  broken_by_app("03-07T08:00", db => {
-    mark_round(edit db, 7)
-    make_edit(edit db)
+  moving = broken_rule("lead", db => {
+    ask_bo_for_ann(edit db, id_of(db, "lead"))
+    add_order(edit db, ["bo", "ann"], 7)
   })
-}
 
-test "a date gets one round, from 8:00 on that date" {
-  rule = "a day gets one round, from 8:00 or a later handover"
-  expect broken_by_app(each("03-07T08:00", "03-07T23:59"), db => mark_round(edit db, 7)) is none
-  expect broken_by_app(
-    each("03-06T09:00", "03-07T07:59", "03-08T09:00"),
-    db => mark_round(edit db, 7),
-  ) == rule
-  expect broken_by_app("03-06T09:00", db => mark_round(edit db, 6)) == rule
-  expect broken_by_round(db => db.rounds.remove(march(6))) == rule
-}
-
-test "with a handover, a day's round is from 8:00 or that hour, until the next handover" {
-  (handover, too_early, first, last, too_late) = each<(Handover, Str, Str, Str, Str)>(
-    (6, "03-07T07:59", "03-07T08:00", "03-08T05:59", "03-08T06:00"),
-    (9, "03-07T08:59", "03-07T09:00", "03-08T08:59", "03-08T09:00"),
-  )
-  expect broken_by_app(each(first, last), db => mark_round(edit db, 7), handover) is none
-  expect broken_by_app(each(too_early, too_late), db => mark_round(edit db, 7), handover)
-    == "a day gets one round, from 8:00 or a later handover"
-}
-
-test "a round only asks" {
-  rule = "a round only asks"
-  expect broken_by_round(db => ask_bo_for_ann(edit db, app_id)) is none
-  expect broken_by_round(db => force_cover(edit db, 7, "ann", "bo")) == rule
-  expect broken_by_round(db => give_day_off(edit db, "bo", 8)) == rule
-  expect broken_by_round(db => give_every_turn(edit db, "bo", 20)) == rule
-  expect broken_by_round(db => set_has_left(edit db, "ann", true)) == rule
-  expect broken_by_round(db => { db.zone = "Asia/Tokyo" }) == rule
-  expect broken_by_round(db => { db.handover = 6 }) == rule
+  expect closing == rule and moving == rule
 }
 
 test "only a free teammate is asked, for an open day" {
@@ -507,28 +520,24 @@ test "only a free teammate is asked, for an open day" {
   expect broken == "only a free teammate is asked, for an open day"
 }
 
-test "the app doesn't act in a person's name" {
-  expect broken_by_round(db => ask_bo_for_ann(edit db, id_of(db, "ann")))
-    == "a new ask names who really asked"
-  expect broken_by_round(db => put_entry(edit db, "2", "ann"))
-    == "the history is only added to, in your own name"
+test "whatever opens today or tomorrow asks everyone who is free" {
+  rule = "whatever opens today or tomorrow asks everyone who is free"
+  expect broken_rule("bo", db => give_day_off(edit db, "bo", 8)) == rule
+  expect is_allowed("cy", db => give_day_off(edit db, "cy", 9))
+
+  // Today goes from Ann to Cy, who is away too. Only Bo is free.
+  is_asked = each(false, true)
+  moving = broken_rule("lead", db => {
+    add_order(edit db, ["cy", "bo", "ann"], 7)
+    db.covers.remove(march(10))
+    ask = Ask { asker_id: id_of(db, "cy"), sender_id: id_of(db, "lead") }
+    if is_asked { db.asks.put((march(7), id_of(db, "bo")), ask) }
+  })
+
+  expect moving == if is_asked { none } else { some(Text(rule)) }
 }
 
-test "no person acts in the app's name" {
-  expect broken_rule("lead", db => ask_bo_for_ann(edit db, app_id))
-    == "a new ask names who really asked"
-  expect broken_rule(each("lead", "admin"), db => mark_round(edit db, 7), Setting {
-    at: "03-07T08:00",
-  }) == "only the app makes a round"
-}
-
-// A visitor's change has no caller either.
-test "only a round acts in the app's name" {
-  expect broken_by_app("03-07T08:00", db => ask_bo_for_ann(edit db, app_id))
-    == "only a round acts in the app's name"
-}
-
-// ## Invariants
+// ## The saved rows
 
 test "an order names nobody twice" {
   expect broken_rule("lead", db => add_order(edit db, ["ann", "bo", "ann"], 20))
