@@ -11,6 +11,7 @@ import ./schedule
 import ./state { app_id, Ask, DayOff, State }
 import ./team { Teammate }
 
+// Here and in `decline`, `asker_id` is what the page calls the day's holder.
 export mutation ask(edit db: State, edit tx: Tx, day: Date, asker_id: Text, teammate_id: Text) {
   // So there's no open day that a lead can't ask a free teammate to take.
   claim succeeds
@@ -68,9 +69,9 @@ pub fn add_all(edit db: State, edit tx: Tx, keys: [(Date, Text)], is_round: Bool
           and schedule.on_call(db, asked_day) == holder_id)
     }
 
-    asker_id = schedule.on_call(db, day) else panic("someone is on call on an open day")
-    db.asks.put((day, teammate_id), Ask { asker_id, sender_id: tx.user_id })
-    history.record(edit db, edit tx, :asked(day, asker_id, teammate_id), is_round)
+    holder_id = schedule.on_call(db, day) else panic("someone is on call on an open day")
+    db.asks.put((day, teammate_id), Ask { asker_id: holder_id, sender_id: tx.user_id })
+    history.record(edit db, edit tx, :asked(day, holder_id, teammate_id), is_round)
   }
 }
 
@@ -148,10 +149,10 @@ pub fn in_banners(db: State, today: Date) -> List<(Date, Text)> {
   db.asks.all().keys().filter(((day, id)) => day >= today and awaits_answer(db, id, day))
 }
 
-// Whether an ask is saved for a day that has closed, or is no longer its asker's.
+// Whether an ask is saved for a day that has closed, or is no longer its holder's.
 pub fn has_lapsed(db: State, key: (Date, Text)) -> Bool {
-  (day, asker_id) = (key.0, db.asks.get(key)?.asker_id else return false)
-  schedule.on_call(db, day) != asker_id or not schedule.is_away(db, asker_id, day)
+  (day, holder_id) = (key.0, db.asks.get(key)?.asker_id else return false)
+  schedule.on_call(db, day) != holder_id or not schedule.is_away(db, holder_id, day)
 }
 
 // Call this after any edit that may close a day or hand it on. An ask that was left would count
@@ -186,7 +187,7 @@ pub fn was_asked(db: State, id: Str, day: Date) -> Bool {
   db.asks.get((day, id)) is some(saved) and schedule.on_call(db, day) == saved.asker_id
 }
 
-// The day is the asker's, and the sender is who asked.
+// `asker` is the day's holder, and `sender` is who asked.
 pub data Request { key day: Date, asker: Teammate, sender: Teammate }
 
 // What the user has been asked, and could still take.

@@ -2,7 +2,11 @@ import random
 import test_tabs { css }
 import server/scenarios { becomes_true, wait }
 import ../share/days { march }
-import ./helpers { Caller, Crew, after_quiet, all_mail, ask_for, banner, cancel_days, cover_for, crew, crew_handing_over_at, decline_from, disable, enable, inbox, owing, post_days, set_order, signed_in, story, suggested, take_from, wait_for_mail, wait_until, withdraw_day }
+import ./helpers {
+  Caller, Crew, after_quiet, all_mail, ask_for, banner, cancel_days, cover_for, crew,
+  crew_handing_over_at, decline_from, disable, enable, inbox, owing, post_days, set_order,
+  signed_in, story, suggested, take_from, wait_for_mail, wait_until, withdraw_day,
+}
 import ./main { play }
 import ./people
 import ./calendar
@@ -41,7 +45,7 @@ test "an ask lapses when someone else takes the day, who can then ask afresh" {
   })
 }
 
-test "an ask that has lapsed doesn't come back when its asker takes the day back" {
+test "an ask that has lapsed doesn't come back when its holder takes the day back" {
   play(() => {
     Crew { ann, bo, cy, .. } = crew()
     post_days(ann, 5)
@@ -138,19 +142,19 @@ test "the first who is asked can't, so the next is asked and takes the day" with
   play(() => {
     Crew { ann, bo, cy, .. } = crew()
     post_days(ann, 5)
-    asker = ann.open_tab("/")
-    asker.click("Ask cy to take Fri, Mar 5")
-    expect asker.is_visible("Asked")
+    holder = ann.open_tab("/")
+    holder.click("Ask cy to take Fri, Mar 5")
+    expect holder.is_visible("Asked")
 
     first = cy.open_tab("/")
     expect first.is_visible("ann asks you to take Fri, Mar 5, for 1 point.")
     expect not first.is_visible("Ask bo to take Fri, Mar 5")
     first.click("I can't, Fri, Mar 5")
     expect first.count(css(".request")) == 0
-    expect becomes_true(5s, () => asker.texts(css(".free .name")) == ["bo", "lee"])
+    expect becomes_true(5s, () => holder.texts(css(".free .name")) == ["bo", "lee"])
 
     wait(1s)
-    asker.click("Ask bo to take Fri, Mar 5")
+    holder.click("Ask bo to take Fri, Mar 5")
     second = bo.open_tab("/")
     second.click("I'll take it, Fri, Mar 5")
     second.click("Take it")

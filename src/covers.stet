@@ -13,8 +13,8 @@ import ./rules/row_rules { is_valid }
 import ./schedule { is_free, is_open, on_call }
 import ./state { Cover, State }
 
-// `asker_id` is who the screen said was asking, so that nobody covers for the wrong person. Changes
-// are made one at a time, so the second of two takers finds that the day has changed hands.
+// `asker_id` is the holder that the screen showed, so that nobody covers for the wrong person.
+// Changes are made one at a time, so the second of two takers finds that the day has changed hands.
 export mutation take_day(edit db: State, edit tx: Tx, day: Date, asker_id: Text) {
   spec taker_id = old tx.user_id
   claim succeeds
@@ -27,29 +27,29 @@ export mutation take_day(edit db: State, edit tx: Tx, day: Date, asker_id: Text)
   claim if succeeds and is_valid(old db) { moves_points(old db, db, day, asker_id, taker_id) }
 
   access.check_plannable(day, db.today(tx.now))
-  hand_over(edit db, day, asker_id, tx.user_id)
+  reassign(edit db, day, asker_id, tx.user_id)
   asks.end_lapsed(edit db)
   history.record(edit db, edit tx, :took(day, asker_id))
 }
 
-// The day's points go from the asker to the taker, even if it's being passed on or taken back.
+// The day's points go from its holder to the taker, even if it's being passed on or taken back.
 spec fn moves_points(
   before: State,
   after: State,
   day: Date,
-  asker_id: Text,
+  holder_id: Text,
   taker_id: Text,
 ) -> Bool {
   every id: Text {
     earned = if id == taker_id { days.points(day) } else { 0 }
-    paid = if id == asker_id { days.points(day) } else { 0 }
+    paid = if id == holder_id { days.points(day) } else { 0 }
     ledger.balance_of(after, id) == ledger.balance_of(before, id) + earned - paid
   }
 }
 
-fn hand_over(edit db: State, day: Date, asker_id: Text, taker_id: Text) {
+fn reassign(edit db: State, day: Date, holder_id: Text, taker_id: Text) {
   claim succeeds
-    == (on_call(old db, day) == asker_id
+    == (on_call(old db, day) == holder_id
       and is_open(old db, day)
       and is_free(old db, taker_id, day))
 
@@ -57,10 +57,10 @@ fn hand_over(edit db: State, day: Date, asker_id: Text, taker_id: Text) {
   claim if succeeds { on_call(db, day) == taker_id and not is_open(db, day) }
   claim if succeeds { db.days_off.row((day, taker_id)) is none }
   claim every other: Date { other == day or on_call(db, other) == on_call(old db, other) }
-  claim if succeeds and is_valid(old db) { moves_points(old db, db, day, asker_id, taker_id) }
+  claim if succeeds and is_valid(old db) { moves_points(old db, db, day, holder_id, taker_id) }
   claim if succeeds and is_valid(old db) { is_valid(db) }
 
-  check_still_open(db, day, asker_id)
+  check_still_open(db, day, holder_id)
   check_free(db, day, taker_id)
   owner_id = db.rotation.turn(day) else panic("an open day is someone's turn")
   if owner_id == taker_id {
@@ -71,10 +71,10 @@ fn hand_over(edit db: State, day: Date, asker_id: Text, taker_id: Text) {
 }
 
 // Says what has become of a day that someone's screen still shows as open.
-pub fn check_still_open(db: State, day: Date, asker_id: Str) {
+pub fn check_still_open(db: State, day: Date, shown_holder_id: Str) {
   holder_id = on_call(db, day) else fail calls.invalid("The rotation hasn't started by then.")
   name = account.name_of(db, holder_id)
-  if holder_id != asker_id {
+  if holder_id != shown_holder_id {
     if db.covers.has(day) {
       fail calls.invalid("{name} has already taken {words.day(day)}.")
     }

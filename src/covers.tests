@@ -4,7 +4,10 @@ import server/scenarios { anonymous, kill, start, wait }
 import ../share/days { march }
 import ../share/rotation { Order }
 import ./calendar
-import ./helpers { Crew, absences, cancel_days, cover_for, crew, disable, enable, owing, post_days, take_from, withdraw_day }
+import ./helpers {
+  Crew, absences, cancel_days, cover_for, crew, disable, enable, owing, post_days, take_from,
+  withdraw_day,
+}
 import ./main { play }
 import ./orders
 import ./time_off

@@ -57,12 +57,12 @@ pub fn sentence(db: State, entry: Entry) -> Text {
     :set_handover(hour) => "set the handover to {words.hour(hour)}"
     :posted(span) => "posted time off{describe_span(db, entry, span)}"
     :withdrew(span) => "canceled time off{describe_span(db, entry, span)}"
-    :asked(day, asker_id, teammate_id) => {
-      "asked {name_of(db, teammate_id)} to take {words.day(day)}{on_behalf(db, entry, asker_id)}"
+    :asked(day, holder_id, teammate_id) => {
+      "asked {name_of(db, teammate_id)} to take {words.day(day)}{on_behalf(db, entry, holder_id)}"
     }
-    :declined(day, asker_id) => "can't take {words.day(day)} from {name_of(db, asker_id)}"
-    :took(day, asker_id) => {
-      "took {words.day(day)} from {name_of(db, asker_id)}, for {words.points(days.points(day))}"
+    :declined(day, holder_id) => "can't take {words.day(day)} from {name_of(db, holder_id)}"
+    :took(day, holder_id) => {
+      "took {words.day(day)} from {name_of(db, holder_id)}, for {words.points(days.points(day))}"
     }
     :canceled_cover(cover) => {
       (taker, owner) = (name_of(db, cover.taker_id), name_of(db, cover.owner_id))

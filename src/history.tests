@@ -2,7 +2,10 @@ import test_tabs { css }
 import server/scenarios
 import ../share/days { march }
 import ./calendar
-import ./helpers { Crew, absences, after_quiet, all_mail, cancel_days, cover_for, crew, disable, enable, id_of, inbox, owing, post_days, rename_to, set_order, story, take_from, wait_for_mail }
+import ./helpers {
+  Crew, absences, after_quiet, all_mail, cancel_days, cover_for, crew, disable, enable, id_of,
+  inbox, owing, post_days, rename_to, set_order, story, take_from, wait_for_mail,
+}
 import ./main { play }
 import ./people
 import ./state { app_id, Profile }

@@ -79,8 +79,8 @@ fn affected_by(db: State, members: Members, event: Event) -> List<Text> {
       db.profiles.all().keys()
     :posted(span) | :withdrew(span) => [span.person_id]
     :asked(_, _, teammate_id) => [teammate_id]
-    :declined(_, asker_id) if not team.is_on_team(db, asker_id) => leads(members)
-    :declined(_, asker_id) | :took(_, asker_id) => [asker_id]
+    :declined(_, holder_id) if not team.is_on_team(db, holder_id) => leads(members)
+    :declined(_, holder_id) | :took(_, holder_id) => [holder_id]
     :canceled_cover(cover) => [cover.owner_id, cover.taker_id]
   }
 }

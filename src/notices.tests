@@ -12,7 +12,7 @@ import ./time_off
 
 with scenarios
 
-test "a teammate hears that they're asked, and the asker hears each answer" {
+test "a teammate hears that they're asked, and the day's holder hears each answer" {
   play(() => {
     Crew { ann, bo, cy, .. } = crew()
     since = after_quiet()

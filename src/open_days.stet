@@ -11,7 +11,7 @@ import ./state { State }
 import ./suggestions { Suggestion }
 import ./team { Teammate }
 
-// Each `may_` field says what the viewer may do.
+// `asker` is the day's holder. Each `may_` field says what the viewer may do.
 pub data OpenDay {
   key day: Date,
   asker: Teammate,
@@ -51,11 +51,11 @@ fn coming(db: State, today: Date) -> List<Date> {
 
 // It names the person on call, and lists each free teammate once, starting with whoever owes most.
 pub spec fn is_accurate(shown: OpenDay, db: State, viewer: User) -> Bool {
-  OpenDay { day, asker, free, may_take, may_ask, may_withdraw, .. } = shown
-  schedule.on_call(db, day) == asker.id
+  OpenDay { day, asker: holder, free, may_take, may_ask, may_withdraw, .. } = shown
+  schedule.on_call(db, day) == holder.id
     and may_take == schedule.is_free(db, viewer.id, day)
-    and may_ask == (viewer.id == asker.id or viewer.role >= Role.lead.rank())
-    and may_withdraw == (may_ask and db.profiles.row(asker.id)?.has_left == false)
+    and may_ask == (viewer.id == holder.id or viewer.role >= Role.lead.rank())
+    and may_withdraw == (may_ask and db.profiles.row(holder.id)?.has_left == false)
     and (every id: Text {
       schedule.is_free(db, id, day) == (any row in free { row.person.id == id })
     })
@@ -70,16 +70,16 @@ pub fn describe(db: State, user: User, open: [Date]) -> List<OpenDay> {
 
   balances = ledger.balances([], ledger.saved_covers(db))
   open.map(day => {
-    asker_id = schedule.on_call(db, day) else panic("someone is on call on an open day")
-    may_ask = access.acts_for(user.id, user.role, asker_id)
+    holder_id = schedule.on_call(db, day) else panic("someone is on call on an open day")
+    may_ask = access.acts_for(user.id, user.role, holder_id)
     OpenDay {
       day,
-      asker: team.teammate(db, asker_id),
-      note: db.days_off.get((day, asker_id))?.note else "",
+      asker: team.teammate(db, holder_id),
+      note: db.days_off.get((day, holder_id))?.note else "",
       free: suggestions.for_day(db, day, balances),
       may_take: schedule.is_free(db, user.id, day),
       may_ask,
-      may_withdraw: may_ask and team.is_on_team(db, asker_id),
+      may_withdraw: may_ask and team.is_on_team(db, holder_id),
     }
   })
 }

@@ -51,10 +51,10 @@ test "an engineer posts a day, and a teammate sees it and takes it" with test_ta
   play(() => {
     Crew { ann, bo, cy, lee, .. } = crew()
     cover_for(ann, cy, 3)
-    (asker, taker) = (bo.open_tab("/"), lee.open_tab("/"))
-    asker.click("Sat, Mar 6: bo")
-    asker.type("Note for the team (optional)", "Wedding")
-    asker.click("Post this day")
+    (holder, taker) = (bo.open_tab("/"), lee.open_tab("/"))
+    holder.click("Sat, Mar 6: bo")
+    holder.type("Note for the team (optional)", "Wedding")
+    holder.click("Post this day")
 
     expect becomes_true(5s, () => taker.is_visible("bo needs cover: “Wedding”"))
     expect taker.texts(css(".free .name")) == ["cy", "lee", "ann"]
@@ -68,7 +68,7 @@ test "an engineer posts a day, and a teammate sees it and takes it" with test_ta
     taker.click("Take it")
     expect taker.is_visible("Sat, Mar 6: lee for bo") and taker.count(css(".open-day")) == 0
     expect taker.texts(css(".my-balance .figure")) == ["+2"]
-    expect becomes_true(5s, () => asker.is_visible("on call, covering for bo"))
+    expect becomes_true(5s, () => holder.is_visible("on call, covering for bo"))
   })
 }
 

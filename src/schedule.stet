@@ -5,7 +5,7 @@ import ../share/days
 import ./state { State }
 import ./team
 
-// Returns none only for a day before the rotation starts.
+// This is the day's holder. It's none only for a day before the rotation starts.
 pub fn on_call(db: State, day: Date) -> Text? {
   claim (result is not none) == (any order in db.rotation.orders { order.starts <= day })
   claim if result is some(id) {

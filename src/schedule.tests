@@ -1,5 +1,5 @@
 // Plays long random runs against the server and against a wall calendar with a tally beside it. The
-// tally moves points at each handover, where the server works balances out from the covers.
+// tally moves points as each day is taken, where the server works balances out from the covers.
 import random
 import server/scenarios
 import ../share/days { Handover, march }
@@ -42,7 +42,7 @@ fn points(day: Int) -> Int {
   if day % 7 is 6 | 0 { 2 } else { 1 }
 }
 
-fn Wall.hand_to(edit self, who: Int, day: Int) {
+fn Wall.give_day(edit self, who: Int, day: Int) {
   @tally[@holders[day]] -= points(day)
   @tally[who] += points(day)
   @holders[day] = who
@@ -56,7 +56,7 @@ fn Wall.reorder(edit self, starts: Int, order: List<Int>) -> List<Int> {
     @in_order[day] = order
     if next == @turns[day] { continue }
     if @holders[day] != @turns[day] { canceled.push(day) }
-    @hand_to(@turns[day], day)
+    @give_day(@turns[day], day)
     (@turns[day], @holders[day]) = (next, next)
   }
 
@@ -157,7 +157,7 @@ test "the schedule, balances, suggestions and asks agree with a wall calendar" w
       } else {
         is_refused = take_from(people[who], people[wall.holders[day]], day) fails _
         expect is_refused != (wall.is_open(day) and wall.is_free(who, day))
-        if not is_refused { wall.hand_to(who, day) }
+        if not is_refused { wall.give_day(who, day) }
       }
 
       end_asks(edit wall, earlier.holders)

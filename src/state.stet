@@ -31,8 +31,8 @@ pub data DayOff { note: Note }
 // taker changes.
 pub data Cover { day: Date, owner_id: Text, taker_id: Text } where owner_id != taker_id
 
-// The asker is the person whose day it is, and the sender is whoever asked, for them or not.
-// Earlier releases didn't save the sender.
+// Here and in Event, `asker_id` is the saved name for the day's holder, who is the person on call,
+// even if they didn't ask. The sender is whoever did, which earlier releases didn't save.
 pub data Ask { asker_id: Text, sender_id: Text? = none }
 
 pub data Span { person_id: Text, first: Date, last: Date }

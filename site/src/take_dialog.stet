@@ -8,11 +8,11 @@ import ../../share/words
 import ../../src/covers
 import ../../src/team { Teammate }
 
-data Offer { day: Date, asker: Teammate }
+data Offer { day: Date, holder: Teammate }
 
 var pending: Offer? = none
 
-pub fn ask_to_take(day: Date, asker: Teammate) { @pending = Offer { day, asker } }
+pub fn ask_to_take(day: Date, holder: Teammate) { @pending = Offer { day, holder } }
 
 pub view TakeDialog() {
   // A question that was left by the browser's Back button shouldn't return with the screen.
@@ -28,12 +28,12 @@ view Question(offer: Offer, on.close) {
   <dialog.AlertDialog aria-label="Take {@day}?" on.close={on.close()}>
     <form
       on.submit={
-        await Server.covers.take_day(offer.day, offer.asker.id)
+        await Server.covers.take_day(offer.day, offer.holder.id)
         toasts.show("{@day} is yours. You earned {@points}.", kind: :success)
         await on.close()
       }
     >
-      <h2>"Take {@day} from {offer.asker.name}?"</h2>
+      <h2>"Take {@day} from {offer.holder.name}?"</h2>
       <p class="muted">
         "You'll be on call that day, and earn {@points}. "
         "To get out of it later, you'd need someone to take it from you."

@@ -66,13 +66,13 @@ fn has_happened(before: State, after: State, entry: Entry) -> Bool {
     :set_handover(hour) => after.handover == hour
     :posted(span) => is_each_day(after, span, is_off: true)
     :withdrew(span) => is_each_day(after, span, is_off: false)
-    :asked(day, asker_id, teammate_id) => after.asks.get((day, teammate_id))?.asker_id == asker_id
-    :declined(day, asker_id) => {
-      before.asks.get((day, entry.actor_id))?.asker_id == asker_id
+    :asked(day, holder_id, teammate_id) => after.asks.get((day, teammate_id))?.asker_id == holder_id
+    :declined(day, holder_id) => {
+      before.asks.get((day, entry.actor_id))?.asker_id == holder_id
         and after.days_off.has((day, entry.actor_id))
     }
-    :took(day, asker_id) => {
-      schedule.on_call(before, day) == asker_id and schedule.on_call(after, day) == entry.actor_id
+    :took(day, holder_id) => {
+      schedule.on_call(before, day) == holder_id and schedule.on_call(after, day) == entry.actor_id
     }
     :canceled_cover(cover) => {
       before.covers.get(cover.day) == cover and not after.covers.has(cover.day)
