@@ -8,7 +8,7 @@ import ./covers
 import ./history
 import ./roles { Role }
 import ./schedule
-import ./state { app_id, Ask, DayOff, State }
+import ./state { app_id, Ask, AskKey, DayOff, State }
 import ./team { Teammate }
 
 // Here and in `decline`, `asker_id` is what the page calls the day's holder.
@@ -32,25 +32,25 @@ export mutation ask(edit db: State, edit tx: Tx, day: Date, asker_id: Text, team
 }
 
 // The day is open, and the teammate is free then and has no ask waiting for it.
-pub spec fn is_askable(db: State, key: (Date, Text)) -> Bool {
+pub spec fn is_askable(db: State, key: AskKey) -> Bool {
   (day, id) = key
   schedule.is_open(db, day)
     and schedule.is_free(db, id, day)
     and db.asks.row(key)?.asker_id != schedule.on_call(db, day)
 }
 
-// Each key is a day and a teammate to ask for it.
-pub fn add_all(edit db: State, edit tx: Tx, keys: [(Date, Text)], is_round: Bool = false) {
+pub fn add_all(edit db: State, edit tx: Tx, keys: [AskKey], is_round: Bool = false) {
   proved require every key in keys { is_askable(db, key) }
-  claim every key: (Date, Text) {
+  claim every key: AskKey {
     if has_lapsed(db, key) { has_lapsed(old db, key) }
   }
 
   for done, (day, teammate_id) in keys {
-    invariant every key: (Date, Text) {
+    invariant every key: AskKey {
+      (asked_day, _) = key
       if keys[..done].has(key) {
         db.asks.row(key) is some(saved)
-          and schedule.on_call(db, key.0) == saved.asker_id
+          and schedule.on_call(db, asked_day) == saved.asker_id
           and saved.sender_id == tx.user_id
       } else {
         identical(db.asks.row(key), (old db).asks.row(key))
@@ -76,8 +76,11 @@ pub fn add_all(edit db: State, edit tx: Tx, keys: [(Date, Text)], is_round: Bool
 }
 
 // The asks that could still be made for a day.
-pub fn still_possible(db: State, day: Date) -> List<(Date, Text)> {
-  claim every key: (Date, Text) { result.has(key) == (key.0 == day and is_askable(db, key)) }
+pub fn still_possible(db: State, day: Date) -> List<AskKey> {
+  claim every key: AskKey {
+    (asked_day, _) = key
+    result.has(key) == (asked_day == day and is_askable(db, key))
+  }
 
   if not schedule.is_open(db, day) { return [] }
   schedule.free_on(db, day).filter(id => not was_asked(db, id, day)).map(id => (day, id))
@@ -101,7 +104,7 @@ pub fn open_soon(db: State, today: Date) -> List<(Date, Text?)> {
 // Call this after any edit that may open a day or hand it on, with what `open_soon` gave before it.
 // Today and tomorrow can't wait for the morning round.
 pub fn ask_at_once(edit db: State, edit tx: Tx, today: Date, already_open: [(Date, Text?)]) {
-  claim every key: (Date, Text) {
+  claim every key: AskKey {
     (day, id) = key
     if 0 <= time.days_between(today, day) <= 1
         and schedule.is_open(db, day)
@@ -119,9 +122,10 @@ pub fn ask_at_once(edit db: State, edit tx: Tx, today: Date, already_open: [(Dat
   add_all(edit db, edit tx, possible_on(db, opened))
 }
 
-fn possible_on(db: State, dates: [Date]) -> List<(Date, Text)> {
-  claim every key: (Date, Text) {
-    result.has(key) == (dates.has(key.0) and is_askable(db, key))
+fn possible_on(db: State, dates: [Date]) -> List<AskKey> {
+  claim every key: AskKey {
+    (day, _) = key
+    result.has(key) == (dates.has(day) and is_askable(db, key))
   }
 
   dates.flat_map(day => still_possible(db, day))
@@ -144,28 +148,29 @@ pub fn awaits_answer(db: State, id: Str, day: Date) -> Bool {
   was_asked(db, id, day) and schedule.is_open(db, day) and schedule.is_free(db, id, day)
 }
 
-// The day and the teammate of each ask that's in someone's banner.
-pub fn in_banners(db: State, today: Date) -> List<(Date, Text)> {
+// Each ask that's in someone's banner.
+pub fn in_banners(db: State, today: Date) -> List<AskKey> {
   db.asks.all().keys().filter(((day, id)) => day >= today and awaits_answer(db, id, day))
 }
 
 // Whether an ask is saved for a day that has closed, or is no longer its holder's.
-pub fn has_lapsed(db: State, key: (Date, Text)) -> Bool {
-  (day, holder_id) = (key.0, db.asks.get(key)?.asker_id else return false)
+pub fn has_lapsed(db: State, key: AskKey) -> Bool {
+  (day, _) = key
+  holder_id = db.asks.get(key)?.asker_id else return false
   schedule.on_call(db, day) != holder_id or not schedule.is_away(db, holder_id, day)
 }
 
 // Call this after any edit that may close a day or hand it on. An ask that was left would count
 // again if the day were posted again, and block a fresh one.
 pub fn end_lapsed(edit db: State) {
-  claim every key: (Date, Text) { not has_lapsed(db, key) }
-  claim every key: (Date, Text) {
+  claim every key: AskKey { not has_lapsed(db, key) }
+  claim every key: AskKey {
     db.asks.row(key) is none or identical(db.asks.row(key), (old db).asks.row(key))
   }
 
   keys = lapsed(db)
   for done, key in keys {
-    invariant every other: (Date, Text) {
+    invariant every other: AskKey {
       if keys[..done].has(other) {
         db.asks.row(other) is none
       } else {
@@ -177,8 +182,8 @@ pub fn end_lapsed(edit db: State) {
   }
 }
 
-fn lapsed(db: State) -> List<(Date, Text)> {
-  claim every key: (Date, Text) { result.has(key) == has_lapsed(db, key) }
+fn lapsed(db: State) -> List<AskKey> {
+  claim every key: AskKey { result.has(key) == has_lapsed(db, key) }
 
   db.asks.all().keys().filter(key => has_lapsed(db, key))
 }

@@ -61,13 +61,13 @@ export query detail(user: User, db: State, now: Now, date: Date) -> DayDetail {
   (day, today) = (day_on(db, date), db.today(now))
   holder_id = schedule.on_call(db, date)
   is_plannable = today <= date <= days.last_plannable(today)
-  others_off = db.days_off.all().under(date).keys().filter(key => {
-    key.1 != holder_id and db.profiles.has(key.1)  // Days off outlast an invitation that's deleted.
+  others_off = db.days_off.all().under(date).keys().filter(((_, id)) => {
+    id != holder_id and db.profiles.has(id)  // Days off outlast an invitation that's deleted.
   })
 
   DayDetail {
     day,
-    others_off: others_off.map(key => account.name_of(db, key.1)),
+    others_off: others_off.map(((_, id)) => account.name_of(db, id)),
     open: if is_plannable and day.is_open {
       open_days.describe(db, user, [date]).first()
     } else {

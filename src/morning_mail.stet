@@ -12,7 +12,7 @@ import ./asks
 import ./mail_settings { Mailer }
 import ./notices
 import ./schedule { is_open, on_call }
-import ./state { database, State }
+import ./state { AskKey, database, State }
 import ./team
 
 type Topic = asked | still_yours | on_call_tomorrow | open | nobody_free
@@ -36,8 +36,8 @@ MorningMails is jobs.Queue {
 
 data Reader { id: Text, is_lead: Bool }
 
-// `just_asked` has the day and the teammate of each ask that this round has made.
-pub fn queue(db: State, edit tx: Tx, today: Date, just_asked: [(Date, Text)]) {
+// `just_asked` has each ask that this round has made.
+pub fn queue(db: State, edit tx: Tx, today: Date, just_asked: [AskKey]) {
   accounts = tx.members.list().items
   for member in accounts {
     reader = Reader { id: member.id, is_lead: access.is_lead(member.role) }
@@ -48,7 +48,7 @@ pub fn queue(db: State, edit tx: Tx, today: Date, just_asked: [(Date, Text)]) {
   }
 }
 
-fn items_for(db: State, reader: Reader, today: Date, just_asked: [(Date, Text)]) -> List<Item> {
+fn items_for(db: State, reader: Reader, today: Date, just_asked: [AskKey]) -> List<Item> {
   // No open day comes without a warning to its person and to the leads.
   claim every day: Date {
     if 0 <= time.days_between(today, day) <= 1

@@ -477,7 +477,7 @@ test "the jobs of an earlier release are put in line by their entries, and only 
   }
 
   line_up(edit db, edit tx, "ann")
-  expect db.unsent.all().keys().map(key => key.1) == ["1", "2", "3"]
+  expect db.unsent.all().keys().map(((_, entry_id)) => entry_id) == ["1", "2", "3"]
   expect (Notices {}).count_for(tx, "ann") == 1
   expect (Notices {}).first_for(tx, "ann")?.value.entry_id == "1"
 }

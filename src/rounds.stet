@@ -8,7 +8,7 @@ import ./asks { is_askable }
 import ./ledger
 import ./morning_mail
 import ./schedule
-import ./state { database, Round, State }
+import ./state { AskKey, database, Round, State }
 import ./suggestions
 import ./team_clock
 
@@ -28,8 +28,9 @@ pub fn run_each_morning() {
 fn run(edit db: State, edit tx: Tx) {
   // Nobody who could take today or tomorrow is left unasked.
   claim if team_clock.is_round_due(old db, old tx.now) {
-    every key: (Date, Text) {
-      if 0 <= time.days_between((old db).today(old tx.now), key.0) <= 1 { not is_askable(db, key) }
+    every key: AskKey {
+      (day, _) = key
+      if 0 <= time.days_between((old db).today(old tx.now), day) <= 1 { not is_askable(db, key) }
     }
   }
 
@@ -40,55 +41,48 @@ fn run(edit db: State, edit tx: Tx) {
   morning_mail.queue(db, edit tx, today, planned)
   db.rounds.insert(today, Round { at: tx.now })
 
-  prove every key: (Date, Text) {
-    if 0 <= time.days_between(today, key.0) <= 1 and is_askable(old db, key) { planned.has(key) }
+  prove every key: AskKey {
+    (day, _) = key
+    if 0 <= time.days_between(today, day) <= 1 and is_askable(old db, key) { planned.has(key) }
   }
 
-  prove every key: (Date, Text) {
+  prove every key: AskKey {
     if is_askable(db, key) { is_askable(old db, key) and not planned.has(key) }
   }
 }
 
 // Whom to ask for which day, soonest first.
-fn plan(db: State, today: Date) -> List<(Date, Text)> {
-  claim every key in result {
-    0 <= time.days_between(today, key.0) <= 14 and is_askable(db, key)
+fn plan(db: State, today: Date) -> List<AskKey> {
+  claim every (day, id) in result {
+    0 <= time.days_between(today, day) <= 14 and is_askable(db, (day, id))
   }
 
   // It has everyone for today and tomorrow, and just one for a later day.
-  claim every key: (Date, Text) {
-    ahead = time.days_between(today, key.0)
-    if 0 <= ahead <= 14 and is_askable(db, key) {
-      any chosen in result { chosen == key or (ahead > 1 and chosen.0 == key.0) }
+  claim every key: AskKey {
+    (day, _) = key
+    if 0 <= time.days_between(today, day) <= 14 and is_askable(db, key) {
+      has_it_or_another(result, key, today)
     }
   }
 
-  claim every key in result {
-    every other in result {
-      other == key or other.0 != key.0 or time.days_between(today, key.0) <= 1
-    }
-  }
+  claim has_one_per_later_day(result, today)
 
   balances = ledger.balances([], ledger.saved_covers(db))
   waiting = asks.in_banners(db, today)
-  var planned = List<(Date, Text)>()
+  var planned = List<AskKey>()
   for done, day in days.of_round(today) {
-    invariant every key in planned {
-      0 <= time.days_between(today, key.0) < done and is_askable(db, key)
+    invariant every (earlier, id) in planned {
+      0 <= time.days_between(today, earlier) < done and is_askable(db, (earlier, id))
     }
 
-    invariant every key: (Date, Text) {
-      ahead = time.days_between(today, key.0)
-      if 0 <= ahead < done and is_askable(db, key) {
-        any chosen in planned { chosen == key or (ahead > 1 and chosen.0 == key.0) }
+    invariant every key: AskKey {
+      (earlier, _) = key
+      if 0 <= time.days_between(today, earlier) < done and is_askable(db, key) {
+        has_it_or_another(planned, key, today)
       }
     }
 
-    invariant every key in planned {
-      every other in planned {
-        other == key or other.0 != key.0 or time.days_between(today, key.0) <= 1
-      }
-    }
+    invariant has_one_per_later_day(planned, today)
 
     if not schedule.is_open(db, day) { continue }
     if days.is_today_or_tomorrow(day, today) {
@@ -101,13 +95,29 @@ fn plan(db: State, today: Date) -> List<(Date, Text)> {
   planned
 }
 
+// After tomorrow, an ask of anyone else for that day will do.
+spec fn has_it_or_another(planned: [AskKey], key: AskKey, today: Date) -> Bool {
+  (day, id) = key
+  any (chosen_day, chosen_id) in planned {
+    chosen_day == day and (chosen_id == id or time.days_between(today, day) > 1)
+  }
+}
+
+spec fn has_one_per_later_day(planned: [AskKey], today: Date) -> Bool {
+  every (day, id) in planned {
+    every (other_day, other_id) in planned {
+      other_day != day or other_id == id or time.days_between(today, day) <= 1
+    }
+  }
+}
+
 // Each ask in someone's banner counts as if they'd taken it, which spreads a trip over the team.
 fn next_to_ask(
   db: State,
   day: Date,
   balances: Map<Text, Int>,
-  waiting: [(Date, Text)],
-  planned: [(Date, Text)],
+  waiting: [AskKey],
+  planned: [AskKey],
 ) -> Text? {
   proved require schedule.is_open(db, day)
   claim if result is some(id) { is_askable(db, (day, id)) }
@@ -136,6 +146,6 @@ fn next_to_ask(
   lowest.person.id
 }
 
-fn points_asked_of(id: Str, keys: [(Date, Text)]) -> Int {
+fn points_asked_of(id: Str, keys: [AskKey]) -> Int {
   keys.sum(((day, asked_id)) => if asked_id == id { days.points(day) } else { 0 })
 }

@@ -25,11 +25,18 @@ pub data Profile { name: UserName, has_left: Bool = false }
 
 pub type Note = Text where it.char_count() <= 140, "Keep the note to 140 characters."
 
+// A day, and the id of the person who has it off. This and AskKey are saved as tuples, so take one
+// apart by a pattern that names its parts.
+pub type DayOffKey = (Date, Text)
+
 pub data DayOff { note: Note }
 
 // The taker is on call in place of the owner, whose turn it is. If the day is passed on, only the
 // taker changes.
 pub data Cover { day: Date, owner_id: Text, taker_id: Text } where owner_id != taker_id
+
+// A day, and the id of the teammate who is asked to take it.
+pub type AskKey = (Date, Text)
 
 // Here and in Event, `asker_id` is the saved name for the day's holder, who is the person on call,
 // even if they didn't ask. The sender is whoever did, which earlier releases didn't save.
@@ -63,11 +70,11 @@ pub type State {
   pub rotation: Rotation = Rotation {},
   pub zone: Text = "UTC",
   pub handover: Handover = 0,
-  pub days_off: store.Table<(Date, Text), DayOff> = store.Table(),  // by day and account id
+  pub days_off: store.Table<DayOffKey, DayOff> = store.Table(),
   pub covers: store.Table<Date, Cover> = store.Table(),  // by day, so that no day has two
-  pub asks: store.Table<(Date, Text), Ask> = store.Table(),  // by day and who was asked
-  pub history: store.Table<Text, Entry> = store.Table(),  // oldest first
-  pub rounds: store.Table<Date, Round> = store.Table(),  // by date, so that no date has two
+  pub asks: store.Table<AskKey, Ask> = store.Table(),
+  pub history: store.Table<Text, Entry> = store.Table(),      // oldest first
+  pub rounds: store.Table<Date, Round> = store.Table(),       // by date, so that no date has two
   pub unsent: store.Table<(Text, Text), ()> = store.Table(),  // notices, by account and entry id
 }
 

@@ -7,7 +7,7 @@ import ./asks
 import ./covers
 import ./history
 import ./schedule
-import ./state { DayOff, Span, State }
+import ./state { AskKey, DayOff, DayOffKey, Span, State }
 import ./team { Teammate }
 
 pub type Note = state.Note
@@ -30,11 +30,12 @@ export mutation post(
 
   // It asks everyone who is free for today or tomorrow if it opens that day, and nobody else.
   claim if succeeds {
-    every key: (Date, Text) {
-      is_short_notice = 0 <= time.days_between((old db).today(old tx.now), key.0) <= 1
-        and schedule.is_open(db, key.0)
-        and not schedule.is_open(old db, key.0)
-      if is_short_notice and schedule.is_free(db, key.1, key.0) {
+    every key: AskKey {
+      (day, teammate_id) = key
+      is_short_notice = 0 <= time.days_between((old db).today(old tx.now), day) <= 1
+        and schedule.is_open(db, day)
+        and not schedule.is_open(old db, day)
+      if is_short_notice and schedule.is_free(db, teammate_id, day) {
         db.asks.row(key)?.asker_id == person_id
       } else {
         identical(db.asks.row(key), (old db).asks.row(key))
@@ -83,8 +84,9 @@ export mutation withdraw(edit db: State, edit tx: Tx, person_id: Text, day: Date
 
 fn set_days(edit db: State, person_id: Text, days: [Date], day_off: DayOff?) {
   for done, day in days {
-    invariant every key: (Date, Text) {
-      if key.1 == person_id and days[..done].has(key.0) {
+    invariant every key: DayOffKey {
+      (other_day, id) = key
+      if id == person_id and days[..done].has(other_day) {
         db.days_off.row(key) == day_off
       } else {
         identical(db.days_off.row(key), (old db).days_off.row(key))

@@ -3,7 +3,10 @@ import test_tabs { css }
 import server/scenarios
 import ../share/days { march }
 import ./calendar
-import ./helpers { Crew, absences, after_quiet, cancel_days, cover_for, crew, crew_handing_over_at, disable, inbox, post_days, set_order, story, take_from, wait_for_mail }
+import ./helpers {
+  Crew, absences, after_quiet, cancel_days, cover_for, crew, crew_handing_over_at, disable, inbox,
+  post_days, set_order, story, take_from, wait_for_mail,
+}
 import ./main { play }
 import ./open_days
 

@@ -4,7 +4,7 @@ import server/saved_state { Tx }
 import ../../share/days
 import ../asks
 import ../schedule
-import ../state { State }
+import ../state { AskKey, State }
 import ./row_rules { is_valid }
 
 pub fn check(before: State, after: State, edit tx: Tx, today: Date, is_lead: Bool, is_round: Bool) {
@@ -26,8 +26,8 @@ pub fn check(before: State, after: State, edit tx: Tx, today: Date, is_lead: Boo
 
   kept_teammates = tx.keeps_rule(
     "only a free teammate is asked, for an open day",
-    after.asks.all_changes(before.asks, (key, _, new_ask) => {
-      new_ask is none or could_take(after, key.1, key.0, today)
+    after.asks.all_changes(before.asks, ((day, id), _, new_ask) => {
+      new_ask is none or could_take(after, id, day, today)
     }),
   )
   proved require kept_teammates
@@ -54,7 +54,7 @@ fn are_sent_by(before: State, after: State, user_id: Str) -> Bool {
 
 // An earlier release may have left some, which aren't this change's doing.
 fn leaves_no_lapsed_ask(before: State, after: State) -> Bool {
-  claim result == every key: (Date, Text) {
+  claim result == every key: AskKey {
     if asks.has_lapsed(after, key) { asks.has_lapsed(before, key) }
   }
 
@@ -68,7 +68,7 @@ fn could_take(db: State, id: Str, day: Date, today: Date) -> Bool {
 }
 
 fn asks_at_short_notice(before: State, after: State, today: Date) -> Bool {
-  claim result == every key: (Date, Text) {
+  claim result == every key: AskKey {
     (day, id) = key
     if 0 <= time.days_between(today, day) <= 1 and has_opened(before, after, day) {
       asks.was_asked(after, id, day) or not schedule.is_free(after, id, day)

@@ -11,7 +11,7 @@ import ./row_rules { is_valid }
 pub fn check_days_off(before: State, after: State, edit tx: Tx, is_lead: Bool) {
   kept_authority = tx.keeps_rule(
     "only you or a lead can change your days off",
-    is_lead or after.days_off.all_changes(before.days_off, (key, _, _) => key.1 == tx.user_id),
+    is_lead or after.days_off.all_changes(before.days_off, ((_, id), _, _) => id == tx.user_id),
   )
   proved require kept_authority
 
@@ -21,8 +21,8 @@ pub fn check_days_off(before: State, after: State, edit tx: Tx, is_lead: Bool) {
 }
 
 fn leaves_leavers_days_off(before: State, after: State) -> Bool {
-  after.days_off.all_changes(before.days_off, (key, _, _) => {
-    before.profiles.get(key.1)?.has_left == false
+  after.days_off.all_changes(before.days_off, ((_, id), _, _) => {
+    before.profiles.get(id)?.has_left == false
   })
 }
 
