@@ -101,8 +101,15 @@ pub fn open_soon(db: State, today: Date) -> List<(Date, Text?)> {
   open.map(day => (day, schedule.on_call(db, day)))
 }
 
-// Call this after any edit that may open a day or hand it on, with what `open_soon` gave before it.
-// Today and tomorrow can't wait for the morning round.
+// A change that may open days and close others takes `open_soon`, makes its edits, records them,
+// and then calls this. So the history has its asks after their cause.
+pub fn catch_up(edit db: State, edit tx: Tx, today: Date, already_open: [(Date, Text?)]) {
+  end_lapsed(edit db)
+  ask_at_once(edit db, edit tx, today, already_open)
+}
+
+// Today and tomorrow can't wait for the morning round. A change that can only open days calls this
+// in place of `catch_up`.
 pub fn ask_at_once(edit db: State, edit tx: Tx, today: Date, already_open: [(Date, Text?)]) {
   claim every key: AskKey {
     (day, id) = key
@@ -160,8 +167,8 @@ pub fn has_lapsed(db: State, key: AskKey) -> Bool {
   schedule.on_call(db, day) != holder_id or not schedule.is_away(db, holder_id, day)
 }
 
-// Call this after any edit that may close a day or hand it on. An ask that was left would count
-// again if the day were posted again, and block a fresh one.
+// An ask that was left would count again if the day were posted again, and block a fresh one. A
+// change that can only close a day calls this in place of `catch_up`.
 pub fn end_lapsed(edit db: State) {
   claim every key: AskKey { not has_lapsed(db, key) }
   claim every key: AskKey {

@@ -116,7 +116,7 @@ export query summary(user: User, db: State, now: Now) -> Summary {
     today: day_on(db, today),
     tomorrow: day_on(db, days.plus(today, 1)),
     my_next: next_day(db, user.id, today).map(date => day_on(db, date)),
-    my_balance: ledger.balances([], ledger.saved_covers(db)).get(user.id) else 0,
+    my_balance: ledger.current_balances(db).get(user.id) else 0,
     has_order: not db.rotation.orders.is_empty(),
     leavers: latest.filter(id => not team.is_on_team(db, id)).map(id => account.name_of(db, id)),
   }

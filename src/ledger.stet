@@ -19,20 +19,27 @@ spec fn gain(cover: Cover, id: Text) -> Int {
   if id == cover.owner_id { -days.points(cover.day) } else { 0 }
 }
 
+// Anyone whom it leaves out has a balance of zero, since no cover names them.
+pub fn current_balances(db: State) -> Map<Text, Int> {
+  claim every id: Text { (result.get(id) else 0) == balance_of(db, id) }
+
+  balances(always_listed: [], covers: saved_covers(db))
+}
+
 pub fn saved_covers(db: State) -> List<Cover> {
   claim every id: Text { balance_by_the_brief(result, id) == balance_of(db, id) }
 
   db.covers.all().values()
 }
 
-// The result has everyone in `people`, and anyone else that a cover names.
-pub fn balances(people: [Text], covers: [Cover]) -> Map<Text, Int> {
+// The result has everyone in `always_listed`, even at zero, and anyone else that a cover names.
+pub fn balances(always_listed: [Text], covers: [Cover]) -> Map<Text, Int> {
   claim result.values().sum() == 0
   claim every id: Text { (result.get(id) else 0) == balance_by_the_brief(covers, id) }
-  claim every id in people { result.has(id) }
+  claim every id in always_listed { result.has(id) }
 
   var totals = Map<Text, Int>()
-  for person in people {
+  for person in always_listed {
     invariant every _, total in totals { total == 0 }
 
     totals[person] = 0

@@ -68,7 +68,7 @@ pub fn describe(db: State, user: User, open: [Date]) -> List<OpenDay> {
   claim result.size == open.size
   claim every i, shown in result { shown.day == open[i] and is_accurate(shown, db, user) }
 
-  balances = ledger.balances([], ledger.saved_covers(db))
+  balances = ledger.current_balances(db)
   open.map(day => {
     holder_id = schedule.on_call(db, day) else panic("someone is on call on an open day")
     may_ask = access.acts_for(user.id, user.role, holder_id)

@@ -61,8 +61,7 @@ export mutation set(
 
   history.record(edit db, edit tx, :set_order(order))
   cancel_covers(edit db, edit tx, needless)
-  asks.end_lapsed(edit db)
-  asks.ask_at_once(edit db, edit tx, today, already_open)
+  asks.catch_up(edit db, edit tx, today, already_open)
   true
 }
 

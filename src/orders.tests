@@ -2,7 +2,10 @@ import test_tabs { css }
 import server/scenarios { anonymous }
 import ../share/days { march }
 import ./calendar
-import ./helpers { Crew, after_quiet, all_mail, cover_for, crew, disable, invited, move_to_zone, owing, post_days, set_order, signed_in, story, suggested, wait_for_mail }
+import ./helpers {
+  Crew, after_quiet, all_mail, cover_for, crew, disable, invited, move_to_zone, owing, post_days,
+  set_order, signed_in, story, suggested, wait_for_mail,
+}
 import ./main { play }
 import ./people
 

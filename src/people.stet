@@ -120,7 +120,6 @@ export mutation set_disabled(
   today = db.today(tx.now)
   already_open = asks.open_soon(db, today)
   db.profiles.put(id, Profile { ..profile, has_left: is_disabled })
-  asks.end_lapsed(edit db)
   history.record(edit db, edit tx, if is_disabled { :disabled(id) } else { :enabled(id) })
-  asks.ask_at_once(edit db, edit tx, today, already_open)
+  asks.catch_up(edit db, edit tx, today, already_open)
 }

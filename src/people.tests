@@ -2,7 +2,10 @@ import calls { Edit }
 import tasks
 import test_tabs { css }
 import server/scenarios { anonymous, checkpoint, kill, start, wait }
-import ./helpers { Caller, Crew, after_quiet, crew, disable, id_of, inbox, invited, mailed_code, rename_to, signed_in, wait_for_mail }
+import ./helpers {
+  Caller, Crew, after_quiet, crew, disable, id_of, inbox, invited, mailed_code, rename_to,
+  signed_in, wait_for_mail,
+}
 import ./main { play }
 import ./people
 import ./reset

@@ -67,7 +67,7 @@ fn plan(db: State, today: Date) -> List<AskKey> {
 
   claim has_one_per_later_day(result, today)
 
-  balances = ledger.balances([], ledger.saved_covers(db))
+  balances = ledger.current_balances(db)
   waiting = asks.in_banners(db, today)
   var planned = List<AskKey>()
   for done, day in days.of_round(today) {

@@ -5,7 +5,10 @@ import server/scenarios
 import ../share/days { Handover, march }
 import ./balances
 import ./calendar
-import ./helpers { Caller, Crew, banner, cancel_days, crew, move_handover, post_days, set_order, signed_in, take_from }
+import ./helpers {
+  Caller, Crew, banner, cancel_days, crew, move_handover, post_days, set_order, signed_in,
+  take_from,
+}
 import ./main { play }
 import ./open_days
 import ./people
