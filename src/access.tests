@@ -3,7 +3,10 @@ import server/request_search
 import server/scenarios { anonymous }
 import server/two_worlds
 import ../share/days { march }
-import ./helpers { Caller, ask_for, cancel_days, cover_for, decline_from, disable, invited, move_to_zone, post_days, set_order, signed_in, withdraw_day }
+import ./helpers {
+  Caller, ask_for, cancel_days, cover_for, decline_from, disable, invited, move_to_zone, post_days,
+  set_order, signed_in, withdraw_day,
+}
 import ./main { play }
 import ./people
 import ./time_off

@@ -1,7 +1,10 @@
 import test_tabs { css }
 import server/scenarios { becomes_true, wait }
 import ../share/days { Handover, march }
-import ./helpers { Caller, Crew, absences, cover_for, crew, crew_handing_over_at, disable, invited, move_handover, post_days, set_order, signed_in, take_from, wait_until }
+import ./helpers {
+  Caller, Crew, absences, cover_for, crew, crew_handing_over_at, disable, invited, move_handover,
+  post_days, set_order, signed_in, take_from, wait_until,
+}
 import ./main { play }
 import ./people
 import ./time_off

@@ -11,6 +11,7 @@ import server/config
 import server/earlier_pages
 import server/http
 import server/saved_state
+import ./mail_settings
 import ./notices
 import ./people
 import ./routes
@@ -27,6 +28,7 @@ fn main() {
     earlier_pages.remember(edit page, database.upload_folder().path)
     people.add_first_admin()
     notices.line_up_earlier_jobs()
+    mailer = mail_settings.mailer_or_warning()
 
     // Up to four cores serve requests. They share what's provided above, and each has its own
     // copy of anything that's created inside this call (stet doc SERVICE.cores).
@@ -40,6 +42,7 @@ fn main() {
         store: database.upkeep(),
         router => {
           routes.add(edit router)
+          if mailer is some(it) { routes.add_mail_senders(edit router, it) }
 
           router.public_page("GET /*", page)
           router.health("/healthz", () => true)

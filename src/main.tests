@@ -1,7 +1,7 @@
 // Scenes run the real main on a simulated network, disk and clock.
 import test_tabs { css, open_tab }
 import server/scenarios
-import ./helpers { Crew, ask_for, cover_for, crew, disable, post_days, rename_to }
+import ./helpers { Crew, ask_for, cover_for, crew, disable, post_days, rename_to, signed_in }
 import ./people
 
 // Starts the server and runs a scene. Put any settings that the server needs here, as in "LIMIT=5".
@@ -19,6 +19,18 @@ pub fn play(scene: fn()) {
 
 test "with no settings, the server starts and says how to add an admin" with scenarios, test_tabs {
   scenarios.run(main, () => { expect open_tab("/").has_text(css("main"), "ADMIN_EMAIL") })
+}
+
+test "with a wrong mail setting, the server runs, says why, and invites nobody" with scenarios {
+  (setting, reason) = each(("MAIL_FROM=nobody", "set MAIL_FROM"), ("SITE_URL=nowhere", "SITE_URL"))
+  play(() => {
+    since = scenarios.checkpoint()
+    scenarios.start([setting])
+    expect since.was_logged("mail can't be sent") and since.was_logged(reason)
+    expect signed_in("admin")
+        .send(Server.people.invite("ann", "ann@example.com", :engineer)) fails e
+      and e.message == "This site can't send email yet."
+  })
 }
 
 test "an ask from someone with a long name fits a phone" with scenarios, test_tabs {

@@ -10,8 +10,8 @@ import ./access
 import ./account { name_of }
 import ./asks
 import ./mail_settings { Mailer }
-import ./notices
 import ./schedule { is_open, on_call }
+import ./schedule_mail { Letter }
 import ./state { AskKey, database, State }
 import ./team
 
@@ -105,13 +105,12 @@ fn is_true(db: State, reader: Reader, today: Date, item: Item) -> Bool {
   }
 }
 
-// Sends these mails until the server stops. account_mail logs what's wrong with the settings.
-pub fn send_all() {
-  (mailer, site_url) = (mail_settings.mailer(), mail_settings.site_url()) catch _ { return }
-  MorningMails {}.run_calls(database, :one_peer, job => send(mailer, site_url, job.value))
+// Sends these mails until the server stops.
+pub fn send_all(mailer: Mailer) {
+  MorningMails {}.run_calls(database, :one_peer, job => send(mailer, job.value))
 }
 
-fn send(mailer: Mailer, site_url: Href, queued: MorningMail) {
+fn send(mailer: Mailer, queued: MorningMail) {
   db = database.state()
   member = database.members().get(queued.to_id) else return  // Their invitation was deleted.
   reader = Reader { id: member.id, is_lead: access.is_lead(member.role) }
@@ -119,8 +118,8 @@ fn send(mailer: Mailer, site_url: Href, queued: MorningMail) {
   items = true_items(db, reader, today, queued.items)
   sentences = items.map(item => sentence(db, today, item))
   headline = sentences.first() else return
-  text = "{sentences.join(".\n")}.\n\n{next_step(items)}: {site_url}\n"
-  jobs.require_sent(notices.try_send(mailer, member.name, headline, text))
+  letter = Letter { headline, news: "{sentences.join(".\n")}.", next_step: next_step(items) }
+  jobs.require_sent(schedule_mail.try_send(mailer, member.name, letter))
 }
 
 fn sentence(db: State, today: Date, item: Item) -> Text {

@@ -1,5 +1,8 @@
 import server/scenarios { checkpoint, kill, last_as_reply, set_peer, start, wait }
-import ./helpers { Crew, all_mail, cancel_days, cover_for, crew, crew_handing_over_at, morning, post_days, take_from, wait_until }
+import ./helpers {
+  Crew, all_mail, cancel_days, cover_for, crew, crew_handing_over_at, morning, post_days, take_from,
+  wait_until,
+}
 import ./main { play }
 import ./people
 

@@ -3,13 +3,10 @@
 //
 // Jobs run in any order, so each person's notices wait in line in `State.unsent`, which has them in
 // the history's order. Only the first in a line has a job.
-import error
 import json { Json }
 import logging
-import smtp
 import server/backend { Tx }
 import server/jobs
-import server/mail
 import server/members { Members }
 import server/rules
 import ../share/words
@@ -18,8 +15,8 @@ import ./account
 import ./asks
 import ./history
 import ./mail_settings { Mailer }
-import ./names
 import ./schedule
+import ./schedule_mail { Letter }
 import ./state { database, Event, State }
 import ./team
 
@@ -95,16 +92,14 @@ table next_step(event: Event) -> Str {
   else            => "See your days on call"
 }
 
-// Sends notices until the server stops. account_mail logs what's wrong with the settings.
-pub fn send_all() {
-  (mailer, site_url) = (mail_settings.mailer(), mail_settings.site_url()) catch _ { return }
-
+// Sends notices until the server stops.
+pub fn send_all(mailer: Mailer) {
   // A job that the queue gave up would leave the rest of its line waiting, so `send` decides that.
   options = jobs.Options { give_up: :not_ever, max_concurrent_per_owner: 1 }
   Notices {}.run(
     database,
     :one_peer,
-    job => send(mailer, site_url, job.value),
+    job => send(mailer, job.value),
     (db, tx, notice, _) => {
       db.unsent.remove((notice.to_id, notice.entry_id))
       start_next(db, edit tx, notice.to_id)
@@ -114,16 +109,16 @@ pub fn send_all() {
 }
 
 // This fails only if the notice should be tried again.
-fn send(mailer: Mailer, site_url: Href, notice: Notice) {
+fn send(mailer: Mailer, notice: Notice) {
   db = database.state()
   if not team.is_on_team(db, notice.to_id) { return }  // They've left since it was queued.
   entry = db.history.get(notice.entry_id) else panic("the history keeps every entry")
   if is_ended_ask(db, notice.entry_id, entry.event, Clock.now()) { return }
   member = database.members().get(notice.to_id) else return  // Their invitation was deleted.
-  news = history.sentence(db, entry)
-  next_day = next_day_of_leaver(db, entry.event, Clock.now())
-  text = "{news}.{next_day}\n\n{next_step(entry.event)}: {site_url}\n"
-  verdict = try_send(mailer, member.name, news, text)
+  headline = history.sentence(db, entry)
+  news = "{headline}.{next_day_of_leaver(db, entry.event, Clock.now())}"
+  letter = Letter { headline, news, next_step: next_step(entry.event) }
+  verdict = schedule_mail.try_send(mailer, member.name, letter)
   is_hopeless = verdict is :give_up(_, _) or Clock.now() >= entry.at + give_up_after
   jobs.require_sent(verdict) catch e {
     if not is_hopeless { fail e }
@@ -145,19 +140,6 @@ fn is_ended_ask(db: State, entry_id: Str, event: Event, now: Moment) -> Bool {
   false
 }
 
-pub fn try_send(mailer: Mailer, email: Str, headline: Str, text: Str) -> error.Verdict<Text> {
-  address =
-    smtp.Address.parse_international(email) else return :give_up(error.other("bad address"), none)
-  message = smtp.Mail {
-    sender: smtp.Mailbox { name: names.app_name, address: mailer.sender },
-    to: [smtp.Mailbox { name: "", address }],
-    subject: subject_for(headline),
-    text,
-  }
-
-  with mail.Transport = mailer.relay { mail.try_send("", message) }
-}
-
 // This is worked out as the mail is sent, so that one that was held up doesn't give a day that's
 // over or has been taken.
 fn next_day_of_leaver(db: State, event: Event, now: Moment) -> Text {
@@ -165,6 +147,3 @@ fn next_day_of_leaver(db: State, event: Event, now: Moment) -> Text {
   day = schedule.days_ahead(db, id, db.today(now)).first() else return ""
   " {account.name_of(db, id)}'s next day on call is {words.day(day)}."
 }
-
-// A subject has to be one short line, whatever is in people's names.
-fn subject_for(news: Str) -> Text { news.words().list().join(" ").first_bytes(150) }

@@ -5,7 +5,11 @@ import server/saved_state
 import server/scenarios { Checkpoint, checkpoint, kill, set_peer, start, wait }
 import ../share/days { march }
 import ../share/words
-import ./helpers { Crew, after_quiet, ask_for, cancel_days, cover_for, crew, decline_from, disable, enable, inbox, move_to_zone, post_days, rename_to, set_order, story, take_from, wait_for_mail, wait_until, withdraw_day }
+import ./helpers {
+  Crew, after_quiet, ask_for, cancel_days, cover_for, crew, decline_from, disable, enable, inbox,
+  move_to_zone, post_days, rename_to, set_order, story, take_from, wait_for_mail, wait_until,
+  withdraw_day,
+}
 import ./main { play }
 import ./people
 import ./time_off
@@ -225,10 +229,6 @@ test "an odd name doesn't stop a notice" {
     wait_for_mail()
     expect inbox("ann", since).size == 1 and inbox("cy", since).is_empty()
   })
-}
-
-test "a subject is one line, even with a name from before those were tidied" {
-  expect subject_for("Bo\r\nBcc: cy took it") == "Bo Bcc: cy took it"
 }
 
 // ## In the history's order

@@ -8,6 +8,7 @@ import ./balances
 import ./calendar
 import ./covers
 import ./history
+import ./mail_settings { Mailer }
 import ./morning_mail
 import ./notices
 import ./open_days
@@ -41,10 +42,16 @@ pub fn add(edit router: backend.Router) {
   team.add_routes(edit router)
   time_off.add_routes(edit router)
   backend.add_sign_out(edit router, database)
-  router.background(() => account_mail.send_links(database))
-  router.background(() => notices.send_all())
-  router.background(() => morning_mail.send_all())
   router.background(() => rounds.run_each_morning())
+}
+
+// Each kind of mail has its own queue, so that none waits for another.
+pub fn add_mail_senders(edit router: backend.Router, mailer: Mailer) {
+  from mailer
+
+  router.background(() => account_mail.send_links(mailer))
+  router.background(() => notices.send_all(mailer))
+  router.background(() => morning_mail.send_all(mailer))
 }
 
 // Says who sent each request.

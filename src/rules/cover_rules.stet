@@ -28,8 +28,8 @@ fn leaves_leavers_days_off(before: State, after: State) -> Bool {
 
 // Rule 11. Balances are worked out from the covers, so what leaves those moves no point.
 pub fn check_points(before: State, after: State, edit tx: Tx, is_round: Bool) {
-  has_same_turns_and_covers =
-    after.rotation == before.rotation and after.covers.all_changes(before.covers, (_, _, _) => false)
+  has_same_turns_and_covers = after.rotation == before.rotation
+    and after.covers.all_changes(before.covers, (_, _, _) => false)
   nobody_left_or_returned = people_rules.nobody_leaves_or_returns(before, after)
 
   kept_by_disabling = tx.keeps_rule(

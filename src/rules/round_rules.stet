@@ -41,7 +41,10 @@ fn only_adds_asks(before: State, after: State) -> Bool {
     and after.profiles.all_changes(before.profiles, (_, _, _) => false)
     and after.days_off.all_changes(before.days_off, (_, _, _) => false)
     and after.covers.all_changes(before.covers, (_, _, _) => false)
-    and after.asks.all_changes(before.asks, ((day, id), _, _) => not asks.was_asked(before, id, day))
+    and after.asks.all_changes(
+      before.asks,
+      ((day, id), _, _) => not asks.was_asked(before, id, day),
+    )
 }
 
 // The date hadn't had a round, and neither it nor any other date that has had one is forgotten.
