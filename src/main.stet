@@ -12,10 +12,10 @@ import server/earlier_pages
 import server/http
 import server/saved_state
 import ./mail_settings
-import ./notices
 import ./people
 import ./routes
 import ./state { database }
+import ./upgrades
 
 fn main() {
   system.private_file_modes()  // so that this machine's other users can't read what it saves
@@ -27,7 +27,7 @@ fn main() {
     // After a deploy, a returning visitor then downloads only what has changed in the scripts.
     earlier_pages.remember(edit page, database.upload_folder().path)
     people.add_first_admin()
-    notices.line_up_earlier_jobs()
+    upgrades.line_up_earlier_jobs()
     mailer = mail_settings.mailer_or_warning()
 
     // Up to four cores serve requests. They share what's provided above, and each has its own

@@ -8,7 +8,6 @@ import logging
 import server/backend { Tx }
 import server/jobs
 import server/members { Members }
-import server/rules
 import ../share/words
 import ./access
 import ./account
@@ -22,13 +21,13 @@ import ./team
 
 const give_up_after = 72h
 
-data Notice { entry_id: Text, to_id: Text }
+pub data Notice { entry_id: Text, to_id: Text }
 
-Notice is Json { is_saved = true }
+pub Notice is Json { is_saved = true }
 
-data Notices {}
+pub data Notices {}
 
-Notices is jobs.Queue {
+pub Notices is jobs.Queue {
   name = "notices"
   Value = Notice
 }
@@ -46,28 +45,10 @@ pub fn queue(edit db: State, edit tx: Tx, entry_id: Str, event: Event) {
   }
 }
 
-fn start_next(db: State, edit tx: Tx, to_id: Str) {
+// Gives a job to the first notice in their line, if there is one.
+pub fn start_next(db: State, edit tx: Tx, to_id: Str) {
   (_, entry_id) = db.unsent.all().under(to_id).limit(1).keys().first() else return
   Notices {}.add(edit tx, to_id, Notice { entry_id, to_id })
-}
-
-// Earlier releases had no lines, and gave every notice a job. Call this before serving.
-pub fn line_up_earlier_jobs() {
-  database.change(rules.no_caller(), (db, tx) => {
-    for id in db.profiles.all().keys() {
-      if db.unsent.count_under(id) == 0 { line_up(edit db, edit tx, id) }
-    }
-  })
-}
-
-fn line_up(edit db: State, edit tx: Tx, to_id: Str) {
-  while (Notices {}).first_for(tx, to_id) is some(job) {
-    db.unsent.put((to_id, job.value.entry_id), ())
-    Notices {}.cancel(edit tx, job)
-  }
-
-  Notices {}.remove_for(edit tx, to_id)  // Or `queue` would bring back any that were given up.
-  start_next(db, edit tx, to_id)
 }
 
 fn affected_by(db: State, members: Members, event: Event) -> List<Text> {
