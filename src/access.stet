@@ -5,10 +5,16 @@ import time { Date }
 import server/backend { Tx }
 import ../share/days
 import ./roles { Role }
-import ./state { State }
+import ./state { app_id, State }
 import ./team
 
 pub fn is_lead(rank: Int) -> Bool { rank >= Role.lead.rank() }
+
+// No account has the app's id, but a proof can't know that. So this is what lets one show that only
+// a round records anything in the app's name.
+pub fn confirm_is_person(tx: Tx) {
+  if tx.user_id == app_id { panic("someone who has signed in isn't the app") }
+}
 
 // A lead can arrange days off for someone who is too ill to, and ask for one who has left.
 pub fn acts_for(user_id: Str, rank: Int, person_id: Str) -> Bool {

@@ -8,7 +8,7 @@ import ./covers
 import ./history
 import ./roles { Role }
 import ./schedule
-import ./state { app_id, Ask, AskKey, DayOff, State }
+import ./state { Ask, AskKey, DayOff, State }
 import ./team { Teammate }
 
 // Here and in `decline`, `asker_id` is what the page calls the day's holder.
@@ -22,6 +22,7 @@ export mutation ask(edit db: State, edit tx: Tx, day: Date, asker_id: Text, team
       and schedule.is_free(old db, teammate_id, day)
       and (old db).asks.row((day, teammate_id))?.asker_id != asker_id)
 
+  access.confirm_is_person(tx)
   access.check_acts_for(tx, asker_id)
   access.check_plannable(day, db.today(tx.now))
   covers.check_still_open(db, day, asker_id)
@@ -39,7 +40,8 @@ pub spec fn is_askable(db: State, key: AskKey) -> Bool {
     and db.asks.row(key)?.asker_id != schedule.on_call(db, day)
 }
 
-pub fn add_all(edit db: State, edit tx: Tx, keys: [AskKey], is_round: Bool = false) {
+// Makes and records each ask, in the name of whoever is making the change, which may be the app.
+pub fn add_all(edit db: State, edit tx: Tx, keys: [AskKey]) {
   proved require every key in keys { is_askable(db, key) }
   claim every key: AskKey {
     if has_lapsed(db, key) { has_lapsed(old db, key) }
@@ -57,7 +59,6 @@ pub fn add_all(edit db: State, edit tx: Tx, keys: [AskKey], is_round: Bool = fal
       }
     }
 
-    invariant done == 0 or is_round == (tx.user_id == app_id)
     invariant db.history.size() == (old db).history.size() + done
     invariant every id: Text {
       identical(db.history.row(id), (old db).history.row(id))
@@ -71,7 +72,7 @@ pub fn add_all(edit db: State, edit tx: Tx, keys: [AskKey], is_round: Bool = fal
 
     holder_id = schedule.on_call(db, day) else panic("someone is on call on an open day")
     db.asks.put((day, teammate_id), Ask { asker_id: holder_id, sender_id: tx.user_id })
-    history.record(edit db, edit tx, :asked(day, holder_id, teammate_id), is_round)
+    history.record_by_anyone(edit db, edit tx, :asked(day, holder_id, teammate_id))
   }
 }
 

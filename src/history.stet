@@ -3,17 +3,23 @@
 import server/backend { Tx, User }
 import ../share/days
 import ../share/words
+import ./access
 import ./account { name_of }
 import ./notices
 import ./state { app_id, Entry, Event, Span, State }
 import ./team { Teammate }
 
-// Saves what the user has just done, and tells the people that it affects. In a round it's the app
-// that has done it, and the morning mail tells them.
-pub fn record(edit db: State, edit tx: Tx, take event: Event, is_round: Bool = false) {
-  if is_round != (tx.user_id == app_id) { panic("a round is the app's, and nothing else is") }
+// Saves what a person has just done, and tells the people that it affects.
+pub fn record(edit db: State, edit tx: Tx, take event: Event) {
+  access.confirm_is_person(tx)
+  record_by_anyone(edit db, edit tx, event)
+}
+
+// The same, for code that a round runs too. What the app does gets no notice, since the morning
+// mail tells of it.
+pub fn record_by_anyone(edit db: State, edit tx: Tx, take event: Event) {
   id = tx.new_id()
-  if not is_round { notices.queue(edit db, edit tx, id, event) }
+  if tx.user_id != app_id { notices.queue(edit db, edit tx, id, event) }
   db.history.insert(id, Entry { at: tx.now, actor_id: tx.user_id, event })
 }
 

@@ -37,7 +37,7 @@ fn run(edit db: State, edit tx: Tx) {
   if not team_clock.is_round_due(db, tx.now) { return }  // The zone has just changed.
   today = db.today(tx.now)
   planned = plan(db, today)
-  asks.add_all(edit db, edit tx, planned, is_round: true)
+  asks.add_all(edit db, edit tx, planned)
   morning_mail.queue(db, edit tx, today, planned)
   db.rounds.insert(today, Round { at: tx.now })
 
