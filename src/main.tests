@@ -4,7 +4,8 @@ import server/scenarios
 import ./helpers { Crew, ask_for, cover_for, crew, disable, post_days, rename_to, signed_in }
 import ./people
 
-// Starts the server and runs a scene. Put any settings that the server needs here, as in "LIMIT=5".
+// Starts the server with an admin and a mail relay, and runs a scene. helpers.tests has the rest of
+// what scenes share.
 pub fn play(scene: fn()) {
   settings: [Str] = [
     "ADMIN_EMAIL=admin@example.com",

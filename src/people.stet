@@ -3,7 +3,7 @@
 // always left.
 //
 // Nothing here sets a password or an address, since whoever can do that can sign in as anyone, and
-// read what's private to them. People choose their own passwords, by a link that's mailed to them.
+// act in their name. People choose their own passwords, by a link that's mailed to them.
 import calls
 import server/backend { After, Staff, Tx }
 import server/members
