@@ -39,7 +39,7 @@ README.md says what an open day, a free teammate, the handover and a round are, 
 ### Who may do what
 - An **engineer** sees the whole team's schedule, days off, notes, balances and history. They post their own days, ask teammates to take those, and take others'.
 - A **team lead** also sets the order, the time zone and the handover, invites and disables engineers, and posts days for someone who can't.
-- An **admin** is a lead who also gives out roles. Nobody is on call unless they're put in the order.
+- An **admin** is a lead who also gives out roles, and can demote or disable another admin. Nobody is on call unless they're put in the order.
 - Saving what's already so succeeds, as with the same zone, handover or days off and note, or disabling someone who is disabled.
 
 ### People
