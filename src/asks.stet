@@ -173,7 +173,11 @@ pub fn has_lapsed(db: State, key: AskKey) -> Bool {
 pub fn end_lapsed(edit db: State) {
   claim every key: AskKey { not has_lapsed(db, key) }
   claim every key: AskKey {
-    db.asks.row(key) is none or identical(db.asks.row(key), (old db).asks.row(key))
+    if has_lapsed(old db, key) {
+      db.asks.row(key) is none
+    } else {
+      identical(db.asks.row(key), (old db).asks.row(key))
+    }
   }
 
   keys = lapsed(db)

@@ -6,6 +6,7 @@ import ../share/rotation { Order, Rotation }
 import ./access
 import ./asks
 import ./history
+import ./rules/row_rules { is_valid }
 import ./state { State }
 import ./team { Teammate }
 
@@ -62,6 +63,17 @@ export mutation set(
   history.record(edit db, edit tx, :set_order(order))
   cancel_covers(edit db, edit tx, needless)
   asks.catch_up(edit db, edit tx, today, already_open)
+
+  // These two steps keep the proofs of the rules short.
+  prove if is_valid(old db) { is_valid(db) }
+  prove every id: Text {
+    if (old db).history.row(id) is none and db.history.row(id) is some(entry) {
+      if entry.event is :asked(day, _, teammate_id) {
+        db.asks.row((day, teammate_id)) != (old db).asks.row((day, teammate_id))
+      }
+    }
+  }
+
   true
 }
 

@@ -1,4 +1,5 @@
-// The page. Each screen has a file and an address of its own, and is only served if it's imported here.
+// The page. Each screen has a file and an address of its own, and is only served if it's imported
+// here.
 import calls { CallError }
 import site
 import ./layout { Entrance, Layout }
