@@ -4,33 +4,33 @@
 None.
 
 ## Rules that must always hold
-Each heading names the file that puts every change to its rules, and the comments there give these numbers. A rule that's kept elsewhere says where.
+Each heading names the file that keeps its rules, whose comments give these numbers. Where other code keeps a rule, or helps to, the rule says so.
 
 ### Rounds: src/rules/round_rules.stet
 1. A round only asks and mails, and no date gets two, through restarts, crashes and changes of zone or handover.
 
 ### People: src/rules/people_rules.stet
-2. Only people who were invited see anything, and only leads see email addresses. (The `User` or `Staff` that each export takes.)
+2. Only people who were invited see anything, and only leads see email addresses. (Kept by the `User` or `Staff` that an export takes.)
 3. Only a team lead changes who is on the team, and someone has left just while their account is disabled.
 4. Nobody is given the app's name, or that of a teammate, past, present or invited, by a rename or by an invitation, whatever its case, its spacing, or its kind of dash or apostrophe. A new name is one line, with no hidden characters.
 
 ### The order and the date: src/rules/order_rules.stet
 5. Only a team lead sets the order, the time zone or the handover.
-6. Every day has exactly one person on call, from the day that the rotation starts, and nobody can change who that was on a day that's over. (Also src/schedule.stet, and cover_rules.stet.)
-7. An order names nobody twice, and only people who are on the team when it's set. Everyone whom an order or a cover names keeps a profile. (Also src/rules/row_rules.stet.)
-8. The screens, the mail, the round and what may be posted or taken all agree on which day it is. (`State.today`.)
+6. Every day has exactly one person on call, from the day that the rotation starts, and nobody can change who that was on a day that's over. (Also kept by src/schedule.stet and src/rules/cover_rules.stet.)
+7. An order names nobody twice, and only people who are on the team when it's set. Everyone whom an order or a cover names keeps a profile. (Also kept by src/rules/row_rules.stet.)
+8. The screens, the mail, the round and what may be posted or taken all agree on which day it is. (Kept by `State.today`.)
 
 ### Days off, covers and points: src/rules/cover_rules.stet
 9. Only you or a team lead can change your days off, and nobody can once you've left.
-10. A posted day stays with its person until someone takes it. Only an open day can be taken, nobody is given a cover that they didn't take themselves, and if two people take the same day, only the first gets it. (Also `take_day` in src/covers.stet.)
-11. A covered weekday moves one point, and a weekend day two, from the person who was covered to the person who covers, so the team's balances add up to zero. Nothing else moves points, except that a canceled cover's go back. A round, a disabling, an enabling or a new handover changes no balance, and gives no date to someone else. (Also src/ledger.stet.)
+10. A posted day stays with its person until someone takes it. Only an open day can be taken, nobody is given a cover that they didn't take themselves, and if two people take the same day, only the first gets it. (Also kept by `take_day` in src/covers.stet.)
+11. A covered weekday moves one point, and a weekend day two, from the person who was covered to the person who covers, so the team's balances add up to zero. Nothing else moves points, except that a canceled cover's go back. A round, a disabling, an enabling or a new handover changes no balance, and gives no date to someone else. (Also kept by src/ledger.stet.)
 
 ### The history: src/rules/history_rules.stet
-12. The history has every change to the order, the time zone, the handover, a day off, a cover or an ask, and every disabling and enabling. It says only what happened, and is never rewritten. Nothing is added to it, or mailed from it, unless something has changed. Nobody acts in another's name, whether that's a person's or the app's. (Also ask_rules.stet.)
-13. A notice never reaches someone after one about something that happened later, unless it's a repeat. (src/notices.stet.)
+12. The history has every change to the order, the time zone, the handover, a day off, a cover or an ask, and every disabling and enabling. It says only what happened, and is never rewritten. Nothing is added to it, or mailed from it, unless something has changed. Nobody acts in another's name, whether that's a person's or the app's. (Also kept by src/rules/ask_rules.stet.)
+13. A notice never reaches someone after one about something that happened later, unless it's a repeat. (Kept by src/notices.stet.)
 
 ### Asks: src/rules/ask_rules.stet
-14. An open day lists just the teammates who are free, starting with whoever owes the most. (src/suggestions.stet.)
+14. An open day lists just the teammates who are free, starting with whoever owes the most. (Kept by src/suggestions.stet.)
 15. Only a free teammate is asked, and only for an open day. Whatever opens today or tomorrow, everyone who is free that day is asked at once.
 
 ## Other rules
@@ -46,7 +46,7 @@ README.md says what an open day, a free teammate, the handover and a round are, 
 - An invitation that's refused for its name makes no account and sends no mail, and an earlier link to that address still works.
 - An invitation can be sent again to the same address under the same name.
 - A name that's already saved may be kept, even if it would now be refused. If it's "On-Call Favors", what its person does is shown as done by "On-Call Favors (a teammate)".
-- When names are compared, all hyphens and dashes count as one, and so do straight and curly apostrophes. A missing space makes a different name.
+- When names are compared, all hyphens and dashes count as one, and so do straight and curly apostrophes. A missing space makes a different name. Names are shown as they were typed.
 - A character that's drawn as nothing, such as U+FFFC, is a hidden one. A saved name that has one is compared without it.
 - The history shows each person's current name, and doesn't list renames.
 
